@@ -1,0 +1,150 @@
+// An HTML or XML document as a tree. The nodes are in one list, in source order, so a node's
+// descendants are a range of it, and no depth of nesting needs recursion.
+import unicode
+import ./markup { Event, Markup, Position }
+
+pub data Node {
+  name: Text,  // A tag's name, or else #document or #text.
+  attributes: Map<Text, Text> = Map(),
+  text: Text = "",
+  position: Position,
+  parent: Int,  // The root is its own parent.
+  end: Int,     // The index that follows this node's last descendant.
+}
+
+pub type Document { pub readonly nodes: List<Node> }
+
+pub const root = 0
+
+pub fn Document.from_html(source: [u8]) -> Document { build(Markup.html_events(source), :html) }
+pub fn Document.from_xml(source: [u8]) -> Document { build(Markup.xml_events(source), :xml) }
+
+// A node counts as containing itself.
+pub fn Document.contains(self, outer: Int, inner: Int) -> Bool {
+  outer <= inner < @nodes[outer].end
+}
+
+pub fn Document.children(self, parent: Int) -> List<Int> {
+  var children = List<Int>(), at = parent + 1
+  while at < @nodes[parent].end {
+    children.push(at)
+    at = @nodes[at].end
+  }
+
+  children
+}
+
+// Returns all the text inside a node, with each run of white space as one space.
+pub fn Document.text_in(self, at: Int) -> Text {
+  text = @nodes[at..@nodes[at].end].map(node => node.text[..]).join("")
+  unicode.words(text).join(" ")
+}
+
+// Returns the part of `indexes`, which has to be sorted, that's inside a node.
+pub fn Document.those_in(self, outer: Int, indexes: [Int]) -> [Int] {
+  end = @nodes[outer].end
+  indexes[indexes.partition_point(at => at < outer)..indexes.partition_point(at => at < end)]
+}
+
+// A missing attribute reads as empty.
+pub fn Node.attribute(self, name: Str) -> Str {
+  if @attributes.get(name) is some(value) { value } else { "" }
+}
+
+pub fn Node.heading_level(self) -> Int? {
+  if @name is "h1" | "h2" | "h3" | "h4" | "h5" | "h6" { @name[1..].to_int() } else { none }
+}
+
+type Syntax = html | xml
+
+// `open` lists the elements that haven't ended yet, from the root down.
+type Builder { nodes: List<Node>, open: List<Int> }
+
+fn build(take events: List<Event>, syntax: Syntax) -> Document {
+  top = Node { name: "#document", position: Position { line: 1, column: 1 }, parent: root, end: 1 }
+  var tree = Builder { nodes: [top], open: [root] }
+  for event in take events {
+    match take event {
+      :start(tag, position) => {
+        if syntax == :html { tree.end_implied_by(tag.name) }
+        is_empty = syntax == :html and is_void(tag.name)
+        at = tree.add(tag.name, position, attributes: tag.attributes)
+        if not is_empty { tree.open.push(at) }
+      }
+      :text(text, position) => _ = tree.add("#text", after_spaces(position, text), text: text)
+      :end(name) => tree.end_named(name)
+    }
+  }
+
+  tree.end_from(0)
+  Document { nodes: tree.nodes }
+}
+
+fn Builder.add(
+  edit self,
+  name: Str,
+  position: Position,
+  take attributes: Map<Text, Text> = Map(),
+  take text: Text = "",
+) -> Int {
+  at = @nodes.size
+  parent = @open.last() else panic("the root stays open")
+  @nodes.push(Node { name, attributes, text, position, parent, end: at + 1 })
+  at
+}
+
+fn Builder.end_from(edit self, depth: Int) {
+  for at in @open.split_off(depth) { @nodes[at].end = @nodes.size }
+}
+
+// As in a browser, an end tag with no open element is ignored.
+fn Builder.end_named(edit self, name: Str) {
+  depth = @open.find_last_where(at => at != root and @nodes[at].name == name) else return
+  @end_from(depth)
+}
+
+// Ends the elements whose end tags HTML lets an author leave out before this start tag.
+fn Builder.end_implied_by(edit self, next: Str) {
+  while @open.last() is some(at) and is_ended_by(@nodes[at].name, next) {
+    @end_from(@open.size - 1)
+  }
+}
+
+fn is_ended_by(open: Str, next: Str) -> Bool {
+  match open {
+    "head" => not (is_void(next) or next is "title" | "script" | "style" | "noscript" | "template")
+    "p" => is_block(next)
+    "li" => next == "li"
+    "dt" | "dd" => next is "dt" | "dd"
+    "option" => next is "option" | "optgroup"
+    "optgroup" => next == "optgroup"
+    "td" | "th" => next is "td" | "th" | "tr" | "tbody" | "tfoot"
+    "tr" | "caption" | "colgroup" => next is "tr" | "thead" | "tbody" | "tfoot"
+    "thead" | "tbody" => next is "tbody" | "tfoot"
+    else => false
+  }
+}
+
+fn is_void(name: Str) -> Bool {
+  name is "area" | "base" | "br" | "col" | "embed" | "hr" | "img" | "input" | "link" | "meta"
+    | "source" | "track" | "wbr"
+}
+
+pub fn is_block(name: Str) -> Bool {
+  name is "address" | "article" | "aside" | "blockquote" | "body" | "caption" | "dd" | "details"
+    | "div" | "dl" | "dt" | "fieldset" | "figcaption" | "figure" | "footer" | "form" | "h1" | "h2"
+    | "h3" | "h4" | "h5" | "h6" | "header" | "hr" | "legend" | "li" | "main" | "nav" | "ol" | "p"
+    | "pre" | "section" | "summary" | "table" | "tbody" | "td" | "tfoot" | "th" | "thead" | "tr"
+    | "ul"
+}
+
+// A text's position is that of its first visible character, which is where a reader would look.
+fn after_spaces(start: Position, text: Str) -> Position {
+  var line = start.line, column = start.column
+  for byte in text.bytes[..text.size - text.trim_start().size] {
+    if byte == '\n' { line += 1 }
+    column = if byte == '\n' { 1 } else { column + 1 }
+  }
+
+  Position { line, column }
+}
