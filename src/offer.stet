@@ -1,0 +1,66 @@
+// What one source says about one variant, in the form that all three sources are read into.
+import unicode
+import ./markup { Position }
+import ./variant { Variant }
+
+pub type Source = page | microdata | feed
+
+pub data Location { file: Text, position: Position }
+
+pub Location is Shown {
+  fn text(self) -> Text { "{@file}:{@position.line}:{@position.column}" }
+}
+
+pub type Amount = Decimal(2)
+
+// `currency` is a code such as USD, a sign that several currencies share, or empty if unstated.
+pub data Price { amount: Amount, currency: Text = "" }
+
+pub Price is Shown {
+  fn text(self) -> Text {
+    if @currency is "" | "$" | "¥" { "{@currency}{@amount}" } else { "{@amount} {@currency}" }
+  }
+}
+
+pub fn Price.agrees_with(self, other: Price) -> Bool {
+  @amount == other.amount
+    and (may_mean(@currency, other.currency) or may_mean(other.currency, @currency))
+}
+
+fn may_mean(sign: Str, code: Str) -> Bool {
+  sign == code or match sign {
+    "" => true
+    "$" => code is "USD" | "CAD" | "AUD" | "NZD" | "SGD" | "HKD" | "TWD" | "MXN" | "COP" | "CLP"
+    "¥" => code is "JPY" | "CNY"
+    "kr" => code is "DKK" | "NOK" | "SEK" | "ISK"
+    else => false
+  }
+}
+
+pub table Availability | label: Str {
+  in_stock             | "in stock"
+  out_of_stock         | "out of stock"
+  preorder             | "preorder"
+  backorder            | "backorder"
+}
+
+pub data Offer {
+  source: Source,
+  location: Location,
+  variant: Variant,
+  codes: List<Text> = [],  // SKUs, GTINs and part numbers, as `normalize_code` writes them.
+  price: Price? = none,
+  availability: Availability? = none,
+}
+
+pub fn Offer.shares_code(self, other: Offer) -> Bool { @codes.any(code => other.codes.has(code)) }
+
+// Codes ignore case, and a GTIN is the same however many zeros pad it.
+pub fn normalize_code(written: Str) -> Text {
+  code = unicode.upper(unicode.trim(written))
+  is_gtin = code.size is 8 | 12 | 13 and code.bytes.all(byte => byte.is_digit())
+  if is_gtin { code.pad_start(14, '0') } else { code }
+}
+
+// Something in a source that couldn't be read, and so wasn't compared.
+pub data Problem { location: Location, message: Text }

@@ -1,0 +1,125 @@
+// What tells one way of buying a coffee from another: the bag, the grind and the terms.
+
+pub table Unit | milligrams: Int | is_metric: Bool {
+  g            | 1000            | true
+  kg           | 1_000_000       | true
+  oz           | 28_350          | false
+  lb           | 453_600         | false
+}
+
+pub type Quantity = Decimal(3)
+
+// `count` is the 2 of "2 x 250 g", which is neither a 250 g bag nor a 500 g one.
+pub data Bag { count: Int = 1, quantity: Quantity, unit: Unit }
+
+pub Bag is Shown {
+  fn text(self) -> Text {
+    weight = "{@quantity.text().without_trailing_zeros()} {@unit.name}"
+    if @count == 1 { weight } else { "{@count} x {weight}" }
+  }
+}
+
+fn Bag.micrograms(self) -> i128 { i128(@quantity.units) * @unit.milligrams }
+
+// A label that's converted is also rounded, as 12 oz is to 340 g, so a metric weight may be 1% off
+// an imperial one. That makes this relation not transitive.
+pub fn Bag.is_same_size(self, other: Bag) -> Bool {
+  lighter = min(@micrograms(), other.micrograms())
+  heavier = max(@micrograms(), other.micrograms())
+  is_converted = @unit.is_metric != other.unit.is_metric
+  @count == other.count
+    and (heavier == lighter or (is_converted and heavier * 100 <= lighter * 101))
+}
+
+pub table Grind | label: Str {
+  whole_bean    | "whole bean"
+  ground        | "ground"
+  espresso      | "espresso"
+  filter        | "filter"
+  pour_over     | "pour-over"
+  chemex        | "Chemex"
+  french_press  | "French press"
+  aeropress     | "AeroPress"
+  moka_pot      | "moka pot"
+  cold_brew     | "cold brew"
+  turkish       | "Turkish"
+  fine          | "fine"
+  medium        | "medium"
+  coarse        | "coarse"
+}
+
+// Four weeks aren't a month: they make thirteen deliveries a year.
+pub type Interval = days(Int) | months(Int)
+
+pub Interval is Shown {
+  fn text(self) -> Text {
+    match self {
+      :days(7) => "every week"
+      :days(days) if days % 7 == 0 => "every {days / 7} weeks"
+      :days(days) => "every {days.with_noun("day", "days")}"
+      :months(1) => "every month"
+      :months(months) => "every {months} months"
+    }
+  }
+}
+
+// Terms are unclear if a price could be of either kind.
+pub type Terms = one_time | subscription(Interval?) | unclear
+
+// A part is none if the source doesn't name just one.
+pub data Variant { bag: Bag? = none, grind: Grind? = none, terms: Terms = :one_time }
+
+pub Variant is Shown {
+  fn text(self) -> Text {
+    size = if @bag is some(bag) { "{bag}" } else { "no size" }
+    grind = if @grind is some(named) { ", {named.label}" } else { "" }
+    terms = match @terms {
+      :one_time => "one-time"
+      :subscription(some(interval)) => "subscription {interval}"
+      :subscription(none) => "subscription"
+      :unclear => "unclear terms"
+    }
+
+    "{size}{grind}, {terms}"
+  }
+}
+
+pub fn Variant.interval(self) -> Interval? {
+  if @terms is :subscription(interval) { interval } else { none }
+}
+
+// Whether both are the same kind of purchase, and nothing that both state tells them apart.
+pub fn Variant.is_compatible(self, other: Variant) -> Bool {
+  if @bag is some(mine) and other.bag is some(theirs) and not mine.is_same_size(theirs) {
+    return false
+  }
+
+  if not may_be_equal(@grind, other.grind) { return false }
+
+  match (@terms, other.terms) {
+    (:one_time, :one_time) => true
+    (:subscription(mine), :subscription(theirs)) => may_be_equal(mine, theirs)
+    else => false
+  }
+}
+
+fn may_be_equal<T: Equal>(a: T?, b: T?) -> Bool { a is none or b is none or a == b }
+
+// The tolerance for converted labels can't make two real sizes into one.
+pub proof fn same_size_is_strict(a: Bag, b: Bag) {
+  claim a.is_same_size(b) == b.is_same_size(a)
+  claim if a.unit == b.unit { a.is_same_size(b) == (a == b) }
+  claim if a.is_same_size(b) and a.quantity > 0 {
+    a.count == b.count and 1000 * legal_weight(a) <= 1011 * legal_weight(b)
+  }
+}
+
+// The weight in picograms, from the units' legal definitions and not from Unit's table.
+spec fn legal_weight(bag: Bag) -> Int {
+  match bag.unit {
+    :g => bag.quantity.units * 1_000_000_000
+    :kg => bag.quantity.units * 1_000_000_000_000
+    :oz => bag.quantity.units * 28_349_523_125
+    :lb => bag.quantity.units * 453_592_370_000
+  }
+}
