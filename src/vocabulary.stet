@@ -1,0 +1,235 @@
+// Splits a shop's wording, such as "250g whole bean, £9.50", into the terms that it's made of.
+import unicode
+import ./offer { Amount, Availability, Price }
+import ./variant { Bag, Grind, Interval, Quantity, Unit }
+
+pub type Term =
+  | bag(Bag)
+  | price(Price)
+  | sale_price(Price)
+  | grind(Grind)
+  | method(Grind, Text)  // A word such as "espresso", which may also be part of a coffee's name.
+  | one_time
+  | subscription
+  | interval(Interval)
+  | availability(Availability)
+  | filler(Text)
+  | pause  // Punctuation, or an amount that isn't what a bag costs.
+  | word(Text)
+
+pub fn terms_in(text: Str) -> List<Term> {
+  tokens = tokenize(text)
+  var terms = List<Term>(), at = 0
+  while at < tokens.size {
+    rest = tokens[at..]
+    (term, size) = read_price(tokens[..at], rest)
+      else read_bag(rest)
+      else read_interval(rest)
+      else read_phrase(rest)
+      else read_other(rest)
+    terms.push(term)
+    at += size
+  }
+
+  terms
+}
+
+// Returns lower-case words, numbers and single marks. A hyphen inside a word only separates.
+fn tokenize(text: Str) -> List<Text> {
+  chars = unicode.lower(unicode.nfkc(" {text} ")).char_list()
+  var spaced = ""
+  for at in 1..chars.size - 1 {
+    (before, char, after) = (chars[at - 1], chars[at], chars[at + 1])
+    continues = if char is '.' | ',' {
+      before.is_digit() and after.is_digit()
+    } else if char.is_digit() {
+      before.is_digit() or (before is '.' | ',' and chars[at - 2].is_digit())
+    } else {
+      unicode.is_letter(before) and (unicode.is_letter(char) or char == '$')
+    }
+
+    if not continues { spaced.push(' ') }
+    if not (char == '-' and is_in_word(before) and is_in_word(after)) { spaced.push_char(char) }
+  }
+
+  unicode.words(spaced).map(token => copy token)
+}
+
+fn is_in_word(char: Char) -> Bool { unicode.is_letter(char) or char.is_digit() }
+pub fn is_number(token: Str) -> Bool { token.get(0) is some(byte) and byte.is_digit() }
+
+// Rewrites 1,234.50 or 1.234,50 as 1234.50. Only the caller knows whether 1.250 is a whole number.
+fn plain_number(token: Str, allows_three_places: Bool = false) -> Text {
+  dotted = token.replace(",", ".")
+  (whole, some(last)) = dotted.cut_last('.') else return dotted
+  point = if last.size == 3 and not allows_three_places { "" } else { "." }
+  "{whole.replace(".", "")}{point}{last}"
+}
+
+// Each reader returns the term that `tokens` begins with, and how many tokens it takes up.
+fn read_bag(tokens: [Text]) -> (Term, Int)? {
+  if tokens is [count, "x" | "×", ..] and weight(tokens[2..]) is some(bag) {
+    return (:bag(Bag { ..bag, count: try count.to_int() }), 4)
+  }
+
+  bag = try weight(tokens)
+  if tokens is [_, _, "x" | "×", times, ..] and times.to_int() is some(count) {
+    return (:bag(Bag { ..bag, count }), 4)
+  }
+
+  (:bag(bag), 2)
+}
+
+fn weight(tokens: [Text]) -> Bag? {
+  [number, word, ..] = tokens else return none
+  unit = try unit_named(word)
+  Bag { quantity: try Quantity.read(plain_number(number, unit != :g)), unit }
+}
+
+table unit_named(word: Str) -> Unit? {
+  "g" or "gr" or "gram" or "grams"     => :g
+  "kg" or "kilo" or "kilos" or "kilogram" or "kilograms" => :kg
+  "oz" or "ounce" or "ounces"          => :oz
+  "lb" or "lbs" or "pound" or "pounds" => :lb
+  else                                 => none
+}
+
+fn read_price(before: [Text], tokens: [Text]) -> (Term, Int)? {
+  (price, size) = try money(tokens)
+  after = tokens[size..]
+  if after is ["/" | "per", "100", "g", ..] { return (:pause, size + 3) }
+  if after is ["/" | "per", unit, ..] and unit_named(unit) is not none { return (:pause, size + 2) }
+  if after is ["off", ..] { return (:pause, size + 1) }
+
+  at = before.find_last_where(token => token is not ":" | "price" | "at")
+    else return (:price(price), size)
+  match before[at] {
+    "was" | "rrp" | "compare" | "from" | "starting" | "save" | "over" | "+" | "plus" =>
+      (:pause, size)
+    "now" | "sale" => (:sale_price(price), size)
+    else => (:price(price), size)
+  }
+}
+
+fn money(tokens: [Text]) -> (Price, Int)? {
+  [first, second, ..] = tokens else return none
+  rest = tokens[2..]
+  if currency_named(first) is some(currency) {
+    amount = try Amount.read(plain_number(second))
+    if rest is [word, ..] and is_currency_code(word) {
+      return (Price { amount, currency: word.upper_ascii() }, 3)
+    }
+
+    return (Price { amount, currency }, 2)
+  }
+
+  // In "lot 5 $18" the sign belongs to the next number, but not in "18 € 250 g" or "18 € 16 €".
+  if rest is [next, ..] and is_number(next) and read_bag(rest) is none and rest.get(1) != second {
+    return none
+  }
+
+  currency = try currency_named(second)
+  (Price { amount: try Amount.read(plain_number(first)), currency }, 2)
+}
+
+fn currency_named(token: Str) -> Text? {
+  match token {
+    "$" | "¥" | "kr" => token
+    "£" => "GBP"
+    "€" => "EUR"
+    "us$" => "USD"
+    "c$" | "ca$" => "CAD"
+    "a$" | "au$" => "AUD"
+    "nz$" => "NZD"
+    else => if is_currency_code(token) { token.upper_ascii() } else { none }
+  }
+}
+
+fn is_currency_code(token: Str) -> Bool {
+  token is "usd" | "cad" | "aud" | "nzd" | "sgd" | "hkd" | "twd" | "mxn" | "cop" | "clp" | "gbp"
+    | "eur" | "chf" | "dkk" | "nok" | "sek" | "isk" | "pln" | "czk" | "jpy" | "cny" | "zar"
+}
+
+fn read_interval(tokens: [Text]) -> (Term, Int)? {
+  ["every" | "each" | "per" | "/", next, ..] = tokens else return none
+  if interval_of("1", next) is some(interval) { return (:interval(interval), 2) }
+  (:interval(try interval_of(next, try tokens.get(2))), 3)
+}
+
+pub fn interval_of(number: Str, period: Str) -> Interval? {
+  count = match number {
+    "two" | "other" => 2
+    "three" => 3
+    "four" => 4
+    "six" => 6
+    "eight" => 8
+    else => try number.to_int()
+  }
+
+  if count < 1 { return none }
+
+  match period.trim_suffix("s") {
+    "day" => :days(count)
+    "week" | "wk" => :days(try count.checked_mul(7))
+    "fortnight" => :days(try count.checked_mul(14))
+    "month" | "mo" => :months(count)
+    "year" => :months(try count.checked_mul(12))
+    else => none
+  }
+}
+
+fn read_phrase(tokens: [Text]) -> (Term, Int)? {
+  for size in reverse 1..min(tokens.size, longest_phrase) + 1 {
+    if meaning_of(tokens[..size].join(" ")) is some(term) { return (term, size) }
+  }
+
+  none
+}
+
+const longest_phrase = 4
+
+fn meaning_of(phrase: Str) -> Term? {
+  match phrase {
+    "whole bean" | "whole beans" | "wholebean" | "unground" => :grind(:whole_bean)
+    "ground" | "pre ground" => :grind(:ground)
+    "beans" => :method(:whole_bean, phrase)
+    "espresso" => :method(:espresso, phrase)
+    "filter" | "drip" => :method(:filter, phrase)
+    "pour over" | "pourover" | "v 60" => :method(:pour_over, phrase)
+    "chemex" => :method(:chemex, phrase)
+    "french press" | "cafetiere" | "cafetière" | "plunger" => :method(:french_press, phrase)
+    "aeropress" => :method(:aeropress, phrase)
+    "moka pot" | "moka" | "stovetop" | "stove top" => :method(:moka_pot, phrase)
+    "cold brew" => :method(:cold_brew, phrase)
+    "turkish" => :method(:turkish, phrase)
+    "fine" => :method(:fine, phrase)
+    "medium" => :method(:medium, phrase)
+    "coarse" => :method(:coarse, phrase)
+    "one time" | "onetime" | "one off" | "once" | "single purchase" | "no subscription"
+      | "without subscription" | "without a subscription" | "non subscribers" => :one_time
+    "subscription" | "subscriptions" | "subscribe" | "subscriber" | "subscribers" | "recurring"
+      | "autoship" | "auto ship" => :subscription
+    "weekly" | "once a week" => :interval(:days(7))
+    "fortnightly" | "biweekly" | "bi weekly" => :interval(:days(14))
+    "monthly" | "once a month" => :interval(:months(1))
+    "quarterly" => :interval(:months(3))
+    "in stock" | "low stock" | "available now" => :availability(:in_stock)
+    "out of stock" | "sold out" | "not in stock" | "unavailable" | "not available" | "discontinued"
+      | "no longer available" | "when in stock" | "when back in stock" | "back in stock soon" =>
+        :availability(:out_of_stock)
+    "pre order" | "preorder" => :availability(:preorder)
+    "back order" | "backorder" | "backordered" => :availability(:backorder)
+    "a" | "and" | "at" | "for" | "of" | "on" | "or" | "per" | "the" | "with" | "your" | "each"
+      | "bag" | "bags" | "coffee" | "size" | "net" | "weight" | "grind" | "price" | "prices"
+      | "regular" | "sale" | "now" | "was" | "from" | "save" | "off" | "only" | "left" | "buy"
+      | "purchase" | "choose" | "select" | "deliver" | "delivered" | "per delivery" | "availability"
+      | "incl" | "inc" | "vat" | "add to cart" | "add to basket" | "add to bag" | "notify me"
+      | "ready to ship" | "ships today" | "ships tomorrow" | "cancel anytime" => :filler(phrase)
+    else => none
+  }
+}
+
+fn read_other(tokens: [Text]) -> (Term, Int) {
+  if tokens is [_, "%", ..] { return (:pause, 2) }
+  if tokens[0].char_list().any(is_in_word) { (:word(tokens[0]), 1) } else { (:pause, 1) }
+}

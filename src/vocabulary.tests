@@ -1,0 +1,43 @@
+fn bags(text: Str) -> Text {
+  terms_in(text).filter_map(term => if term is :bag(bag) { "{bag}" } else { none }).join("; ")
+}
+
+fn prices(text: Str) -> Text {
+  terms_in(text).filter_map(term => if term is :price(price) { "{price}" } else { none }).join("; ")
+}
+
+test "weights" {
+  expect bags("250g, 1 KG, 12-oz, 2\u{a0}lbs") == "250 g; 1 kg; 12 oz; 2 lb"
+  expect bags("0,25 kg 2.268kg 1,000 g") == "0.25 kg; 2.268 kg; 1000 g"
+  expect bags("2x250g or 250 g × 3") == "2 x 250 g; 3 x 250 g"
+  expect bags("1800 masl, 5 great cups, 99999999999999999999 g") == ""
+}
+
+test "prices" {
+  expect prices("$18, £9.50, 9,50 €, CA$20") == "$18.00; 9.50 GBP; 9.50 EUR; 20.00 CAD"
+  expect prices("$1,234.50 USD 1.234,50 EUR ¥1,800") == "1234.50 USD; 1234.50 EUR; ¥1800.00"
+  expect prices("Lot 5 $18") == "$18.00"
+  expect prices("18 € 250 g") == "18.00 EUR" and bags("18 € 250 g") == "250 g"
+}
+
+test "an amount that isn't what a bag costs is no price, and its unit is no bag" {
+  text = each("was $20", "From: $9", "save $2", "$2 off", "+ $5", "£3.80 / 100g", "$24 per lb")
+  expect prices(text) == "" and bags(text) == ""
+}
+
+test "a price may be given per bag size" {
+  expect prices("$18 / 250g") == "$18.00" and bags("$18 / 250g") == "250 g"
+}
+
+test "intervals" {
+  expect terms_in(each("every 2 weeks", "Every other week", "bi-weekly", "every 14 days"))
+    == [:interval(:days(14))]
+  expect terms_in(each("/mo", "per month", "once a month")) == [:interval(:months(1))]
+}
+
+test "the longest phrase wins" {
+  expect terms_in(each("Not in stock", "back in stock soon")) == [:availability(:out_of_stock)]
+  expect terms_in("no subscription") == [:one_time]
+}
+
+test "any text can be read" (text: Text) { _ = terms_in(text) }
