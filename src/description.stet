@@ -1,0 +1,154 @@
+// Everything that some wording says about an offer. Sources build an offer from several of these,
+// such as a row, its heading and the page's title.
+import unicode
+import ./offer { Availability, Location, Offer, Price, Source, normalize_code }
+import ./variant { Bag, Grind, Terms, Variant }
+import ./vocabulary { Term, is_number, terms_in }
+
+// No list but `name` has repeats.
+pub data Description {
+  bags: List<Bag> = [],
+  grinds: List<Grind> = [],
+  terms: List<Terms> = [],
+  codes: List<Text> = [],
+  prices: List<Price> = [],
+  availabilities: List<Availability> = [],
+  name: List<Text> = [],  // The words that mean none of the above.
+}
+
+pub fn describe(text: Str) -> Description { read(text, is_title: false) }
+
+// A title begins with the coffee's name, even if that's "Espresso".
+pub fn describe_title(text: Str) -> Description { read(text, is_title: true) }
+
+fn read(text: Str, is_title: Bool) -> Description {
+  (codes, wording) = split_codes(text)
+  terms = terms_in(wording)
+  var found = Description { codes }, sale_prices = List<Price>()
+  for at, term in terms {
+    match term {
+      :bag(bag) => found.bags.push_unique(bag)
+      :price(price) => found.prices.push_unique(price)
+      :sale_price(price) => sale_prices.push_unique(price)
+      :grind(grind) => found.grinds.push_unique(grind)
+      :method(grind, _) if not (is_title and at == 0) and names_grind(terms, at) => {
+        found.grinds.push_unique(grind)
+      }
+      :one_time => found.terms.push_unique(:one_time)
+      :subscription => found.terms.push_unique(:subscription(none))
+      :interval(interval) => found.terms.push_unique(:subscription(interval))
+      :availability(availability) => found.availabilities.push_unique(availability)
+      :word("available") if is_whole_phrase(terms, at) =>
+        found.availabilities.push_unique(:in_stock)
+      :method(_, word) | :word(word) => found.name.push(word)
+      :filler(_) | :pause => {}
+    }
+  }
+
+  if not sale_prices.is_empty() { found.prices = sale_prices }
+  found
+}
+
+// Returns the code of each "SKU: KEN-250", and the rest of the text.
+fn split_codes(text: Str) -> (List<Text>, Text) {
+  spaced = text.replace(":", " : ")
+  var codes = List<Text>(), rest = "", expects_code = false
+  for word in unicode.words(spaced) {
+    if word.equals_no_case_ascii("sku") or word.equals_no_case_ascii("(sku") {
+      expects_code = true
+    } else if not expects_code {
+      rest.add("{word} ")
+    } else if not word.trim_chars(around_code).is_empty() {
+      codes.push_unique(normalize_code(word.trim_chars(around_code)))
+      expects_code = false
+    }
+  }
+
+  (codes, rest)
+}
+
+const around_code = ascii_set(":#,;.)")
+
+// "Espresso" is a grind in "ground for espresso" and "250g / Espresso", but not in "House
+// Espresso".
+fn names_grind(terms: [Term], at: Int) -> Bool {
+  if terms.get(at + 1) is some(:filler("grind") | :grind(:ground)) { return true }
+
+  before = terms[..at].last_where(term => term is not :filler(_))
+  after = terms[at + 1..].first_where(term => term is not :filler(_))
+  before is not some(:word(_)) and after is not some(:word(_))
+}
+
+fn is_whole_phrase(terms: [Term], at: Int) -> Bool {
+  terms.get(at - 1) is none | some(:pause | :price(_)) and terms.get(at + 1) is none | some(:pause)
+}
+
+// A label, unlike a sentence about the coffee, has nothing but the vocabulary of offers.
+pub fn Description.is_label(self) -> Bool { @name.all(word => is_number(word)) }
+
+// Adds wording that has the same standing, such as another cell of the same row.
+pub fn Description.add(edit self, other: Description) {
+  add_new(edit @bags, other.bags)
+  add_new(edit @grinds, other.grinds)
+  add_new(edit @terms, other.terms)
+  add_new(edit @codes, other.codes)
+  add_new(edit @availabilities, other.availabilities)
+}
+
+fn add_new<T: Equal + Copy>(edit items: List<T>, others: [T]) {
+  from others
+
+  for other in others { items.push_unique(other) }
+}
+
+// Takes whatever this leaves unsaid from wording that's further away. A price is never inherited.
+pub fn Description.inherit(edit self, outer: Description) {
+  if @bags.is_empty() { @bags = outer.bags }
+  if @grinds.is_empty() { @grinds = outer.grinds }
+  if @terms.is_empty() { @terms = outer.terms }
+  if @codes.is_empty() { @codes = outer.codes }
+  if @availabilities.is_empty() { @availabilities = outer.availabilities }
+
+  // A "Subscribe" button under the heading "Every 2 weeks" has that interval.
+  if @terms is [:subscription(none)] {
+    @terms.extend(outer.terms.filter(terms => terms is :subscription(some(_))))
+  }
+}
+
+pub fn Description.variant(self) -> Variant {
+  is_one_size = @bags.all(a => @bags.all(b => a.is_same_size(b)))  // As "12 oz (340 g)" is.
+  grind: Grind? = match @grinds[..] {
+    [only] => only
+    [:ground, method] if method != :whole_bean => method
+    [method, :ground] if method != :whole_bean => method
+    else => none
+  }
+
+  Variant { bag: if is_one_size { @bags.first() } else { none }, grind, terms: combine(@terms) }
+}
+
+fn combine(stated: [Terms]) -> Terms {
+  if stated.all(terms => terms is :one_time) { return :one_time }
+  if not stated.all(terms => terms is :subscription(_)) { return :unclear }
+
+  sole(stated.filter(terms => terms is :subscription(some(_)))) else :subscription(none)
+}
+
+pub fn Description.offer(self, source: Source, location: Location) -> Offer {
+  // Wording that speaks of a subscription never makes a one-time offer, nor the other way round.
+  claim if result.variant.terms is :one_time { not @terms.any(terms => terms is :subscription(_)) }
+  claim if result.variant.terms is :subscription(_) { not @terms.has(:one_time) }
+
+  Offer {
+    source,
+    location,
+    variant: @variant(),
+    codes: @codes,
+    price: sole(@prices),
+    availability: sole(@availabilities),
+  }
+}
+
+fn sole<T: Copy>(items: [T]) -> T? {
+  if items is [only] { only } else { none }
+}

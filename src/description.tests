@@ -1,0 +1,44 @@
+fn variant_of(text: Str) -> Text { "{describe(text).variant()}" }
+
+test "a title gives a name and a variant" {
+  title = describe_title("Kenya Nyeri No. 2 - 12 oz (340 g) - Ground for filter - Monthly")
+  expect title.name == ["kenya", "nyeri", "no", "2"]
+  expect "{title.variant()}" == "12 oz, filter, subscription every month"
+}
+
+test "a way of brewing in a coffee's name is no grind" {
+  title = describe_title(each("House Espresso 250g", "Espresso - 250g", "250g Medium Roast"))
+  expect title.grinds.is_empty()
+  expect variant_of("Espresso Blend 250g / Filter") == "250 g, filter, one-time"
+  expect variant_of("Kenya espresso grind") == "no size, espresso, one-time"
+}
+
+test "wording that lists choices names none of them" {
+  expect variant_of("250g or 1kg, whole bean or ground") == "no size, one-time"
+  expect variant_of("weekly, monthly or quarterly") == "no size, subscription"
+  expect variant_of("One-time or subscription") == "no size, unclear terms"
+}
+
+test "a code isn't read as wording" {
+  row = describe("1 kg (SKU: ken-250g-monthly)")
+  expect row.codes == ["KEN-250G-MONTHLY"] and "{row.variant()}" == "1 kg, one-time"
+}
+
+test "a sale price replaces the regular one" {
+  expect describe("Regular price $20 Sale price $18").prices
+    == [Price { amount: 18, currency: "$" }]
+}
+
+test "'available' means in stock only by itself" {
+  expect describe("250g - Available").availabilities == [:in_stock]
+  expect describe("Available for pre-order").availabilities == [:preorder]
+  expect not describe("Subscription available").is_label()
+  expect describe("Only 3 left in stock").is_label()
+}
+
+test "nearer wording wins" {
+  var row = describe("1 kg, subscribe")
+  row.inherit(describe("250g, whole bean, every 2 weeks, $9"))
+  expect "{row.variant()}" == "1 kg, whole bean, subscription every 2 weeks"
+  expect row.prices.is_empty()
+}
