@@ -21,6 +21,24 @@ pub fn describe(text: Str) -> Description { read(text, is_title: false) }
 // A title begins with the coffee's name, even if that's "Espresso".
 pub fn describe_title(text: Str) -> Description { read(text, is_title: true) }
 
+// Reads a named detail, such as Grind: Espresso. Others, such as Roast: Espresso, say nothing.
+pub fn describe_detail(name: Str, value: Str) -> Description {
+  match name.lower_ascii()[..] {
+    "grind" | "grind type" | "grind size" => describe("{value} grind")
+    "size" | "bag size" | "weight" | "net weight" | "purchase" | "purchase type" => describe(value)
+    "subscription" | "frequency" | "delivery frequency" => {
+      is_denied = value.lower_ascii() is "" | "no" | "false" | "none"
+      var detail = describe("every {value}")
+      detail.inherit(Description {
+        terms: [if is_denied { :one_time } else { :subscription(none) }],
+      })
+
+      detail
+    }
+    else => Description {}
+  }
+}
+
 fn read(text: Str, is_title: Bool) -> Description {
   (codes, wording) = split_codes(text)
   terms = terms_in(wording)

@@ -132,6 +132,22 @@ fn money(tokens: [Text]) -> (Price, Int)? {
   (Price { amount: try Amount.read(plain_number(first)), currency }, 2)
 }
 
+// Reads a field that holds a price and nothing else, such as "18.00 USD", "$18" or "18.000".
+pub fn parse_price(text: Str) -> Price? {
+  tokens = tokenize(text)
+  [number] = tokens.filter(token => is_number(token)) else return none
+  currency = match tokens.filter(token => not is_number(token))[..] {
+    [] => ""
+    [code] if code.size == 3 and code.bytes.all(byte => byte.is_letter()) => code.upper_ascii()
+    [sign] => try currency_named(sign)
+    else => return none
+  }
+
+  // In data that's meant for machines, a point never separates thousands.
+  digits = plain_number(number, allows_three_places: number.has('.'))
+  Price { amount: try Amount.read(digits.without_trailing_zeros()), currency }
+}
+
 fn currency_named(token: Str) -> Text? {
   match token {
     "$" | "¥" | "kr" => token

@@ -41,3 +41,9 @@ test "the longest phrase wins" {
 }
 
 test "any text can be read" (text: Text) { _ = terms_in(text) }
+
+test "a price field is read exactly, or not at all" {
+  expect parse_price(each("1800", "1800.000", "1,800", "1.800,00")) == Price { amount: 1800 }
+  expect parse_price(each("9.5 usd", "US$9.50")) == Price { amount: 9.5, currency: "USD" }
+  expect parse_price(each("", "free", "-5 USD", "9.999 USD", "9 - 12", "1e5")) is none
+}
