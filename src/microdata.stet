@@ -1,0 +1,59 @@
+// HTML's microdata: items that have a type and properties, whose values may be other items.
+import ./document { Document, Node }
+
+pub type Microdata { pub readonly html: read Document, by_id: Map<Text, Int> }
+
+pub fn Microdata.new(html: Document) -> Microdata {
+  var by_id = Map<Text, Int>()
+  for at, node in reverse html.nodes {
+    if node.attributes.get("id") is some(id) { by_id[id] = at }
+  }
+
+  Microdata { html, by_id }
+}
+
+// `name` is the last part of a type's address, as in https://schema.org/Offer.
+pub fn has_type(node: Node, name: Str) -> Bool {
+  node.attribute("itemtype").words().any(address => last_segment(address) == name)
+}
+
+pub fn last_segment(address: Str) -> Str { address.cut_last('/').1 else address }
+
+pub fn is_product(node: Node) -> Bool {
+  ["Product", "ProductGroup", "ProductModel", "IndividualProduct"].any(name => has_type(node, name))
+}
+
+// Returns the elements that give an item's property. A nested item's properties are its own.
+pub fn Microdata.property(self, item: Int, name: Str) -> List<Int> {
+  referenced = @html.nodes[item].attribute("itemref").words().filter_map(id => @by_id.get(id))
+  var found = List<Int>()
+  for start in @html.children(item) + referenced {
+    var at = start
+    while at < @html.nodes[start].end {
+      node = @html.nodes[at]
+      if at != item and node.attribute("itemprop").words().has(name) { found.push(at) }
+      at = if node.attributes.has("itemscope") { node.end } else { at + 1 }
+    }
+  }
+
+  found.sort()
+  found.dedup()
+  found
+}
+
+// HTML allows `content` only on meta, but search engines accept it on any element.
+pub fn Microdata.value(self, element: Int) -> Text {
+  node = @html.nodes[element]
+  if node.attributes.get("content") is some(content) { return content.trim() }
+
+  match node.name[..] {
+    "a" | "area" | "link" => node.attribute("href").trim()
+    "data" | "meter" => node.attribute("value").trim()
+    else => @html.text_in(element)
+  }
+}
+
+// Returns a property's first value. A missing one reads as empty.
+pub fn Microdata.text(self, item: Int, name: Str) -> Text {
+  if @property(item, name).first() is some(element) { @value(element) } else { "" }
+}
