@@ -4,7 +4,7 @@ import unicode
 import ./markup { Event, Markup, Position }
 
 pub data Node {
-  name: Text,  // A tag's name, or else #document or #text.
+  name: Text,  // A tag's name, or else #document, #text or #erased.
   attributes: Map<Text, Text> = Map(),
   text: Text = "",
   position: Position,
@@ -44,6 +44,44 @@ pub fn Document.text_in(self, at: Int) -> Text {
 pub fn Document.those_in(self, outer: Int, indexes: [Int]) -> [Int] {
   end = @nodes[outer].end
   indexes[indexes.partition_point(at => at < outer)..indexes.partition_point(at => at < end)]
+}
+
+pub fn Document.find_all(self, accepts: fn(Node) -> Bool) -> List<Int> {
+  var found = List<Int>()
+  for at, node in @nodes {
+    if accepts(node) { found.push(at) }
+  }
+
+  found
+}
+
+// Returns the nearest of a node and its ancestors that passes the test.
+pub fn Document.closest(self, start: Int, accepts: fn(Node) -> Bool) -> Int? {
+  var at = start
+  while at != root {
+    if accepts(@nodes[at]) { return at }
+    at = @nodes[at].parent
+  }
+
+  none
+}
+
+// Empties a node and all that's inside it. Every index stays valid.
+pub fn Document.erase(edit self, outer: Int) {
+  for at in outer..@nodes[outer].end {
+    @nodes[at] = Node { ..@nodes[at], name: "#erased", attributes: Map(), text: "" }
+  }
+}
+
+// Whether a class or the id has one of `words` in it, as "product__sale-price" has "sale price".
+// A class such as "has-sale-price" describes something else, and doesn't count.
+pub fn Node.is_marked(self, words: [Str]) -> Bool {
+  names = "{@attribute("class")} {@attribute("id")}".lower_ascii()
+  names.words().any(name => {
+    spaced = " {name.replace("_", " ").replace("-", " ")} "
+    words.any(word => spaced.contains(" {word} "))
+      and not [" has ", " with ", " no "].any(word => spaced.contains(word))
+  })
 }
 
 // A missing attribute reads as empty.

@@ -1,0 +1,44 @@
+fn text_left(source: Str) -> Text {
+  without_panels(Document.from_html(source)).html.text_in(root)
+}
+
+const product = `itemscope itemtype="https://schema.org/Product"`
+
+test "each kind of panel is erased, wherever it is" {
+  panel = each(
+    "<div class='grid related-products'><h1>Peru</h1>250g $7</div>",
+    "<div id=shopify-section-product-recommendations>250g $7</div>",
+    "<product-recommendations>250g $7</product-recommendations>",
+    "<aside aria-label='You may also like'>250g $7</aside>",
+    "<div itemprop=isSimilarTo {product}><b itemprop=name>Kenya</b> 250g $7</div>",
+    "<section><h2>You may also like</h2><h2>Peru</h2>250g $7</section>",
+    "<section><div><h2>Customers also bought</h2>See all</div><ul><li>250g $7</ul></section>",
+    "<div {product}><b itemprop=name>Kenya Decaf</b> 250g $7</div>",
+    "<ul><li><a href=/peru>Peru</a> 250g $7<li><a href=/e>Espresso 250g $8</a></ul>",
+    "<div><h3><a href=/peru>Peru</a></h3><p>250g $7<p>1kg $20</div>",
+  )
+  expect text_left("{panel}<h1>Kenya</h1> $18") == "Kenya $18"
+  expect text_left("<div {product}><h1>Kenya</h1>{panel} $18</div>") == "Kenya $18"
+  expect text_left("<h1>Kenya</h1> $18{panel}") == "Kenya $18"
+}
+
+test "a bare heading's panel runs to the next heading of its level" {
+  source = "<h1>Kenya </h1><h2>Related</h2><h3>Peru</h3> $7 <h2>Sizes</h2> $18"
+  expect text_left(source) == "Kenya Sizes $18"
+}
+
+test "the main coffee's own parts are kept" {
+  part = each(
+    "<div class=has-related-products>$18</div>",
+    "<li class=recommended>$18</li>",
+    "<li><a href=/cart/add>250g</a> $18</li>",
+    "<div><a href=/help>Size guide</a> <p>$18 <p>$60</div>",
+    "<div {product}><b itemprop=name>Kenya 250g</b> $18</div>",
+  )
+  expect text_left("<h1>Kenya</h1>{part}").contains("$18")
+}
+
+test "the logo isn't the coffee's name" {
+  html = Document.from_html("<header><h1>Hilltop</h1></header><h1>Kenya AA 250g</h1>")
+  expect without_panels(html).name == ["kenya", "aa"]
+}
