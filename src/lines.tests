@@ -1,0 +1,39 @@
+fn seen(source: Str) -> List<Text> {
+  visible_lines(Document.from_html(source)).map(line => line.text)
+}
+
+test "blocks and breaks end a line, and inline elements don't" {
+  expect seen("<div>a <b>b</b><p>c<br>d</p>e</div><optgroup label=f><option>g")
+    == ["a b", "c", "d", "e", "f", "g"]
+}
+
+test "a price may be split among elements" {
+  expect seen("<b>$18.00</b><b>250g</b>") == ["$18.00 250g"]
+  expect seen(each("$18<sup>50</sup>", "$18<small>.50</small>")) == ["$18.50"]
+}
+
+test "what a shopper can't see or would pass over is left out" {
+  part = each(
+    "<script>'$9'</script>",
+    "<b hidden><i>$9</i></b>",
+    "<b style='DISPLAY: none'>$9</b>",
+    "<del>$9</del>",
+    "<b class=price--compare-at>$9</b>",
+    "<nav>Subscriptions</nav>",
+    "<form><input type=email><button>Subscribe</button></form>",
+    "<footer>Cart $0</footer>",
+  )
+  expect seen("{part} $18") == ["$18"]
+}
+
+test "choices know whether they're selected" {
+  source = each(
+    "<select><option>yes<option>no</select>",
+    "<select><option>no<option selected>yes</select>",
+    "<label><input type=radio checked>yes</label><label><input type=radio><p>no</label>",
+    "<input type=radio id=a><label for=a>no</label><label>yes</label>",
+  )
+  for line in visible_lines(Document.from_html(source)) {
+    expect line.is_unchosen == (line.text == "no")
+  }
+}
