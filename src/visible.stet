@@ -1,0 +1,264 @@
+// Finds the offers that a page shows. Each price is described by the wording nearest to it: its own
+// line, its card, the headings and labels that lead up to it, and the labels that follow it.
+import ./description { Description, describe, describe_title }
+import ./document { Document, root }
+import ./lines { Line, visible_lines }
+import ./offer { normalize_code }
+import ./panels { MainContent }
+import ./variant { Variant }
+
+// What a page says about one offer, and the node where its price is.
+pub data Listing { at: Int, description: Description }
+
+type Role = price | heading(level: Int) | label | prose
+
+type Wording { at: Int, block: Int, role: Role, description: Description }
+
+// `prices` has the node of each price, in order.
+type Layout { content: read MainContent, lines: List<Wording>, prices: List<Int> }
+
+pub fn visible_listings(content: MainContent) -> List<Listing> {
+  lines = visible_lines(content.html).map(line => classify(content, line))
+  prices = lines.filter(line => line.role is :price).map(line => line.at)
+  layout = Layout { content, lines, prices }
+
+  var listings = List<Listing>(), lead_in = LeadIn {}, index = 0
+  while index < layout.lines.size {
+    line = layout.lines[index]
+    lead_in.move_to(content.html, line.at)
+    index += 1
+    if line.role is :price {
+      card = layout.card_of(line.at)
+      while layout.lines.get(index) is some(next) and content.html.contains(card, next.at) {
+        index += 1
+      }
+
+      var description = layout.describe_card(line, card)
+      lead_in.describe(edit description, is_only_price: layout.prices.size == 1)
+      index += layout.describe_by_following(edit description, card, layout.lines[index..])
+      layout.describe_by_prose(edit description, card)
+      listings.push(Listing { at: line.at, description })
+    } else if layout.leads_in(line) {
+      lead_in.add(line, layout.owner_of(line))
+    }
+  }
+
+  listings
+}
+
+fn classify(content: MainContent, line: Line) -> Wording {
+  is_title = line.block == content.title
+  var description = if is_title { describe_title(line.text) } else { describe(line.text) }
+  if description.name == content.name { description.name = [] }
+  role = role_of(content.html, line, description)
+
+  // A page's price is for the chosen size and terms, but for any of the grinds on its menu.
+  if role is not :price and line.is_unchosen {
+    description = Description { grinds: description.grinds }
+  }
+
+  if description.name.has("newsletter") { description.terms = [] }
+
+  Wording { at: line.at, block: line.block, role, description }
+}
+
+fn role_of(html: Document, line: Line, said: Description) -> Role {
+  block = html.nodes[line.block]
+  elements = [html.nodes[line.at].parent, line.block]
+  if not said.prices.is_empty() {
+    is_offer = said.is_label()
+      or not (said.bags.is_empty() and said.codes.is_empty())
+      or block.name is "td" | "dd" | "option"
+      or (block.name is "li" | "label" and not (said.grinds.is_empty() and said.terms.is_empty()))
+      or elements.any(at => html.nodes[at].is_marked(["price"]))
+    return if is_offer { :price } else { :prose }
+  }
+
+  if block.heading_level() is some(level) { return :heading(level) }
+  if block.name is "legend" | "caption" | "optgroup" | "summary" | "dt" { return :heading(7) }
+
+  is_label = said.is_label()
+    or line.text.ends_with(":")
+    or elements.any(at => html.nodes[at].is_marked(["stock", "availability"]))
+  if is_label { :label } else { :prose }
+}
+
+fn Layout.price_count(self, element: Int) -> Int { @content.html.those_in(element, @prices).size }
+
+// A price's card is the largest node around it that has no other price, and not the page's title.
+fn Layout.card_of(self, price: Int) -> Int {
+  var card = price
+  loop {
+    parent = @content.html.nodes[card].parent
+    if parent == root or @price_count(parent) > 1 or @content.holds_title(parent) { return card }
+
+    card = parent
+  }
+}
+
+// Returns the largest node around a line that has no price.
+fn Layout.branch_of(self, line: Wording) -> Int {
+  var branch = line.at
+  loop {
+    parent = @content.html.nodes[branch].parent
+    if parent == root or @price_count(parent) > 0 { return branch }
+
+    branch = parent
+  }
+}
+
+// Returns the smallest node around a line that has a price.
+fn Layout.owner_of(self, line: Wording) -> Int {
+  if @price_count(line.at) > 0 { line.at } else { @content.html.nodes[@branch_of(line)].parent }
+}
+
+fn Layout.lines_in(self, element: Int) -> [Wording] {
+  end = @content.html.nodes[element].end
+  first = @lines.partition_point(line => line.at < element)
+  @lines[first..@lines.partition_point(line => line.at < end)]
+}
+
+// Works outward from the price, so that nearer labels win.
+fn Layout.describe_card(self, price: Wording, card: Int) -> Description {
+  var description = price.description, element = price.at
+  while element != card {
+    element = @content.html.nodes[element].parent
+    var labels = Description {}
+    for line in @lines_in(element) {
+      is_late_invitation = line.at > price.at and line.is_invitation()
+      if line.role is :label | :heading(_) and not is_late_invitation {
+        labels.add(line.description)
+      }
+    }
+
+    code = @content.html.nodes[element].attribute("data-sku")
+    if not code.is_blank() { labels.codes.push_unique(normalize_code(code)) }
+    description.inherit(labels)
+  }
+
+  description
+}
+
+// A bare "Subscribe" after a price may describe that price, or advertise a different one.
+fn Wording.is_invitation(self) -> Bool { @description.terms is [:subscription(none)] }
+
+fn Wording.as_afterthought(self) -> Description {
+  if @is_invitation() { Description { ..@description, terms: [:unclear] } } else { @description }
+}
+
+// Takes the labels after a card, up to those that introduce the next price, and returns how many of
+// `following` it has used up.
+fn Layout.describe_by_following(
+  self,
+  edit description: Description,
+  card: Int,
+  following: [Wording],
+) -> Int {
+  parent = @content.html.nodes[card].parent
+  size = following.find_where(line => {
+    line.role is :price | :heading(_) or @owner_of(line) != parent
+  }) else following.size
+
+  // Labels just before a heading can't be introducing the price that's under it.
+  leads_to_price = following.get(size) is some(next)
+    and @content.html.contains(parent, next.at)
+    and (next.role is :price or @owner_of(next) != parent)
+
+  var labels = Description {}, used = 0
+  for line in following[..size] {
+    said = line.description
+    if line.role is :label and not @is_unpriced_row(line) {
+      has_size = not (description.bags.is_empty() and labels.bags.is_empty())
+      is_new_variant = not (said.grinds.is_empty() and said.terms.is_empty())
+        or (has_size and not said.bags.is_empty())
+      if leads_to_price and is_new_variant { break }
+
+      labels.add(line.as_afterthought())
+    }
+
+    used += 1
+  }
+
+  inherit_nearby(edit description, labels)
+  used
+}
+
+// The last resorts are the page's title, and then whatever else is in the card.
+fn Layout.describe_by_prose(self, edit description: Description, card: Int) {
+  if @content.title is some(title) {
+    for line in @lines_in(title) { inherit_nearby(edit description, line.description) }
+  }
+
+  for line in @lines_in(card) { inherit_nearby(edit description, line.as_afterthought()) }
+}
+
+// A row such as "1 kg, sold out" among priced ones is a variant of its own, and describes no other.
+fn Layout.is_unpriced_row(self, line: Wording) -> Bool {
+  @content.html.nodes[@branch_of(line)].name is "li" | "option"
+    and not (line.description.bags.is_empty() and line.description.availabilities.is_empty())
+}
+
+// Wording that names another size or grind doesn't pass on its stock or its code.
+fn inherit_nearby(edit description: Description, nearby: Description) {
+  variant = description.variant()
+  is_about_this = Variant { ..variant, terms: :one_time }.is_compatible(Variant {
+    ..nearby.variant(),
+    terms: :one_time,
+  })
+
+  description.inherit(
+    if is_about_this { nearby } else { Description { ..nearby, codes: [], availabilities: [] } }
+  )
+}
+
+// Whether a line describes the prices that follow it. A heading doesn't reach past its own section.
+fn Layout.leads_in(self, line: Wording) -> Bool {
+  if line.role is :prose or @is_unpriced_row(line) { return false }
+  if line.role is :label | :heading(1) { return true }
+
+  section = @content.html.closest(line.at, node => {
+    node.name is "section" | "article" | "aside" | "details"
+  })
+
+  @price_count(section else root) > 0
+}
+
+// The headings and labels that are in force at some point in a page, from the outermost in.
+type LeadIn { steps: List<Step> = [], follows_price: Bool = false }
+
+// A heading, or a run of labels. It's in force until the end of the node `owner`.
+type Step { heading_level: Int?, description: Description, owner: Int }
+
+fn LeadIn.move_to(edit self, html: Document, at: Int) {
+  while @steps.last() is some(step) and not html.contains(step.owner, at) { _ = @steps.pop() }
+}
+
+fn LeadIn.add(edit self, line: Wording, owner: Int) {
+  if line.role is :heading(level) {
+    // A heading ends the section before it, but one in a card doesn't end the section around it.
+    ended = @steps.find_where(step => {
+      level == 1 or (step.owner == owner and step.heading_level is some(other) and other >= level)
+    })
+
+    @steps.truncate(ended else @steps.size)
+    @steps.push(Step { heading_level: level, description: line.description, owner })
+  } else if not @follows_price
+      and edit @steps.last() is some(run)
+      and run.heading_level is none
+      and run.owner == owner {
+    run.description.add(line.description)
+  } else {
+    @steps.push(Step { heading_level: none, description: line.description, owner })
+  }
+
+  @follows_price = false
+}
+
+fn LeadIn.describe(edit self, edit description: Description, is_only_price: Bool) {
+  own_codes = description.codes
+  for step in reverse @steps { inherit_nearby(edit description, step.description) }
+
+  // A code above several prices is just that of whichever variant is selected.
+  if not is_only_price { description.codes = own_codes }
+  @follows_price = true
+}

@@ -1,0 +1,84 @@
+import ./offer { Location }
+import ./panels { without_panels }
+
+// Returns each offer as "variant: price availability codes", leaving out what isn't stated.
+fn shown(body: Str, title: Str = "<h1>Kenya</h1>") -> List<Text> {
+  content = without_panels(Document.from_html("{title}{body}"))
+  visible_listings(content).map(listing => {
+    said = listing.description
+    facts = said.prices.map(price => "{price}") + said.availabilities.map(stock => "{stock.label}")
+    "{said.variant()}: {(facts + said.codes).join(" ")}"
+  })
+}
+
+test "a price is described by its own line" {
+  expect shown(
+    "<ul><li data-sku=k1>250g whole bean $18 in stock<li>1kg espresso $55 a bag, monthly"
+  )
+    == [
+      "250 g, whole bean, one-time: $18.00 in stock K1",
+      "1 kg, espresso, subscription every month: $55.00",
+    ]
+}
+
+test "cards and flat layouts keep each size with its own price and stock" {
+  body = each(
+    "<div><h3>250g</h3><p>$18<p>In stock</div><div><p>Sold out<p>$60<p>1kg</div>",
+    "<h3>250g</h3><p>$18<p>In stock<h3>1kg</h3><p>$60<p>Sold out",
+    "<p>250g<br>$18<br>In stock<br>1kg<br>$60<br>Sold out",
+    "<p>250g<p>In stock<p>$18<p>1kg<p>Sold out<p>$60",
+    "<p>$18<p>250g<p>In stock<p>$60<p>1kg<p>Sold out",
+    "<dl><dt>250g<dd>$18<dd>In stock<dt>1kg<dd>$60<dd>Sold out</dl>",
+  )
+  expect shown(body) == ["250 g, one-time: $18.00 in stock", "1 kg, one-time: $60.00 out of stock"]
+}
+
+test "a heading gives its terms to its own section and no other" {
+  body = each(
+    "<h2>Subscribe and save 10%</h2><p>250g $16<p>1kg $54<h2>Sizes</h2><p>250g $18",
+    "<div><p>Subscription<ul><li>250g $16<li>1kg $54</ul></div><p>250g $18",
+    "<div><h3>Subscribe</h3><div><h3>250g</h3>$16</div><div><h3>1kg</h3>$54</div></div>250g $18",
+    "<select><optgroup label=Subscription><option>250g $16<option>1kg $54</optgroup><option>250g $18",
+    "<p>Our subscribers pay less:<p>250g $16<p>1kg $54<p>Buy once<p>250g $18",
+  )
+  expect shown(body)
+    == ["250 g, subscription: $16.00", "1 kg, subscription: $54.00", "250 g, one-time: $18.00"]
+}
+
+test "a lone price is for the chosen size and terms, and any grind" {
+  body = """
+    <p>$60<p>SKU: K-1KG <select><option>250g - sold out<option selected>1kg</select>
+    <select><option>Whole bean<option>Filter</select>
+    <label><input type=radio checked>One-time</label><label><input type=radio>Subscribe</label>
+    """
+  expect shown(each(body, "<div>{body}</div>")) == ["1 kg, one-time: $60.00 K-1KG"]
+}
+
+test "prose and newsletters don't make or describe offers" {
+  other = each(
+    "<p>Free shipping on orders above $40",
+    "<p>Gift wrap $3",
+    "<p>Try 15 g as espresso, or subscribe for more.",
+    "<h2>Subscribe to our newsletter</h2>",
+    "<section><h2>Why subscribe?</h2></section>",
+  )
+  expect shown("{other}<p>$18{other}", title: "<p>Subscribe & save<h1>Kenya 250g</h1>")
+    == ["250 g, one-time: $18.00"]
+}
+
+test "an invitation to subscribe after a price leaves its terms unclear" {
+  body = "<p>250g $18</p><button>Subscribe & save</button>"
+  expect shown(each(body, "<div>{body}</div>")) == ["250 g, unclear terms: $18.00"]
+  expect shown("<p>250g $16<p>Delivered monthly") == ["250 g, subscription every month: $16.00"]
+}
+
+test "a sold-out size with no price doesn't describe its neighbors" {
+  tag = each("li", "div")
+  expect shown("<ul><{tag}>250g $18</{tag}><{tag}>500g sold out</{tag}><{tag}>1kg $60</{tag}></ul>")
+    == ["250 g, one-time: $18.00", "1 kg, one-time: $60.00"]
+}
+
+test "a badge above the prices covers them all, but a code there doesn't" {
+  expect shown("<p>Sold out<p>SKU: K1<ul><li>250g $18<li>1kg $60</ul>")
+    == ["250 g, one-time: $18.00 out of stock", "1 kg, one-time: $60.00 out of stock"]
+}
