@@ -1,10 +1,12 @@
 // Finds the offers that a page shows. Each price is described by the wording nearest to it: its own
-// line, its card, the headings and labels that lead up to it, and the labels that follow it.
+// line, its card, its row and column, the headings and labels that lead up to it, and the labels
+// that follow it.
 import ./description { Description, describe, describe_title }
 import ./document { Document, root }
 import ./lines { Line, visible_lines }
 import ./offer { normalize_code }
 import ./panels { MainContent }
+import ./tables { Cell, cells_in_row, cells_of, is_cell, is_table }
 import ./variant { Variant }
 
 // What a page says about one offer, and the node where its price is.
@@ -15,12 +17,18 @@ type Role = price | heading(level: Int) | label | prose
 type Wording { at: Int, block: Int, role: Role, description: Description }
 
 // `prices` has the node of each price, in order.
-type Layout { content: read MainContent, lines: List<Wording>, prices: List<Int> }
+type Layout {
+  content: read MainContent,
+  lines: List<Wording>,
+  prices: List<Int>,
+  tables: Map<Int, List<Cell>>,
+}
 
 pub fn visible_listings(content: MainContent) -> List<Listing> {
   lines = visible_lines(content.html).map(line => classify(content, line))
   prices = lines.filter(line => line.role is :price).map(line => line.at)
-  layout = Layout { content, lines, prices }
+  cells = Map.of(content.html.find_all(is_table), at => (at, cells_of(content.html, at)))
+  layout = Layout { content, lines, prices, tables: cells }
 
   var listings = List<Listing>(), lead_in = LeadIn {}, index = 0
   while index < layout.lines.size {
@@ -34,6 +42,7 @@ pub fn visible_listings(content: MainContent) -> List<Listing> {
       }
 
       var description = layout.describe_card(line, card)
+      layout.describe_by_table(edit description, line.at)
       lead_in.describe(edit description, is_only_price: layout.prices.size == 1)
       index += layout.describe_by_following(edit description, card, layout.lines[index..])
       layout.describe_by_prose(edit description, card)
@@ -76,6 +85,7 @@ fn role_of(html: Document, line: Line, said: Description) -> Role {
 
   if block.heading_level() is some(level) { return :heading(level) }
   if block.name is "legend" | "caption" | "optgroup" | "summary" | "dt" { return :heading(7) }
+  if is_cell(block) and cells_in_row(html, block.parent).size == 1 { return :heading(8) }
 
   is_label = said.is_label()
     or line.text.ends_with(":")
@@ -86,14 +96,17 @@ fn role_of(html: Document, line: Line, said: Description) -> Role {
 fn Layout.price_count(self, element: Int) -> Int { @content.html.those_in(element, @prices).size }
 
 // A price's card is the largest node around it that has no other price, and not the page's title.
+// It's no larger than a table's cell.
 fn Layout.card_of(self, price: Int) -> Int {
   var card = price
-  loop {
+  while not is_cell(@content.html.nodes[card]) {
     parent = @content.html.nodes[card].parent
-    if parent == root or @price_count(parent) > 1 or @content.holds_title(parent) { return card }
+    if parent == root or @price_count(parent) > 1 or @content.holds_title(parent) { break }
 
     card = parent
   }
+
+  card
 }
 
 // Returns the largest node around a line that has no price.
@@ -131,12 +144,55 @@ fn Layout.describe_card(self, price: Wording, card: Int) -> Description {
       }
     }
 
-    code = @content.html.nodes[element].attribute("data-sku")
-    if not code.is_blank() { labels.codes.push_unique(normalize_code(code)) }
+    labels.add(@describe_attributes(element))
     description.inherit(labels)
   }
 
   description
+}
+
+fn Layout.describe_attributes(self, element: Int) -> Description {
+  code = @content.html.nodes[element].attribute("data-sku")
+  if code.is_blank() { Description {} } else { Description { codes: [normalize_code(code)] } }
+}
+
+// Adds what the unpriced cells of a price's row say, and then the headers of its column.
+fn Layout.describe_by_table(self, edit description: Description, price: Int) {
+  html = @content.html
+  cells = @tables.get(html.closest(price, is_table) else return) else panic("every table is listed")
+  own = cells.first_where(cell => html.contains(cell.at, price)) else return
+  column = @describe_column(cells, own)
+
+  var row = @describe_attributes(html.nodes[own.at].parent)
+  for cell in cells.filter(cell => cell.rows.overlaps(own.rows)) {
+    // "Sold out" in a column of prices, or in another variant's, isn't about the whole row.
+    has_prices =
+      cells.any(other => other.columns.overlaps(cell.columns) and @price_count(other.at) > 0)
+    variant = @describe_column(cells, cell).variant()
+    if not has_prices and (variant == Variant {} or variant == column.variant()) {
+      for line in @lines_in(cell.at) { row.add(line.description) }
+    }
+  }
+
+  description.inherit(row)
+  description.inherit(column)
+}
+
+fn Layout.describe_column(self, cells: [Cell], own: Cell) -> Description {
+  var headers = Description {}
+  for cell in reverse cells {
+    is_above = cell.rows.end <= own.rows.start and cell.columns.overlaps(own.columns)
+    if is_above and cell.is_in_header and @is_header_row(@content.html.nodes[cell.at].parent) {
+      for line in @lines_in(cell.at) { headers.inherit(line.description) }
+    }
+  }
+
+  Description { ..headers, availabilities: [] }
+}
+
+// A row with one cell is read as a heading instead, which lasts only until the next such row.
+fn Layout.is_header_row(self, row: Int) -> Bool {
+  @price_count(row) == 0 and cells_in_row(@content.html, row).size > 1
 }
 
 // A bare "Subscribe" after a price may describe that price, or advertise a different one.
@@ -167,7 +223,7 @@ fn Layout.describe_by_following(
   var labels = Description {}, used = 0
   for line in following[..size] {
     said = line.description
-    if line.role is :label and not @is_unpriced_row(line) {
+    if line.role is :label and not @is_self_contained(line) {
       has_size = not (description.bags.is_empty() and labels.bags.is_empty())
       is_new_variant = not (said.grinds.is_empty() and said.terms.is_empty())
         or (has_size and not said.bags.is_empty())
@@ -192,10 +248,15 @@ fn Layout.describe_by_prose(self, edit description: Description, card: Int) {
   for line in @lines_in(card) { inherit_nearby(edit description, line.as_afterthought()) }
 }
 
-// A row such as "1 kg, sold out" among priced ones is a variant of its own, and describes no other.
-fn Layout.is_unpriced_row(self, line: Wording) -> Bool {
-  @content.html.nodes[@branch_of(line)].name is "li" | "option"
-    and not (line.description.bags.is_empty() and line.description.availabilities.is_empty())
+// A table's cell describes only its row or column, and an item such as "1 kg, sold out" among
+// priced ones is a variant of its own.
+fn Layout.is_self_contained(self, line: Wording) -> Bool {
+  said = line.description
+  match @content.html.nodes[@branch_of(line)].name[..] {
+    "td" | "th" | "tr" | "thead" | "tbody" => line.role is :label
+    "li" | "option" => not (said.bags.is_empty() and said.availabilities.is_empty())
+    else => false
+  }
 }
 
 // Wording that names another size or grind doesn't pass on its stock or its code.
@@ -213,7 +274,7 @@ fn inherit_nearby(edit description: Description, nearby: Description) {
 
 // Whether a line describes the prices that follow it. A heading doesn't reach past its own section.
 fn Layout.leads_in(self, line: Wording) -> Bool {
-  if line.role is :prose or @is_unpriced_row(line) { return false }
+  if line.role is :prose or @is_self_contained(line) { return false }
   if line.role is :label | :heading(1) { return true }
 
   section = @content.html.closest(line.at, node => {

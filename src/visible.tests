@@ -82,3 +82,27 @@ test "a badge above the prices covers them all, but a code there doesn't" {
   expect shown("<p>Sold out<p>SKU: K1<ul><li>250g $18<li>1kg $60</ul>")
     == ["250 g, one-time: $18.00 out of stock", "1 kg, one-time: $60.00 out of stock"]
 }
+
+test "a price in a table is described by its row and its column" {
+  rows = each(
+    "<tr><th>Size<th>Price<th>Subscription<tr><td>250g<td>$18<td>$16",
+    "<tr><td><td>1kg<td>250g<tr><td>Once<td>Sold out<td>$18<tr><td>Subscribe<td>$54 off<td>$16",
+    "<tr><td rowspan=2>250g<td>$18<td>One-time<tr><td>$16<td>Subscription",
+    "<thead><tr><td><td colspan=2>250g<tr><td><td>Once<td>Subscribe<tbody><tr><td><td>$18<td>$16",
+    "<tr><th colspan=2>One-time<tr><td>250g<td>$18<tr><th colspan=2>Subscribe<tr><td>250g<td>$16",
+  )
+  expect shown("<table>{rows}</table>")
+    == ["250 g, one-time: $18.00", "250 g, subscription: $16.00"]
+}
+
+test "a row's stock and code stay in that row" {
+  body = """
+    <table><caption>Whole bean</caption>
+    <tr><td>100g<td>Sold out<td>
+    <tr data-sku=K1><td>250g<td>$18<td>Pre-order
+    <tr><td>1kg<td>$60<td>
+    </table>
+    """
+  expect shown(body)
+    == ["250 g, whole bean, one-time: $18.00 preorder K1", "1 kg, whole bean, one-time: $60.00"]
+}
