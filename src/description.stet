@@ -16,6 +16,9 @@ pub data Description {
   name: List<Text> = [],  // The words that mean none of the above.
 }
 
+// What a page says about one offer, the node where its price is, and any fields that made no sense.
+pub data Listing { at: Int, description: Description, unreadable: List<Text> = [] }
+
 pub fn describe(text: Str) -> Description { read(text, is_title: false) }
 
 // A title begins with the coffee's name, even if that's "Espresso".
@@ -130,6 +133,17 @@ pub fn Description.inherit(edit self, outer: Description) {
   // A "Subscribe" button under the heading "Every 2 weeks" has that interval.
   if @terms is [:subscription(none)] {
     @terms.extend(outer.terms.filter(terms => terms is :subscription(some(_))))
+  }
+}
+
+// Like `inherit`, but wording that names another size or grind doesn't pass on its stock or code.
+pub fn Description.inherit_nearby(edit self, nearby: Description) {
+  mine = Variant { ..@variant(), terms: :one_time }
+  theirs = Variant { ..nearby.variant(), terms: :one_time }
+  if mine.is_compatible(theirs) {
+    @inherit(nearby)
+  } else {
+    @inherit(Description { ..nearby, codes: [], availabilities: [] })
   }
 }
 

@@ -1,16 +1,13 @@
 // Finds the offers that a page shows. Each price is described by the wording nearest to it: its own
 // line, its card, its row and column, the headings and labels that lead up to it, and the labels
 // that follow it.
-import ./description { Description, describe, describe_title }
+import ./description { Description, Listing, describe, describe_title }
 import ./document { Document, root }
 import ./lines { Line, visible_lines }
 import ./offer { normalize_code }
 import ./panels { MainContent }
 import ./tables { Cell, cells_in_row, cells_of, is_cell, is_table }
 import ./variant { Variant }
-
-// What a page says about one offer, and the node where its price is.
-pub data Listing { at: Int, description: Description }
 
 type Role = price | heading(level: Int) | label | prose
 
@@ -235,17 +232,17 @@ fn Layout.describe_by_following(
     used += 1
   }
 
-  inherit_nearby(edit description, labels)
+  description.inherit_nearby(labels)
   used
 }
 
 // The last resorts are the page's title, and then whatever else is in the card.
 fn Layout.describe_by_prose(self, edit description: Description, card: Int) {
   if @content.title is some(title) {
-    for line in @lines_in(title) { inherit_nearby(edit description, line.description) }
+    for line in @lines_in(title) { description.inherit_nearby(line.description) }
   }
 
-  for line in @lines_in(card) { inherit_nearby(edit description, line.as_afterthought()) }
+  for line in @lines_in(card) { description.inherit_nearby(line.as_afterthought()) }
 }
 
 // A table's cell describes only its row or column, and an item such as "1 kg, sold out" among
@@ -257,19 +254,6 @@ fn Layout.is_self_contained(self, line: Wording) -> Bool {
     "li" | "option" => not (said.bags.is_empty() and said.availabilities.is_empty())
     else => false
   }
-}
-
-// Wording that names another size or grind doesn't pass on its stock or its code.
-fn inherit_nearby(edit description: Description, nearby: Description) {
-  variant = description.variant()
-  is_about_this = Variant { ..variant, terms: :one_time }.is_compatible(Variant {
-    ..nearby.variant(),
-    terms: :one_time,
-  })
-
-  description.inherit(
-    if is_about_this { nearby } else { Description { ..nearby, codes: [], availabilities: [] } }
-  )
 }
 
 // Whether a line describes the prices that follow it. A heading doesn't reach past its own section.
@@ -317,7 +301,7 @@ fn LeadIn.add(edit self, line: Wording, owner: Int) {
 
 fn LeadIn.describe(edit self, edit description: Description, is_only_price: Bool) {
   own_codes = description.codes
-  for step in reverse @steps { inherit_nearby(edit description, step.description) }
+  for step in reverse @steps { description.inherit_nearby(step.description) }
 
   // A code above several prices is just that of whichever variant is selected.
   if not is_only_price { description.codes = own_codes }

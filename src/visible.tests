@@ -1,14 +1,9 @@
-import ./offer { Location }
 import ./panels { without_panels }
+import ./samples { summary }
 
-// Returns each offer as "variant: price availability codes", leaving out what isn't stated.
 fn shown(body: Str, title: Str = "<h1>Kenya</h1>") -> List<Text> {
   content = without_panels(Document.from_html("{title}{body}"))
-  visible_listings(content).map(listing => {
-    said = listing.description
-    facts = said.prices.map(price => "{price}") + said.availabilities.map(stock => "{stock.label}")
-    "{said.variant()}: {(facts + said.codes).join(" ")}"
-  })
+  visible_listings(content).map(summary)
 }
 
 test "a price is described by its own line" {

@@ -1,0 +1,195 @@
+// Finds the offers in a page's microdata, by following schema.org's nesting: a ProductGroup has
+// Products, which have Offers or AggregateOffers of them, which have price specifications.
+import ./description { Description, Listing, describe, describe_detail, describe_title }
+import ./microdata { Microdata, has_type, is_product, last_segment }
+import ./offer { Availability, Price, normalize_code }
+import ./panels { MainContent }
+import ./variant { Interval, Terms }
+import ./vocabulary { interval_of, parse_price }
+
+pub fn annotated_listings(content: MainContent) -> List<Listing> {
+  items = Microdata(content.html)
+  var listings = List<Listing>()
+  for product in content.html.find_all(is_product) {
+    var about_product = describe_item(items, product, content.name)
+    if group_of(items, product) is some(group) {
+      about_product.inherit(Description { ..describe_item(items, group, content.name), codes: [] })
+    }
+
+    // A product with several offers and no size has the code of its first variant, or of none.
+    offers = offers_of(items, product)
+    if offers.size > 1 and about_product.bags.is_empty() { about_product.codes = [] }
+
+    for offer in offers {
+      var description = describe_item(items, offer, content.name)
+      for offered in items.property(offer, "itemOffered") {
+        description.inherit(describe_item(items, offered, content.name))
+      }
+
+      description.inherit_nearby(about_product)
+      listings.append(list_prices(items, offer, description))
+    }
+  }
+
+  listings.sorted_by(listing => listing.at)
+}
+
+fn group_of(items: Microdata, product: Int) -> Int? {
+  items.property(product, "isVariantOf").first()
+    else items.html.closest(items.html.nodes[product].parent, is_product)
+}
+
+// An AggregateOffer's own lowest and highest prices aren't those of any one variant.
+fn offers_of(items: Microdata, product: Int) -> List<Int> {
+  items.property(product, "offers").flat_map(offer => {
+    if has_type(items.html.nodes[offer], "AggregateOffer") {
+      items.property(offer, "offers")
+    } else {
+      [offer]
+    }
+  })
+}
+
+fn describe_item(items: Microdata, item: Int, coffee: [Text]) -> Description {
+  // A name may be a full title, as in "Espresso 250g", or just a variant, as in "Espresso / 250g".
+  name = items.text(item, "name")
+  as_title = describe_title(name)
+  var found = if as_title.name == coffee { as_title } else { describe(name) }
+
+  found.add(describe(measure(items, item, "size")))
+  for detail in items.property(item, "additionalProperty") {
+    found.add(describe_detail(items.text(detail, "name"), quantity(items, detail)))
+  }
+
+  for property in ["sku", "mpn", "productID", "gtin", "gtin8", "gtin12", "gtin13", "gtin14"] {
+    code = items.text(item, property)
+    if not code.is_empty() { found.codes.push_unique(normalize_code(code)) }
+  }
+
+  // This is a last resort, since it may count the packaging.
+  found.inherit(describe(measure(items, item, "weight")))
+  found
+}
+
+fn measure(items: Microdata, item: Int, property: Str) -> Text {
+  if items.property(item, property).first() is some(element) {
+    quantity(items, element)
+  } else {
+    ""
+  }
+}
+
+// Writes a QuantitativeValue as a shop would, as in "250 g". Any other value is left as it is.
+fn quantity(items: Microdata, element: Int) -> Text {
+  if not items.html.nodes[element].attributes.has("itemscope") { return items.value(element) }
+
+  "{items.text(element, "value")} {unit_of(items, element)}".trim()
+}
+
+// The codes are UN/CEFACT's.
+fn unit_of(items: Microdata, item: Int) -> Text {
+  match items.text(item, "unitCode")[..] {
+    "GRM" => "g"
+    "KGM" => "kg"
+    "ONZ" => "oz"
+    "LBR" => "lb"
+    "DAY" => "day"
+    "WEE" => "week"
+    "MON" => "month"
+    "ANN" => "year"
+    else => items.text(item, "unitText").lower_ascii()
+  }
+}
+
+// Makes a listing for each price of an offer, since one may be for a subscription and another not.
+fn list_prices(items: Microdata, offer: Int, about_offer: Description) -> List<Listing> {
+  stock = items.text(offer, "availability")
+  availability = availability_named(last_segment(stock).lower_ascii())
+  var listings = List<Listing>()
+  for priced in priced_items(items, offer) {
+    var description = Description { ..about_offer, prices: [], availabilities: [] }
+    var unreadable = List<Text>()
+    if priced != offer {
+      description.terms = terms_of(items, priced)
+      description.inherit(Description { terms: about_offer.terms })
+    }
+
+    if price_of(items, priced, offer) is some(price) {
+      description.prices.push(price)
+    } else {
+      unreadable.push("price")
+    }
+
+    if availability is some(known) {
+      description.availabilities.push(known)
+    } else if not stock.is_empty() {
+      unreadable.push("availability")
+    }
+
+    at = items.property(priced, "price").first() else offer
+    listings.push(Listing { at, description, unreadable })
+  }
+
+  listings
+}
+
+// An offer's own price is left out if a specification repeats it, and so says more about it.
+fn priced_items(items: Microdata, offer: Int) -> List<Int> {
+  specifications = items.property(offer, "priceSpecification").filter(at => is_charged(items, at))
+  own = price_of(items, offer, offer)
+  is_specified = specifications.any(at => {
+    items.text(offer, "price").is_empty() or price_of(items, at, offer)?.amount == own?.amount
+  })
+
+  if is_specified { specifications } else { specifications + [offer] }
+}
+
+// A specification may instead be a former price, a delivery charge or a price per kilogram.
+fn is_charged(items: Microdata, specification: Int) -> Bool {
+  last_segment(items.text(specification, "priceType")) is "" | "SalePrice" | "RegularPrice"
+    and not has_type(items.html.nodes[specification], "DeliveryChargeSpecification")
+    and describe(measure(items, specification, "referenceQuantity")).bags.is_empty()
+}
+
+fn price_of(items: Microdata, priced: Int, offer: Int) -> Price? {
+  price = try parse_price(items.text(priced, "price"))
+  currencies = items.property(priced, "priceCurrency") + items.property(offer, "priceCurrency")
+  Price { ..price, currency: items.value(currencies.first() else return price).upper_ascii() }
+}
+
+fn terms_of(items: Microdata, specification: Int) -> List<Terms> {
+  var terms = describe(items.text(specification, "name")).terms
+  duration = measure(items, specification, "billingDuration")
+  component = items.text(specification, "priceComponentType")
+  if not duration.is_empty() or last_segment(component) == "Subscription" {
+    terms.push_unique(:subscription(none))
+  }
+
+  unit = unit_of(items, specification)
+  periods = ["{duration} {unit}", measure(items, specification, "referenceQuantity"), "1 {unit}"]
+  if periods.filter_map(period => parse_period(period)).first() is some(interval) {
+    terms.push_unique(:subscription(interval))
+  }
+
+  terms
+}
+
+// Reads "2 week", or ISO 8601's P2W, from the start of a text.
+fn parse_period(text: Str) -> Interval? {
+  words = text.words().list()
+  first = try words.first()
+  code = first.strip_prefix("P") else return interval_of(first, try words.get(1))
+  for (letter, unit) in [("D", "day"), ("W", "week"), ("M", "month"), ("Y", "year")] {
+    if code.strip_suffix(letter) is some(count) { return interval_of(count, unit) }
+  }
+
+  none
+}
+
+table availability_named(name: Str) -> Availability? {
+  "instock" or "limitedavailability" or "onlineonly" or "madetoorder" => :in_stock
+  "outofstock" or "soldout" or "discontinued" or "instoreonly" or "reserved" => :out_of_stock
+  "preorder" or "presale" => :preorder
+  "backorder"             => :backorder
+  else                    => none
+}

@@ -1,0 +1,62 @@
+import ./document { Document }
+import ./panels { without_panels }
+import ./samples { item, kenya, meta, offer_at, summary }
+
+fn listings_in(source: Str) -> List<Listing> {
+  annotated_listings(without_panels(Document.from_html(source)))
+}
+
+fn claimed(source: Str) -> List<Text> { listings_in(source).map(summary) }
+
+test "a group's variants each have their own offers" {
+  weight = item("weight", "QuantitativeValue", [meta("value", "1"), meta("unitCode", "KGM")])
+  grind =
+    item("additionalProperty", "PropertyValue", [meta("name", "Grind"), meta("value", "Drip")])
+  sold_out = meta("availability", "https://schema.org/SoldOut")
+  small = [meta("name", "Kenya 250g"), meta("sku", "k1"), offer_at("18", [sold_out])]
+  large = [weight, offer_at("60", [meta("priceCurrency", "usd")])]
+  variants = item("hasVariant", "Product", small) + item("hasVariant", "Product", large)
+  expect claimed(item("", "ProductGroup", ["<h1>Kenya</h1>", grind, variants]))
+    == ["250 g, filter, one-time: 18.00 out of stock K1", "1 kg, filter, one-time: 60.00 USD"]
+}
+
+test "an aggregate stands for the offers in it, which don't share the product's code" {
+  parts = [meta("lowPrice", "1"), offer_at("18", [meta("name", "Espresso / 250g")]), offer_at("60")]
+  expect claimed(kenya([meta("sku", "K1"), item("offers", "AggregateOffer", parts)]))
+    == ["250 g, espresso, one-time: 18.00", "no size, one-time: 60.00"]
+}
+
+fn specification(price: Str, details: Str) -> Text {
+  item("priceSpecification", "UnitPriceSpecification", [meta("price", price), details])
+}
+
+test "a recurring price is a subscription beside the offer's own price" {
+  period = each(
+    meta("billingDuration", "P2W"),
+    meta("billingDuration", "2") + meta("unitCode", "WEE"),
+    item("referenceQuantity", "QuantitativeValue", [meta("value", "14"), meta("unitCode", "DAY")]),
+    meta("name", "Every 2 weeks"),
+  )
+  expect claimed(kenya([meta("sku", "K1"), offer_at("18", [specification("16", period)])]))
+    == ["no size, one-time: 18.00 K1", "no size, subscription every 2 weeks: 16.00 K1"]
+  expect claimed(kenya([offer_at("16", [specification("16", period)])]))
+    == ["no size, subscription every 2 weeks: 16.00"]
+}
+
+test "former prices and unit prices aren't offers" {
+  details =
+    each(meta("priceType", "https://schema.org/ListPrice"), meta("referenceQuantity", "1 kg"))
+  expect claimed(kenya([offer_at("18", [specification("72", details)])]))
+    == ["no size, one-time: 18.00"]
+}
+
+test "an offer in a panel isn't the product's, even by nesting or itemref" {
+  panel = "<div class=related><div id=peru>{offer_at("7")}</div></div>"
+  source = kenya([offer_at("18"), panel]).replace_first("itemscope", "itemscope itemref=peru")
+  expect claimed(source) == ["no size, one-time: 18.00"]
+}
+
+test "fields that make no sense are named" {
+  source = kenya([offer_at("ask us", [meta("availability", "Plenty")])])
+  expect listings_in(source)[0].unreadable == ["price", "availability"]
+}

@@ -1,0 +1,24 @@
+// Helpers for the other modules' tests.
+import ./description { Listing }
+
+// Returns "variant: price availability codes", leaving out what isn't stated.
+pub fn summary(listing: Listing) -> Text {
+  said = listing.description
+  facts = said.prices.map(price => "{price}") + said.availabilities.map(stock => "{stock.label}")
+  "{said.variant()}: {(facts + said.codes).join(" ")}"
+}
+
+pub fn item(property: Str, kind: Str, parts: [Text]) -> Text {
+  role = if property.is_empty() { "" } else { "itemprop={property}" }
+  "<div {role} itemscope itemtype='https://schema.org/{kind}'>{parts.join("")}</div>"
+}
+
+pub fn meta(property: Str, value: Str) -> Text { "<meta itemprop={property} content='{value}'>" }
+
+pub fn offer_at(price: Str, parts: [Text] = []) -> Text {
+  item("offers", "Offer", [meta("price", price), parts.join("")])
+}
+
+pub fn kenya(parts: [Text]) -> Text {
+  item("", "Product", ["<h1 itemprop=name>Kenya</h1>", parts.join("")])
+}
