@@ -1,0 +1,147 @@
+// Reads one product page: what it shows, what its microdata claims, and how a feed can refer to it.
+import ./annotated { annotated_listings }
+import ./description { Description, Listing }
+import ./document { Document, root }
+import ./offer { Location, Offer, Problem, Source }
+import ./panels { MainContent, without_panels }
+import ./visible { visible_listings }
+
+pub data Page {
+  file: Text,
+  name: List<Text>,
+  slugs: List<Text>,
+  offers: List<Offer> = [],
+  problems: List<Problem> = [],
+}
+
+pub fn read(file: Str, source: [u8]) -> Page {
+  content = without_panels(Document.from_html(source))
+  var shown = visible_listings(content), claimed = annotated_listings(content)
+  complete_pairs(content, edit shown, edit claimed)
+  if content.html.text_in(root).lower_ascii().contains("subscri") {
+    doubt_discounts(edit shown)
+    doubt_discounts(edit claimed)
+  }
+
+  var page = Page { file, name: content.name, slugs: slugs_of(file, content.html) }
+  page.add(content.html, :page, shown)
+  page.add(content.html, :microdata, claimed)
+  if shown.is_empty() {
+    location = Location { file, position: content.html.nodes[content.title else root].position }
+    page.problems.push(Problem { location, message: "no visible price was found" })
+  }
+
+  page
+}
+
+// Returns the part of an address or a file name that names a product, such as the "kenya" of
+// /products/kenya?variant=2, kenya.html or kenya/index.html.
+pub fn slug(address: Str) -> Text {
+  (path, query) = address.cut('#').0.cut('?')
+  names = path.split('/').map(name => name.trim_suffix(".html").trim_suffix(".htm"))
+  last = names.last_where(name => name is not "" | "index") else ""
+  is_script = last.ends_with(".php") or last.ends_with(".aspx")
+  if is_script { "{last}?{query else ""}" } else { last.lower_ascii() }
+}
+
+fn slugs_of(file: Str, html: Document) -> List<Text> {
+  var slugs: List<Text> = [slug(file)]
+  for node in html.nodes {
+    if node.attribute("rel") == "canonical" { slugs.push_unique(slug(node.attribute("href"))) }
+    if node.attribute("property") == "og:url" { slugs.push_unique(slug(node.attribute("content"))) }
+  }
+
+  slugs
+}
+
+// Microdata often marks up just a price, and leaves the size and terms to the words around it. So
+// if an element has one offer of each kind, they help to identify each other. Neither takes the
+// other's price or stock, which are what's being compared.
+fn complete_pairs(content: MainContent, edit shown: List<Listing>, edit claimed: List<Listing>) {
+  html = content.html
+  shown_at = shown.map(listing => listing.at)
+  claimed_at = claimed.map(listing => listing.at)
+  for edit listing in claimed {
+    var around = listing.at
+    while around != root and html.those_in(around, shown_at).is_empty() {
+      around = html.nodes[around].parent
+    }
+
+    [at] = html.those_in(around, shown_at) else continue
+    if html.those_in(around, claimed_at).size > 1 { continue }
+
+    edit partner = shown.first_where(other => other.at == at) else panic("it came from that list")
+    complete_pair(edit partner.description, edit listing.description, content.holds_title(around))
+  }
+}
+
+fn complete_pair(edit shown: Description, edit claimed: Description, is_whole_page: Bool) {
+  if claimed.terms.is_empty() {
+    // A page that shows just a subscription may still have its one-time price in its microdata.
+    are_same_price = shown.prices.any(a => claimed.prices.any(b => a.agrees_with(b)))
+    is_doubtful = is_whole_page and not are_same_price and shown.variant().terms != :one_time
+    claimed.terms = if is_doubtful { [:unclear] } else { shown.terms }
+  }
+
+  claimed.inherit(Description { bags: shown.bags, grinds: shown.grinds })
+  if shown.bags.is_empty() {
+    shown.inherit(Description { bags: claimed.bags, codes: claimed.codes })
+  }
+}
+
+// If a source gives a variant a second, lower price without saying why, it may be the subscribers'.
+fn doubt_discounts(edit listings: List<Listing>) {
+  for at in 0..listings.size {
+    said = listings[at].description
+    if said.terms.is_empty() and listings.any(other => undercuts(said, other.description)) {
+      listings[at].description.terms = [:unclear]
+    }
+  }
+}
+
+fn undercuts(a: Description, b: Description) -> Bool {
+  are_identified =
+    not (a.bags.is_empty() or b.bags.is_empty()) or a.codes.any(code => b.codes.has(code))
+  a.prices.any(low => b.prices.any(high => low.amount < high.amount))
+    and are_identified
+    and a.grinds == b.grinds
+    and a.variant().is_compatible(b.variant())
+}
+
+fn Page.add(edit self, html: Document, source: Source, listings: [Listing]) {
+  for listing in listings {
+    said = listing.description
+
+    // A price at the top of a page just repeats that of one of its variants.
+    is_headline = is_anonymous(said)
+      and listings.any(
+        other => other.description.prices == said.prices and not is_anonymous(other.description)
+      )
+    if is_headline { continue }
+
+    location = Location { file: @file, position: html.nodes[listing.at].position }
+    var messages = listing.unreadable.map(field => "{field} is missing or unreadable")
+    if said.availabilities.size > 1 { messages.push("the wording about stock contradicts itself") }
+    if obstacle(said) is some(message) {
+      messages.push(message)
+    } else {
+      @offers.push(said.offer(source, location))
+    }
+
+    @problems.append(messages.map(message => Problem { location, message }))
+  }
+}
+
+fn is_anonymous(said: Description) -> Bool { said.variant().bag is none and said.codes.is_empty() }
+
+// Returns the reason that a listing can't be compared, if there is one.
+fn obstacle(said: Description) -> Text? {
+  if said.prices.size > 1 {
+    return "one line has several prices, and it's unclear which is which"
+  }
+
+  if is_anonymous(said) { return "this price has no code, and no one bag size" }
+  if said.variant().terms is :unclear { return "this price may or may not be for a subscription" }
+
+  none
+}

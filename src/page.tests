@@ -1,0 +1,73 @@
+import ./samples { kenya, meta, offer_at }
+
+// Returns a Kenya page's offers, and then its problems.
+fn findings(parts: [Text]) -> List<Text> {
+  page = read("kenya.html", kenya(parts))
+  page.offers.map(offer => (["{offer.source.name}: {offer.variant}"] + offer.codes).join(" "))
+    + page.problems.map(problem => problem.message)
+}
+
+test "microdata inside a row takes that row's size and terms" {
+  expect findings(["<h2>Subscribe</h2><ul><li>250g $16{offer_at("15")}</ul>"])
+    == ["page: 250 g, subscription", "microdata: 250 g, subscription"]
+}
+
+test "a lone price takes its identity from the microdata" {
+  expect findings(["<p>$18</p>", meta("sku", "K1"), offer_at("17")])
+    == ["page: no size, one-time K1", "microdata: no size, one-time K1"]
+}
+
+test "neither source takes the other's stock" {
+  page = read("kenya.html", kenya(["<ul><li>250g $18 sold out{offer_at("18")}</ul>"]))
+  expect page.offers.map(offer => offer.availability) == [:out_of_stock, none]
+}
+
+const unclear = "this price may or may not be for a subscription"
+
+test "a price that could be of either kind is reported and not compared" {
+  bag = meta("name", "250g")
+  expect findings([
+    "<p>250g $18<p>250g subscription $16</p>",
+    offer_at("18", [bag]),
+    offer_at("16", [bag]),
+  ])
+    == ["page: 250 g, one-time", "page: 250 g, subscription", "microdata: 250 g, one-time", unclear]
+  expect findings(["<p>250g subscription $16</p>", offer_at("18")])
+    == ["page: 250 g, subscription", unclear]
+  expect findings(["<p>250g $18, or $16 by subscription"])
+    == ["one line has several prices, and it's unclear which is which"]
+}
+
+test "a headline price is reported only if no variant has it" {
+  expect findings(["<p>$18<ul><li>250g $18</ul>"]) == ["page: 250 g, one-time"]
+  expect findings(["<p>$17<ul><li>250g $18</ul>"])
+    == ["page: 250 g, one-time", "this price has no code, and no one bag size"]
+}
+
+test "a page with no prices is reported" { expect findings([]) == ["no visible price was found"] }
+
+test "a page is known by its file's name and its canonical address" {
+  page = read("site/Kenya/index.html", "<link rel=canonical href='https://shop.example/p/nyeri/'>")
+  expect page.slugs == ["kenya", "nyeri"]
+  expect slug("https://shop.example/p/nyeri?variant=2#buy") == "nyeri"
+  expect slug("/product.php?id=1") != slug("/product.php?id=2")
+}
+
+table Fragment | text: Str {
+  title        | "<h1>Kenya</h1>"
+  heading      | "<h2>Related</h2>"
+  product      | "<div id=a itemscope itemtype=Product itemprop=hasVariant itemref='a b'>"
+  offer        | "<div id=b itemscope itemprop=offers><b itemprop=price>$18</b>"
+  end          | "</div>"
+  grid         | "<table><tr>"
+  cell         | "<td colspan=99999999999 rowspan=2>"
+  menu         | "<select><optgroup label=$9><option>"
+  link         | "<a href=/peru>Peru</a>"
+  size         | "<p>9223372036854775 kg"
+  price        | "<li>$92233720368547758"
+}
+
+test "any jumble of markup gives an offer or a problem" (fragments: List<Fragment>) {
+  page = read("kenya.html", fragments.map(fragment => fragment.text).join(""))
+  expect page.offers.size + page.problems.size > 0
+}
