@@ -111,7 +111,7 @@ fn list_prices(items: Microdata, offer: Int, about_offer: Description) -> List<L
     var unreadable = List<Text>()
     if priced != offer {
       description.terms = terms_of(items, priced)
-      description.inherit(Description { terms: about_offer.terms })
+      description.inherit(Description { terms: copy about_offer.terms })
     }
 
     if price_of(items, priced, offer) is some(price) {

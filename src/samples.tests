@@ -1,5 +1,12 @@
 // Helpers for the other modules' tests.
-import ./description { Listing }
+import ./description { Listing, describe }
+import ./markup { Position }
+import ./offer { Location, Offer, Source }
+
+pub fn offer_from(source: Source, wording: Str, line: Int = 1) -> Offer {
+  location = Location { file: source.name, position: Position { line, column: 1 } }
+  describe(wording).offer(source, location)
+}
 
 // Returns "variant: price availability codes", leaving out what isn't stated.
 pub fn summary(listing: Listing) -> Text {

@@ -1,0 +1,141 @@
+// Offers that are compared with one another, and what comparing them shows. Disagreements are only
+// found inside a Comparison, so its claims hold however the offers were matched.
+import ./offer { Offer, Source }
+
+pub type Comparison { pub readonly offers: List<Offer> }
+  claim @offers.size >= 1
+
+  // A subscription price is never compared with a one-time price.
+  claim every a in @offers {
+    every b in @offers {
+      not (a.variant.terms is :subscription(_) and b.variant.terms is :one_time)
+    }
+  }
+
+  // One bag size is never compared with another.
+  claim every a in @offers {
+    every b in @offers { not differ_in_size(a, b) }
+  }
+
+  // A feed item can only begin a comparison, so it can't be drawn into another item's.
+  claim every at in 1..@offers.size { @offers[at].source != :feed }
+
+spec fn differ_in_size(a: Offer, b: Offer) -> Bool {
+  a.variant.bag is some(one) and b.variant.bag is some(other) and not one.is_same_size(other)
+}
+
+pub fn Comparison.new(first: Offer) -> Comparison { Comparison { offers: [first] } }
+
+pub fn Comparison.accepts(self, offer: Offer) -> Bool {
+  offer.source != :feed and @offers.all(member => member.variant.is_compatible(offer.variant))
+}
+
+// Returns false if the offer doesn't belong with those that are here.
+pub fn Comparison.add(edit self, offer: Offer) -> Bool {
+  claim @offers == if result { old @offers + [offer] } else { old @offers }
+
+  if not @accepts(offer) { return false }
+
+  @offers.push(offer)
+  true
+}
+
+pub fn Comparison.has_source(self, source: Source) -> Bool {
+  @offers.any(offer => offer.source == source)
+}
+
+pub type Field = price | availability
+
+fn states(offer: Offer, field: Field) -> Bool {
+  match field {
+    :price => offer.price is not none
+    :availability => offer.availability is not none
+  }
+}
+
+// An offer that says nothing contradicts nothing.
+fn contradicts(a: Offer, b: Offer, field: Field) -> Bool {
+  match field {
+    :price => a.price is some(mine) and b.price is some(theirs) and not mine.agrees_with(theirs)
+    :availability => states(a, field) and states(b, field) and a.availability != b.availability
+  }
+}
+
+pub fn Comparison.disagrees_on(self, field: Field) -> Bool {
+  // No difference in an amount or in stock is missed.
+  claim every a in @offers {
+    every b in @offers {
+      if plainly_differ(a, b, field) { result }
+    }
+  }
+
+  // Offers that say the same thing raise no alarm.
+  claim if result {
+    any a in @offers {
+      any b in @offers { differ_at_all(a, b, field) }
+    }
+  }
+
+  @offers.any(a => @offers.any(b => contradicts(a, b, field)))
+}
+
+// Returns the source that contradicts both of the others, if those two agree.
+pub fn Comparison.lone_source(self, field: Field) -> Source? {
+  // A source is blamed only if the other two both speak, say the same, and differ from it.
+  claim if result is some(lone) {
+    every other: Source {
+      other == lone or any a in @offers { a.source == other and states(a, field) }
+    }
+  }
+
+  claim if result is some(lone) {
+    every a in @offers {
+      every b in @offers {
+        a.source == lone or b.source == lone or not plainly_differ(a, b, field)
+      }
+    }
+  }
+
+  claim if result is some(lone) {
+    any a in @offers {
+      a.source == lone and every b in @offers {
+        b.source == lone or not states(b, field) or differ_at_all(a, b, field)
+      }
+    }
+  }
+
+  for source in Source.all {
+    if @stands_alone(source, field) { return source }
+  }
+
+  none
+}
+
+fn Comparison.stands_alone(self, source: Source, field: Field) -> Bool {
+  all_speak = Source.all.all(each => @offers.any(a => a.source == each and states(a, field)))
+  others_agree = @offers.all(a => {
+    @offers.all(b => a.source == source or b.source == source or not contradicts(a, b, field))
+  })
+
+  contradicts_others = @offers.any(a => {
+    a.source == source
+      and @offers.all(b => b.source == source or not states(b, field) or contradicts(a, b, field))
+  })
+
+  all_speak and others_agree and contradicts_others
+}
+
+// Only currencies lie between these two: "$" and "USD" differ, but not plainly.
+spec fn plainly_differ(a: Offer, b: Offer, field: Field) -> Bool {
+  match field {
+    :price => a.price is some(one) and b.price is some(other) and one.amount != other.amount
+    :availability => differ_at_all(a, b, field)
+  }
+}
+
+spec fn differ_at_all(a: Offer, b: Offer, field: Field) -> Bool {
+  match field {
+    :price => a.price is some(one) and b.price is some(other) and one != other
+    :availability => a.availability is some(one) and b.availability is some(other) and one != other
+  }
+}
