@@ -94,16 +94,23 @@ pub fn Variant.is_compatible(self, other: Variant) -> Bool {
     return false
   }
 
-  if not may_be_equal(@grind, other.grind) { return false }
+  if @grind is some(mine) and other.grind is some(theirs) and not mine.may_be(theirs) {
+    return false
+  }
 
   match (@terms, other.terms) {
     (:one_time, :one_time) => true
-    (:subscription(mine), :subscription(theirs)) => may_be_equal(mine, theirs)
+    (:subscription(mine), :subscription(theirs)) => mine is none or theirs is none or mine == theirs
     else => false
   }
 }
 
-fn may_be_equal<T: Equal>(a: T?, b: T?) -> Bool { a is none or b is none or a == b }
+// Plain "ground" covers every grind but whole bean.
+fn Grind.may_be(self, other: Grind) -> Bool {
+  if self == :whole_bean or other == :whole_bean { return self == other }
+
+  self == other or self == :ground or other == :ground
+}
 
 // The tolerance for converted labels can't make two real sizes into one.
 pub proof fn same_size_is_strict(a: Bag, b: Bag) {

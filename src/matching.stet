@@ -1,0 +1,128 @@
+// Finds the offers on a page that are for the same variant as a given offer: first by code, and
+// then by size, grind and terms. Where several variants fit equally well, it doesn't guess.
+import ./comparison { Comparison }
+import ./offer { Offer, Source }
+import ./variant { Bag }
+
+// `rivals` are the offers that fit, but were left out because they can't all be the one that's
+// meant.
+pub data Search { comparison: Comparison, rivals: List<Offer> }
+
+pub fn Search.has_match(self) -> Bool {
+  @comparison.offers.any(offer => offer.source != @comparison.offers[0].source)
+}
+
+// Returns the codes that are used for more than one size, and so don't name a variant by
+// themselves.
+pub fn codes_across_sizes(offers: [Offer]) -> Set<Text> {
+  var sizes = Map<Text, Bag>(), codes = Set<Text>()
+  for offer in offers {
+    bag = offer.variant.bag else continue
+    for code in offer.codes {
+      if not sizes.get_or_insert(code, bag).is_same_size(bag) { codes.add(code) }
+    }
+  }
+
+  codes
+}
+
+pub data Codes {
+  across_sizes: read Set<Text>,
+  in_own_source: read Set<Text>,  // Every code in the source of the offer that's being matched.
+}
+
+pub fn search(wanted: Offer, offers: [Offer], codes: Codes) -> Search {
+  var comparison = Comparison(wanted)
+  add_all(edit comparison, offers.filter(offer => is_repeat(wanted, offer)))
+
+  // Either source may know a code that leads to the other, so the first gets a second turn.
+  for source in [Source.microdata, :page, :microdata] {
+    found = closest(comparison, offers, source, offer => fits_by_code(comparison, offer, codes))
+    repeats = offers.filter(offer => {
+      offer.codes.is_empty()
+        and comparison.accepts(offer)
+        and found.any(one => is_repeat(one, offer))
+    })
+
+    if is_one_variant(found + repeats) { add_all(edit comparison, found + repeats) }
+  }
+
+  described = [Source.page, :microdata].flat_map(source => {
+    closest(comparison, offers, source, offer => {
+      fits_by_code(comparison, offer, codes) or fits_by_description(comparison, offer, codes)
+    })
+  })
+
+  if not is_one_variant(described) { return Search { comparison, rivals: described } }
+
+  add_all(edit comparison, described)
+  Search { comparison, rivals: [] }
+}
+
+fn add_all(edit comparison: Comparison, offers: [Offer]) {
+  for offer in offers {
+    if not comparison.add(offer) { panic("these offers fit the comparison and one another") }
+  }
+}
+
+fn fits_by_code(comparison: Comparison, offer: Offer, codes: Codes) -> Bool {
+  comparison.offers.any(member => {
+    are_both_sized = member.variant.bag is not none and offer.variant.bag is not none
+    offer.codes.any(
+      code => member.codes.has(code) and (are_both_sized or not codes.across_sizes.has(code))
+    )
+  })
+}
+
+fn fits_by_description(comparison: Comparison, offer: Offer, codes: Codes) -> Bool {
+  // An offer with no grind covers every grind, unless its code shows that it means some other one.
+  is_spoken_for = offer.codes.any(code => codes.in_own_source.has(code))
+    and comparison.offers.all(member => member.variant.grind != offer.variant.grind)
+
+  offer.variant.bag is not none
+    and comparison.offers.any(member => member.variant.bag is not none)
+    and not is_spoken_for
+}
+
+// Returns a source's offers that fit best, or none if the comparison has that source already.
+fn closest(
+  comparison: Comparison,
+  offers: [Offer],
+  source: Source,
+  fits: fn(Offer) -> Bool,
+) -> List<Offer> {
+  if comparison.has_source(source) { return [] }
+
+  candidates =
+    offers.filter(offer => offer.source == source and comparison.accepts(offer) and fits(offer))
+  best = candidates.map(offer => closeness(comparison, offer)).max()
+  candidates.filter(offer => closeness(comparison, offer) == best)
+}
+
+// The same grind or terms beat ones that merely don't conflict, and "ground" beats no grind at all.
+fn closeness(comparison: Comparison, offer: Offer) -> (Bool, Bool, Bool) {
+  grind = comparison.offers.filter_map(member => member.variant.grind).first()
+  interval = comparison.offers.filter_map(member => member.variant.interval()).first()
+  (
+    offer.variant.grind == grind,
+    offer.variant.interval() == interval,
+    offer.variant.grind is not none,
+  )
+}
+
+fn is_one_variant(offers: [Offer]) -> Bool {
+  offers.all(a => offers.all(b => {
+    a.variant.is_compatible(b.variant) and (a.source != b.source or a == b or is_repeat(a, b))
+  }))
+}
+
+// A source may give one variant twice, as at the top of a page and again in its menu.
+fn is_repeat(a: Offer, b: Offer) -> Bool {
+  a.source == b.source
+    and a.variant.bag is not none
+    and b.variant.bag is not none
+    and a.variant.is_compatible(b.variant)
+    and (a.variant.grind, a.variant.terms) == (b.variant.grind, b.variant.terms)
+    and (a.codes.is_empty() or b.codes.is_empty() or a.shares_code(b))
+    and a != b
+}

@@ -1,0 +1,51 @@
+import ./samples { offer_from }
+
+// Returns the amounts of the offers that a feed item is matched with. OTHER is another item's code.
+fn matched(item: Str, page: [Str] = [], microdata: [Str] = []) -> List<Int> {
+  wanted = offer_from(:feed, item)
+  offers = page.map(wording => offer_from(:page, wording))
+    + microdata.map(wording => offer_from(:microdata, wording))
+  across_sizes = codes_across_sizes(offers + [wanted])
+  in_own_source = Set.of(wanted.codes + ["OTHER"])
+  found = search(wanted, offers, Codes { across_sizes, in_own_source })
+  found.comparison.offers.filter_map(offer => offer.price?.amount.to_int(:down)).sorted()
+}
+
+test "without a code, size, grind and terms all have to fit" {
+  page = ["340g filter $1", "340g espresso $2", "1kg filter $3", "340g filter monthly $4"]
+  expect matched("12 oz filter", page) == [1]
+  expect matched("12 oz filter subscription", page) == [4]
+  expect matched(each("500g filter", "340g Turkish", "1kg filter monthly", "filter"), page) == []
+}
+
+test "a feed item links a row that has only a size to microdata that has only a code" {
+  expect matched("SKU A 250g", ["250g $1", "1kg $2"], ["SKU A $3", "SKU B $4"]) == [1, 3]
+  expect matched("SKU A", ["250g $1", "1kg $2"], ["SKU A 1kg $3"]) == [2, 3]
+  expect matched("SKU A", ["SKU A SKU B $1"], ["SKU B $2"]) == [1, 2]
+}
+
+test "a shared code doesn't cross sizes or terms" {
+  offers = ["SKU K 250g $1", "SKU K 1kg $2", "SKU K 250g monthly $3"]
+  expect matched("SKU K 250g", offers, ["SKU K $4"]) == [1]
+  expect matched("SKU K", offers) == []
+}
+
+test "a price for any grind applies unless the grind has its own" {
+  expect matched("250g filter", ["250g $1", "250g espresso $2"]) == [1]
+  expect matched("250g espresso", ["250g $1", "250g espresso $2", "250g ground $3"]) == [2]
+  expect matched("250g filter", ["250g $1", "250g whole bean $2", "250g ground $3"]) == [3]
+  expect matched("250g filter", microdata: ["SKU OTHER 250g $1"]) == []
+}
+
+test "an item that fits several variants isn't matched" {
+  expect matched("250g", ["250g filter $1", "250g espresso $2"]) == []
+  expect matched("250g", ["250g filter $1"], ["250g espresso $2"]) == []
+  expect matched("250g", ["SKU LIGHT 250g $1", "SKU DARK 250g $2"]) == []
+  expect matched("250g subscription", ["250g weekly $1", "250g monthly $2"]) == []
+  expect matched("SKU K", ["SKU K $1", "SKU K $2"]) == []
+}
+
+test "a variant that's shown twice is compared in both places" {
+  expect matched("250g", ["250g $1", "0.25 kg $2"]) == [1, 2]
+  expect matched("SKU K 250g", ["250g $1", "SKU K 250g $2"]) == [1, 2]
+}
