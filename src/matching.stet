@@ -32,8 +32,11 @@ pub data Codes {
 }
 
 pub fn search(wanted: Offer, offers: [Offer], codes: Codes) -> Search {
+  claim result.comparison.offers[0] == wanted
+
   var comparison = Comparison(wanted)
-  add_all(edit comparison, offers.filter(offer => is_repeat(wanted, offer)))
+  own_repeats = offers.filter(offer => is_repeat(wanted, offer))
+  if is_one_variant(own_repeats) { add_all(edit comparison, own_repeats) }
 
   // Either source may know a code that leads to the other, so the first gets a second turn.
   for source in [Source.microdata, :page, :microdata] {
@@ -60,6 +63,8 @@ pub fn search(wanted: Offer, offers: [Offer], codes: Codes) -> Search {
 }
 
 fn add_all(edit comparison: Comparison, offers: [Offer]) {
+  claim comparison.offers[0] == (old comparison).offers[0]
+
   for offer in offers {
     if not comparison.add(offer) { panic("these offers fit the comparison and one another") }
   }
