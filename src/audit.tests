@@ -7,7 +7,7 @@ fn item(wording: Str, link: Str = "", name: Str = "") -> Item {
 fn page_of(name: Str, shown: [Str], claimed: [Str] = []) -> Page {
   offers = shown.map(wording => offer_from(:page, wording))
     + claimed.map(wording => offer_from(:microdata, wording))
-  Page { file: name, name: [name], slugs: [name], offers }
+  Page { file: name, title: name, name: [name], slugs: [name], offers }
 }
 
 fn amounts(comparison: Comparison) -> List<Int> {

@@ -8,7 +8,8 @@ import ./visible { visible_listings }
 
 pub data Page {
   file: Text,
-  name: List<Text>,
+  title: Text,
+  name: List<Text>,  // The words of the title that name the coffee.
   slugs: List<Text>,
   offers: List<Offer> = [],
   problems: List<Problem> = [],
@@ -23,7 +24,13 @@ pub fn read(file: Str, source: [u8]) -> Page {
     doubt_discounts(edit claimed)
   }
 
-  var page = Page { file, name: content.name, slugs: slugs_of(file, content.html) }
+  var page = Page {
+    file,
+    title: content.title_text(),
+    name: content.name,
+    slugs: slugs_of(file, content.html),
+  }
+
   page.add(content.html, :page, shown)
   page.add(content.html, :microdata, claimed)
   if shown.is_empty() {

@@ -17,13 +17,15 @@ pub fn without_panels(take html: Document) -> MainContent {
   }
 
   title = find_title(html)
-  name = describe_title(title_text(html, title)).name
+  name = describe_title(read_title(html, title)).name
   var content = MainContent { html, title, name }
   content.erase_announced_sections()
   content.erase_other_products()
   content.erase_linked_cards()
   content
 }
+
+pub fn MainContent.title_text(self) -> Text { read_title(@html, @title) }
 
 pub fn MainContent.holds_title(self, at: Int) -> Bool {
   @title is some(title) and @html.contains(at, title)
@@ -99,7 +101,7 @@ fn find_title(html: Document) -> Int? {
     else headings.first()
 }
 
-fn title_text(html: Document, title: Int?) -> Text {
+fn read_title(html: Document, title: Int?) -> Text {
   if title is some(at) { return html.text_in(at) }
 
   product = html.nodes.find_where(is_product) else return ""

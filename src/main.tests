@@ -1,0 +1,79 @@
+// These tests run the real main, and the real Python, on a simulated machine.
+import server/scenarios { CommandResult, run_command }
+import ./samples { kenya, meta, offer_at }
+
+fn feed_of(items: [Text]) -> Text {
+  "<rss xmlns:g='http://base.google.com/ns/1.0'><channel>\n{items.join("\n")}</channel></rss>"
+}
+
+fn feed_item(id: Str, title: Str, price: Str) -> Text {
+  "<item><g:id>{id}</g:id><title>{title}</title><g:price>{price} USD</g:price>"
+    + "<g:availability>in_stock</g:availability></item>"
+}
+
+fn check(xml: Str, html: Str, arguments: Str = "feed.xml site") -> CommandResult {
+  var outcome = CommandResult {}
+  scenarios.run(
+    main,
+    autostart: false,
+    files: [("feed.xml", xml), ("site/kenya.html", html), ("site/css/a.css", "")],
+    () => outcome = run_command(arguments),
+  )
+  outcome
+}
+
+fn small_bag() -> Text {
+  kenya(["\n<p>250g $18 in stock</p>\n", offer_at("18", [meta("sku", "K1")])])
+}
+
+test "a shop that agrees with itself gets just the summary" with scenarios {
+  arguments = each("feed.xml site", "feed.xml site/ ./site/kenya.html")
+  expect check(feed_of([feed_item("K1", "Kenya 250g", "18")]), small_bag(), arguments)
+    == CommandResult { stdout: "1 page, 1 feed item (1 matched, 0 unmatched), 0 disagreements\n" }
+}
+
+test "each kind of finding is reported with its locations" with scenarios {
+  xml = feed_of([feed_item("K1", "Kenya 250g", "19"), feed_item("K1", "Kenya\u{9b} 1kg", "?")])
+  stdout = """
+    Disagreements
+    -------------
+    Kenya (250 g, one-time): price differs, and the feed stands alone
+      page       $18.00     site/kenya.html:2:4
+      microdata  18.00      site/kenya.html:3:68
+      feed       19.00 USD  feed.xml:2:1 (item K1)
+
+    Unmatched feed items
+    --------------------
+    feed.xml:3:1: item K1 "Kenya\u{fffd} 1kg": its code is another size's
+      microdata  250 g, one-time  site/kenya.html:3:68
+
+    Not compared
+    ------------
+    feed.xml:3:1: price is missing or unreadable
+
+    1 page, 2 feed items (1 matched, 1 unmatched), 1 disagreement
+
+    """
+  expect check(xml, small_bag()) == CommandResult { exit_code: 1, stdout }
+}
+
+test "a variant that the feed leaves out is listed, but isn't a failure" with scenarios {
+  outcome = check(feed_of([]), small_bag())
+  expect outcome.exit_code == 0
+  expect outcome.stdout.contains("\nKenya (250 g, one-time): not found in the feed\n")
+}
+
+test "input that can't be read stops the run" with scenarios {
+  (xml, arguments, message) = each(
+    ("<feed/>", "feed.xml nowhere", "nowhere: no such file or folder"),
+    ("<feed/>", "feed.xml site/css", "site/css: there's no HTML file here"),
+    ("<html/>", "feed.xml site", "feed.xml: this isn't an RSS or Atom feed"),
+    (
+      "<feed>",
+      "feed.xml site",
+      "feed.xml: the XML can't be read: no element found: line 1, column 6",
+    ),
+  )
+  expect check(xml, small_bag(), arguments)
+    == CommandResult { exit_code: 2, stderr: "coffee-check: {message}\n" }
+}
