@@ -1,0 +1,102 @@
+#!/usr/bin/env python3
+"""Runs the built program, $PROGRAM, on a made-up shop, and expects just the mistakes planted in it.
+
+Each coffee has 18 variants, one of several layouts and a related-products panel. An argument sets
+the number of coffees.
+"""
+import itertools
+import os
+import random
+import subprocess
+import sys
+from collections import namedtuple
+from pathlib import Path
+
+Variant = namedtuple("Variant", "terms size grind code cents is_in_stock")
+
+ONE_TIME, MONTHLY = "one-time", "subscription every month"
+SIZES = {"12 oz": "340g", "1 lb": "454g", "2.2 lb": "1kg"}  # The feed's wording, and the page's.
+GRINDS = ["whole bean", "filter", "espresso"]
+PANELS = ["<div class='related products'>{}</div>", "<section><h2>You may also like</h2>{}</section>"]
+LAYOUTS = [
+    ("<ul>{}</ul>", "<li>{}, {}: <b>{}</b> ({})"),
+    ("<select>{}</select>", "<option>{} / {} - {} - {}"),
+    ("<table><tr><th>Size<th>Grind<th>Price<th>Stock{}</table>", "<tr><td>{}<td>{}<td>{}<td>{}"),
+    ("<div>{}</div>", "<div><h3>{}</h3><p>{}<p>{}<p>{}</div>"),
+    ("{}", "<h3>{} {}</h3><p>{}<p>{}</p>"),
+]
+
+
+def amount(variant):
+    return f"{variant.cents // 100}.{variant.cents % 100:02}"
+
+
+def visible(variants, layout):
+    frame, row = layout
+    sections = []
+    for terms, group in itertools.groupby(variants, lambda variant: variant.terms):
+        rows = [
+            row.format(SIZES[v.size], v.grind, f"${amount(v)}", "In stock" if v.is_in_stock else "Sold out")
+            for v in group
+        ]
+        sections.append(f"<h2>{terms}</h2>" + frame.format("\n".join(rows)))
+    return "\n".join(sections)
+
+
+def microdata(v):
+    return f"""<div itemprop=offers itemscope itemtype=https://schema.org/Offer>
+      <meta itemprop=name content="{v.size} / {v.grind} / {v.terms}"><meta itemprop=sku content={v.code}>
+      <meta itemprop=price content={amount(v)}><meta itemprop=priceCurrency content=USD>
+      <link itemprop=availability href=https://schema.org/{"InStock" if v.is_in_stock else "SoldOut"}></div>"""
+
+
+def feed_item(name, v, item_id):
+    return f"""<item><g:id>{item_id}</g:id><title>{name} - {v.size} - {v.grind} - {v.terms}</title>
+      <g:price>{amount(v)} USD</g:price>
+      <g:availability>{"in_stock" if v.is_in_stock else "out_of_stock"}</g:availability></item>"""
+
+
+def write_coffee(number, rng):
+    """Writes a page, and returns its feed items and the finding that its one mistake should cause."""
+    name = f"Espresso Lot {number}"
+    variants = [
+        Variant(*traits, f"C{number}-{index}", rng.randrange(900, 9000), rng.random() < 0.8)
+        for index, traits in enumerate(itertools.product([ONE_TIME, MONTHLY], SIZES, GRINDS))
+    ]
+    sources = {source: list(variants) for source in ["page", "microdata", "feed"]}
+    culprit, field = rng.choice(list(sources)), rng.choice(["price", "availability"])
+    index, right = rng.choice(list(enumerate(variants)))
+    change = {"cents": right.cents + 1} if field == "price" else {"is_in_stock": not right.is_in_stock}
+    sources[culprit][index] = right._replace(**change)
+
+    decoy = variants[0]._replace(cents=1)
+    parts = [
+        visible(sources["page"], rng.choice(LAYOUTS)),
+        "\n".join(map(microdata, sources["microdata"])),
+        rng.choice(PANELS).format(visible([decoy], rng.choice(LAYOUTS)) + microdata(decoy)),
+    ]
+    rng.shuffle(parts)
+    page = f"<main itemscope itemtype=https://schema.org/Product><h1>{name}</h1>{''.join(parts)}</main>"
+    Path(f"pages/{number}.html").write_text(page)
+
+    items = [feed_item(name, v, rng.choice([v.code, f"unrelated-{v.code}"])) for v in sources["feed"]]
+    subject = f"{name} ({right.size}, {right.grind}, {right.terms})"
+    return items, f"{subject}: {field} differs, and the {culprit} stands alone"
+
+
+def main():
+    count = int(sys.argv[1]) if len(sys.argv) > 1 else 500
+    rng = random.Random(1)
+    Path("pages").mkdir()
+    items, expected = zip(*(write_coffee(number, rng) for number in range(count)))
+    body = "\n".join(itertools.chain(*items))
+    Path("feed.xml").write_text(f"<rss xmlns:g='http://base.google.com/ns/1.0'><channel>{body}</channel></rss>")
+
+    run = subprocess.run([os.environ["PROGRAM"], "feed.xml", "pages"], capture_output=True, text=True)
+    assert run.returncode == 1, run.stderr
+    _heading, _rule, *findings, summary = [line for line in run.stdout.splitlines() if line[:1].strip()]
+    assert sorted(findings) == sorted(expected), sorted(set(findings) ^ set(expected))[:10]
+    assert summary.endswith(f"({18 * count} matched, 0 unmatched), {count} disagreements"), summary
+
+
+main()
