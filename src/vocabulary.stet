@@ -36,19 +36,23 @@ pub fn terms_in(text: Str) -> List<Term> {
 
 // Returns lower-case words, numbers and single marks. A hyphen inside a word only separates.
 fn tokenize(text: Str) -> List<Text> {
-  chars = unicode.lower(unicode.nfkc(" {text} ")).char_list()
+  padded = " {text} ".replace("½", " 1/2").replace("¼", " 1/4").replace("¾", " 3/4")
+  chars = unicode.lower(unicode.nfkc(padded)).char_list()
   var spaced = ""
   for at in 1..chars.size - 1 {
     (before, char, after) = (chars[at - 1], chars[at], chars[at + 1])
     continues = if char is '.' | ',' {
       before.is_digit() and after.is_digit()
     } else if char.is_digit() {
-      before.is_digit() or (before is '.' | ',' and chars[at - 2].is_digit())
+      before.is_digit()
+        or (before is '.' | ',' and chars[at - 2].is_digit())
+        or (before == '.' and chars[at - 2] == ' ')
     } else {
       unicode.is_letter(before) and (unicode.is_letter(char) or char == '$')
     }
 
     if not continues { spaced.push(' ') }
+    if before == ' ' and char == '.' and after.is_digit() { spaced.push('0') }
     if not (char == '-' and is_in_word(before) and is_in_word(after)) { spaced.push_char(char) }
   }
 
@@ -72,12 +76,32 @@ fn read_bag(tokens: [Text]) -> (Term, Int)? {
     return (:bag(Bag { ..bag, count: try count.to_int() }), 4)
   }
 
-  bag = try weight(tokens)
+  bag = weight(tokens) else return read_fraction(tokens)
   if tokens is [_, _, "x" | "×", times, ..] and times.to_int() is some(count) {
     return (:bag(Bag { ..bag, count }), 4)
   }
 
   (:bag(bag), 2)
+}
+
+// Reads "1/2 lb" or "2 1/2 lb".
+fn read_fraction(tokens: [Text]) -> (Term, Int)? {
+  (whole, start) = if tokens is [digit, _, "/", ..] and digit.size == 1 {
+    (try digit.to_int(), 1)
+  } else {
+    (0, 0)
+  }
+
+  [top, "/", bottom, unit, ..] = tokens[start..] else return none
+  quarters = match (top[..], bottom[..]) {
+    ("1", "4") => 1
+    ("1", "2") => 2
+    ("3", "4") => 3
+    else => return none
+  }
+
+  quantity = Quantity.units(1000 * whole + 250 * quarters)
+  (:bag(Bag { quantity, unit: try unit_named(unit) }), start + 4)
 }
 
 fn weight(tokens: [Text]) -> Bag? {

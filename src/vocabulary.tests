@@ -47,3 +47,8 @@ test "a price field is read exactly, or not at all" {
   expect parse_price(each("9.5 usd", "US$9.50")) == Price { amount: 9.5, currency: "USD" }
   expect parse_price(each("", "free", "-5 USD", "9.999 USD", "9 - 12", "1e5")) is none
 }
+
+test "a part of a unit isn't read as a larger bag" {
+  expect bags("1/2 lb, .5 kg, ¼ lb, 2½ lb, 1 3/4 lb") == "0.5 lb; 0.5 kg; 0.25 lb; 2.5 lb; 1.75 lb"
+  expect bags("Lot 1 / 250g. 5 kg") == "250 g; 5 kg"
+}
