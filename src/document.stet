@@ -40,6 +40,11 @@ pub fn Document.text_in(self, at: Int) -> Text {
   unicode.words(text).join(" ")
 }
 
+// Like `text_in`, but words in neighboring elements don't run together.
+pub fn Document.spaced_text_in(self, at: Int) -> Text {
+  @nodes[at..@nodes[at].end].map(node => node.text[..]).join(" ")
+}
+
 // Returns the part of `indexes`, which has to be sorted, that's inside a node.
 pub fn Document.those_in(self, outer: Int, indexes: [Int]) -> [Int] {
   end = @nodes[outer].end

@@ -6,11 +6,11 @@ pub data Line {
   at: Int,     // The node where the line's text begins.
   block: Int,  // The nearest element that sets the line apart.
   text: Text,
-  is_unchosen: Bool,  // Whether it's an option or a radio button's label that isn't selected.
+  is_selected: Bool?,  // This is none unless the line is one of a set of choices.
 }
 
 pub fn visible_lines(html: Document) -> List<Line> {
-  unchosen = unchosen_options(html).union(unchosen_labels(html))
+  choices = find_choices(html)
   var lines = List<Line>(), continues = false, at = root
   while at < html.nodes.size {
     node = html.nodes[at]
@@ -28,7 +28,7 @@ pub fn visible_lines(html: Document) -> List<Line> {
       if continues and edit lines.last() is some(line) and line.block == block {
         line.text.add(separator(line.text, text, html.nodes[node.parent]) + text)
       } else {
-        lines.push(Line { at, block, text, is_unchosen: unchosen.has(block) })
+        lines.push(Line { at, block, text, is_selected: choices.get(block) })
       }
 
       continues = true
@@ -82,32 +82,28 @@ fn is_site_furniture(html: Document, at: Int) -> Bool {
   }
 }
 
-fn unchosen_options(html: Document) -> Set<Int> {
+// Says of each option, and each node in an input's label, whether it's selected.
+fn find_choices(html: Document) -> Map<Int, Bool> {
+  var choices = Map<Int, Bool>()
   all_options = html.find_all(node => node.name == "option")
-  var unchosen = Set<Int>()
   for menu in html.find_all(node => node.name == "select") {
     options = html.those_in(menu, all_options)
     chosen =
       options.last_where(at => html.nodes[at].attributes.has("selected")) else options.first()
-    unchosen.extend(options.filter(at => at != chosen))
+    for at in options { choices[at] = at == chosen }
   }
 
-  unchosen
-}
-
-// Returns the labels of unchecked inputs, and the nodes inside those labels.
-fn unchosen_labels(html: Document) -> Set<Int> {
-  inputs = html.find_all(node => {
-    node.attribute("type") is "radio" | "checkbox" and not node.attributes.has("checked")
-  })
-
-  ids = Set.of(inputs.filter_map(at => copy html.nodes[at].attributes.get("id")))
-  var unchosen = Set<Int>()
+  inputs = html.find_all(node => node.attribute("type") is "radio" | "checkbox")
   for label in html.find_all(node => node.name == "label") {
-    if ids.has(html.nodes[label].attribute("for")) or not html.those_in(label, inputs).is_empty() {
-      for at in label..html.nodes[label].end { unchosen.add(at) }
+    target = html.nodes[label].attribute("for")
+    input = inputs.first_where(at => {
+      html.contains(label, at) or html.nodes[at].attributes.get("id") == target
+    }) else continue
+
+    for at in label..html.nodes[label].end {
+      choices[at] = html.nodes[input].attributes.has("checked")
     }
   }
 
-  unchosen
+  choices
 }

@@ -31,9 +31,9 @@ test "choices know whether they're selected" {
     "<select><option>yes<option>no</select>",
     "<select><option>no<option selected>yes</select>",
     "<label><input type=radio checked>yes</label><label><input type=radio><p>no</label>",
-    "<input type=radio id=a><label for=a>no</label><label>yes</label>",
+    "<input type=radio id=a><label for=a>no</label><label for=b>yes</label><input type=radio id=b checked>",
   )
   for line in visible_lines(Document.from_html(source)) {
-    expect line.is_unchosen == (line.text == "no")
+    expect line.is_selected == (line.text == "yes")
   }
 }

@@ -122,10 +122,7 @@ fn MainContent.elements_begun_by(self, start: Int) -> List<Int> {
   }
 }
 
-fn MainContent.price_count(self, at: Int) -> Int {
-  texts = @html.nodes[at..@html.nodes[at].end].map(node => node.text[..])
-  describe(texts.join(" ")).prices.size
-}
+fn MainContent.price_count(self, at: Int) -> Int { describe(@html.spaced_text_in(at)).prices.size }
 
 // A heading such as "You may also like" may begin its panel's element, or just come before it.
 fn MainContent.erase_announced_sections(edit self) {

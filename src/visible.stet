@@ -11,7 +11,7 @@ import ./variant { Variant }
 
 type Role = price | heading(level: Int) | label | prose
 
-type Wording { at: Int, block: Int, role: Role, description: Description }
+type Wording { at: Int, block: Int, role: Role, description: Description, is_selected: Bool }
 
 // `prices` has the node of each price, in order.
 type Layout {
@@ -22,7 +22,8 @@ type Layout {
 }
 
 pub fn visible_listings(content: MainContent) -> List<Listing> {
-  lines = visible_lines(content.html).map(line => classify(content, line))
+  seen = without_idle_menus(content.html, visible_lines(content.html))
+  lines = seen.map(line => classify(content, line))
   prices = lines.filter(line => line.role is :price).map(line => line.at)
   cells = Map.of(content.html.find_all(is_table), at => (at, cells_of(content.html, at)))
   layout = Layout { content, lines, prices, tables: cells }
@@ -42,7 +43,7 @@ pub fn visible_listings(content: MainContent) -> List<Listing> {
       layout.describe_by_table(edit description, line.at)
       lead_in.describe(edit description, is_only_price: layout.prices.size == 1)
       index += layout.describe_by_following(edit description, card, layout.lines[index..])
-      layout.describe_by_prose(edit description, card)
+      layout.describe_by_rest(edit description, card)
       listings.push(Listing { at: line.at, description })
     } else if layout.leads_in(line) {
       lead_in.add(line, layout.owner_of(line))
@@ -59,13 +60,41 @@ fn classify(content: MainContent, line: Line) -> Wording {
   role = role_of(content.html, line, description)
 
   // A page's price is for the chosen size and terms, but for any of the grinds on its menu.
-  if role is not :price and line.is_unchosen {
+  if role is not :price and line.is_selected == false {
     description = Description { grinds: description.grinds }
   }
 
   if description.name.has("newsletter") { description.terms = [] }
 
-  Wording { at: line.at, block: line.block, role, description }
+  Wording {
+    at: line.at,
+    block: line.block,
+    role,
+    description,
+    is_selected: line.is_selected == true,
+  }
+}
+
+// A menu of intervals has one selected even if the shopper isn't subscribing. So it doesn't count
+// if some other choice on the page decides that.
+fn without_idle_menus(html: Document, take lines: List<Line>) -> List<Line> {
+  has_other_choice = lines.any(line => {
+    line.is_selected is not none
+      and not describe(line.text).terms.is_empty()
+      and not is_interval_option(html, line)
+  })
+
+  if has_other_choice { lines.retain(line => not is_interval_option(html, line)) }
+  lines
+}
+
+fn is_interval_option(html: Document, line: Line) -> Bool {
+  if html.nodes[line.block].name != "option" or describe(line.text).terms.is_empty() {
+    return false
+  }
+
+  menu = describe(html.spaced_text_in(html.nodes[line.block].parent))
+  menu.prices.is_empty() and not menu.terms.has(:one_time)
 }
 
 fn role_of(html: Document, line: Line, said: Description) -> Role {
@@ -236,8 +265,14 @@ fn Layout.describe_by_following(
   used
 }
 
-// The last resorts are the page's title, and then whatever else is in the card.
-fn Layout.describe_by_prose(self, edit description: Description, card: Int) {
+// The last resorts are the page's selected choices, its title, and whatever else is in the card.
+fn Layout.describe_by_rest(self, edit description: Description, card: Int) {
+  var selected = Description {}
+  for line in @lines {
+    if line.is_selected and line.role is not :price { selected.add(line.description) }
+  }
+
+  description.inherit(Description { bags: selected.bags, terms: selected.terms })
   if @content.title is some(title) {
     for line in @lines_in(title) { description.inherit_nearby(line.description) }
   }

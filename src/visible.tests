@@ -101,3 +101,18 @@ test "a row's stock and code stay in that row" {
   expect shown(body)
     == ["250 g, whole bean, one-time: $18.00 preorder K1", "1 kg, whole bean, one-time: $60.00"]
 }
+
+test "the selected size counts even under a later heading" {
+  expect shown("<p>$60<h3>Size</h3><select><option>250g<option selected>Large 1kg</select>")
+    == ["1 kg, one-time: $60.00"]
+}
+
+test "a menu of intervals makes a subscription only if the shopper has no other say" {
+  menu = "<select><option>Every 2 weeks<option>Monthly"
+  fortnightly: List<Text> = ["250 g, subscription every 2 weeks: $18.00"]
+  expect shown("<p>250g $18</p><label><input type=checkbox>Subscribe</label>{menu}")
+    == ["250 g, one-time: $18.00"]
+  expect shown("<p>250g $18</p>{menu}") == fortnightly
+  expect shown("<p>Why not subscribe?<p>250g $18</p>{menu}<option>One-time") == fortnightly
+  expect shown("<p>Why not subscribe?<p>250g $18</p>{menu}") == fortnightly
+}
