@@ -85,7 +85,7 @@ fn split_codes(text: Str) -> (List<Text>, Text) {
     }
   }
 
-  (codes, rest)
+  (codes.filter(code => code != "N/A"), rest)
 }
 
 const around_code = ascii_set(":#,;.)")

@@ -42,3 +42,8 @@ test "nearer wording wins" {
   expect "{row.variant()}" == "1 kg, whole bean, subscription every 2 weeks"
   expect row.prices.is_empty()
 }
+
+test "a shop system's stock phrases aren't taken literally" {
+  expect describe("SKU: N/A").codes.is_empty()
+  expect describe("12 in stock (can be backordered)").availabilities == [:in_stock]
+}

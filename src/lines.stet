@@ -55,6 +55,8 @@ fn is_hidden(node: Node) -> Bool {
   node.name is "head" | "title" | "script" | "style" | "template" | "noscript" | "svg"
     or node.attributes.has("hidden")
     or node.attribute("class").words().any(name => name is "hidden" | "hide" | "d-none")
+    or (node.name == "span"
+      and node.is_marked(["visually hidden", "sr only", "screen reader text"]))
     or has_style(node, "display:none")
     or has_style(node, "visibility:hidden")
 }
@@ -73,13 +75,24 @@ fn has_style(node: Node, style: Str) -> Bool {
 fn is_site_furniture(html: Document, at: Int) -> Bool {
   match html.nodes[at].name[..] {
     "nav" => true
-    "footer" => html.closest(at, node => node.name is "main" | "article" | "section" | "li") is none
+    "header" | "footer" => {
+      is_site_wide(html, at)
+        and not html.nodes[at..html.nodes[at].end].any(node => node.name == "h1")
+    }
     "form" => {
       html.nodes[at..html.nodes[at].end].any(node => node.attribute("type") == "email")
         and not html.text_in(at).bytes.any(byte => byte.is_digit())
     }
     else => false
   }
+}
+
+// A card's header may hold its terms, so a header has to be at the very top to be the site's.
+fn is_site_wide(html: Document, at: Int) -> Bool {
+  node = html.nodes[at]
+  if node.name == "header" { return html.nodes[node.parent].name is "body" | "#document" }
+
+  html.closest(at, outer => outer.name is "main" | "article" | "section" | "li") is none
 }
 
 // Says of each option, and each node in an input's label, whether it's selected.

@@ -21,6 +21,8 @@ test "what a shopper can't see or would pass over is left out" {
     "<b class=price--compare-at>$9</b>",
     "<nav>Subscriptions</nav>",
     "<form><input type=email><button>Subscribe</button></form>",
+    "<span class=visually-hidden>Variant sold out or unavailable</span>",
+    "<header>$0.00</header>",
     "<footer>Cart $0</footer>",
   )
   expect seen("{part} $18") == ["$18"]

@@ -264,7 +264,8 @@ fn meaning_of(phrase: Str) -> Term? {
       | "regular" | "sale" | "now" | "was" | "from" | "save" | "off" | "only" | "left" | "buy"
       | "purchase" | "choose" | "select" | "deliver" | "delivered" | "per delivery" | "availability"
       | "incl" | "inc" | "vat" | "add to cart" | "add to basket" | "add to bag" | "notify me"
-      | "ready to ship" | "ships today" | "ships tomorrow" | "cancel anytime" => :filler(phrase)
+      | "ready to ship" | "ships today" | "ships tomorrow" | "cancel anytime"
+      | "can be backordered" => :filler(phrase)
     else => none
   }
 }
