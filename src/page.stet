@@ -131,12 +131,25 @@ fn Page.add(edit self, html: Document, source: Source, listings: [Listing]) {
     if said.availabilities.size > 1 { messages.push("the wording about stock contradicts itself") }
     if obstacle(said) is some(message) {
       messages.push(message)
+    } else if source == :page and may_be_another_product(said, listings) {
+      messages.push("this price may be another product's")
     } else {
       @offers.push(said.offer(source, location))
     }
 
     @problems.append(messages.map(message => Problem { location, message }))
   }
+}
+
+// Beside a plain "250g $18", the line "Peru 250g $7" is hardly a second price for the same bag.
+fn may_be_another_product(said: Description, listings: [Listing]) -> Bool {
+  not said.is_label() and listings.any(listing => {
+    other = listing.description
+    other.is_label()
+      and not is_anonymous(other)
+      and other.prices != said.prices
+      and other.variant().is_compatible(said.variant())
+  })
 }
 
 fn is_anonymous(said: Description) -> Bool { said.variant().bag is none and said.codes.is_empty() }

@@ -44,6 +44,11 @@ test "a headline price is reported only if no variant has it" {
     == ["page: 250 g, one-time", "this price has no code, and no one bag size"]
 }
 
+test "a rival price under another name is reported and not compared" {
+  expect findings(["<p>250g $18<h2>Try something new</h2><p>Peru 250g $7"])
+    == ["page: 250 g, one-time", "this price may be another product's"]
+}
+
 test "a page with no prices is reported" { expect findings([]) == ["no visible price was found"] }
 
 test "a page is known by its file's name and its canonical address" {

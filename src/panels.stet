@@ -127,7 +127,7 @@ fn MainContent.price_count(self, at: Int) -> Int { describe(@html.spaced_text_in
 // A heading such as "You may also like" may begin its panel's element, or just come before it.
 fn MainContent.erase_announced_sections(edit self) {
   for heading in 0..@html.nodes.size {
-    level = @html.nodes[heading].heading_level() else continue
+    level = announcement_level(@html.nodes[heading]) else continue
     if heading == @title or not announces_panel(@html.text_in(heading)) { continue }
 
     start = @elements_begun_by(heading).last() else panic("the heading itself is listed")
@@ -136,6 +136,15 @@ fn MainContent.erase_announced_sections(edit self) {
       if start <= at < end { @html.erase(at) }
     }
   }
+}
+
+// The plainest wordings announce a panel even if they aren't in a heading.
+fn announcement_level(node: Node) -> Int? {
+  words = node.text.words().list()
+  is_plain = words.size <= 4
+    and announces_panel(node.text)
+    and words.any(word => word.equals_no_case_ascii("also"))
+  if is_plain { 6 } else { node.heading_level() }
 }
 
 fn MainContent.section_end(self, start: Int, level: Int) -> Int {

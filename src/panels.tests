@@ -12,6 +12,7 @@ test "each kind of panel is erased, wherever it is" {
     "<aside aria-label='You may also like'>250g $7</aside>",
     "<div itemprop=isSimilarTo {product}><b itemprop=name>Kenya</b> 250g $7</div>",
     "<section><h2>You may also like</h2><h2>Peru</h2>250g $7</section>",
+    "<div><p>You may also like:<p>Peru 250g $7</div>",
     "<section><div><h2>Customers also bought</h2>See all</div><ul><li>250g $7</ul></section>",
     "<div {product}><b itemprop=name>Kenya Decaf</b> 250g $7</div>",
     "<ul><li><a href=/peru>Peru</a> 250g $7<li><a href=/e>Espresso 250g $8</a></ul>",
