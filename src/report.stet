@@ -53,7 +53,7 @@ pub fn Report.render(self) -> Text {
     + section("Not in every source", @gaps)
     + "{@titles.size.with_noun("page", "pages")}, "
     + "{@item_count.with_noun("feed item", "feed items")} "
-    + "({matched} matched, {@unmatched.size} unmatched), "
+    + "({matched.with_commas()} matched, {@unmatched.size.with_commas()} unmatched), "
     + "{@disagreements.size.with_noun("disagreement", "disagreements")}\n"
 }
 

@@ -96,7 +96,7 @@ def main():
     assert run.returncode == 1, run.stderr
     _heading, _rule, *findings, summary = [line for line in run.stdout.splitlines() if line[:1].strip()]
     assert sorted(findings) == sorted(expected), sorted(set(findings) ^ set(expected))[:10]
-    assert summary.endswith(f"({18 * count} matched, 0 unmatched), {count} disagreements"), summary
+    assert summary.endswith(f"({18 * count:,} matched, 0 unmatched), {count:,} disagreements"), summary
 
 
 main()
