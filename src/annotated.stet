@@ -26,6 +26,14 @@ pub fn annotated_listings(content: MainContent) -> List<Listing> {
         description.inherit(describe_item(items, offered, content.name))
       }
 
+      description.inherit(Description { terms: describe(items.text(offer, "category")).terms })
+      if content.html.closest(offer, node => has_type(node, "AggregateOffer")) is some(aggregate) {
+        description.inherit(Description {
+          ..describe_item(items, aggregate, content.name),
+          codes: [],
+        })
+      }
+
       description.inherit_nearby(about_product)
       listings.append(list_prices(items, offer, description))
     }

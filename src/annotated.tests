@@ -26,6 +26,14 @@ test "an aggregate stands for the offers in it, which don't share the product's 
     == ["250 g, espresso, one-time: 18.00", "no size, one-time: 60.00"]
 }
 
+test "an offer's category or its aggregate can make it a subscription" {
+  offers = each(
+    offer_at("16", [meta("category", "Subscription")]),
+    item("offers", "AggregateOffer", [meta("name", "Subscriptions"), offer_at("16")]),
+  )
+  expect claimed(kenya([offers])) == ["no size, subscription: 16.00"]
+}
+
 fn specification(price: Str, details: Str) -> Text {
   item("priceSpecification", "UnitPriceSpecification", [meta("price", price), details])
 }

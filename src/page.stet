@@ -19,7 +19,9 @@ pub fn read(file: Str, source: [u8]) -> Page {
   content = without_panels(Document.from_html(source))
   var shown = visible_listings(content), claimed = annotated_listings(content)
   complete_pairs(content, edit shown, edit claimed)
-  if content.html.text_in(root).lower_ascii().contains("subscri") {
+  sells_subscriptions = content.html.text_in(root).lower_ascii().contains("subscri")
+    or shown.any(listing => listing.description.variant().terms != :one_time)
+  if sells_subscriptions {
     doubt_discounts(edit shown)
     doubt_discounts(edit claimed)
   }

@@ -38,6 +38,11 @@ test "a price that could be of either kind is reported and not compared" {
     == ["one line has several prices, and it's unclear which is which"]
 }
 
+test "an interval alone shows that a lower price may be the subscribers'" {
+  offers = ["18", "16"].map(price => offer_at(price, [meta("sku", "K")]))
+  expect findings(["<p>250g $18<p>250g monthly $16</p>", offers.join("")]).last() == unclear
+}
+
 test "a headline price is reported only if no variant has it" {
   expect findings(["<p>$18<ul><li>250g $18</ul>"]) == ["page: 250 g, one-time"]
   expect findings(["<p>$17<ul><li>250g $18</ul>"])
