@@ -11,3 +11,31 @@
 4. Every feed item is matched once, or reported as unmatched.
 5. If matched offers differ in price or availability, I'm told, with the location of each. If they agree, I'm not.
 6. A source is said to stand alone only if the other two agree with each other and not with it.
+
+## Other rules
+
+### Pages
+- A page sells one coffee, which its h1 names. A folder stands for every .html and .htm file below it.
+- A price takes its size, grind, terms and stock from the nearest wording: its line, its card, its table row and column, the headings and labels before it, those after it, and the selected choices. src/vocabulary.stet lists the words.
+- A price is one-time unless something says otherwise. It isn't compared if that's in doubt: a bare "Subscribe" follows it, or it's an unexplained lower price on a page that sells subscriptions.
+- Hidden and struck-out text, menus, unit prices (per kg, lb, oz or 100 g) and amounts after "was", "from" or "save" aren't offers. That includes "Subscribe & save $16", which could be a discount.
+- A visible code is "SKU: X" or a data-sku attribute. One that stands above several prices is given to none of them.
+- A panel is known by a class, id or label such as "related", a heading such as "You may also like", isRelatedTo or isSimilarTo, a Product with another name, or a card that begins with a link to another coffee. src/panels.stet lists them.
+- If an element has just one visible offer and one in microdata, they're taken to be the same variant.
+- A file is UTF-8 unless it declares another encoding. One that can't be decoded stops the run.
+
+### The feed
+- An item's price is its subscription_cost, or else its sale_price if the sale is running now, or else its price. A sale's date with no zone is in UTC.
+- Its variant comes from its title, size, grind and product_detail, and failing those from unit_pricing_measure or product_weight. Its description and shipping weight are ignored.
+
+### Matching
+- An item finds its page by a code (id, GTIN or MPN), or else by the last part of its link, or else by exactly the coffee's name. Codes ignore case.
+- An item is unmatched if its code is another size's, or if it fits several variants equally well.
+- An offer with no grind or interval covers every one that has no offer of its own. "Ground" covers all but whole bean. So several feed items may be compared with one visible price.
+- An offer with no size is matched only by a code that isn't used for several sizes.
+- Metric and imperial sizes are the same if they're within 1%. "2 x 250 g" is a size of its own, and four weeks aren't a month.
+
+### Comparing
+- Prices have to agree to the cent, and are never converted. "$" agrees with any of the common dollars.
+- Availability is in stock, out of stock, preorder or backorder. A page or microdata that states none contradicts nothing, and "Add to cart" states none.
+- A source that gives one variant twice is also compared with itself.

@@ -1,3 +1,53 @@
 # coffee-check
 
-Compares the prices and availability on a coffee roaster's product pages, in their microdata and in the shopping feed.
+Compares the prices and availability that a coffee roaster's product pages show, that their microdata claims and that the shopping feed gives, for every bag size, grind and subscription. Python's html.parser and xml.etree.ElementTree read the files, in a sandbox. The rest is Stet.
+
+    stet build -o tmp/coffee-check
+    tmp/coffee-check example/feed.xml example/pages
+
+Building needs Python 3.11 or later and a C compiler. Keep the folder coffee-check.foreign beside the program.
+
+The first argument is a Google Shopping feed, in RSS or Atom. The others are saved product pages, or folders of them. The example prints:
+
+    Disagreements
+    -------------
+    Kenya Nyeri (340 g, filter, one-time): price differs, and the feed stands alone
+      page       $18.00     example/pages/kenya-nyeri.html:10:40
+      microdata  18.00 USD  example/pages/kenya-nyeri.html:16:5
+      feed       20.00 USD  example/feed.xml:4:5 (item KEN-340-FI)
+    Kenya Nyeri (1 kg, whole bean, one-time): availability differs, and the microdata stands alone
+      page       out of stock  example/pages/kenya-nyeri.html:11:21
+      microdata  in stock      example/pages/kenya-nyeri.html:21:5
+      feed       out of stock  example/feed.xml:10:5 (item KEN-1KG-WB)
+
+    Unmatched feed items
+    --------------------
+    example/feed.xml:16:5: item PER-340 "Peru Cajamarca - 340g": no page has its code, link or name
+
+    Not in every source
+    -------------------
+    Kenya Nyeri (12 oz, subscription every month): not found in the microdata or the feed
+    Kenya Nyeri (1 kg, subscription every month): not found in the microdata or the feed
+
+    1 page, 3 feed items (2 matched, 1 unmatched), 2 disagreements
+
+A location is a file, a line and a column. A price that's unreadable or ambiguous is listed under "Not compared". The exit code is 1 if anything disagrees, is unmatched or wasn't compared, 2 if a file can't be read, and otherwise 0.
+
+Pages need no special markup, but have to be in English. Scripts and style sheets aren't run, and JSON-LD isn't read. NOTES.md has the rules for reading and matching.
+
+## What's proved
+
+These hold for offers as they were read. Reading a size, terms or a price from a shop's wording is only tested.
+
+- A subscription price is never compared with a one-time price.
+- Two offers that both state a bag size are compared only if it's the same: exactly so in one unit, and never more than 1.1% apart across units, as with 12 oz and 340 g.
+- Each feed item gets exactly one outcome. It's either unmatched, or the only feed item in its comparison.
+- Among offers that are compared, no difference in an amount or in availability is missed, and offers that say the same thing raise no alarm.
+- A source is said to stand alone only if the other two give the same amount or availability, and it differs from both.
+
+## What's only tested
+
+- That offers in related-products panels are left out. Panels are recognized by their markup and wording, so one with no such sign can be missed.
+- That matching finds the right offers, including those with a code and no size.
+- That currencies are compared, and that a source which does stand alone is named.
+- The Python, the locations and the printed report. test/large_shop.py plants 500 mistakes among 9,000 variants, and expects the report to have exactly those.
