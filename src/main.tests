@@ -6,9 +6,9 @@ fn feed_of(items: [Text]) -> Text {
   "<rss xmlns:g='http://base.google.com/ns/1.0'><channel>\n{items.join("\n")}</channel></rss>"
 }
 
-fn feed_item(id: Str, title: Str, price: Str) -> Text {
+fn feed_item(id: Str, title: Str, price: Str, stock: Str = "in_stock") -> Text {
   "<item><g:id>{id}</g:id><title>{title}</title><g:price>{price} USD</g:price>"
-    + "<g:availability>in_stock</g:availability></item>"
+    + "<g:availability>{stock}</g:availability></item>"
 }
 
 fn check(xml: Str, html: Str, arguments: Str = "feed.xml site") -> CommandResult {
@@ -76,4 +76,44 @@ test "input that can't be read stops the run" with scenarios {
   )
   expect check(xml, small_bag(), arguments)
     == CommandResult { exit_code: 2, stderr: "coffee-check: {message}\n" }
+}
+
+// The title is on line 2. Each of `lines` follows it, and then each of `offers`, on two lines.
+fn nyeri_page(lines: [Str], offers: [Text]) -> Text {
+  "<main itemscope itemtype='https://schema.org/Product'>\n<h1>Kenya Nyeri</h1>\n"
+    + "{lines.join("\n")}\n{offers.join("\n")}\n</main>\n"
+}
+
+fn annotation(name: Str, price: Str, stock: Str = "InStock") -> Text {
+  availability = "\n<link itemprop=availability href='https://schema.org/{stock}'>"
+  offer_at(price, [meta("name", name), meta("priceCurrency", "USD"), availability])
+}
+
+test "the price of a pour-over grind is compared" with scenarios {
+  xml = feed_of([
+    feed_item("K250", "Kenya Nyeri - 250g - Pour Over", "18.00"),
+    feed_item("K1", "Kenya Nyeri - 1kg - Pour Over", "55.00"),
+  ])
+  html = nyeri_page(
+    [
+      "<p>Free shipping over $40</p>",
+      "<ul>",
+      "<li>250g pour over $19.00</li>",
+      "<li>1kg pour-over: $55.00</li>",
+      "</ul>",
+    ],
+    [annotation("250g / Pour Over", "18.00"), annotation("1kg / Pour Over", "55.00")],
+  )
+  stdout = """
+    Disagreements
+    -------------
+    Kenya Nyeri (250 g, pour-over, one-time): price differs, and the page stands alone
+      page       $19.00     site/kenya.html:5:5
+      microdata  18.00 USD  site/kenya.html:8:68
+      feed       18.00 USD  feed.xml:2:1 (item K250)
+
+    1 page, 2 feed items (2 matched, 0 unmatched), 1 disagreement
+
+    """
+  expect check(xml, html) == CommandResult { exit_code: 1, stdout }
 }
