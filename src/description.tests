@@ -47,3 +47,19 @@ test "a shop system's stock phrases aren't taken literally" {
   expect describe("SKU: N/A").codes.is_empty()
   expect describe("12 in stock (can be backordered)").availabilities == [:in_stock]
 }
+
+test "a price is read the same whichever grind it's for" {
+  grind = each(Grind.all)
+  name = grind.label.replace("-", " ").replace(" ", each(" ", "-"))
+  (before, after) = each(
+    ("250g ", " $19"),
+    ("250g ", ": $19.00"),
+    ("", " at $19 for 250g"),
+    ("250g / ", " price: 19 $"),
+    ("250g ", " was $22 now $19"),
+    ("250g ", " $19, or $2 off over $40"),
+  )
+  said = describe("{before}{name}{after}")
+  expect said.prices == [Price { amount: 19, currency: "$" }]
+  expect said.grinds == [grind]
+}
