@@ -19,16 +19,19 @@ pub type Term =
 
 pub fn terms_in(text: Str) -> List<Term> {
   tokens = tokenize(text)
-  var terms = List<Term>(), at = 0
+  var terms = List<Term>(), at = 0, after_grind = 0
   while at < tokens.size {
     rest = tokens[at..]
-    (term, size) = read_price(tokens[..at], rest)
+    (term, size) = read_price(tokens[after_grind..at], rest)
       else read_bag(rest)
       else read_interval(rest)
       else read_phrase(rest)
       else read_other(rest)
     terms.push(term)
     at += size
+
+    // The end of a grind's name, such as "pour over", doesn't qualify the price that follows it.
+    if term is :grind(_) | :method(_, _) { after_grind = at }
   }
 
   terms
@@ -53,7 +56,8 @@ fn tokenize(text: Str) -> List<Text> {
 
     if not continues { spaced.push(' ') }
     if before == ' ' and char == '.' and after.is_digit() { spaced.push('0') }
-    if not (char == '-' and is_in_word(before) and is_in_word(after)) { spaced.push_char(char) }
+    is_hyphen = char is '-' | '\u{2010}'
+    if not (is_hyphen and is_in_word(before) and is_in_word(after)) { spaced.push_char(char) }
   }
 
   unicode.words(spaced).map(token => copy token)

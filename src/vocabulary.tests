@@ -52,3 +52,8 @@ test "a part of a unit isn't read as a larger bag" {
   expect bags("1/2 lb, .5 kg, ¼ lb, 2½ lb, 1 3/4 lb") == "0.5 lb; 0.5 kg; 0.25 lb; 2.5 lb; 1.75 lb"
   expect bags("Lot 1 / 250g. 5 kg") == "250 g; 5 kg"
 }
+
+test "'over' makes an amount a threshold, unless it ends a grind's name" {
+  expect prices(each("Pour over $19", "pour-over $19", "pour\u{2011}over $19")) == "$19.00"
+  expect prices(each("Free shipping over $40", "Free shipping on pour over over $40")) == ""
+}
