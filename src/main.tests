@@ -117,3 +117,50 @@ test "the price of a pour-over grind is compared" with scenarios {
     """
   expect check(xml, html) == CommandResult { exit_code: 1, stdout }
 }
+
+test "a table of facts doesn't give the prices a grind" with scenarios {
+  xml = feed_of([
+    feed_item("K250", "Kenya Nyeri - 250g - Whole Bean", "18.00"),
+    feed_item("K1", "Kenya Nyeri - 1kg - Whole Bean", "52.00"),
+  ])
+  html = nyeri_page(
+    [
+      "<table>",
+      "<tr><th>Origin</th><td>Kenya</td></tr>",
+      "<tr><th>Roast</th><td>Medium</td></tr>",
+      "</table>",
+      "<ul>",
+      "<li>250g $18.00</li>",
+      "<li>1kg $55.00</li>",
+      "</ul>",
+    ],
+    [annotation("250g", "18.00"), annotation("1kg", "55.00")],
+  )
+  stdout = """
+    Disagreements
+    -------------
+    Kenya Nyeri (1 kg, whole bean, one-time): price differs, and the feed stands alone
+      page       $55.00     site/kenya.html:9:5
+      microdata  55.00 USD  site/kenya.html:13:68
+      feed       52.00 USD  feed.xml:3:1 (item K1)
+
+    1 page, 2 feed items (2 matched, 0 unmatched), 1 disagreement
+
+    """
+  expect check(xml, html) == CommandResult { exit_code: 1, stdout }
+}
+
+const all_is_well = "1 page, 1 feed item (1 matched, 0 unmatched), 0 disagreements\n"
+
+test "facts before and after a price don't give it a grind" with scenarios {
+  xml = feed_of([feed_item("K250", "Kenya Nyeri - 250g - Whole Bean", "18.00")])
+  html = nyeri_page(
+    [
+      "<dl><dt>Recommended brewing</dt><dd>Filter</dd></dl>",
+      "<p>250g</p><p>$18.00</p>",
+      "<p>Roast level</p><p>Medium</p>",
+    ],
+    [annotation("250g", "18.00")],
+  )
+  expect check(xml, html) == CommandResult { stdout: all_is_well }
+}
