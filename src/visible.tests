@@ -116,3 +116,37 @@ test "a menu of intervals makes a subscription only if the shopper has no other 
   expect shown("<p>Why not subscribe?<p>250g $18</p>{menu}<option>One-time") == fortnightly
   expect shown("<p>Why not subscribe?<p>250g $18</p>{menu}") == fortnightly
 }
+
+fn detail_layouts(name: Str, value: Str) -> List<Text> {
+  [
+    "<table><tr><th>Origin<td>Kenya<tr><th>{name}<td>{value}</table>",
+    "<table><tr><td>Origin<td>Kenya<td>{name}<td>{value}</table>",
+    "<table><tr><th>{name}<th>Origin<tr><td>{value}<td>Kenya</table>",
+    "<dl><dt>{name}<dd>{value}</dl>",
+    "<p>{name}</p><p>{value}</p>",
+    "<p><b>{name}:</b><br>{value}</p>",
+    "<div><h4>{name}</h4><ul><li>{value}</ul></div>",
+  ]
+}
+
+test "what a page says of the roast or of brewing changes no offer" {
+  name = each("Roast", "ROAST LEVEL", "Body", "Acidity", "Recommended brewing", "Best for")
+  value = each("Medium", "Ground for filter")
+  (before, after) = each(
+    ("", "<ul><li>250g $18<li>1kg $60</ul>"),
+    ("<p>250g</p><p>$18</p>", ""),
+    ("<div><h3>250g</h3>", "<p>$18</div><div><h3>1kg</h3><p>$60</div>"),
+    ("", "<p>Whole bean<p>250g $18<p>Espresso<p>250g $19"),
+    ("<p>250g<p>$18<p>Sold out</p>", "<p>1kg<p>$60"),
+  )
+  plain = shown("{before}{after}")
+  for detail in detail_layouts(name, value)
+      + ["<p>{name}: {value}</p>", "<p>{name} | {value}</p>"] {
+    expect shown("{before}{detail}{after}") == plain
+  }
+}
+
+test "a detail that names the grind gives one" {
+  detail = each(detail_layouts("Grind", "Medium"))
+  expect shown("{detail}<p>250g $18") == ["250 g, medium, one-time: $18.00"]
+}
