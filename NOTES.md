@@ -17,6 +17,7 @@
 ### Pages
 - A page sells one coffee, which its h1 names. A folder stands for every .html and .htm file below it.
 - A price takes its size, grind, terms and stock from the nearest wording: its line, its card, its table row and column, the headings and labels before it, those after it, and the selected choices. src/vocabulary.stet lists the words.
+- The value of a detail whose name has "roast", "body", "acidity", "brewing" or "best for" in it gives no grind, unless it's in an offer's own line or table row. The value is what follows the name: the rest of its line, the next line or list, or the cells beside or below it. "Light roast" and "Roasted to order" aren't names.
 - A price is one-time unless something says otherwise. It isn't compared if that's in doubt: a bare "Subscribe" follows it, or it's an unexplained lower price on a page that sells subscriptions.
 - Hidden and struck-out text, menus, unit prices (per kg, lb, oz or 100 g) and amounts after "was", "from" or "save" aren't offers. That includes "Subscribe & save $16", which could be a discount.
 - A visible code is "SKU: X" or a data-sku attribute. One that stands above several prices is given to none of them.

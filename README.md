@@ -35,6 +35,10 @@ A location is a file, a line and a column. A price that's unreadable or ambiguou
 
 Pages need no special markup, but have to be in English. Scripts and style sheets aren't run, and JSON-LD isn't read. NOTES.md has the rules for reading and matching.
 
+## What can be misread
+
+- Only a detail with "roast", "body", "acidity", "brewing" or "best for" in its name is known to give no grind. Under another name, as in "Strength | Medium", or in a price's own line or table row, "Medium" or "Filter" is still taken for the grind. The feed's other grinds are then listed as not found in the page. Even such a detail can give a size or terms, as "Roasting | Weekly" does.
+
 ## What's proved
 
 These hold for offers as they were read. Reading a size, terms or a price from a shop's wording is only tested.

@@ -71,6 +71,13 @@ pub fn Document.closest(self, start: Int, accepts: fn(Node) -> Bool) -> Int? {
   none
 }
 
+// Returns the largest node around `start` that doesn't contain `other`.
+pub fn Document.apart_from(self, other: Int, start: Int) -> Int {
+  var at = start
+  while not @contains(@nodes[at].parent, other) { at = @nodes[at].parent }
+  at
+}
+
 // Empties a node and all that's inside it. Every index stays valid.
 pub fn Document.erase(edit self, outer: Int) {
   for at in outer..@nodes[outer].end {

@@ -1,6 +1,8 @@
 // Finds the offers that a page shows. Each price is described by the wording nearest to it: its own
 // line, its card, its row and column, the headings and labels that lead up to it, and the labels
 // that follow it.
+part details
+
 import ./description { Description, Listing, describe, describe_title }
 import ./document { Document, root }
 import ./lines { Line, visible_lines }
@@ -8,10 +10,18 @@ import ./offer { normalize_code }
 import ./panels { MainContent }
 import ./tables { Cell, cells_in_row, cells_of, is_cell, is_table }
 import ./variant { Variant }
+import ./vocabulary { is_number, terms_in }
 
 type Role = price | heading(level: Int) | label | prose
 
-type Wording { at: Int, block: Int, role: Role, description: Description, is_selected: Bool }
+type Wording {
+  at: Int,
+  block: Int,
+  text: Text,
+  role: Role,
+  description: Description,
+  is_selected: Bool,
+}
 
 // `prices` has the node of each price, in order.
 type Layout {
@@ -26,7 +36,8 @@ pub fn visible_listings(content: MainContent) -> List<Listing> {
   lines = seen.map(line => classify(content, line))
   prices = lines.filter(line => line.role is :price).map(line => line.at)
   cells = Map.of(content.html.find_all(is_table), at => (at, cells_of(content.html, at)))
-  layout = Layout { content, lines, prices, tables: cells }
+  var layout = Layout { content, lines, prices, tables: cells }
+  layout.ignore_details()
 
   var listings = List<Listing>(), lead_in = LeadIn {}, index = 0
   while index < layout.lines.size {
@@ -69,6 +80,7 @@ fn classify(content: MainContent, line: Line) -> Wording {
   Wording {
     at: line.at,
     block: line.block,
+    text: line.text,
     role,
     description,
     is_selected: line.is_selected == true,
@@ -157,6 +169,12 @@ fn Layout.lines_in(self, element: Int) -> [Wording] {
   @lines[first..@lines.partition_point(line => line.at < end)]
 }
 
+// Returns the cells of the table that a node is in, if it's in one.
+fn Layout.cells_around(self, at: Int) -> [Cell] {
+  element = @content.html.closest(at, is_table) else return []
+  @tables.get(element) else panic("every table is listed")
+}
+
 // Works outward from the price, so that nearer labels win.
 fn Layout.describe_card(self, price: Wording, card: Int) -> Description {
   var description = price.description, element = price.at
@@ -185,7 +203,7 @@ fn Layout.describe_attributes(self, element: Int) -> Description {
 // Adds what the unpriced cells of a price's row say, and then the headers of its column.
 fn Layout.describe_by_table(self, edit description: Description, price: Int) {
   html = @content.html
-  cells = @tables.get(html.closest(price, is_table) else return) else panic("every table is listed")
+  cells = @cells_around(price)
   own = cells.first_where(cell => html.contains(cell.at, price)) else return
   column = @describe_column(cells, own)
 

@@ -150,3 +150,43 @@ test "a detail that names the grind gives one" {
   detail = each(detail_layouts("Grind", "Medium"))
   expect shown("{detail}<p>250g $18") == ["250 g, medium, one-time: $18.00"]
 }
+
+test "a detail may have several values, or share its line with others" {
+  detail = each(
+    "<dl><dt>Best for<dd>Filter<dd>Espresso<dt>Grind<dd>Whole bean</dl>",
+    "<h4>Brewing</h4><ul><li>Filter<li>Espresso</ul><p>Whole bean",
+    "<fieldset><legend>Roast</legend><label>Light</label><label>Medium</label></fieldset>Whole bean",
+    "<table><tr><td>Roasted for<td>Filter<td>Espresso<td>Grind<td>Whole bean</table>",
+    "<p>Grind: Whole bean, Roast: Medium, Body: Medium",
+    "<p>Roast: Medium · Grind: Whole bean",
+    "<p>Best for espresso, filter<br>Whole bean",
+  )
+  expect shown("<div><p>250g $18</p>{detail}</div>") == ["250 g, whole bean, one-time: $18.00"]
+}
+
+test "a grind that follows other words about the roast is kept" {
+  before = each(
+    "<h1>House Roast</h1><p>",
+    "<h1>House Roast</h1><h2>House Roast</h2><p>",
+    "<h1>Kenya</h1><p>Medium roast<p>",
+    "<h1>Kenya</h1><p>Roast: Light<p>",
+    "<h1>Kenya</h1><p>Roast<p>Light<p>",
+    "<h1>Kenya</h1><p>Roasted to order<p>",
+    "<h1>Kenya</h1><h2>Dark roast - ",
+    "<h1>Kenya</h1><h2>Roast details</h2><dl><dt>Grind<dd>",
+    "<h1>Kenya</h1><h2>Brewing</h2><div><h3>",
+  )
+  ending = if before.ends_with("<h3>") { "</h3>" } else { "</h2></dl>" }
+  expect shown("{before}Espresso{ending}<p>250g $18", title: "")
+    == ["250 g, espresso, one-time: $18.00"]
+}
+
+test "a price's own line, row and column give its grind, whatever they're called" {
+  body = each(
+    "<p>Roast<p>Medium, 250g $18",
+    "<table><tr><th>Roast<td>Medium<td>250g<td>$18</table>",
+    "<table><tr><th>Size<th>Roast<th>Price<tr><td>250g<td>Medium<td>$18</table>",
+    "<table><tr><th>Size<th>Roast<th>Medium<tr><td>250g<td>Light<td>$18</table>",
+  )
+  expect shown(body) == ["250 g, medium, one-time: $18.00"]
+}
