@@ -164,3 +164,29 @@ test "facts before and after a price don't give it a grind" with scenarios {
   )
   expect check(xml, html) == CommandResult { stdout: all_is_well }
 }
+
+fn nyeri_with(section: Str) -> CommandResult {
+  html = nyeri_page(["<ul>", "<li>250g $18.00</li>", "</ul>"], [annotation("250g", "18.00")])
+  xml = feed_of([feed_item("K250", "Kenya Nyeri - 250g", "18.00")])
+  check(xml, "{html}<section>\n{section}\n</section>")
+}
+
+const peru = "<h3>Peru Cajamarca</h3><p>250g</p><p>$15.00</p>"
+
+test "another coffee's card is left out if it begins with a linked picture" with scenarios {
+  picture = "<a href=/products/peru><img src=peru.jpg alt=''></a>"
+  expect nyeri_with("<h2>Customer favourites</h2>\n<div>{picture}{peru}</div>")
+    == CommandResult { stdout: all_is_well }
+}
+
+test "another coffee's card with no link is listed and not compared" with scenarios {
+  stdout = """
+    Not compared
+    ------------
+    site/kenya.html:11:43: this price may be another product's
+
+    {all_is_well}
+    """
+  expect nyeri_with("<h2>Try these next</h2>\n<div>{peru}</div>")
+    == CommandResult { exit_code: 1, stdout }
+}
