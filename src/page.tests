@@ -81,3 +81,56 @@ test "any jumble of markup gives an offer or a problem" (fragments: List<Fragmen
   page = read("kenya.html", fragments.map(fragment => fragment.text).join(""))
   expect page.offers.size + page.problems.size > 0
 }
+
+const rival = "this price may be another product's"
+
+// Returns the visible offers with all that they state, and then the problems.
+fn on_page(body: Str) -> List<Text> {
+  page = read("kenya.html", "<main><h1>Kenya</h1>{body}</main>")
+  offers = page.offers.map(offer => {
+    price = if offer.price is some(stated) { " {stated}" } else { "" }
+    stock = if offer.availability is some(stated) { " {stated.label}" } else { "" }
+    "{offer.variant}:{price}{stock}"
+  })
+
+  offers + page.problems.map(problem => problem.message)
+}
+
+// Returns a card for 250 g in each layout, with `opening` as the first thing in it.
+fn cards(opening: Str, heading: Str, price: Str) -> List<Text> {
+  [
+    "<div>{opening}<h3>{heading}</h3><p>250g<p>{price}</div>",
+    "<ul><li>{opening}<p>{price}<h3>{heading}</h3><p>250g</ul>",
+    "<article><div>{opening}</div><div><h2>{heading}</h2></div><div>250g {price}</div></article>",
+    "<div><div>{opening}<h3>{heading}</h3></div><h4>250g</h4><b>{price}</b></div>",
+    "<section><h2>Favourites</h2><div>{opening}<h3>{heading}</h3><p>250g {price}</div></section>",
+  ]
+}
+
+const picture = "<a href=/products/peru><img src=peru.jpg></a>"
+
+test "another coffee's card never changes this coffee's offers" {
+  own = each(
+    "<p>250g $18</p>",
+    "<section><h2>Bag sizes</h2><ul><li>250g $18<li>1kg $55</ul></section>",
+    "<ul><li>250g $18<li>250g subscription $16</ul>",
+  )
+  heading = each("Peru Cajamarca", "Kenya Decaf", "House Espresso")
+  price = each("$15", "$21")
+  for card in cards(picture, heading, price) {
+    expect on_page("{own}{card}") == on_page(own)
+    expect on_page("{card}{own}") == on_page(own)
+  }
+
+  for card in cards("<img src=peru.jpg>", heading, price) {
+    expect on_page("{own}{card}") == on_page(own) + [rival]
+  }
+}
+
+test "a card that's headed by a variant or by this coffee is compared" {
+  heading = each("250g", "Espresso", "One-time purchase", "Kenya", "Kenya espresso")
+  for card in cards(each(picture, ""), heading, "$15") {
+    found = on_page("<p>250g $18</p>{card}")
+    expect found.size == 2 and found[1].ends_with("one-time: $15.00")
+  }
+}
