@@ -38,6 +38,7 @@ Pages need no special markup, but have to be in English. Scripts and style sheet
 ## What can be misread
 
 - Only a detail with "roast", "body", "acidity", "brewing" or "best for" in its name is known to give no grind. Under another name, as in "Strength | Medium", or in a price's own line or table row, "Medium" or "Filter" is still taken for the grind. The feed's other grinds are then listed as not found in the page. Even such a detail can give a size or terms, as "Roasting | Weekly" does.
+- Another coffee's card with no link is still taken for this coffee's if the page has no different, plain price for that variant. So is one whose name isn't in a heading or a link, or whose prices are in smaller cards headed by their sizes. And a part of the page's own that begins with a link and a heading such as "Meet the farmer" is left out, with any prices in it.
 
 ## What's proved
 

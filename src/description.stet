@@ -17,7 +17,13 @@ pub data Description {
 }
 
 // What a page says about one offer, the node where its price is, and any fields that made no sense.
-pub data Listing { at: Int, description: Description, unreadable: List<Text> = [] }
+pub data Listing {
+  at: Int,
+  description: Description,
+  unreadable: List<Text> = [],
+  named_card: Int? = none,  // The card that it's in, if its heading seems to name another coffee.
+  is_rival: Bool = false,   // Whether that card's price conflicts with the page's own.
+}
 
 pub fn describe(text: Str) -> Description { read(text, is_title: false) }
 

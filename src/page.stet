@@ -16,9 +16,12 @@ pub data Page {
 }
 
 pub fn read(file: Str, source: [u8]) -> Page {
-  content = without_panels(Document.from_html(source))
+  html = Document.from_html(source)
+  addresses = slugs_of(file, html)
+  content = without_panels(html, addresses)
   var shown = visible_listings(content), claimed = annotated_listings(content)
   complete_pairs(content, edit shown, edit claimed)
+  mark_rival_cards(edit shown)
   sells_subscriptions = content.html.text_in(root).lower_ascii().contains("subscri")
     or shown.any(listing => listing.description.variant().terms != :one_time)
   if sells_subscriptions {
@@ -101,10 +104,16 @@ fn complete_pair(edit shown: Description, edit claimed: Description, is_whole_pa
 // If a source gives a variant a second, lower price without saying why, it may be the subscribers'.
 fn doubt_discounts(edit listings: List<Listing>) {
   for at in 0..listings.size {
-    said = listings[at].description
-    if said.terms.is_empty() and listings.any(other => undercuts(said, other.description)) {
-      listings[at].description.terms = [:unclear]
-    }
+    listing = listings[at]
+    if listing.is_rival or not listing.description.terms.is_empty() { continue }
+
+    // A rival card that comes first may yet turn out to have the one-time price.
+    is_doubtful = listings.any(other => {
+      undercuts(listing.description, other.description)
+        and not (other.is_rival and other.at > listing.at)
+    })
+
+    if is_doubtful { listings[at].description.terms = [:unclear] }
   }
 }
 
@@ -133,7 +142,7 @@ fn Page.add(edit self, html: Document, source: Source, listings: [Listing]) {
     if said.availabilities.size > 1 { messages.push("the wording about stock contradicts itself") }
     if obstacle(said) is some(message) {
       messages.push(message)
-    } else if source == :page and may_be_another_product(said, listings) {
+    } else if listing.is_rival or (source == :page and may_be_another_product(listing, listings)) {
       messages.push("this price may be another product's")
     } else {
       @offers.push(said.offer(source, location))
@@ -144,14 +153,30 @@ fn Page.add(edit self, html: Document, source: Source, listings: [Listing]) {
 }
 
 // Beside a plain "250g $18", the line "Peru 250g $7" is hardly a second price for the same bag.
-fn may_be_another_product(said: Description, listings: [Listing]) -> Bool {
-  not said.is_label() and listings.any(listing => {
-    other = listing.description
-    other.is_label()
-      and not is_anonymous(other)
-      and other.prices != said.prices
-      and other.variant().is_compatible(said.variant())
+// Nor is the price in a card that's headed "Peru".
+fn may_be_another_product(listing: Listing, listings: [Listing]) -> Bool {
+  said = listing.description
+  if said.is_label() and listing.named_card is none { return false }
+
+  identified = listings.filter(other => not is_anonymous(other.description))
+  identified.any(other => {
+    // Whatever its heading, the page's first card outranks the rest, and any card a later line.
+    is_plain = other.named_card is none
+      or (other.named_card == identified[0].named_card and other.named_card != listing.named_card)
+      or (other.at < listing.at and not said.is_label())
+    is_plain
+      and other.description.is_label()
+      and other.description.prices != said.prices
+      and other.description.variant().is_compatible(said.variant())
   })
+}
+
+// This has to come before `doubt_discounts`, which would take such a card for a discount.
+fn mark_rival_cards(edit listings: List<Listing>) {
+  for at in 0..listings.size {
+    listings[at].is_rival =
+      listings[at].named_card is not none and may_be_another_product(listings[at], listings)
+  }
 }
 
 fn is_anonymous(said: Description) -> Bool { said.variant().bag is none and said.codes.is_empty() }

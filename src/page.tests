@@ -134,3 +134,33 @@ test "a card that's headed by a variant or by this coffee is compared" {
     expect found.size == 2 and found[1].ends_with("one-time: $15.00")
   }
 }
+
+test "a card with no link is compared unless a plain price contradicts it" {
+  peru = "<div><h3>Peru</h3><p>250g $15<p>1kg $45</div>"
+  expect on_page("<p>250g $15</p>{peru}")
+    == ["250 g, one-time: $15.00", "250 g, one-time: $15.00", "1 kg, one-time: $45.00"]
+  expect on_page("{peru}<p>250g $18<p>1kg $55")
+    == ["250 g, one-time: $18.00", "1 kg, one-time: $55.00", rival, rival]
+}
+
+test "the page's own prices may be under any heading" {
+  other = each("<div><h3>Peru</h3><p>250g $15</div>", "<p>Peru 250g $15")
+  expect on_page("<section><h2>Treat yourself</h2><p>250g $18</section>{other}")
+    == ["250 g, one-time: $18.00", rival]
+}
+
+test "a link to a picture or to this page doesn't make a card another coffee's" {
+  address = each("big.jpg?v=2", "/products/kenya?variant=2", "#zoom", "javascript:zoom()")
+  expect on_page("<div><a href='{address}'><img></a><h3>Gift tin</h3>1kg $55</div>")
+    == ["1 kg, one-time: $55.00"]
+}
+
+test "a linked card with no price doesn't take its neighbor with it" {
+  body = "<div><div>{picture}<h3>Peru</h3></div><div><h3>Kenya</h3>250g $18</div></div>"
+  expect on_page(body) == ["250 g, one-time: $18.00"]
+}
+
+test "a doubtful card still casts doubt on a lower price that may be the subscribers'" {
+  expect on_page("<div><h3>Single tin</h3>250g $18</div><p>250g $16<p>Our subscribers love it")
+    == [rival, unclear]
+}

@@ -3,6 +3,8 @@
 import ./description { describe, describe_title }
 import ./document { Document, Node, root }
 import ./microdata { Microdata, is_product }
+import ./page { slug }
+import ./vocabulary { is_number }
 
 // Only `without_panels` makes one.
 pub type MainContent {
@@ -11,7 +13,8 @@ pub type MainContent {
   pub readonly name: List<Text>,
 }
 
-pub fn without_panels(take html: Document) -> MainContent {
+// A link that ends in one of `slugs` leads back to this page.
+pub fn without_panels(take html: Document, slugs: [Text] = []) -> MainContent {
   for at in 0..html.nodes.size {
     if is_marked_as_panel(html.nodes[at]) { html.erase(at) }
   }
@@ -22,6 +25,7 @@ pub fn without_panels(take html: Document) -> MainContent {
   content.erase_announced_sections()
   content.erase_other_products()
   content.erase_linked_cards()
+  content.erase_headed_cards(slugs)
   content
 }
 
@@ -187,6 +191,56 @@ fn MainContent.erase_linked_cards(edit self) {
     is_card_title = begun.any(at => @html.nodes[at].heading_level() is not none)
     if is_card_title or card == link or @price_count(card) == 1 { @html.erase(card) }
   }
+}
+
+// The link may be just a picture, and then the card's heading says what it sells.
+fn MainContent.erase_headed_cards(edit self, slugs: [Text]) {
+  headings = @html.find_all(node => node.heading_level() is not none)
+  for link in @html.find_all(node => leads_to_another_page(node, slugs)) {
+    if @holds_title(link) { continue }
+
+    headed = @elements_begun_by(link).filter(at => not @html.those_in(at, headings).is_empty())
+    card = headed.first_where(at => @price_count(at) > 0) else continue
+    inside = @html.those_in(card, headings)
+    level = @html.nodes[inside[0]].heading_level() else continue
+
+    // A heading of the same rank further on is another card's, and the price may be under that.
+    has_other_card = inside.any(at => {
+      not @html.contains(headed[0], at)
+        and @html.nodes[at].heading_level() is some(other)
+        and other <= level
+    })
+
+    if not has_other_card and @heads_another_coffee(@html.spaced_text_in(inside[0])) {
+      @html.erase(card)
+    }
+  }
+}
+
+// Unlike a title, a heading may be just a size, a grind or terms, with or without this coffee's
+// name.
+pub fn MainContent.heads_another_coffee(self, heading: Str) -> Bool {
+  words = describe(heading).name
+  if words.first_items(@name.size) == @name[..] and not @name.is_empty() {
+    return not describe(words[@name.size..].join(" ")).name.all(word => is_shop_word(word))
+  }
+
+  not words.all(word => is_shop_word(word) or is_number(word))
+}
+
+fn is_shop_word(word: Str) -> Bool {
+  word is "sizes" | "grinds" | "options" | "plans" | "pricing" | "order" | "available" | "our"
+    | "pick" | "small" | "large" | "details" | "tasting" | "notes"
+}
+
+fn leads_to_another_page(node: Node, slugs: [Text]) -> Bool {
+  if not leaves_page(node) { return false }
+
+  address = node.attribute("href")
+  name = slug(address)
+  is_picture =
+    name.cut_last('.').1 is some("jpg" | "jpeg" | "png" | "gif" | "webp" | "avif" | "svg")
+  not (is_picture or address.starts_with("javascript:") or slugs.has(name))
 }
 
 fn leaves_page(node: Node) -> Bool {

@@ -55,7 +55,7 @@ pub fn visible_listings(content: MainContent) -> List<Listing> {
       lead_in.describe(edit description, is_only_price: layout.prices.size == 1)
       index += layout.describe_by_following(edit description, card, layout.lines[index..])
       layout.describe_by_rest(edit description, card)
-      listings.push(Listing { at: line.at, description })
+      listings.push(Listing { at: line.at, description, named_card: layout.named_card(line) })
     } else if layout.leads_in(line) {
       lead_in.add(line, layout.owner_of(line))
     }
@@ -167,6 +167,33 @@ fn Layout.lines_in(self, element: Int) -> [Wording] {
   end = @content.html.nodes[element].end
   first = @lines.partition_point(line => line.at < element)
   @lines[first..@lines.partition_point(line => line.at < end)]
+}
+
+// Returns the smallest element around a price that has headings of its own, if they name another
+// coffee and not this one.
+fn Layout.named_card(self, price: Wording) -> Int? {
+  html = @content.html
+  var card = html.nodes[price.at].parent
+  while card != root and not @content.holds_title(card) {
+    headings = @lines_in(card).filter(line => {
+      line.role is :heading(1..=6)
+        and (line.at < price.at or @price_count(card) == 1)
+        and @owner_of(line) == card
+        and @leads_in(line)
+    })
+
+    if not headings.is_empty() {
+      // A heading after the price is the card's only if there's none before it.
+      own = headings.filter(line => line == headings[0] or line.at < price.at)
+      is_ours = own.any(line => describe(line.text).name == @content.name)
+      is_named = own.any(line => @content.heads_another_coffee(line.text))
+      return if is_named and not is_ours { card } else { none }
+    }
+
+    card = html.nodes[card].parent
+  }
+
+  none
 }
 
 // Returns the cells of the table that a node is in, if it's in one.
