@@ -190,3 +190,93 @@ test "another coffee's card with no link is listed and not compared" with scenar
   expect nyeri_with("<h2>Try these next</h2>\n<div>{peru}</div>")
     == CommandResult { exit_code: 1, stdout }
 }
+
+test "a sold-out size with no price is compared" with scenarios {
+  xml = feed_of([
+    feed_item("K250", "Kenya Nyeri - 250g", "18.00"),
+    feed_item("K1", "Kenya Nyeri - 1kg", "55.00"),
+  ])
+  html = nyeri_page(
+    ["<ul>", "<li>250g $18.00 In stock</li>", "<li>1kg Sold out</li>", "</ul>"],
+    [annotation("250g", "18.00"), annotation("1kg", "55.00")],
+  )
+  stdout = """
+    Disagreements
+    -------------
+    Kenya Nyeri (1 kg, one-time): availability differs, and the page stands alone
+      page       out of stock  site/kenya.html:5:5
+      microdata  in stock      site/kenya.html:9:68
+      feed       in stock      feed.xml:3:1 (item K1)
+
+    1 page, 2 feed items (2 matched, 0 unmatched), 1 disagreement
+
+    """
+  expect check(xml, html) == CommandResult { exit_code: 1, stdout }
+}
+
+test "a sold-out option's price is not stated" with scenarios {
+  xml = feed_of([
+    feed_item("K250", "Kenya Nyeri - 250g - Whole Bean", "18.00"),
+    feed_item("K1", "Kenya Nyeri - 1kg - Whole Bean", "52.00", "out_of_stock"),
+  ])
+  html = nyeri_page(
+    [
+      "<select>",
+      "<option selected>250g / Whole Bean - $18.00</option>",
+      "<option disabled>1kg / Whole Bean - Sold out</option>",
+      "</select>",
+    ],
+    [
+      annotation("250g / Whole Bean", "18.00"),
+      annotation("1kg / Whole Bean", "55.00", "OutOfStock"),
+    ],
+  )
+  stdout = """
+    Disagreements
+    -------------
+    Kenya Nyeri (1 kg, whole bean, one-time): price differs, and no source stands alone
+      page       not stated  site/kenya.html:5:18
+      microdata  55.00 USD   site/kenya.html:9:68
+      feed       52.00 USD   feed.xml:3:1 (item K1)
+
+    1 page, 2 feed items (2 matched, 0 unmatched), 1 disagreement
+
+    """
+  expect check(xml, html) == CommandResult { exit_code: 1, stdout }
+}
+
+test "a sold-out cell is for its own row and column" with scenarios {
+  xml = feed_of([
+    feed_item("K250", "Kenya Nyeri - 250g", "18.00"),
+    feed_item("K250M", "Kenya Nyeri - 250g - Every month", "16.00"),
+    feed_item("K1", "Kenya Nyeri - 1kg", "55.00"),
+    feed_item("K1M", "Kenya Nyeri - 1kg - Every month", "50.00"),
+  ])
+  html = nyeri_page(
+    [
+      "<table>",
+      "<tr><th>Size</th><th>One-time</th><th>Every month</th></tr>",
+      "<tr><td>250g</td><td>$18.00</td><td>$16.00</td></tr>",
+      "<tr><td>1kg</td><td>$55.00</td><td>Sold out</td></tr>",
+      "</table>",
+    ],
+    [
+      annotation("250g one-time", "18.00"),
+      annotation("250g every month", "16.00"),
+      annotation("1kg one-time", "55.00"),
+      annotation("1kg every month", "50.00", "OutOfStock"),
+    ],
+  )
+  stdout = """
+    Disagreements
+    -------------
+    Kenya Nyeri (1 kg, subscription every month): availability differs, and the feed stands alone
+      page       out of stock  site/kenya.html:6:36
+      microdata  out of stock  site/kenya.html:14:68
+      feed       in stock      feed.xml:5:1 (item K1M)
+
+    1 page, 4 feed items (4 matched, 0 unmatched), 1 disagreement
+
+    """
+  expect check(xml, html) == CommandResult { exit_code: 1, stdout }
+}
