@@ -1,0 +1,98 @@
+// These tests draw a coffee's variants, show them in one of many layouts, and compare the page with
+// a feed that has everything in stock.
+import ./description { describe }
+import ./page
+import ./samples { offer_from }
+
+table Showing | price: Str | stock: Str {
+  absent      | ""         | ""
+  priced      | "$"        | ""
+  in_stock    | "$"        | "In stock"
+  sold_out    | "$"        | "Sold out"
+  bare_out    | ""         | "Sold out"
+  bare_in     | ""         | "In stock"
+}
+
+data Row { size: Text, terms: Text, amount: Int, showing: Showing }
+
+fn Row.price(self) -> Text {
+  if @showing.price.is_empty() { "" } else { "${@amount}" }
+}
+
+type Arrangement = list | menu | buttons | cards | paragraphs | headings | definitions | rows | grid
+
+fn write_row(arrangement: Arrangement, row: Row) -> Text {
+  (name, price, stock) = ("{row.size} {row.terms}", row.price(), row.showing.stock)
+  match arrangement {
+    :list => "<li>{name} {price} {stock}"
+    :menu => "<option>{name} - {price} {stock}"
+    :buttons => "<label><input type=radio><b>{name}</b> {price} {stock}</label>"
+    :cards => "<div><h3>{row.size}</h3><p>{row.terms}<p>{price}<p>{stock}</div>"
+    :paragraphs => "<p>{name}: {price} {stock}"
+    :headings => "<h3>{name}</h3><p>{price}<p>{stock}</p>"
+    :definitions => "<dt>{name}<dd>{price}<dd>{stock}"
+    :rows => "<tr><td>{row.size}<td>{row.terms}<td>{price}<td>{stock}"
+    :grid => "<td>{price} {stock}"
+  }
+}
+
+// `rows` has each size's one-time purchase, and then its subscription.
+fn write_page(arrangement: Arrangement, rows: [Row]) -> Text {
+  body = rows.filter(row => row.showing != :absent).map(row => write_row(arrangement, row)).join("")
+  match arrangement {
+    :list => "<ul>{body}</ul>"
+    :menu => "<select>{body}</select>"
+    :definitions => "<dl>{body}</dl>"
+    :rows => "<table>{body}</table>"
+    :grid => {
+      lines = rows.chunks(2).map(pair => {
+        "<tr><td>{pair[0].size}{pair.map(row => write_row(:grid, row)).join("")}"
+      })
+
+      "<table><tr><th>Size<th>One-time<th>Monthly{lines.join("")}</table>"
+    }
+    else => body
+  }
+}
+
+fn check_every_arrangement(showings: [Showing; 4], once: Str) {
+  rows = [("250g", once), ("250g", "monthly"), ("1kg", once), ("1kg", "monthly")]
+  var drawn = List<Row>(), items = List<Item>(), expected = List<Text>()
+  for at, (size, terms) in rows {
+    row = Row { size, terms, amount: 20 + at, showing: showings[at] }
+    drawn.push(row)
+    if row.showing == :absent { continue }
+
+    offer = offer_from(:feed, "{size} {terms} ${row.amount} in stock", at)
+    items.push(Item { id: "", title: "", name: ["kenya"], link: "", offer })
+    if row.showing.stock == "Sold out" {
+      expected.push("Kenya ({offer.variant}): availability differs, and no source stands alone")
+    }
+  }
+
+  has_price = drawn.any(row => not row.price().is_empty())
+  for arrangement in Arrangement.all {
+    body = write_page(arrangement, drawn)
+    for html in ["<h1>Kenya</h1>{body}", "<h1>Kenya</h1><div>{body}</div>"] {
+      report = Report(items, [page.read("kenya.html", html)])
+      headlines = report.disagreements.map(finding => copy finding.lines()[0])
+      expect (html, headlines, report.unmatched) == (html, expected, [])
+      expect (html, report.problems.size) == (html, if has_price { 0 } else { 1 })
+    }
+  }
+}
+
+test "just the sold-out variants are reported, whether or not they have a price" (
+  showings: [Showing; 4],
+  says_one_time: Bool,
+) {
+  check_every_arrangement(showings, if says_one_time { "one-time" } else { "" })
+}
+
+// A page with one price is the hardest, since all the wording around it may be about that price.
+test "a lone price doesn't take the stock of another variant" {
+  var showings = [Showing.absent; 4]
+  showings[each(0..4)] = each(:bare_out, :bare_in)
+  showings[each(0..4)] = :priced
+  check_every_arrangement(showings, each("one-time", ""))
+}
