@@ -113,6 +113,19 @@ fn is_whole_phrase(terms: [Term], at: Int) -> Bool {
 // A label, unlike a sentence about the coffee, has nothing but the vocabulary of offers.
 pub fn Description.is_label(self) -> Bool { @name.all(word => is_number(word)) }
 
+pub fn Description.names_variant(self) -> Bool {
+  not (@bags.is_empty() and @grinds.is_empty() and @terms.is_empty())
+}
+
+pub fn Description.is_just_terms(self) -> Bool { self == Description { terms: @terms } }
+
+pub fn Description.lists_sizes(self) -> Bool { not @bags.is_empty() and @variant().bag is none }
+
+// Whether `other` has a size, and none that this doesn't have.
+pub fn Description.has_sizes_of(self, other: Description) -> Bool {
+  not other.bags.is_empty() and other.bags.all(a => @bags.any(b => a.is_same_size(b)))
+}
+
 // Adds wording that has the same standing, such as another cell of the same row.
 pub fn Description.add(edit self, other: Description) {
   add_new(edit @bags, other.bags)

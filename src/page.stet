@@ -38,7 +38,7 @@ pub fn read(file: Str, source: [u8]) -> Page {
 
   page.add(content.html, :page, shown)
   page.add(content.html, :microdata, claimed)
-  if shown.is_empty() {
+  if shown.all(listing => listing.description.prices.is_empty()) {
     location = Location { file, position: content.html.nodes[content.title else root].position }
     page.problems.push(Problem { location, message: "no visible price was found" })
   }

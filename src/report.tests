@@ -1,6 +1,5 @@
 // These tests draw a coffee's variants, show them in one of many layouts, and compare the page with
 // a feed that has everything in stock.
-import ./description { describe }
 import ./page
 import ./samples { offer_from }
 

@@ -24,9 +24,11 @@ pub fn cells_of(html: Document, element: Int) -> List<Cell> {
   for row, row_node in rows {
     from_above = cells.filter(cell => cell.rows.end > row).map(cell => cell.columns)
     members = cells_in_row(html, row_node)
+
+    // A first row of plain cells may be a header, or else a variant that has no price just now.
     is_in_header = (row == 0
         and members is [corner, ..]
-        and not names_variant(html.text_in(corner)))
+        and not describe(html.text_in(corner)).names_variant())
       or html.nodes[html.nodes[row_node].parent].name == "thead"
       or members.all(at => html.nodes[at].name == "th" or html.text_in(at).is_empty())
     var column = 0
@@ -43,12 +45,6 @@ pub fn cells_of(html: Document, element: Int) -> List<Cell> {
   }
 
   cells
-}
-
-// A first row of plain cells may be a header, or else a variant that has no price just now.
-fn names_variant(text: Str) -> Bool {
-  said = describe(text)
-  not (said.bags.is_empty() and said.grinds.is_empty() and said.terms.is_empty())
 }
 
 // As in a browser, a span that makes no sense is 1.

@@ -1,10 +1,10 @@
 // Finds the offers that a page shows. Each price is described by the wording nearest to it: its own
 // line, its card, its row and column, the headings and labels that lead up to it, and the labels
 // that follow it.
-part details
+part details, notices, unpriced
 
 import ./description { Description, Listing, describe, describe_title }
-import ./document { Document, root }
+import ./document { Document, Node, root }
 import ./lines { Line, visible_lines }
 import ./offer { normalize_code }
 import ./panels { MainContent }
@@ -20,8 +20,11 @@ type Wording {
   text: Text,
   role: Role,
   description: Description,
-  is_selected: Bool,
+  is_selected: Bool?,
+  unchosen: Description? = none,  // All that a choice says, if it isn't the selected one.
 }
+
+fn Wording.said(self) -> read Description { @unchosen else @description }
 
 // `prices` has the node of each price, in order.
 type Layout {
@@ -38,26 +41,28 @@ pub fn visible_listings(content: MainContent) -> List<Listing> {
   cells = Map.of(content.html.find_all(is_table), at => (at, cells_of(content.html, at)))
   var layout = Layout { content, lines, prices, tables: cells }
   layout.ignore_details()
+  layout.all_listings()
+}
 
+// Returns a listing for each of `prices`.
+fn Layout.listings(self) -> List<Listing> {
   var listings = List<Listing>(), lead_in = LeadIn {}, index = 0
-  while index < layout.lines.size {
-    line = layout.lines[index]
-    lead_in.move_to(content.html, line.at)
+  while index < @lines.size {
+    line = @lines[index]
+    lead_in.move_to(@content.html, line.at)
     index += 1
     if line.role is :price {
-      card = layout.card_of(line.at)
-      while layout.lines.get(index) is some(next) and content.html.contains(card, next.at) {
-        index += 1
-      }
+      card = @card_of(line.at)
+      while @lines.get(index) is some(next) and @content.html.contains(card, next.at) { index += 1 }
 
-      var description = layout.describe_card(line, card)
-      layout.describe_by_table(edit description, line.at)
-      lead_in.describe(edit description, is_only_price: layout.prices.size == 1)
-      index += layout.describe_by_following(edit description, card, layout.lines[index..])
-      layout.describe_by_rest(edit description, card)
-      listings.push(Listing { at: line.at, description, named_card: layout.named_card(line) })
-    } else if layout.leads_in(line) {
-      lead_in.add(line, layout.owner_of(line))
+      var description = @describe_card(line, card)
+      @describe_by_table(edit description, line.at)
+      lead_in.describe(edit description, is_only_price: @prices.size == 1)
+      index += @describe_by_following(edit description, card, @lines[index..])
+      @describe_by_rest(edit description, card)
+      listings.push(Listing { at: line.at, description, named_card: @named_card(line) })
+    } else if @leads_in(line) {
+      lead_in.add(line, @owner_of(line))
     }
   }
 
@@ -71,7 +76,9 @@ fn classify(content: MainContent, line: Line) -> Wording {
   role = role_of(content.html, line, description)
 
   // A page's price is for the chosen size and terms, but for any of the grinds on its menu.
+  var unchosen: Description? = none
   if role is not :price and line.is_selected == false {
+    unchosen = description
     description = Description { grinds: description.grinds }
   }
 
@@ -83,7 +90,8 @@ fn classify(content: MainContent, line: Line) -> Wording {
     text: line.text,
     role,
     description,
-    is_selected: line.is_selected == true,
+    is_selected: line.is_selected,
+    unchosen,
   }
 }
 
@@ -96,8 +104,14 @@ fn without_idle_menus(html: Document, take lines: List<Line>) -> List<Line> {
       and not is_interval_option(html, line)
   })
 
-  if has_other_choice { lines.retain(line => not is_interval_option(html, line)) }
-  lines
+  if not has_other_choice { return lines }
+
+  lines.filter_map(line => {
+    if not is_interval_option(html, line) { return line }
+    if describe(line.text).availabilities.is_empty() { return none }
+
+    Line { ..line, is_selected: false }
+  })
 }
 
 fn is_interval_option(html: Document, line: Line) -> Bool {
@@ -237,16 +251,30 @@ fn Layout.describe_by_table(self, edit description: Description, price: Int) {
   var row = @describe_attributes(html.nodes[own.at].parent)
   for cell in cells.filter(cell => cell.rows.overlaps(own.rows)) {
     // "Sold out" in a column of prices, or in another variant's, isn't about the whole row.
-    has_prices =
-      cells.any(other => other.columns.overlaps(cell.columns) and @price_count(other.at) > 0)
+    if @column_has_prices(cells, cell) { continue }
+
     variant = @describe_column(cells, cell).variant()
-    if not has_prices and (variant == Variant {} or variant == column.variant()) {
-      for line in @lines_in(cell.at) { row.add(line.description) }
+    if variant == Variant {} or variant == column.variant() {
+      for line in @lines_in(cell.at) {
+        said = line.description
+        row.add(if line.role is :price { Description { bags: said.bags } } else { said })
+      }
     }
   }
 
   description.inherit(row)
   description.inherit(column)
+}
+
+// Unlike `price_count`, this leaves out any notice that's being read as a price.
+fn Layout.has_amount(self, element: Int) -> Bool {
+  @price_count(element) > 0
+    and @lines_in(element)
+      .any(line => line.role is :price and not line.description.prices.is_empty())
+}
+
+fn Layout.column_has_prices(self, cells: [Cell], own: Cell) -> Bool {
+  cells.any(other => other.columns.overlaps(own.columns) and @has_amount(other.at))
 }
 
 fn Layout.describe_column(self, cells: [Cell], own: Cell) -> Description {
@@ -263,7 +291,7 @@ fn Layout.describe_column(self, cells: [Cell], own: Cell) -> Description {
 
 // A row with one cell is read as a heading instead, which lasts only until the next such row.
 fn Layout.is_header_row(self, row: Int) -> Bool {
-  @price_count(row) == 0 and cells_in_row(@content.html, row).size > 1
+  not @has_amount(row) and cells_in_row(@content.html, row).size > 1
 }
 
 // A bare "Subscribe" after a price may describe that price, or advertise a different one.
@@ -314,7 +342,7 @@ fn Layout.describe_by_following(
 fn Layout.describe_by_rest(self, edit description: Description, card: Int) {
   var selected = Description {}
   for line in @lines {
-    if line.is_selected and line.role is not :price { selected.add(line.description) }
+    if line.is_selected == true and line.role is not :price { selected.add(line.description) }
   }
 
   description.inherit(Description { bags: selected.bags, terms: selected.terms })

@@ -46,7 +46,8 @@ test "a lone price is for the chosen size and terms, and any grind" {
     <select><option>Whole bean<option>Filter</select>
     <label><input type=radio checked>One-time</label><label><input type=radio>Subscribe</label>
     """
-  expect shown(each(body, "<div>{body}</div>")) == ["1 kg, one-time: $60.00 K-1KG"]
+  expect shown(each(body, "<div>{body}</div>"))
+    == ["1 kg, one-time: $60.00 K-1KG", "250 g, one-time: out of stock"]
 }
 
 test "prose and newsletters don't make or describe offers" {
@@ -70,7 +71,7 @@ test "an invitation to subscribe after a price leaves its terms unclear" {
 test "a sold-out size with no price doesn't describe its neighbors" {
   tag = each("li", "div")
   expect shown("<ul><{tag}>250g $18</{tag}><{tag}>500g sold out</{tag}><{tag}>1kg $60</{tag}></ul>")
-    == ["250 g, one-time: $18.00", "1 kg, one-time: $60.00"]
+    == ["250 g, one-time: $18.00", "500 g, one-time: out of stock", "1 kg, one-time: $60.00"]
 }
 
 test "a badge above the prices covers them all, but a code there doesn't" {
@@ -86,8 +87,14 @@ test "a price in a table is described by its row and its column" {
     "<thead><tr><td><td colspan=2>250g<tr><td><td>Once<td>Subscribe<tbody><tr><td><td>$18<td>$16",
     "<tr><th colspan=2>One-time<tr><td>250g<td>$18<tr><th colspan=2>Subscribe<tr><td>250g<td>$16",
   )
+  sold_out: List<Text> = if rows.contains("Sold out") {
+    ["1 kg, one-time: out of stock"]
+  } else {
+    []
+  }
+
   expect shown("<table>{rows}</table>")
-    == ["250 g, one-time: $18.00", "250 g, subscription: $16.00"]
+    == sold_out + ["250 g, one-time: $18.00", "250 g, subscription: $16.00"]
 }
 
 test "a row's stock and code stay in that row" {
@@ -98,8 +105,11 @@ test "a row's stock and code stay in that row" {
     <tr><td>1kg<td>$60<td>
     </table>
     """
-  expect shown(body)
-    == ["250 g, whole bean, one-time: $18.00 preorder K1", "1 kg, whole bean, one-time: $60.00"]
+  expect shown(body) == [
+    "100 g, whole bean, one-time: out of stock",
+    "250 g, whole bean, one-time: $18.00 preorder K1",
+    "1 kg, whole bean, one-time: $60.00",
+  ]
 }
 
 test "the selected size counts even under a later heading" {

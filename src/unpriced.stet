@@ -1,0 +1,164 @@
+// Makes an offer of each notice that isn't about a price, and keeps its wording away from the
+// prices.
+part of visible
+
+// What a price is taken to be for, both with the page's notices and without them.
+type Reading { at: Int, noticed: Description, alone: Description }
+
+fn Layout.all_listings(self) -> List<Listing> {
+  as_written = @listings()
+  notices = @notices()
+  if notices.is_empty() { return as_written }
+
+  alone = @without(notices, []).listings()
+  readings = List.filled_by(alone.size, at => {
+    Reading { at: alone[at].at, noticed: as_written[at].description, alone: alone[at].description }
+  })
+
+  var kept = List<Notice>(), unpriced = List<Notice>()
+  for notice in notices {
+    owner = @owner_of(@lines[notice.line])
+    nearby = readings.filter(reading => @content.html.contains(owner, reading.at))
+    is_for_price = @describes_price(notice, nearby)
+    if is_for_price { kept.push(notice) }
+
+    // A column's header gives its prices their size but not their stock, and so still has more to
+    // say.
+    is_spent = is_for_price
+      and not notice.said.lists_sizes()
+      and nearby.any(price => notice.fits(price) and not price.noticed.availabilities.is_empty())
+    if not is_spent { unpriced.push(notice) }
+  }
+
+  var listings = @without(notices, kept).listings()
+  for listing in @unpriced_listings(unpriced) {
+    said = listing.description
+    is_repeat = listings.any(other => {
+      (other.description.variant(), other.description.availabilities, other.named_card)
+        == (said.variant(), said.availabilities, listing.named_card)
+    })
+
+    if not is_repeat { listings.push(listing) }
+  }
+
+  listings.sorted_by(listing => listing.at)
+}
+
+// Returns the layout with the wording of all but the `kept` notices left blank.
+fn Layout.without(self, notices: [Notice], kept: [Notice]) -> Layout {
+  var layout = copy self
+  for index in notices.flat_map(notice => notice.lines) {
+    if kept.any(notice => notice.lines.has(index)) { continue }
+
+    // A menu with no prices still says which grinds the page's price is for.
+    line = @lines[index]
+    is_on_menu = line.is_selected == false and not @lines_in(@owner_of(line))
+      .any(other => { other.role is :price and other.is_selected is not none })
+    if not is_on_menu { layout.lines[index].description = Description {} }
+  }
+
+  layout
+}
+
+fn Layout.describes_price(self, notice: Notice, prices: [Reading]) -> Bool {
+  if notice.lines.any(index => @lines[index].is_selected == false) { return false }
+  if prices.any(price => notice.gives_size(price)) { return true }
+
+  varied = prices.filter(price => notice.fits(price) and notice.varies(price))
+  if not varied.is_empty() {
+    return varied.any(price => not @is_alternative(notice, price.at))
+  }
+
+  stock = notice.said.availabilities
+  stocked = prices.filter(price => {
+    price.noticed.availabilities != price.alone.availabilities
+      and price.noticed.availabilities.any(each => stock.has(each))
+  })
+
+  stocked.any(price => {
+    price.noticed.variant().terms == notice.said.variant().terms
+      or not @is_alternative(notice, price.at)
+  }) and stocked.all(price => notice.fits(price) and price.noticed.availabilities == stock)
+}
+
+fn Notice.gives_size(self, price: Reading) -> Bool {
+  price.noticed.bags != price.alone.bags and @said.has_sizes_of(price.noticed)
+}
+
+// Whether the notice gives a price its grind or terms.
+fn Notice.varies(self, price: Reading) -> Bool {
+  (not @said.grinds.is_empty() and price.noticed.grinds != price.alone.grinds)
+    or (not @said.terms.is_empty() and price.noticed.terms != price.alone.terms)
+}
+
+// Whether a price is for nothing but what the notice names.
+fn Notice.fits(self, price: Reading) -> Bool {
+  named = @said.variant()
+  (@said.bags.is_empty() or price.noticed.bags.is_empty() or @said.has_sizes_of(price.noticed))
+    and Variant { grind: named.grind }.is_compatible(Variant {
+      grind: price.noticed.variant().grind,
+    })
+    and (@said.terms.is_empty() or price.noticed.terms.all(terms => {
+      terms is :unclear
+        or named.terms is :unclear
+        or Variant { terms }.is_compatible(Variant { terms: named.terms })
+    }))
+}
+
+// "250g monthly, sold out" is another way to buy than the "250g $18" that it's laid out like.
+fn Layout.is_alternative(self, notice: Notice, price: Int) -> Bool {
+  html = @content.html
+  stock = @lines[notice.line]
+  (own, other) = (html.apart_from(price, stock.at), html.apart_from(stock.at, price))
+  lines = notice.lines.map(index => @lines[index])
+  sized = lines.first_where(line => not line.description.bags.is_empty())
+    else return stock.description.availabilities == [:out_of_stock]
+      and html.nodes[own].name == html.nodes[other].name
+      and (is_item(html.nodes[own]) or lines.any(line => line.role is :heading(_)))
+      and (own > other or not is_cell(html.nodes[own]))
+
+  @lines_in(html.nodes[own].parent).any(line => {
+    is_alike = html.nodes[line.block].name == html.nodes[sized.block].name
+    is_prices_own = if stock.at > price {
+      html.contains(other, line.at) or (is_alike and line.at < price)
+    } else {
+      is_alike and stock.at < line.at < html.nodes[other].end
+    }
+
+    is_prices_own
+      and not line.description.bags.is_empty()
+      and line.block != @content.title
+      and not lines.has(line)
+  })
+}
+
+// Describes each notice as a price in its place would be.
+fn Layout.unpriced_listings(self, notices: [Notice]) -> List<Listing> {
+  var layout = copy self
+  for notice in notices {
+    line = @lines[notice.line]
+    var said = copy line.said()
+    if said.bags.is_empty() or @is_statement(line) { said.name = [] }
+    said.inherit(Description { bags: notice.said.bags })
+    layout.lines[notice.line] = Wording { ..line, role: :price, description: said }
+    layout.prices.push(line.at)
+  }
+
+  layout.prices.sort()
+  var listings = List<Listing>()
+  for listing in layout.listings() {
+    notice = notices.first_where(each => @lines[each.line].at == listing.at) else continue
+
+    // A code from further away is that of whichever variant is selected.
+    said = Description { ..listing.description, codes: notice.said.codes }
+    if said.lists_sizes() and said.is_label() and said.availabilities.size == 1 {
+      for bag in said.bags {
+        listings.push(Listing { ..listing, description: Description { ..said, bags: [bag] } })
+      }
+    } else if not said.bags.is_empty() {
+      listings.push(Listing { ..listing, description: said })
+    }
+  }
+
+  listings
+}
