@@ -156,13 +156,21 @@ pub fn Description.inherit(edit self, outer: Description) {
 }
 
 // Like `inherit`, but wording that names another size or grind doesn't pass on its stock or code.
+// Nor does a subscription pass on its stock to another way of buying.
 pub fn Description.inherit_nearby(edit self, nearby: Description) {
   mine = Variant { ..@variant(), terms: :one_time }
   theirs = Variant { ..nearby.variant(), terms: :one_time }
-  if mine.is_compatible(theirs) {
-    @inherit(nearby)
-  } else {
+  terms = combine(nearby.terms)
+  is_other_size = nearby.lists_sizes() and not (@bags.is_empty() or nearby.has_sizes_of(self))
+  is_other_purchase = terms is :subscription(_)
+    and not @terms.is_empty()
+    and not Variant { terms }.is_compatible(Variant { terms: combine(@terms) })
+  if not mine.is_compatible(theirs) {
     @inherit(Description { ..nearby, codes: [], availabilities: [] })
+  } else if is_other_size or is_other_purchase {
+    @inherit(Description { ..nearby, availabilities: [] })
+  } else {
+    @inherit(nearby)
   }
 }
 

@@ -50,16 +50,18 @@ fn Layout.notice_at(self, index: Int) -> Notice? {
 
   var said = @combine(lines)
   if found is some(card) { said.add(@describe_attributes(card)) }
-  for heading in @headings_over(lines[0]) {
-    said.inherit(@lines[heading].description)
-    lines.push(heading)
+  @under_headings(Notice { line: index, lines, said })
+}
+
+// Adds the headings that are a notice's alone. It has to name a variant, if there's a price that it
+// could otherwise be about.
+fn Layout.under_headings(self, take notice: Notice) -> Notice? {
+  for heading in @headings_over(notice.lines[0]) {
+    notice.said.inherit(@lines[heading].description)
+    notice.lines.push_unique(heading)
   }
 
-  if said.names_variant() or @prices.is_empty() {
-    Notice { line: index, lines, said }
-  } else {
-    none
-  }
+  if notice.said.names_variant() or @prices.is_empty() { notice } else { none }
 }
 
 fn is_short(text: Str) -> Bool { text.words().count() <= 6 and not text.ends_with(".") }
@@ -190,7 +192,9 @@ fn Layout.headings_over(self, index: Int) -> List<Int> {
       scope = if is_in_branch { branch } else { @owner_of(line) }
       rest = @lines[at + 1..]
       size = rest.find_where(next => {
-        not html.contains(scope, next.at) or (next.role is :heading(other) and other <= level)
+        is_badge = not (next.said().names_variant() or next.said().availabilities.is_empty())
+        not html.contains(scope, next.at)
+          or (next.role is :heading(other) and other <= level and not is_badge)
       }) else rest.size
 
       if index <= at + size and rest[..size].all(next => next.role is not :price) {
@@ -216,13 +220,14 @@ fn Layout.notice_in_cell(self, index: Int, element: Int) -> Notice? {
   is_for_row = not (said.names_variant()
     or @describe_column(cells, cell).names_variant()
     or @column_has_prices(cells, cell))
-  is_header = cell.is_in_header and @lines_in(row).all(other => other.description.bags.is_empty())
+  is_header = cell.is_in_header
+    and @is_header_row(row)
+    and @lines_in(row).all(other => other.description.bags.is_empty())
   if (is_for_row and @price_count(row) > 0) or (is_header and not said.names_variant()) {
     return none
   }
 
   @describe_by_table(edit said, line.at)
-  if not (said.names_variant() or @prices.is_empty()) { return none }
 
   // A table with no price leads up to the prices that follow it, as any other wording does.
   if cells.all(other => @price_count(other.at) == 0) {
@@ -235,6 +240,5 @@ fn Layout.notice_in_cell(self, index: Int, element: Int) -> Notice? {
     }
   }
 
-  headings = @headings_over(index).filter(at => not lines.has(at))
-  Notice { line: index, lines: lines + headings, said }
+  @under_headings(Notice { line: index, lines, said })
 }

@@ -164,3 +164,64 @@ test "a doubtful card still casts doubt on a lower price that may be the subscri
   expect on_page("<div><h3>Single tin</h3>250g $18</div><p>250g $16<p>Our subscribers love it")
     == [rival, unclear]
 }
+
+test "a sold-out size or subscription doesn't pass its stock on to another" {
+  body = each(
+    "<h2>Subscription</h2><p>Sold out<p>250g $16<p>250g one-time $18",
+    "<p>Subscription<p>Sold out<p>250g $16<p>One-time<p>250g $18",
+    "<h2>1kg</h2><p>Sold out<p>$55<p>250g $18",
+    "<div><p>250g $18<p>We hear that 500g and 1kg bags sold out in a week.</div>",
+    "<div><p>250g one-time $18<p>We hear that the subscription sold out in a week.</div>",
+    "<button>250g</button><button>1kg sold out</button><p>250g $18<p>1kg $55",
+    "<div><p>250g $18<p>1kg<p>Sold out</p><button>Notify me when back in stock</button></div>",
+    "<div><p>Subscription<ul><li>250g sold out<li>1kg sold out</ul></div><p>250g $18",
+    "<div><h3>250g</h3><p>$18<h3>1kg</h3><ul><li>Beans: sold out<li>Filter: sold out</ul></div>",
+    "<div><h3>250g</h3><ul><li>$18<li>Subscription - sold out</ul></div>",
+    "<table><tr><td>1kg<td>Sold out</table><p>250g<p>$18",
+    "<table><tr><td>250g<td>$18<td>Subscription sold out</table>",
+  )
+  found = on_page(body)
+  expect found.has("250 g, one-time: $18.00")
+  expect found.all(offer => offer.contains("$") or offer.ends_with("out of stock"))
+}
+
+test "wording that describes a price makes no second offer" {
+  body = each(
+    "<p>250g $18<p>250g: sold out",
+    "<p>$18<ul><li>250g<li>Sold out</ul>",
+    "<p>$18</p><select><option>1kg<option selected>250g - sold out</select>",
+    "<p>$18</p><select><option>250g<option>1kg</select><button>Sold out</button>",
+    "<h2>250g - sold out</h2><p>$18",
+    "<table><tr><th>Weight<td>250g<tr><th>Availability<td>Sold out</table><p>$18",
+    "<table><tr><th>Size<th>Price<th>In stock<tr><td>250g<td>$18<td>Sold out</table>",
+    "<div><p>Sold out<h3>250g</h3><p>$18</p><button>Sold out</button></div>",
+    "<p>250g $18 sold out</p><p>Last year's 1kg bags sold out in a week.",
+  )
+  expect on_page(body) == ["250 g, one-time: $18.00 out of stock"]
+}
+
+test "a sold-out size is found in other wordings and layouts" {
+  notice = each(
+    "<ul><li>Large bag, 1kg: sold out, but more is on its way.</ul>",
+    "<div><p>Sold out<h3>1kg</h3><button>Sold out</button></div>",
+    "<div><p>Large 1kg<p>Currently unavailable</div>",
+    "<div><input type=radio id=a><label for=a>1kg</label><b>Sold out</b></div>",
+    "<table><tr><th>1kg<tr><td>Sold out</table>",
+    "<table><tr><td>1kg<td>Sold out<td>Sold out</table>",
+    "<p>Our 1kg bags are sold out.",
+    "<p>1kg<br>Sold out",
+  )
+  expected: List<Text> = ["250 g, one-time: $18.00", "1 kg, one-time: out of stock"]
+  expect on_page("<p>250g $18</p>{notice}") == expected
+  expect on_page("<div><p>250g $18</p>{notice}</div>") == expected
+}
+
+test "a notice may be for several sizes" {
+  expect on_page("<p>250g $18<p>500g and 1kg: sold out")
+    == ["250 g, one-time: $18.00", "500 g, one-time: out of stock", "1 kg, one-time: out of stock"]
+}
+
+test "a page with no price is listed, and its stock is still compared" {
+  body = each("<ul><li>250g sold out</ul>", "<p>Sold out</p><select><option>250g</select>")
+  expect on_page(body) == ["250 g, one-time: out of stock", "no visible price was found"]
+}

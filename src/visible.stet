@@ -350,7 +350,11 @@ fn Layout.describe_by_rest(self, edit description: Description, card: Int) {
     for line in @lines_in(title) { description.inherit_nearby(line.description) }
   }
 
-  for line in @lines_in(card) { description.inherit_nearby(line.as_afterthought()) }
+  for line in @lines_in(card) {
+    var said = line.as_afterthought()
+    if line.is_invitation() and description.terms is [:one_time] { said.availabilities = [] }
+    description.inherit_nearby(said)
+  }
 }
 
 // A table's cell describes only its row or column, and an item such as "1 kg, sold out" among
@@ -380,7 +384,12 @@ fn Layout.leads_in(self, line: Wording) -> Bool {
 type LeadIn { steps: List<Step> = [], follows_price: Bool = false }
 
 // A heading, or a run of labels. It's in force until the end of the node `owner`.
-type Step { heading_level: Int?, description: Description, owner: Int }
+type Step {
+  heading_level: Int?,
+  description: Description,
+  owner: Int,
+  is_under_heading: Bool = false,
+}
 
 fn LeadIn.move_to(edit self, html: Document, at: Int) {
   while @steps.last() is some(step) and not html.contains(step.owner, at) { _ = @steps.pop() }
@@ -401,7 +410,13 @@ fn LeadIn.add(edit self, line: Wording, owner: Int) {
       and run.owner == owner {
     run.description.add(line.description)
   } else {
-    @steps.push(Step { heading_level: none, description: line.description, owner })
+    is_under_heading = not @follows_price and @steps.last()?.heading_level is some(2..=8)
+    @steps.push(Step {
+      heading_level: none,
+      description: line.description,
+      owner,
+      is_under_heading,
+    })
   }
 
   @follows_price = false
@@ -409,7 +424,16 @@ fn LeadIn.add(edit self, line: Wording, owner: Int) {
 
 fn LeadIn.describe(edit self, edit description: Description, is_only_price: Bool) {
   own_codes = description.codes
-  for step in reverse @steps { description.inherit_nearby(step.description) }
+  for at, step in reverse @steps {
+    // "Sold out" just under a heading is about that heading's size and terms.
+    var said = copy step.description
+    if step.is_under_heading and not said.availabilities.is_empty() {
+      heading = @steps[at - 1].description
+      said.inherit(Description { bags: copy heading.bags, terms: copy heading.terms })
+    }
+
+    description.inherit_nearby(said)
+  }
 
   // A code above several prices is just that of whichever variant is selected.
   if not is_only_price { description.codes = own_codes }
