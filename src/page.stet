@@ -1,6 +1,6 @@
 // Reads one product page: what it shows, what its microdata claims, and how a feed can refer to it.
 import ./annotated { annotated_listings }
-import ./description { Description, Listing }
+import ./description { Description, Listing, describe }
 import ./document { Document, root }
 import ./offer { Location, Offer, Problem, Source }
 import ./panels { MainContent, without_panels }
@@ -72,19 +72,33 @@ fn slugs_of(file: Str, html: Document) -> List<Text> {
 fn complete_pairs(content: MainContent, edit shown: List<Listing>, edit claimed: List<Listing>) {
   html = content.html
   shown_at = shown.map(listing => listing.at)
+  priced_at =
+    shown.filter(listing => not listing.description.prices.is_empty()).map(listing => listing.at)
   claimed_at = claimed.map(listing => listing.at)
   for edit listing in claimed {
-    var around = listing.at
-    while around != root and html.those_in(around, shown_at).is_empty() {
-      around = html.nodes[around].parent
-    }
-
-    [at] = html.those_in(around, shown_at) else continue
+    // A sold-out size on a menu doesn't come between a price and its microdata.
+    nearest = element_around(html, listing.at, shown_at)
+    is_unpriced = html.those_in(nearest, priced_at).is_empty()
+      and html.those_in(nearest, shown_at).size == 1
+      and not describe(html.spaced_text_in(nearest)).lists_sizes()
+    partners = if is_unpriced { shown_at[..] } else { priced_at[..] }
+    around = element_around(html, listing.at, partners)
+    [at] = html.those_in(around, partners) else continue
     if html.those_in(around, claimed_at).size > 1 { continue }
 
     edit partner = shown.first_where(other => other.at == at) else panic("it came from that list")
     complete_pair(edit partner.description, edit listing.description, content.holds_title(around))
   }
+}
+
+// Returns the smallest node around `start` that has one of `others` in it, or else the root.
+fn element_around(html: Document, start: Int, others: [Int]) -> Int {
+  var around = start
+  while around != root and html.those_in(around, others).is_empty() {
+    around = html.nodes[around].parent
+  }
+
+  around
 }
 
 fn complete_pair(edit shown: Description, edit claimed: Description, is_whole_page: Bool) {
@@ -166,9 +180,17 @@ fn may_be_another_product(listing: Listing, listings: [Listing]) -> Bool {
       or (other.at < listing.at and not said.is_label())
     is_plain
       and other.description.is_label()
-      and other.description.prices != said.prices
+      and says_otherwise(other.description, said)
       and other.description.variant().is_compatible(said.variant())
   })
+}
+
+fn says_otherwise(plain: Description, doubtful: Description) -> Bool {
+  if doubtful.prices.is_empty() {
+    return doubtful.availabilities.first() != (plain.availabilities.first() else :in_stock)
+  }
+
+  not plain.prices.is_empty() and plain.prices != doubtful.prices
 }
 
 // This has to come before `doubt_discounts`, which would take such a card for a discount.

@@ -225,3 +225,37 @@ test "a page with no price is listed, and its stock is still compared" {
   body = each("<ul><li>250g sold out</ul>", "<p>Sold out</p><select><option>250g</select>")
   expect on_page(body) == ["250 g, one-time: out of stock", "no visible price was found"]
 }
+
+test "another coffee's sold-out card never changes this coffee's offers" {
+  own = each("<p>250g $18</p>", "<p>250g in stock</p><p>1kg $55</p>")
+  for card in cards(picture, "Peru", "Sold out") + [
+    "<ul><li><a href=/peru>Peru</a> 250g sold out</ul>",
+    "<div>{picture}<h3>Peru</h3><p>Sold out</div>",
+  ] {
+    expect on_page("{own}{card}") == on_page(own)
+    expect on_page("{card}{own}") == on_page(own)
+  }
+
+  for card in cards("", "Peru", "Sold out") + ["<ul><li>Peru 250g sold out</ul>"] {
+    expect on_page("{own}{card}") == on_page(own) + [rival]
+  }
+}
+
+test "a notice is no rival to a price" {
+  expect on_page("<p>Large 1kg $55</p><h2>Stock</h2><ul><li>250g in stock<li>1kg sold out</ul>")
+    == ["1 kg, one-time: $55.00", "250 g, one-time: in stock", "1 kg, one-time: out of stock"]
+}
+
+test "a link to a sold-out size isn't another coffee's" {
+  expect on_page("<p>250g $18</p><a href=/kenya?size=2><b>1kg</b><b>Sold out</b></a>")
+    == ["250 g, one-time: $18.00", "1 kg, one-time: out of stock"]
+}
+
+test "microdata is paired with the sold-out row that it's in, or else with the lone price" {
+  (small, large) = ("page: 250 g, one-time", "page: 1 kg, one-time")
+  expect findings(["<ul><li>250g $18<li>1kg sold out{offer_at("55")}</ul>"])
+    == [small, large, "microdata: 1 kg, one-time"]
+  menu = "<select><option>250g<option>1kg sold out</select>"
+  expect findings(["<p>$18</p>", each(menu + offer_at("18"), "<div>{menu}{offer_at("18")}</div>")])
+    == [small, large, "microdata: 250 g, one-time"]
+}

@@ -128,6 +128,12 @@ fn MainContent.elements_begun_by(self, start: Int) -> List<Int> {
 
 fn MainContent.price_count(self, at: Int) -> Int { describe(@html.spaced_text_in(at)).prices.size }
 
+// Whether an element has a price, or else a size and its stock.
+fn MainContent.has_offer(self, at: Int) -> Bool {
+  said = describe(@html.spaced_text_in(at))
+  not said.prices.is_empty() or not (said.bags.is_empty() or said.availabilities.is_empty())
+}
+
 // A heading such as "You may also like" may begin its panel's element, or just come before it.
 fn MainContent.erase_announced_sections(edit self) {
   for heading in 0..@html.nodes.size {
@@ -181,15 +187,19 @@ fn MainContent.is_another_coffee(self, title: Str) -> Bool {
   not name.is_empty() and name != @name
 }
 
-// Even in a panel that isn't recognized, a card has a price and begins with a link to its product.
+// Even in a panel that isn't recognized, a card has an offer and begins with a link to its product.
 fn MainContent.erase_linked_cards(edit self) {
   for link in @html.find_all(leaves_page) {
-    if @holds_title(link) or not @is_another_coffee(@html.text_in(link)) { continue }
+    if @holds_title(link) or not @is_another_coffee(@html.spaced_text_in(link)) { continue }
 
     begun = @elements_begun_by(link)
-    card = begun.first_where(at => @price_count(at) > 0) else continue
+
+    // A link that has a size and its stock may still have its price after it.
+    card = begun.first_where(at => if at == link { @price_count(at) > 0 } else { @has_offer(at) })
+      else begun.first_where(at => @has_offer(at))
+      else continue
     is_card_title = begun.any(at => @html.nodes[at].heading_level() is not none)
-    if is_card_title or card == link or @price_count(card) == 1 { @html.erase(card) }
+    if is_card_title or card == link or @price_count(card) <= 1 { @html.erase(card) }
   }
 }
 
@@ -200,19 +210,23 @@ fn MainContent.erase_headed_cards(edit self, slugs: [Text]) {
     if @holds_title(link) { continue }
 
     headed = @elements_begun_by(link).filter(at => not @html.those_in(at, headings).is_empty())
-    card = headed.first_where(at => @price_count(at) > 0) else continue
-    inside = @html.those_in(card, headings)
-    level = @html.nodes[inside[0]].heading_level() else continue
+    smallest = headed.first() else continue
+    heading = @html.those_in(smallest, headings)[0]
+    level = @html.nodes[heading].heading_level() else panic("it's a heading")
+    if not @heads_another_coffee(@html.spaced_text_in(heading)) { continue }
 
-    // A heading of the same rank further on is another card's, and the price may be under that.
-    has_other_card = inside.any(at => {
-      not @html.contains(headed[0], at)
-        and @html.nodes[at].heading_level() is some(other)
-        and other <= level
-    })
+    // A heading of the same rank further on is another card's, and an offer may be under that.
+    candidates = headed.filter(element => @html.those_in(element, headings).all(at => {
+      @html.contains(smallest, at)
+        or (@html.nodes[at].heading_level() is some(other) and other > level)
+    }))
 
-    if not has_other_card and @heads_another_coffee(@html.spaced_text_in(inside[0])) {
+    // A card that says only "Sold out" would otherwise be taken to describe a price near it.
+    has_stock = not describe(@html.spaced_text_in(smallest)).availabilities.is_empty()
+    if candidates.first_where(at => @has_offer(at)) is some(card) {
       @html.erase(card)
+    } else if has_stock {
+      @html.erase(smallest)
     }
   }
 }
@@ -230,7 +244,8 @@ pub fn MainContent.heads_another_coffee(self, heading: Str) -> Bool {
 
 fn is_shop_word(word: Str) -> Bool {
   word is "sizes" | "grinds" | "options" | "plans" | "pricing" | "order" | "available" | "our"
-    | "pick" | "small" | "large" | "details" | "tasting" | "notes"
+    | "pick" | "small" | "large" | "details" | "tasting" | "notes" | "stock" | "levels" | "status"
+    | "current"
 }
 
 fn leads_to_another_page(node: Node, slugs: [Text]) -> Bool {

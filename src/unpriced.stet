@@ -64,6 +64,13 @@ fn Layout.describes_price(self, notice: Notice, prices: [Reading]) -> Bool {
   if notice.lines.any(index => @lines[index].is_selected == false) { return false }
   if prices.any(price => notice.gives_size(price)) { return true }
 
+  // Another coffee's card mustn't make this one look sold out.
+  is_named = notice.lines.any(index => {
+    @lines[index].role is :heading(2..=6) and @content.heads_another_coffee(@lines[index].text)
+  })
+
+  if is_named and notice.said.availabilities.has(:out_of_stock) { return false }
+
   varied = prices.filter(price => notice.fits(price) and notice.varies(price))
   if not varied.is_empty() {
     return varied.any(price => not @is_alternative(notice, price.at))
