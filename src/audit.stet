@@ -118,10 +118,12 @@ fn Shop.match_the_rest(self, outcomes: [Outcome]) -> List<Comparison> {
   }
 
   for page in @pages {
-    searches = page.offers.filter(offer => not covered.has(offer)).map(offer => {
-      in_own_source = codes_in(page.offers, offer.source)
-      search(offer, page.offers, Codes { across_sizes: @across_sizes, in_own_source })
-    })
+    searches = page.offers
+      .filter(offer => not (covered.has(offer) or offer.is_implied))
+      .map(offer => {
+        in_own_source = codes_in(page.offers, offer.source)
+        search(offer, page.offers, Codes { across_sizes: @across_sizes, in_own_source })
+      })
 
     // An offer for any grind finds no match itself, but each grind's offer finds it.
     for found in searches.sorted_by(each => not each.has_match()) {

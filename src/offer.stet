@@ -51,6 +51,10 @@ pub data Offer {
   codes: List<Text> = [],  // SKUs, GTINs and part numbers, as `normalize_code` writes them.
   price: Price? = none,
   availability: Availability? = none,
+
+  // Whether this only follows from a page's other wording, so that no source can be said to omit
+  // it.
+  is_implied: Bool = false,
 }
 
 pub fn Offer.shares_code(self, other: Offer) -> Bool { @codes.any(code => other.codes.has(code)) }

@@ -37,6 +37,7 @@ pub fn read(file: Str, source: [u8]) -> Page {
   }
 
   page.add(content.html, :page, shown)
+  page.offers.append(implied_offers(page.offers))
   page.add(content.html, :microdata, claimed)
   if shown.all(listing => listing.description.prices.is_empty()) {
     location = Location { file, position: content.html.nodes[content.title else root].position }
@@ -159,7 +160,7 @@ fn Page.add(edit self, html: Document, source: Source, listings: [Listing]) {
     } else if listing.is_rival or (source == :page and may_be_another_product(listing, listings)) {
       messages.push("this price may be another product's")
     } else {
-      @offers.push(said.offer(source, location))
+      @offers.push(Offer { ..said.offer(source, location), is_implied: listing.is_implied })
     }
 
     @problems.append(messages.map(message => Problem { location, message }))
@@ -199,6 +200,41 @@ fn mark_rival_cards(edit listings: List<Listing>) {
     listings[at].is_rival =
       listings[at].named_card is not none and may_be_another_product(listings[at], listings)
   }
+}
+
+// Matching prefers a grind's own offer to one for any grind. So where one of those has only a price
+// and the other only stock, this repeats the wider one for that grind. The same goes for intervals.
+fn implied_offers(shown: [Offer]) -> List<Offer> {
+  if shown.all(offer => offer.price is not none) { return [] }
+
+  shown.filter_map(own => {
+    has_price = own.price is not none
+    is_wanting = if has_price {
+      own.availability is none
+    } else {
+      own.availability != :out_of_stock
+    }
+
+    others = shown.filter(
+      other => (other.price is not none) != has_price and other.variant.covers(own.variant)
+    )
+    nearest = try others.max_by(
+      other => (
+        other.variant.grind == own.variant.grind,
+        other.variant.grind is not none,
+        other.variant.terms == own.variant.terms,
+      )
+    )
+    if not is_wanting or own.variant.covers(nearest.variant) { return none }
+
+    Offer {
+      ..nearest,
+      variant: own.variant,
+      codes: [],
+      availability: if has_price { nearest.availability } else { none },
+      is_implied: true,
+    }
+  })
 }
 
 fn is_anonymous(said: Description) -> Bool { said.variant().bag is none and said.codes.is_empty() }

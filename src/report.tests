@@ -95,3 +95,48 @@ test "a lone price doesn't take the stock of another variant" {
   showings[each(0..4)] = :priced
   check_every_arrangement(showings, each("one-time", ""))
 }
+
+// Compares a page with a feed of `wordings`, and returns the first line of every finding.
+fn headlines_for(body: Str, wordings: [Str]) -> List<Text> {
+  items = wordings.map(wording => {
+    Item { id: "", title: "", name: ["kenya"], link: "", offer: offer_from(:feed, wording) }
+  })
+
+  report = Report(items, [page.read("kenya.html", "<h1>Kenya</h1>{body}")])
+  missing = report.gaps.filter(gap => gap.contains("the feed") or gap.contains("the page"))
+  (report.disagreements + report.unmatched + report.problems + missing).map(
+    finding => copy finding.lines()[0]
+  )
+}
+
+fn differs(variant: Str, field: Str = "availability") -> Text {
+  "Kenya ({variant}): {field} differs, and no source stands alone"
+}
+
+test "a sold-out grind or subscription with no size is for the sizes that it follows" {
+  prices = "<ul><li>250g $18<li>1kg $55</ul>"
+  grinds = "{prices}<select><option>Whole bean<option>Filter<option>Espresso - sold out</select>"
+  feed = ["250g whole bean $18 in stock", "1kg filter $55 in stock"]
+  expect headlines_for(grinds, feed).is_empty()
+  expect headlines_for(grinds, feed + ["250g espresso $18 in stock"])
+    == [differs("250 g, espresso, one-time")]
+
+  terms = "<div><p>250g one-time $18<p>Subscription: sold out</div><div><p>1kg monthly $50</div>"
+  expect headlines_for(terms, [
+    "250g $18 in stock",
+    "250g monthly $16 in stock",
+    "1kg monthly $50 in stock",
+  ]) == [differs("250 g, subscription every month")]
+}
+
+test "a sold-out size is sold out in each grind that has a price" {
+  body = "<ul><li>1kg whole bean $55<li>1kg filter $56</ul><h2>Stock</h2><p>1kg sold out"
+  expect headlines_for(body, ["1kg whole bean $55 in stock", "1kg filter $56 sold out"])
+    .has(differs("1 kg, whole bean, one-time"))
+}
+
+test "a grind that's in stock still has the price of its size" {
+  body = "<h2>250g</h2><p>$19</p><select><option>Whole bean<option>Filter - in stock</select>"
+  expect headlines_for(body, ["250g whole bean $19", "250g filter $18"])
+    == [differs("250 g, filter, one-time", "price")]
+}

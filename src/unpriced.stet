@@ -31,7 +31,7 @@ fn Layout.all_listings(self) -> List<Listing> {
   }
 
   var listings = @without(notices, kept).listings()
-  for listing in @unpriced_listings(unpriced) {
+  for listing in @unpriced_listings(unpriced, listings) {
     said = listing.description
     is_repeat = listings.any(other => {
       (other.description.variant(), other.description.availabilities, other.named_card)
@@ -140,7 +140,7 @@ fn Layout.is_alternative(self, notice: Notice, price: Int) -> Bool {
 }
 
 // Describes each notice as a price in its place would be.
-fn Layout.unpriced_listings(self, notices: [Notice]) -> List<Listing> {
+fn Layout.unpriced_listings(self, notices: [Notice], priced: [Listing]) -> List<Listing> {
   var layout = copy self
   for notice in notices {
     line = @lines[notice.line]
@@ -158,14 +158,34 @@ fn Layout.unpriced_listings(self, notices: [Notice]) -> List<Listing> {
 
     // A code from further away is that of whichever variant is selected.
     said = Description { ..listing.description, codes: notice.said.codes }
-    if said.lists_sizes() and said.is_label() and said.availabilities.size == 1 {
-      for bag in said.bags {
-        listings.push(Listing { ..listing, description: Description { ..said, bags: [bag] } })
+    is_implied = said.bags.is_empty()
+    if is_implied or (said.lists_sizes() and said.is_label() and said.availabilities.size == 1) {
+      for bag in if is_implied { @implied_sizes(notice, said, priced) } else { said.bags } {
+        listings.push(Listing {
+          ..listing,
+          description: Description { ..said, bags: [bag] },
+          is_implied,
+        })
       }
-    } else if not said.bags.is_empty() {
+    } else {
       listings.push(Listing { ..listing, description: said })
     }
   }
 
   listings
+}
+
+// "Espresso, sold out" is for the price or the group of prices before it, or else the one after.
+fn Layout.implied_sizes(self, notice: Notice, said: Description, priced: [Listing]) -> List<Bag> {
+  is_clear = notice.said.names_variant() and said.variant().terms is not :unclear
+  if not (is_clear and said.availabilities == [:out_of_stock]) { return [] }
+
+  html = @content.html
+  line = @lines[notice.line]
+  prices = html.those_in(@owner_of(line), @prices)
+  nearest = prices.last_where(at => at < line.at) else prices.first() else return []
+  group = html.apart_from(line.at, nearest)
+  priced
+    .filter(price => html.contains(group, price.at))
+    .filter_map(price => price.description.variant().bag)
 }

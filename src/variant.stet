@@ -105,6 +105,15 @@ pub fn Variant.is_compatible(self, other: Variant) -> Bool {
   }
 }
 
+// Whether both are for one size, and this is for the other's grind and terms, and maybe for more.
+pub fn Variant.covers(self, other: Variant) -> Bool {
+  @bag is not none
+    and other.bag is not none
+    and @is_compatible(other)
+    and (@grind is none or @grind == other.grind or (@grind == :ground and other.grind is not none))
+    and (@interval() is none or @terms == other.terms)
+}
+
 // Plain "ground" covers every grind but whole bean.
 fn Grind.may_be(self, other: Grind) -> Bool {
   if self == :whole_bean or other == :whole_bean { return self == other }

@@ -9,7 +9,7 @@ import ./lines { Line, visible_lines }
 import ./offer { normalize_code }
 import ./panels { MainContent }
 import ./tables { Cell, cells_in_row, cells_of, is_cell, is_table }
-import ./variant { Variant }
+import ./variant { Bag, Variant }
 import ./vocabulary { is_number, terms_in }
 
 type Role = price | heading(level: Int) | label | prose
