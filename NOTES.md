@@ -22,6 +22,7 @@
 - A price takes its size, grind, terms and stock from the nearest wording: its line, its card, its table row and column, the headings and labels before it, those after it, and the selected choices. src/vocabulary.stet lists the words.
 - Wording that gives a variant's stock with no price is an offer, read as a price in its place would be, unless it describes a price. It may be a list item, a menu option, a card, a table's row or cell, or a paragraph that says little else. Its location is where the line with the stock wording begins. A page with no price at all is still listed under "Not compared".
 - A sold-out grind or subscription that has no size is for the sizes of the price, or the group of prices, before it. It isn't listed if the other sources leave it out.
+- A bare "Sold out" in a table is for each column of prices that its cell spans. In a stock column of a row with no price, it's for them all.
 - A size's stock with no price covers each of its priced grinds that states none. A size's price covers each of its unpriced grinds that isn't sold out.
 - The value of a detail whose name has "roast", "body", "acidity", "brewing" or "best for" in it gives no grind, unless it's in an offer's own line or table row. The value is what follows the name: the rest of its line, the next line or list, or the cells beside or below it. "Light roast" and "Roasted to order" aren't names.
 - A price is one-time unless something says otherwise. It isn't compared if that's in doubt: a bare "Subscribe" follows it, or it's an unexplained lower price on a page that sells subscriptions.

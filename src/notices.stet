@@ -21,9 +21,9 @@ fn Layout.notices(self) -> List<Notice> {
   notices
 }
 
-fn is_item(node: Node) -> Bool {
-  node.name is "li" | "option" | "label" | "button" or is_cell(node)
-}
+fn is_item(node: Node) -> Bool { node.name == "li" or is_choice(node) or is_cell(node) }
+
+fn is_choice(node: Node) -> Bool { node.name is "option" | "label" | "button" }
 
 fn Layout.notice_at(self, index: Int) -> Notice? {
   html = @content.html
@@ -136,8 +136,9 @@ fn Layout.run_around(self, index: Int) -> List<Int> {
   var first = index, end = index + 1
   while first > 0 and @combine([index, first]).bags.is_empty() and @is_beside(first - 1, index) {
     before = @lines[first - 1]
-    is_button = @content.html.nodes[before.block].name is "button" | "label"
-    if is_button or not before.said().availabilities.is_empty() { break }
+    if is_choice(@content.html.nodes[before.block]) or not before.said().availabilities.is_empty() {
+      break
+    }
 
     first -= 1
   }
@@ -172,7 +173,7 @@ fn Layout.is_before_bare_price(self, lines: [Int]) -> Bool {
   price = @lines.get(last + 1) else return false
   html = @content.html
   price.role is :price
-    and price.description.bags.is_empty()
+    and not price.description.names_variant()
     and @lines_in(html.apart_from(@lines[last].at, price.at)).size == 1
     and @lines_in(html.apart_from(price.at, @lines[last].at)).size == 1
 }
@@ -200,8 +201,10 @@ fn Layout.headings_over(self, index: Int) -> List<Int> {
       if index <= at + size and rest[..size].all(next => next.role is not :price) {
         headings.push(at)
       }
-    } else if is_in_branch and line.role is :label and line.description.is_just_terms() {
-      headings.push(at)
+    } else if is_in_branch and line.role is :label and not is_choice(html.nodes[line.block]) {
+      // A size among others on a picker says nothing about a bare "Sold out" after them.
+      is_clear = line.description.is_just_terms() or @lines[index].said().names_variant()
+      if is_clear and line.description.availabilities.is_empty() { headings.push(at) }
     }
   }
 

@@ -259,3 +259,21 @@ test "microdata is paired with the sold-out row that it's in, or else with the l
   expect findings(["<p>$18</p>", each(menu + offer_at("18"), "<div>{menu}{offer_at("18")}</div>")])
     == [small, large, "microdata: 250 g, one-time"]
 }
+
+test "a sold-out cell covers each column that it spans, or else its whole row" {
+  ending = each("<td colspan=2>Sold out<td>", "<td>-<td>-<td>Sold out")
+  found = on_page(
+    "<table><tr><th>Size<th>Once<th>Monthly<th>Stock<tr><td>250g<td>$18<td>$16<td><tr><td>1kg{ending}</table>"
+  )
+  expect found[2..].sorted()
+    == ["1 kg, one-time: out of stock", "1 kg, subscription every month: out of stock"]
+}
+
+test "a variant in a card or a nested list takes the size that's over it" {
+  expect on_page("<div><h3>1kg</h3><p>One-time: sold out<p>Monthly: $50</div>")
+    == ["1 kg, one-time: out of stock", "1 kg, subscription every month: $50.00"]
+  expect on_page("<ul><li>1kg<ul><li>Filter $55</ul><li>250g<ul><li>Filter sold out</ul></ul>")
+    == ["1 kg, filter, one-time: $55.00", "250 g, filter, one-time: out of stock"]
+  expect on_page("<div><p>250g $18</p><div><h3>Monthly</h3><p>Sold out</div></div>")
+    == ["250 g, one-time: $18.00", "250 g, subscription every month: out of stock"]
+}

@@ -118,11 +118,14 @@ fn Layout.is_alternative(self, notice: Notice, price: Int) -> Bool {
   stock = @lines[notice.line]
   (own, other) = (html.apart_from(price, stock.at), html.apart_from(stock.at, price))
   lines = notice.lines.map(index => @lines[index])
-  sized = lines.first_where(line => not line.description.bags.is_empty())
-    else return stock.description.availabilities == [:out_of_stock]
-      and html.nodes[own].name == html.nodes[other].name
+  sized = lines.first_where(line => not line.description.bags.is_empty()) else {
+    is_apart = html.nodes[own].name == html.nodes[other].name
+      or (own > other and @lines_in(other).any(line => not line.description.bags.is_empty()))
+    return stock.description.availabilities == [:out_of_stock]
+      and is_apart
       and (is_item(html.nodes[own]) or lines.any(line => line.role is :heading(_)))
       and (own > other or not is_cell(html.nodes[own]))
+  }
 
   @lines_in(html.nodes[own].parent).any(line => {
     is_alike = html.nodes[line.block].name == html.nodes[sized.block].name
@@ -169,10 +172,41 @@ fn Layout.unpriced_listings(self, notices: [Notice], priced: [Listing]) -> List<
       }
     } else {
       listings.push(Listing { ..listing, description: said })
+      for column in @other_columns(notice) {
+        var spanned = Description { availabilities: copy said.availabilities }
+        spanned.inherit(column)
+        spanned.inherit(Description {
+          bags: copy said.bags,
+          grinds: copy said.grinds,
+          terms: copy said.terms,
+        })
+
+        listings.push(Listing { ..listing, description: spanned, is_implied: true })
+      }
     }
   }
 
   listings
+}
+
+// A bare "Sold out" is for each column of prices that its cell spans, or if none, for its whole
+// row.
+fn Layout.other_columns(self, notice: Notice) -> List<Description> {
+  html = @content.html
+  line = @lines[notice.line]
+  cells = @cells_around(line.at)
+  own = cells.first_where(cell => html.contains(cell.at, line.at)) else return []
+  if line.said().names_variant() or line.said().availabilities != [:out_of_stock] { return [] }
+
+  is_for_row = not (@column_has_prices(cells, own)
+    or @describe_column(cells, own).names_variant()
+    or @has_amount(html.nodes[own.at].parent))
+  cells
+    .filter(cell => {
+      @has_amount(cell.at)
+        and (is_for_row or (cell.columns.overlaps(own.columns) and cell.columns != own.columns))
+    })
+    .map(cell => @describe_column(cells, Cell { ..own, columns: cell.columns }))
 }
 
 // "Espresso, sold out" is for the price or the group of prices before it, or else the one after.
