@@ -54,9 +54,12 @@ fn split_details(text: Str, coffee: [Text]) -> (Text, Bool) {
   var marked = text.replace(":", ":|")
   for separator in [";", "·", "•", " - ", "–", "—"] { marked = marked.replace(separator, "|") }
 
-  var rest = "", awaits_value = false
+  var rest = "", awaits_value = false, is_value = false
   for piece in marked.split('|').map(part => part.trim()).filter(part => not part.is_empty()) {
-    if not (awaits_value or begins_with_name(piece, coffee)) { rest.add("{piece} | ") }
+    is_value = awaits_value
+      or begins_with_name(piece, coffee)
+      or (is_value and terms_in(piece) is [:method(_, _)])
+    if not is_value { rest.add("{piece} | ") }
 
     // A value may run into the next name, as in "Roast: Medium, Body: Full".
     name = piece.cut_last(',').1 else piece
@@ -78,7 +81,11 @@ fn begins_with_name(text: Str, coffee: [Text]) -> Bool {
 }
 
 fn Layout.is_marked_as_name(self, line: Wording) -> Bool {
-  @content.html.nodes[line.block].name is "th" | "dt" and line.description.bags.is_empty()
+  block = @content.html.nodes[line.block]
+  begins_row = is_cell(block)
+    and cells_in_row(@content.html, block.parent) is [first, _, ..]
+    and first == line.block
+  (begins_row or block.name is "th" | "dt") and line.description.bags.is_empty()
 }
 
 // Whether an element has a price, or else a size and its stock.

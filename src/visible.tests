@@ -168,6 +168,8 @@ test "a detail may have several values, or share its line with others" {
     "<fieldset><legend>Roast</legend><label>Light</label><label>Medium</label></fieldset>Whole bean",
     "<table><tr><td>Roasted for<td>Filter<td>Espresso<td>Grind<td>Whole bean</table>",
     "<p>Grind: Whole bean, Roast: Medium, Body: Medium",
+    "<table><tr><td>Degree of roast (1-5)<td>Medium</table><p>Whole bean",
+    "<p>Best for: Filter | Espresso | Whole bean",
     "<p>Roast: Medium · Grind: Whole bean",
     "<p>Best for espresso, filter<br>Whole bean",
   )
