@@ -75,6 +75,10 @@ table Fragment | text: Str {
   link         | "<a href=/peru>Peru</a>"
   size         | "<p>9223372036854775 kg"
   price        | "<li>$92233720368547758"
+  stock        | "<p>Sold out"
+  choice       | "<label><input type=radio>1kg monthly, in stock"
+  detail       | "<dt>Roast"
+  card         | "<div><a href=/peru><img></a><h3>Peru</h3>"
 }
 
 test "any jumble of markup gives an offer or a problem" (fragments: List<Fragment>) {
@@ -276,4 +280,10 @@ test "a variant in a card or a nested list takes the size that's over it" {
     == ["1 kg, filter, one-time: $55.00", "250 g, filter, one-time: out of stock"]
   expect on_page("<div><p>250g $18</p><div><h3>Monthly</h3><p>Sold out</div></div>")
     == ["250 g, one-time: $18.00", "250 g, subscription every month: out of stock"]
+}
+
+test "a card may have several links, or another card in it" {
+  opening = "<div>{picture}{each("", picture)}<h3>Peru</h3>"
+  expect on_page("<p>250g $18</p>{opening}{each("", opening)}<p>1kg in stock")
+    == ["250 g, one-time: $18.00"]
 }

@@ -205,7 +205,7 @@ fn MainContent.erase_linked_cards(edit self) {
 
 // The link may be just a picture, and then the card's heading says what it sells.
 fn MainContent.erase_headed_cards(edit self, slugs: [Text]) {
-  headings = @html.find_all(node => node.heading_level() is not none)
+  var headings = @html.find_all(node => node.heading_level() is not none)
   for link in @html.find_all(node => leads_to_another_page(node, slugs)) {
     if @holds_title(link) { continue }
 
@@ -228,6 +228,8 @@ fn MainContent.erase_headed_cards(edit self, slugs: [Text]) {
     } else if has_stock {
       @html.erase(smallest)
     }
+
+    headings.retain(at => @html.nodes[at].heading_level() is not none)
   }
 }
 
