@@ -1,8 +1,8 @@
 #!/usr/bin/env python3
 """Runs the built program, $PROGRAM, on a made-up shop, and expects just the mistakes planted in it.
 
-Each coffee has 18 variants, one of several layouts and a related-products panel. An argument sets
-the number of coffees.
+Each coffee has 18 variants, one of several layouts, a table of facts and a panel or a card for
+another coffee. Some sold-out variants have no visible price. An argument sets the number of coffees.
 """
 import itertools
 import os
@@ -16,8 +16,13 @@ Variant = namedtuple("Variant", "terms size grind code cents is_in_stock")
 
 ONE_TIME, MONTHLY = "one-time", "subscription every month"
 SIZES = {"12 oz": "340g", "1 lb": "454g", "2.2 lb": "1kg"}  # The feed's wording, and the page's.
-GRINDS = ["whole bean", "filter", "espresso"]
-PANELS = ["<div class='related products'>{}</div>", "<section><h2>You may also like</h2>{}</section>"]
+GRINDS = ["whole bean", "pour-over", "espresso"]
+PANELS = [
+    "<div class='related products'>{}</div>",
+    "<section><h2>You may also like</h2>{}</section>",
+    "<div><a href=/peru><img src=peru.jpg></a><h2>Peru Cajamarca</h2>{}</div>",
+]
+FACTS = "<table><tr><th>Roast<td>Medium<tr><th>Best for<td>Filter</table>"
 LAYOUTS = [
     ("<ul>{}</ul>", "<li>{}, {}: <b>{}</b> ({})"),
     ("<select>{}</select>", "<option>{} / {} - {} - {}"),
@@ -31,12 +36,17 @@ def amount(variant):
     return f"{variant.cents // 100}.{variant.cents % 100:02}"
 
 
-def visible(variants, layout):
+def visible(variants, layout, unpriced=()):
     frame, row = layout
     sections = []
     for terms, group in itertools.groupby(variants, lambda variant: variant.terms):
         rows = [
-            row.format(SIZES[v.size], v.grind, f"${amount(v)}", "In stock" if v.is_in_stock else "Sold out")
+            row.format(
+                SIZES[v.size],
+                v.grind,
+                "" if v in unpriced else f"${amount(v)}",
+                "In stock" if v.is_in_stock else "Sold out",
+            )
             for v in group
         ]
         sections.append(f"<h2>{terms}</h2>" + frame.format("\n".join(rows)))
@@ -69,9 +79,13 @@ def write_coffee(number, rng):
     change = {"cents": right.cents + 1} if field == "price" else {"is_in_stock": not right.is_in_stock}
     sources[culprit][index] = right._replace(**change)
 
+    unpriced = [v for v in sources["page"] if not v.is_in_stock and rng.random() < 0.5]
+    if field == "price":  # No source could stand alone on a price that the page doesn't state.
+        unpriced = [v for v in unpriced if v.code != right.code]
+
     decoy = variants[0]._replace(cents=1)
     parts = [
-        visible(sources["page"], rng.choice(LAYOUTS)),
+        FACTS + visible(sources["page"], rng.choice(LAYOUTS), unpriced),
         "\n".join(map(microdata, sources["microdata"])),
         rng.choice(PANELS).format(visible([decoy], rng.choice(LAYOUTS)) + microdata(decoy)),
     ]
