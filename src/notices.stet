@@ -33,9 +33,16 @@ fn Layout.notice_at(self, index: Int) -> Notice? {
     is_short(line.text) and (line.role is not :prose or html.nodes[line.block].name != "p")
   if not (in_item or line.role is :label or is_caption or @is_statement(line)) { return none }
 
+  // An element around an earlier badge has been tried for that one, which saves time on deep pages.
+  badge = @lines[..index].last_where(other => {
+    other.role is :label and other.said() == line.said() and not other.said().names_variant()
+  })
+
   var element = line.block, found: Int? = none
   while element != root and @is_one_variant(element, line) {
     if is_cell(html.nodes[element]) { return @notice_in_cell(index, element) }
+
+    if badge is some(earlier) and html.contains(element, earlier.at) { break }
 
     if @names_variant(element, line) {
       found = element
@@ -89,11 +96,12 @@ fn Layout.lines_about(self, element: Int, stock: Wording) -> List<Int> {
     html.closest(line.at, node => node.name is "label" | "option")
   }))
 
+  cell = html.closest(stock.at, is_cell)
   about = inside.filter(line => {
     line.at == stock.at
       or ((line.is_selected is none or choices.size == 1)
         and (line.role is not :prose or is_short(line.text))
-        and html.closest(line.at, is_cell) == html.closest(stock.at, is_cell))
+        and html.closest(line.at, is_cell) == cell)
   })
 
   about.map(line => @lines.partition_point(other => other.at < line.at))

@@ -33,7 +33,7 @@ pub fn read(file: Str, source: [u8]) -> Page {
     file,
     title: content.title_text(),
     name: content.name,
-    slugs: slugs_of(file, content.html),
+    slugs: slugs_of(file, content.html),  // A panel may give another page's address.
   }
 
   page.add(content.html, :page, shown)
