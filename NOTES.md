@@ -3,6 +3,7 @@
 ## Open questions
 - The spec doesn't say what the shop's pages look like. The program assumes saved HTML in English, and reads it as a shopper would, with no special markup. It should be tried on the shop's real pages.
 - Is a variant that one source leaves out a mistake? Feeds often omit subscriptions, so it's listed but doesn't fail the run. A feed item that no page has does fail it.
+- In two plain paragraphs, "250g $18" and "Monthly: sold out", is the $18 the subscription's price? It's taken to be, since otherwise a subscription price might be compared with a one-time one. In a list item, a cell or a card, the subscription is an offer of its own.
 
 ## Rules that always hold
 1. A subscription price is never compared with a one-time price.
