@@ -101,8 +101,7 @@ fn find_choices(html: Document) -> Map<Int, Bool> {
   all_options = html.find_all(node => node.name == "option")
   for menu in html.find_all(node => node.name == "select") {
     options = html.those_in(menu, all_options)
-    chosen =
-      options.last_where(at => html.nodes[at].attributes.has("selected")) else options.first()
+    chosen = chosen_option(html, html.nodes[menu], options)
     for at in options { choices[at] = at == chosen }
   }
 
@@ -119,4 +118,46 @@ fn find_choices(html: Document) -> Map<Int, Bool> {
   }
 
   choices
+}
+
+// Returns the option that a browser shows as chosen, if it shows just one.
+fn chosen_option(html: Document, menu: Node, options: [Int]) -> Int? {
+  // An option that can't be picked is chosen only if the page says so.
+  claim if result is some(at) {
+    options.has(at) and (is_flagged(html, at, "selected") or can_be_picked(html, at))
+  }
+
+  // A drop-down menu with nothing selected shows the first option that can be picked.
+  claim if is_drop_down(menu) and not options.any(at => is_flagged(html, at, "selected")) {
+    result == options.first_where(at => can_be_picked(html, at))
+  }
+
+  selected = options.filter(at => html.nodes[at].attributes.has("selected"))
+  if selected.size > 1 and menu.attributes.has("multiple") { return none }
+  if not (selected.is_empty() and is_drop_down(menu)) { return selected.last() }
+
+  options.first_where(at => not is_disabled(html, at))
+}
+
+spec fn is_flagged(html: Document, at: Int, name: Str) -> Bool {
+  html.nodes.get(at) is some(node) and node.attributes.has(name)
+}
+
+spec fn can_be_picked(html: Document, option: Int) -> Bool {
+  node = html.nodes.get(option) else return false
+  group = html.nodes.get(node.parent) else return false
+  not node.attributes.has("disabled")
+    and (group.name != "optgroup" or not group.attributes.has("disabled"))
+}
+
+fn is_disabled(html: Document, option: Int) -> Bool {
+  node = html.nodes[option]
+  group = html.nodes[node.parent]
+  node.attributes.has("disabled") or (group.name == "optgroup" and group.attributes.has("disabled"))
+}
+
+// Any other menu is a box of several rows, in which nothing has to be chosen.
+fn is_drop_down(menu: Node) -> Bool {
+  has_rows = menu.attribute("size").trim().to_int() is some(rows) and rows > 1
+  not (has_rows or menu.attributes.has("multiple"))
 }

@@ -280,3 +280,16 @@ test "a sold-out cell is for its own row and column" with scenarios {
     """
   expect check(xml, html) == CommandResult { exit_code: 1, stdout }
 }
+
+test "a lone price isn't for a sold-out option that can't be chosen" with scenarios {
+  xml = feed_of([
+    feed_item("K250", "Kenya Nyeri - 250g", "18.00", "out_of_stock"),
+    feed_item("K1", "Kenya Nyeri - 1kg", "55.00"),
+  ])
+  html = nyeri_page(
+    ["<p>$55.00</p>", "<select><option disabled>250g - Sold out<option>1kg</select>"],
+    [annotation("250g", "18.00", "OutOfStock"), annotation("1kg", "55.00")],
+  )
+  stdout = "1 page, 2 feed items (2 matched, 0 unmatched), 0 disagreements\n"
+  expect check(xml, html) == CommandResult { stdout }
+}

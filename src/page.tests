@@ -287,3 +287,54 @@ test "a card may have several links, or another card in it" {
   expect on_page("<p>250g $18</p>{opening}{each("", opening)}<p>1kg in stock")
     == ["250 g, one-time: $18.00"]
 }
+
+table Choice        | markup: Str                                  | is_selected: Bool | can_be_picked: Bool {
+  plain             | "<option>SIZE"                               | false             | true
+  selected          | "<option selected>SIZE"                      | true              | true
+  disabled          | "<option disabled>SIZE"                      | false             | false
+  sold_out          | "<option disabled>SIZE - Sold out"           | false             | false
+  stuck             | "<option selected disabled>SIZE - Sold out"  | true              | false
+  in_disabled_group | "<optgroup disabled><option>SIZE</optgroup>" | false             | false
+}
+
+const no_size = "this price has no code, and no one bag size"
+
+// Returns the priced offers without their stock, and then the problems.
+fn prices_on(body: Str) -> List<Text> {
+  found = on_page(body).filter(line => line.contains("$") or not line.ends_with("stock"))
+  found.map(line => copy line.trim_suffix(" out of stock"))
+}
+
+fn around_lone_price(menu: Str) -> List<Text> {
+  ["<p>$55</p>{menu}", "{menu}<p>$55</p>", "<div><p>$55</p>{menu}</div>"]
+}
+
+test "a lone price is for the size that a browser shows as chosen, or else isn't compared" {
+  sizes = ["250 g", "500 g", "1 kg"]
+  choices = [each(Choice.all), each(Choice.all), each(Choice.all)]
+  var options = "", selected = List<Str>(), default = List<Str>()
+  for at, choice in choices {
+    options.add(choice.markup.replace("SIZE", sizes[at]))
+    if choice.is_selected { selected.push(sizes[at]) }
+    if choice.can_be_picked and default.is_empty() { default.push(sizes[at]) }
+  }
+
+  for (kind, chosen) in [
+    ("", if selected.is_empty() { default[..] } else { selected.last_items(1) }),
+    ("size=3", selected.last_items(1)),
+    ("multiple", selected[..]),
+  ] {
+    expected = if chosen is [size] { "{size}, one-time: $55.00" } else { "{no_size}" }
+    for body in around_lone_price("<select {kind}>{options}</select>") {
+      expect (body, prices_on(body)) == (body, [expected])
+    }
+  }
+}
+
+test "a lone price doesn't take the terms of an option that can't be chosen" {
+  for body in around_lone_price(
+    "<p>1kg</p><select><option disabled>One-time<option>Monthly</select>"
+  ) {
+    expect prices_on(body) == ["1 kg, subscription every month: $55.00"]
+  }
+}
