@@ -338,3 +338,33 @@ test "a lone price doesn't take the terms of an option that can't be chosen" {
     expect prices_on(body) == ["1 kg, subscription every month: $55.00"]
   }
 }
+
+test "a lone price takes the label of the chosen option's group, and of no other" {
+  (first, second, variant) = each(
+    ("label=250g><option>Filter", "label=1kg><option>Filter", "250 g, filter, one-time"),
+    ("label=250g><option>Filter", "label=1kg><option selected>Filter", "1 kg, filter, one-time"),
+    ("label=250g disabled><option>Filter", "label=1kg><option>Filter", "1 kg, filter, one-time"),
+    ("label=One-time><option>1kg", "label=Subscription><option>1kg", "1 kg, one-time"),
+    (
+      "label=One-time><option>1kg",
+      "label=Weekly><option selected>1kg",
+      "1 kg, subscription every week",
+    ),
+  )
+  for body in around_lone_price("<select><optgroup {first}<optgroup {second}</select>") {
+    expect (body, on_page(body)) == (body, ["{variant}: $55.00"])
+  }
+}
+
+test "a chosen group that only says to subscribe leaves the price before it unclear" {
+  menu = "<select><optgroup label=Once><option>1kg<optgroup label=Subscribe><option selected>1kg"
+  expect on_page("<p>$55</p>{menu}") == [unclear]
+}
+
+test "a sold-out option has its group's size, and an option has its group's stock" {
+  group = each("label=250g><option>Filter - sold out", "label='Sold out'><option>250g filter")
+  for body in around_lone_price("<select><option>1kg filter<optgroup {group}</select>") {
+    expect (body, on_page(body).sorted())
+      == (body, ["1 kg, filter, one-time: $55.00", "250 g, filter, one-time: out of stock"])
+  }
+}

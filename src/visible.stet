@@ -36,7 +36,7 @@ type Layout {
 
 pub fn visible_listings(content: MainContent) -> List<Listing> {
   seen = without_idle_menus(content.html, visible_lines(content.html))
-  lines = seen.map(line => classify(content, line))
+  lines = with_group_labels(content.html, seen).map(line => classify(content, line))
   prices = lines.filter(line => line.role is :price).map(line => line.at)
   cells = Map.of(content.html.find_all(is_table), at => (at, cells_of(content.html, at)))
   var layout = Layout { content, lines, prices, tables: cells }
@@ -121,6 +121,27 @@ fn is_interval_option(html: Document, line: Line) -> Bool {
 
   menu = describe(html.spaced_text_in(html.nodes[line.block].parent))
   menu.prices.is_empty() and not menu.terms.has(:one_time)
+}
+
+// In a menu with no prices, a group's label is part of each of its options. As a heading, it would
+// describe the page's price whether or not one of them is chosen.
+fn with_group_labels(html: Document, take lines: List<Line>) -> List<Line> {
+  groups = html.find_all(node => node.name == "optgroup").filter(at => {
+    said = describe(html.nodes[at].attribute("label"))
+    (said.names_variant() or not said.availabilities.is_empty())
+      and said.prices.is_empty()
+      and describe(html.spaced_text_in(html.nodes[at].parent)).prices.is_empty()
+  })
+
+  lines.retain(line => not groups.has(line.at))
+  for edit line in lines {
+    group = html.nodes[line.block].parent
+    if groups.has(group) {
+      line.text = "{html.nodes[group].attribute("label")} / {line.text}"
+    }
+  }
+
+  lines
 }
 
 fn role_of(html: Document, line: Line, said: Description) -> Role {
