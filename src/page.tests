@@ -368,3 +368,24 @@ test "a sold-out option has its group's size, and an option has its group's stoc
       == (body, ["1 kg, filter, one-time: $55.00", "250 g, filter, one-time: out of stock"])
   }
 }
+
+test "a lone price isn't compared if a title or a label contradicts the chosen size" {
+  heading = each("<h1>Kenya 12 oz</h1>", "<h1>Kenya</h1><p>Net weight 12 oz</p>")
+  menu = "<select><option>340g<option selected>1kg</select>"
+  above = read("kenya.html", "{heading}<p>$55</p>{menu}")
+  expect above.offers.is_empty() and above.problems.map(problem => problem.message) == [no_size]
+
+  // Here the chosen size is the nearer.
+  below = read("kenya.html", "{heading}<h2>Size</h2>{menu}<p>$55</p>")
+  expect below.offers.map(offer => "{offer.variant}") == ["1 kg, one-time"]
+
+  for body in around_lone_price("<select><option>340g<option>1kg</select>") {
+    page = read("kenya.html", heading + body)
+    expect page.offers.size == 1 and page.problems.is_empty()
+  }
+}
+
+test "a price whose own line has a size keeps it, whatever is chosen" {
+  expect on_page("<p>250g $18</p><select><option>250g<option selected>1kg</select>")
+    == ["250 g, one-time: $18.00"]
+}

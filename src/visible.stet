@@ -60,6 +60,7 @@ fn Layout.listings(self) -> List<Listing> {
       lead_in.describe(edit description, is_only_price: @prices.size == 1)
       index += @describe_by_following(edit description, card, @lines[index..])
       @describe_by_rest(edit description, card)
+      if @is_lone_bare_price(line) { description.add(Description { bags: @selected().bags }) }
       listings.push(Listing { at: line.at, description, named_card: @named_card(line) })
     } else if @leads_in(line) {
       lead_in.add(line, @owner_of(line))
@@ -359,13 +360,28 @@ fn Layout.describe_by_following(
   used
 }
 
-// The last resorts are the page's selected choices, its title, and whatever else is in the card.
-fn Layout.describe_by_rest(self, edit description: Description, card: Int) {
+fn Layout.selected(self) -> Description {
   var selected = Description {}
   for line in @lines {
     if line.is_selected == true and line.role is not :price { selected.add(line.description) }
   }
 
+  selected
+}
+
+// Such a price changes with the chosen size. If a title or a label gives it another, it has both,
+// and so isn't compared.
+fn Layout.is_lone_bare_price(self, price: Wording) -> Bool {
+  price.description.bags.is_empty()
+    and not price.description.prices.is_empty()
+    and not @lines.any(line => {
+      line.role is :price and line.at != price.at and not line.description.prices.is_empty()
+    })
+}
+
+// The last resorts are the page's selected choices, its title, and whatever else is in the card.
+fn Layout.describe_by_rest(self, edit description: Description, card: Int) {
+  selected = @selected()
   description.inherit(Description { bags: selected.bags, terms: selected.terms })
   if @content.title is some(title) {
     for line in @lines_in(title) { description.inherit_nearby(line.description) }
