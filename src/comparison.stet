@@ -1,6 +1,6 @@
 // Offers that are compared with one another, and what comparing them shows. Disagreements are only
 // found inside a Comparison, so its claims hold however the offers were matched.
-import ./offer { Offer, Source }
+import ./offer { Offer, Source, are_different_prices }
 
 pub type Comparison { pub readonly offers: List<Offer> }
   claim @offers.size >= 1
@@ -62,56 +62,38 @@ fn contradicts(a: Offer, b: Offer, field: Field) -> Bool {
 }
 
 pub fn Comparison.disagrees_on(self, field: Field) -> Bool {
-  // No difference in an amount or in stock is missed.
-  claim every a in @offers {
-    every b in @offers {
-      if plainly_differ(a, b, field) { result }
-    }
-  }
-
-  // Offers that say the same thing raise no alarm.
-  claim if result {
-    any a in @offers {
-      any b in @offers { differ_at_all(a, b, field) }
-    }
-  }
+  // No difference in an amount, a currency or stock is missed, and nothing else raises an alarm.
+  claim result == has_difference(self, field)
 
   @offers.any(a => @offers.any(b => contradicts(a, b, field)))
 }
 
 // Returns the source that contradicts both of the others, if those two agree.
 pub fn Comparison.lone_source(self, field: Field) -> Source? {
-  // A source is blamed only if the other two both speak, say the same, and differ from it.
-  claim if result is some(lone) {
-    every other: Source {
-      other == lone or any a in @offers { a.source == other and states(a, field) }
-    }
-  }
+  // A source is named if it stands alone, and never otherwise.
+  claim every source: Source { (result == source) == is_outvoted(self, source, field) }
 
-  claim if result is some(lone) {
-    every a in @offers {
-      every b in @offers {
-        a.source == lone or b.source == lone or not plainly_differ(a, b, field)
-      }
-    }
-  }
-
-  claim if result is some(lone) {
-    any a in @offers {
-      a.source == lone and every b in @offers {
-        b.source == lone or not states(b, field) or differ_at_all(a, b, field)
-      }
-    }
-  }
+  // A source that's named has something to answer for.
+  claim if result is not none { has_difference(self, field) }
 
   for source in Source.all {
-    if @stands_alone(source, field) { return source }
+    if @stands_alone(source, field) {
+      prove every other: Source {
+        if is_outvoted(self, other, field) { other == source }
+      } by {
+        only_one_is_outvoted(self, source, other, field)
+      }
+
+      return source
+    }
   }
 
   none
 }
 
 fn Comparison.stands_alone(self, source: Source, field: Field) -> Bool {
+  claim result == is_outvoted(self, source, field)
+
   all_speak = Source.all.all(each => @offers.any(a => a.source == each and states(a, field)))
   others_agree = @offers.all(a => {
     @offers.all(b => a.source == source or b.source == source or not contradicts(a, b, field))
@@ -125,17 +107,56 @@ fn Comparison.stands_alone(self, source: Source, field: Field) -> Bool {
   all_speak and others_agree and contradicts_others
 }
 
-// Only currencies lie between these two: "$" and "USD" differ, but not plainly.
-spec fn plainly_differ(a: Offer, b: Offer, field: Field) -> Bool {
-  match field {
-    :price => a.price is some(one) and b.price is some(other) and one.amount != other.amount
-    :availability => differ_at_all(a, b, field)
+pub spec fn has_difference(comparison: Comparison, field: Field) -> Bool {
+  any a in comparison.offers {
+    any b in comparison.offers { differ(a, b, field) }
   }
 }
 
-spec fn differ_at_all(a: Offer, b: Offer, field: Field) -> Bool {
+// The other two sources both speak and agree, and one of this source's offers differs from them
+// all.
+pub spec fn is_outvoted(comparison: Comparison, lone: Source, field: Field) -> Bool {
+  offers = comparison.offers
+  others_speak = every other: Source {
+    other == lone or any a in offers { a.source == other and speaks(a, field) }
+  }
+
+  others_agree = every a in offers {
+    every b in offers {
+      a.source == lone or b.source == lone or not differ(a, b, field)
+    }
+  }
+
+  others_speak and others_agree and any a in offers {
+    a.source == lone and every b in offers {
+      b.source == lone or not speaks(b, field) or differ(a, b, field)
+    }
+  }
+}
+
+proof fn only_one_is_outvoted(comparison: Comparison, a: Source, b: Source, field: Field) {
+  require is_outvoted(comparison, a, field), is_outvoted(comparison, b, field)
+  claim a == b
+
+  third: Source = if a != :page and b != :page {
+    :page
+  } else if a != :feed and b != :feed {
+    :feed
+  } else {
+    :microdata
+  }
+
+  prove a == b or any offer in comparison.offers { offer.source == third and speaks(offer, field) }
+}
+
+spec fn speaks(offer: Offer, field: Field) -> Bool {
+  (field is :price and offer.price is not none)
+    or (field is :availability and offer.availability is not none)
+}
+
+spec fn differ(a: Offer, b: Offer, field: Field) -> Bool {
   match field {
-    :price => a.price is some(one) and b.price is some(other) and one != other
+    :price => a.price is some(one) and b.price is some(other) and are_different_prices(one, other)
     :availability => a.availability is some(one) and b.availability is some(other) and one != other
   }
 }

@@ -23,6 +23,8 @@ pub Price is Shown {
 }
 
 pub fn Price.agrees_with(self, other: Price) -> Bool {
+  claim result == not are_different_prices(self, other)
+
   @amount == other.amount
     and (may_mean(@currency, other.currency) or may_mean(other.currency, @currency))
 }
@@ -35,6 +37,30 @@ fn may_mean(sign: Str, code: Str) -> Bool {
     "kr" => code is "DKK" | "NOK" | "SEK" | "ISK"
     else => false
   }
+}
+
+// Two currencies differ unless one is unstated, or one is the sign that the other is written with.
+pub spec fn are_different_prices(a: Price, b: Price) -> Bool {
+  a.amount != b.amount
+    or (a.currency != b.currency
+      and a.currency != ""
+      and b.currency != ""
+      and not is_written_with(a.currency, b.currency)
+      and not is_written_with(b.currency, a.currency))
+}
+
+spec fn is_written_with(code: Str, sign: Str) -> Bool {
+  match code {
+    "AUD" | "CAD" | "CLP" | "COP" | "HKD" | "MXN" | "NZD" | "SGD" | "TWD" | "USD" => sign == "$"
+    "CNY" | "JPY" => sign == "¥"
+    "DKK" | "ISK" | "NOK" | "SEK" => sign == "kr"
+    else => false
+  }
+}
+
+// No sign, however many countries use it, lets two currency codes pass for one.
+pub proof fn codes_never_agree(a: Price, b: Price) {
+  claim if a.currency.size == 3 and b.currency.size == 3 { a.agrees_with(b) == (a == b) }
 }
 
 pub table Availability | label: Str {
