@@ -1,6 +1,7 @@
 // Offers that are compared with one another, and what comparing them shows. Disagreements are only
 // found inside a Comparison, so its claims hold however the offers were matched.
 import ./offer { Offer, Source, are_different_prices }
+import ./variant { are_different_sizes, may_be_same }
 
 pub type Comparison { pub readonly offers: List<Offer> }
   claim @offers.size >= 1
@@ -14,24 +15,33 @@ pub type Comparison { pub readonly offers: List<Offer> }
 
   // One bag size is never compared with another.
   claim every a in @offers {
-    every b in @offers { not differ_in_size(a, b) }
+    every b in @offers { not are_different_sizes(a.variant, b.variant) }
+  }
+
+  // Nor is one grind or interval, and a price whose terms are unclear is compared with none.
+  claim every at, a in @offers {
+    every other, b in @offers { at == other or may_be_same(a.variant, b.variant) }
   }
 
   // A feed item can only begin a comparison, so it can't be drawn into another item's.
   claim every at in 1..@offers.size { @offers[at].source != :feed }
 
-spec fn differ_in_size(a: Offer, b: Offer) -> Bool {
-  a.variant.bag is some(one) and b.variant.bag is some(other) and not one.is_same_size(other)
-}
-
 pub fn Comparison.new(first: Offer) -> Comparison { Comparison { offers: [first] } }
 
 pub fn Comparison.accepts(self, offer: Offer) -> Bool {
+  claim result == has_room_for(self, offer)
+
   offer.source != :feed and @offers.all(member => member.variant.is_compatible(offer.variant))
+}
+
+pub spec fn has_room_for(comparison: Comparison, offer: Offer) -> Bool {
+  offer.source != :feed
+    and every member in comparison.offers { may_be_same(member.variant, offer.variant) }
 }
 
 // Returns false if the offer doesn't belong with those that are here.
 pub fn Comparison.add(edit self, offer: Offer) -> Bool {
+  claim result == has_room_for(old self, offer)
   claim @offers == if result { old @offers + [offer] } else { old @offers }
 
   if not @accepts(offer) { return false }

@@ -1,8 +1,8 @@
 // Finds the offers on a page that are for the same variant as a given offer: first by code, and
 // then by size, grind and terms. Where several variants fit equally well, it doesn't guess.
-import ./comparison { Comparison }
+import ./comparison { Comparison, has_room_for }
 import ./offer { Offer, Source }
-import ./variant { Bag }
+import ./variant { Bag, may_be_same }
 
 // `rivals` are the offers that fit, but were left out because they can't all be the one that's
 // meant.
@@ -33,6 +33,14 @@ pub data Codes {
 
 pub fn search(wanted: Offer, offers: [Offer], codes: Codes) -> Search {
   claim result.comparison.offers[0] == wanted
+  claim every offer in result.comparison.offers { offer == wanted or offers.has(offer) }
+
+  // A source with a fitting offer is left out only if there's a real choice to be made.
+  claim every offer in offers {
+    if fits(wanted, offer, codes) and has_room_for(result.comparison, offer) {
+      result.comparison.has_source(offer.source) or is_ambiguous(wanted, offers)
+    }
+  }
 
   var comparison = Comparison(wanted)
   own_repeats = offers.filter(offer => is_repeat(wanted, offer))
@@ -50,24 +58,71 @@ pub fn search(wanted: Offer, offers: [Offer], codes: Codes) -> Search {
     if is_one_variant(found + repeats) { add_all(edit comparison, found + repeats) }
   }
 
-  described = [Source.page, :microdata].flat_map(source => {
-    closest(comparison, offers, source, offer => {
-      fits_by_code(comparison, offer, codes) or fits_by_description(comparison, offer, codes)
-    })
-  })
-
+  described =
+    best_fits(comparison, offers, :page, codes) + best_fits(comparison, offers, :microdata, codes)
   if not is_one_variant(described) { return Search { comparison, rivals: described } }
 
   add_all(edit comparison, described)
   Search { comparison, rivals: [] }
 }
 
+// Whether a code or a size shows that an offer is for the wanted variant, if nothing rules that
+// out.
+pub spec fn fits(wanted: Offer, offer: Offer, codes: Codes) -> Bool {
+  if wanted.variant.bag is not none and offer.variant.bag is not none {
+    offer.variant.grind == wanted.variant.grind
+      or offer.codes.any(code => wanted.codes.has(code))
+      or offer.codes.all(code => not codes.in_own_source.has(code))
+  } else {
+    offer.codes.any(code => wanted.codes.has(code) and not codes.across_sizes.has(code))
+  }
+}
+
+// Whether two offers could each be the wanted one, but not both.
+pub spec fn is_ambiguous(wanted: Offer, offers: [Offer]) -> Bool {
+  any a in offers {
+    any b in offers {
+      may_be_same(wanted.variant, a.variant)
+        and may_be_same(wanted.variant, b.variant)
+        and are_rivals(a, b)
+    }
+  }
+}
+
+// Two offers from one source are for two variants, unless they say alike which variant that is.
+spec fn are_rivals(a: Offer, b: Offer) -> Bool {
+  are_alike = a.variant.bag is not none
+    and b.variant.bag is not none
+    and a.variant.grind == b.variant.grind
+    and a.variant.terms == b.variant.terms
+    and (a.codes.is_empty() or b.codes.is_empty() or a.codes.any(code => b.codes.has(code)))
+  not may_be_same(a.variant, b.variant) or (a.source == b.source and a != b and not are_alike)
+}
+
 fn add_all(edit comparison: Comparison, offers: [Offer]) {
-  claim comparison.offers[0] == (old comparison).offers[0]
+  claim comparison.offers == (old comparison).offers + offers
 
   for offer in offers {
     if not comparison.add(offer) { panic("these offers fit the comparison and one another") }
   }
+}
+
+fn best_fits(comparison: Comparison, offers: [Offer], source: Source, codes: Codes) -> List<Offer> {
+  claim every offer in result {
+    offers.has(offer) and offer.source == source and has_room_for(comparison, offer)
+  }
+
+  claim every offer in offers {
+    if offer.source == source
+        and fits(comparison.offers[0], offer, codes)
+        and has_room_for(comparison, offer) {
+      comparison.has_source(source) or not result.is_empty()
+    }
+  }
+
+  closest(comparison, offers, source, offer => {
+    fits_by_code(comparison, offer, codes) or fits_by_description(comparison, offer, codes)
+  })
 }
 
 fn fits_by_code(comparison: Comparison, offer: Offer, codes: Codes) -> Bool {
@@ -94,12 +149,13 @@ fn closest(
   comparison: Comparison,
   offers: [Offer],
   source: Source,
-  fits: fn(Offer) -> Bool,
+  is_candidate: fn(Offer) -> Bool,
 ) -> List<Offer> {
   if comparison.has_source(source) { return [] }
 
-  candidates =
-    offers.filter(offer => offer.source == source and comparison.accepts(offer) and fits(offer))
+  candidates = offers.filter(
+    offer => offer.source == source and comparison.accepts(offer) and is_candidate(offer)
+  )
   best = candidates.map(offer => closeness(comparison, offer)).max()
   candidates.filter(offer => closeness(comparison, offer) == best)
 }
@@ -116,6 +172,10 @@ fn closeness(comparison: Comparison, offer: Offer) -> (Bool, Bool, Bool) {
 }
 
 fn is_one_variant(offers: [Offer]) -> Bool {
+  claim result == every a in offers {
+    every b in offers { not are_rivals(a, b) }
+  }
+
   offers.all(a => offers.all(b => {
     a.variant.is_compatible(b.variant) and (a.source != b.source or a == b or is_repeat(a, b))
   }))

@@ -90,6 +90,8 @@ pub fn Variant.interval(self) -> Interval? {
 
 // Whether both are the same kind of purchase, and nothing that both state tells them apart.
 pub fn Variant.is_compatible(self, other: Variant) -> Bool {
+  claim result == may_be_same(self, other)
+
   if @bag is some(mine) and other.bag is some(theirs) and not mine.is_same_size(theirs) {
     return false
   }
@@ -103,6 +105,29 @@ pub fn Variant.is_compatible(self, other: Variant) -> Bool {
     (:subscription(mine), :subscription(theirs)) => mine is none or theirs is none or mine == theirs
     else => false
   }
+}
+
+pub spec fn may_be_same(a: Variant, b: Variant) -> Bool {
+  are_both_subscriptions = a.terms is :subscription(_) and b.terms is :subscription(_)
+  (are_both_subscriptions or (a.terms is :one_time and b.terms is :one_time))
+    and not (are_different_sizes(a, b)
+      or are_different_grinds(a, b)
+      or are_different_intervals(a, b))
+}
+
+pub spec fn are_different_sizes(a: Variant, b: Variant) -> Bool {
+  a.bag is some(one) and b.bag is some(other) and not one.is_same_size(other)
+}
+
+spec fn are_different_grinds(a: Variant, b: Variant) -> Bool {
+  a.grind is some(one)
+    and b.grind is some(other)
+    and one != other
+    and (one == :whole_bean or other == :whole_bean or (one != :ground and other != :ground))
+}
+
+spec fn are_different_intervals(a: Variant, b: Variant) -> Bool {
+  a.terms is :subscription(some(one)) and b.terms is :subscription(some(other)) and one != other
 }
 
 // Whether both are for one size, and this is for the other's grind and terms, and maybe for more.
