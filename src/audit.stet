@@ -1,9 +1,10 @@
 // Matches a whole feed with a whole shop.
 import ./comparison { Comparison }
+import ./directory { Directory, is_likeliest }
 import ./feed { Item }
 import ./matching { Codes, codes_across_sizes, search }
 import ./offer { Offer, Source }
-import ./page { Page, slug }
+import ./page { Page }
 
 pub type Outcome = matched(Comparison) | unmatched(Reason)
 
@@ -23,6 +24,9 @@ pub fn audit(items: [Item], pages: [Page]) -> Audit {
   claim result.outcomes.size == items.size
   claim every at in 0..items.size { is_outcome_of(result.outcomes[at], items[at]) }
 
+  // An item is compared with the offers of just one page, and none has more evidence for it.
+  claim every at in 0..items.size { stays_on_its_page(result.outcomes[at], items[at], pages) }
+
   shop = Shop(items, pages)
   outcomes = items.map(item => shop.match_item(item))
   Audit { outcomes, outside_feed: shop.match_the_rest(outcomes) }
@@ -32,75 +36,47 @@ spec fn is_outcome_of(outcome: Outcome, item: Item) -> Bool {
   if outcome is :matched(comparison) { comparison.offers[0] == item.offer } else { true }
 }
 
-// The three indexes give positions in `pages`.
-type Shop {
-  pages: [Page],
-  by_code: Map<Text, List<Int>> = Map(),
-  by_slug: Map<Text, List<Int>> = Map(),
-  by_name: Map<Text, List<Int>> = Map(),
-  feed_codes: Set<Text>,
-  across_sizes: Set<Text>,
+spec fn stays_on_its_page(outcome: Outcome, item: Item, pages: [Page]) -> Bool {
+  :matched(comparison) = outcome else return true
+  comparison.offers.size >= 2 and any at in 0..pages.size {
+    is_likeliest(item, pages, at)
+      and every offer in comparison.offers { offer == item.offer or pages[at].offers.has(offer) }
+  }
 }
+
+type Shop { directory: Directory, feed_codes: Set<Text>, across_sizes: Set<Text> }
 
 fn Shop.new(items: [Item], pages: [Page]) -> Shop {
   in_feed = items.map(item => item.offer)
   across_sizes = codes_across_sizes(in_feed + pages.flat_map(page => page.offers))
-  var shop = Shop { pages, feed_codes: codes_in(in_feed, :feed), across_sizes }
-  for at, page in pages {
-    for offer in page.offers { add_to_index(edit shop.by_code, offer.codes, at) }
-    add_to_index(edit shop.by_slug, page.slugs, at)
-    add_to_index(edit shop.by_name, [page.name.join(" ")], at)
-  }
-
-  shop
+  Shop { directory: Directory(pages), feed_codes: codes_in(in_feed, :feed), across_sizes }
 }
 
 fn codes_in(offers: [Offer], source: Source) -> Set<Text> {
   Set.of(offers.filter(offer => offer.source == source).flat_map(offer => offer.codes))
 }
 
-fn add_to_index(edit index: Map<Text, List<Int>>, keys: [Text], page: Int) {
-  for key in keys {
-    if not key.is_empty() { index.get_or_insert(key, []).push_unique(page) }
-  }
-}
-
-fn look_up(index: Map<Text, List<Int>>, keys: [Text]) -> Set<Int> {
-  var pages = Set<Int>()
-  for key in keys { pages.extend(index.get(key) else continue) }
-  pages
-}
-
-// A code is the best evidence, then the link, and then the name. A weaker one only breaks a tie.
-fn Shop.pages_for(self, item: Item) -> List<Int> {
-  var pages = look_up(@by_code, item.offer.codes)
-  for weaker in [look_up(@by_slug, [slug(item.link)]), look_up(@by_name, [item.name.join(" ")])] {
-    if pages.is_empty() { pages.add_all(weaker) }
-    if pages.has_any(weaker) { pages = pages.intersection(weaker) }
-  }
-
-  pages.keys()
-}
-
 fn Shop.match_item(self, item: Item) -> Outcome {
   claim is_outcome_of(result, item)
+  claim stays_on_its_page(result, item, @directory.pages)
 
-  pages = @pages_for(item)
+  pages = @directory.pages_for(item)
   if pages.is_empty() { return :unmatched(:no_page) }
 
-  coded = pages.flat_map(at => @pages[at].offers.filter(offer => offer.shares_code(item.offer)))
+  coded =
+    pages.flat_map(at => @directory.pages[at].offers.filter(offer => offer.shares_code(item.offer)))
   if not coded.is_empty() and coded.all(offer => differ_in_size(offer, item.offer)) {
     return :unmatched(:code_of_other_size(coded))
   }
 
   codes = Codes { across_sizes: @across_sizes, in_own_source: @feed_codes }
-  searches = pages.map(at => search(item.offer, @pages[at].offers, codes))
+  searches = pages.map(at => search(item.offer, @directory.pages[at].offers, codes))
   matches = searches.filter(found => found.has_match())
   if matches is [only] { return :matched(only.comparison) }
 
   rivals = searches.flat_map(found => found.comparison.offers[1..] + found.rivals)
   if rivals.is_empty() {
-    return :unmatched(:no_variant(pages.map(at => @pages[at].file)))
+    return :unmatched(:no_variant(pages.map(at => @directory.pages[at].file)))
   }
 
   :unmatched(:several_variants(rivals))
@@ -117,7 +93,7 @@ fn Shop.match_the_rest(self, outcomes: [Outcome]) -> List<Comparison> {
     if outcome is :matched(comparison) { covered.extend(comparison.offers) }
   }
 
-  for page in @pages {
+  for page in @directory.pages {
     searches = page.offers
       .filter(offer => not (covered.has(offer) or offer.is_implied))
       .map(offer => {
