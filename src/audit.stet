@@ -2,9 +2,10 @@
 import ./comparison { Comparison }
 import ./directory { Directory, is_likeliest }
 import ./feed { Item }
-import ./matching { Codes, codes_across_sizes, search }
+import ./matching { Codes, codes_across_sizes, fits, is_ambiguous, is_for_two_sizes, search }
 import ./offer { Offer, Source }
 import ./page { Page }
+import ./variant { are_different_sizes, may_be_same }
 
 pub type Outcome = matched(Comparison) | unmatched(Reason)
 
@@ -27,8 +28,17 @@ pub fn audit(items: [Item], pages: [Page]) -> Audit {
   // An item is compared with the offers of just one page, and none has more evidence for it.
   claim every at in 0..items.size { stays_on_its_page(result.outcomes[at], items[at], pages) }
 
+  // An item is matched with each source that has a fitting offer, if nothing makes that a guess.
+  claim every at, item in items { finds_what_fits(result.outcomes[at], item, items, pages) }
+
   shop = Shop(items, pages)
   outcomes = items.map(item => shop.match_item(item))
+  prove every item in items {
+    every offer: Offer {
+      if is_identified(item, offer, items, pages) { fits(item.offer, offer, shop.item_codes()) }
+    }
+  }
+
   Audit { outcomes, outside_feed: shop.match_the_rest(outcomes) }
 }
 
@@ -44,9 +54,68 @@ spec fn stays_on_its_page(outcome: Outcome, item: Item, pages: [Page]) -> Bool {
   }
 }
 
+spec fn finds_what_fits(outcome: Outcome, item: Item, items: [Item], pages: [Page]) -> Bool {
+  every at, page in pages {
+    every offer in page.offers {
+      if is_only_page(item, pages, at)
+          and is_identified(item, offer, items, pages)
+          and is_beyond_doubt(item.offer, offer, page.offers) {
+        is_matched_with(outcome, offer.source)
+      }
+    }
+  }
+}
+
+// An offer is known by its size, unless it has another grind and another item's code. If either has
+// no size, it takes a shared code that's used for just one.
+spec fn is_identified(item: Item, offer: Offer, items: [Item], pages: [Page]) -> Bool {
+  wanted = item.offer
+  if wanted.variant.bag is not none and offer.variant.bag is not none {
+    offer.variant.grind == wanted.variant.grind
+      or offer.codes.any(code => wanted.codes.has(code))
+      or offer.codes.all(code => not is_in_feed(code, items))
+  } else {
+    offer.codes.any(
+      code => wanted.codes.has(code) and not is_for_two_sizes(code, all_offers(items, pages))
+    )
+  }
+}
+
+spec fn is_in_feed(code: Text, items: [Item]) -> Bool {
+  items.any(item => item.offer.codes.has(code))
+}
+
+spec fn all_offers(items: [Item], pages: [Page]) -> [Offer] {
+  items.map(item => item.offer) + pages.flat_map(page => page.offers)
+}
+
+spec fn is_only_page(item: Item, pages: [Page], page: Int) -> Bool {
+  every at in 0..pages.size { is_likeliest(item, pages, at) == (at == page) }
+}
+
+spec fn is_beyond_doubt(wanted: Offer, offer: Offer, on_page: [Offer]) -> Bool {
+  offer.source != :feed
+    and may_be_same(wanted.variant, offer.variant)
+    and not (is_ambiguous(wanted, on_page) or is_code_of_other_size(wanted, on_page))
+}
+
+spec fn is_code_of_other_size(wanted: Offer, on_page: [Offer]) -> Bool {
+  on_page.any(offer => offer.shares_code(wanted)) and every offer in on_page {
+    if offer.shares_code(wanted) { are_different_sizes(offer.variant, wanted.variant) }
+  }
+}
+
+spec fn is_matched_with(outcome: Outcome, source: Source) -> Bool {
+  outcome is :matched(comparison) and comparison.offers.any(offer => offer.source == source)
+}
+
 type Shop { directory: Directory, feed_codes: Set<Text>, across_sizes: Set<Text> }
 
 fn Shop.new(items: [Item], pages: [Page]) -> Shop {
+  claim identical(result.directory.pages, pages)
+  claim every code in result.feed_codes { is_in_feed(code, items) }
+  claim every code in result.across_sizes { is_for_two_sizes(code, all_offers(items, pages)) }
+
   in_feed = items.map(item => item.offer)
   across_sizes = codes_across_sizes(in_feed + pages.flat_map(page => page.offers))
   Shop { directory: Directory(pages), feed_codes: codes_in(in_feed, :feed), across_sizes }
@@ -56,27 +125,74 @@ fn codes_in(offers: [Offer], source: Source) -> Set<Text> {
   Set.of(offers.filter(offer => offer.source == source).flat_map(offer => offer.codes))
 }
 
+fn Shop.item_codes(self) -> Codes {
+  Codes { across_sizes: @across_sizes, in_own_source: @feed_codes }
+}
+
 fn Shop.match_item(self, item: Item) -> Outcome {
   claim is_outcome_of(result, item)
   claim stays_on_its_page(result, item, @directory.pages)
+  claim every at, page in @directory.pages {
+    every offer in page.offers {
+      if is_only_page(item, @directory.pages, at)
+          and fits(item.offer, offer, @item_codes())
+          and is_beyond_doubt(item.offer, offer, page.offers) {
+        is_matched_with(result, offer.source)
+      }
+    }
+  }
 
-  pages = @directory.pages_for(item)
-  if pages.is_empty() { return :unmatched(:no_page) }
+  likeliest = @directory.pages_for(item)
+  prove every at in 0..@directory.pages.size {
+    if is_only_page(item, @directory.pages, at) { likeliest == [at] }
+  } by {
+    prove likeliest.has(at)
+    prove every other in likeliest { other == at }
+    prove likeliest[0] == at and likeliest[likeliest.size - 1] == at
+  }
 
-  coded =
-    pages.flat_map(at => @directory.pages[at].offers.filter(offer => offer.shares_code(item.offer)))
-  if not coded.is_empty() and coded.all(offer => differ_in_size(offer, item.offer)) {
+  if likeliest.is_empty() { return :unmatched(:no_page) }
+
+  match_on(item.offer, @directory.pages, likeliest, @item_codes())
+}
+
+fn match_on(wanted: Offer, pages: [Page], likeliest: [Int], codes: Codes) -> Outcome {
+  proved require every at in likeliest { 0 <= at < pages.size }
+  claim if result is :matched(comparison) {
+    comparison.offers[0] == wanted and comparison.offers.size >= 2 and any at in likeliest {
+      every offer in comparison.offers { offer == wanted or pages[at].offers.has(offer) }
+    }
+  }
+
+  claim if likeliest is [at] and wanted.source == :feed {
+    every offer in pages[at].offers {
+      if fits(wanted, offer, codes) and is_beyond_doubt(wanted, offer, pages[at].offers) {
+        is_matched_with(result, offer.source)
+      }
+    }
+  }
+
+  coded = likeliest.flat_map(at => pages[at].offers.filter(offer => offer.shares_code(wanted)))
+  if not coded.is_empty() and coded.all(offer => differ_in_size(offer, wanted)) {
+    prove if likeliest is [at] { is_code_of_other_size(wanted, pages[at].offers) }
     return :unmatched(:code_of_other_size(coded))
   }
 
-  codes = Codes { across_sizes: @across_sizes, in_own_source: @feed_codes }
-  searches = pages.map(at => search(item.offer, @directory.pages[at].offers, codes))
+  searches = likeliest.map(at => search(wanted, pages[at].offers, codes))
   matches = searches.filter(found => found.has_match())
+  prove if likeliest is [at] and wanted.source == :feed {
+    every offer in pages[at].offers {
+      if fits(wanted, offer, codes) and is_beyond_doubt(wanted, offer, pages[at].offers) {
+        searches[0].comparison.has_source(offer.source) and matches == [searches[0]]
+      }
+    }
+  }
+
   if matches is [only] { return :matched(only.comparison) }
 
   rivals = searches.flat_map(found => found.comparison.offers[1..] + found.rivals)
   if rivals.is_empty() {
-    return :unmatched(:no_variant(pages.map(at => @directory.pages[at].file)))
+    return :unmatched(:no_variant(likeliest.map(at => pages[at].file)))
   }
 
   :unmatched(:several_variants(rivals))

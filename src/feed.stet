@@ -13,7 +13,7 @@ pub data Item {
   link: Text,
   offer: Offer,
   problems: List<Problem> = [],
-}
+} where offer.source == :feed
 
 // `now` decides which sales are running.
 pub fn read(file: Str, source: [u8], now: Moment) -> List<Item> {

@@ -2,7 +2,7 @@
 // then by size, grind and terms. Where several variants fit equally well, it doesn't guess.
 import ./comparison { Comparison, has_room_for }
 import ./offer { Offer, Source }
-import ./variant { Bag, may_be_same }
+import ./variant { Bag, are_different_sizes, may_be_same }
 
 // `rivals` are the offers that fit, but were left out because they can't all be the one that's
 // meant.
@@ -15,15 +15,37 @@ pub fn Search.has_match(self) -> Bool {
 // Returns the codes that are used for more than one size, and so don't name a variant by
 // themselves.
 pub fn codes_across_sizes(offers: [Offer]) -> Set<Text> {
+  claim every code in result { is_for_two_sizes(code, offers) }
+
   var sizes = Map<Text, Bag>(), codes = Set<Text>()
   for offer in offers {
+    invariant every known, size in sizes {
+      offers.any(other => other.codes.has(known) and other.variant.bag == size)
+    }
+
+    invariant every known in codes { is_for_two_sizes(known, offers) }
+
     bag = offer.variant.bag else continue
     for code in offer.codes {
+      invariant every known, size in sizes {
+        offers.any(other => other.codes.has(known) and other.variant.bag == size)
+      }
+
+      invariant every known in codes { is_for_two_sizes(known, offers) }
+
       if not sizes.get_or_insert(code, bag).is_same_size(bag) { codes.add(code) }
     }
   }
 
   codes
+}
+
+pub spec fn is_for_two_sizes(code: Text, offers: [Offer]) -> Bool {
+  any a in offers {
+    any b in offers {
+      a.codes.has(code) and b.codes.has(code) and are_different_sizes(a.variant, b.variant)
+    }
+  }
 }
 
 pub data Codes {
@@ -39,6 +61,13 @@ pub fn search(wanted: Offer, offers: [Offer], codes: Codes) -> Search {
   claim every offer in offers {
     if fits(wanted, offer, codes) and has_room_for(result.comparison, offer) {
       result.comparison.has_source(offer.source) or is_ambiguous(wanted, offers)
+    }
+  }
+
+  // Without such a choice, no offer keeps out another.
+  claim every offer in offers {
+    if offer.source != :feed and may_be_same(wanted.variant, offer.variant) {
+      has_room_for(result.comparison, offer) or is_ambiguous(wanted, offers)
     }
   }
 
