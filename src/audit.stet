@@ -31,6 +31,18 @@ pub fn audit(items: [Item], pages: [Page]) -> Audit {
   // An item is matched with each source that has a fitting offer, if nothing makes that a guess.
   claim every at, item in items { finds_what_fits(result.outcomes[at], item, items, pages) }
 
+  // No offer that a page states is lost, whether or not the feed has it.
+  claim every page in pages {
+    every offer in page.offers {
+      offer.is_implied or is_matched(offer, result.outcomes) or is_among(offer, result.outside_feed)
+    }
+  }
+
+  // Where the feed is silent, a page is still compared with its own microdata, and with no other's.
+  claim every comparison in result.outside_feed {
+    pages.any(page => is_complete_for(comparison, page))
+  }
+
   shop = Shop(items, pages)
   outcomes = items.map(item => shop.match_item(item))
   prove every item in items {
@@ -107,6 +119,30 @@ spec fn is_code_of_other_size(wanted: Offer, on_page: [Offer]) -> Bool {
 
 spec fn is_matched_with(outcome: Outcome, source: Source) -> Bool {
   outcome is :matched(comparison) and comparison.offers.any(offer => offer.source == source)
+}
+
+spec fn is_matched(offer: Offer, outcomes: [Outcome]) -> Bool {
+  any outcome in outcomes {
+    outcome is :matched(comparison) and comparison.offers.has(offer)
+  }
+}
+
+spec fn is_among(offer: Offer, comparisons: [Comparison]) -> Bool {
+  any comparison in comparisons { comparison.offers.has(offer) }
+}
+
+// The comparison is of this page's offers, and has each source that names the first one's variant.
+spec fn is_complete_for(comparison: Comparison, page: Page) -> Bool {
+  first = comparison.offers[0]
+  (every offer in comparison.offers { page.offers.has(offer) }) and every offer in page.offers {
+    is_same_variant = first.variant.bag is not none
+      and offer.variant.bag is not none
+      and offer.variant.grind == first.variant.grind
+      and may_be_same(first.variant, offer.variant)
+    if is_same_variant and offer.source != :feed {
+      comparison.has_source(offer.source) or is_ambiguous(first, page.offers)
+    }
+  }
 }
 
 type Shop { directory: Directory, feed_codes: Set<Text>, across_sizes: Set<Text> }
@@ -204,26 +240,70 @@ fn differ_in_size(a: Offer, b: Offer) -> Bool {
 
 // A page and its microdata can disagree about a variant that the feed doesn't have.
 fn Shop.match_the_rest(self, outcomes: [Outcome]) -> List<Comparison> {
+  claim every page in @directory.pages {
+    every offer in page.offers {
+      offer.is_implied or is_matched(offer, outcomes) or is_among(offer, result)
+    }
+  }
+
+  claim every comparison in result {
+    @directory.pages.any(page => is_complete_for(comparison, page))
+  }
+
   var covered = Set<Offer>(), comparisons = List<Comparison>()
   for outcome in outcomes {
+    invariant every offer in covered { is_matched(offer, outcomes) }
+
     if outcome is :matched(comparison) { covered.extend(comparison.offers) }
   }
 
-  for page in @directory.pages {
-    searches = page.offers
-      .filter(offer => not (covered.has(offer) or offer.is_implied))
-      .map(offer => {
-        in_own_source = codes_in(page.offers, offer.source)
-        search(offer, page.offers, Codes { across_sizes: @across_sizes, in_own_source })
-      })
-
-    // An offer for any grind finds no match itself, but each grind's offer finds it.
-    for found in searches.sorted_by(each => not each.has_match()) {
-      if covered.has(found.comparison.offers[0]) { continue }
-
-      covered.extend(found.comparison.offers)
-      comparisons.push(found.comparison)
+  for at, page in @directory.pages {
+    invariant every offer in covered { is_matched(offer, outcomes) or is_among(offer, comparisons) }
+    invariant every done in @directory.pages[..at] {
+      every offer in done.offers { offer.is_implied or covered.has(offer) }
     }
+
+    invariant every comparison in comparisons {
+      @directory.pages.any(each => is_complete_for(comparison, each))
+    }
+
+    comparisons.append(@match_within(page, edit covered))
+  }
+
+  comparisons
+}
+
+// Compares each of a page's offers that isn't `covered` yet, and adds it to them.
+fn Shop.match_within(self, page: Page, edit covered: Set<Offer>) -> List<Comparison> {
+  claim every offer in page.offers { offer.is_implied or covered.has(offer) }
+  claim every offer in old covered { covered.has(offer) }
+  claim every offer in covered { (old covered).has(offer) or is_among(offer, result) }
+  claim every comparison in result { is_complete_for(comparison, page) }
+
+  left = page.offers.filter(offer => not (covered.has(offer) or offer.is_implied))
+  var searches = left.map(offer => {
+    in_own_source = codes_in(page.offers, offer.source)
+    search(offer, page.offers, Codes { across_sizes: @across_sizes, in_own_source })
+  })
+
+  prove every found in searches { is_complete_for(found.comparison, page) }
+  prove every offer in left { searches.any(found => found.comparison.offers[0] == offer) }
+
+  // An offer for any grind finds no match itself, but each grind's offer finds it.
+  searches.sort_by(found => not found.has_match())
+  prove every found in searches { is_complete_for(found.comparison, page) }
+  prove every offer in left { searches.any(found => found.comparison.offers[0] == offer) }
+  var comparisons = List<Comparison>()
+  for at, found in searches {
+    invariant every done in searches[..at] { covered.has(done.comparison.offers[0]) }
+    invariant every offer in old covered { covered.has(offer) }
+    invariant every offer in covered { (old covered).has(offer) or is_among(offer, comparisons) }
+    invariant every comparison in comparisons { is_complete_for(comparison, page) }
+
+    if covered.has(found.comparison.offers[0]) { continue }
+
+    covered.extend(found.comparison.offers)
+    comparisons.push(found.comparison)
   }
 
   comparisons
