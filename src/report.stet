@@ -1,43 +1,99 @@
 // Writes an audit's findings for the shop manager.
 import printf
 import unicode
-import ./audit { Reason, audit }
-import ./comparison { Comparison, Field }
+import ./audit { Audit, Outcome, Reason, audit }
+import ./comparison { Comparison, Field, has_difference }
 import ./description { Description }
 import ./feed { Item }
-import ./offer { Offer, Source }
+import ./offer { Offer, Problem, Source }
 import ./page { Page }
 
 // Each entry is one finding, ready to print.
 pub type Report {
   item_count: Int,
-  titles: Map<Text, Text>,  // Each page's, by its file.
+  titles: Titles,
   disagreements: List<Text> = [],
   unmatched: List<Text> = [],
   problems: List<Text> = [],
   gaps: List<Text> = [],
 }
 
+// Each page's, by its file.
+type Titles = Map<Text, Text>
+
 pub fn Report.new(items: [Item], pages: [Page]) -> Report {
+  // Every disagreement, unmatched item and problem has an entry.
+  claim every at, outcome in audit(items, pages).outcomes { result.covers(outcome, items[at]) }
+  claim every comparison in audit(items, pages).outside_feed { result.tells_of(comparison, "") }
+  claim every problem in problems_in(items, pages) { result.problems.has(explain_problem(problem)) }
+
+  // The report is clean if there's none of those, and never otherwise.
+  claim result.is_clean() == is_all_well(audit(items, pages), items, pages)
+
   found = audit(items, pages)
+  problems = items.flat_map(item => item.problems) + pages.flat_map(page => page.problems)
   var report = Report {
     item_count: items.size,
     titles: Map.of(pages, page => (page.file, page.title)),
+    problems: problems.map(problem => explain_problem(problem)),
   }
 
   for at, outcome in found.outcomes {
+    invariant every done in 0..at { report.covers(found.outcomes[done], items[done]) }
+    invariant (report.disagreements.is_empty() and report.unmatched.is_empty())
+      == found.outcomes[..at].all(done => is_settled(done))
+
     match outcome {
       :matched(comparison) => report.add(comparison, items[at].id)
       :unmatched(reason) => report.unmatched.push(explain_unmatched(items[at], reason))
     }
   }
 
-  for comparison in found.outside_feed { report.add(comparison, "") }
-  for problem in items.flat_map(item => item.problems) + pages.flat_map(page => page.problems) {
-    report.problems.push(line("{problem.location}: {problem.message}"))
+  for at, comparison in found.outside_feed {
+    invariant every done, outcome in found.outcomes { report.covers(outcome, items[done]) }
+    invariant every done in found.outside_feed[..at] { report.tells_of(done, "") }
+    invariant (report.disagreements.is_empty() and report.unmatched.is_empty())
+      == (found.outcomes.all(done => is_settled(done))
+        and found.outside_feed[..at].all(done => agrees(done)))
+
+    report.add(comparison, "")
   }
 
   report
+}
+
+spec fn Report.covers(self, outcome: Outcome, item: Item) -> Bool {
+  match outcome {
+    :matched(comparison) => @tells_of(comparison, item.id)
+    :unmatched(reason) => @unmatched.has(explain_unmatched(item, reason))
+  }
+}
+
+spec fn Report.tells_of(self, comparison: Comparison, item_id: Str) -> Bool {
+  every field: Field {
+    if has_difference(comparison, field) {
+      @disagreements.has(explain_disagreement(@titles, comparison, field, item_id))
+    }
+  }
+}
+
+spec fn problems_in(items: [Item], pages: [Page]) -> [Problem] {
+  items.flat_map(item => item.problems) + pages.flat_map(page => page.problems)
+}
+
+spec fn is_all_well(found: Audit, items: [Item], pages: [Page]) -> Bool {
+  found.outcomes.all(outcome => is_settled(outcome))
+    and found.outside_feed.all(comparison => agrees(comparison))
+    and items.all(item => item.problems.is_empty())
+    and pages.all(page => page.problems.is_empty())
+}
+
+spec fn is_settled(outcome: Outcome) -> Bool {
+  outcome is :matched(comparison) and agrees(comparison)
+}
+
+spec fn agrees(comparison: Comparison) -> Bool {
+  not (has_difference(comparison, :price) or has_difference(comparison, :availability))
 }
 
 // A variant that a source leaves out is worth knowing about, but may be deliberate.
@@ -66,39 +122,49 @@ fn section(heading: Str, entries: [Text]) -> Text {
 }
 
 fn Report.add(edit self, comparison: Comparison, item_id: Str) {
-  subject = @subject_of(comparison)
+  claim @tells_of(comparison, item_id)
+  claim every entry in old @disagreements { @disagreements.has(entry) }
+  claim @disagreements.is_empty() == ((old @disagreements).is_empty() and agrees(comparison))
+
   for field in Field.all {
-    if not comparison.disagrees_on(field) { continue }
-
-    lone = if comparison.lone_source(field) is some(source) {
-      "the {source.name}"
-    } else {
-      "no source"
+    if comparison.disagrees_on(field) {
+      @disagreements.push(explain_disagreement(@titles, comparison, field, item_id))
     }
-
-    rows = comparison.offers.sorted_by(offer => Int(offer.source)).map(offer => {
-      item = if offer.source == :feed and not item_id.is_empty() { " (item {item_id})" } else { "" }
-      row(offer.source, value_of(offer, field) else "not stated", "{offer.location}{item}")
-    })
-
-    @disagreements.push(
-      line("{subject}: {field.name} differs, and {lone} stands alone") + indented(rows)
-    )
   }
 
   missing = Source.all.filter(source => not comparison.has_source(source))
   if not missing.is_empty() {
-    @gaps.push(
-      line("{subject}: not found in {missing.map(source => "the {source.name}").join(" or ")}")
-    )
+    sources = missing.map(source => "the {source.name}").join(" or ")
+    @gaps.push(line("{subject_of(@titles, comparison)}: not found in {sources}"))
   }
 }
 
+fn explain_disagreement(
+  titles: Titles,
+  comparison: Comparison,
+  field: Field,
+  item_id: Str,
+) -> Text {
+  lone = if comparison.lone_source(field) is some(source) {
+    "the {source.name}"
+  } else {
+    "no source"
+  }
+
+  rows = comparison.offers.sorted_by(offer => Int(offer.source)).map(offer => {
+    item = if offer.source == :feed and not item_id.is_empty() { " (item {item_id})" } else { "" }
+    row(offer.source, value_of(offer, field) else "not stated", "{offer.location}{item}")
+  })
+
+  line("{subject_of(titles, comparison)}: {field.name} differs, and {lone} stands alone")
+    + indented(rows)
+}
+
 // Names the coffee and the variant, with every detail that any of the offers gives.
-fn Report.subject_of(self, comparison: Comparison) -> Text {
+fn subject_of(titles: Titles, comparison: Comparison) -> Text {
   on_page = comparison.offers.first_where(offer => offer.source != :feed)
     else panic("a feed item by itself is unmatched")
-  title = @titles.get(on_page.location.file) else panic("the offer came from one of the pages")
+  title = titles.get(on_page.location.file) else panic("the offer came from one of the pages")
 
   var known = Description {}
   for offer in comparison.offers {
@@ -127,6 +193,8 @@ fn explain_unmatched(item: Item, reason: Reason) -> Text {
     :several_variants(offers) => line("{subject}: it could be any of these") + list_variants(offers)
   }
 }
+
+fn explain_problem(problem: Problem) -> Text { line("{problem.location}: {problem.message}") }
 
 fn list_variants(offers: [Offer]) -> Text {
   indented(offers.map(offer => row(offer.source, "{offer.variant}", "{offer.location}")))
