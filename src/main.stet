@@ -50,6 +50,17 @@ fn is_page(entry: io.WalkEntry) -> Bool {
 }
 
 fn make_report(options: Options) -> Report {
+  // The report is of the whole feed, and of a page for each file that was found.
+  claim if succeeds {
+    last Report.new returned report and identical(report, result)
+  }
+
+  claim before Report.new(items, pages) {
+    (last feed.read returned read_items and identical(read_items, items))
+      and (last find_pages returned paths and pages.size == paths.size)
+      and every page.read returned each { pages.any(one => identical(one, each)) }
+  }
+
   feed_file = options.feed.text()
   items = feed.read(feed_file, io.read(options.feed.path()), Clock.now()) catch Malformed(e) {
     fail BadInput { file: feed_file, message: e.message }
@@ -70,6 +81,14 @@ fn give_up(message: Str) -> u8 {
 }
 
 fn main() -> u8 {
+  // Unless it gives up, it prints the whole report, and the exit code says whether that's clean.
+  claim not cli.read<Options> returned _ or result == 2 or any make_report returned report {
+    io.printed() == report.render().bytes and result == if report.is_clean() { 0 } else { 1 }
+  }
+
+  // It doesn't give up on a report that it has written.
+  claim if io.write_stdout returned _ { result != 2 }
+
   options = cli.read<Options>("coffee-check") catch e { return cli.report(e) }
   findings = make_report(options) catch e {
     return match e {

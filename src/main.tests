@@ -293,3 +293,25 @@ test "a lone price isn't for a sold-out option that can't be chosen" with scenar
   stdout = "1 page, 2 feed items (2 matched, 0 unmatched), 0 disagreements\n"
   expect check(xml, html) == CommandResult { stdout }
 }
+
+fn expect_only(finding: Str, items: [Text], more_html: Str = "") {
+  outcome = check(feed_of(items), small_bag() + more_html)
+  expect outcome.exit_code == 1 and outcome.stdout.count(finding) == 1
+  sections = ["Disagreements\n", "Unmatched feed items\n", "Not compared\n"]
+  expect sections.count(heading => outcome.stdout.contains(heading)) == 1
+}
+
+test "any one kind of finding is enough for the exit code 1" with scenarios {
+  good = feed_item("K1", "Kenya 250g", "18")
+  large_bag = "<p>1kg $55</p>{kenya([offer_at("50", [meta("name", "1kg")])])}"
+  each(
+    expect_only("price differs, and the feed stands alone", [good.replace("18", "18.01")]),
+    expect_only("price differs", [good.replace("USD", "EUR")]),
+    expect_only("availability differs", [good.replace("in_stock", "preorder")]),
+    expect_only("(1 kg, one-time): price differs", [good], large_bag),
+    expect_only("no page has its code, link or name", [good, feed_item("P1", "Peru 250g", "18")]),
+    expect_only("nothing in site/kenya.html is 1 kg", [good, feed_item("K2", "Kenya 1kg", "55")]),
+    expect_only("price is missing or unreadable", [good.replace("18", "")]),
+    expect_only("one line has several prices", [good], "<p>1kg $55 or $50"),
+  )
+}

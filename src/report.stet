@@ -102,23 +102,75 @@ pub fn Report.is_clean(self) -> Bool {
 }
 
 pub fn Report.render(self) -> Text {
-  matched = @item_count - @unmatched.size
-  section("Disagreements", @disagreements)
-    + section("Unmatched feed items", @unmatched)
-    + section("Not compared", @problems)
-    + section("Not in every source", @gaps)
-    + "{@titles.size.with_noun("page", "pages")}, "
-    + "{@item_count.with_noun("feed item", "feed items")} "
-    + "({matched.with_commas()} matched, {@unmatched.size.with_commas()} unmatched), "
-    + "{@disagreements.size.with_noun("disagreement", "disagreements")}\n"
+  // Every entry is in the text, whole.
+  claim every entry in @disagreements + @unmatched + @problems + @gaps { result.contains(entry) }
+
+  parts = [
+    section("Disagreements", @disagreements),
+    section("Unmatched feed items", @unmatched),
+    section("Not compared", @problems),
+    section("Not in every source", @gaps),
+    @summary(),
+  ]
+
+  prove every entry in @disagreements + @unmatched + @problems + @gaps {
+    parts.join("").contains(entry)
+  } by {
+    prove parts[0].contains(entry)
+      or parts[1].contains(entry)
+      or parts[2].contains(entry)
+      or parts[3].contains(entry)
+    join_keeps(parts, entry)
+  }
+
+  parts.join("")
 }
 
 fn section(heading: Str, entries: [Text]) -> Text {
-  if entries.is_empty() {
-    ""
-  } else {
-    "{heading}\n{"-".repeat(heading.size)}\n{entries.join("")}\n"
+  claim every entry in entries { result.contains(entry) }
+
+  if entries.is_empty() { return "" }
+
+  top = "{heading}\n{"-".repeat(heading.size)}\n"
+  body = entries.join("")
+  prove every entry in entries { (top + body + "\n").contains(entry) } by {
+    prove appears_at(entry, entry, 0)
+    join_keeps(entries, entry)
+    sum_keeps(top, body, entry)
+    sum_keeps(top + body, "\n", entry)
   }
+
+  top + body + "\n"
+}
+
+proof fn join_keeps(parts: [[u8]], entry: [u8]) {
+  claim if parts.any(part => part.contains(entry)) { parts.join("").contains(entry) }
+
+  if parts.size > 1 {
+    front = parts[..parts.size - 1]
+    join_keeps(front, entry)
+    sum_keeps(front.join(""), parts[parts.size - 1], entry)
+  }
+}
+
+proof fn sum_keeps(front: [u8], back: [u8], entry: [u8]) {
+  claim if front.contains(entry) or back.contains(entry) { (front + back).contains(entry) }
+
+  prove every at in 0..=front.size {
+    if appears_at(front, entry, at) { appears_at(front + back, entry, at) }
+  }
+
+  prove every at in 0..=back.size {
+    if appears_at(back, entry, at) { appears_at(front + back, entry, front.size + at) }
+  }
+}
+
+fn Report.summary(self) -> Text {
+  matched = @item_count - @unmatched.size
+  "{@titles.size.with_noun("page", "pages")}, "
+    + "{@item_count.with_noun("feed item", "feed items")} "
+    + "({matched.with_commas()} matched, {@unmatched.size.with_commas()} unmatched), "
+    + "{@disagreements.size.with_noun("disagreement", "disagreements")}\n"
 }
 
 fn Report.add(edit self, comparison: Comparison, item_id: Str) {
