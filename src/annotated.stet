@@ -111,6 +111,12 @@ fn unit_of(items: Microdata, item: Int) -> Text {
 
 // Makes a listing for each price of an offer, since one may be for a subscription and another not.
 fn list_prices(items: Microdata, offer: Int, about_offer: Description) -> List<Listing> {
+  // No offer passes in silence for want of a price.
+  claim not result.is_empty()
+  claim every listing in result {
+    listing.description.prices.size == 1 or not listing.unreadable.is_empty()
+  }
+
   stock = items.text(offer, "availability")
   availability = availability_named(last_segment(stock).lower_ascii())
   var listings = List<Listing>()

@@ -1,7 +1,7 @@
 // Reads a Google Shopping feed, in RSS or Atom.
 import time
 import ./description { Description, describe, describe_detail, describe_title }
-import ./document { Document }
+import ./document { Document, Node }
 import ./markup { Malformed }
 import ./offer { Availability, Location, Offer, Price, Problem, normalize_code }
 import ./vocabulary { interval_of, parse_price }
@@ -17,20 +17,39 @@ pub data Item {
 
 // `now` decides which sales are running.
 pub fn read(file: Str, source: [u8], now: Moment) -> List<Item> {
-  xml = Document.from_xml(source)
+  items_in(file, Document.from_xml(source), now)
+}
+
+fn items_in(file: Str, xml: Document, now: Moment) -> List<Item> {
+  // There's one item for each <item> or <entry>, in order.
+  claim if succeeds {
+    result.map(item => item.offer.location.position)
+      == xml.nodes.filter(node => is_item(node)).map(node => node.position)
+  }
+
+  claim if succeeds { result.all(item => is_complete_or_listed(item)) }
+
   if not xml.nodes.any(node => local_name(node.name) is "channel" | "feed") {
     fail Malformed { message: "this isn't an RSS or Atom feed" }
   }
 
   var items = List<Item>()
   for at, node in xml.nodes {
-    if local_name(node.name) is "item" | "entry" {
+    if is_item(node) {
       items.push(read_item(Element { xml, at }, Location { file, position: node.position }, now))
     }
   }
 
   items
 }
+
+// An item with no price or no availability contradicts nothing, so it mustn't pass in silence.
+spec fn is_complete_or_listed(item: Item) -> Bool {
+  (item.offer.price is not none and item.offer.availability is not none)
+    or not item.problems.is_empty()
+}
+
+fn is_item(node: Node) -> Bool { local_name(node.name) is "item" | "entry" }
 
 fn local_name(name: Str) -> Str { name.cut('}').1 else name }
 
@@ -50,6 +69,8 @@ fn Element.field(self, name: Str) -> Text {
 type Unreadable { field: Text }
 
 fn read_item(item: Element, location: Location, now: Moment) -> Item {
+  claim result.offer.location == location and is_complete_or_listed(result)
+
   title = describe_title(item.field("title"))
   var offer = describe_variant(item, title).offer(:feed, location), unreadable = List<Text>()
   offer.price = current_price(item, now) catch e {

@@ -18,17 +18,15 @@ pub data Page {
 pub fn read(file: Str, source: [u8]) -> Page {
   html = Document.from_html(source)
   addresses = slugs_of(file, html)
-  content = without_panels(html, addresses)
-  var shown = visible_listings(content), claimed = annotated_listings(content)
-  complete_pairs(content, edit shown, edit claimed)
-  mark_rival_cards(edit shown)
-  sells_subscriptions = content.html.text_in(root).lower_ascii().contains("subscri")
-    or shown.any(listing => listing.description.variant().terms != :one_time)
-  if sells_subscriptions {
-    doubt_discounts(edit shown)
-    doubt_discounts(edit claimed)
-  }
+  from_content(file, without_panels(html, addresses))
+}
 
+fn from_content(file: Str, content: MainContent) -> Page {
+  // No price that's found is dropped or changed.
+  claim result.accounts_for_all(content.html, :page, listings_in(content).shown)
+  claim result.accounts_for_all(content.html, :microdata, listings_in(content).claimed)
+
+  Listings { shown, claimed } = listings_in(content)
   var page = Page {
     file,
     title: content.title_text(),
@@ -45,6 +43,66 @@ pub fn read(file: Str, source: [u8]) -> Page {
   }
 
   page
+}
+
+data Listings { shown: List<Listing>, claimed: List<Listing> }
+
+fn listings_in(content: MainContent) -> Listings {
+  // What each source says may help to identify the other's offers, but never changes their values.
+  claim have_same_values(result.shown, visible_listings(content))
+  claim have_same_values(result.claimed, annotated_listings(content))
+
+  var shown = visible_listings(content), claimed = annotated_listings(content)
+  complete_pairs(content, edit shown, edit claimed)
+  mark_rival_cards(edit shown)
+  sells_subscriptions = content.html.text_in(root).lower_ascii().contains("subscri")
+    or shown.any(listing => listing.description.variant().terms != :one_time)
+  if sells_subscriptions {
+    doubt_discounts(edit shown)
+    doubt_discounts(edit claimed)
+  }
+
+  Listings { shown, claimed }
+}
+
+spec fn have_same_values(listings: [Listing], others: [Listing]) -> Bool {
+  listings.size == others.size and every index, listing in listings {
+    other = others[index]
+    listing.at == other.at
+      and listing.unreadable == other.unreadable
+      and listing.description.prices == other.description.prices
+      and listing.description.availabilities == other.description.availabilities
+  }
+}
+
+// A listing may be left out only if it has no size or code, and repeats the price of one that does.
+spec fn Page.accounts_for_all(self, html: Document, source: Source, listings: [Listing]) -> Bool {
+  every listing in listings {
+    @accounts_for(html, source, listing) or is_headline(listing, listings)
+  }
+}
+
+spec fn is_headline(listing: Listing, listings: [Listing]) -> Bool {
+  is_anonymous(listing.description) and any other in listings {
+    other.description.prices == listing.description.prices and not is_anonymous(other.description)
+  }
+}
+
+// A listing is a problem at its location, or else an offer there with all the values that it
+// states.
+spec fn Page.accounts_for(self, html: Document, source: Source, listing: Listing) -> Bool {
+  node = html.nodes.get(listing.at) else return false
+  said = listing.description
+  is_readable =
+    listing.unreadable.is_empty() and said.prices.size <= 1 and said.availabilities.size <= 1
+  @problems.any(problem => problem.location.position == node.position)
+    or (is_readable and any offer in @offers {
+      offer.source == source
+        and offer.location.position == node.position
+        and offer.price == said.prices.first()
+        and offer.availability == said.availabilities.first()
+        and offer.is_implied == listing.is_implied
+    })
 }
 
 // Returns the part of an address or a file name that names a product, such as the "kenya" of
@@ -71,6 +129,8 @@ fn slugs_of(file: Str, html: Document) -> List<Text> {
 // if an element has one offer of each kind, they help to identify each other. Neither takes the
 // other's price or stock, which are what's being compared.
 fn complete_pairs(content: MainContent, edit shown: List<Listing>, edit claimed: List<Listing>) {
+  claim have_same_values(shown, old shown) and have_same_values(claimed, old claimed)
+
   html = content.html
   shown_at = shown.map(listing => listing.at)
   priced_at =
@@ -118,6 +178,8 @@ fn complete_pair(edit shown: Description, edit claimed: Description, is_whole_pa
 
 // If a source gives a variant a second, lower price without saying why, it may be the subscribers'.
 fn doubt_discounts(edit listings: List<Listing>) {
+  claim have_same_values(listings, old listings)
+
   for at in 0..listings.size {
     listing = listings[at]
     if listing.is_rival or not listing.description.terms.is_empty() { continue }
@@ -142,29 +204,48 @@ fn undercuts(a: Description, b: Description) -> Bool {
 }
 
 fn Page.add(edit self, html: Document, source: Source, listings: [Listing]) {
-  for listing in listings {
-    said = listing.description
+  claim @accounts_for_all(html, source, listings)
+  claim @extends(old self)
+
+  for at, listing in listings {
+    invariant every done in listings[..at] {
+      @accounts_for(html, source, done) or is_headline(done, listings)
+    }
+
+    invariant @extends(old self)
 
     // A price at the top of a page just repeats that of one of its variants.
-    is_headline = is_anonymous(said)
+    said = listing.description
+    is_repeat = is_anonymous(said)
       and listings.any(
         other => other.description.prices == said.prices and not is_anonymous(other.description)
       )
-    if is_headline { continue }
-
-    location = Location { file: @file, position: html.nodes[listing.at].position }
-    var messages = listing.unreadable.map(field => "{field} is missing or unreadable")
-    if said.availabilities.size > 1 { messages.push("the wording about stock contradicts itself") }
-    if obstacle(said) is some(message) {
-      messages.push(message)
-    } else if listing.is_rival or (source == :page and may_be_another_product(listing, listings)) {
-      messages.push("this price may be another product's")
-    } else {
-      @offers.push(Offer { ..said.offer(source, location), is_implied: listing.is_implied })
-    }
-
-    @problems.append(messages.map(message => Problem { location, message }))
+    if not is_repeat { @add_one(html, source, listing, listings) }
   }
+}
+
+fn Page.add_one(edit self, html: Document, source: Source, listing: Listing, listings: [Listing]) {
+  claim @accounts_for(html, source, listing)
+  claim @extends(old self)
+
+  said = listing.description
+  location = Location { file: @file, position: html.nodes[listing.at].position }
+  var messages = listing.unreadable.map(field => "{field} is missing or unreadable")
+  if said.availabilities.size > 1 { messages.push("the wording about stock contradicts itself") }
+  if obstacle(said) is some(message) {
+    messages.push(message)
+  } else if listing.is_rival or (source == :page and may_be_another_product(listing, listings)) {
+    messages.push("this price may be another product's")
+  } else {
+    @offers.push(Offer { ..said.offer(source, location), is_implied: listing.is_implied })
+  }
+
+  @problems.append(messages.map(message => Problem { location, message }))
+}
+
+spec fn Page.extends(self, earlier: Page) -> Bool {
+  earlier.offers.all(offer => @offers.has(offer))
+    and earlier.problems.all(problem => @problems.has(problem))
 }
 
 // Beside a plain "250g $18", the line "Peru 250g $7" is hardly a second price for the same bag.
@@ -196,6 +277,8 @@ fn says_otherwise(plain: Description, doubtful: Description) -> Bool {
 
 // This has to come before `doubt_discounts`, which would take such a card for a discount.
 fn mark_rival_cards(edit listings: List<Listing>) {
+  claim have_same_values(listings, old listings)
+
   for at in 0..listings.size {
     listings[at].is_rival =
       listings[at].named_card is not none and may_be_another_product(listings[at], listings)
