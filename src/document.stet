@@ -41,8 +41,10 @@ pub fn Document.text_in(self, at: Int) -> Text {
 }
 
 // Like `text_in`, but words in neighboring elements don't run together.
-pub fn Document.spaced_text_in(self, at: Int) -> Text {
-  @nodes[at..@nodes[at].end].map(node => node.text[..]).join(" ")
+pub fn Document.spaced_text_in(self, at: Int) -> Text { @spaced_text(at, @nodes[at].end) }
+
+pub fn Document.spaced_text(self, start: Int, end: Int) -> Text {
+  @nodes[start..end].map(node => node.text[..]).join(" ")
 }
 
 // Returns the part of `indexes`, which has to be sorted, that's inside a node.
@@ -79,11 +81,15 @@ pub fn Document.apart_from(self, other: Int, start: Int) -> Int {
 }
 
 // Empties a node and all that's inside it. Every index stays valid.
-pub fn Document.erase(edit self, outer: Int) {
-  for at in outer..@nodes[outer].end {
+pub fn Document.erase(edit self, outer: Int) { @erase_range(outer, @nodes[outer].end) }
+
+pub fn Document.erase_range(edit self, start: Int, end: Int) {
+  for at in start..end {
     @nodes[at] = Node { ..@nodes[at], name: "#erased", attributes: Map(), text: "" }
   }
 }
+
+pub fn Document.is_erased(self, at: Int) -> Bool { @nodes[at].name == "#erased" }
 
 // Whether a class or the id has one of `words` in it, as "product__sale-price" has "sale price".
 // A class such as "has-sale-price" describes something else, and doesn't count.
@@ -91,8 +97,10 @@ pub fn Node.is_marked(self, words: [Str]) -> Bool {
   names = "{@attribute("class")} {@attribute("id")}".lower_ascii()
   names.words().any(name => {
     spaced = " {name.replace("_", " ").replace("-", " ")} "
-    words.any(word => spaced.contains(" {word} "))
-      and not [" has ", " with ", " no "].any(word => spaced.contains(word))
+    words.any(word => {
+      (before, some(_)) = spaced.cut_text(" {word} ") else return false
+      not before.words().any(each => each is "has" | "with" | "no")
+    })
   })
 }
 
@@ -103,6 +111,11 @@ pub fn Node.attribute(self, name: Str) -> Str {
 
 pub fn Node.heading_level(self) -> Int? {
   if @name is "h1" | "h2" | "h3" | "h4" | "h5" | "h6" { @name[1..].to_int() } else { none }
+}
+
+// Whether this is a heading of that level or a higher one, as an h2 is for level 3.
+pub fn Node.is_heading_of(self, level: Int) -> Bool {
+  @heading_level() is some(own) and own <= level
 }
 
 type Syntax = html | xml

@@ -1,4 +1,4 @@
-import ./samples { kenya, meta, offer_at }
+import ./samples { kenya, meta, offer_at, offer_from }
 
 // Returns a Kenya page's offers, and then its problems.
 fn findings(parts: [Text]) -> List<Text> {
@@ -388,4 +388,61 @@ test "a lone price isn't compared if a title or a label contradicts the chosen s
 test "a price whose own line has a size keeps it, whatever is chosen" {
   expect on_page("<p>250g $18</p><select><option>250g<option selected>1kg</select>")
     == ["250 g, one-time: $18.00"]
+}
+
+// Each has a place for its contents.
+const panel_frames: [Str] = [
+  "<div class=related>_</div>",
+  "<div class=related-products-with-slider>_</div>",
+  "<div id=productRecommendations>_</div>",
+  "<aside aria-label='You may also like'>_</aside>",
+  "<div itemprop=isRelatedTo itemscope>_</div>",
+  "<section><h2>You may also like</h2>_</section>",
+  "<section><header><h2>You may also<br>like</h2></header>_</section>",
+  "<section><h2 class=related-title>Related</h2>_</section>",
+  "<section><div><p>Hand picked</p><h2>More from Hilltop</h2></div>_</section>",
+  "<div><div class=title>Related products</div>_</div>",
+  "<h2>More coffees under $20</h2>_<h2>Details</h2>",
+  "<details><summary>Similar coffees</summary>_</details>",
+  "<fieldset><legend>Goes well with</legend>_</fieldset>",
+]
+
+// Each of these would change the coffee's offers if it were read.
+fn panel_contents() -> List<Text> {
+  [
+    "<p>250g $7</p>",
+    "<ul><li>250g sold out</ul>",
+    "<p>1kg $7</p><select><option selected>2kg monthly</select><p>Sold out</p>",
+    "<table><tr><th>Size<th>Subscription<tr><td>250g<td>$7</table>",
+    "<article><h1>Peru</h1><p>250g $7</article>",
+    "<p>$7</p>{offer_at("7", [meta("name", "250g"), meta("sku", "K1")])}",
+    "<div id=more><p>$7</p>{offer_at("7", [meta("name", "1kg")])}</div>",
+    "<link rel=canonical href=/products/peru><p>250g $7</p>",
+  ]
+}
+
+// Returns all that's read from a page, but for the locations.
+fn read_whole(body: Str) -> (Text, List<Text>, List<Offer>, List<Text>) {
+  page = read("kenya.html", "<div itemscope itemtype=Product itemref=more>{body}</div>")
+  nowhere = offer_from(:page, "").location
+  offers = page.offers.map(offer => Offer { ..offer, location: nowhere })
+  (page.title, page.slugs, offers, page.problems.map(problem => problem.message))
+}
+
+test "no panel changes what's read of the coffee, whatever it holds and wherever it is" {
+  title = "<h1 itemprop=name>Kenya</h1>"
+  own = each(
+    "<p>250g $18</p>{offer_at("18", [meta("sku", "K1")])}",
+    "<p>$55</p><select><option>1kg<option>250g - sold out</select>",
+    "<h2>Subscribe</h2><ul><li>250g $16</ul><h2>One-time</h2><ul><li>250g $18</ul>",
+  )
+  expected = read_whole(title + own)
+  expect expected.2.size >= 2 and expected.3.is_empty()
+  frame = each(panel_frames)
+  for contents in panel_contents() {
+    panel = frame.replace("_", contents)
+    for body in ["{panel}{title}{own}", "{title}{panel}{own}", "{title}{own}{panel}"] {
+      expect (body, read_whole(body)) == (body, expected)
+    }
+  }
 }

@@ -15,14 +15,20 @@ pub type MainContent {
 
 // A link that ends in one of `slugs` leads back to this page.
 pub fn without_panels(take html: Document, slugs: [Text] = []) -> MainContent {
-  for at in 0..html.nodes.size {
-    if is_marked_as_panel(html.nodes[at]) { html.erase(at) }
+  marked = html.find_all(is_marked_as_panel)
+  announcements = find_announcements(html)
+
+  // A heading that has a panel's class still has to show where the rest of the panel is.
+  for at in marked {
+    if html.nodes[at].name == "h1" or not announcements.any(each => each.at == at) {
+      html.erase(at)
+    }
   }
 
-  title = find_title(html)
+  title = find_title(html, announcements)
   name = describe_title(read_title(html, title)).name
   var content = MainContent { html, title, name }
-  content.erase_announced_sections()
+  content.erase_announced_sections(announcements)
   content.erase_other_products()
   content.erase_linked_cards()
   content.erase_headed_cards(slugs)
@@ -39,6 +45,7 @@ const panel_marks: [Str] = [
   "related",
   "relatedproducts",
   "recommendations",
+  "productrecommendations",
   "recommended products",
   "similar products",
   "complementary",
@@ -95,14 +102,20 @@ fn is_marked_as_panel(node: Node) -> Bool {
     })
 }
 
-// Some sites also make their logo an h1.
-fn find_title(html: Document) -> Int? {
-  headings = html.find_all(node => node.name == "h1")
+// Some sites also make their logo an h1, or the name on each card in a panel.
+fn find_title(html: Document, announcements: [Announcement]) -> Int? {
+  all = html.find_all(node => node.name == "h1")
+  outside = all.filter(at => not announcements.any(each => each.is_over(html, at)))
+  headings = if outside.all(at => is_in_masthead(html, at)) { all } else { outside }
   headings.first_where(at => {
     html.closest(at, node => node.name is "main" | "article" or is_product(node)) is not none
   })
-    else headings.first_where(at => html.closest(at, node => node.name is "header" | "nav") is none)
+    else headings.first_where(at => not is_in_masthead(html, at))
     else headings.first()
+}
+
+fn is_in_masthead(html: Document, at: Int) -> Bool {
+  html.closest(at, node => node.name is "header" | "nav") is not none
 }
 
 fn read_title(html: Document, title: Int?) -> Text {
@@ -128,41 +141,100 @@ fn MainContent.elements_begun_by(self, start: Int) -> List<Int> {
 
 fn MainContent.price_count(self, at: Int) -> Int { describe(@html.spaced_text_in(at)).prices.size }
 
-// Whether an element has a price, or else a size and its stock.
-fn MainContent.has_offer(self, at: Int) -> Bool {
-  said = describe(@html.spaced_text_in(at))
+fn MainContent.has_offer(self, at: Int) -> Bool { states_offer(@html.spaced_text_in(at)) }
+
+// Whether some wording has a price, or else a size and its stock.
+fn states_offer(text: Str) -> Bool {
+  said = describe(text)
   not said.prices.is_empty() or not (said.bags.is_empty() or said.availabilities.is_empty())
 }
 
-// A heading such as "You may also like" may begin its panel's element, or just come before it.
-fn MainContent.erase_announced_sections(edit self) {
-  for heading in 0..@html.nodes.size {
-    level = announcement_level(@html.nodes[heading]) else continue
-    if heading == @title or not announces_panel(@html.text_in(heading)) { continue }
+// A heading such as "You may also like", or other wording that does its job.
+data Announcement { at: Int, level: Int }
 
-    start = @elements_begun_by(heading).last() else panic("the heading itself is listed")
-    end = if @price_count(start) > 0 { @html.nodes[start].end } else { @section_end(start, level) }
-    for at in @html.children(@html.nodes[start].parent) {
-      if start <= at < end { @html.erase(at) }
-    }
+fn find_announcements(html: Document) -> List<Announcement> {
+  var found = List<Announcement>()
+  for at in 0..html.nodes.size {
+    if announcement_level(html, at) is some(level) { found.push(Announcement { at, level }) }
   }
+
+  found
 }
 
 // The plainest wordings announce a panel even if they aren't in a heading.
-fn announcement_level(node: Node) -> Int? {
-  words = node.text.words().list()
-  is_plain = words.size <= 4
-    and announces_panel(node.text)
-    and words.any(word => word.equals_no_case_ascii("also"))
-  if is_plain { 6 } else { node.heading_level() }
+fn announcement_level(html: Document, at: Int) -> Int? {
+  node = html.nodes[at]
+  if node.heading_level() is none and not is_caption(node) {
+    words = node.text.words().list()
+    if words.size > 4 or not announces_panel(node.text) { return none }
+
+    is_plain = words.any(word => word.equals_no_case_ascii("also"))
+      or (words is [first, _]
+        and first.equals_no_case_ascii("related")
+        and html.nodes[node.parent].name is "p" | "div")
+    return if is_plain { 6 } else { none }
+  }
+
+  // Elements inside it may split a word, or be all that's between two.
+  spaced = html.spaced_text_in(at).words().list().join(" ")
+  if announces_panel(html.text_in(at)) or announces_panel(spaced) {
+    node.heading_level() else 6
+  } else {
+    none
+  }
 }
 
+// Such an element names the one that it's in, and nothing beyond that.
+fn is_caption(node: Node) -> Bool { node.name is "legend" | "summary" | "caption" }
+
+// Whether a node follows the announcement in its element, with no heading of its rank between.
+fn Announcement.is_over(self, html: Document, at: Int) -> Bool {
+  element = html.closest(@at, node => node.name is "section" | "aside")
+    else html.closest(@at, node => node.end > html.nodes[@at].end)
+    else root
+  not html.is_erased(@at)
+    and html.nodes[element].name is not "#document" | "html" | "body"
+    and @at <= at < html.nodes[element].end
+    and not html.children(element)
+      .any(next => @at < next <= at and html.nodes[next].is_heading_of(@level))
+}
+
+fn MainContent.erase_announced_sections(edit self, announcements: [Announcement]) {
+  sections = announcements
+    .filter(each => each.at != @title and not @html.is_erased(each.at))
+    .map(each => @section_of(each))
+  for (start, end) in sections { @html.erase_range(start, end) }
+}
+
+// Returns a range of nodes. A heading may begin its panel's element, or just come before it.
+fn MainContent.section_of(self, heading: Announcement) -> (Int, Int) {
+  node = @html.nodes[heading.at]
+  if is_caption(node) and not @holds_title(node.parent) {
+    return (node.parent, @html.nodes[node.parent].end)
+  }
+
+  start = @elements_begun_by(heading.at).last() else panic("the heading itself is listed")
+  end = @html.nodes[start].end
+  if start != heading.at and states_offer(@html.spaced_text(node.end, end)) { return (start, end) }
+
+  // It may also end a block of its own, under a line such as "Hand picked".
+  block = @html.nodes[start].parent
+  ends_block = block != root
+    and @html.spaced_text(node.end, @html.nodes[block].end).is_blank()
+    and not (@holds_title(block) or @has_offer(block))
+  (start, @section_end(if ends_block { block } else { start }, heading.level))
+}
+
+// Returns the first sibling after `start` that begins another section, or else their parent's end.
 fn MainContent.section_end(self, start: Int, level: Int) -> Int {
-  parent = @html.nodes[start].parent
-  siblings = @html.children(parent).filter(at => at > start)
-  siblings.first_where(at => {
-    @holds_title(at) or (@html.nodes[at].heading_level() is some(next) and next <= level)
-  }) else @html.nodes[parent].end
+  var at = @html.nodes[start].end
+  while at < @html.nodes[@html.nodes[start].parent].end {
+    if @holds_title(at) or @html.nodes[at].is_heading_of(level) { break }
+
+    at = @html.nodes[at].end
+  }
+
+  at
 }
 
 fn MainContent.erase_other_products(edit self) {

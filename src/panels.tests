@@ -32,6 +32,11 @@ test "the main coffee's own parts are kept" {
   part = each(
     "<div class=has-related-products>$18</div>",
     "<li class=recommended>$18</li>",
+    "<div class=product-with-related-items>$18</div>",
+    "<div><details><summary>Pairs well with</summary>Cake</details><p>$18</div>",
+    "<div><a href=#more>Related products</a><p>$18</div>",
+    "<div class=related><h2>You may also like</h2></div><p>$18",
+    "<div><p>1kg $55</p><h2>You may also like</h2></div><p>$18",
     "<li><a href=/cart/add>250g</a> $18</li>",
     "<div><a href=/help>Size guide</a> <p>$18 <p>$60</div>",
     "<div {product}><b itemprop=name>Kenya 250g</b> $18</div>",
