@@ -13,6 +13,9 @@ pub data Node {
 }
 
 pub type Document { pub readonly nodes: List<Node> }
+  // Each node's range begins with itself, and is within its parent's.
+  claim every at, node in @nodes { 0 <= node.parent <= at < node.end <= @nodes.size }
+  claim every node in @nodes { node.end <= @nodes[node.parent].end }
 
 pub const root = 0
 
@@ -122,6 +125,12 @@ type Syntax = html | xml
 
 // `open` lists the elements that haven't ended yet, from the root down.
 type Builder { nodes: List<Node>, open: List<Int> }
+  claim every at, node in @nodes { 0 <= node.parent <= at < node.end <= @nodes.size }
+  claim every at in @open { 0 <= at < @nodes.size }
+  claim every depth, at in @open { @nodes[at].parent == @open[max(depth - 1, 0)] }
+  claim every at, node in @nodes {
+    @open.has(node.parent) or (not @open.has(at) and node.end <= @nodes[node.parent].end)
+  }
 
 fn build(take events: List<Event>, syntax: Syntax) -> Document {
   top = Node { name: "#document", position: Position { line: 1, column: 1 }, parent: root, end: 1 }
@@ -131,10 +140,9 @@ fn build(take events: List<Event>, syntax: Syntax) -> Document {
       :start(tag, position) => {
         if syntax == :html { tree.end_implied_by(tag.name) }
         is_empty = syntax == :html and is_void(tag.name)
-        at = tree.add(tag.name, position, attributes: tag.attributes)
-        if not is_empty { tree.open.push(at) }
+        tree.add(tag.name, position, attributes: tag.attributes, stays_open: not is_empty)
       }
-      :text(text, position) => _ = tree.add("#text", after_spaces(position, text), text: text)
+      :text(text, position) => tree.add("#text", after_spaces(position, text), text: text)
       :end(name) => tree.end_named(name)
     }
   }
@@ -149,15 +157,30 @@ fn Builder.add(
   position: Position,
   take attributes: Map<Text, Text> = Map(),
   take text: Text = "",
-) -> Int {
+  stays_open: Bool = false,
+) {
   at = @nodes.size
   parent = @open.last() else panic("the root stays open")
   @nodes.push(Node { name, attributes, text, position, parent, end: at + 1 })
-  at
+  if stays_open { @open.push(at) }
 }
 
 fn Builder.end_from(edit self, depth: Int) {
-  for at in @open.split_off(depth) { @nodes[at].end = @nodes.size }
+  claim @open.size == depth
+
+  ended = @open.split_off(depth)
+  for done, at in ended {
+    invariant @nodes.size == (old @nodes).size
+    invariant every index, node in @nodes {
+      node.parent == (old @nodes)[index].parent
+        and node.end == if ended[..done].has(index) { @nodes.size } else { (old @nodes)[index].end }
+    }
+
+    @nodes[at].end = @nodes.size
+  }
+
+  prove every at in old @open { @open.has(at) or ended.has(at) }
+  prove every at in @open { @open.has(@nodes[at].parent) }
 }
 
 // As in a browser, an end tag with no open element is ignored.
