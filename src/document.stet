@@ -57,6 +57,11 @@ pub fn Document.those_in(self, outer: Int, indexes: [Int]) -> [Int] {
 }
 
 pub fn Document.find_all(self, accepts: fn(Node) -> Bool) -> List<Int> {
+  claim every at in result { 0 <= at < @nodes.size and accepts(@nodes[at]) }
+  claim every at, node in @nodes {
+    if accepts(node) { result.has(at) }
+  }
+
   var found = List<Int>()
   for at, node in @nodes {
     if accepts(node) { found.push(at) }
@@ -84,12 +89,42 @@ pub fn Document.apart_from(self, other: Int, start: Int) -> Int {
 }
 
 // Empties a node and all that's inside it. Every index stays valid.
-pub fn Document.erase(edit self, outer: Int) { @erase_range(outer, @nodes[outer].end) }
+pub fn Document.erase(edit self, outer: Int) {
+  claim @is_erased_in(old self, outer, (old @nodes)[outer].end)
+
+  @erase_range(outer, @nodes[outer].end)
+}
 
 pub fn Document.erase_range(edit self, start: Int, end: Int) {
+  claim @is_erased_in(old self, start, end)
+
   for at in start..end {
+    invariant @is_erased_in(old self, start, at)
+
     @nodes[at] = Node { ..@nodes[at], name: "#erased", attributes: Map(), text: "" }
   }
+}
+
+// Just that range has been emptied.
+pub spec fn Document.is_erased_in(self, before: Document, start: Int, end: Int) -> Bool {
+  @is_left_of(before) and every at, node in @nodes {
+    if start <= at < end { node.is_emptied() } else { identical(node, before.nodes[at]) }
+  }
+}
+
+// Each node is in its place, and is either as it was or emptied.
+pub spec fn Document.is_left_of(self, before: Document) -> Bool {
+  @nodes.size == before.nodes.size and every at, node in @nodes {
+    was = before.nodes[at]
+    node.position == was.position
+      and node.parent == was.parent
+      and node.end == was.end
+      and (node.is_emptied() or identical(node, was))
+  }
+}
+
+pub spec fn Node.is_emptied(self) -> Bool {
+  @name == "#erased" and @attributes.is_empty() and @text.is_empty()
 }
 
 pub fn Document.is_erased(self, at: Int) -> Bool { @nodes[at].name == "#erased" }

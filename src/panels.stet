@@ -15,24 +15,114 @@ pub type MainContent {
 
 // A link that ends in one of `slugs` leads back to this page.
 pub fn without_panels(take html: Document, slugs: [Text] = []) -> MainContent {
+  // Nothing is left of a panel, and nothing else is added, moved or reworded.
+  claim every at, node in result.html.nodes {
+    if is_in_panel(old html, at) { node.is_emptied() }
+  }
+
+  claim result.html.is_left_of(old html)
+
+  var content = without_announced(html)
+  spec before = content.html
+  content.erase_other_products()
+  content.erase_linked_cards()
+  content.erase_headed_cards(slugs)
+  prove content.html.is_left_of(before)
+  content
+}
+
+// Whether a node is in an element that's marked as a panel, or under a heading that announces one.
+pub spec fn is_in_panel(html: Document, at: Int) -> Bool {
+  any start in 0..html.nodes.size {
+    is_marked_around(html, start, at) or is_announced_by(html, start, at)
+  }
+}
+
+spec fn is_marked_around(html: Document, element: Int, at: Int) -> Bool {
+  0 <= element < html.nodes.size
+    and element <= at < html.nodes[element].end
+    and is_marked_as_panel(html.nodes[element])
+}
+
+// A heading reaches to the end of the element that it's in, or else to the next heading of its rank
+// or the next part that has an h1. One in a marked panel reaches no further than that panel.
+spec fn is_announced_by(html: Document, heading: Int, at: Int) -> Bool {
+  node = html.nodes.get(heading) else return false
+  level = node.heading_level() else return false
+  announces_panel(html.text_in(heading))
+    and heading <= at < html.nodes[node.parent].end
+    and (every outer in 0..heading { not is_marked_around(html, outer, heading) })
+    and every between in heading..=at {
+      (between == heading or not html.nodes[between].is_heading_of(level))
+        and every inner in between..html.nodes[between].end { html.nodes[inner].name != "h1" }
+    }
+}
+
+// Erases the panels that say what they are, by their markup or their heading.
+fn without_announced(take html: Document) -> MainContent {
+  claim every at, node in result.html.nodes {
+    if is_in_panel(old html, at) { node.is_emptied() }
+  }
+
+  claim result.html.is_left_of(old html)
+
+  spec whole = html
   marked = html.find_all(is_marked_as_panel)
   announcements = find_announcements(html)
 
   // A heading that has a panel's class still has to show where the rest of the panel is.
-  for at in marked {
-    if html.nodes[at].name == "h1" or not announcements.any(each => each.at == at) {
-      html.erase(at)
-    }
-  }
-
+  first =
+    marked.filter(at => html.nodes[at].name == "h1" or not announcements.any(each => each.at == at))
+  erase_all(edit html, first)
   title = find_title(html, announcements)
   name = describe_title(read_title(html, title)).name
   var content = MainContent { html, title, name }
+  spec unmarked = content
   content.erase_announced_sections(announcements)
-  content.erase_other_products()
-  content.erase_linked_cards()
-  content.erase_headed_cards(slugs)
+  prove every heading in 0..whole.nodes.size {
+    every at in 0..whole.nodes.size {
+      if is_announced_by(whole, heading, at) { content.html.nodes[at].is_emptied() }
+    }
+  } by {
+    spec level = whole.nodes[heading].heading_level() else 0
+    prove whole.nodes[heading].name != "h1" and heading != title
+    prove announcements.has(Announcement { at: heading, level })
+    prove not first.has(heading)
+    prove every outer in first { not (outer <= heading < whole.nodes[outer].end) }
+    prove identical(unmarked.html.nodes[heading], whole.nodes[heading])
+    prove unmarked.reaches(Announcement { at: heading, level }, at)
+  }
+
+  erase_all(edit content.html, marked)
   content
+}
+
+fn erase_all(edit html: Document, elements: [Int]) {
+  claim html.is_left_of(old html)
+  claim every at, node in html.nodes {
+    if elements.any(outer => is_within(old html, outer, at)) {
+      node.is_emptied()
+    } else {
+      identical(node, (old html).nodes[at])
+    }
+  }
+
+  for done, element in elements {
+    invariant html.is_left_of(old html)
+    invariant every at, node in html.nodes {
+      if elements[..done].any(outer => is_within(old html, outer, at)) {
+        node.is_emptied()
+      } else {
+        identical(node, (old html).nodes[at])
+      }
+    }
+
+    html.erase(element)
+  }
+}
+
+spec fn is_within(html: Document, outer: Int, at: Int) -> Bool {
+  html.nodes.get(outer) is some(node) and outer <= at < node.end
 }
 
 pub fn MainContent.title_text(self) -> Text { read_title(@html, @title) }
@@ -104,6 +194,8 @@ fn is_marked_as_panel(node: Node) -> Bool {
 
 // Some sites also make their logo an h1, or the name on each card in a panel.
 fn find_title(html: Document, announcements: [Announcement]) -> Int? {
+  claim if result is some(at) { html.nodes.get(at) is some(node) and node.name == "h1" }
+
   all = html.find_all(node => node.name == "h1")
   outside = all.filter(at => not announcements.any(each => each.is_over(html, at)))
   headings = if outside.all(at => is_in_masthead(html, at)) { all } else { outside }
@@ -127,8 +219,13 @@ fn read_title(html: Document, title: Int?) -> Text {
 
 // Returns a node and then each ancestor whose text it begins, short of one that holds the title.
 fn MainContent.elements_begun_by(self, start: Int) -> List<Int> {
+  claim every element in result { element == start or @is_around_parent(element, start) }
+
   var begun: List<Int> = [start], at = start
   loop {
+    invariant at == start or @is_around_parent(at, start)
+    invariant every element in begun { element == start or @is_around_parent(element, start) }
+
     parent = @html.nodes[at].parent
     follows_text =
       @html.nodes[parent..at].find_last_where(node => not node.text.is_blank()) is not none
@@ -137,6 +234,11 @@ fn MainContent.elements_begun_by(self, start: Int) -> List<Int> {
     begun.push(parent)
     at = parent
   }
+}
+
+spec fn MainContent.is_around_parent(self, outer: Int, inner: Int) -> Bool {
+  node = @html.nodes.get(inner) else return false
+  0 <= outer <= node.parent and @html.nodes[node.parent].end <= @html.nodes[outer].end
 }
 
 fn MainContent.price_count(self, at: Int) -> Int { describe(@html.spaced_text_in(at)).prices.size }
@@ -153,6 +255,12 @@ fn states_offer(text: Str) -> Bool {
 data Announcement { at: Int, level: Int }
 
 fn find_announcements(html: Document) -> List<Announcement> {
+  claim every at, node in html.nodes {
+    if node.heading_level() is some(level) and announces_panel(html.text_in(at)) {
+      result.has(Announcement { at, level })
+    }
+  }
+
   var found = List<Announcement>()
   for at in 0..html.nodes.size {
     if announcement_level(html, at) is some(level) { found.push(Announcement { at, level }) }
@@ -200,14 +308,53 @@ fn Announcement.is_over(self, html: Document, at: Int) -> Bool {
 }
 
 fn MainContent.erase_announced_sections(edit self, announcements: [Announcement]) {
-  sections = announcements
-    .filter(each => each.at != @title and not @html.is_erased(each.at))
-    .map(each => @section_of(each))
-  for (start, end) in sections { @html.erase_range(start, end) }
+  claim @html.is_left_of(old @html)
+  claim every heading in announcements {
+    every at, node in @html.nodes {
+      if (old self).reaches(heading, at) { node.is_emptied() }
+    }
+  }
+
+  var sections = List<(Int, Int)>()
+  for done, each in announcements {
+    invariant every heading in announcements[..done] {
+      every at in 0..@html.nodes.size {
+        if @reaches(heading, at) { sections.any(range => range.0 <= at < range.1) }
+      }
+    }
+
+    if each.at != @title and not @html.is_erased(each.at) { sections.push(@section_of(each)) }
+  }
+
+  for done, section in sections {
+    invariant @html.is_left_of(old @html)
+    invariant every range in sections[..done] {
+      every at, node in @html.nodes {
+        if range.0 <= at < range.1 { node.is_emptied() }
+      }
+    }
+
+    @html.erase_range(section.0, section.1)
+  }
+}
+
+// The least that a heading's section has in it.
+spec fn MainContent.reaches(self, heading: Announcement, at: Int) -> Bool {
+  node = @html.nodes.get(heading.at) else return false
+  node.name != "#erased"
+    and heading.at <= at < @html.nodes[node.parent].end
+    and every between in heading.at..=at {
+      (between == heading.at or not @html.nodes[between].is_heading_of(heading.level))
+        and not @holds_title(between)
+    }
 }
 
 // Returns a range of nodes. A heading may begin its panel's element, or just come before it.
 fn MainContent.section_of(self, heading: Announcement) -> (Int, Int) {
+  claim every at in 0..@html.nodes.size {
+    if @reaches(heading, at) { result.0 <= at < result.1 }
+  }
+
   node = @html.nodes[heading.at]
   if is_caption(node) and not @holds_title(node.parent) {
     return (node.parent, @html.nodes[node.parent].end)
@@ -227,6 +374,11 @@ fn MainContent.section_of(self, heading: Announcement) -> (Int, Int) {
 
 // Returns the first sibling after `start` that begins another section, or else their parent's end.
 fn MainContent.section_end(self, start: Int, level: Int) -> Int {
+  claim result >= @html.nodes[start].end
+  claim result >= @html.nodes[@html.nodes[start].parent].end
+    or @holds_title(result)
+    or @html.nodes[result].is_heading_of(level)
+
   var at = @html.nodes[start].end
   while at < @html.nodes[@html.nodes[start].parent].end {
     if @holds_title(at) or @html.nodes[at].is_heading_of(level) { break }
@@ -238,6 +390,8 @@ fn MainContent.section_end(self, start: Int, level: Int) -> Int {
 }
 
 fn MainContent.erase_other_products(edit self) {
+  claim @html.is_left_of(old @html)
+
   products = @html.find_all(node => {
     is_product(node)
       and node.attribute("itemprop") is not "hasVariant" | "isVariantOf" | "itemOffered"
@@ -261,6 +415,8 @@ fn MainContent.is_another_coffee(self, title: Str) -> Bool {
 
 // Even in a panel that isn't recognized, a card has an offer and begins with a link to its product.
 fn MainContent.erase_linked_cards(edit self) {
+  claim @html.is_left_of(old @html)
+
   for link in @html.find_all(leaves_page) {
     if @holds_title(link) or not @is_another_coffee(@html.spaced_text_in(link)) { continue }
 
@@ -277,6 +433,8 @@ fn MainContent.erase_linked_cards(edit self) {
 
 // The link may be just a picture, and then the card's heading says what it sells.
 fn MainContent.erase_headed_cards(edit self, slugs: [Text]) {
+  claim @html.is_left_of(old @html)
+
   var headings = @html.find_all(node => node.heading_level() is not none)
   for link in @html.find_all(node => leads_to_another_page(node, slugs)) {
     if @holds_title(link) { continue }
