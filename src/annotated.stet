@@ -8,6 +8,8 @@ import ./variant { Interval, Terms }
 import ./vocabulary { interval_of, parse_price }
 
 pub fn annotated_listings(content: MainContent) -> List<Listing> {
+  claim every listing in result { content.html.still_has(listing.at) }
+
   items = Microdata(content.html)
   var listings = List<Listing>()
   for product in content.html.find_all(is_product) {
@@ -49,6 +51,8 @@ fn group_of(items: Microdata, product: Int) -> Int? {
 
 // An AggregateOffer's own lowest and highest prices aren't those of any one variant.
 fn offers_of(items: Microdata, product: Int) -> List<Int> {
+  claim every offer in result { items.html.still_has(offer) }
+
   items.property(product, "offers").flat_map(offer => {
     if has_type(items.html.nodes[offer], "AggregateOffer") {
       items.property(offer, "offers")
@@ -111,6 +115,8 @@ fn unit_of(items: Microdata, item: Int) -> Text {
 
 // Makes a listing for each price of an offer, since one may be for a subscription and another not.
 fn list_prices(items: Microdata, offer: Int, about_offer: Description) -> List<Listing> {
+  claim every listing in result { listing.at == offer or items.html.still_has(listing.at) }
+
   // No offer passes in silence for want of a price.
   claim not result.is_empty()
   claim every listing in result {

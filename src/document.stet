@@ -127,6 +127,10 @@ pub spec fn Node.is_emptied(self) -> Bool {
   @name == "#erased" and @attributes.is_empty() and @text.is_empty()
 }
 
+pub spec fn Document.still_has(self, at: Int) -> Bool {
+  @nodes.get(at) is some(node) and not node.is_emptied()
+}
+
 pub fn Document.is_erased(self, at: Int) -> Bool { @nodes[at].name == "#erased" }
 
 // Whether a class or the id has one of `words` in it, as "product__sale-price" has "sale price".

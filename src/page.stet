@@ -3,7 +3,7 @@ import ./annotated { annotated_listings }
 import ./description { Description, Listing, describe }
 import ./document { Document, root }
 import ./offer { Location, Offer, Problem, Source }
-import ./panels { MainContent, without_panels }
+import ./panels { MainContent, is_in_panel, without_panels }
 import ./visible { visible_listings }
 
 pub data Page {
@@ -15,13 +15,23 @@ pub data Page {
   problems: List<Problem> = [],
 }
 
-pub fn read(file: Str, source: [u8]) -> Page {
-  html = Document.from_html(source)
+pub fn read(file: Str, source: [u8]) -> Page { from_document(file, Document.from_html(source)) }
+
+fn from_document(file: Str, take html: Document) -> Page {
+  // No offer comes from a related-products panel.
+  claim every offer in result.offers {
+    any at, node in (old html).nodes {
+      node.position == offer.location.position and not is_in_panel(old html, at)
+    }
+  }
+
   addresses = slugs_of(file, html)
   from_content(file, without_panels(html, addresses))
 }
 
 fn from_content(file: Str, content: MainContent) -> Page {
+  claim every offer in result.offers { is_from(offer, content.html) }
+
   // No price that's found is dropped or changed.
   claim result.accounts_for_all(content.html, :page, listings_in(content).shown)
   claim result.accounts_for_all(content.html, :microdata, listings_in(content).claimed)
@@ -43,6 +53,12 @@ fn from_content(file: Str, content: MainContent) -> Page {
   }
 
   page
+}
+
+spec fn is_from(offer: Offer, html: Document) -> Bool {
+  any at, node in html.nodes {
+    node.position == offer.location.position and html.still_has(at)
+  }
 }
 
 data Listings { shown: List<Listing>, claimed: List<Listing> }
@@ -204,7 +220,9 @@ fn undercuts(a: Description, b: Description) -> Bool {
 }
 
 fn Page.add(edit self, html: Document, source: Source, listings: [Listing]) {
+  proved require every listing in listings { html.still_has(listing.at) }
   claim @accounts_for_all(html, source, listings)
+  claim every offer in @offers { (old @offers).has(offer) or is_from(offer, html) }
   claim @extends(old self)
 
   for at, listing in listings {
@@ -213,6 +231,7 @@ fn Page.add(edit self, html: Document, source: Source, listings: [Listing]) {
     }
 
     invariant @extends(old self)
+    invariant every offer in @offers { (old @offers).has(offer) or is_from(offer, html) }
 
     // A price at the top of a page just repeats that of one of its variants.
     said = listing.description
@@ -225,7 +244,9 @@ fn Page.add(edit self, html: Document, source: Source, listings: [Listing]) {
 }
 
 fn Page.add_one(edit self, html: Document, source: Source, listing: Listing, listings: [Listing]) {
+  proved require html.still_has(listing.at)
   claim @accounts_for(html, source, listing)
+  claim every offer in @offers { (old @offers).has(offer) or is_from(offer, html) }
   claim @extends(old self)
 
   said = listing.description
@@ -288,6 +309,8 @@ fn mark_rival_cards(edit listings: List<Listing>) {
 // Matching prefers a grind's own offer to one for any grind. So where one of those has only a price
 // and the other only stock, this repeats the wider one for that grind. The same goes for intervals.
 fn implied_offers(shown: [Offer]) -> List<Offer> {
+  claim every offer in result { shown.any(wider => wider.location == offer.location) }
+
   if shown.all(offer => offer.price is not none) { return [] }
 
   shown.filter_map(own => {

@@ -6,6 +6,8 @@ part of visible
 type Reading { at: Int, noticed: Description, alone: Description }
 
 fn Layout.all_listings(self) -> List<Listing> {
+  claim every listing in result { @content.html.still_has(listing.at) }
+
   as_written = @listings()
   notices = @notices()
   if notices.is_empty() { return as_written }
@@ -46,6 +48,8 @@ fn Layout.all_listings(self) -> List<Listing> {
 
 // Returns the layout with the wording of all but the `kept` notices left blank.
 fn Layout.without(self, notices: [Notice], kept: [Notice]) -> Layout {
+  claim identical(result.content, @content)
+
   var layout = copy self
   for index in notices.flat_map(notice => notice.lines) {
     if kept.any(notice => notice.lines.has(index)) { continue }
@@ -144,6 +148,8 @@ fn Layout.is_alternative(self, notice: Notice, price: Int) -> Bool {
 
 // Describes each notice as a price in its place would be.
 fn Layout.unpriced_listings(self, notices: [Notice], priced: [Listing]) -> List<Listing> {
+  claim every listing in result { @content.html.still_has(listing.at) }
+
   var layout = copy self
   for notice in notices {
     line = @lines[notice.line]

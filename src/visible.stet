@@ -33,8 +33,11 @@ type Layout {
   prices: List<Int>,
   tables: Map<Int, List<Cell>>,
 }
+  claim every line in @lines { @content.html.still_has(line.at) }
 
 pub fn visible_listings(content: MainContent) -> List<Listing> {
+  claim every listing in result { content.html.still_has(listing.at) }
+
   seen = without_idle_menus(content.html, visible_lines(content.html))
   lines = with_group_labels(content.html, seen).map(line => classify(content, line))
   prices = lines.filter(line => line.role is :price).map(line => line.at)
@@ -46,6 +49,8 @@ pub fn visible_listings(content: MainContent) -> List<Listing> {
 
 // Returns a listing for each of `prices`.
 fn Layout.listings(self) -> List<Listing> {
+  claim every listing in result { @content.html.still_has(listing.at) }
+
   var listings = List<Listing>(), lead_in = LeadIn {}, index = 0
   while index < @lines.size {
     line = @lines[index]
@@ -71,6 +76,8 @@ fn Layout.listings(self) -> List<Listing> {
 }
 
 fn classify(content: MainContent, line: Line) -> Wording {
+  claim result.at == line.at
+
   is_title = line.block == content.title
   var description = if is_title { describe_title(line.text) } else { describe(line.text) }
   if description.name == content.name { description.name = [] }
@@ -99,6 +106,8 @@ fn classify(content: MainContent, line: Line) -> Wording {
 // A menu of intervals has one selected even if the shopper isn't subscribing. So it doesn't count
 // if some other choice on the page decides that.
 fn without_idle_menus(html: Document, take lines: List<Line>) -> List<Line> {
+  claim every line in result { (old lines).any(seen => seen.at == line.at) }
+
   has_other_choice = lines.any(line => {
     line.is_selected is not none
       and not describe(line.text).terms.is_empty()
@@ -127,6 +136,8 @@ fn is_interval_option(html: Document, line: Line) -> Bool {
 // In a menu with no prices, a group's label is part of each of its options. As a heading, it would
 // describe the page's price whether or not one of them is chosen.
 fn with_group_labels(html: Document, take lines: List<Line>) -> List<Line> {
+  claim every line in result { (old lines).any(seen => seen.at == line.at) }
+
   groups = html.find_all(node => node.name == "optgroup").filter(at => {
     said = describe(html.nodes[at].attribute("label"))
     (said.names_variant() or not said.availabilities.is_empty())
