@@ -22,12 +22,12 @@ pub type Report {
 type Titles = Map<Text, Text>
 
 pub fn Report.new(items: [Item], pages: [Page]) -> Report {
-  // Every disagreement, unmatched item and problem has an entry.
+  // Every disagreement, unmatched item, problem and missing source has an entry.
   claim every at, outcome in audit(items, pages).outcomes { result.covers(outcome, items[at]) }
   claim every comparison in audit(items, pages).outside_feed { result.tells_of(comparison, "") }
   claim every problem in problems_in(items, pages) { result.problems.has(explain_problem(problem)) }
 
-  // The report is clean if there's none of those, and never otherwise.
+  // Any of those but a missing source keeps the report from being clean, and nothing else does.
   claim result.is_clean() == is_all_well(audit(items, pages), items, pages)
 
   found = audit(items, pages)
@@ -70,7 +70,8 @@ spec fn Report.covers(self, outcome: Outcome, item: Item) -> Bool {
 }
 
 spec fn Report.tells_of(self, comparison: Comparison, item_id: Str) -> Bool {
-  every field: Field {
+  has_every_source = every source: Source { comparison.offers.any(offer => offer.source == source) }
+  (has_every_source or @gaps.has(explain_gap(@titles, comparison))) and every field: Field {
     if has_difference(comparison, field) {
       @disagreements.has(explain_disagreement(@titles, comparison, field, item_id))
     }
@@ -176,6 +177,7 @@ fn Report.summary(self) -> Text {
 fn Report.add(edit self, comparison: Comparison, item_id: Str) {
   claim @tells_of(comparison, item_id)
   claim every entry in old @disagreements { @disagreements.has(entry) }
+  claim every entry in old @gaps { @gaps.has(entry) }
   claim @disagreements.is_empty() == ((old @disagreements).is_empty() and agrees(comparison))
 
   for field in Field.all {
@@ -184,11 +186,15 @@ fn Report.add(edit self, comparison: Comparison, item_id: Str) {
     }
   }
 
-  missing = Source.all.filter(source => not comparison.has_source(source))
-  if not missing.is_empty() {
-    sources = missing.map(source => "the {source.name}").join(" or ")
-    @gaps.push(line("{subject_of(@titles, comparison)}: not found in {sources}"))
+  if not Source.all.all(source => comparison.has_source(source)) {
+    @gaps.push(explain_gap(@titles, comparison))
   }
+}
+
+fn explain_gap(titles: Titles, comparison: Comparison) -> Text {
+  missing = Source.all.filter(source => not comparison.has_source(source))
+  sources = missing.map(source => "the {source.name}").join(" or ")
+  line("{subject_of(titles, comparison)}: not found in {sources}")
 }
 
 fn explain_disagreement(
