@@ -105,3 +105,55 @@ test "every item is accounted for exactly once, and no offer on a page is lost" 
       == if found.outcomes[at] is :matched(_) { 1 } else { 0 }
   }
 }
+
+type Sold { is_claimed: Bool, is_large: Bool, grind: GrindWord, plan: Plan }
+
+table Plan     | text: Str {
+  once         | ""
+  any_interval | "subscribe"
+  weekly       | "weekly"
+  monthly      | "monthly"
+}
+
+// The offers that may stand for a 250 g item, from the best down, as NOTES.md has it.
+fn stand_ins(grind: GrindWord, plan: Plan) -> List<(GrindWord, Plan)> {
+  wider: List<GrindWord> = if grind == :beans { [:unstated] } else { [:ground, :unstated] }
+  plans: List<Plan> = if plan == :once { [:once] } else { [plan, :any_interval] }
+  plans.map(terms => (grind, terms)) + plans.flat_map(terms => wider.map(other => (other, terms)))
+}
+
+test "an item is compared with just the most specific offer in each source" (
+  drawn: List<Sold>,
+  has_codes: Bool,
+) {
+  sold = Set.of(drawn).keys()
+  var kenya = page_of("kenya", [])
+  for at, one in sold {
+    size = if one.is_large { "1kg" } else { "250g" }
+    code = if has_codes { "SKU {size}-{one.grind.name}-{one.plan.name}" } else { "" }
+    wording = "{code}, {size}, {one.grind.text}, {one.plan.text}, ${at}"
+    kenya.offers.push(offer_from(if one.is_claimed { :microdata } else { :page }, wording))
+  }
+
+  for grind in [GrindWord.filter, :beans] {
+    for plan in [Plan.once, :monthly] {
+      expected = [false, true].filter_map(is_claimed => {
+        stand_ins(grind, plan)
+          .filter_map(pair => sold.find(Sold {
+            is_claimed,
+            is_large: false,
+            grind: pair.0,
+            plan: pair.1,
+          }))
+          .first()
+      })
+
+      wanted =
+        item("SKU 250g-{grind.name}-{plan.name}, 250g, {grind.text}, {plan.text}", name: "kenya")
+      match audit([wanted], [kenya]).outcomes[0] {
+        :matched(comparison) => expect amounts(comparison) == expected.sorted()
+        :unmatched(reason) => expect expected.is_empty() and reason is :no_variant(_)
+      }
+    }
+  }
+}
