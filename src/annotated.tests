@@ -68,3 +68,53 @@ test "fields that make no sense are named" {
   source = kenya([offer_at("ask us", [meta("availability", "Plenty")])])
   expect listings_in(source)[0].unreadable == ["price", "availability"]
 }
+
+test "a weight's unit is given by its code" {
+  (code, unit) = each(("GRM", "g"), ("KGM", "kg"), ("ONZ", "oz"), ("LBR", "lb"))
+  weight = item("weight", "QuantitativeValue", [meta("value", "2"), meta("unitCode", code)])
+  expect claimed(kenya([offer_at("18", [weight])])) == ["2 {unit}, one-time: 18.00"]
+}
+
+test "a billing period's unit is given by its code or its letter" {
+  (code, letter, interval) = each(
+    ("DAY", "D", "3 days"),
+    ("WEE", "W", "3 weeks"),
+    ("MON", "M", "3 months"),
+    ("ANN", "Y", "36 months"),
+  )
+  period = each(
+    meta("billingDuration", "3") + meta("unitCode", code),
+    meta("billingDuration", "P3{letter}"),
+  )
+  expect claimed(kenya([offer_at("16", [specification("16", period)])]))
+    == ["no size, subscription every {interval}: 16.00"]
+}
+
+test "a billing period that makes no sense is still a subscription's" {
+  period = meta("billingDuration", each("P1H", "often"))
+  expect claimed(kenya([offer_at("16", [specification("16", period)])]))
+    == ["no size, subscription: 16.00"]
+}
+
+test "an offer takes its size and terms from its item or its details, before its product's" {
+  details = [("Bag size", "1kg"), ("Subscription", "No")].map(((name, value)) => {
+    item("additionalProperty", "PropertyValue", [meta("name", name), meta("value", value)])
+  })
+
+  own = each(item("itemOffered", "Thing", details), details.join(""))
+  product = [meta("size", "250g monthly"), offer_at("55", [own])]
+  expect claimed(kenya(product)) == ["1 kg, one-time: 55.00"]
+}
+
+test "each of schema.org's availabilities" {
+  (names, label) = each(
+    ("InStock LimitedAvailability OnlineOnly MadeToOrder", "in stock"),
+    ("OutOfStock SoldOut Discontinued InStoreOnly Reserved", "out of stock"),
+    ("PreOrder PreSale", "preorder"),
+    ("BackOrder", "backorder"),
+  )
+  for name in names.words() {
+    expect claimed(kenya([offer_at("18", [meta("availability", "http://schema.org/{name}")])]))
+      == ["no size, one-time: 18.00 {label}"]
+  }
+}

@@ -70,3 +70,26 @@ test "an item with unreadable fields is kept, with its problems" {
 }
 
 test "other XML is refused" { expect read_today("<urlset/>") fails Malformed { .. } }
+
+test "each of the feed's availabilities" {
+  (word, availability) = each(
+    ("in_stock", Availability.in_stock),
+    ("limited availability", Availability.in_stock),
+    ("out_of_stock", Availability.out_of_stock),
+    ("discontinued", Availability.out_of_stock),
+    ("preorder", Availability.preorder),
+    ("backorder", Availability.backorder),
+  )
+  expect item_with("<g:availability>{word}</g:availability>").offer.availability == availability
+}
+
+test "a recurring cost is a subscription's, whatever is said of its period" {
+  (period, terms) = each(("month", "subscription every month"), ("", "subscription"))
+  cost = "<g:period>{period}</g:period><g:amount>16 USD</g:amount>"
+  item = item_with("<title>Kenya 1kg</title><g:subscription_cost>{cost}</g:subscription_cost>")
+  expect "{item.offer.variant}" == "1 kg, {terms}"
+}
+
+test "a sale whose start or end can't be read has no price" {
+  expect price_with_sale(each("soon/2027-01-09", "2027-01-01/later")) is none
+}

@@ -315,3 +315,19 @@ test "any one kind of finding is enough for the exit code 1" with scenarios {
     expect_only("one line has several prices", [good], "<p>1kg $55 or $50"),
   )
 }
+
+test "an item that fits several variants is listed with them" with scenarios {
+  html = kenya(["\n<p>250g filter $18\n<p>250g espresso $19"])
+  outcome = check(feed_of([feed_item("K", "Kenya 250g", "18")]), html)
+  entry = """
+    feed.xml:2:1: item K "Kenya 250g": it could be any of these
+      page  250 g, filter, one-time    site/kenya.html:2:4
+      page  250 g, espresso, one-time  site/kenya.html:3:4
+    """
+  expect outcome.exit_code == 1 and outcome.stdout.contains(entry)
+}
+
+test "a page that can't be decoded stops the run" with scenarios {
+  stderr = "coffee-check: site/kenya.html: there's no text encoding named runes\n"
+  expect check(feed_of([]), "<meta charset=runes>") == CommandResult { exit_code: 2, stderr }
+}

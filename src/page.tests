@@ -446,3 +446,8 @@ test "no panel changes what's read of the coffee, whatever it holds and wherever
     }
   }
 }
+
+test "wording that gives two kinds of stock is listed, and the price is still compared" {
+  expect on_page("<p>250g $18 in stock, sold out")
+    == ["250 g, one-time: $18.00", "the wording about stock contradicts itself"]
+}

@@ -57,3 +57,31 @@ test "'over' makes an amount a threshold, unless it ends a grind's name" {
   expect prices(each("Pour over $19", "pour-over $19", "pour\u{2011}over $19")) == "$19.00"
   expect prices(each("Free shipping over $40", "Free shipping on pour over over $40")) == ""
 }
+
+test "an interval's number may be a word" {
+  (word, count) = each(("two", 2), ("three", 3), ("four", 4), ("six", 6), ("eight", 8))
+  expect terms_in("every {word} weeks") == [:interval(:days(7 * count))]
+  expect terms_in("every {word} fortnights") == [:interval(:days(14 * count))]
+  expect terms_in("every {word} years") == [:interval(:months(12 * count))]
+}
+
+type Grams = Int where 1 <= it <= 99_999
+type Cents = Int where 0 <= it <= 99_999_999
+
+test "any size and price read back, in either order" (
+  thousandths: Grams,
+  unit: Unit,
+  cents: Cents,
+) {
+  bag = Bag {
+    quantity: Quantity.units(if unit == :g { 1000 * thousandths } else { thousandths }),
+    unit,
+  }
+
+  price = Price { amount: Amount.units(cents), currency: "$" }
+  for text in ["{bag} {price}", "{price} / {bag}", "{bag}: ${price.amount.text().with_commas()}"] {
+    is_unit_price = text.ends_with("/ 100 g")
+    expected = if is_unit_price { (text, "", "") } else { (text, "{bag}", "{price}") }
+    expect (text, bags(text), prices(text)) == expected
+  }
+}
