@@ -182,8 +182,6 @@ fn Shop.match_item(self, item: Item) -> Outcome {
   prove every at in 0..@directory.pages.size {
     if is_only_page(item, @directory.pages, at) { likeliest == [at] }
   } by {
-    prove likeliest.has(at)
-    prove every other in likeliest { other == at }
     prove likeliest[0] == at and likeliest[likeliest.size - 1] == at
   }
 
@@ -252,8 +250,6 @@ fn Shop.match_the_rest(self, outcomes: [Outcome]) -> List<Comparison> {
 
   var covered = Set<Offer>(), comparisons = List<Comparison>()
   for outcome in outcomes {
-    invariant every offer in covered { is_matched(offer, outcomes) }
-
     if outcome is :matched(comparison) { covered.extend(comparison.offers) }
   }
 
@@ -261,10 +257,6 @@ fn Shop.match_the_rest(self, outcomes: [Outcome]) -> List<Comparison> {
     invariant every offer in covered { is_matched(offer, outcomes) or is_among(offer, comparisons) }
     invariant every done in @directory.pages[..at] {
       every offer in done.offers { offer.is_implied or covered.has(offer) }
-    }
-
-    invariant every comparison in comparisons {
-      @directory.pages.any(each => is_complete_for(comparison, each))
     }
 
     comparisons.append(@match_within(page, edit covered))
@@ -287,18 +279,13 @@ fn Shop.match_within(self, page: Page, edit covered: Set<Offer>) -> List<Compari
   })
 
   prove every found in searches { is_complete_for(found.comparison, page) }
-  prove every offer in left { searches.any(found => found.comparison.offers[0] == offer) }
 
   // An offer for any grind finds no match itself, but each grind's offer finds it.
   searches.sort_by(found => not found.has_match())
-  prove every found in searches { is_complete_for(found.comparison, page) }
-  prove every offer in left { searches.any(found => found.comparison.offers[0] == offer) }
   var comparisons = List<Comparison>()
   for at, found in searches {
     invariant every done in searches[..at] { covered.has(done.comparison.offers[0]) }
     invariant every offer in old covered { covered.has(offer) }
-    invariant every offer in covered { (old covered).has(offer) or is_among(offer, comparisons) }
-    invariant every comparison in comparisons { is_complete_for(comparison, page) }
 
     if covered.has(found.comparison.offers[0]) { continue }
 

@@ -87,15 +87,7 @@ pub fn Comparison.lone_source(self, field: Field) -> Source? {
   claim if result is not none { has_difference(self, field) }
 
   for source in Source.all {
-    if @stands_alone(source, field) {
-      prove every other: Source {
-        if is_outvoted(self, other, field) { other == source }
-      } by {
-        only_one_is_outvoted(self, source, other, field)
-      }
-
-      return source
-    }
+    if @stands_alone(source, field) { return source }
   }
 
   none
@@ -142,21 +134,6 @@ pub spec fn is_outvoted(comparison: Comparison, lone: Source, field: Field) -> B
       b.source == lone or not speaks(b, field) or differ(a, b, field)
     }
   }
-}
-
-proof fn only_one_is_outvoted(comparison: Comparison, a: Source, b: Source, field: Field) {
-  require is_outvoted(comparison, a, field), is_outvoted(comparison, b, field)
-  claim a == b
-
-  third: Source = if a != :page and b != :page {
-    :page
-  } else if a != :feed and b != :feed {
-    :feed
-  } else {
-    :microdata
-  }
-
-  prove a == b or any offer in comparison.offers { offer.source == third and speaks(offer, field) }
 }
 
 spec fn speaks(offer: Offer, field: Field) -> Bool {

@@ -120,11 +120,7 @@ fn index_of(pages: [Page], clue: Clue) -> Index {
   claim is_index_of(result, pages, clue)
 
   var index = Index()
-  for at, page in pages {
-    invariant is_index_of(index, pages[..at], clue)
-
-    add_to_index(edit index, keys_of(page, clue), at)
-  }
+  for at, page in pages { add_to_index(edit index, keys_of(page, clue), at) }
 
   index
 }

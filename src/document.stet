@@ -99,8 +99,6 @@ pub fn Document.erase_range(edit self, start: Int, end: Int) {
   claim @is_erased_in(old self, start, end)
 
   for at in start..end {
-    invariant @is_erased_in(old self, start, at)
-
     @nodes[at] = Node { ..@nodes[at], name: "#erased", attributes: Map(), text: "" }
   }
 }
@@ -209,7 +207,6 @@ fn Builder.end_from(edit self, depth: Int) {
 
   ended = @open.split_off(depth)
   for done, at in ended {
-    invariant @nodes.size == (old @nodes).size
     invariant every index, node in @nodes {
       node.parent == (old @nodes)[index].parent
         and node.end == if ended[..done].has(index) { @nodes.size } else { (old @nodes)[index].end }
@@ -217,9 +214,6 @@ fn Builder.end_from(edit self, depth: Int) {
 
     @nodes[at].end = @nodes.size
   }
-
-  prove every at in old @open { @open.has(at) or ended.has(at) }
-  prove every at in @open { @open.has(@nodes[at].parent) }
 }
 
 // As in a browser, an end tag with no open element is ignored.

@@ -15,8 +15,6 @@ pub fn visible_lines(html: Document) -> List<Line> {
   choices = find_choices(html)
   var lines = List<Line>(), continues = false, at = root
   while at < html.nodes.size {
-    invariant every line in lines { html.still_has(line.at) }
-
     node = html.nodes[at]
     if html.is_erased(at) or is_hidden(node) or is_struck_out(node) or is_site_furniture(html, at) {
       at = node.end

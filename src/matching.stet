@@ -19,12 +19,6 @@ pub fn codes_across_sizes(offers: [Offer]) -> Set<Text> {
 
   var sizes = Map<Text, Bag>(), codes = Set<Text>()
   for offer in offers {
-    invariant every known, size in sizes {
-      offers.any(other => other.codes.has(known) and other.variant.bag == size)
-    }
-
-    invariant every known in codes { is_for_two_sizes(known, offers) }
-
     bag = offer.variant.bag else continue
     for code in offer.codes {
       invariant every known, size in sizes {

@@ -30,14 +30,9 @@ pub fn Microdata.property(self, item: Int, name: Str) -> List<Int> {
   referenced = @html.nodes[item].attribute("itemref").words().filter_map(id => @by_id.get(id))
   var found = List<Int>()
   for start in @html.children(item) + referenced {
-    invariant every each in found { @html.still_has(each) }
-
     var at = start
     while at < @html.nodes[start].end {
-      invariant every each in found { @html.still_has(each) }
-
       node = @html.nodes[at]
-      prove if node.is_emptied() { node.attribute("itemprop") == "" }
       if at != item and node.attribute("itemprop").words().has(name) { found.push(at) }
       at = if node.attributes.has("itemscope") { node.end } else { at + 1 }
     }

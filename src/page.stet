@@ -225,14 +225,7 @@ fn Page.add(edit self, html: Document, source: Source, listings: [Listing]) {
   claim every offer in @offers { (old @offers).has(offer) or is_from(offer, html) }
   claim @extends(old self)
 
-  for at, listing in listings {
-    invariant every done in listings[..at] {
-      @accounts_for(html, source, done) or is_headline(done, listings)
-    }
-
-    invariant @extends(old self)
-    invariant every offer in @offers { (old @offers).has(offer) or is_from(offer, html) }
-
+  for listing in listings {
     // A price at the top of a page just repeats that of one of its variants.
     said = listing.description
     is_repeat = is_anonymous(said)

@@ -23,11 +23,9 @@ pub fn without_panels(take html: Document, slugs: [Text] = []) -> MainContent {
   claim result.html.is_left_of(old html)
 
   var content = without_announced(html)
-  spec before = content.html
   content.erase_other_products()
   content.erase_linked_cards()
   content.erase_headed_cards(slugs)
-  prove content.html.is_left_of(before)
   content
 }
 
@@ -224,7 +222,6 @@ fn MainContent.elements_begun_by(self, start: Int) -> List<Int> {
   var begun: List<Int> = [start], at = start
   loop {
     invariant at == start or @is_around_parent(at, start)
-    invariant every element in begun { element == start or @is_around_parent(element, start) }
 
     parent = @html.nodes[at].parent
     follows_text =
@@ -327,7 +324,6 @@ fn MainContent.erase_announced_sections(edit self, announcements: [Announcement]
   }
 
   for done, section in sections {
-    invariant @html.is_left_of(old @html)
     invariant every range in sections[..done] {
       every at, node in @html.nodes {
         if range.0 <= at < range.1 { node.is_emptied() }

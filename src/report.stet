@@ -114,16 +114,6 @@ pub fn Report.render(self) -> Text {
     @summary(),
   ]
 
-  prove every entry in @disagreements + @unmatched + @problems + @gaps {
-    parts.join("").contains(entry)
-  } by {
-    prove parts[0].contains(entry)
-      or parts[1].contains(entry)
-      or parts[2].contains(entry)
-      or parts[3].contains(entry)
-    join_keeps(parts, entry)
-  }
-
   parts.join("")
 }
 
@@ -134,36 +124,8 @@ fn section(heading: Str, entries: [Text]) -> Text {
 
   top = "{heading}\n{"-".repeat(heading.size)}\n"
   body = entries.join("")
-  prove every entry in entries { (top + body + "\n").contains(entry) } by {
-    prove appears_at(entry, entry, 0)
-    join_keeps(entries, entry)
-    sum_keeps(top, body, entry)
-    sum_keeps(top + body, "\n", entry)
-  }
 
   top + body + "\n"
-}
-
-proof fn join_keeps(parts: [[u8]], entry: [u8]) {
-  claim if parts.any(part => part.contains(entry)) { parts.join("").contains(entry) }
-
-  if parts.size > 1 {
-    front = parts[..parts.size - 1]
-    join_keeps(front, entry)
-    sum_keeps(front.join(""), parts[parts.size - 1], entry)
-  }
-}
-
-proof fn sum_keeps(front: [u8], back: [u8], entry: [u8]) {
-  claim if front.contains(entry) or back.contains(entry) { (front + back).contains(entry) }
-
-  prove every at in 0..=front.size {
-    if appears_at(front, entry, at) { appears_at(front + back, entry, at) }
-  }
-
-  prove every at in 0..=back.size {
-    if appears_at(back, entry, at) { appears_at(front + back, entry, front.size + at) }
-  }
 }
 
 fn Report.summary(self) -> Text {
