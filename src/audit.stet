@@ -3,7 +3,7 @@ import ./comparison { Comparison }
 import ./directory { Directory, is_likeliest }
 import ./feed { Item }
 import ./matching { Codes, codes_across_sizes, fits, is_ambiguous, is_for_two_sizes, search }
-import ./offer { Offer, Source }
+import ./offer { Offer, Problem, Source }
 import ./page { Page }
 import ./variant { are_different_sizes, may_be_same }
 
@@ -18,6 +18,8 @@ pub type Reason =
 pub data Audit {
   outcomes: List<Outcome>,         // One for each feed item, in order.
   outside_feed: List<Comparison>,  // The pages' variants that no feed item matched.
+  // The offers that were left uncompared for want of a choice among them.
+  undecided: List<Problem>,
 }
 
 pub fn audit(items: [Item], pages: [Page]) -> Audit {
@@ -51,7 +53,8 @@ pub fn audit(items: [Item], pages: [Page]) -> Audit {
     }
   }
 
-  Audit { outcomes, outside_feed: shop.match_the_rest(outcomes) }
+  outside_feed = shop.match_the_rest(outcomes)
+  Audit { outcomes, outside_feed, undecided: shop.find_undecided(items, outcomes, outside_feed) }
 }
 
 spec fn is_outcome_of(outcome: Outcome, item: Item) -> Bool {
@@ -294,4 +297,35 @@ fn Shop.match_within(self, page: Page, edit covered: Set<Offer>) -> List<Compari
   }
 
   comparisons
+}
+
+// An item may match one source by its code, and fit several of the other's variants. If those are
+// compared with nothing else either, a wrong price among them would pass.
+fn Shop.find_undecided(
+  self,
+  items: [Item],
+  outcomes: [Outcome],
+  outside_feed: [Comparison],
+) -> List<Problem> {
+  alone = Set.of(
+    outside_feed
+      .filter(comparison => not comparison.spans_sources())
+      .flat_map(comparison => comparison.offers)
+  )
+  if alone.is_empty() { return [] }
+
+  var problems = List<Problem>()
+  for at, item in items {
+    :matched(comparison) = outcomes[at] else continue
+    if comparison.has_source(:page) and comparison.has_source(:microdata) { continue }
+
+    for page in @directory.pages_for(item) {
+      for rival in search(item.offer, @directory.pages[page].offers, @item_codes()).rivals {
+        message = "item {item.id} could be this variant or another"
+        if alone.has(rival) { problems.push(Problem { location: rival.location, message }) }
+      }
+    }
+  }
+
+  problems
 }

@@ -54,6 +54,10 @@ pub fn Comparison.has_source(self, source: Source) -> Bool {
   @offers.any(offer => offer.source == source)
 }
 
+pub fn Comparison.spans_sources(self) -> Bool {
+  @offers.any(offer => offer.source != @offers[0].source)
+}
+
 pub type Field = price | availability
 
 fn states(offer: Offer, field: Field) -> Bool {

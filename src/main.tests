@@ -331,3 +331,24 @@ test "a page that can't be decoded stops the run" with scenarios {
   stderr = "coffee-check: site/kenya.html: there's no text encoding named runes\n"
   expect check(feed_of([]), "<meta charset=runes>") == CommandResult { exit_code: 2, stderr }
 }
+
+fn with_two_grinds(annotation: [Text]) -> CommandResult {
+  html = kenya(["\n<p>250g filter $19\n<p>250g espresso $19</p>", offer_at("18", annotation)])
+  check(feed_of([feed_item("K1", "Kenya 250g", "18")]), html)
+}
+
+test "prices that a matched item can't choose between don't pass in silence" with scenarios {
+  outcome = with_two_grinds([meta("sku", "K1")])
+  entries = """
+    Not compared
+    ------------
+    site/kenya.html:2:4: item K1 could be this variant or another
+    site/kenya.html:3:4: item K1 could be this variant or another
+    """
+  expect outcome.exit_code == 1 and outcome.stdout.starts_with(entries)
+}
+
+test "such prices aren't listed if they're compared with the microdata" with scenarios {
+  stdout = with_two_grinds([meta("sku", "K1"), meta("name", "250g")]).stdout
+  expect stdout.count("price differs") == 2 and not stdout.contains("Not compared")
+}

@@ -8,9 +8,7 @@ import ./variant { Bag, are_different_sizes, may_be_same }
 // meant.
 pub data Search { comparison: Comparison, rivals: List<Offer> }
 
-pub fn Search.has_match(self) -> Bool {
-  @comparison.offers.any(offer => offer.source != @comparison.offers[0].source)
-}
+pub fn Search.has_match(self) -> Bool { @comparison.spans_sources() }
 
 // Returns the codes that are used for more than one size, and so don't name a variant by
 // themselves.

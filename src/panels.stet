@@ -43,7 +43,7 @@ spec fn is_marked_around(html: Document, element: Int, at: Int) -> Bool {
 }
 
 // A heading reaches to the end of the element that it's in, or else to the next heading of its rank
-// or the next part that has an h1. One in a marked panel reaches no further than that panel.
+// or the next part that has an h1. One inside a marked panel doesn't count.
 spec fn is_announced_by(html: Document, heading: Int, at: Int) -> Bool {
   node = html.nodes.get(heading) else return false
   level = node.heading_level() else return false

@@ -25,13 +25,17 @@ pub fn Report.new(items: [Item], pages: [Page]) -> Report {
   // Every disagreement, unmatched item, problem and missing source has an entry.
   claim every at, outcome in audit(items, pages).outcomes { result.covers(outcome, items[at]) }
   claim every comparison in audit(items, pages).outside_feed { result.tells_of(comparison, "") }
-  claim every problem in problems_in(items, pages) { result.problems.has(explain_problem(problem)) }
+  claim every problem in problems_in(audit(items, pages), items, pages) {
+    result.problems.has(explain_problem(problem))
+  }
 
   // Any of those but a missing source keeps the report from being clean, and nothing else does.
   claim result.is_clean() == is_all_well(audit(items, pages), items, pages)
 
   found = audit(items, pages)
-  problems = items.flat_map(item => item.problems) + pages.flat_map(page => page.problems)
+  problems = items.flat_map(item => item.problems)
+    + pages.flat_map(page => page.problems)
+    + copy found.undecided
   var report = Report {
     item_count: items.size,
     titles: Map.of(pages, page => (page.file, page.title)),
@@ -78,13 +82,14 @@ spec fn Report.tells_of(self, comparison: Comparison, item_id: Str) -> Bool {
   }
 }
 
-spec fn problems_in(items: [Item], pages: [Page]) -> [Problem] {
-  items.flat_map(item => item.problems) + pages.flat_map(page => page.problems)
+spec fn problems_in(found: Audit, items: [Item], pages: [Page]) -> [Problem] {
+  items.flat_map(item => item.problems) + pages.flat_map(page => page.problems) + found.undecided
 }
 
 spec fn is_all_well(found: Audit, items: [Item], pages: [Page]) -> Bool {
   found.outcomes.all(outcome => is_settled(outcome))
     and found.outside_feed.all(comparison => agrees(comparison))
+    and found.undecided.is_empty()
     and items.all(item => item.problems.is_empty())
     and pages.all(page => page.problems.is_empty())
 }
