@@ -155,6 +155,21 @@ pub proof fn same_size_is_strict(a: Bag, b: Bag) {
   }
 }
 
+// Nor does another unit make one size into two.
+pub proof fn units_dont_divide_a_size(a: Bag, b: Bag) {
+  require a.count == b.count
+
+  claim if a.unit.is_metric == b.unit.is_metric {
+    a.is_same_size(b) == (legal_weight(a) == legal_weight(b))
+  }
+
+  claim if a.unit.is_metric != b.unit.is_metric
+      and 1000 * legal_weight(a) <= 1009 * legal_weight(b)
+      and 1000 * legal_weight(b) <= 1009 * legal_weight(a) {
+    a.is_same_size(b)
+  }
+}
+
 // The weight in picograms, from the units' legal definitions and not from Unit's table.
 spec fn legal_weight(bag: Bag) -> Int {
   match bag.unit {
