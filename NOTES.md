@@ -4,23 +4,27 @@
 - The spec doesn't say what the shop's pages look like. The program assumes saved HTML in English, and reads it as a shopper would, with no special markup. It should be tried on the shop's real pages.
 - Is a variant that one source leaves out a mistake? Feeds often omit subscriptions, so it's listed but doesn't fail the run. A feed item that no page has does fail it.
 - In two plain paragraphs, "250g $18" and "Monthly: sold out", is the $18 the subscription's price? It's taken to be, since otherwise a subscription price might be compared with a one-time one. In a list item, a cell or a card, the subscription is an offer of its own.
+- If the feed lacks a variant, and the page and its microdata each give it under several codes that don't correspond, should the run fail? None of them is compared, and each is only listed as not found in the other sources.
 
 ## Rules that always hold
 1. A subscription price is never compared with a one-time price.
 2. One bag size is never compared with another, even if they share a code.
 3. An offer in a related-products panel is never taken for the main coffee's.
-4. Every feed item is matched once, or reported as unmatched.
+4. Every feed item is matched once, or reported as unmatched. One that plainly fits an offer is matched.
 5. If matched offers differ in price or availability, I'm told, with the location of each. If they agree, I'm not.
-6. A source is said to stand alone only if the other two agree with each other and not with it.
+6. A source is said to stand alone exactly when the other two agree with each other and not with it.
 7. If the page says that a variant is sold out and another source says that it's in stock, I'm told, whether or not the page prices it.
 8. A sold-out size or subscription never makes another size, or the one-time purchase, look sold out.
 9. A price's comparison is the same whichever grind it's for, and whatever the page says of the roast.
+10. Every disagreement, unmatched item and unreadable or ambiguous price is in the report, and fails the run.
 
 ## Other rules
 
 ### Pages
 - A page sells one coffee, which its h1 names. A folder stands for every .html and .htm file below it.
 - A price takes its size, grind, terms and stock from the nearest wording: its line, its card, its table row and column, the headings and labels before it, those after it, and the selected choices. src/vocabulary.stet lists the words.
+- A menu's chosen option is the one that a browser shows: the last that's selected, or else the first that isn't disabled. A list box has none by default, and several selected in a multiple one count as none. In a menu with no prices, a group's label is part of each of its options.
+- A page's only price has no one size if its own line gives none, and a title or a label gives another than the chosen one.
 - Wording that gives a variant's stock with no price is an offer, read as a price in its place would be, unless it describes a price. It may be a list item, a menu option, a card, a table's row or cell, or a paragraph that says little else. Its location is where the line with the stock wording begins. A page with no price at all is still listed under "Not compared".
 - A sold-out grind or subscription that has no size is for the sizes of the price, or the group of prices, before it. It isn't listed if the other sources leave it out.
 - A bare "Sold out" in a table is for each column of prices that its cell spans. In a stock column of a row with no price, it's for them all.
@@ -30,6 +34,7 @@
 - Hidden and struck-out text, menus, unit prices (per kg, lb, oz or 100 g) and amounts after "was", "from" or "save" aren't offers. That includes "Subscribe & save $16", which could be a discount.
 - A visible code is "SKU: X" or a data-sku attribute. One that stands above several prices is given to none of them.
 - A panel is known by a class, id or label such as "related", a heading such as "You may also like", isRelatedTo or isSimilarTo, a Product with another name, or a card that begins with a link to another coffee. src/panels.stet lists them.
+- A panel's heading stands for the element that it begins, if there's an offer in that, and otherwise for what follows, up to the next heading of its rank. A legend, summary or caption stands for its own element. An h1 in a panel doesn't name the page's coffee.
 - A card is also left out if it begins with any link to another page, and its first heading names another coffee. A heading does so unless it's only a size, a grind, terms, this coffee's name or shop words such as "Our sizes". A link to a picture or to the page itself doesn't count.
 - Without the link, such a card's price is listed as maybe another product's if the page has a different, plain price for that variant, as is a line such as "Peru 250g $15". The card that has the page's first price counts as plain against the others. If such a card or line has no price, it's listed where its stock differs from a plain offer's, which is taken to be in stock if it doesn't say.
 - If an element has just one visible offer and one in microdata, they're taken to be the same variant.
@@ -41,7 +46,7 @@
 
 ### Matching
 - An item finds its page by a code (id, GTIN or MPN), or else by the last part of its link, or else by exactly the coffee's name. Codes ignore case.
-- An item is unmatched if its code is another size's, or if it fits several variants equally well.
+- An item is unmatched if its code is another size's, or if it fits several variants equally well. If its code matches it with one source all the same, the other's variants that it fits are listed under "Not compared", unless they're compared with the first source.
 - An offer with no grind or interval covers every one that has no offer of its own. "Ground" covers all but whole bean. So several feed items may be compared with one visible price. Of several that cover an item, one with its grind wins, then one with its interval, and then one that says "ground".
 - An offer with no size is matched only by a code that isn't used for several sizes.
 - Metric and imperial sizes are the same if they're within 1%. "2 x 250 g" is a size of its own, and four weeks aren't a month.

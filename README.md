@@ -39,23 +39,41 @@ Pages need no special markup, but have to be in English. Scripts and style sheet
 
 - Only a detail with "roast", "body", "acidity", "brewing" or "best for" in its name is known to give no grind. Under another name, as in "Strength | Medium", or in a price's own line or table row, "Medium" or "Filter" is still taken for the grind. The feed's other grinds are then listed as not found in the page. Even such a detail can give a size or terms, as "Roasting | Weekly" does. And of several values on plain lines, with no list around them, only the first is known to be the detail's.
 - Another coffee's card with no link is still taken for this coffee's if the page has no different, plain price for that variant. So is one whose name isn't in a heading or a link, or whose prices are in smaller cards headed by their sizes. And a part of the page's own that begins with a link and a heading such as "Meet the farmer" is left out, with any prices in it.
+- A panel with no known class or heading is read as the coffee's. So is the part of one that comes before its heading, after another heading of the same rank, or after an introduction that has an amount in it, such as "Free shipping above $40". And a heading such as "Pairs well with" that has no offer under it takes along what follows, up to the next heading of its rank.
 - Stock with no price is missed in a long sentence, or if only a style such as graying out shows it. A plain paragraph such as "Monthly: sold out" beside a price that states no terms is taken to describe that price.
 
 ## What's proved
 
-These hold for offers as they were read. Reading a size, terms or a price from a shop's wording is only tested.
+The proofs cover runs that finish. They begin where wording has been read as sizes, terms, prices and stock, and that reading is only tested.
 
-- A subscription price is never compared with a one-time price.
-- Two offers that both state a bag size are compared only if it's the same: exactly so in one unit, and never more than 1.1% apart across units, as with 12 oz and 340 g.
-- Each feed item gets exactly one outcome. It's either unmatched, or the only feed item in its comparison.
-- Among offers that are compared, no difference in an amount or in availability is missed, and offers that say the same thing raise no alarm.
-- A source is said to stand alone only if the other two give the same amount or availability, and it differs from both.
+**What's compared**
+- A subscription price is never compared with a one-time price, nor one grind or interval with another.
+- Two offers that both state a bag size are compared only if it's the same: exactly so in one system of units, and never more than 1.1% apart across them, as with 12 oz and 340 g. Within 0.9%, they're always the same size.
+- A drop-down menu with nothing selected has its first option chosen that isn't disabled. That the price then takes that option's size is only tested.
+
+**Panels**
+- No visible or microdata offer comes from inside an element that's marked as a panel, and all of its text and attributes are erased before offers are read.
+- The same goes for what's under an h2 to h6 that announces a panel, as far as the end of the element that the heading is in, the next heading of its rank or the next part with an h1. Which marks and words count, and any more of a panel than that, is only tested.
+
+**Matching**
+- Each item in the feed gets exactly one outcome. It's either unmatched, or the only feed item in a comparison with offers from one page. No other page is likelier by code, then link, then name.
+- An item is matched with each source that has a fitting offer, provided that one page is the likeliest, that no two of its offers are rivals for the item, and that the item's code isn't just another size's there. An offer fits by its size, unless it has another grind and another item's code, or else by a code that's used for one size. Two offers are rivals if both could be the item's variant but they aren't the same one, as with a price for any grind and one for the item's.
+- Every offer that a page states is in some comparison, if only by itself. Where the feed is silent, it's still compared with the other source's offer for its size, grind and terms, unless there are rivals.
+
+**Comparing**
+- Offers that are compared disagree exactly when they state different amounts, currencies or availability. Two currency codes always differ, and a sign such as "$" agrees only with the codes that are listed for it.
+- A source is named exactly when it stands alone: the other two both give the same answer, and one of its offers differs from all of theirs.
+
+**Reporting**
+- Every price that's found on a page or in its microdata becomes an offer with that price and stock, or is listed under "Not compared". The exception is one with no size or code that repeats another's price. A feed item whose price or availability can't be read is listed too.
+- Every disagreement, unmatched item, entry for "Not compared" and variant that a source leaves out is printed.
+- Unless the run stops with 2, the exit code is 1 if there's one of the first three, and 0 if there's none.
 
 ## What's only tested
 
-- That offers in related-products panels are left out. Panels are recognized by their markup and wording, so one with no such sign can be missed.
+- Finding the prices on a page, and reading their sizes, grinds, terms and stock. The tests give a lone price every menu of three options that are selected, disabled or sold out.
+- That panels are recognized, that other coffees' cards and Products are left out or listed, and that the coffee's own parts are kept. The tests put eight kinds of contents in thirteen kinds of panel, and expect the same offers as without it.
 - That a sold-out variant is reported with or without a price, and makes no other look sold out. The tests draw sizes and subscriptions in nine layouts.
-- That a price is read the same for every grind and roast, and that another coffee's card is left out or listed.
-- That matching finds the right offers, including those with a code and no size.
-- That currencies are compared, and that a source which does stand alone is named.
-- The Python, the locations and the printed report. test/large_shop.py plants 500 mistakes among 9,000 variants, and expects the report to have exactly those.
+- That a price is read the same for every grind and roast.
+- Which offer an item gets when several cover it, against a plain model, and that prices which it can't choose between are listed. So is reading a link or a name.
+- The Python, finding the files, and each entry's wording and locations. test/large_shop.py plants 500 mistakes among 9,000 variants, and expects the report to have exactly those.
