@@ -75,5 +75,6 @@ The proofs cover runs that finish. They begin where wording has been read as siz
 - That panels are recognized, that other coffees' cards and Products are left out or listed, and that the coffee's own parts are kept. The tests put eight kinds of contents in thirteen kinds of panel, and expect the same offers as without it.
 - That a sold-out variant is reported with or without a price, and makes no other look sold out. The tests draw sizes and subscriptions in nine layouts.
 - That a price is read the same for every grind and roast.
-- Which offer an item gets when several cover it, against a plain model, and that prices which it can't choose between are listed. So is reading a link or a name.
+- Which offer an item gets when several cover it, against a plain model, and that prices which it can't choose between are listed.
+- Reading a code, a link or a name, by which an item finds its page.
 - The Python, finding the files, and each entry's wording and locations. test/large_shop.py plants 500 mistakes among 9,000 variants, and expects the report to have exactly those.
