@@ -451,3 +451,11 @@ test "wording that gives two kinds of stock is listed, and the price is still co
   expect on_page("<p>250g $18 in stock, sold out")
     == ["250 g, one-time: $18.00", "the wording about stock contradicts itself"]
 }
+
+test "the price beside an unchosen radio button is for that button's size" {
+  body = """
+    <div><input type=radio name=size id=a checked><label for=a>250g</label><b>$18</b></div>
+    <div><input type=radio name=size id=b><label for=b>1kg</label><b>$55</b></div>
+    """
+  expect on_page(body) == ["250 g, one-time: $18.00", "1 kg, one-time: $55.00"]
+}
