@@ -459,3 +459,45 @@ test "the price beside an unchosen radio button is for that button's size" {
     """
   expect on_page(body) == ["250 g, one-time: $18.00", "1 kg, one-time: $55.00"]
 }
+
+const choice_layouts: [Str] = [
+  "<label>INPUT NAME PRICE</label>",
+  "<label>INPUT<div>NAME</div><div>PRICE</div></label>",
+  "<label>INPUT NAME</label><p>PRICE</p>",
+  "<div>INPUT<label for=ID>NAME</label><b>PRICE</b></div>",
+  "<li><div><label>INPUT NAME</label></div><p>PRICE</li>",
+  "<tr><td><label>INPUT NAME</label><td>PRICE",
+]
+
+test "choices that have their own prices are read the same whichever is chosen" {
+  variants = [
+    ("250g", "$18", "250 g, one-time: $18.00"),
+    ("500g", "Sold out", "500 g, one-time: out of stock"),
+    ("1kg", "$55", "1 kg, one-time: $55.00"),
+    ("1kg subscription", "$50", "1 kg, subscription: $50.00"),
+  ]
+  (layout, chosen) = (each(choice_layouts), each(0..5))
+  var rows = "", expected = List<Text>()
+  for at, (name, price, offer) in variants {
+    input = "<input type=radio name=variant id=ID {if at == chosen { "checked" } else { "" }}>"
+    row = layout.replace("INPUT", input).replace("ID", "v{at}")
+    rows.add(row.replace("NAME", name).replace("PRICE", price))
+    expected.push(offer)
+  }
+
+  body = if layout.starts_with("<tr>") { "<table>{rows}</table>" } else { rows }
+  expect on_page(body) == expected
+}
+
+test "choices that share a price give it just what's chosen" {
+  radios = """
+    <label><input type=radio name=_ checked>ON</label><label><input type=radio name=_>OFF</label>
+    """
+  sizes = radios.replace("_", "size").replace("ON", "250g").replace("OFF", "1kg")
+  terms = radios.replace("_", "terms").replace("ON", "One-time").replace("OFF", "Subscribe")
+  price = "<p>$18</p>"
+  body = each("{price}{sizes}{terms}", "{sizes}{price}{terms}", "{sizes}{terms}{price}")
+  expect on_page(body) == ["250 g, one-time: $18.00"]
+  expect on_page("<div><p>250g $18</p>{terms}</div><div><p>1kg $55</p>{terms}</div>")
+    == ["250 g, one-time: $18.00", "1 kg, one-time: $55.00"]
+}
