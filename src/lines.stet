@@ -107,19 +107,55 @@ fn find_choices(html: Document) -> Map<Int, Bool> {
     for at in options { choices[at] = at == chosen }
   }
 
-  inputs = html.find_all(node => node.attribute("type") is "radio" | "checkbox")
-  for label in html.find_all(node => node.name == "label") {
-    target = html.nodes[label].attribute("for")
-    input = inputs.first_where(at => {
-      html.contains(label, at) or html.nodes[at].attributes.get("id") == target
-    }) else continue
-
+  for (label, input) in labeled_inputs(html) {
     for at in label..html.nodes[label].end {
       choices[at] = html.nodes[input].attributes.has("checked")
     }
   }
 
   choices
+}
+
+// Returns each label of a radio button or a checkbox, with that input.
+fn labeled_inputs(html: Document) -> List<(Int, Int)> {
+  inputs = html.find_all(node => node.attribute("type") is "radio" | "checkbox")
+  html.find_all(node => node.name == "label").filter_map(label => {
+    target = html.nodes[label].attribute("for")
+    input = try inputs.first_where(at => {
+      html.contains(label, at) or html.nodes[at].attributes.get("id") == target
+    })
+
+    (label, input)
+  })
+}
+
+// Returns the labels of the inputs that have one of `prices` among them and their alternatives.
+pub fn priced_labels(html: Document, prices: [Int]) -> List<Int> {
+  labeled = labeled_inputs(html)
+  labeled.filter_map(((label, input)) => {
+    group = labeled
+      .filter(other => other.0 == label or are_alternatives(html, input, other.1))
+      .map(other => other.0)
+    (start, end) = extent_of(html, label, group)
+    if prices.any(at => start <= at < end) { label } else { none }
+  })
+}
+
+fn are_alternatives(html: Document, input: Int, other: Int) -> Bool {
+  input != other
+    and [input, other].all(at => html.nodes[at].attribute("type") == "radio")
+    and html.nodes[input].attribute("name") == html.nodes[other].attribute("name")
+}
+
+// Returns the range of nodes from the first row to the last of the labels nearest to `label`.
+fn extent_of(html: Document, label: Int, group: [Int]) -> (Int, Int) {
+  var around = label
+  while around != root and html.those_in(around, group).size < 2 {
+    around = html.nodes[around].parent
+  }
+
+  [first, .., last] = html.those_in(around, group) else return (label, html.nodes[label].end)
+  (html.apart_from(last, first), html.nodes[html.apart_from(first, last)].end)
 }
 
 // Returns the option that a browser shows as chosen, if it shows just one.

@@ -143,10 +143,9 @@ fn Layout.names_variant(self, element: Int, stock: Wording) -> Bool {
 fn Layout.run_around(self, index: Int) -> List<Int> {
   var first = index, end = index + 1
   while first > 0 and @combine([index, first]).bags.is_empty() and @is_beside(first - 1, index) {
-    before = @lines[first - 1]
-    if is_choice(@content.html.nodes[before.block]) or not before.said().availabilities.is_empty() {
-      break
-    }
+    ends_picker = first >= 2
+      and @lines[first - 2..first].all(line => is_choice(@content.html.nodes[line.block]))
+    if ends_picker or not @lines[first - 1].said().availabilities.is_empty() { break }
 
     first -= 1
   }

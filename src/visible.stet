@@ -5,7 +5,7 @@ part details, notices, unpriced
 
 import ./description { Description, Listing, describe, describe_title }
 import ./document { Document, Node, root }
-import ./lines { Line, visible_lines }
+import ./lines { Line, priced_labels, visible_lines }
 import ./offer { normalize_code }
 import ./panels { MainContent }
 import ./tables { Cell, cells_in_row, cells_of, is_cell, is_table }
@@ -39,7 +39,8 @@ pub fn visible_listings(content: MainContent) -> List<Listing> {
   claim every listing in result { content.html.still_has(listing.at) }
 
   seen = without_idle_menus(content.html, visible_lines(content.html))
-  lines = with_group_labels(content.html, seen).map(line => classify(content, line))
+  plain = without_priced_choices(content.html, seen)
+  lines = with_group_labels(content.html, plain).map(line => classify(content, line))
   prices = lines.filter(line => line.role is :price).map(line => line.at)
   cells = Map.of(content.html.find_all(is_table), at => (at, cells_of(content.html, at)))
   var layout = Layout { content, lines, prices, tables: cells }
@@ -131,6 +132,21 @@ fn is_interval_option(html: Document, line: Line) -> Bool {
 
   menu = describe(html.spaced_text_in(html.nodes[line.block].parent))
   menu.prices.is_empty() and not menu.terms.has(:one_time)
+}
+
+// Where each radio button has its own price, its label describes that, chosen or not.
+fn without_priced_choices(html: Document, take lines: List<Line>) -> List<Line> {
+  claim every line in result { (old lines).any(seen => seen.at == line.at) }
+
+  if lines.all(line => line.is_selected is none) { return lines }
+
+  prices = lines.filter(line => role_of(html, line, describe(line.text)) is :price)
+  labels = priced_labels(html, prices.map(line => line.at))
+  for edit line in lines {
+    if labels.any(label => html.contains(label, line.at)) { line.is_selected = none }
+  }
+
+  lines
 }
 
 // In a menu with no prices, a group's label is part of each of its options. As a heading, it would
