@@ -63,3 +63,7 @@ test "a price is read the same whichever grind it's for" {
   expect said.prices == [Price { amount: 19, currency: "$" }]
   expect said.grinds == [grind]
 }
+
+test "a pack of bags isn't one bag" {
+  expect variant_of("250g (pack of 3)") == "3 x 250 g, one-time"
+}
