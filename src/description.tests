@@ -67,3 +67,27 @@ test "a price is read the same whichever grind it's for" {
 test "a pack of bags isn't one bag" {
   expect variant_of("250g (pack of 3)") == "3 x 250 g, one-time"
 }
+
+test "a count of bags is part of the size, however either is written" {
+  (weight, size) = each(("250g", "250 g"), ("12-oz", "12 oz"), ("1/2 lb", "0.5 lb"))
+  (number, count) = each(("2", 2), ("three", 3), ("12", 12))
+  pattern = each(
+    "N x W",
+    "W × N",
+    "W bag x N",
+    "N-pack W",
+    "W N pk",
+    "Kenya N pack - whole bean - W",
+    "W (pack of N)",
+    "Case of N, W bags",
+    "N bags of W",
+  )
+  said = describe("{pattern.replace("N", number).replace("W", weight)} $50")
+  expect "{said.variant().bag else panic("it has a size")}" == "{count} x {size}"
+  expect said.prices.size == 1
+}
+
+test "other numbers don't count bags" {
+  text = each("250g, only 3 bags left", "Pack of 250g", "Lot 2 250g pack", "250g $18 pack")
+  expect variant_of(text) == "250 g, one-time"
+}
