@@ -52,10 +52,14 @@ pub fn describe_detail(name: Str, value: Str) -> Description {
 fn read(text: Str, is_title: Bool) -> Description {
   (codes, wording) = split_codes(text)
   terms = terms_in(wording)
+  counts = terms.filter_map(term => if term is :pack(count, _) { count } else { none })
   var found = Description { codes }, sale_prices = List<Price>()
   for at, term in terms {
     match term {
+      :bag(bag) if bag.count == 1 and not counts.is_empty() =>
+        add_new(edit found.bags, counts.map(count => Bag { ..bag, count }))
       :bag(bag) => found.bags.push_unique(bag)
+      :pack(_, words) => if not terms.any(other => other is :bag(_)) { found.name.extend(words) }
       :price(price) => found.prices.push_unique(price)
       :sale_price(price) => sale_prices.push_unique(price)
       :grind(grind) => found.grinds.push_unique(grind)

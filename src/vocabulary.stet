@@ -5,6 +5,7 @@ import ./variant { Bag, Grind, Interval, Quantity, Unit }
 
 pub type Term =
   | bag(Bag)
+  | pack(Int, List<Text>)  // A count of bags that isn't next to their weight, and its words.
   | price(Price)
   | sale_price(Price)
   | grind(Grind)
@@ -24,6 +25,7 @@ pub fn terms_in(text: Str) -> List<Term> {
     rest = tokens[at..]
     (term, size) = read_price(tokens[after_grind..at], rest)
       else read_bag(rest)
+      else read_pack(rest)
       else read_interval(rest)
       else read_phrase(rest)
       else read_other(rest)
@@ -76,20 +78,47 @@ fn plain_number(token: Str, allows_three_places: Bool = false) -> Text {
 
 // Each reader returns the term that `tokens` begins with, and how many tokens it takes up.
 fn read_bag(tokens: [Text]) -> (Term, Int)? {
-  if tokens is [count, "x" | "×", ..] and weight(tokens[2..]) is some(bag) {
-    return (:bag(Bag { ..bag, count: try count.to_int() }), 4)
+  if tokens is [count, "x" | "×", ..] and weight(tokens[2..]) is some((bag, size)) {
+    return (:bag(Bag { ..bag, count: try count_named(count) }), size + 2)
   }
 
-  bag = weight(tokens) else return read_fraction(tokens)
-  if tokens is [_, _, "x" | "×", times, ..] and times.to_int() is some(count) {
-    return (:bag(Bag { ..bag, count }), 4)
+  if tokens is [count, "bags", "of", ..] and weight(tokens[3..]) is some((bag, size)) {
+    return (:bag(Bag { ..bag, count: try count_named(count) }), size + 3)
   }
 
-  (:bag(bag), 2)
+  (bag, size) = try weight(tokens)
+  end = if tokens[size..] is ["bag" | "bags", ..] { size + 1 } else { size }
+  if tokens[end..] is ["x" | "×", times, ..] and count_named(times) is some(count) {
+    return (:bag(Bag { ..bag, count }), end + 2)
+  }
+
+  (:bag(bag), size)
+}
+
+fn read_pack(tokens: [Text]) -> (Term, Int)? {
+  if tokens is [count, "pack" | "packs" | "pk", ..] {
+    return (:pack(try count_named(count), copy tokens[..2]), 2)
+  }
+
+  ["pack" | "case" | "box" | "set" | "bundle", "of", count, ..] = tokens else return none
+  if weight(tokens[2..]) is not none { return none }
+
+  (:pack(try count_named(count), copy tokens[..3]), 3)
+}
+
+fn count_named(word: Str) -> Int? {
+  match word {
+    "two" | "twin" => 2
+    "three" | "triple" => 3
+    "four" => 4
+    "six" => 6
+    "eight" => 8
+    else => word.to_int()
+  }
 }
 
 // Reads "1/2 lb" or "2 1/2 lb".
-fn read_fraction(tokens: [Text]) -> (Term, Int)? {
+fn fractional_weight(tokens: [Text]) -> (Bag, Int)? {
   (whole, start) = if tokens is [digit, _, "/", ..] and digit.size == 1 {
     (try digit.to_int(), 1)
   } else {
@@ -105,13 +134,13 @@ fn read_fraction(tokens: [Text]) -> (Term, Int)? {
   }
 
   quantity = Quantity.units(1000 * whole + 250 * quarters)
-  (:bag(Bag { quantity, unit: try unit_named(unit) }), start + 4)
+  (Bag { quantity, unit: try unit_named(unit) }, start + 4)
 }
 
-fn weight(tokens: [Text]) -> Bag? {
+fn weight(tokens: [Text]) -> (Bag, Int)? {
   [number, word, ..] = tokens else return none
-  unit = try unit_named(word)
-  Bag { quantity: try Quantity.read(plain_number(number, unit != :g)), unit }
+  unit = unit_named(word) else return fractional_weight(tokens)
+  (Bag { quantity: try Quantity.read(plain_number(number, unit != :g)), unit }, 2)
 }
 
 table unit_named(word: Str) -> Unit? {
@@ -201,15 +230,7 @@ fn read_interval(tokens: [Text]) -> (Term, Int)? {
 }
 
 pub fn interval_of(number: Str, period: Str) -> Interval? {
-  count = match number {
-    "two" | "other" => 2
-    "three" => 3
-    "four" => 4
-    "six" => 6
-    "eight" => 8
-    else => try number.to_int()
-  }
-
+  count = if number == "other" { 2 } else { try count_named(number) }
   if count < 1 { return none }
 
   match period.trim_suffix("s") {
