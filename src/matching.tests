@@ -49,3 +49,7 @@ test "a variant that's shown twice is compared in both places" {
   expect matched("250g", ["250g $1", "0.25 kg $2"]) == [1, 2]
   expect matched("SKU K 250g", ["250g $1", "SKU K 250g $2"]) == [1, 2]
 }
+
+test "a loosely converted size isn't compared with another" {
+  expect matched("SKU K 250g", ["SKU K 1kg (2 lb) $55"]) == []
+}
