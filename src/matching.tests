@@ -53,3 +53,12 @@ test "a variant that's shown twice is compared in both places" {
 test "a loosely converted size isn't compared with another" {
   expect matched("SKU K 250g", ["SKU K 1kg (2 lb) $55"]) == []
 }
+
+test "a code joins two wordings just if they have a size in common, or one names none" {
+  sizes = ["250g", "500g", "1kg"]
+  in_feed = sizes.filter(_ => each(false, true))
+  on_page = sizes.filter(_ => each(false, true))
+  may_be_one = in_feed.is_empty() or on_page.is_empty() or in_feed.any(size => on_page.has(size))
+  found = matched("SKU K {in_feed.join(" or ")}", ["SKU K {on_page.join(" or ")} $1"])
+  expect (in_feed, on_page, not found.is_empty()) == (in_feed, on_page, may_be_one)
+}
