@@ -48,7 +48,7 @@ The proofs cover runs that finish. They begin where wording has been read as siz
 
 **What's compared**
 - A subscription price is never compared with a one-time price, nor one grind or interval with another.
-- Two offers that both state a bag size are compared only if it's the same: exactly so in one system of units, and never more than 1.1% apart across them, as with 12 oz and 340 g. Within 0.9%, they're always the same size.
+- Two offers that both state a bag size are compared only if it's the same: exactly so in one system of units, and never more than 1.1% apart across them, as with 12 oz and 340 g. Within 0.9%, they're always the same size. One that names several sizes is never compared with a size that isn't among them.
 - A drop-down menu with nothing selected has its first option chosen that isn't disabled. That the price then takes that option's size is only tested.
 
 **Panels**

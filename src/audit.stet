@@ -210,7 +210,7 @@ fn match_on(wanted: Offer, pages: [Page], likeliest: [Int], codes: Codes) -> Out
   }
 
   coded = likeliest.flat_map(at => pages[at].offers.filter(offer => offer.shares_code(wanted)))
-  if not coded.is_empty() and coded.all(offer => differ_in_size(offer, wanted)) {
+  if not coded.is_empty() and coded.all(offer => offer.variant.differs_in_size(wanted.variant)) {
     prove if likeliest is [at] { is_code_of_other_size(wanted, pages[at].offers) }
     return :unmatched(:code_of_other_size(coded))
   }
@@ -233,10 +233,6 @@ fn match_on(wanted: Offer, pages: [Page], likeliest: [Int], codes: Codes) -> Out
   }
 
   :unmatched(:several_variants(rivals))
-}
-
-fn differ_in_size(a: Offer, b: Offer) -> Bool {
-  a.variant.bag is some(one) and b.variant.bag is some(other) and not one.is_same_size(other)
 }
 
 // A page and its microdata can disagree about a variant that the feed doesn't have.

@@ -188,7 +188,10 @@ pub fn Description.variant(self) -> Variant {
     else => none
   }
 
-  Variant { bag: if is_one_size { @bags.first() } else { none }, grind, terms: combine(@terms) }
+  terms = combine(@terms)
+  if is_one_size { return Variant { bag: @bags.first(), grind, terms } }
+
+  Variant { grind, terms, possible_bags: @bags }
 }
 
 fn combine(stated: [Terms]) -> Terms {

@@ -67,7 +67,12 @@ pub Interval is Shown {
 pub type Terms = one_time | subscription(Interval?) | unclear
 
 // A part is none if the source doesn't name just one.
-pub data Variant { bag: Bag? = none, grind: Grind? = none, terms: Terms = :one_time }
+pub data Variant {
+  bag: Bag? = none,
+  grind: Grind? = none,
+  terms: Terms = :one_time,
+  possible_bags: List<Bag> = [],  // The sizes that it names, if there are several.
+}
 
 pub Variant is Shown {
   fn text(self) -> Text {
@@ -92,9 +97,7 @@ pub fn Variant.interval(self) -> Interval? {
 pub fn Variant.is_compatible(self, other: Variant) -> Bool {
   claim result == may_be_same(self, other)
 
-  if @bag is some(mine) and other.bag is some(theirs) and not mine.is_same_size(theirs) {
-    return false
-  }
+  if @differs_in_size(other) { return false }
 
   if @grind is some(mine) and other.grind is some(theirs) and not mine.may_be(theirs) {
     return false
@@ -107,6 +110,20 @@ pub fn Variant.is_compatible(self, other: Variant) -> Bool {
   }
 }
 
+pub fn Variant.differs_in_size(self, other: Variant) -> Bool {
+  claim result == are_different_sizes(self, other)
+
+  if other.bag is some(bag) { return @rules_out(bag) }
+
+  not other.possible_bags.is_empty() and other.possible_bags.all(bag => @rules_out(bag))
+}
+
+fn Variant.rules_out(self, bag: Bag) -> Bool {
+  if @bag is some(own) { return not own.is_same_size(bag) }
+
+  not @possible_bags.is_empty() and not @possible_bags.any(own => own.is_same_size(bag))
+}
+
 pub spec fn may_be_same(a: Variant, b: Variant) -> Bool {
   are_both_subscriptions = a.terms is :subscription(_) and b.terms is :subscription(_)
   (are_both_subscriptions or (a.terms is :one_time and b.terms is :one_time))
@@ -115,8 +132,19 @@ pub spec fn may_be_same(a: Variant, b: Variant) -> Bool {
       or are_different_intervals(a, b))
 }
 
+// Each names a size or several, and none that the other does.
 pub spec fn are_different_sizes(a: Variant, b: Variant) -> Bool {
-  a.bag is some(one) and b.bag is some(other) and not one.is_same_size(other)
+  match (a.bag, b.bag) {
+    (some(one), some(other)) => not one.is_same_size(other)
+    (some(one), none) => is_none_of(one, b.possible_bags)
+    (none, some(other)) => is_none_of(other, a.possible_bags)
+    (none, none) => a.possible_bags.size > 0
+      and every one in a.possible_bags { is_none_of(one, b.possible_bags) }
+  }
+}
+
+spec fn is_none_of(bag: Bag, others: [Bag]) -> Bool {
+  others.size > 0 and every other in others { not bag.is_same_size(other) }
 }
 
 spec fn are_different_grinds(a: Variant, b: Variant) -> Bool {
