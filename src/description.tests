@@ -91,3 +91,7 @@ test "other numbers don't count bags" {
   text = each("250g, only 3 bags left", "Pack of 250g", "Lot 2 250g pack", "250g $18 pack")
   expect variant_of(text) == "250 g, one-time"
 }
+
+test "a range of intervals is a subscription" {
+  expect variant_of("250g $16 every 2-4 weeks") == "250 g, subscription"
+}
