@@ -118,3 +118,13 @@ test "each of schema.org's availabilities" {
       == ["no size, one-time: 18.00 {label}"]
   }
 }
+
+test "an offer's description can say how often, unless it's a sentence" {
+  for (description, terms) in [
+    ("Monthly subscription", "subscription every month"),
+    ("Our subscribers love it", "one-time"),
+  ] {
+    expect claimed(kenya([offer_at("16", [meta("description", description)])]))
+      == ["no size, {terms}: 16.00"]
+  }
+}

@@ -95,3 +95,24 @@ test "other numbers don't count bags" {
 test "a range of intervals is a subscription" {
   expect variant_of("250g $16 every 2-4 weeks") == "250 g, subscription"
 }
+
+test "wording that says how often is a subscription, with no interval but the one that it gives" {
+  numbers = "one two three four five six seven eight nine ten eleven twelve".words().list()
+  count = each(2..=12)
+  for written in ["{numbers[count - 1]} weeks", "{count}th week", "{count} wks"] {
+    expect variant_of("250g $16 every {written}") == "250 g, subscription every {count} weeks"
+  }
+
+  for between in ["-", " – ", " to ", " or ", "/", ", 13 or "] {
+    expect variant_of("250g $16 every {count}{between}14 weeks") == "250 g, subscription"
+  }
+
+  for vague in ["bi-monthly", "bimonthly", "twice monthly", "twice a month", "auto-delivery"] {
+    expect variant_of("250g $16 {vague}") == "250 g, subscription"
+  }
+
+  expect variant_of("250g $16 every second week") == "250 g, subscription every 2 weeks"
+  expect variant_of("250g $16 a month") == "250 g, subscription every month"
+  expect variant_of("250g $16 yearly") == "250 g, subscription every 12 months"
+  expect variant_of("250g $18 each, keeps for a month") == "250 g, one-time"
+}
