@@ -29,6 +29,8 @@ pub fn annotated_listings(content: MainContent) -> List<Listing> {
       }
 
       description.inherit(Description { terms: describe(items.text(offer, "category")).terms })
+      summary = describe(items.text(offer, "description"))
+      if summary.is_label() { description.inherit(Description { terms: summary.terms }) }
       if content.html.closest(offer, node => has_type(node, "AggregateOffer")) is some(aggregate) {
         description.inherit(Description {
           ..describe_item(items, aggregate, content.name),

@@ -26,7 +26,7 @@ pub fn terms_in(text: Str) -> List<Term> {
     (term, size) = read_price(tokens[after_grind..at], rest)
       else read_bag(rest)
       else read_pack(rest)
-      else read_interval(rest)
+      else read_interval(rest, follows_price: terms.last() is some(:price(_) | :sale_price(_)))
       else read_phrase(rest)
       else read_other(rest)
     terms.push(term)
@@ -108,11 +108,18 @@ fn read_pack(tokens: [Text]) -> (Term, Int)? {
 
 fn count_named(word: Str) -> Int? {
   match word {
-    "two" | "twin" => 2
-    "three" | "triple" => 3
-    "four" => 4
+    "one" => 1
+    "two" | "second" | "twin" => 2
+    "three" | "third" | "triple" => 3
+    "four" | "fourth" => 4
+    "five" => 5
     "six" => 6
+    "seven" => 7
     "eight" => 8
+    "nine" => 9
+    "ten" => 10
+    "eleven" => 11
+    "twelve" => 12
     else => word.to_int()
   }
 }
@@ -223,10 +230,27 @@ fn is_currency_code(token: Str) -> Bool {
     | "eur" | "chf" | "dkk" | "nok" | "sek" | "isk" | "pln" | "czk" | "jpy" | "cny" | "zar"
 }
 
-fn read_interval(tokens: [Text]) -> (Term, Int)? {
-  ["every" | "each" | "per" | "/", next, ..] = tokens else return none
-  if interval_of("1", next) is some(interval) { return (:interval(interval), 2) }
-  (:interval(try interval_of(next, try tokens.get(2))), 3)
+fn read_interval(tokens: [Text], follows_price: Bool) -> (Term, Int)? {
+  opens = tokens[0] is "every" | "each" | "per" | "/" or (follows_price and tokens[0] == "a")
+  if not opens { return none }
+
+  at = 1 + try tokens[1..].find_where(token => not is_part_of_count(token))
+  period = tokens[at]
+  term: Term = match tokens[1..at] {
+    [] => :interval(try interval_of("1", period))
+    [count] | [count, "nd" | "rd" | "th"] => :interval(try interval_of(count, period))
+
+    // "Every 2-4 weeks" names no one interval, but isn't a one-time purchase either.
+    _ if tokens[0] == "every" and interval_of("1", period) is not none => :subscription
+    else => return none
+  }
+
+  (term, at + 1)
+}
+
+fn is_part_of_count(token: Str) -> Bool {
+  count_named(token) is not none
+    or token is "other" | "few" | "nd" | "rd" | "th" | "or" | "to" | "," | "/" | "-" | "–"
 }
 
 pub fn interval_of(number: Str, period: Str) -> Interval? {
@@ -273,11 +297,13 @@ fn meaning_of(phrase: Str) -> Term? {
     "one time" | "onetime" | "one off" | "once" | "single purchase" | "no subscription"
       | "without subscription" | "without a subscription" | "non subscribers" => :one_time
     "subscription" | "subscriptions" | "subscribe" | "subscriber" | "subscribers" | "recurring"
-      | "autoship" | "auto ship" => :subscription
+      | "autoship" | "auto ship" | "auto delivery" | "repeat delivery" | "subscribed" | "bimonthly"
+      | "bi monthly" | "semi monthly" | "twice monthly" | "twice a month" => :subscription
     "weekly" | "once a week" => :interval(:days(7))
     "fortnightly" | "biweekly" | "bi weekly" => :interval(:days(14))
     "monthly" | "once a month" => :interval(:months(1))
     "quarterly" => :interval(:months(3))
+    "yearly" => :interval(:months(12))
     "in stock" | "low stock" | "available now" => :availability(:in_stock)
     "out of stock" | "sold out" | "not in stock" | "unavailable" | "not available" | "discontinued"
       | "no longer available" | "when in stock" | "when back in stock" | "back in stock soon" =>
