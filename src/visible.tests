@@ -202,3 +202,8 @@ test "a price's own line, row and column give its grind, whatever they're called
   )
   expect shown(body) == ["250 g, medium, one-time: $18.00"]
 }
+
+test "a heading with an amount still gives its terms" {
+  expect shown("<h2>Subscribe and get $5 credit</h2><ul><li>250g $16<li>1kg $50</ul>")
+    == ["250 g, subscription: $16.00", "1 kg, subscription: $50.00"]
+}
