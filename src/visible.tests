@@ -207,3 +207,11 @@ test "a heading with an amount still gives its terms" {
   expect shown("<h2>Subscribe and get $5 credit</h2><ul><li>250g $16<li>1kg $50</ul>")
     == ["250 g, subscription: $16.00", "1 kg, subscription: $50.00"]
 }
+
+test "an amount changes nothing in wording that leads up to prices" {
+  frame = each("<h2>_</h2>", "<legend>_</legend>", "<summary>_</summary>", "<p>_:</p>")
+  (first, second) = each(("Subscribe", "Buy once"), ("Buy once", "Subscribe"))
+  body = "{frame.replace("_", "{first} and get AMOUNT credit")}<p>250g $16<p>1kg $50</p>"
+    + "{frame.replace("_", "{second} and get AMOUNT credit")}<p>500g $30<p>2kg $90</p>"
+  expect shown(body.replace("AMOUNT", each("$5", "5 €"))) == shown(body.replace("AMOUNT", "some"))
+}
