@@ -181,7 +181,7 @@ fn role_of(html: Document, line: Line, said: Description) -> Role {
       or block.name is "td" | "dd" | "option"
       or (block.name is "li" | "label" and not (said.grinds.is_empty() and said.terms.is_empty()))
       or elements.any(at => html.nodes[at].is_marked(["price"]))
-    return if is_offer { :price } else { :prose }
+    if is_offer { return :price }
   }
 
   if block.heading_level() is some(level) { return :heading(level) }
