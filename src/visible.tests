@@ -215,3 +215,8 @@ test "an amount changes nothing in wording that leads up to prices" {
     + "{frame.replace("_", "{second} and get AMOUNT credit")}<p>500g $30<p>2kg $90</p>"
   expect shown(body.replace("AMOUNT", each("$5", "5 €"))) == shown(body.replace("AMOUNT", "some"))
 }
+
+test "how often a coffee is roasted isn't a subscription" {
+  expect shown("<div><p>250g $18</p><p>Roasted weekly in Leeds.</p></div>")
+    == ["250 g, one-time: $18.00"]
+}
