@@ -220,3 +220,36 @@ test "how often a coffee is roasted isn't a subscription" {
   expect shown("<div><p>250g $18</p><p>Roasted weekly in Leeds.</p></div>")
     == ["250 g, one-time: $18.00"]
 }
+
+test "a roasting schedule or a recipe changes no offer, wherever it is" {
+  often = each("weekly", "every week", "every 2 days")
+  remarks = detail_layouts(each("Roasting", "Roasted"), often)
+    + detail_layouts("Brewing", "15 g")
+    + [
+      "<h4>Roasted fresh {often}</h4>",
+      "<p>We roast {often} in Leeds.</p>",
+      "<p>Roasting: {often}</p>",
+      "<p>A coffee to drink every day.</p>",
+      "<p>We brew 15 g to a cup.</p>",
+      "<p>Use 300 g of water.</p>",
+    ]
+  (before, after) = each(
+    ("", "<ul><li>250g $18<li>1kg $60</ul>"),
+    ("<div><p>$18</p>", "</div>"),
+    ("<h2>Subscribe</h2>", "<p>250g $16"),
+    ("", "<p>250g monthly $16"),
+  )
+  for remark in remarks {
+    expect (remark, shown("{before}{remark}{after}")) == (remark, shown("{before}{after}"))
+  }
+}
+
+test "a size or an interval that only follows talk of the roast still counts" {
+  body = each(
+    "<h2>Signature Roast</h2><p>Monthly<p>250g<p>$16",
+    "<h2>Signature Roast</h2><p>250g<p>Monthly<p>$16",
+    "<div><p>$16<p>A 250g bag to brew, roasted and delivered monthly.</div>",
+    "<p>250g of freshly roasted coffee every month $16",
+  )
+  expect shown(body) == ["250 g, subscription every month: $16.00"]
+}
