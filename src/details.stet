@@ -23,7 +23,7 @@ fn is_bare_name(text: Str, coffee: [Text]) -> Bool {
 
 fn is_telling(word: Str) -> Bool {
   word is "light" | "dark" | "omni" | "french" | "italian" | "full" | "bright" | "mild" | "low"
-    | "high" | "fresh" | "freshly" | "hand" | "we" | "is" | "to" | "in" | "by"
+    | "high" | "fresh" | "freshly" | "hand" | "regularly" | "we" | "is" | "to" | "in" | "by"
 }
 
 // Whether a line begins the detail that does give the grind.
@@ -32,7 +32,15 @@ fn asks_for_grind(text: Str) -> Bool {
   name.lower_ascii().contains("grind") and describe(name).grinds.is_empty()
 }
 
-// Takes the grinds out of the values of details. A price's own line and row are left as they are.
+// Whether a sentence's weights are of what goes into a cup.
+fn is_recipe(text: Str) -> Bool {
+  terms = terms_in(text)
+  terms.any(term => term is :word("brew" | "brewing" | "dose" | "water" | "recipe" | "ratio"))
+    and not terms.any(term => term is :filler("bag" | "bags") | :availability(_))
+}
+
+// Takes the grinds out of the values of details, and a roasting schedule's interval and a recipe's
+// weights. A price's own line and row are left as they are.
 fn Layout.ignore_details(edit self) {
   for index in 0..@lines.size {
     line = @lines[index]
@@ -43,8 +51,16 @@ fn Layout.ignore_details(edit self) {
     values = if is_name { @value_after(index) + @values_below(line) } else { [] }
     kept = describe(rest).grinds
     @lines[index].description.grinds.retain(grind => kept.has(grind))
+    name = describe(line.text).name
     for edit other in @lines {
-      if other.role is not :price and values.has(other.at) { other.description.grinds = [] }
+      if other.role is :price or not values.has(other.at) { continue }
+
+      other.description.grinds = []
+      if name is ["roasting" | "roasted"] | ["roast" | "roasting", "schedule"] {
+        other.description.terms.retain(terms => terms is not :subscription(some(_)))
+      }
+
+      if name is ["brewing"] { other.description.bags = [] }
     }
   }
 }

@@ -92,6 +92,9 @@ fn classify(content: MainContent, line: Line) -> Wording {
   }
 
   if description.name.has("newsletter") { description.terms = [] }
+  if role is :prose and not description.bags.is_empty() and is_recipe(line.text) {
+    description.bags = []
+  }
 
   Wording {
     at: line.at,

@@ -26,6 +26,7 @@ pub fn terms_in(text: Str) -> List<Term> {
     (term, size) = read_price(tokens[after_grind..at], rest)
       else read_bag(rest)
       else read_pack(rest)
+      else read_habit(rest)
       else read_interval(rest, follows_price: terms.last() is some(:price(_) | :sale_price(_)))
       else read_phrase(rest)
       else read_other(rest)
@@ -228,6 +229,23 @@ fn currency_named(token: Str) -> Text? {
 fn is_currency_code(token: Str) -> Bool {
   token is "usd" | "cad" | "aud" | "nzd" | "sgd" | "hkd" | "twd" | "mxn" | "cop" | "clp" | "gbp"
     | "eur" | "chf" | "dkk" | "nok" | "sek" | "isk" | "pln" | "czk" | "jpy" | "cny" | "zar"
+}
+
+// "Roasted fresh weekly" and "every day" aren't about deliveries.
+fn read_habit(tokens: [Text]) -> (Term, Int)? {
+  if tokens is ["every" | "each", "day", ..] { return (:word("everyday"), 2) }
+
+  start = match tokens {
+    ["roasted" | "roasting", ..] => 1
+    ["we", "roast", ..] => 2
+    else => return none
+  }
+
+  at = start + try tokens[start..].find_where(token => token is not ":" | "fresh" | "freshly")
+  (:interval(_), size) = try (read_interval(tokens[at..], follows_price: false)
+      else read_phrase(tokens[at..]))
+    else return none
+  (:word("regularly"), at + size)
 }
 
 fn read_interval(tokens: [Text], follows_price: Bool) -> (Term, Int)? {
