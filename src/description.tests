@@ -116,3 +116,7 @@ test "wording that says how often is a subscription, with no interval but the on
   expect variant_of("250g $16 yearly") == "250 g, subscription every 12 months"
   expect variant_of("250g $18 each, keeps for a month") == "250 g, one-time"
 }
+
+test "a bag that's no longer in stock is out of stock" {
+  expect describe("250g $18, no longer in stock").availabilities == [:out_of_stock]
+}
