@@ -120,3 +120,32 @@ test "wording that says how often is a subscription, with no interval but the on
 test "a bag that's no longer in stock is out of stock" {
   expect describe("250g $18, no longer in stock").availabilities == [:out_of_stock]
 }
+
+fn expect_stock(text: Str, expected: [Availability]) {
+  said = describe("250g $18, {text}")
+  expect (text, said.availabilities[..], said.variant().terms) == (text, expected, :one_time)
+}
+
+test "stock that's denied or only promised isn't taken at its word" {
+  for denial in ["not", "isn't", "aren’t", "no longer", "none", "0", "when it's", "will be"] {
+    for adverb in ["", "currently", "yet", "back"] {
+      expect_stock("{denial} {adverb} in stock", [:out_of_stock])
+    }
+  }
+
+  for date in ["in March", "on 5 May", "next week", "on Friday", "in 2 weeks", "shortly"] {
+    expect_stock("back in stock {date}", [:out_of_stock])
+  }
+
+  for degree in ["almost", "nearly", "not"] {
+    for phrase in ["sold out", "out of stock"] { expect_stock("{degree} {phrase}", [:in_stock]) }
+  }
+
+  for text in ["back in stock!", "10 in stock", "not ground, in stock", "in stock, ships Friday"] {
+    expect_stock(text, [:in_stock])
+  }
+
+  for text in ["pickup currently unavailable", "not available for subscription"] {
+    expect_stock(text, [])
+  }
+}
