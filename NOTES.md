@@ -55,5 +55,5 @@
 
 ### Comparing
 - Prices have to agree to the cent, and are never converted. "$" agrees with any of the common dollars.
-- Availability is in stock, out of stock, preorder or backorder. A page or microdata that states none contradicts nothing, and "Add to cart" states none.
+- Availability is in stock, out of stock, preorder or backorder. A page or microdata that states none contradicts nothing, and "Add to cart" states none. "Back in stock in March" is out of stock, and "Almost sold out" is in stock.
 - A source that gives one variant twice is also compared with itself.

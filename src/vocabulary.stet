@@ -28,6 +28,7 @@ pub fn terms_in(text: Str) -> List<Term> {
       else read_pack(rest)
       else read_habit(rest)
       else read_interval(rest, follows_price: terms.last() is some(:price(_) | :sale_price(_)))
+      else read_qualified_stock(rest)
       else read_phrase(rest)
       else read_other(rest)
     terms.push(term)
@@ -285,6 +286,46 @@ pub fn interval_of(number: Str, period: Str) -> Interval? {
   }
 }
 
+// Reads a phrase about stock that the words around it turn into something else.
+fn read_qualified_stock(tokens: [Text]) -> (Term, Int)? {
+  if tokens is ["back", "in", "stock", ..] {
+    date = try tokens[3..].find_where(token => not is_before_date(token))
+    return if is_date(tokens[3 + date]) { (:availability(:out_of_stock), 4 + date) } else { none }
+  }
+
+  first = tokens[0]
+  is_denial = first is "not" | "no" | "none" | "0" | "isn" | "aren" | "when" | "once" | "will"
+  is_degree = first is "almost" | "nearly" | "not"
+  if not (is_denial or is_degree or first == "pickup") { return none }
+
+  at = 1 + try tokens[1..].find_where(token => not is_before_stock(token))
+  match tokens[at..] {
+    ["in", "stock", ..] if is_denial => (:availability(:out_of_stock), at + 2)
+    ["sold", "out", ..] if is_degree => (:availability(:in_stock), at + 2)
+    ["out", "of", "stock", ..] if is_degree => (:availability(:in_stock), at + 3)
+    ["available", "for" | "on", "subscription", ..] if first == "not" => (:one_time, at + 3)
+    ["available", ..] if first == "not" => (:availability(:out_of_stock), at + 1)
+    ["unavailable", ..] if first == "pickup" => (:word(first), at + 1)
+    else => none
+  }
+}
+
+fn is_before_stock(token: Str) -> Bool {
+  token is "'" | "’" | "t" | "s" | "it" | "this" | "is" | "be" | "longer" | "currently" | "yet"
+    | "back"
+}
+
+fn is_before_date(token: Str) -> Bool {
+  is_number(token) or token is "in" | "on" | "by" | "next" | "st" | "nd" | "rd" | "th"
+}
+
+fn is_date(token: Str) -> Bool {
+  interval_of("1", token) is not none
+    or token is "soon" | "shortly" | "tomorrow" | "monday" | "tuesday" | "wednesday" | "thursday"
+      | "friday" | "saturday" | "sunday" | "january" | "february" | "march" | "april" | "may"
+      | "june" | "july" | "august" | "september" | "october" | "november" | "december"
+}
+
 fn read_phrase(tokens: [Text]) -> (Term, Int)? {
   for size in reverse 1..min(tokens.size, longest_phrase) + 1 {
     if meaning_of(tokens[..size].join(" ")) is some(term) { return (term, size) }
@@ -323,9 +364,8 @@ fn meaning_of(phrase: Str) -> Term? {
     "quarterly" => :interval(:months(3))
     "yearly" => :interval(:months(12))
     "in stock" | "low stock" | "available now" => :availability(:in_stock)
-    "out of stock" | "sold out" | "not in stock" | "unavailable" | "not available" | "discontinued"
-      | "no longer available" | "when in stock" | "when back in stock" | "back in stock soon" =>
-        :availability(:out_of_stock)
+    "out of stock" | "sold out" | "soldout" | "unavailable" | "not available" | "discontinued"
+      | "no longer available" => :availability(:out_of_stock)
     "pre order" | "preorder" => :availability(:preorder)
     "back order" | "backorder" | "backordered" => :availability(:backorder)
     "a" | "and" | "at" | "for" | "of" | "on" | "or" | "per" | "the" | "with" | "your" | "each"
