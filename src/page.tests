@@ -501,3 +501,8 @@ test "choices that share a price give it just what's chosen" {
   expect on_page("<div><p>250g $18</p>{terms}</div><div><p>1kg $55</p>{terms}</div>")
     == ["250 g, one-time: $18.00", "1 kg, one-time: $55.00"]
 }
+
+test "a bag that's temporarily out of stock is out of stock" {
+  expect on_page("<p>250g $18</p><p>Temporarily out of stock</p>")
+    == ["250 g, one-time: $18.00 out of stock"]
+}
