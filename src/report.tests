@@ -140,3 +140,26 @@ test "a grind that's in stock still has the price of its size" {
   expect headlines_for(body, ["250g whole bean $19", "250g filter $18"])
     == [differs("250 g, filter, one-time", "price")]
 }
+
+test "a page that says it's sold out never passes against a feed that has it all in stock" {
+  wording = each(
+    "Sold out",
+    "Currently unavailable",
+    "Sorry, this product is out of stock at the moment.",
+    "Kenya is sold out",
+    "Unfortunately the 250g bag is sold out at the moment.",
+    "$18 Sold out",
+  )
+  notice = each("<p>_</p>", "<form><button disabled>_</button></form>").replace("_", wording)
+  for prices in [
+    "<p>250g $18</p>",
+    "<ul><li>250g $18<li>1kg $55</ul>",
+    "<select><option>250g $18<option>1kg $55</select>",
+    "<table><tr><td>250g<td>$18<tr><td>1kg<td>$55</table>",
+  ] {
+    for body in ["{notice}{prices}", "{prices}{notice}", "{prices}<h2>Order</h2>{notice}"] {
+      found = headlines_for(body, ["250g $18 in stock"])
+      expect (body, found.any(finding => not finding.contains("not found in"))) == (body, true)
+    }
+  }
+}
