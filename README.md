@@ -65,7 +65,7 @@ The proofs cover runs that finish. They begin where wording has been read as siz
 - A source is named exactly when it stands alone: the other two both give the same answer, and one of its offers differs from all of theirs.
 
 **Reporting**
-- Every price that's found on a page or in its microdata becomes an offer with that price and stock, or is listed under "Not compared". The exception is one with no size or code that repeats another's price. A feed item whose price or availability can't be read is listed too.
+- Every price that's found on a page or in its microdata becomes an offer with that price and stock, or is listed under "Not compared". The exception is one with no size or code that repeats another's price and stock, where "In stock" repeats one that states none. A feed item whose price or availability can't be read is listed too.
 - Every disagreement, unmatched item, entry for "Not compared" and variant that a source leaves out is printed.
 - Unless the run stops with 2, the exit code is 1 if there's one of the first three, and 0 if there's none.
 

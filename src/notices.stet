@@ -79,13 +79,24 @@ fn Layout.is_statement(self, line: Wording) -> Bool {
   at = terms.find_where(term => term is :availability(_)) else return line.said().is_label()
   is_plain = terms[..at].all(term => {
     :word(word) = term else return true
-    word is "is" | "are" | "currently" | "temporarily" | "sorry" | "our" | "this"
-      or @content.name.has(word)
+    is_plain_word(word, @content.name)
   })
 
   is_plain
     and (terms.any(term => term is :word("is" | "are" | "currently" | "until"))
       or terms.get(at + 1) is not some(:word(_)))
+}
+
+fn is_plain_word(word: Str, coffee: [Text]) -> Bool {
+  coffee.has(word)
+    or word is "is" | "are" | "currently" | "temporarily" | "sorry" | "unfortunately" | "our"
+      | "this" | "product" | "item" | "moment"
+}
+
+// "Sorry, this coffee is sold out" says no more than the label "Sold out".
+fn is_about_whole_coffee(said: Description, coffee: [Text]) -> Bool {
+  not (said.availabilities.is_empty() or said.names_variant())
+    and said.name.all(word => is_plain_word(word, coffee))
 }
 
 // Returns the lines of an element that may say what `stock` is about, so not its menus or tables.

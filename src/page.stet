@@ -92,6 +92,7 @@ spec fn have_same_values(listings: [Listing], others: [Listing]) -> Bool {
 }
 
 // A listing may be left out only if it has no size or code, and repeats the price of one that does.
+// Any stock that it states has to be that one's too, which is taken to be in stock if it has none.
 spec fn Page.accounts_for_all(self, html: Document, source: Source, listings: [Listing]) -> Bool {
   every listing in listings {
     @accounts_for(html, source, listing) or is_headline(listing, listings)
@@ -100,7 +101,12 @@ spec fn Page.accounts_for_all(self, html: Document, source: Source, listings: [L
 
 spec fn is_headline(listing: Listing, listings: [Listing]) -> Bool {
   is_anonymous(listing.description) and any other in listings {
-    other.description.prices == listing.description.prices and not is_anonymous(other.description)
+    stock = other.description.availabilities
+    other.description.prices == listing.description.prices
+      and not is_anonymous(other.description)
+      and every stated in listing.description.availabilities {
+        stock.has(stated) or (stock.is_empty() and stated == :in_stock)
+      }
   }
 }
 
@@ -228,12 +234,15 @@ fn Page.add(edit self, html: Document, source: Source, listings: [Listing]) {
   for listing in listings {
     // A price at the top of a page just repeats that of one of its variants.
     said = listing.description
-    is_repeat = is_anonymous(said)
-      and listings.any(
-        other => other.description.prices == said.prices and not is_anonymous(other.description)
-      )
+    is_repeat = is_anonymous(said) and listings.any(other => repeats(said, other.description))
     if not is_repeat { @add_one(html, source, listing, listings) }
   }
+}
+
+fn repeats(headline: Description, other: Description) -> Bool {
+  other.prices == headline.prices
+    and not is_anonymous(other)
+    and headline.availabilities.all(stock => stock == (other.availabilities.first() else :in_stock))
 }
 
 fn Page.add_one(edit self, html: Document, source: Source, listing: Listing, listings: [Listing]) {
@@ -344,7 +353,11 @@ fn obstacle(said: Description) -> Text? {
     return "one line has several prices, and it's unclear which is which"
   }
 
-  if is_anonymous(said) { return "this price has no code, and no one bag size" }
+  if is_anonymous(said) {
+    what = if said.prices.is_empty() { "offer" } else { "price" }
+    return "this {what} has no code, and no one bag size"
+  }
+
   if said.variant().terms is :unclear { return "this price may or may not be for a subscription" }
 
   none

@@ -43,7 +43,26 @@ fn Layout.all_listings(self) -> List<Listing> {
     if not is_repeat { listings.push(listing) }
   }
 
-  listings.sorted_by(listing => listing.at)
+  listings
+}
+
+// Returns a listing for each bare "Sold out" that has made nothing near it sold out.
+fn Layout.stray_badges(self, listings: [Listing]) -> List<Listing> {
+  claim every listing in result { @content.html.still_has(listing.at) }
+
+  sold_out = listings.filter(listing => listing.description.availabilities.has(:out_of_stock))
+  badges = @lines.filter(line => {
+    line.description == Description { availabilities: [:out_of_stock] }
+      and not @prices.is_empty()
+      and not sold_out.any(listing => @content.html.contains(@owner_of(line), listing.at))
+      and not @lines_in(@branch_of(line)).any(other => @heads_another_coffee(other))
+  })
+
+  badges.map(line => Listing { at: line.at, description: line.description })
+}
+
+fn Layout.heads_another_coffee(self, line: Wording) -> Bool {
+  line.role is :heading(2..=6) and @content.heads_another_coffee(line.text)
 }
 
 // Returns the layout with the wording of all but the `kept` notices left blank.
@@ -69,10 +88,7 @@ fn Layout.describes_price(self, notice: Notice, prices: [Reading]) -> Bool {
   if prices.any(price => notice.gives_size(price)) { return true }
 
   // Another coffee's card mustn't make this one look sold out.
-  is_named = notice.lines.any(index => {
-    @lines[index].role is :heading(2..=6) and @content.heads_another_coffee(@lines[index].text)
-  })
-
+  is_named = notice.lines.any(index => @heads_another_coffee(@lines[index]))
   if is_named and notice.said.availabilities.has(:out_of_stock) { return false }
 
   varied = prices.filter(price => notice.fits(price) and notice.varies(price))

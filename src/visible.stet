@@ -45,7 +45,9 @@ pub fn visible_listings(content: MainContent) -> List<Listing> {
   cells = Map.of(content.html.find_all(is_table), at => (at, cells_of(content.html, at)))
   var layout = Layout { content, lines, prices, tables: cells }
   layout.ignore_details()
-  layout.all_listings()
+  var listings = layout.all_listings()
+  listings.append(layout.stray_badges(listings))
+  listings.sorted_by(listing => listing.at)
 }
 
 // Returns a listing for each of `prices`.
@@ -82,6 +84,7 @@ fn classify(content: MainContent, line: Line) -> Wording {
   is_title = line.block == content.title
   var description = if is_title { describe_title(line.text) } else { describe(line.text) }
   if description.name == content.name { description.name = [] }
+  if is_about_whole_coffee(description, content.name) { description.name = [] }
   role = role_of(content.html, line, description)
 
   // A page's price is for the chosen size and terms, but for any of the grinds on its menu.
