@@ -48,3 +48,8 @@ test "the logo isn't the coffee's name" {
   html = Document.from_html("<header><h1>Hilltop</h1></header><h1>Kenya AA 250g</h1>")
   expect without_panels(html).name == ["kenya", "aa"]
 }
+
+test "a panel's cards may have headings of its own rank" {
+  panel = "<h3>You may also like</h3><h3>Peru</h3><p>1kg $7</p><h3>Brazil</h3><p>1kg $8</p>"
+  expect text_left("<h1>Kenya </h1>{panel}<h3>Sizes</h3> $18") == "Kenya Sizes $18"
+}
