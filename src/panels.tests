@@ -53,3 +53,32 @@ test "a panel's cards may have headings of its own rank" {
   panel = "<h3>You may also like</h3><h3>Peru</h3><p>1kg $7</p><h3>Brazil</h3><p>1kg $8</p>"
   expect text_left("<h1>Kenya </h1>{panel}<h3>Sizes</h3> $18") == "Kenya Sizes $18"
 }
+
+test "no price is left of a panel, however it's headed and laid out" {
+  heading = each(
+    "<h2>You may also like</h2>",
+    "<h2>Customers also purchased</h2>",
+    "<h2>You might be interested in</h2>",
+    "<h2>Recommendations</h2>",
+    "<h2>Other products</h2>",
+    "<div>You may also&nbsp;like</div>",
+    "<div>You may also like these coffees</div>",
+  )
+  header = each(
+    "_",
+    "<div>_<p>Free shipping above $40</div>",
+    "<div><p>Hand picked</p>_<p>See all</div>",
+    "<div><div><p>Hand picked</p>_</div><a href=/all>See all</a></div>",
+  )
+  for cards in ["<ul><li>Peru 1kg $7</ul>", "<h2>Peru</h2><p>1kg $7<h2>Brazil</h2><p>1kg $7</p>"] {
+    panel = header.replace("_", heading) + cards
+    for rest in ["{panel}", "<div>{panel}</div>"] {
+      left = text_left("<h1>Kenya</h1><p>250g $18</p>{rest}")
+      expect (rest, left.contains("$18"), left.contains("$7")) == (rest, true, false)
+    }
+  }
+
+  for mark in ["relatedItems", "recentlyViewed", "youMayAlsoLike", "recommended-items"] {
+    expect text_left("<h1>Kenya</h1><div class={mark}>1kg $7</div>") == "Kenya"
+  }
+}
