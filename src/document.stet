@@ -134,7 +134,10 @@ pub fn Document.is_erased(self, at: Int) -> Bool { @nodes[at].name == "#erased" 
 // Whether a class or the id has one of `words` in it, as "product__sale-price" has "sale price".
 // A class such as "has-sale-price" describes something else, and doesn't count.
 pub fn Node.is_marked(self, words: [Str]) -> Bool {
-  names = "{@attribute("class")} {@attribute("id")}".lower_ascii()
+  written = "{@attribute("class")} {@attribute("id")}"
+  var names = written.lower_ascii()
+  if names != written { names.add(" {hyphenate(written)}") }
+
   names.words().any(name => {
     spaced = " {name.replace("_", " ").replace("-", " ")} "
     words.any(word => {
@@ -142,6 +145,18 @@ pub fn Node.is_marked(self, words: [Str]) -> Bool {
       not before.words().any(each => each is "has" | "with" | "no")
     })
   })
+}
+
+// Writes relatedItems as related-items.
+fn hyphenate(name: Str) -> Text {
+  var hyphenated = "", follows_lower = false
+  for char in name.chars {
+    if follows_lower and char is 'A'..='Z' { hyphenated.push('-') }
+    hyphenated.push_char(char.lower_ascii())
+    follows_lower = char is 'a'..='z'
+  }
+
+  hyphenated
 }
 
 // A missing attribute reads as empty.

@@ -1,5 +1,6 @@
 // Erases the parts of a page that sell other products. Both the visible offers and the microdata
 // are read from what's left, so neither reader can reach a panel, even by itemref.
+import unicode
 import ./description { describe, describe_title }
 import ./document { Document, Node, root }
 import ./microdata { Microdata, is_product }
@@ -135,6 +136,7 @@ const panel_marks: [Str] = [
   "recommendations",
   "productrecommendations",
   "recommended products",
+  "recommended items",
   "similar products",
   "complementary",
   "upsell",
@@ -158,6 +160,10 @@ const panel_headings: [Str] = [
   "also enjoy",
   "also bought",
   "also viewed",
+  "also purchased",
+  "be interested in",
+  "may enjoy",
+  "might enjoy",
   "may like",
   "might like",
   "bought together",
@@ -169,6 +175,12 @@ const panel_headings: [Str] = [
   "similar",
   "more coffees",
   "other coffees",
+  "featured coffees",
+  "more products",
+  "other products",
+  "featured products",
+  "best sellers",
+  "bestsellers",
   "more from",
   "pairs well",
   "goes well",
@@ -177,6 +189,7 @@ const panel_headings: [Str] = [
 fn announces_panel(text: Str) -> Bool {
   lower = text.lower_ascii()
   panel_headings.any(heading => lower.contains(heading))
+    or lower.trim() is "recommendations" | "our recommendations"  // But not those for brewing.
 }
 
 fn is_marked_as_panel(node: Node) -> Bool {
@@ -270,8 +283,10 @@ fn find_announcements(html: Document) -> List<Announcement> {
 fn announcement_level(html: Document, at: Int) -> Int? {
   node = html.nodes[at]
   if node.heading_level() is none and not is_caption(node) {
-    words = node.text.words().list()
-    if words.size > 4 or not announces_panel(node.text) { return none }
+    words = unicode.words(node.text)
+    is_short = words.size <= 4
+      or (words.size <= 7 and words[0] is "You" | "Customers" and not node.text.has('.'))
+    if not (is_short and announces_panel(words.join(" "))) { return none }
 
     is_plain = words.any(word => word.equals_no_case_ascii("also"))
       or (words is [first, _]
@@ -360,13 +375,26 @@ fn MainContent.section_of(self, heading: Announcement) -> (Int, Int) {
   end = @html.nodes[start].end
   if start != heading.at and states_offer(@html.spaced_text(node.end, end)) { return (start, end) }
 
-  // It may also end a block of its own, under a line such as "Hand picked".
-  block = @html.nodes[start].parent
-  ends_block = block != root
-    and @html.spaced_text(node.end, @html.nodes[block].end).is_blank()
-    and not (@holds_title(block) or @has_offer(block))
-  (start, @section_end(if ends_block { block } else { start }, heading.level))
+  var header = start
+  while @is_header(@html.nodes[header].parent, heading) { header = @html.nodes[header].parent }
+
+  (start, @section_end(header, heading.level))
 }
+
+// A heading may share a block with lines such as "Hand picked" and "See all".
+fn MainContent.is_header(self, block: Int, heading: Announcement) -> Bool {
+  if block == root or @holds_title(block) or @has_offer(block) { return false }
+
+  (start, end) = (@html.nodes[heading.at].end, @html.nodes[block].end)
+  @html.spaced_text(start, end).is_blank()
+    or (not is_section(@html.nodes[block])
+      and @html.spaced_text_in(block).words().count() <= longest_header
+      and @html.nodes[start..end].all(node => node.heading_level() is none))
+}
+
+const longest_header = 20  // In words. A longer block is likelier to describe the coffee.
+
+fn is_section(node: Node) -> Bool { node.name is "section" | "aside" | "article" }
 
 // Returns the first sibling after `start` that begins another section, or else their parent's end.
 fn MainContent.section_end(self, start: Int, level: Int) -> Int {
@@ -375,9 +403,16 @@ fn MainContent.section_end(self, start: Int, level: Int) -> Int {
     or @holds_title(result)
     or @html.nodes[result].is_heading_of(level)
 
-  var at = @html.nodes[start].end
+  first = @html.nodes[start].end
+  var at = first, has_headed_cards = false
   while at < @html.nodes[@html.nodes[start].parent].end {
-    if @holds_title(at) or @html.nodes[at].is_heading_of(level) { break }
+    if @holds_title(at) { break }
+
+    if @html.nodes[at].is_heading_of(level) {
+      // If another coffee's name comes first, the cards' headings have the panel's own rank.
+      has_headed_cards = has_headed_cards or @html.spaced_text(first, at).is_blank()
+      if not (has_headed_cards and @heads_another_coffee(@html.spaced_text_in(at))) { break }
+    }
 
     at = @html.nodes[at].end
   }

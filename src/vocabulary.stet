@@ -170,8 +170,8 @@ fn read_price(before: [Text], tokens: [Text]) -> (Term, Int)? {
   at = before.find_last_where(token => token is not ":" | "price" | "at")
     else return (:price(price), size)
   match before[at] {
-    "was" | "rrp" | "compare" | "from" | "starting" | "save" | "over" | "+" | "plus" =>
-      (:pause, size)
+    "was" | "rrp" | "compare" | "from" | "starting" | "save" | "over" | "above" | "spend" | "+"
+      | "plus" => (:pause, size)
     "now" | "sale" => (:sale_price(price), size)
     else => (:price(price), size)
   }
