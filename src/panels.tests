@@ -82,3 +82,8 @@ test "no price is left of a panel, however it's headed and laid out" {
     expect text_left("<h1>Kenya</h1><div class={mark}>1kg $7</div>") == "Kenya"
   }
 }
+
+test "a serving suggestion doesn't take the next section with it" {
+  source = "<h1>Kenya </h1><h2>Pairs well with</h2><p>Cake</p><div><h2>Sizes</h2> $18</div>"
+  expect text_left(source) == "Kenya Sizes $18"
+}
