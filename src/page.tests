@@ -506,3 +506,20 @@ test "a bag that's temporarily out of stock is out of stock" {
   expect on_page("<p>250g $18</p><p>Temporarily out of stock</p>")
     == ["250 g, one-time: $18.00 out of stock"]
 }
+
+test "a section that sounds like a panel but sells nothing changes nothing that's read" {
+  title = "<h1 itemprop=name>Kenya</h1><p>250g $18</p>"
+  heading = each("Pairs well with", "We recommend", "Tastes similar to blackcurrant")
+  advice = each("<h2>_</h2>", "<h3>_</h3>").replace("_", heading) + "<p>A slice of lemon cake</p>"
+  own = "<p>1kg $55</p>{offer_at("55", [meta("name", "1kg")])}"
+  for rest in [
+    "_<div><h2>Sizes</h2>{own}</div>",
+    "_<section><header><h2>Subscribe</h2></header>{own}</section>",
+    "<div>_</div><div><h2>Order</h2>{own}</div>",
+    "<section>_</section>{own}",
+    "<aside>_</aside>{own}",
+  ] {
+    expect read_whole(title + rest.replace("_", advice))
+      == read_whole(title + rest.replace("_", ""))
+  }
+}
