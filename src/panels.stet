@@ -373,7 +373,9 @@ fn MainContent.section_of(self, heading: Announcement) -> (Int, Int) {
 
   start = @elements_begun_by(heading.at).last() else panic("the heading itself is listed")
   end = @html.nodes[start].end
-  if start != heading.at and states_offer(@html.spaced_text(node.end, end)) { return (start, end) }
+  rest = @html.spaced_text(node.end, end)
+  is_whole = states_offer(rest) or (is_section(@html.nodes[start]) and not rest.is_blank())
+  if start != heading.at and is_whole { return (start, end) }
 
   var header = start
   while @is_header(@html.nodes[header].parent, heading) { header = @html.nodes[header].parent }
@@ -402,11 +404,12 @@ fn MainContent.section_end(self, start: Int, level: Int) -> Int {
   claim result >= @html.nodes[@html.nodes[start].parent].end
     or @holds_title(result)
     or @html.nodes[result].is_heading_of(level)
+    or @begins_own_section(result, level)
 
   first = @html.nodes[start].end
   var at = first, has_headed_cards = false
   while at < @html.nodes[@html.nodes[start].parent].end {
-    if @holds_title(at) { break }
+    if @holds_title(at) or @begins_own_section(at, level) { break }
 
     if @html.nodes[at].is_heading_of(level) {
       // If another coffee's name comes first, the cards' headings have the panel's own rank.
@@ -418,6 +421,18 @@ fn MainContent.section_end(self, start: Int, level: Int) -> Int {
   }
 
   at
+}
+
+// Whether an element begins with a heading of that level, such as "Sizes", that's this coffee's.
+fn MainContent.begins_own_section(self, element: Int, level: Int) -> Bool {
+  inside = @html.nodes[element..@html.nodes[element].end]
+  offset = inside.find_where(node => node.is_heading_of(level) or not node.text.is_blank())
+    else return false
+  heading = @html.spaced_text_in(element + offset)
+  inside[offset].is_heading_of(level)
+    and not (heading.is_blank() or @heads_another_coffee(heading))
+    and describe(heading).grinds.is_empty()  // "Espresso" may be a coffee.
+    and not inside[..offset].any(leaves_page)
 }
 
 fn MainContent.erase_other_products(edit self) {
