@@ -43,8 +43,8 @@ spec fn is_marked_around(html: Document, element: Int, at: Int) -> Bool {
     and is_marked_as_panel(html.nodes[element])
 }
 
-// A heading reaches to the end of the element that it's in, or else to the next heading of its rank
-// or the next part that has an h1. One inside a marked panel doesn't count.
+// A heading reaches to the end of the element that it's in, or else to the next part that is or
+// has a heading of its rank. One inside a marked panel doesn't count.
 spec fn is_announced_by(html: Document, heading: Int, at: Int) -> Bool {
   node = html.nodes.get(heading) else return false
   level = node.heading_level() else return false
@@ -52,9 +52,14 @@ spec fn is_announced_by(html: Document, heading: Int, at: Int) -> Bool {
     and heading <= at < html.nodes[node.parent].end
     and (every outer in 0..heading { not is_marked_around(html, outer, heading) })
     and every between in heading..=at {
-      (between == heading or not html.nodes[between].is_heading_of(level))
+      (between == heading or not has_heading(html, between, level))
         and every inner in between..html.nodes[between].end { html.nodes[inner].name != "h1" }
     }
+}
+
+spec fn has_heading(html: Document, element: Int, level: Int) -> Bool {
+  node = html.nodes.get(element) else return false
+  any inner in element..node.end { html.nodes[inner].is_heading_of(level) }
 }
 
 // Erases the panels that say what they are, by their markup or their heading.
@@ -355,7 +360,7 @@ spec fn MainContent.reaches(self, heading: Announcement, at: Int) -> Bool {
   node.name != "#erased"
     and heading.at <= at < @html.nodes[node.parent].end
     and every between in heading.at..=at {
-      (between == heading.at or not @html.nodes[between].is_heading_of(heading.level))
+      (between == heading.at or not has_heading(@html, between, heading.level))
         and not @holds_title(between)
     }
 }
@@ -378,7 +383,11 @@ fn MainContent.section_of(self, heading: Announcement) -> (Int, Int) {
   if start != heading.at and is_whole { return (start, end) }
 
   var header = start
-  while @is_header(@html.nodes[header].parent, heading) { header = @html.nodes[header].parent }
+  while @is_header(@html.nodes[header].parent, heading) {
+    invariant header == heading.at or @is_around_parent(header, heading.at)
+
+    header = @html.nodes[header].parent
+  }
 
   (start, @section_end(header, heading.level))
 }
@@ -403,8 +412,7 @@ fn MainContent.section_end(self, start: Int, level: Int) -> Int {
   claim result >= @html.nodes[start].end
   claim result >= @html.nodes[@html.nodes[start].parent].end
     or @holds_title(result)
-    or @html.nodes[result].is_heading_of(level)
-    or @begins_own_section(result, level)
+    or has_heading(@html, result, level)
 
   first = @html.nodes[start].end
   var at = first, has_headed_cards = false
@@ -425,6 +433,8 @@ fn MainContent.section_end(self, start: Int, level: Int) -> Int {
 
 // Whether an element begins with a heading of that level, such as "Sizes", that's this coffee's.
 fn MainContent.begins_own_section(self, element: Int, level: Int) -> Bool {
+  claim if result { has_heading(@html, element, level) }
+
   inside = @html.nodes[element..@html.nodes[element].end]
   offset = inside.find_where(node => node.is_heading_of(level) or not node.text.is_blank())
     else return false
