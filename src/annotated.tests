@@ -128,3 +128,9 @@ test "an offer's description can say how often, unless it's a sentence" {
       == ["no size, {terms}: 16.00"]
   }
 }
+
+test "an offer may be around its product" {
+  product = item("itemOffered", "Product", [meta("name", "Kenya 250g")])
+  expect claimed("<h1>Kenya</h1>" + item("", "Offer", [meta("price", "11"), product]))
+    == ["250 g, one-time: 11.00"]
+}
