@@ -134,3 +134,27 @@ test "an offer may be around its product" {
   expect claimed("<h1>Kenya</h1>" + item("", "Offer", [meta("price", "11"), product]))
     == ["250 g, one-time: 11.00"]
 }
+
+test "each way of nesting an offer gives all of its values, and only to its own coffee" {
+  (price, currency) = (meta("price", "11"), meta("priceCurrency", "EUR"))
+  stock = meta("availability", "SoldOut")
+  all = price + currency + stock
+  range = meta("lowPrice", "11") + meta("highPrice", "11.00")
+  around = item("", "Offer", [all, item("itemOffered", "Product", [meta("name", "Kenya")])])
+  for nesting in [
+    item("offers", "Offer", [all]),
+    item("offers", "Offer", [all, all]),
+    item("offers", "Offer", [all, item("itemOffered", "Product", [meta("name", "Kenya")])]),
+    item("offers", "AggregateOffer", [all]),
+    item("offers", "AggregateOffer", [range, currency, stock]),
+    item("offers", "AggregateOffer", [currency, stock, offer_at("11")]),
+    around,
+    around + around.replace("Kenya", "Peru"),
+  ] {
+    expect (nesting, claimed(kenya([nesting])))
+      == (nesting, ["no size, one-time: 11.00 EUR out of stock"])
+  }
+
+  twice = listings_in(kenya([offer_at("18", [meta("availability", "InStock"), all])]))
+  expect twice[0].unreadable == ["price", "availability"]
+}
