@@ -1,7 +1,8 @@
 // Finds the offers in a page's microdata, by following schema.org's nesting: a ProductGroup has
 // Products, which have Offers or AggregateOffers of them, which have price specifications.
 import ./description { Description, Listing, describe, describe_detail, describe_title }
-import ./microdata { Microdata, has_type, is_product, last_segment }
+import ./document { Node }
+import ./microdata { Microdata, has_type, is_product, last_segment, offer_around }
 import ./offer { Availability, Price, normalize_code }
 import ./panels { MainContent }
 import ./variant { Interval, Terms }
@@ -31,7 +32,7 @@ pub fn annotated_listings(content: MainContent) -> List<Listing> {
       description.inherit(Description { terms: describe(items.text(offer, "category")).terms })
       summary = describe(items.text(offer, "description"))
       if summary.is_label() { description.inherit(Description { terms: summary.terms }) }
-      if content.html.closest(offer, node => has_type(node, "AggregateOffer")) is some(aggregate) {
+      if content.html.closest(offer, is_aggregate) is some(aggregate) {
         description.inherit(Description {
           ..describe_item(items, aggregate, content.name),
           codes: [],
@@ -51,18 +52,22 @@ fn group_of(items: Microdata, product: Int) -> Int? {
     else items.html.closest(items.html.nodes[product].parent, is_product)
 }
 
-// An AggregateOffer's own lowest and highest prices aren't those of any one variant.
+// An AggregateOffer stands for the offers in it, or for itself if it has just one price.
 fn offers_of(items: Microdata, product: Int) -> List<Int> {
   claim every offer in result { items.html.still_has(offer) }
 
-  items.property(product, "offers").flat_map(offer => {
-    if has_type(items.html.nodes[offer], "AggregateOffer") {
-      items.property(offer, "offers")
-    } else {
-      [offer]
-    }
+  var offers = items.property(product, "offers")
+  if offer_around(items.html, product) is some(offer) { offers.push(offer) }
+
+  offers.flat_map(offer => {
+    if not is_aggregate(items.html.nodes[offer]) { return [offer] }
+
+    inner = items.property(offer, "offers")
+    if inner.is_empty() and price_of(items, offer, offer) is not none { [offer] } else { inner }
   })
 }
+
+fn is_aggregate(node: Node) -> Bool { has_type(node, "AggregateOffer") }
 
 fn describe_item(items: Microdata, item: Int, coffee: [Text]) -> Description {
   // A name may be a full title, as in "Espresso 250g", or just a variant, as in "Espresso / 250g".
@@ -125,8 +130,7 @@ fn list_prices(items: Microdata, offer: Int, about_offer: Description) -> List<L
     listing.description.prices.size == 1 or not listing.unreadable.is_empty()
   }
 
-  stock = items.text(offer, "availability")
-  availability = availability_named(last_segment(stock).lower_ascii())
+  stock = stock_of(items, offer)
   var listings = List<Listing>()
   for priced in priced_items(items, offer) {
     var description = Description { ..about_offer, prices: [], availabilities: [] }
@@ -142,7 +146,7 @@ fn list_prices(items: Microdata, offer: Int, about_offer: Description) -> List<L
       unreadable.push("price")
     }
 
-    if availability is some(known) {
+    if stock is [some(known)] {
       description.availabilities.push(known)
     } else if not stock.is_empty() {
       unreadable.push("availability")
@@ -154,6 +158,21 @@ fn list_prices(items: Microdata, offer: Int, about_offer: Description) -> List<L
 
   listings
 }
+
+// Returns each different value, or none for one that makes no sense. An aggregate is in stock if
+// any of its offers is, so it only speaks for them if it's sold out.
+fn stock_of(items: Microdata, offer: Int) -> List<Availability?> {
+  var stated = List<Availability?>()
+  for at in items.property(offer, "availability") {
+    stated.push_unique(read_stock(items.value(at)))
+  }
+
+  aggregate = items.html.closest(offer, is_aggregate) else return stated
+  is_sold_out = read_stock(items.text(aggregate, "availability")) == :out_of_stock
+  if stated.is_empty() and is_sold_out { [:out_of_stock] } else { stated }
+}
+
+fn read_stock(value: Str) -> Availability? { availability_named(last_segment(value).lower_ascii()) }
 
 // An offer's own price is left out if a specification repeats it, and so says more about it.
 fn priced_items(items: Microdata, offer: Int) -> List<Int> {
@@ -174,8 +193,18 @@ fn is_charged(items: Microdata, specification: Int) -> Bool {
 }
 
 fn price_of(items: Microdata, priced: Int, offer: Int) -> Price? {
-  price = try parse_price(items.text(priced, "price"))
-  currencies = items.property(priced, "priceCurrency") + items.property(offer, "priceCurrency")
+  var values = items.property(priced, "price").map(at => items.value(at))
+  if values.is_empty() {
+    values = [items.text(priced, "lowPrice"), items.text(priced, "highPrice")]
+  }
+
+  price = try parse_price(values[0])
+  if not values.all(value => parse_price(value) is some(other) and other.agrees_with(price)) {
+    return none
+  }
+
+  outermost = items.html.closest(offer, is_aggregate) else offer
+  currencies = [priced, offer, outermost].flat_map(at => items.property(at, "priceCurrency"))
   Price { ..price, currency: items.value(currencies.first() else return price).upper_ascii() }
 }
 

@@ -23,6 +23,18 @@ pub fn is_product(node: Node) -> Bool {
   ["Product", "ProductGroup", "ProductModel", "IndividualProduct"].any(name => has_type(node, name))
 }
 
+// Returns the Offer that has a product as its itemOffered, unless that's some item's own offer.
+pub fn offer_around(html: Document, product: Int) -> Int? {
+  claim if result is some(at) { html.still_has(at) }
+
+  if html.nodes[product].attribute("itemprop") != "itemOffered" { return none }
+
+  at = try html.closest(html.nodes[product].parent, node => node.attributes.has("itemscope"))
+  node = html.nodes[at]
+  is_free = node.attributes.has("itemscope") and node.attribute("itemprop") != "offers"
+  if is_free and has_type(node, "Offer") { at } else { none }
+}
+
 // Returns the elements that give an item's property. A nested item's properties are its own.
 pub fn Microdata.property(self, item: Int, name: Str) -> List<Int> {
   claim every at in result { @html.still_has(at) }

@@ -3,7 +3,7 @@
 import unicode
 import ./description { describe, describe_title }
 import ./document { Document, Node, root }
-import ./microdata { Microdata, is_product }
+import ./microdata { Microdata, is_product, offer_around }
 import ./page { slug }
 import ./vocabulary { is_number }
 
@@ -461,7 +461,11 @@ fn MainContent.erase_other_products(edit self) {
     not (@holds_title(at) or is_hidden_block) and (name.is_empty() or @is_another_coffee(name))
   })
 
-  for at in others { @html.erase(at) }
+  offers_of_others = @html.find_all(is_product)
+    .filter(at => @is_another_coffee(items.text(at, "name")))
+    .filter_map(at => offer_around(@html, at))
+    .filter(at => not @holds_title(at))
+  for at in others + offers_of_others { @html.erase(at) }
 }
 
 fn MainContent.is_another_coffee(self, title: Str) -> Bool {
