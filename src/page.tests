@@ -1,4 +1,4 @@
-import ./samples { kenya, meta, offer_at, offer_from }
+import ./samples { item, kenya, meta, offer_at, offer_from }
 
 // Returns a Kenya page's offers, and then its problems.
 fn findings(parts: [Text]) -> List<Text> {
@@ -522,4 +522,19 @@ test "a section that sounds like a panel but sells nothing changes nothing that'
     expect read_whole(title + rest.replace("_", advice))
       == read_whole(title + rest.replace("_", ""))
   }
+}
+
+const lookalike = "this microdata may or may not be for the page's coffee"
+
+fn problems_beside(title: Str, products: Str) -> List<Text> {
+  page = read("kenya.html", "<h1>{title}</h1><p>250g $18</p>{products}")
+  page.problems.map(problem => problem.message)
+}
+
+fn product_named(name: Str) -> Text {
+  item("", "Product", ["<b itemprop=name>{name}</b> Juicy", offer_at("11", [meta("sku", "A")])])
+}
+
+test "a page's only microdata is listed if it has a longer name than the heading's" {
+  expect problems_beside("Kenya", product_named("Hilltop Kenya")) == [lookalike]
 }
