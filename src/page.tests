@@ -538,3 +538,12 @@ fn product_named(name: Str) -> Text {
 test "a page's only microdata is listed if it has a longer name than the heading's" {
   expect problems_beside("Kenya", product_named("Hilltop Kenya")) == [lookalike]
 }
+
+test "a page's only microdata is read or listed, unless it's plainly another coffee's" {
+  words = ["Hilltop", "Kenya", "Nyeri", "AA"].filter(_ => each(false, true))
+  name = words.join(" ")
+  is_alike = name.contains("Kenya Nyeri") or "Kenya Nyeri".contains(name)
+  problems = problems_beside("Kenya Nyeri", product_named(name))
+  expect (name, problems.has(lookalike)) == (name, is_alike and name != "Kenya Nyeri")
+  expect problems_beside("Kenya Nyeri", product_named("Kenya Nyeri") + product_named(name)) == []
+}
