@@ -52,6 +52,13 @@ fn from_content(file: Str, content: MainContent) -> Page {
     page.problems.push(Problem { location, message: "no visible price was found" })
   }
 
+  if claimed.is_empty() {
+    page.problems.append(content.lookalikes.map(at => Problem {
+      location: Location { file, position: content.html.nodes[at].position },
+      message: "this microdata may or may not be for the page's coffee",
+    }))
+  }
+
   page
 }
 

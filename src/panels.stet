@@ -12,6 +12,7 @@ pub type MainContent {
   pub readonly html: Document,
   pub readonly title: Int?,  // The heading that names the coffee.
   pub readonly name: List<Text>,
+  pub readonly lookalikes: List<Int> = [],  // The erased Products that may have been this coffee.
 }
 
 // A link that ends in one of `slugs` leads back to this page.
@@ -465,7 +466,15 @@ fn MainContent.erase_other_products(edit self) {
     .filter(at => @is_another_coffee(items.text(at, "name")))
     .filter_map(at => offer_around(@html, at))
     .filter(at => not @holds_title(at))
+  lookalikes = others.filter(at => @is_named_like(items.text(at, "name")))
+  @lookalikes = lookalikes
   for at in others + offers_of_others { @html.erase(at) }
+}
+
+// Whether either name has all the words of the other.
+fn MainContent.is_named_like(self, title: Str) -> Bool {
+  name = describe_title(title).name
+  name.all(word => @name.has(word)) or @name.all(word => name.has(word))
 }
 
 fn MainContent.is_another_coffee(self, title: Str) -> Bool {
