@@ -547,3 +547,7 @@ test "a page's only microdata is read or listed, unless it's plainly another cof
   expect (name, problems.has(lookalike)) == (name, is_alike and name != "Kenya Nyeri")
   expect problems_beside("Kenya Nyeri", product_named("Kenya Nyeri") + product_named(name)) == []
 }
+
+test "two products' addresses may differ only in their query" {
+  expect slug("https://shop.example/product?id=1") != slug("https://shop.example/product?id=2")
+}
