@@ -551,3 +551,22 @@ test "a page's only microdata is read or listed, unless it's plainly another cof
 test "two products' addresses may differ only in their query" {
   expect slug("https://shop.example/product?id=1") != slug("https://shop.example/product?id=2")
 }
+
+test "each style of address tells two products apart, but not two links to one" {
+  style = "https://shop.example" + each(
+    "/products/_",
+    "/_.html",
+    "/_/index.html",
+    "/_/p",
+    "/_/250g",
+    "/?product=_",
+    "/en/product?id=_",
+    "/shop/?p=_",
+    "/view.php?id=_",
+    "/view.asp?id=_",
+  )
+  (ours, theirs) = (style.replace("_", "kenya"), style.replace("_", "peru"))
+  expect slug(ours) != slug(theirs)
+  joint = if ours.has('?') { "&" } else { "?" }
+  expect slug("{ours}{joint}variant=2&utm_source=feed#buy") == slug(ours)
+}
