@@ -50,7 +50,7 @@
 - Its variant comes from its title, size, grind and product_detail, and failing those from unit_pricing_measure or product_weight. Its description and shipping weight are ignored.
 
 ### Matching
-- An item finds its page by a code (id, GTIN or MPN), or else by the last part of its link, or else by exactly the coffee's name. Codes ignore case.
+- An item finds its page by a code (id, GTIN or MPN), or else by the last part of its link, or else by exactly the coffee's name. Codes ignore case. A link's last part isn't a size or "p", and has the query too if it's a script, the site's root or a word such as "product".
 - An item is unmatched if its code is another size's, or if it fits several variants equally well. If its code matches it with one source all the same, the other's variants that it fits are listed under "Not compared", unless they're compared with the first source.
 - An offer with no grind or interval covers every one that has no offer of its own. "Ground" covers all but whole bean. So several feed items may be compared with one visible price. Of several that cover an item, one with its grind wins, then one with its interval, and then one that says "ground".
 - An offer with no size is matched only by a code that isn't used for several sizes. So is one that names several, and never with a size that it doesn't name.

@@ -135,13 +135,28 @@ spec fn Page.accounts_for(self, html: Document, source: Source, listing: Listing
 }
 
 // Returns the part of an address or a file name that names a product, such as the "kenya" of
-// /products/kenya?variant=2, kenya.html or kenya/index.html.
+// /products/kenya?variant=2, kenya.html or kenya/250g/index.html. If the path names none, its
+// query does.
 pub fn slug(address: Str) -> Text {
   (path, query) = address.cut('#').0.cut('?')
   names = path.split('/').map(name => name.trim_suffix(".html").trim_suffix(".htm"))
-  last = names.last_where(name => name is not "" | "index") else ""
-  is_script = last.ends_with(".php") or last.ends_with(".aspx")
-  if is_script { "{last}?{query else ""}" } else { last.lower_ascii() }
+  last = names.last_where(name => name is not "" | "index" | "p" and not is_size(name)) else ""
+  is_generic = last is "" | "product" | "products" | "item" | "shop" | "store"
+    or last.cut_last('.').1 is some("php" | "asp" | "aspx" | "jsp")
+    or (path.contains("://") and path.split('/').get(2) == last)
+  if not is_generic { return last.lower_ascii() }
+
+  parameters = (query else "").split('&').filter(parameter => {
+    not (parameter.is_empty()
+      or ["variant=", "attribute_", "utm_"].any(prefix => parameter.starts_with(prefix)))
+  })
+
+  if parameters.is_empty() { last.lower_ascii() } else { "{last}?{parameters.join("&")}" }
+}
+
+fn is_size(name: Str) -> Bool {
+  said = describe(name)
+  said.name.is_empty() and not said.bags.is_empty()
 }
 
 fn slugs_of(file: Str, html: Document) -> List<Text> {
