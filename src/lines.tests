@@ -39,3 +39,5 @@ test "choices know whether they're selected" {
     expect line.is_selected == (line.text == "yes")
   }
 }
+
+test "a price may be split after its point" { expect seen("$18.<sup>50</sup>") == ["$18.50"] }
