@@ -253,3 +253,17 @@ test "a size or an interval that only follows talk of the roast still counts" {
   )
   expect shown(body) == ["250 g, subscription every month: $16.00"]
 }
+
+test "a price is the same whichever of its parts are in elements of their own" {
+  (parts, price) = each((["$", "18", ".", "50"], "$18.50"), (["18", ",", "50", " €"], "18.50 EUR"))
+  split =
+    parts.map(part => each("_", "<b>_</b>", "<sup><b>_</b></sup>").replace("_", part)).join("")
+  expect (split, shown("<p>250g: {split}")) == (split, ["250 g, one-time: {price}"])
+}
+
+test "cents need no point if their element sets them apart, but other numbers aren't cents" {
+  cents = each("<sup><b>50</b></sup>", "<span class=price-cents>50</span>")
+  expect shown("<p>250g $18{cents}") == ["250 g, one-time: $18.50"]
+  expect shown(each("<p>$18, <b>12</b> oz", "<p><b>$18</b><b>12</b> oz"))
+    == ["12 oz, one-time: $18.00"]
+}
