@@ -28,7 +28,7 @@ pub fn visible_lines(html: Document) -> List<Line> {
     if not text.is_empty() {
       block = html.closest(at, sets_line_apart) else root
       if continues and edit lines.last() is some(line) and line.block == block {
-        line.text.add(separator(line.text, text, html.nodes[node.parent]) + text)
+        line.text.add(separator(html, line, at) + text)
       } else {
         lines.push(Line { at, block, text, is_selected: choices.get(block) })
       }
@@ -47,10 +47,25 @@ fn sets_line_apart(node: Node) -> Bool {
 }
 
 // Neighboring elements are read as separate words, unless they split a price at its cents.
-fn separator(before: Str, after: Str, element: Node) -> Text {
-  if not (before.bytes.last() is some(last) and last.is_digit()) { return " " }
-  if after.bytes is ['.' | ',', '0'..='9', ..] { return "" }
-  if element.name == "sup" and after.bytes is ['0'..='9', '0'..='9'] { "." } else { " " }
+fn separator(html: Document, line: Line, next: Int) -> Text {
+  after = unicode.trim(html.nodes[next].text)
+  match (line.text.bytes, after.bytes) {
+    ([.., '0'..='9'], ['.' | ','] | ['.' | ',', '0'..='9', ..]) => ""
+    ([.., '0'..='9', '.' | ','], ['0'..='9', ..])
+      if is_in_cents(html, next) or touches_point(html, next) => ""
+    ([.., '0'..='9'], ['0'..='9', '0'..='9']) if is_in_cents(html, next) => "."
+    else => " "
+  }
+}
+
+fn is_in_cents(html: Document, at: Int) -> Bool {
+  marks = ["cents", "fraction", "decimal", "decimals"]
+  html.closest(at, node => node.name == "sup" or node.is_marked(marks)) is not none
+}
+
+fn touches_point(html: Document, at: Int) -> Bool {
+  before = html.nodes[..at].last_where(node => not node.text.is_empty()) else return false
+  before.text.bytes is [.., '.' | ','] and html.nodes[at].text.bytes is ['0'..='9', ..]
 }
 
 fn is_hidden(node: Node) -> Bool {
