@@ -267,3 +267,7 @@ test "cents need no point if their element sets them apart, but other numbers ar
   expect shown(each("<p>$18, <b>12</b> oz", "<p><b>$18</b><b>12</b> oz"))
     == ["12 oz, one-time: $18.00"]
 }
+
+test "a price in a card's footer is read" {
+  expect shown("<div><h3>1kg</h3><footer>$59</footer></div>") == ["1 kg, one-time: $59.00"]
+}
