@@ -271,3 +271,13 @@ test "cents need no point if their element sets them apart, but other numbers ar
 test "a price in a card's footer is read" {
   expect shown("<div><h3>1kg</h3><footer>$59</footer></div>") == ["1 kg, one-time: $59.00"]
 }
+
+test "a card is read the same whichever elements it's made of" {
+  (card, top, bottom) =
+    (each("div", "li", "form", "section"), each("div", "header"), each("div", "footer"))
+  (label, price) =
+    each(("1kg monthly", "$59"), ("Monthly", "1kg $59"), ("Large 1kg", "1kg $59 monthly"))
+  body = "<{card}><{top}>{label}</{top}><{bottom}>{price}</{bottom}></{card}>"
+  expect shown("{body}<div><footer>Cart $0</footer></div><footer>$0</footer>")
+    == ["1 kg, subscription every month: $59.00"]
+}
