@@ -1,5 +1,6 @@
 // The text that a shopper sees on a page, line by line. Style sheets and scripts aren't run.
 import unicode
+import ./description { describe }
 import ./document { Document, Node, is_block, root }
 
 pub data Line {
@@ -110,6 +111,16 @@ fn is_site_wide(html: Document, at: Int) -> Bool {
   if node.name == "header" { return html.nodes[node.parent].name is "body" | "#document" }
 
   html.closest(at, outer => outer.name is "main" | "article" | "section" | "li") is none
+    and not ends_card(html, at)
+}
+
+// Whether what's before a footer in its element names a variant, and isn't the whole page.
+fn ends_card(html: Document, footer: Int) -> Bool {
+  card = html.nodes[footer].parent
+  if html.nodes[card..footer].any(node => node.name is "#document" | "body" | "h1") { return false }
+
+  said = describe(html.spaced_text(card, footer))
+  not said.bags.is_empty() or (said.names_variant() and said.is_label())
 }
 
 // Says of each option, and each node in an input's label, whether it's selected.
