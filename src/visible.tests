@@ -281,3 +281,8 @@ test "a card is read the same whichever elements it's made of" {
   expect shown("{body}<div><footer>Cart $0</footer></div><footer>$0</footer>")
     == ["1 kg, subscription every month: $59.00"]
 }
+
+test "a column of prices per kilogram has no offers" {
+  expect shown("<table><tr><th>Size<th>Price<th>Price per kg<tr><td>250g<td>$18<td>$72</table>")
+    == ["250 g, one-time: $18.00"]
+}
