@@ -158,3 +158,15 @@ test "each way of nesting an offer gives all of its values, and only to its own 
   twice = listings_in(kenya([offer_at("18", [meta("availability", "InStock"), all])]))
   expect twice[0].unreadable == ["price", "availability"]
 }
+
+test "a sale price replaces a regular one from beside it, if that has the same terms" {
+  (regular, sale) = (meta("priceType", "RegularPrice"), meta("priceType", "SalePrice"))
+  monthly = meta("billingDuration", "P1M")
+  prices = [
+    specification("20", regular),
+    specification("18", sale),
+    specification("16", regular + monthly),
+  ]
+  expect claimed(kenya([item("offers", "Offer", prices)]))
+    == ["no size, one-time: 18.00", "no size, subscription every month: 16.00"]
+}

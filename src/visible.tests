@@ -286,3 +286,11 @@ test "a column of prices per kilogram has no offers" {
   expect shown("<table><tr><th>Size<th>Price<th>Price per kg<tr><td>250g<td>$18<td>$72</table>")
     == ["250 g, one-time: $18.00"]
 }
+
+test "no column of other amounts changes the offers from beside them" {
+  other = each("Was", "RRP", "You save", "Unit price", "Per 100 g", "Price / lb", "$/oz")
+  (head, row) =
+    each(("<th>Price<th>{other}", "<td>$18<td>$2"), ("<th>{other}<th>Per bag", "<td>$72<td>$18"))
+  expect shown("<table><tr><th>Size{head}<tr><td>250g{row}<tr><td>1kg{row}</table>")
+    == ["250 g, one-time: $18.00", "1 kg, one-time: $18.00"]
+}
