@@ -176,13 +176,20 @@ fn read_stock(value: Str) -> Availability? { availability_named(last_segment(val
 
 // An offer's own price is left out if a specification repeats it, and so says more about it.
 fn priced_items(items: Microdata, offer: Int) -> List<Int> {
-  specifications = items.property(offer, "priceSpecification").filter(at => is_charged(items, at))
+  charged = items.property(offer, "priceSpecification").filter(at => is_charged(items, at))
+  specifications = charged.filter(at => not charged.any(sale => is_sale_of(items, sale, at)))
   own = price_of(items, offer, offer)
   is_specified = specifications.any(at => {
     items.text(offer, "price").is_empty() or price_of(items, at, offer)?.amount == own?.amount
   })
 
   if is_specified { specifications } else { specifications + [offer] }
+}
+
+fn is_sale_of(items: Microdata, sale: Int, regular: Int) -> Bool {
+  last_segment(items.text(sale, "priceType")) == "SalePrice"
+    and last_segment(items.text(regular, "priceType")) == "RegularPrice"
+    and terms_of(items, sale) == terms_of(items, regular)
 }
 
 // A specification may instead be a former price, a delivery charge or a price per kilogram.

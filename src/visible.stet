@@ -10,7 +10,7 @@ import ./offer { normalize_code }
 import ./panels { MainContent }
 import ./tables { Cell, cells_in_row, cells_of, is_cell, is_table }
 import ./variant { Bag, Variant }
-import ./vocabulary { is_number, terms_in }
+import ./vocabulary { heads_other_amounts, is_number, terms_in }
 
 type Role = price | heading(level: Int) | label | prose
 
@@ -44,10 +44,28 @@ pub fn visible_listings(content: MainContent) -> List<Listing> {
   prices = lines.filter(line => line.role is :price).map(line => line.at)
   cells = Map.of(content.html.find_all(is_table), at => (at, cells_of(content.html, at)))
   var layout = Layout { content, lines, prices, tables: cells }
+  layout.ignore_other_amounts()
   layout.ignore_details()
   var listings = layout.all_listings()
   listings.append(layout.stray_badges(listings))
   listings.sorted_by(listing => listing.at)
+}
+
+// Takes out the amounts under a header such as "Per kg", unless they're all that their row has.
+fn Layout.ignore_other_amounts(edit self) {
+  html = @content.html
+  others = @prices.filter(at => {
+    cells = @cells_around(at)
+    own = cells.first_where(cell => html.contains(cell.at, at)) else return false
+    @price_count(html.nodes[own.at].parent) > 1 and cells.any(cell => {
+      cell.is_in_header
+        and cell.columns.overlaps(own.columns)
+        and heads_other_amounts(html.text_in(cell.at))
+    })
+  })
+
+  @lines.retain(line => not others.has(line.at))
+  @prices.retain(at => not others.has(at))
 }
 
 // Returns a listing for each of `prices`.

@@ -177,6 +177,16 @@ fn read_price(before: [Text], tokens: [Text]) -> (Term, Int)? {
   }
 }
 
+// Whether a column's header says that its amounts aren't what a bag costs.
+pub fn heads_other_amounts(header: Str) -> Bool {
+  match tokenize(header)[..] {
+    ["was" | "rrp" | "saving" | "savings"] | ["you", "save"] | ["unit", "price"] => true
+    [.., "/" | "per", "100", "g"] => true
+    [.., "/" | "per", unit] => unit_named(unit) is not none
+    else => false
+  }
+}
+
 fn money(tokens: [Text]) -> (Price, Int)? {
   [first, second, ..] = tokens else return none
   rest = tokens[2..]
