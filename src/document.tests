@@ -72,3 +72,7 @@ test "any jumble of tags makes a tree that keeps all the text" (pieces: List<Pie
     expect page.contains(node.parent, at) and node.end <= page.nodes[node.parent].end
   }
 }
+
+test "the next cell ends a b that's left open" {
+  expect html("<tr><td><b>a<td>b") == "tr(td(b(a)) td(b))"
+}
