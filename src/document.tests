@@ -76,3 +76,10 @@ test "any jumble of tags makes a tree that keeps all the text" (pieces: List<Pie
 test "the next cell ends a b that's left open" {
   expect html("<tr><td><b>a<td>b") == "tr(td(b(a)) td(b))"
 }
+
+test "no inline element that's left open keeps an item from ending" {
+  (first, next) = each(("<li>", "<li>"), ("<dt>", "<dd>"), ("<th>", "<td>"), ("<tr><td>", "<tr>"))
+  (open, close) =
+    each(("<a>", "</a>"), ("<span><em>", "</em></span>"), ("<p><strong>", "</strong>"))
+  expect html("{first}{open}a{next}b") == html("{first}{open}a{close}{next}b")
+}
