@@ -239,9 +239,18 @@ fn Builder.end_named(edit self, name: Str) {
 
 // Ends the elements whose end tags HTML lets an author leave out before this start tag.
 fn Builder.end_implied_by(edit self, next: Str) {
+  depth = @open.find_last_where(at => not is_within_item(@nodes[at].name))
+    else panic("the root stays open")
+  if is_ended_by(@nodes[@open[depth]].name, next) { @end_from(depth) }
+
   while @open.last() is some(at) and is_ended_by(@nodes[at].name, next) {
     @end_from(@open.size - 1)
   }
+}
+
+// Such an element ends with the item or the cell that it's in.
+fn is_within_item(name: Str) -> Bool {
+  name is "a" | "b" | "em" | "font" | "i" | "label" | "p" | "small" | "span" | "strong" | "u"
 }
 
 fn is_ended_by(open: Str, next: Str) -> Bool {
