@@ -83,3 +83,7 @@ test "no inline element that's left open keeps an item from ending" {
     each(("<a>", "</a>"), ("<span><em>", "</em></span>"), ("<p><strong>", "</strong>"))
   expect html("{first}{open}a{next}b") == html("{first}{open}a{close}{next}b")
 }
+
+test "an encoding in a comment isn't the page's" {
+  expect html("<!-- <meta charset=iso-8859-1> -->€") == "€"
+}
