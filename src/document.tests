@@ -87,3 +87,13 @@ test "no inline element that's left open keeps an item from ending" {
 test "an encoding in a comment isn't the page's" {
   expect html("<!-- <meta charset=iso-8859-1> -->€") == "€"
 }
+
+test "UTF-8 stays UTF-8 under a declaration that a browser wouldn't follow" {
+  head = each(
+    "<meta charset=utf-16>",
+    "<meta charset=UTF-16BE>",
+    "<!--\n<meta http-equiv=Content-Type content='text/html; charset=koi8-r'>\n-->",
+    "<!-- a --><meta charset=utf-8><!-- b --><meta charset=latin1>",
+  )
+  expect Document.from_html("{head}€9").text_in(root) == "€9"
+}
