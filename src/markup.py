@@ -6,6 +6,7 @@ from xml.etree import ElementTree
 
 from stet import Event, Malformed, Position, Tag
 
+COMMENT = re.compile(rb"<!--.*?(?:-->|\Z)", re.DOTALL)
 HTML_CHARSET = re.compile(rb"""<meta[^<>]+charset\s*=\s*["']?([\w-]+)""", re.IGNORECASE)
 XML_ENCODING = re.compile(rb"""\A<\?xml[^>]+encoding\s*=\s*["']([\w-]+)""")
 
@@ -16,8 +17,10 @@ def decode(source, declaration):
         encoding = "utf-8-sig"
     elif source.startswith((codecs.BOM_UTF16_LE, codecs.BOM_UTF16_BE)):
         encoding = "utf-16"
-    elif declared := declaration.search(source):
+    elif declared := declaration.search(COMMENT.sub(b"", source)):
         encoding = declared[1].decode("ascii")
+        if encoding.lower().startswith("utf-16"):  # It can't be, since it was just read as ASCII.
+            encoding = "utf-8"
     else:
         encoding = "utf-8"
 
