@@ -157,3 +157,9 @@ test "an item is compared with just the most specific offer in each source" (
     }
   }
 }
+
+test "offers under unrelated codes that can't be paired are listed" {
+  kenya =
+    page_of("kenya", ["SKU A 250g $18", "SKU B 250g $18"], ["SKU C 250g $11", "SKU D 250g $11"])
+  expect audit([], [kenya]).undecided.size == 4
+}
