@@ -163,3 +163,26 @@ test "offers under unrelated codes that can't be paired are listed" {
     page_of("kenya", ["SKU A 250g $18", "SKU B 250g $18"], ["SKU C 250g $11", "SKU D 250g $11"])
   expect audit([], [kenya]).undecided.size == 4
 }
+
+test "without a feed, an offer that the other source may share is compared or listed" (
+  drawn: List<Sold>,
+  has_codes: Bool,
+) {
+  var kenya = page_of("kenya", [])
+  for at, one in drawn {
+    size = if one.is_large { "1kg" } else { "250g" }
+    code = if has_codes { "SKU {at}" } else { "" }
+    wording = "{code}, {size}, {one.grind.text}, {one.plan.text}, ${at}"
+    kenya.offers.push(offer_from(if one.is_claimed { :microdata } else { :page }, wording, at))
+  }
+
+  found = audit([], [kenya])
+  for offer in kenya.offers {
+    is_shared =
+      kenya.offers.any(other => other.source != offer.source and other.variant == offer.variant)
+    is_compared = found.outside_feed.any(one => one.spans_sources() and one.offers.has(offer))
+    is_listed = found.undecided.any(problem => problem.location == offer.location)
+    expect not (is_compared and is_listed)
+    if is_shared { expect is_compared or is_listed }
+  }
+}
