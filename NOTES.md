@@ -4,7 +4,6 @@
 - The spec doesn't say what the shop's pages look like. The program assumes saved HTML in English, and reads it as a shopper would, with no special markup. It should be tried on the shop's real pages.
 - Is a variant that one source leaves out a mistake? Feeds often omit subscriptions, so it's listed but doesn't fail the run. A feed item that no page has does fail it.
 - In two plain paragraphs, "250g $18" and "Monthly: sold out", is the $18 the subscription's price? It's taken to be, since otherwise a subscription price might be compared with a one-time one. In a list item, a cell or a card, the subscription is an offer of its own.
-- If the feed lacks a variant, and the page and its microdata each give it under several codes that don't correspond, should the run fail? None of them is compared, and each is only listed as not found in the other sources.
 
 ## Rules that always hold
 1. A subscription price is never compared with a one-time price.
@@ -52,6 +51,7 @@
 ### Matching
 - An item finds its page by a code (id, GTIN or MPN), or else by the last part of its link, or else by exactly the coffee's name. Codes ignore case. A link's last part isn't a size or "p", and has the query too if it's a script, the site's root or a word such as "product".
 - An item is unmatched if its code is another size's, or if it fits several variants equally well. If its code matches it with one source all the same, the other's variants that it fits are listed under "Not compared", unless they're compared with the first source.
+- Where the feed is silent, an offer that fits several in the page's other source, and is compared with none, is listed under "Not compared".
 - An offer with no grind or interval covers every one that has no offer of its own. "Ground" covers all but whole bean. So several feed items may be compared with one visible price. Of several that cover an item, one with its grind wins, then one with its interval, and then one that says "ground".
 - An offer with no size is matched only by a code that isn't used for several sizes. So is one that names several, and never with a size that it doesn't name.
 - Metric and imperial sizes are the same if they're within 1%. "2 x 250 g" is a size of its own, as is "2-pack" or "case of 2" in the same line or field as 250 g. Four weeks aren't a month.

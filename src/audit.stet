@@ -2,7 +2,9 @@
 import ./comparison { Comparison }
 import ./directory { Directory, is_likeliest }
 import ./feed { Item }
-import ./matching { Codes, codes_across_sizes, fits, is_ambiguous, is_for_two_sizes, search }
+import ./matching {
+  Codes, Search, codes_across_sizes, fits, is_ambiguous, is_for_two_sizes, search,
+}
 import ./offer { Offer, Problem, Source }
 import ./page { Page }
 import ./variant { are_different_sizes, may_be_same }
@@ -272,11 +274,7 @@ fn Shop.match_within(self, page: Page, edit covered: Set<Offer>) -> List<Compari
   claim every comparison in result { is_complete_for(comparison, page) }
 
   left = page.offers.filter(offer => not (covered.has(offer) or offer.is_implied))
-  var searches = left.map(offer => {
-    in_own_source = codes_in(page.offers, offer.source)
-    search(offer, page.offers, Codes { across_sizes: @across_sizes, in_own_source })
-  })
-
+  var searches = left.map(offer => @search_page(page, offer))
   prove every found in searches { is_complete_for(found.comparison, page) }
 
   // An offer for any grind finds no match itself, but each grind's offer finds it.
@@ -295,6 +293,11 @@ fn Shop.match_within(self, page: Page, edit covered: Set<Offer>) -> List<Compari
   comparisons
 }
 
+inline fn Shop.search_page(self, page: Page, offer: Offer) -> Search {
+  in_own_source = codes_in(page.offers, offer.source)
+  search(offer, page.offers, Codes { across_sizes: @across_sizes, in_own_source })
+}
+
 // An item may match one source by its code, and fit several of the other's variants. If those are
 // compared with nothing else either, a wrong price among them would pass.
 fn Shop.find_undecided(
@@ -303,11 +306,13 @@ fn Shop.find_undecided(
   outcomes: [Outcome],
   outside_feed: [Comparison],
 ) -> List<Problem> {
-  alone = Set.of(
-    outside_feed
-      .filter(comparison => not comparison.spans_sources())
-      .flat_map(comparison => comparison.offers)
-  )
+  var single = Set<Offer>(), compared = Set<Offer>()
+  for comparison in outside_feed {
+    edit offers = if comparison.spans_sources() { compared } else { single }
+    offers.extend(comparison.offers)
+  }
+
+  alone = single.difference(compared)
   if alone.is_empty() { return [] }
 
   var problems = List<Problem>()
@@ -323,5 +328,18 @@ fn Shop.find_undecided(
     }
   }
 
-  problems
+  listed = Set.of(problems.map(problem => problem.location))
+  unpaired = @directory.pages.flat_map(page => @find_unpaired(page, alone))
+  problems + unpaired.filter(problem => not listed.has(problem.location))
+}
+
+// Where the feed is silent, an offer may likewise fit several in the page's other source.
+fn Shop.find_unpaired(self, page: Page, alone: Set<Offer>) -> List<Problem> {
+  unpaired = page.offers.filter(
+    offer => alone.has(offer) and not @search_page(page, offer).rivals.is_empty()
+  )
+  unpaired.map(offer => Problem {
+    location: offer.location,
+    message: "this offer could be any of several in the page's other source",
+  })
 }
