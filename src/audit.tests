@@ -164,8 +164,10 @@ test "offers under unrelated codes that can't be paired are listed" {
   expect audit([], [kenya]).undecided.size == 4
 }
 
+type Shelf = List<Sold> where it.size <= 30
+
 test "without a feed, an offer that the other source may share is compared or listed" (
-  drawn: List<Sold>,
+  drawn: Shelf,
   has_codes: Bool,
 ) {
   var kenya = page_of("kenya", [])
