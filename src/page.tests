@@ -570,3 +570,28 @@ test "each style of address tells two products apart, but not two links to one" 
   joint = if ours.has('?') { "&" } else { "?" }
   expect slug("{ours}{joint}variant=2&utm_source=feed#buy") == slug(ours)
 }
+
+test "wording that only resembles a panel, cents, a count, terms or stock changes nothing" {
+  own = "<p>12 oz $18</p>"
+  body = each(
+    "<h2>One of our best sellers</h2>{own}",
+    "<h2>You may enjoy it with milk</h2>{own}",
+    "<div><p>Juicy and bright.</p><h3>Pairs well with</h3><p>Cake</p></div>{own}",
+    "<div class=priceAndCompareAtWrapper>{own}</div>",
+    "<ol class=list-decimal><li><b>$18</b> <b>12</b> oz</ol>",
+    "<p>12 oz bag x 18 $",
+    "<p>12 oz $18 / second day delivery",
+    "<p>12 oz $18 each 2-day delivery",
+    "<table><tr><th>Size<th>Price<th>Sold out<tr><td>12 oz<td>$18<td>No</table>",
+    "<div>{own}</div><h2>Gear</h2><div><a href=/mug>Mug</a><p>Sold out</div>",
+    "<label><input type=radio checked>12 oz $18</label><label><input type=radio>Monthly</label>",
+    "<label><input type=radio>Subscribe</label><label><input type=radio checked>12 oz $18</label>",
+    own + item("", "Product", ["4 stars"]),
+  )
+  expect on_page(body) == ["12 oz, one-time: $18.00"]
+}
+
+test "a word that only resembles a denial or a date leaves a bag in stock" {
+  wording = each("Buy once <b>In stock", "Decaf: No <b>In stock", "Back in stock <b>2 day delivery")
+  expect on_page("<p>250g $18 {wording}") == ["250 g, one-time: $18.00 in stock"]
+}
