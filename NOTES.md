@@ -23,7 +23,7 @@
 - A page sells one coffee, which its h1 names. A folder stands for every .html and .htm file below it.
 - A price takes its size, grind, terms and stock from the nearest wording: its line, its card, its table row and column, the headings and labels before it, those after it, and the selected choices. src/vocabulary.stet lists the words.
 - A menu's chosen option is the one that a browser shows: the last that's selected, or else the first that isn't disabled. A list box has none by default, and several selected in a multiple one count as none. In a menu with no prices, a group's label is part of each of its options.
-- Radio buttons that have prices among them are read as plain labels, whichever is chosen.
+- Radio buttons that have prices of their own are read as plain labels, whichever is chosen.
 - A page's only price has no one size if its own line gives none, and a title or a label gives another than the chosen one.
 - Wording that gives a variant's stock with no price is an offer, read as a price in its place would be, unless it describes a price. It may be a list item, a menu option, a card, a table's row or cell, or a paragraph that says little else. Its location is where the line with the stock wording begins. A page with no price at all is still listed under "Not compared".
 - A sold-out grind or subscription that has no size is for the sizes of the price, or the group of prices, before it. It isn't listed if the other sources leave it out.

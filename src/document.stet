@@ -133,10 +133,10 @@ pub fn Document.is_erased(self, at: Int) -> Bool { @nodes[at].name == "#erased" 
 
 // Whether a class or the id has one of `words` in it, as "product__sale-price" has "sale price".
 // A class such as "has-sale-price" describes something else, and doesn't count.
-pub fn Node.is_marked(self, words: [Str]) -> Bool {
+pub fn Node.is_marked(self, words: [Str], splits_camel_case: Bool = false) -> Bool {
   written = "{@attribute("class")} {@attribute("id")}"
   var names = written.lower_ascii()
-  if names != written { names.add(" {hyphenate(written)}") }
+  if splits_camel_case and names != written { names.add(" {hyphenate(written)}") }
 
   names.words().any(name => {
     spaced = " {name.replace("_", " ").replace("-", " ")} "

@@ -53,15 +53,16 @@ fn separator(html: Document, line: Line, next: Int) -> Text {
   match (line.text.bytes, after.bytes) {
     ([.., '0'..='9'], ['.' | ','] | ['.' | ',', '0'..='9', ..]) => ""
     ([.., '0'..='9', '.' | ','], ['0'..='9', ..])
-      if is_in_cents(html, next) or touches_point(html, next) => ""
-    ([.., '0'..='9'], ['0'..='9', '0'..='9']) if is_in_cents(html, next) => "."
+      if is_in_cents(html, line, next) or touches_point(html, next) => ""
+    ([.., '0'..='9'], ['0'..='9', '0'..='9']) if is_in_cents(html, line, next) => "."
     else => " "
   }
 }
 
-fn is_in_cents(html: Document, at: Int) -> Bool {
+fn is_in_cents(html: Document, line: Line, at: Int) -> Bool {
   marks = ["cents", "fraction", "decimal", "decimals"]
-  html.closest(at, node => node.name == "sup" or node.is_marked(marks)) is not none
+  html.closest(at, node => node.name == "sup" or node.is_marked(marks)) is some(element)
+    and element > line.at
 }
 
 fn touches_point(html: Document, at: Int) -> Bool {
@@ -155,15 +156,18 @@ fn labeled_inputs(html: Document) -> List<(Int, Int)> {
   })
 }
 
-// Returns the labels of the inputs that have one of `prices` among them and their alternatives.
-pub fn priced_labels(html: Document, prices: [Int]) -> List<Int> {
+// Returns the labels of the inputs that have one of `prices` among them and their alternatives, but
+// for an unchosen one that has neither a price nor one of `stocks` to itself.
+pub fn priced_labels(html: Document, prices: [Int], stocks: [Int]) -> List<Int> {
   labeled = labeled_inputs(html)
   labeled.filter_map(((label, input)) => {
     group = labeled
       .filter(other => other.0 == label or are_alternatives(html, input, other.1))
       .map(other => other.0)
-    (start, end) = extent_of(html, label, group)
-    if prices.any(at => start <= at < end) { label } else { none }
+    (all, own) = extents_of(html, label, group)
+    is_offer =
+      html.nodes[input].attributes.has("checked") or has_any(own, prices) or has_any(own, stocks)
+    if is_offer and has_any(all, prices) { label } else { none }
   })
 }
 
@@ -173,15 +177,23 @@ fn are_alternatives(html: Document, input: Int, other: Int) -> Bool {
     and html.nodes[input].attribute("name") == html.nodes[other].attribute("name")
 }
 
-// Returns the range of nodes from the first row to the last of the labels nearest to `label`.
-fn extent_of(html: Document, label: Int, group: [Int]) -> (Int, Int) {
+type Extent = (Int, Int)  // A range of nodes.
+
+fn has_any(extent: Extent, nodes: [Int]) -> Bool { nodes.any(at => extent.0 <= at < extent.1) }
+
+// Returns the rows of the labels nearest to `label`, and then its own row and what follows that.
+fn extents_of(html: Document, label: Int, group: [Int]) -> (Extent, Extent) {
   var around = label
   while around != root and html.those_in(around, group).size < 2 {
     around = html.nodes[around].parent
   }
 
-  [first, .., last] = html.those_in(around, group) else return (label, html.nodes[label].end)
-  (html.apart_from(last, first), html.nodes[html.apart_from(first, last)].end)
+  rows = html.children(around).filter(row => not html.those_in(row, group).is_empty())
+  alone = (label, html.nodes[label].end)
+  [first, .., last] = rows[..] else return (alone, alone)
+  start = rows.last_where(row => row <= label) else label
+  end = rows.first_where(row => row > label) else html.nodes[around].end
+  ((first, html.nodes[last].end), (start, end))
 }
 
 // Returns the option that a browser shows as chosen, if it shows just one.

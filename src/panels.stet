@@ -168,8 +168,6 @@ const panel_headings: [Str] = [
   "also viewed",
   "also purchased",
   "be interested in",
-  "may enjoy",
-  "might enjoy",
   "may like",
   "might like",
   "bought together",
@@ -177,32 +175,44 @@ const panel_headings: [Str] = [
   "recommended for you",
   "recommended products",
   "recommended coffees",
-  "we recommend",
-  "similar",
   "more coffees",
   "other coffees",
   "featured coffees",
   "more products",
   "other products",
   "featured products",
+  "more from",
+]
+
+// These may also head mere advice, such as what to eat with the coffee.
+const advice_headings: [Str] = ["we recommend", "similar", "pairs well", "goes well"]
+
+// These count only as a whole heading, and so not in "Brewing recommendations".
+const whole_headings: [Str] = [
+  "recommendations",
   "best sellers",
   "bestsellers",
-  "more from",
-  "pairs well",
-  "goes well",
+  "you may enjoy",
+  "you might enjoy",
 ]
 
 fn announces_panel(text: Str) -> Bool {
   lower = text.lower_ascii()
   panel_headings.any(heading => lower.contains(heading))
-    or lower.trim() is "recommendations" | "our recommendations"  // But not those for brewing.
+    or may_be_advice(text)
+    or whole_headings.has(lower.trim().trim_prefix("our "))
+}
+
+fn may_be_advice(text: Str) -> Bool {
+  lower = text.lower_ascii()
+  advice_headings.any(heading => lower.contains(heading))
 }
 
 fn is_marked_as_panel(node: Node) -> Bool {
   if node.name is "html" | "body" | "main" { return false }
 
   node.name is "product-recommendations" | "related-products" | "cart-drawer"
-    or node.is_marked(panel_marks)
+    or node.is_marked(panel_marks, splits_camel_case: true)
     or announces_panel(node.attribute("aria-label"))
     or node.attribute("itemprop").words().any(name => {
       name is "isRelatedTo" | "isSimilarTo" | "isAccessoryOrSparePartFor" | "isConsumableFor"
@@ -399,7 +409,7 @@ fn MainContent.is_header(self, block: Int, heading: Announcement) -> Bool {
 
   (start, end) = (@html.nodes[heading.at].end, @html.nodes[block].end)
   @html.spaced_text(start, end).is_blank()
-    or (not is_section(@html.nodes[block])
+    or (not (is_section(@html.nodes[block]) or may_be_advice(@html.text_in(heading.at)))
       and @html.spaced_text_in(block).words().count() <= longest_header
       and @html.nodes[start..end].all(node => node.heading_level() is none))
 }
@@ -466,7 +476,11 @@ fn MainContent.erase_other_products(edit self) {
     .filter(at => @is_another_coffee(items.text(at, "name")))
     .filter_map(at => offer_around(@html, at))
     .filter(at => not @holds_title(at))
-  lookalikes = others.filter(at => @is_named_like(items.text(at, "name")))
+  lookalikes = others.filter(at => {
+    @is_named_like(items.text(at, "name"))
+      and ["offers", "hasVariant"].any(name => not items.property(at, name).is_empty())
+  })
+
   @lookalikes = lookalikes
   for at in others + offers_of_others { @html.erase(at) }
 }

@@ -55,10 +55,20 @@ fn Layout.stray_badges(self, listings: [Listing]) -> List<Listing> {
     line.description == Description { availabilities: [:out_of_stock] }
       and not @prices.is_empty()
       and not sold_out.any(listing => @content.html.contains(@owner_of(line), listing.at))
-      and not @lines_in(@branch_of(line)).any(other => @heads_another_coffee(other))
+      and @content.html.nodes[line.block].name != "th"
+      and not @is_about_another(@branch_of(line))
   })
 
   badges.map(line => Listing { at: line.at, description: line.description })
+}
+
+// Whether an element has another name in a heading, or in a link that it begins with.
+fn Layout.is_about_another(self, element: Int) -> Bool {
+  lines = @lines_in(element)
+  lines.any(line => @heads_another_coffee(line))
+    or (lines is [first, ..]
+      and @content.html.closest(first.at, node => node.name == "a") is not none
+      and @content.heads_another_coffee(first.text))
 }
 
 fn Layout.heads_another_coffee(self, line: Wording) -> Bool {

@@ -165,7 +165,8 @@ fn without_priced_choices(html: Document, take lines: List<Line>) -> List<Line> 
   if lines.all(line => line.is_selected is none) { return lines }
 
   prices = lines.filter(line => role_of(html, line, describe(line.text)) is :price)
-  labels = priced_labels(html, prices.map(line => line.at))
+  stocks = lines.filter(line => not describe(line.text).availabilities.is_empty())
+  labels = priced_labels(html, prices.map(line => line.at), stocks.map(line => line.at))
   for edit line in lines {
     if labels.any(label => html.contains(label, line.at)) { line.is_selected = none }
   }

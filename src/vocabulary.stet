@@ -90,7 +90,9 @@ fn read_bag(tokens: [Text]) -> (Term, Int)? {
 
   (bag, size) = try weight(tokens)
   end = if tokens[size..] is ["bag" | "bags", ..] { size + 1 } else { size }
-  if tokens[end..] is ["x" | "×", times, ..] and count_named(times) is some(count) {
+  if tokens[end..] is ["x" | "×", times, ..]
+      and count_named(times) is some(count)
+      and money(tokens[end + 1..]) is none {
     return (:bag(Bag { ..bag, count }), end + 2)
   }
 
@@ -267,6 +269,7 @@ fn read_interval(tokens: [Text], follows_price: Bool) -> (Term, Int)? {
   period = tokens[at]
   term: Term = match tokens[1..at] {
     [] => :interval(try interval_of("1", period))
+    _ if tokens[0] != "every" and period == "day" => return none  // As in "2-day delivery".
     [count] | [count, "nd" | "rd" | "th"] => :interval(try interval_of(count, period))
 
     // "Every 2-4 weeks" names no one interval, but isn't a one-time purchase either.
@@ -300,11 +303,14 @@ pub fn interval_of(number: Str, period: Str) -> Interval? {
 fn read_qualified_stock(tokens: [Text]) -> (Term, Int)? {
   if tokens is ["back", "in", "stock", ..] {
     date = try tokens[3..].find_where(token => not is_before_date(token))
-    return if is_date(tokens[3 + date]) { (:availability(:out_of_stock), 4 + date) } else { none }
+    is_later = is_date(tokens[3 + date])
+      or (tokens[3] is "in" | "next" and interval_of("1", tokens[3 + date]) is not none)
+    return if is_later { (:availability(:out_of_stock), 4 + date) } else { none }
   }
 
   first = tokens[0]
-  is_denial = first is "not" | "no" | "none" | "0" | "isn" | "aren" | "when" | "once" | "will"
+  is_denial = first is "not" | "none" | "0" | "isn" | "aren" | "when" | "will"
+    or tokens is ["no", "longer", ..]
   is_degree = first is "almost" | "nearly" | "not"
   if not (is_denial or is_degree or first == "pickup") { return none }
 
@@ -330,10 +336,9 @@ fn is_before_date(token: Str) -> Bool {
 }
 
 fn is_date(token: Str) -> Bool {
-  interval_of("1", token) is not none
-    or token is "soon" | "shortly" | "tomorrow" | "monday" | "tuesday" | "wednesday" | "thursday"
-      | "friday" | "saturday" | "sunday" | "january" | "february" | "march" | "april" | "may"
-      | "june" | "july" | "august" | "september" | "october" | "november" | "december"
+  token is "soon" | "shortly" | "tomorrow" | "monday" | "tuesday" | "wednesday" | "thursday"
+    | "friday" | "saturday" | "sunday" | "january" | "february" | "march" | "april" | "may" | "june"
+    | "july" | "august" | "september" | "october" | "november" | "december"
 }
 
 fn read_phrase(tokens: [Text]) -> (Term, Int)? {
