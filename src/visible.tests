@@ -140,7 +140,17 @@ fn detail_layouts(name: Str, value: Str) -> List<Text> {
 }
 
 test "what a page says of the roast or of brewing changes no offer" {
-  name = each("Roast", "ROAST LEVEL", "Body", "Acidity", "Recommended brewing", "Best for")
+  name = each(
+    "Roast",
+    "ROAST LEVEL",
+    "Body",
+    "Acidity",
+    "Strength",
+    "Intensity",
+    "Sweetness",
+    "Recommended brewing",
+    "Best for",
+  )
   value = each("Medium", "Ground for filter")
   (before, after) = each(
     ("", "<ul><li>250g $18<li>1kg $60</ul>"),
