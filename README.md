@@ -37,7 +37,7 @@ Pages need no special markup, but have to be in English. Scripts and style sheet
 
 ## What can be misread
 
-- Only a detail with "roast", "body", "acidity", "brewing" or "best for" in its name is known to give no grind. Under another name, as in "Strength | Medium", or in a price's own line or table row, "Medium" or "Filter" is still taken for the grind. The feed's other grinds are then listed as not found in the page. A weight or an interval near a price is taken for its size or terms, unless it's plainly a recipe's or a roasting schedule's. And of several values on plain lines, with no list around them, only the first is known to be the detail's.
+- Only a detail with "roast", "body", "acidity", "strength", "intensity", "sweetness", "brewing" or "best for" in its name is known to give no grind. Under another name, as in "Finish | Medium", or in a price's own line or table row, "Medium" or "Filter" is still taken for the grind. The feed's other grinds are then listed as not found in the page. A weight or an interval near a price is taken for its size or terms, unless it's plainly a recipe's or a roasting schedule's. And of several values on plain lines, with no list around them, only the first is known to be the detail's.
 - Another coffee's card with no link is still taken for this coffee's if the page has no different, plain price for that variant. So is one whose name isn't in a heading or a link, or whose prices are in smaller cards headed by their sizes. And a part of the page's own that begins with a link and a heading such as "Meet the farmer" is left out, with any prices in it.
 - A panel with no known class or heading is read as the coffee's. So is the part of one that comes before its heading, after both an introduction and another heading of the same rank, or outside a block that has its heading and something like a price, as in "All under $20". And a heading such as "Pairs well with" that has no offer under it, and no section element of its own, takes along what follows, microdata too, up to the next heading of its rank.
 - Stock with no price is missed in a long sentence, or if only a style such as graying out shows it. A plain paragraph such as "Monthly: sold out" beside a price that states no terms is taken to describe that price.

@@ -2,7 +2,9 @@
 // but only describes the coffee.
 part of visible
 
-const topics: [Str] = ["roast", "body", "acidity", "brewing", "best for"]
+const topics: [Str] = [
+  "roast", "body", "acidity", "strength", "intensity", "sweetness", "brewing", "best for",
+]
 
 fn has_topic(text: Str) -> Bool {
   lower = text.lower_ascii()
