@@ -595,3 +595,8 @@ test "a word that only resembles a denial or a date leaves a bag in stock" {
   wording = each("Buy once <b>In stock", "Decaf: No <b>In stock", "Back in stock <b>2 day delivery")
   expect on_page("<p>250g $18 {wording}") == ["250 g, one-time: $18.00 in stock"]
 }
+
+test "a part of an address that's more than a size names the product" {
+  name = each("espresso-250g", "coffee-1kg", "250g-subscription")
+  expect slug("/products/{name}") == name
+}
