@@ -5,6 +5,7 @@ import ./document { Document, root }
 import ./offer { Location, Offer, Problem, Source }
 import ./panels { MainContent, is_in_panel, without_panels }
 import ./visible { visible_listings }
+import ./vocabulary { terms_in }
 
 pub data Page {
   file: Text,
@@ -154,10 +155,7 @@ pub fn slug(address: Str) -> Text {
   if parameters.is_empty() { last.lower_ascii() } else { "{last}?{parameters.join("&")}" }
 }
 
-fn is_size(name: Str) -> Bool {
-  said = describe(name)
-  said.name.is_empty() and not said.bags.is_empty()
-}
+fn is_size(name: Str) -> Bool { terms_in(name) is [:bag(_)] }
 
 fn slugs_of(file: Str, html: Document) -> List<Text> {
   var slugs: List<Text> = [slug(file)]
