@@ -206,6 +206,13 @@ pub fn Description.offer(self, source: Source, location: Location) -> Offer {
   claim if result.variant.terms is :one_time { not @terms.any(terms => terms is :subscription(_)) }
   claim if result.variant.terms is :subscription(_) { not @terms.has(:one_time) }
 
+  // No size that the wording names is lost, and none is made up.
+  claim if result.variant.bag is some(bag) {
+    @bags.has(bag) and @bags.all(named => named.is_same_size(bag))
+  } else {
+    result.variant.possible_bags == @bags
+  }
+
   Offer {
     source,
     location,

@@ -81,6 +81,8 @@ fn give_up(message: Str) -> u8 {
 }
 
 fn main() -> u8 {
+  claim cli.read<Options> called
+
   // Unless it gives up, it prints the whole report, and the exit code says whether that's clean.
   claim not cli.read<Options> returned _ or result == 2 or any make_report returned report {
     io.printed() == report.render().bytes and result == if report.is_clean() { 0 } else { 1 }
