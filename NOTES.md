@@ -2,7 +2,9 @@
 
 ## Open questions
 - The spec doesn't say what the shop's pages look like. The program assumes saved HTML in English, and reads it as a shopper would, with no special markup. It should be tried on the shop's real pages.
-- Is a variant that one source leaves out a mistake? Feeds often omit subscriptions, so it's listed but doesn't fail the run. A feed item that no page has does fail it.
+- Is a variant that one source leaves out a mistake? Feeds often omit subscriptions, so it's listed but doesn't fail the run. A feed item that no page has does fail it. The cost is that a price which is missed or misread, or microdata that has only a code that the feed lacks, shows only under "Not in every source", with exit code 0. The alternative is to fail whenever a feed item is missing from the page or the microdata, which would also fail every page that prices just its chosen size.
+- Is an unlinked card headed "Peru", outside any known panel, this coffee's? It's compared unless a plain price contradicts it, since "Gift tin" looks just the same. The alternative is to list them all under "Not compared".
+- Where a heading may or may not begin a panel, which way should it go? What follows "Pairs well with", or a linked "Meet the farmer", is left out, so that another coffee's price isn't attached. That can lose the coffee's own prices. The shop's real class names would settle it.
 - In two plain paragraphs, "250g $18" and "Monthly: sold out", is the $18 the subscription's price? It's taken to be, since otherwise a subscription price might be compared with a one-time one. In a list item, a cell or a card, the subscription is an offer of its own.
 
 ## Rules that always hold
@@ -33,7 +35,7 @@
 - The value of a detail whose name has "roast", "body", "acidity", "strength", "intensity", "sweetness", "brewing" or "best for" in it gives no grind, unless it's in an offer's own line or table row. The value is what follows the name: the rest of its line, the next line or list, or the cells beside or below it. "Light roast" and "Roasted to order" aren't names.
 - "Roasted weekly", "Roasting | Weekly" and "every day" give no terms. "Brewing | 15 g" gives no size, nor does a sentence about brewing that mentions no bag.
 - A price is one-time unless something says otherwise. It isn't compared if that's in doubt: a bare "Subscribe" follows it, or it's an unexplained lower price on a page that sells subscriptions.
-- Hidden and struck-out text, menus, unit prices (per kg, lb, oz or 100 g) and amounts after "was", "from" or "save" aren't offers. That includes "Subscribe & save $16", which could be a discount. Nor is a column headed "Was", "You save" or "Per kg", in a row that has another price.
+- Hidden and struck-out text, menus, unit prices (per kg, lb, oz or 100 g) and amounts after "was", "from", "above" or "save" aren't offers. That includes "Subscribe & save $16", which could be a discount. Nor is a column headed "Was", "You save" or "Per kg", in a row that has another price.
 - A visible code is "SKU: X" or a data-sku attribute. One that stands above several prices is given to none of them.
 - A panel is known by a class, id or label such as "related", a heading such as "You may also like", isRelatedTo or isSimilarTo, a Product with another name, or a card that begins with a link to another coffee. src/panels.stet lists them.
 - A panel's heading stands for the element that it begins, if that has an offer or is a section with more text. Otherwise it stands for what follows, up to the next heading of its rank, or a part that begins with one such as "Sizes". If another coffee's heading comes straight after it, such headings don't end it. A legend, summary or caption stands for its own element. An h1 in a panel doesn't name the page's coffee.

@@ -31,7 +31,7 @@ The first argument is a Google Shopping feed, in RSS or Atom. The others are sav
 
     1 page, 3 feed items (2 matched, 1 unmatched), 2 disagreements
 
-A location is a file, a line and a column. A variant that the page shows with its stock and no price, as in "1kg Sold out", is compared too, and its price is "not stated". A price that's unreadable or ambiguous is listed under "Not compared". The exit code is 1 if anything disagrees, is unmatched or wasn't compared, 2 if a file can't be read, and otherwise 0.
+A location is a file, a line and a column. A variant that the page shows with its stock and no price, as in "1kg Sold out", is compared too, and its price is "not stated". A price that's unreadable or ambiguous, or a "Sold out" that's for no one variant, is listed under "Not compared". The exit code is 1 if anything disagrees, is unmatched or wasn't compared, 2 if a file can't be read, and otherwise 0.
 
 Pages need no special markup, but have to be in English. Scripts and style sheets aren't run, and JSON-LD isn't read. NOTES.md has the rules for reading and matching.
 
@@ -40,6 +40,8 @@ Pages need no special markup, but have to be in English. Scripts and style sheet
 - Only a detail with "roast", "body", "acidity", "strength", "intensity", "sweetness", "brewing" or "best for" in its name is known to give no grind. Under another name, as in "Finish | Medium", or in a price's own line or table row, "Medium" or "Filter" is still taken for the grind. The feed's other grinds are then listed as not found in the page. A weight or an interval near a price is taken for its size or terms, unless it's plainly a recipe's or a roasting schedule's. And of several values on plain lines, with no list around them, only the first is known to be the detail's.
 - Another coffee's card with no link is still taken for this coffee's if the page has no different, plain price for that variant. So is one whose name isn't in a heading or a link, or whose prices are in smaller cards headed by their sizes. And a part of the page's own that begins with a link and a heading such as "Meet the farmer" is left out, with any prices in it.
 - A panel with no known class or heading is read as the coffee's. So is the part of one that comes before its heading, after both an introduction and another heading of the same rank, or outside a block that has its heading and something like a price, as in "All under $20". And a heading such as "Pairs well with" that has no offer under it, and no section element of its own, takes along what follows, microdata too, up to the next heading of its rank.
+- A number is misread if a space or an apostrophe separates its thousands, as is a fraction other than a half or quarters. "250/500g" is read as 500 g, and "$72 / 1 kg" as a 1 kg bag's price. "Roasted monthly" is never a subscription by itself.
+- An element with the class "hidden" is skipped even if another class shows it on wide screens, and a closed dialog is read. In microdata, eligibleQuantity and a price outside any Offer aren't read. A page's only Product is taken for its coffee's, whatever its name, if it has no visible text.
 - Stock with no price is missed in a long sentence, or if only a style such as graying out shows it. A plain paragraph such as "Monthly: sold out" beside a price that states no terms is taken to describe that price.
 
 ## What's proved
@@ -71,10 +73,10 @@ The proofs cover runs that finish. They begin where wording has been read as siz
 
 ## What's only tested
 
-- Finding the prices on a page, and reading their sizes, grinds, terms and stock. The tests give a lone price every menu of three options that are selected, disabled or sold out.
+- Finding the prices on a page, and reading their sizes, grinds, terms and stock. The tests give a lone price every menu of three options that are selected, disabled or sold out, and put priced radio buttons in six layouts.
 - That panels are recognized, that other coffees' cards and Products are left out or listed, and that the coffee's own parts are kept. The tests put eight kinds of contents in thirteen kinds of panel, and expect the same offers as without it.
-- That a sold-out variant is reported with or without a price, and makes no other look sold out. The tests draw sizes and subscriptions in nine layouts.
+- That a sold-out variant is reported with or without a price, and makes no other look sold out. The tests draw sizes and subscriptions in nine layouts. That a "Sold out" for no one variant fails the run.
 - That a price is read the same for every grind and roast.
-- Which offer an item gets when several cover it, against a plain model, and that prices which it can't choose between are listed.
+- Which offer an item gets when several cover it, against a plain model, and that prices which it, or a page's other source, can't choose between are listed.
 - Reading a code, a link or a name, by which an item finds its page.
 - The Python, finding the files, and each entry's wording and locations. test/large_shop.py plants 500 mistakes among 9,000 variants, and expects the report to have exactly those.
