@@ -1,11 +1,7 @@
 # Notes
 
 ## Open questions
-- The spec doesn't say what the shop's pages look like. The program assumes saved HTML in English, and reads it as a shopper would, with no special markup. It should be tried on the shop's real pages.
-- Is a variant that one source leaves out a mistake? Feeds often omit subscriptions, so it's listed but doesn't fail the run. A feed item that no page has does fail it. The cost is that a price which is missed or misread, or microdata that has only a code that the feed lacks, shows only under "Not in every source", with exit code 0. The alternative is to fail whenever a feed item is missing from the page or the microdata, which would also fail every page that prices just its chosen size.
-- Is an unlinked card headed "Peru", outside any known panel, this coffee's? It's compared unless a plain price contradicts it, since "Gift tin" looks just the same. The alternative is to list them all under "Not compared".
-- Where a heading may or may not begin a panel, which way should it go? What follows "Pairs well with", or a linked "Meet the farmer", is left out, so that another coffee's price isn't attached. That can lose the coffee's own prices. The shop's real class names would settle it.
-- In two plain paragraphs, "250g $18" and "Monthly: sold out", is the $18 the subscription's price? It's taken to be, since otherwise a subscription price might be compared with a one-time one. In a list item, a cell or a card, the subscription is an offer of its own.
+None.
 
 ## Rules that always hold
 1. A subscription price is never compared with a one-time price.
@@ -18,6 +14,7 @@
 8. A sold-out size or subscription never makes another size, or the one-time purchase, look sold out.
 9. A price's comparison is the same whichever grind it's for, and whatever the page says of the roast.
 10. Every disagreement, unmatched item and unreadable or ambiguous price is in the report, and fails the run.
+11. With `--strict`, exit code 0 means that every feed item was compared with both its page and its microdata, and nothing differed.
 
 ## Other rules
 
@@ -47,6 +44,7 @@
 - A file is UTF-8 unless it declares another encoding. One that can't be decoded stops the run.
 
 ### The feed
+- A feed with no items is a failed export, and stops the run before any page is read.
 - An item's price is its subscription_cost, or else its sale_price if the sale is running now, or else its price. A sale's date with no zone is in UTC.
 - Its variant comes from its title, size, grind and product_detail, and failing those from unit_pricing_measure or product_weight. Its description and shipping weight are ignored.
 
@@ -62,3 +60,4 @@
 - Prices have to agree to the cent, and are never converted. "$" agrees with any of the common dollars.
 - Availability is in stock, out of stock, preorder or backorder. A page or microdata that states none contradicts nothing, and "Add to cart" states none. "Back in stock in March" is out of stock, and "Almost sold out" is in stock.
 - A source that gives one variant twice is also compared with itself.
+- For `--strict`, an item is found in the page even if the page gives just its stock, as in "1kg Sold out".

@@ -33,7 +33,7 @@ The first argument is a Google Shopping feed, in RSS or Atom. The others are sav
 
 A location is a file, a line and a column. A variant that the page shows with its stock and no price, as in "1kg Sold out", is compared too, and its price is "not stated". A price that's unreadable or ambiguous, or a "Sold out" that's for no one variant, is listed under "Not compared". The exit code is 1 if anything disagrees, is unmatched or wasn't compared, 2 if a file can't be read, and otherwise 0.
 
-Pages need no special markup, but have to be in English. Scripts and style sheets aren't run, and JSON-LD isn't read. NOTES.md has the rules for reading and matching.
+Pages need no special markup, but have to be saved HTML, in English. Scripts and style sheets aren't run, and JSON-LD isn't read. NOTES.md has the rules for reading and matching.
 
 ## What can be misread
 
