@@ -14,6 +14,7 @@ import ./report { Report }
 data Options {
   feed: cli.File,  // the feed, in RSS or Atom
   pages: Pages,    // a saved product page, or a folder of them
+  strict: Bool,    // also fail if a feed item isn't found in its page, or in the microdata
 }
 
 type Pages = List<cli.File> where it.size > 0
@@ -83,10 +84,13 @@ fn give_up(message: Str) -> u8 {
 fn main() -> u8 {
   claim cli.read<Options> called
 
-  // Unless it gives up, it prints the whole report, and the exit code says whether that's clean.
-  claim not cli.read<Options> returned _ or result == 2 or any make_report returned report {
-    io.printed() == report.render().bytes and result == if report.is_clean() { 0 } else { 1 }
-  }
+  // Unless it gives up, it prints the whole report, and the exit code says whether that passes.
+  claim not cli.read<Options> returned _
+    or result == 2
+    or (last cli.read<Options> returned given
+      and last make_report returned report
+      and io.printed() == report.render().bytes
+      and result == if report.passes(given.strict) { 0 } else { 1 })
 
   // It doesn't give up on a report that it has written.
   claim if io.write_stdout returned _ { result != 2 }
@@ -100,5 +104,5 @@ fn main() -> u8 {
   }
 
   io.write_stdout(findings.render()) catch e { return give_up("the report is incomplete: {e}") }
-  if findings.is_clean() { 0 } else { 1 }
+  if findings.passes(options.strict) { 0 } else { 1 }
 }

@@ -352,3 +352,37 @@ test "such prices aren't listed if they're compared with the microdata" with sce
   stdout = with_two_grinds([meta("sku", "K1"), meta("name", "250g")]).stdout
   expect stdout.count("price differs") == 2 and not stdout.contains("Not compared")
 }
+
+const strictly = "--strict feed.xml site"
+
+fn two_sizes() -> Text {
+  feed_of([
+    feed_item("K250", "Kenya Nyeri - 250g", "18.00"),
+    feed_item("K1", "Kenya Nyeri - 1kg", "55.00"),
+  ])
+}
+
+test "--strict fails a feed item that a source lacks, and prints the same report" with scenarios {
+  (in_feed, on_page, in_microdata) = (each(false, true), each(false, true), each(false, true))
+  xml = if in_feed { two_sizes() } else { feed_of([feed_item("K250", "Kenya Nyeri 250g", "18")]) }
+  html = nyeri_page(
+    ["<p>250g $18</p>", if on_page { "<p>1kg $55</p>" } else { "" }],
+    [annotation("250g", "18"), if in_microdata { annotation("1kg", "55") } else { "" }],
+  )
+  scenarios.run(
+    main,
+    autostart: false,
+    files: [("feed.xml", xml), ("site/kenya.html", html)],
+    () => {
+      usual = run_command("feed.xml site")
+      expect usual.exit_code == if in_feed and not (on_page or in_microdata) { 1 } else { 0 }
+      is_missed = in_feed and not (on_page and in_microdata)
+      expect run_command(strictly)
+        == CommandResult { ..usual, exit_code: if is_missed { 1 } else { 0 } }
+    },
+  )
+}
+
+test "--strict still fails an item that's in every source and differs" with scenarios {
+  expect check(feed_of([feed_item("K1", "Kenya 250g", "19")]), small_bag(), strictly).exit_code == 1
+}

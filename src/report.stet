@@ -12,6 +12,7 @@ import ./page { Page }
 pub type Report {
   item_count: Int,
   titles: Titles,
+  has_every_item: Bool,  // Whether each feed item was found in both its page and its microdata.
   disagreements: List<Text> = [],
   unmatched: List<Text> = [],
   problems: List<Text> = [],
@@ -29,8 +30,13 @@ pub fn Report.new(items: [Item], pages: [Page]) -> Report {
     result.problems.has(explain_problem(problem))
   }
 
-  // Any of those but a missing source keeps the report from being clean, and nothing else does.
-  claim result.is_clean() == is_all_well(audit(items, pages), items, pages)
+  // Any of those but a missing source fails the run, and nothing else does.
+  claim result.passes(is_strict: false) == is_all_well(audit(items, pages), items, pages)
+
+  // A strict run also needs each feed item to have been compared with both of the other sources.
+  claim result.passes(is_strict: true)
+    == (result.passes(is_strict: false)
+      and audit(items, pages).outcomes.all(outcome => is_compared_with_both(outcome)))
 
   found = audit(items, pages)
   problems = items.flat_map(item => item.problems)
@@ -39,6 +45,7 @@ pub fn Report.new(items: [Item], pages: [Page]) -> Report {
   var report = Report {
     item_count: items.size,
     titles: Map.of(pages, page => (page.file, page.title)),
+    has_every_item: found.outcomes.all(outcome => is_found_in_both(outcome)),
     problems: problems.map(problem => explain_problem(problem)),
   }
 
@@ -63,7 +70,15 @@ pub fn Report.new(items: [Item], pages: [Page]) -> Report {
     report.add(comparison, "")
   }
 
+  prove report.has_every_item == found.outcomes.all(outcome => is_compared_with_both(outcome))
   report
+}
+
+fn is_found_in_both(outcome: Outcome) -> Bool {
+  claim result == is_compared_with_both(outcome)
+
+  :matched(comparison) = outcome else return false
+  comparison.has_source(:page) and comparison.has_source(:microdata)
 }
 
 spec fn Report.covers(self, outcome: Outcome, item: Item) -> Bool {
@@ -98,13 +113,21 @@ spec fn is_settled(outcome: Outcome) -> Bool {
   outcome is :matched(comparison) and agrees(comparison)
 }
 
+spec fn is_compared_with_both(outcome: Outcome) -> Bool {
+  outcome is :matched(comparison)
+    and comparison.offers.any(offer => offer.source == :page)
+    and comparison.offers.any(offer => offer.source == :microdata)
+}
+
 spec fn agrees(comparison: Comparison) -> Bool {
   not (has_difference(comparison, :price) or has_difference(comparison, :availability))
 }
 
-// A variant that a source leaves out is worth knowing about, but may be deliberate.
-pub fn Report.is_clean(self) -> Bool {
-  @disagreements.is_empty() and @unmatched.is_empty() and @problems.is_empty()
+// A variant that a source leaves out is worth knowing about, but may be deliberate. A strict run
+// allows that only of the feed.
+pub fn Report.passes(self, is_strict: Bool) -> Bool {
+  is_clean = @disagreements.is_empty() and @unmatched.is_empty() and @problems.is_empty()
+  is_clean and (@has_every_item or not is_strict)
 }
 
 pub fn Report.render(self) -> Text {
