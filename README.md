@@ -31,7 +31,7 @@ The first argument is a Google Shopping feed, in RSS or Atom. The others are sav
 
     1 page, 3 feed items (2 matched, 1 unmatched), 2 disagreements
 
-A location is a file, a line and a column. A variant that the page shows with its stock and no price, as in "1kg Sold out", is compared too, and its price is "not stated". A price that's unreadable or ambiguous, or a "Sold out" that's for no one variant, is listed under "Not compared". The exit code is 1 if anything disagrees, is unmatched or wasn't compared, 2 if a file can't be read, and otherwise 0.
+A location is a file, a line and a column. A variant that the page shows with its stock and no price, as in "1kg Sold out", is compared too, and its price is "not stated". A price that's unreadable or ambiguous, or a "Sold out" that's for no one variant, is listed under "Not compared". The exit code is 1 if anything disagrees, is unmatched or wasn't compared, 2 if a file can't be read or the feed has no items, and otherwise 0.
 
 Many pages price only their chosen size, so a variant under "Not in every source" doesn't fail the run, and neither does a price that was missed. With `--strict`, a feed item that isn't found in its page, or in the microdata, also makes the exit code 1. A variant that the feed leaves out still doesn't, and the report is the same either way.
 
@@ -70,6 +70,7 @@ The proofs cover runs that finish. They begin where wording has been read as siz
 
 **Reporting**
 - Every price that's found on a page or in its microdata becomes an offer with that price and stock, or is listed under "Not compared". The exception is one with no size or code that repeats another's price and stock, where "In stock" repeats one that states none. A feed item whose price or availability can't be read is listed too.
+- No report is made of a feed with no items.
 - Every disagreement, unmatched item, entry for "Not compared" and variant that a source leaves out is printed.
 - Unless the run stops with 2, the exit code is 1 if there's one of the first three, and 0 if there's none. With `--strict`, it's 0 exactly when there's none and every feed item was compared with an offer from its page and one from its microdata. The page's offer may give just its stock, and no price.
 

@@ -29,6 +29,9 @@ fn items_in(file: Str, xml: Document, now: Moment) -> List<Item> {
 
   claim if succeeds { result.all(item => is_complete_or_listed(item)) }
 
+  // A failed export never passes for a feed with nothing wrong in it.
+  claim if succeeds { not result.is_empty() }
+
   if not xml.nodes.any(node => local_name(node.name) is "channel" | "feed") {
     fail Malformed { message: "this isn't an RSS or Atom feed" }
   }
@@ -39,6 +42,8 @@ fn items_in(file: Str, xml: Document, now: Moment) -> List<Item> {
       items.push(read_item(Element { xml, at }, Location { file, position: node.position }, now))
     }
   }
+
+  if items.is_empty() { fail Malformed { message: "the feed has no items" } }
 
   items
 }

@@ -58,15 +58,17 @@ test "each kind of finding is reported with its locations" with scenarios {
 }
 
 test "a variant that the feed leaves out is listed, but isn't a failure" with scenarios {
-  outcome = check(feed_of([]), small_bag())
+  outcome = check(feed_of([feed_item("K2", "Kenya 1kg", "55")]), small_bag() + "<p>1kg $55")
   expect outcome.exit_code == 0
   expect outcome.stdout.contains("\nKenya (250 g, one-time): not found in the feed\n")
 }
 
 test "input that can't be read stops the run" with scenarios {
   (xml, arguments, message) = each(
-    ("<feed/>", "feed.xml nowhere", "nowhere: no such file or folder"),
-    ("<feed/>", "feed.xml site/css", "site/css: there's no HTML file here"),
+    ("<feed><entry/></feed>", "feed.xml nowhere", "nowhere: no such file or folder"),
+    ("<feed><entry/></feed>", "feed.xml site/css", "site/css: there's no HTML file here"),
+    ("<feed/>", "feed.xml site", "feed.xml: the feed has no items"),
+    ("<rss><channel>\n</channel></rss>", strictly, "feed.xml: the feed has no items"),
     ("<html/>", "feed.xml site", "feed.xml: this isn't an RSS or Atom feed"),
     (
       "<feed>",
@@ -329,7 +331,8 @@ test "an item that fits several variants is listed with them" with scenarios {
 
 test "a page that can't be decoded stops the run" with scenarios {
   stderr = "coffee-check: site/kenya.html: there's no text encoding named runes\n"
-  expect check(feed_of([]), "<meta charset=runes>") == CommandResult { exit_code: 2, stderr }
+  expect check(feed_of(["<item/>"]), "<meta charset=runes>")
+    == CommandResult { exit_code: 2, stderr }
 }
 
 fn with_two_grinds(annotation: [Text]) -> CommandResult {
