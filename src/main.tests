@@ -389,3 +389,17 @@ test "--strict fails a feed item that a source lacks, and prints the same report
 test "--strict still fails an item that's in every source and differs" with scenarios {
   expect check(feed_of([feed_item("K1", "Kenya 250g", "19")]), small_bag(), strictly).exit_code == 1
 }
+
+test "a panel's offer is left out even if it's in the next heading's block" with scenarios {
+  html = nyeri_page(
+    ["<p>250g $18.00</p>"],
+    [
+      annotation("250g", "18.00"),
+      annotation("1kg", "55.00"),
+      "<h2>You may also like</h2>\n<p>Peru 250g $15.00</p>",
+      "<div>\n{annotation("1kg", "40.00")}\n<h2>Sizes</h2>\n<p>1kg $55.00</p>\n</div>",
+    ],
+  )
+  stdout = "1 page, 2 feed items (2 matched, 0 unmatched), 0 disagreements\n"
+  expect check(two_sizes(), html) == CommandResult { stdout }
+}
