@@ -23,6 +23,10 @@ pub fn is_product(node: Node) -> Bool {
   ["Product", "ProductGroup", "ProductModel", "IndividualProduct"].any(name => has_type(node, name))
 }
 
+pub fn is_offer(node: Node) -> Bool {
+  node.attribute("itemprop").words().has("offers") or has_type(node, "Offer")
+}
+
 // Returns the Offer that has a product as its itemOffered, unless that's some item's own offer.
 pub fn offer_around(html: Document, product: Int) -> Int? {
   claim if result is some(at) { html.still_has(at) }

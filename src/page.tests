@@ -600,3 +600,41 @@ test "a part of an address that's more than a size names the product" {
   name = each("espresso-250g", "coffee-1kg", "250g-subscription")
   expect slug("/products/{name}") == name
 }
+
+const panel_opening = "<h2>You may also like</h2><p>Peru 250g $15</p>"
+
+test "no offer before the heading that ends a panel changes what's read, in any block" {
+  top = "<h1 itemprop=name>Kenya</h1><p>250g $18</p>"
+  own = "<h2>Sizes</h2><p>1kg $55</p>{offer_at("55", [meta("name", "1kg")])}"
+  opening = each(panel_opening, "<div><h3>Related</h3></div><p>Peru 250g $15</p>")
+  block = each(
+    "<div>OTHER OWN</div>",
+    "<section><div><div>OTHER</div></div><div>OTHER OWN</div></section>",
+    item("", "Product", [meta("name", "Kenya"), "OTHER OWN"]),
+    item("offers", "AggregateOffer", [meta("priceCurrency", "USD"), "OTHER OWN"]),
+  )
+  large = meta("name", "1kg")
+  expected = read_whole(top + block.replace("OTHER", "").replace("OWN", own))
+  expect expected.2.size == 3 and expected.3.is_empty()
+  for other in [
+    offer_at("40", [large]),
+    "<div id=more itemprop=offers itemscope>{large}{meta("price", "40")}</div>",
+    item("offers", "AggregateOffer", [offer_at("40", [large])]),
+    item("hasVariant", "Product", [large, offer_at("40")]),
+    item("", "Offer", [meta("price", "40"), item("itemOffered", "Product", [large])]),
+    "<select><optgroup label='1kg $40'></optgroup></select>",
+  ] {
+    body = top + opening + block.replace("OTHER", other).replace("OWN", own)
+    expect (body, read_whole(body)) == (body, expected)
+  }
+}
+
+test "an Offer or a table around the heading that ends a panel is kept whole" {
+  title = "<h1 itemprop=name>Kenya</h1>"
+  own = each(
+    offer_at("55", [meta("sku", "K1"), "<h2>Sizes</h2><p>1kg $55</p>"]),
+    "<table><tr><th><th><h2>Once</h2><th>Monthly<tr><td>1kg<td>$55<td>$50</table>",
+  )
+  expect read_whole(title + own).2.size == 2
+  expect read_whole(title + panel_opening + own) == read_whole(title + own)
+}

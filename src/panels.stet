@@ -3,7 +3,7 @@
 import unicode
 import ./description { describe, describe_title }
 import ./document { Document, Node, root }
-import ./microdata { Microdata, is_product, offer_around }
+import ./microdata { Microdata, is_offer, is_product, offer_around }
 import ./page { slug }
 import ./vocabulary { is_number }
 
@@ -44,18 +44,44 @@ spec fn is_marked_around(html: Document, element: Int, at: Int) -> Bool {
     and is_marked_as_panel(html.nodes[element])
 }
 
-// A heading reaches to the end of the element that it's in, or else to the next part that is or
-// has a heading of its rank. One inside a marked panel doesn't count.
+// A heading reaches to the end of the element that it's in, or else to the next heading of its rank
+// or the next part that has an h1. In that next heading's own block, it has just the offers that
+// lie wholly before it. One inside a marked panel doesn't count.
 spec fn is_announced_by(html: Document, heading: Int, at: Int) -> Bool {
   node = html.nodes.get(heading) else return false
   level = node.heading_level() else return false
+  is_before_block = every part in heading..=at {
+    part == heading or not has_heading(html, part, level)
+  }
+
+  is_in_whole_offer = any offer in heading..=at {
+    is_part_of_offer(html, offer, at, level) and is_unmarked(html, offer)
+  }
+
   announces_panel(html.text_in(heading))
     and heading <= at < html.nodes[node.parent].end
-    and (every outer in 0..heading { not is_marked_around(html, outer, heading) })
+    and is_unmarked(html, heading)
+    and (is_before_block or is_in_whole_offer)
     and every between in heading..=at {
-      (between == heading or not has_heading(html, between, level))
+      (between == heading or not html.nodes[between].is_heading_of(level))
         and every inner in between..html.nodes[between].end { html.nodes[inner].name != "h1" }
     }
+}
+
+spec fn is_unmarked(html: Document, at: Int) -> Bool {
+  every outer in 0..at { not is_marked_around(html, outer, at) }
+}
+
+// Whether a node is part of an offer that has no heading of that level in it.
+spec fn is_part_of_offer(html: Document, offer: Int, at: Int, level: Int) -> Bool {
+  is_within(html, offer, at)
+    and may_be_offer(html.nodes[offer])
+    and not has_heading(html, offer, level)
+}
+
+// An offer is read from text, from the label of a group of options, or from an item of microdata.
+fn may_be_offer(node: Node) -> Bool {
+  not node.text.is_empty() or node.name == "optgroup" or is_offer(node)
 }
 
 spec fn has_heading(html: Document, element: Int, level: Int) -> Bool {
