@@ -57,7 +57,7 @@ The proofs cover runs that finish. They begin where wording has been read as siz
 
 **Panels**
 - No visible or microdata offer comes from inside an element that's marked as a panel, and all of its text and attributes are erased before offers are read.
-- The same goes for what's under an h2 to h6 that announces a panel, as far as the end of the element that the heading is in, or the next part that is or has a heading of its rank or above. Which marks and words count, and any more of a panel than that, is only tested.
+- The same goes for what's under an h2 to h6 that announces a panel, as far as the end of the element that the heading is in, or the next part that is or has a heading of its rank or above. In that part, unless it has an h1, it also goes for all the text and each microdata offer that lies wholly before that heading. Which marks and words count, and any more of a panel than that, is only tested.
 
 **Matching**
 - Each item in the feed gets exactly one outcome. It's either unmatched, or the only feed item in a comparison with offers from one page. No other page is likelier by code, then link, then name.

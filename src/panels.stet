@@ -377,7 +377,7 @@ fn MainContent.erase_announced_sections(edit self, announcements: [Announcement]
       }
     }
 
-    if each.at != @title and not @html.is_erased(each.at) { sections.push(@section_of(each)) }
+    if each.at != @title and not @html.is_erased(each.at) { sections.append(@section_of(each)) }
   }
 
   for done, section in sections {
@@ -394,30 +394,39 @@ fn MainContent.erase_announced_sections(edit self, announcements: [Announcement]
 // The least that a heading's section has in it.
 spec fn MainContent.reaches(self, heading: Announcement, at: Int) -> Bool {
   node = @html.nodes.get(heading.at) else return false
+  is_before_block = every part in heading.at..=at {
+    part == heading.at or not has_heading(@html, part, heading.level)
+  }
+
+  is_in_whole_offer = any offer in heading.at..=at {
+    is_part_of_offer(@html, offer, at, heading.level)
+  }
+
   node.name != "#erased"
     and heading.at <= at < @html.nodes[node.parent].end
+    and (is_before_block or is_in_whole_offer)
     and every between in heading.at..=at {
-      (between == heading.at or not has_heading(@html, between, heading.level))
+      (between == heading.at or not @html.nodes[between].is_heading_of(heading.level))
         and not @holds_title(between)
     }
 }
 
-// Returns a range of nodes. A heading may begin its panel's element, or just come before it.
-fn MainContent.section_of(self, heading: Announcement) -> (Int, Int) {
+// Returns ranges of nodes. A heading may begin its panel's element, or just come before it.
+fn MainContent.section_of(self, heading: Announcement) -> List<(Int, Int)> {
   claim every at in 0..@html.nodes.size {
-    if @reaches(heading, at) { result.0 <= at < result.1 }
+    if @reaches(heading, at) { result.any(range => range.0 <= at < range.1) }
   }
 
   node = @html.nodes[heading.at]
   if is_caption(node) and not @holds_title(node.parent) {
-    return (node.parent, @html.nodes[node.parent].end)
+    return [(node.parent, @html.nodes[node.parent].end)]
   }
 
   start = @elements_begun_by(heading.at).last() else panic("the heading itself is listed")
   end = @html.nodes[start].end
   rest = @html.spaced_text(node.end, end)
   is_whole = states_offer(rest) or (is_section(@html.nodes[start]) and not rest.is_blank())
-  if start != heading.at and is_whole { return (start, end) }
+  if start != heading.at and is_whole { return [(start, end)] }
 
   var header = start
   while @is_header(@html.nodes[header].parent, heading) {
@@ -426,7 +435,29 @@ fn MainContent.section_of(self, heading: Announcement) -> (Int, Int) {
     header = @html.nodes[header].parent
   }
 
-  (start, @section_end(header, heading.level))
+  next = @section_end(header, heading.level)
+  is_last = next >= @html.nodes[@html.nodes[header].parent].end
+  if is_last or @holds_title(next) { return [(start, next)] }
+
+  // The next section's heading may be inside a block, after more of the panel's offers.
+  offset = @html.nodes[next..].find_where(each => each.is_heading_of(heading.level))
+    else panic("the next section has a heading")
+  offers_within(@html, start, next + offset) + [(start, next)]
+}
+
+// Returns the range of each offer that lies wholly in a range of nodes.
+fn offers_within(html: Document, start: Int, end: Int) -> List<(Int, Int)> {
+  claim every at, node in html.nodes {
+    if start <= at and node.end <= end and may_be_offer(node) { result.has((at, node.end)) }
+  }
+
+  var offers = List<(Int, Int)>()
+  for at in start..end {
+    node = html.nodes[at]
+    if node.end <= end and may_be_offer(node) { offers.push((at, node.end)) }
+  }
+
+  offers
 }
 
 // A heading may share a block with lines such as "Hand picked" and "See all".
