@@ -4,7 +4,7 @@ import ./description { Description, Listing, describe, describe_detail, describe
 import ./document { Node }
 import ./microdata { Microdata, has_type, is_product, last_segment, offer_around }
 import ./offer { Availability, Price, normalize_code }
-import ./panels { MainContent }
+import ./panels { MainContent, may_be_offer }
 import ./variant { Interval, Terms }
 import ./vocabulary { interval_of, parse_price }
 
@@ -54,7 +54,9 @@ fn group_of(items: Microdata, product: Int) -> Int? {
 
 // An AggregateOffer stands for the offers in it, or for itself if it has just one price.
 fn offers_of(items: Microdata, product: Int) -> List<Int> {
-  claim every offer in result { items.html.still_has(offer) }
+  claim every offer in result {
+    items.html.still_has(offer) and may_be_offer(items.html.nodes[offer])
+  }
 
   var offers = items.property(product, "offers")
   if offer_around(items.html, product) is some(offer) { offers.push(offer) }

@@ -2,6 +2,7 @@
 import unicode
 import ./description { describe }
 import ./document { Document, Node, is_block, root }
+import ./panels { may_be_offer }
 
 pub data Line {
   at: Int,     // The node where the line's text begins.
@@ -11,7 +12,9 @@ pub data Line {
 }
 
 pub fn visible_lines(html: Document) -> List<Line> {
-  claim every line in result { html.still_has(line.at) }
+  claim every line in result {
+    html.still_has(line.at) and may_be_offer(html.nodes[line.at])
+  }
 
   choices = find_choices(html)
   var lines = List<Line>(), continues = false, at = root
@@ -23,9 +26,8 @@ pub fn visible_lines(html: Document) -> List<Line> {
     }
 
     if sets_line_apart(node) { continues = false }
-    text = unicode.words(
-      if node.name == "optgroup" { node.attribute("label") } else { node.text[..] }
-    ).join(" ")
+    written = if node.name == "optgroup" { node.attribute("label") } else { node.text[..] }
+    text = if written.is_empty() { "" } else { unicode.words(written).join(" ") }
     if not text.is_empty() {
       block = html.closest(at, sets_line_apart) else root
       if continues and edit lines.last() is some(line) and line.block == block {

@@ -23,9 +23,13 @@ pub fn is_product(node: Node) -> Bool {
   ["Product", "ProductGroup", "ProductModel", "IndividualProduct"].any(name => has_type(node, name))
 }
 
-pub fn is_offer(node: Node) -> Bool {
-  node.attribute("itemprop").words().has("offers") or has_type(node, "Offer")
+fn is_property(node: Node, name: Str) -> Bool {
+  claim if result { not node.is_emptied() }
+
+  node.attribute("itemprop").words().has(name)
 }
+
+pub fn is_offer(node: Node) -> Bool { is_property(node, "offers") or has_type(node, "Offer") }
 
 // Returns the Offer that has a product as its itemOffered, unless that's some item's own offer.
 pub fn offer_around(html: Document, product: Int) -> Int? {
@@ -41,23 +45,31 @@ pub fn offer_around(html: Document, product: Int) -> Int? {
 
 // Returns the elements that give an item's property. A nested item's properties are its own.
 pub fn Microdata.property(self, item: Int, name: Str) -> List<Int> {
-  claim every at in result { @html.still_has(at) }
+  claim every at in result { @gives(at, name) }
 
   referenced = @html.nodes[item].attribute("itemref").words().filter_map(id => @by_id.get(id))
   var found = List<Int>()
   for start in @html.children(item) + referenced {
+    invariant every each in found { @gives(each, name) }
+
     var at = start
     while at < @html.nodes[start].end {
+      invariant every each in found { @gives(each, name) }
+
       node = @html.nodes[at]
-      if at != item and node.attribute("itemprop").words().has(name) { found.push(at) }
+      if at != item and is_property(node, name) { found.push(at) }
       at = if node.attributes.has("itemscope") { node.end } else { at + 1 }
     }
   }
 
   found.sort()
-  prove every each in found { @html.still_has(each) }
+  prove every each in found { @gives(each, name) }
   found.dedup()
   found
+}
+
+pub spec fn Microdata.gives(self, element: Int, name: Str) -> Bool {
+  @html.still_has(element) and is_property(@html.nodes[element], name)
 }
 
 // HTML allows `content` only on meta, but search engines accept it on any element.

@@ -80,7 +80,7 @@ spec fn is_part_of_offer(html: Document, offer: Int, at: Int, level: Int) -> Boo
 }
 
 // An offer is read from text, from the label of a group of options, or from an item of microdata.
-fn may_be_offer(node: Node) -> Bool {
+pub fn may_be_offer(node: Node) -> Bool {
   not node.text.is_empty() or node.name == "optgroup" or is_offer(node)
 }
 
