@@ -403,3 +403,25 @@ test "a panel's offer is left out even if it's in the next heading's block" with
   stdout = "1 page, 2 feed items (2 matched, 0 unmatched), 0 disagreements\n"
   expect check(two_sizes(), html) == CommandResult { stdout }
 }
+
+test "a theme's hidden badge doesn't fail a page that's selling" with scenarios {
+  html = nyeri_page(
+    [
+      "<div><div><p>$18.00</p><p>$18.00</p></div>",
+      "<span class='badge price__badge-sold-out'>Sold out</span></div>",
+      "<select><option selected>250g</option><option>1kg</option></select>",
+      "<button>Add to cart</button>",
+    ],
+    [annotation("250g", "18.00"), annotation("1kg", "55.00")],
+  )
+  stdout = """
+    Not in every source
+    -------------------
+    Kenya Nyeri (1 kg, one-time): not found in the page
+
+    1 page, 2 feed items (2 matched, 0 unmatched), 0 disagreements
+
+    """
+  (arguments, exit_code) = each(("feed.xml site", 0), (strictly, 1))
+  expect check(two_sizes(), html, arguments) == CommandResult { exit_code, stdout }
+}
