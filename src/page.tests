@@ -638,3 +638,53 @@ test "an Offer or a table around the heading that ends a panel is kept whole" {
   expect read_whole(title + own).2.size == 2
   expect read_whole(title + panel_opening + own) == read_whole(title + own)
 }
+
+const stray = "this offer has no code, and no one bag size"
+const cart_button = "<button>Add to cart</button>"
+
+test "a stray 'Sold out' is listed, unless it's a badge on a page that's selling" {
+  (notice, is_badge) = each(
+    ("<span class=badge>Sold out</span>", true),
+    ("<p class='small soldOutBadge'>Out of stock</p>", true),
+    ("<span class=price__badge><b>Sold</b> out</span>", true),
+    ("<div class=badges><span>Sold out</span></div>", true),
+    ("<b>Sale</b> <span class=badge>Sold out</span><script>'Sold out'</script>", true),
+    ("<span>Sold out</span>", false),
+    ("<span id=badge>Sold out</span>", false),
+    ("<b class=badge>Sale</b> <span>Sold out</span>", false),
+    ("<b class=badge>Sold out</b> <span>Sold out</span>", false),
+    ("<div class=badges><p>Organic</p><span>Sold out</span></div>", false),
+  )
+  for (button, is_selling) in [
+    (cart_button, true),
+    ("<form><button aria-disabled=false><span>ADD TO\n CART</span></button></form>", true),
+    ("<input type=submit value='Add to Cart'>", true),
+    ("<button disabled>Add to cart</button><button>Add to cart</button>", true),
+    ("<p>Add to cart</p>", false),
+    ("<button>Notify me</button>", false),
+    ("<button disabled>Add to cart</button>", false),
+    ("<button aria-disabled=true>Add to cart</button>", false),
+    ("<fieldset disabled><button>Add to cart</button></fieldset>", false),
+    ("<template><button>Add to cart</button></template>", false),
+    ("<div class=related><button>Add to cart</button></div>", false),
+    ("<h2>You may also like</h2><p>Peru $7</p><button>Add to cart</button>", false),
+  ] {
+    prices = "<ul><li>250g $18<li>1kg $55</ul>"
+    listed: List<Text> = if is_badge and is_selling { [] } else { [stray] }
+    expect (button, on_page(prices + notice + button)) == (button, on_page(prices) + listed)
+  }
+}
+
+test "a badge that makes an offer sold out does so on a page that's selling" {
+  badge = "<span class=badge>Sold out</span>"
+  body = each(
+    "<p>1kg $55 {badge}</p>",
+    "<div><p>1kg $55</p>{badge}</div>",
+    "{badge}<ul><li>1kg $55</ul>",
+    "<p>250g $18</p><div><h3>1kg</h3>{badge}</div>",
+    "<ul><li>250g $18<li>500g $32</ul>{offer_at("55", [meta("name", "1kg"), badge])}",
+  )
+  page = read("kenya.html", kenya([body, each("", cart_button)]))
+  sold_out = page.offers.filter(offer => offer.availability == :out_of_stock)
+  expect sold_out.map(offer => "{offer.source.name}: {offer.variant}") == ["page: 1 kg, one-time"]
+}
