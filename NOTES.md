@@ -27,7 +27,7 @@ None.
 - Wording that gives a variant's stock with no price is an offer, read as a price in its place would be, unless it describes a price. It may be a list item, a menu option, a card, a table's row or cell, or a paragraph that says little else. Its location is where the line with the stock wording begins. A page with no price at all is still listed under "Not compared".
 - A sold-out grind or subscription that has no size is for the sizes of the price, or the group of prices, before it. It isn't listed if the other sources leave it out.
 - A bare "Sold out" in a table is for each column of prices that its cell spans. In a stock column of a row with no price, it's for them all.
-- A bare "Sold out" that makes no offer near it sold out is listed under "Not compared", unless it's in a part that's headed by another name.
+- A bare "Sold out" that makes no offer near it sold out is listed under "Not compared", unless it's in a part that's headed by another name. Nor is it if its element has "badge" in its class, and the page has an "Add to cart" button that isn't disabled, hidden or in a panel. That may be any element out to its own block, such as a paragraph, that has no other line. A button is also disabled by its fieldset, or by aria-disabled.
 - A size's stock with no price covers each of its priced grinds that states none. A size's price covers each of its unpriced grinds that isn't sold out.
 - The value of a detail whose name has "roast", "body", "acidity", "strength", "intensity", "sweetness", "brewing" or "best for" in it gives no grind, unless it's in an offer's own line or table row. The value is what follows the name: the rest of its line, the next line or list, or the cells beside or below it. "Light roast" and "Roasted to order" aren't names.
 - "Roasted weekly", "Roasting | Weekly" and "every day" give no terms. "Brewing | 15 g" gives no size, nor does a sentence about brewing that mentions no bag.

@@ -44,6 +44,7 @@ Pages need no special markup, but have to be saved HTML, in English. Scripts and
 - A panel with no known class or heading is read as the coffee's. So is the part of one that comes before its heading, after both an introduction and another heading of the same rank, or outside a block that has its heading and something like a price, as in "All under $20". And a heading such as "Pairs well with" that has no offer under it, and no section element of its own, takes along what follows, microdata too, up to the next heading of its rank.
 - A number is misread if a space or an apostrophe separates its thousands, as is a fraction other than a half or quarters. "250/500g" is read as 500 g, and "$72 / 1 kg" as a 1 kg bag's price. "Roasted monthly" is never a subscription by itself.
 - An element with the class "hidden" is skipped even if another class shows it on wide screens, and a closed dialog is read. In microdata, eligibleQuantity and a price outside any Offer aren't read. A page's only Product is taken for its coffee's, whatever its name, if it has no visible text.
+- A "Sold out" badge that a style sheet hides is passed over only if "badge" is in its class, and a button says "Add to cart", not "Add to basket". It still makes an offer sold out if it's placed where a real one would. And a real badge that's for no one variant is missed while such a button works.
 - Stock with no price is missed in a long sentence, or if only a style such as graying out shows it. A plain paragraph such as "Monthly: sold out" beside a price that states no terms is taken to describe that price.
 
 ## What's proved

@@ -21,9 +21,10 @@ pub data Listing {
   at: Int,
   description: Description,
   unreadable: List<Text> = [],
-  named_card: Int? = none,   // The card that it's in, if its heading seems to name another coffee.
-  is_rival: Bool = false,    // Whether that card's price conflicts with the page's own.
+  named_card: Int? = none,  // The card that it's in, if its heading seems to name another coffee.
+  is_rival: Bool = false,  // Whether that card's price conflicts with the page's own.
   is_implied: Bool = false,  // As in Offer.
+  may_be_hidden: Bool = false,  // Whether it's a "Sold out" badge on a page that's still selling.
 }
 
 pub fn describe(text: Str) -> Description { read(text, is_title: false) }

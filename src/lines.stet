@@ -3,11 +3,13 @@ import unicode
 import ./description { describe }
 import ./document { Document, Node, is_block, root }
 import ./panels { may_be_offer }
+import ./vocabulary { terms_in }
 
 pub data Line {
   at: Int,     // The node where the line's text begins.
   block: Int,  // The nearest element that sets the line apart.
   text: Text,
+  parts: List<Int>,    // Each node that some of the text came from.
   is_selected: Bool?,  // This is none unless the line is one of a set of choices.
 }
 
@@ -32,8 +34,9 @@ pub fn visible_lines(html: Document) -> List<Line> {
       block = html.closest(at, sets_line_apart) else root
       if continues and edit lines.last() is some(line) and line.block == block {
         line.text.add(separator(html, line, at) + text)
+        line.parts.push(at)
       } else {
-        lines.push(Line { at, block, text, is_selected: choices.get(block) })
+        lines.push(Line { at, block, text, parts: [at], is_selected: choices.get(block) })
       }
 
       continues = true
@@ -90,6 +93,25 @@ fn is_struck_out(node: Node) -> Bool {
 
 fn has_style(node: Node, style: Str) -> Bool {
   node.attribute("style").lower_ascii().replace(" ", "").contains(style)
+}
+
+// Whether a shopper can see an "Add to cart" button that isn't disabled.
+pub fn can_add_to_cart(html: Document) -> Bool {
+  html.find_all(is_button).any(at => {
+    button = html.nodes[at]
+    label = if button.name == "input" { button.attribute("value") } else { html.spaced_text_in(at) }
+    terms_in(label).any(term => term is :filler("add to cart"))
+      and html.closest(at, node => is_hidden(node) or is_disabled_control(node)) is none
+  })
+}
+
+fn is_button(node: Node) -> Bool {
+  node.name == "button" or (node.name == "input" and node.attribute("type") is "submit" | "button")
+}
+
+fn is_disabled_control(node: Node) -> Bool {
+  (is_button(node) or node.name == "fieldset")
+    and (node.attributes.has("disabled") or node.attribute("aria-disabled") == "true")
 }
 
 // A menu's or a newsletter form's "Subscribe" says nothing about the prices near it.

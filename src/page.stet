@@ -99,14 +99,14 @@ spec fn have_same_values(listings: [Listing], others: [Listing]) -> Bool {
   }
 }
 
-// A listing may be left out only if it has no size or code, and repeats the price of one that does.
-// Any stock that it states has to be that one's too, which is taken to be in stock if it has none.
 spec fn Page.accounts_for_all(self, html: Document, source: Source, listings: [Listing]) -> Bool {
   every listing in listings {
-    @accounts_for(html, source, listing) or is_headline(listing, listings)
+    @accounts_for(html, source, listing) or is_headline(listing, listings) or is_idle_badge(listing)
   }
 }
 
+// A listing may be left out if it has no size or code, and repeats the price of one that does. Any
+// stock that it states has to be that one's too, which is taken to be in stock if it has none.
 spec fn is_headline(listing: Listing, listings: [Listing]) -> Bool {
   is_anonymous(listing.description) and any other in listings {
     stock = other.description.availabilities
@@ -116,6 +116,13 @@ spec fn is_headline(listing: Listing, listings: [Listing]) -> Bool {
         stock.has(stated) or (stock.is_empty() and stated == :in_stock)
       }
   }
+}
+
+// So may a badge that a style sheet may be hiding, if it has no price, size or code.
+spec fn is_idle_badge(listing: Listing) -> Bool {
+  listing.may_be_hidden
+    and listing.description.prices.is_empty()
+    and is_anonymous(listing.description)
 }
 
 // A listing is a problem at its location, or else an offer there with all the values that it
@@ -255,7 +262,10 @@ fn Page.add(edit self, html: Document, source: Source, listings: [Listing]) {
     // A price at the top of a page just repeats that of one of its variants.
     said = listing.description
     is_repeat = is_anonymous(said) and listings.any(other => repeats(said, other.description))
-    if not is_repeat { @add_one(html, source, listing, listings) }
+
+    // A badge gets this far since the microdata around it may have given it a size.
+    is_idle = is_anonymous(said) and said.prices.is_empty() and listing.may_be_hidden
+    if not (is_repeat or is_idle) { @add_one(html, source, listing, listings) }
   }
 }
 

@@ -59,7 +59,25 @@ fn Layout.stray_badges(self, listings: [Listing]) -> List<Listing> {
       and not @is_about_another(@branch_of(line))
   })
 
-  badges.map(line => Listing { at: line.at, description: line.description })
+  is_selling = not badges.is_empty() and can_add_to_cart(@content.html)
+  badges.map(line => Listing {
+    at: line.at,
+    description: line.description,
+    may_be_hidden: is_selling and @is_marked_as_badge(line),
+  })
+}
+
+// Whether each part of a line that gives its stock is in an element with "badge" in its class. An
+// element that's around the line's block, or has other lines too, isn't the line's own.
+fn Layout.is_marked_as_badge(self, line: Wording) -> Bool {
+  html = @content.html
+  stating = line.parts.filter(at => not describe(html.nodes[at].text).availabilities.is_empty())
+  parts = if stating.is_empty() { line.parts[..] } else { stating[..] }
+  parts.all(at => {
+    badge = html.closest(at, node => node.attribute("class").lower_ascii().contains("badge"))
+      else return false
+    html.contains(line.block, badge) and @lines_in(badge).all(other => other.at == line.at)
+  })
 }
 
 // Whether an element has another name in a heading, or in a link that it begins with.

@@ -5,7 +5,7 @@ part details, notices, unpriced
 
 import ./description { Description, Listing, describe, describe_title }
 import ./document { Document, Node, root }
-import ./lines { Line, priced_labels, visible_lines }
+import ./lines { Line, can_add_to_cart, priced_labels, visible_lines }
 import ./offer { normalize_code }
 import ./panels { MainContent }
 import ./tables { Cell, cells_in_row, cells_of, is_cell, is_table }
@@ -18,6 +18,7 @@ type Wording {
   at: Int,
   block: Int,
   text: Text,
+  parts: List<Int>,
   role: Role,
   description: Description,
   is_selected: Bool?,
@@ -121,6 +122,7 @@ fn classify(content: MainContent, line: Line) -> Wording {
     at: line.at,
     block: line.block,
     text: line.text,
+    parts: line.parts,
     role,
     description,
     is_selected: line.is_selected,
