@@ -425,3 +425,31 @@ test "a theme's hidden badge doesn't fail a page that's selling" with scenarios 
   (arguments, exit_code) = each(("feed.xml site", 0), (strictly, 1))
   expect check(two_sizes(), html, arguments) == CommandResult { exit_code, stdout }
 }
+
+test "a price per 1 kg isn't the 1 kg bag's" with scenarios {
+  xml = feed_of([
+    feed_item("K250", "Kenya Nyeri - 250g", "18.00"),
+    feed_item("K500", "Kenya Nyeri - 500g", "32.00"),
+    feed_item("K1", "Kenya Nyeri - 1kg", "55.00"),
+  ])
+  html = nyeri_page(
+    [
+      "<ul>",
+      "<li>250g $18.00<br>$72.00 / 1 kg</li>",
+      "<li>500g $32.00 ($64.00 / 1 kg)</li>",
+      "<li>$55.00 / 1 kg</li>",
+      "<li>250g monthly subscription $16.00</li>",
+      "</ul>",
+    ],
+    [annotation("250g", "18.00"), annotation("1kg", "55.00"), annotation("500g", "32.00")],
+  )
+  stdout = """
+    Not in every source
+    -------------------
+    Kenya Nyeri (250 g, subscription every month): not found in the microdata or the feed
+
+    1 page, 3 feed items (3 matched, 0 unmatched), 0 disagreements
+
+    """
+  expect check(xml, html, strictly) == CommandResult { stdout }
+}
