@@ -13,14 +13,14 @@ pub data Line {
   is_selected: Bool?,  // This is none unless the line is one of a set of choices.
 }
 
-pub fn visible_lines(html: Document) -> List<Line> {
+pub fn visible_lines(html: Document, element: Int = root) -> List<Line> {
   claim every line in result {
     html.still_has(line.at) and may_be_offer(html.nodes[line.at])
   }
 
   choices = find_choices(html)
-  var lines = List<Line>(), continues = false, at = root
-  while at < html.nodes.size {
+  var lines = List<Line>(), continues = false, at = element
+  while at < html.nodes[element].end {
     node = html.nodes[at]
     if html.is_erased(at) or is_hidden(node) or is_struck_out(node) or is_site_furniture(html, at) {
       at = node.end

@@ -3,8 +3,10 @@
 import unicode
 import ./description { describe, describe_title }
 import ./document { Document, Node, root }
+import ./lines { visible_lines }
 import ./microdata { Microdata, is_offer, is_product, offer_around }
 import ./page { slug }
+import ./rates { as_unit_prices, find_rates }
 import ./vocabulary { is_number }
 
 // Only `without_panels` makes one.
@@ -567,8 +569,18 @@ fn MainContent.erase_linked_cards(edit self) {
       else begun.first_where(at => @has_offer(at))
       else continue
     is_card_title = begun.any(at => @html.nodes[at].heading_level() is not none)
-    if is_card_title or card == link or @price_count(card) <= 1 { @html.erase(card) }
+    if is_card_title or card == link or not @has_several_prices(card) { @html.erase(card) }
   }
+}
+
+// A rate such as "$60 / 1 kg" after a card's price isn't a second one.
+fn MainContent.has_several_prices(self, card: Int) -> Bool {
+  if @price_count(card) <= 1 { return false }
+
+  lines = visible_lines(@html, card)
+  rates = find_rates(@html, lines)
+  rates.is_empty()
+    or describe(as_unit_prices(lines, rates).map(line => line.text).join(" ")).prices.size > 1
 }
 
 // The link may be just a picture, and then the card's heading says what it sells.

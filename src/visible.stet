@@ -8,6 +8,7 @@ import ./document { Document, Node, root }
 import ./lines { Line, can_add_to_cart, priced_labels, visible_lines }
 import ./offer { normalize_code }
 import ./panels { MainContent }
+import ./rates { Rate, as_unit_prices, find_rates }
 import ./tables { Cell, cells_in_row, cells_of, is_cell, is_table }
 import ./variant { Bag, Variant }
 import ./vocabulary { heads_other_amounts, is_number, terms_in }
@@ -39,7 +40,30 @@ type Layout {
 pub fn visible_listings(content: MainContent) -> List<Listing> {
   claim every listing in result { content.html.still_has(listing.at) }
 
-  seen = without_idle_menus(content.html, visible_lines(content.html))
+  // A price's size may come from anywhere around it, so it takes a reading without the rates to
+  // tell which of them follow another size's.
+  lines = visible_lines(content.html)
+  rates = find_rates(content.html, lines)
+  listings = read_lines(content, as_unit_prices(lines, rates))
+  unit_prices = rates.filter(rate => follows_other_size(rate, listings))
+  if unit_prices == rates { return listings }
+
+  read_lines(content, as_unit_prices(lines, unit_prices))
+}
+
+fn follows_other_size(rate: Rate, listings: [Listing]) -> Bool {
+  listings.any(listing => {
+    rate.earlier.has(listing.at)
+      and not listing.description.prices.is_empty()
+      and listing.description.variant().differs_in_size(Variant { bag: rate.unit })
+  })
+}
+
+fn read_lines(content: MainContent, take visible: List<Line>) -> List<Listing> {
+  proved require every line in visible { content.html.still_has(line.at) }
+  claim every listing in result { content.html.still_has(listing.at) }
+
+  seen = without_idle_menus(content.html, visible)
   plain = without_priced_choices(content.html, seen)
   lines = with_group_labels(content.html, plain).map(line => classify(content, line))
   prices = lines.filter(line => line.role is :price).map(line => line.at)

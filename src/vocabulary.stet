@@ -179,6 +179,16 @@ fn read_price(before: [Text], tokens: [Text]) -> (Term, Int)? {
   }
 }
 
+// Reads the two sides of the slash in "$72 / 1 kg" or "$33 / 1 lb".
+pub fn unit_of_rate(before: Str, after: Str) -> Bag? {
+  if not after.trim_start().starts_with("1") { return none }
+
+  ["1", word, ..] = tokenize(after)[..] else return none
+  unit = try unit_named(word)
+  follows_amount = money(tokenize(before).last_items(2)) is not none
+  if follows_amount and unit is :kg | :lb { Bag { quantity: 1, unit } } else { none }
+}
+
 // Whether a column's header says that its amounts aren't what a bag costs.
 pub fn heads_other_amounts(header: Str) -> Bool {
   match tokenize(header)[..] {
