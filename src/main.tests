@@ -453,3 +453,36 @@ test "a price per 1 kg isn't the 1 kg bag's" with scenarios {
     """
   expect check(xml, html, strictly) == CommandResult { stdout }
 }
+
+test "1/3 lb isn't compared with 3 lb, nor 250/500g with 500 g" with scenarios {
+  xml = feed_of([
+    feed_item("K8", "Kenya Nyeri - 8 oz", "13.00"),
+    feed_item("K500", "Kenya Nyeri - 500g", "32.00"),
+    feed_item("K3", "Kenya Nyeri - 3 lb", "60.00"),
+  ])
+  html = nyeri_page(
+    [
+      "<ul>",
+      "<li>1/3 lb $9.00</li>",
+      "<li>250/500g $18.00</li>",
+      "<li>1/2 lb $13.00</li>",
+      "<li>3 lb $60.00</li>",
+      "</ul>",
+    ],
+    [annotation("8 oz", "13.00"), annotation("500g", "32.00"), annotation("3 lb", "60.00")],
+  )
+  stdout = """
+    Not compared
+    ------------
+    site/kenya.html:4:5: this price has no code, and no one bag size
+    site/kenya.html:5:5: this price has no code, and no one bag size
+
+    Not in every source
+    -------------------
+    Kenya Nyeri (500 g, one-time): not found in the page
+
+    1 page, 3 feed items (3 matched, 0 unmatched), 0 disagreements
+
+    """
+  expect check(xml, html) == CommandResult { exit_code: 1, stdout }
+}
