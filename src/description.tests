@@ -149,3 +149,42 @@ test "stock that's denied or only promised isn't taken at its word" {
     expect_stock(text, [])
   }
 }
+
+test "two numbers with a slash and one unit give no one size, but for halves and quarters" {
+  numbers = ["1", "2", "2.5", "3", "4", "8", "12", "16", "250", "500"]
+  (first, second) = (each(numbers), each(numbers))
+  is_one = first == second or "{first}/{second}" is "1/2" | "1/4" | "3/4"
+  for slash in ["/", " / ", "\u{2044}"] {
+    for unit in variant.Unit.all {
+      for pattern in ["_ $9", "$9 _", "$9 / _", "Kenya - _ - 9 €", "2 x _ $9"] {
+        text = pattern.replace("_", "{first}{slash}{second} {unit.name}")
+        said = describe(text)
+        amounts = said.prices.map(price => "{price.amount}")
+        expect (text, said.lists_sizes(), amounts) == (text, not is_one, ["9.00"])
+      }
+    }
+  }
+}
+
+test "two sizes are read the same with one unit as with two" {
+  (short, long) =
+    each(("250/500g", "250g/500g"), ("8 / 12 oz", "8 oz / 12 oz"), ("1/2.5kg", "1kg/2.5kg"))
+  pattern = each("_ $18", "18 € _", "Micro Lot _", "Pack of _", "_ sold out")
+  expect describe(pattern.replace("_", short)) == describe(pattern.replace("_", long))
+}
+
+test "not even a code could match a fraction with another size" {
+  (fraction, same) =
+    each(("1/3 lb", "151 g"), ("⅔ lb", "2/3 lb"), ("1⅓ lb", "1 1/3 lb"), ("3/8 lb", "6 oz"))
+  variant = describe(fraction).variant()
+  expect variant.bag is none and variant.is_compatible(describe(same).variant())
+  for other in ["1 lb", "2 lb", "3 lb", "8 lb", "11 lb", "1/8 lb"] {
+    expect variant.differs_in_size(describe(other).variant())
+  }
+}
+
+test "a price, a grind, a count or a lot before a slash isn't a weight" {
+  before = each("$18", "18 €", "USD 18.50", "Lot 5 $180", "Lot 5 €18", "V60", "Pack of 2", "Lot 12")
+  bag = each("250g", "1kg")
+  expect describe("{before}{each("/", " / ")}{bag}") == describe("{before}, {bag}")
+}

@@ -724,3 +724,8 @@ test "any other amount per 1 kg is that bag's price" {
   expect found.any(offer => offer.starts_with("1 kg") and offer.ends_with("$50.00"))
   expect found == on_page(layout.replace("_", "1 kg $50"))
 }
+
+test "a sold-out fraction of a pound makes no other size sold out" {
+  expect on_page("<ul><li>1/3 lb sold out<li>1 lb $22<li>3 lb $60</ul>")
+    == ["1 lb, one-time: $22.00", "3 lb, one-time: $60.00", stray]
+}
