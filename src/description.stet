@@ -181,7 +181,8 @@ pub fn Description.inherit_nearby(edit self, nearby: Description) {
 }
 
 pub fn Description.variant(self) -> Variant {
-  is_one_size = @bags.all(a => @bags.all(b => a.is_same_size(b)))  // As "12 oz (340 g)" is.
+  // "12 oz (340 g)" is one size.
+  is_one_size = @bags.all(a => not a.is_doubtful and @bags.all(b => a.is_same_size(b)))
   grind: Grind? = match @grinds[..] {
     [only] => only
     [:ground, method] if method != :whole_bean => method

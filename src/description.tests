@@ -153,12 +153,13 @@ test "stock that's denied or only promised isn't taken at its word" {
 test "two numbers with a slash and one unit give no one size, but for halves and quarters" {
   numbers = ["1", "2", "2.5", "3", "4", "8", "12", "16", "250", "500"]
   (first, second) = (each(numbers), each(numbers))
-  is_one = first == second or "{first}/{second}" is "1/2" | "1/4" | "3/4"
+  is_known = "{first}/{second}" is "1/2" | "1/4" | "3/4"
   for slash in ["/", " / ", "\u{2044}"] {
     for unit in variant.Unit.all {
       for pattern in ["_ $9", "$9 _", "$9 / _", "Kenya - _ - 9 €", "2 x _ $9"] {
         text = pattern.replace("_", "{first}{slash}{second} {unit.name}")
         said = describe(text)
+        is_one = is_known or (first == second and not pattern.starts_with("2 x"))
         amounts = said.prices.map(price => "{price.amount}")
         expect (text, said.lists_sizes(), amounts) == (text, not is_one, ["9.00"])
       }

@@ -10,7 +10,12 @@ pub table Unit | milligrams: Int | is_metric: Bool {
 pub type Quantity = Decimal(3)
 
 // `count` is the 2 of "2 x 250 g", which is neither a 250 g bag nor a 500 g one.
-pub data Bag { count: Int = 1, quantity: Quantity, unit: Unit }
+pub data Bag {
+  count: Int = 1,
+  quantity: Quantity,
+  unit: Unit,
+  is_doubtful: Bool = false,  // Whether its wording may mean something else, as "1/3 lb" may.
+}
 
 pub Bag is Shown {
   fn text(self) -> Text {
@@ -177,7 +182,10 @@ fn Grind.may_be(self, other: Grind) -> Bool {
 // The tolerance for converted labels can't make two real sizes into one.
 pub proof fn same_size_is_strict(a: Bag, b: Bag) {
   claim a.is_same_size(b) == b.is_same_size(a)
-  claim if a.unit == b.unit { a.is_same_size(b) == (a == b) }
+  claim if a.unit == b.unit {
+    a.is_same_size(b) == (a.count == b.count and a.quantity == b.quantity)
+  }
+
   claim if a.is_same_size(b) and a.quantity > 0 {
     a.count == b.count and 1000 * legal_weight(a) <= 1011 * legal_weight(b)
   }

@@ -24,6 +24,7 @@ pub fn terms_in(text: Str) -> List<Term> {
   while at < tokens.size {
     rest = tokens[at..]
     (term, size) = read_price(tokens[after_grind..at], rest)
+      else read_lot_number(tokens[..at], rest)
       else read_bag(rest)
       else read_pack(rest)
       else read_habit(rest)
@@ -43,8 +44,7 @@ pub fn terms_in(text: Str) -> List<Term> {
 
 // Returns lower-case words, numbers and single marks. A hyphen inside a word only separates.
 fn tokenize(text: Str) -> List<Text> {
-  padded = " {text} ".replace("½", " 1/2").replace("¼", " 1/4").replace("¾", " 3/4")
-  chars = unicode.lower(unicode.nfkc(padded)).char_list()
+  chars = unicode.lower(normalize(" {text} ")).char_list()
   var spaced = ""
   for at in 1..chars.size - 1 {
     (before, char, after) = (chars[at - 1], chars[at], chars[at + 1])
@@ -65,6 +65,19 @@ fn tokenize(text: Str) -> List<Text> {
   }
 
   unicode.words(spaced).map(token => copy token)
+}
+
+// Writes each character in its plainest form, and so "1⅓" as "1 1/3".
+fn normalize(text: Str) -> Text {
+  if text.is_ascii() { return text }
+
+  var spaced = ""
+  for char in text.chars {
+    if char is '¼'..='¾' | '⅐'..='⅞' { spaced.push(' ') }
+    spaced.push_char(char)
+  }
+
+  unicode.nfkc(spaced).replace("\u{2044}", "/")
 }
 
 fn is_in_word(char: Char) -> Bool { unicode.is_letter(char) or char.is_digit() }
@@ -105,7 +118,7 @@ fn read_pack(tokens: [Text]) -> (Term, Int)? {
   }
 
   ["pack" | "case" | "box" | "set" | "bundle", "of", count, ..] = tokens else return none
-  if weight(tokens[2..]) is not none { return none }
+  if weight(tokens[2..]) is not none and not is_unlikely_weight(tokens[2..]) { return none }
 
   (:pack(try count_named(count), copy tokens[..3]), 3)
 }
@@ -128,7 +141,8 @@ fn count_named(word: Str) -> Int? {
   }
 }
 
-// Reads "1/2 lb" or "2 1/2 lb".
+// Reads "1/2 lb" or "2 1/2 lb". Any fraction but a half or quarters is doubtful, since "1/3 lb" may
+// also offer 1 lb and 3 lb. It mustn't be read as those, or a code could match it with either.
 fn fractional_weight(tokens: [Text]) -> (Bag, Int)? {
   (whole, start) = if tokens is [digit, _, "/", ..] and digit.size == 1 {
     (try digit.to_int(), 1)
@@ -136,22 +150,43 @@ fn fractional_weight(tokens: [Text]) -> (Bag, Int)? {
     (0, 0)
   }
 
-  [top, "/", bottom, unit, ..] = tokens[start..] else return none
-  quarters = match (top[..], bottom[..]) {
-    ("1", "4") => 1
-    ("1", "2") => 2
-    ("3", "4") => 3
-    else => return none
-  }
+  [first, "/", second, word, ..] = tokens[start..] else return none
+  (top, bottom, unit) = (try first.to_int(), try second.to_int(), try unit_named(word))
+  is_fraction = 1 <= top <= 9 and top < bottom and top.gcd(bottom) == 1
+  is_doubtful = bottom is not 2 | 4
+  if not is_fraction or (is_doubtful and unit == :g) { return none }
 
-  quantity = Quantity.units(1000 * whole + 250 * quarters)
-  (Bag { quantity, unit: try unit_named(unit) }, start + 4)
+  quantity = Quantity.units(1000 * whole + 1000 * top / bottom)
+  (Bag { quantity, unit, is_doubtful }, start + 4)
 }
 
 fn weight(tokens: [Text]) -> (Bag, Int)? {
   [number, word, ..] = tokens else return none
-  unit = unit_named(word) else return fractional_weight(tokens)
-  (Bag { quantity: try Quantity.read(plain_number(number, unit != :g)), unit }, 2)
+  if bag_of(number, word) is some(bag) { return (bag, 2) }
+
+  fractional_weight(tokens) else first_of_two_weights(tokens)
+}
+
+// Reads just the 250 of "250/500g", as if that were "250g/500g".
+fn first_of_two_weights(tokens: [Text]) -> (Bag, Int)? {
+  [first, "/", second, word, ..] = tokens else return none
+  if is_number(second) { (try bag_of(first, word), 1) } else { none }
+}
+
+fn bag_of(number: Str, word: Str) -> Bag? {
+  unit = try unit_named(word)
+  Bag { quantity: try Quantity.read(plain_number(number, unit != :g)), unit }
+}
+
+// Whether the number before a slash would be an odd weight, as in "18/250g" or "55/1kg". That
+// settles it only where the number could also be a price, a count or a lot's.
+fn is_unlikely_weight(tokens: [Text]) -> Bool {
+  (bag, _) = first_of_two_weights(tokens) else return false
+  tokens[2] == "1" or (bag.unit == :g and bag.quantity < 50)
+}
+
+fn read_lot_number(before: [Text], tokens: [Text]) -> (Term, Int)? {
+  if before is [.., "lot"] and is_unlikely_weight(tokens) { (:word(tokens[0]), 1) } else { none }
 }
 
 table unit_named(word: Str) -> Unit? {
@@ -212,12 +247,25 @@ fn money(tokens: [Text]) -> (Price, Int)? {
   }
 
   // In "lot 5 $18" the sign belongs to the next number, but not in "18 € 250 g" or "18 € 16 €".
-  if rest is [next, ..] and is_number(next) and read_bag(rest) is none and rest.get(1) != second {
+  if rest is [next, ..]
+      and is_number(next)
+      and not is_size_after(second, rest)
+      and rest.get(1) != second {
     return none
   }
 
   currency = try currency_named(second)
   (Price { amount: try Amount.read(plain_number(first)), currency }, 2)
+}
+
+// Whether what follows a currency's sign is a size, and not an amount such as that of "$18/250g".
+fn is_size_after(sign: Str, tokens: [Text]) -> Bool {
+  is_plain = first_of_two_weights(tokens) is none
+    or (fractional_weight(tokens) is some((bag, _)) and not bag.is_doubtful)
+  if is_plain { return read_bag(tokens) is not none }
+
+  usually_leads = sign.ends_with("$") or sign is "£" | "¥"
+  not (usually_leads or is_unlikely_weight(tokens))
 }
 
 // Reads a field that holds a price and nothing else, such as "18.00 USD", "$18" or "18.000".
