@@ -56,7 +56,7 @@ None.
 - An offer with no grind or interval covers every one that has no offer of its own. "Ground" covers all but whole bean. So several feed items may be compared with one visible price. Of several that cover an item, one with its grind wins, then one with its interval, and then one that says "ground".
 - An offer with no size is matched only by a code that isn't used for several sizes. So is one that names several, and never with a size that it doesn't name.
 - Two numbers with a slash and one unit give no one size, unless they're a half or quarters. "250/500g" names both sizes. What may be a fraction, such as "1/3 lb" or "2/5 lb", names only that part of a pound, so it's never compared with 3 lb or 5 lb.
-- The first of those numbers isn't a weight if it's a price, as in "$18/250g". Nor is it after "Lot" or "pack of", if it would be under 50 g or the second is 1, as in "Lot 12 / 250g" and "Pack of 2 / 1 kg".
+- The first of those numbers isn't a weight if it's a price, as in "$18/250g", or ends a word such as "SL28". Nor is it after "Lot" or "pack of", if it would be under 50 g or the second is 1, as in "Lot 12 / 250g" and "Pack of 2 / 1 kg".
 - Metric and imperial sizes are the same if they're within 1%. "2 x 250 g" is a size of its own, as is "2-pack" or "case of 2" in the same line or field as 250 g. Four weeks aren't a month.
 
 ### Comparing

@@ -170,7 +170,7 @@ test "two numbers with a slash and one unit give no one size, but for halves and
 test "two sizes are read the same with one unit as with two" {
   (short, long) =
     each(("250/500g", "250g/500g"), ("8 / 12 oz", "8 oz / 12 oz"), ("1/2.5kg", "1kg/2.5kg"))
-  pattern = each("_ $18", "18 € _", "Micro Lot _", "Pack of _", "_ sold out")
+  pattern = each("_ $18", "18 € _", "Micro Lot _", "Pack of _", "2x_", "_ sold out")
   expect describe(pattern.replace("_", short)) == describe(pattern.replace("_", long))
 }
 
@@ -184,8 +184,18 @@ test "not even a code could match a fraction with another size" {
   }
 }
 
-test "a price, a grind, a count or a lot before a slash isn't a weight" {
-  before = each("$18", "18 €", "USD 18.50", "Lot 5 $180", "Lot 5 €18", "V60", "Pack of 2", "Lot 12")
+test "a price, a grind, a count or a name before a slash isn't a weight" {
+  before = each(
+    "$18",
+    "18 €",
+    "USD 18.50",
+    "Lot 5 $180",
+    "Lot 5 €18",
+    "V60",
+    "Pack of 2",
+    "Lot 12",
+    "Kenya SL28",
+  )
   bag = each("250g", "1kg")
   expect describe("{before}{each("/", " / ")}{bag}") == describe("{before}, {bag}")
 }

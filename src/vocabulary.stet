@@ -58,6 +58,9 @@ fn tokenize(text: Str) -> List<Text> {
       unicode.is_letter(before) and (unicode.is_letter(char) or char == '$')
     }
 
+    // A pause keeps the 28 of "SL28 / 250g" from being one of two weights.
+    if char == '/' and ends_with_code(chars[..at]) { spaced.add(" |") }
+
     if not continues { spaced.push(' ') }
     if before == ' ' and char == '.' and after.is_digit() { spaced.push('0') }
     is_hyphen = char is '-' | '\u{2010}'
@@ -78,6 +81,18 @@ fn normalize(text: Str) -> Text {
   }
 
   unicode.nfkc(spaced).replace("\u{2044}", "/")
+}
+
+// Whether the last word is one such as "SL28", whose digits aren't a number as those of "2x250" or
+// "kr250" are.
+fn ends_with_code(chars: [Char]) -> Bool {
+  last = chars.find_last_where(char => char != ' ') else return false
+  letter = chars[..last + 1].find_last_where(char => not char.is_digit()) else return false
+  if letter == last or not unicode.is_letter(chars[letter]) { return false }
+
+  start = 1 + (chars[..letter].find_last_where(char => not unicode.is_letter(char)) else -1)
+  letters = chars[start..letter + 1].map(char => "{char.lower_ascii()}").join("")
+  letters != "x" and currency_named(letters) is none
 }
 
 fn is_in_word(char: Char) -> Bool { unicode.is_letter(char) or char.is_digit() }
