@@ -486,3 +486,24 @@ test "1/3 lb isn't compared with 3 lb, nor 250/500g with 500 g" with scenarios {
     """
   expect check(xml, html) == CommandResult { exit_code: 1, stdout }
 }
+
+test "a price whose thousands are set apart is read whole" with scenarios {
+  xml = feed_of([
+    feed_item("K250", "Kenya Nyeri - 250g", "350.00"),
+    feed_item("K1", "Kenya Nyeri - 1kg", "1250.00"),
+    feed_item("K2", "Kenya Nyeri - 2kg", "2400.00"),
+  ])
+  html = nyeri_page(
+    [
+      "<ul>",
+      "<li>250g 350 kr</li>",
+      "<li>1kg 1 250 kr</li>",
+      "<li>2kg 2&nbsp;400 kr</li>",
+      "</ul>",
+    ],
+    [annotation("250g", "350.00"), annotation("1kg", "1250.00"), annotation("2kg", "2400.00")],
+  )
+  stdout = "1 page, 3 feed items (3 matched, 0 unmatched), 0 disagreements\n"
+  expect check(xml.replace("USD", "SEK"), html.replace("USD", "SEK"), strictly)
+    == CommandResult { stdout }
+}
