@@ -199,3 +199,27 @@ test "a price, a grind, a count or a name before a slash isn't a weight" {
   bag = each("250g", "1kg")
   expect describe("{before}{each("/", " / ")}{bag}") == describe("{before}, {bag}")
 }
+
+test "a number beside a price isn't part of it" {
+  pattern = each(
+    "$350_250g",
+    "$350_250 grams",
+    "$350_100% arabica",
+    "$350_12 cups",
+    "$350_1800 masl",
+    "$350.00_100 cups",
+    "$350 100 cups",
+    "Lot 5_100 $350",
+    "Score 87.5_350 kr",
+    "100-350 kr",
+    "Kenya SL28_350 kr",
+    "250g V-60_350 kr",
+    "250g x 2_350 kr",
+    "250g, pack of 3_350 kr",
+    "SKU: K-1_350 kr",
+  )
+  said = describe(pattern.replace("_", each(" ", "\u{a0}", "\u{202f}")))
+  expect said.prices.map(price => "{price.amount}") == ["350.00"]
+  apart = describe(pattern.replace("_", " - "))
+  expect (said.bags, said.grinds, said.codes) == (apart.bags, apart.grinds, apart.codes)
+}

@@ -93,3 +93,8 @@ test "a recurring cost is a subscription's, whatever is said of its period" {
 test "a sale whose start or end can't be read has no price" {
   expect price_with_sale(each("soon/2027-01-09", "2027-01-01/later")) is none
 }
+
+test "a price may have its thousands separated" {
+  written = each("1 250.00 SEK", "1'250.00 SEK", "SEK 1&#160;250,00", "1&#x202f;250")
+  expect item_with("<g:price>{written}</g:price>").offer.price?.amount == 1250
+}

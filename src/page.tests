@@ -729,3 +729,30 @@ test "a sold-out fraction of a pound makes no other size sold out" {
   expect on_page("<ul><li>1/3 lb sold out<li>1 lb $22<li>3 lb $60</ul>")
     == ["1 lb, one-time: $22.00", "3 lb, one-time: $60.00", stray]
 }
+
+test "a price is the same however its thousands are separated" {
+  gap = each("'", "’", "&nbsp;", "&#x202f;", " ")
+  amount = each("1_250", "12_050,50", "120_000", "1_250_000.50")
+  trailing = [
+    "1kg # kr",
+    "1kg <b>#</b> <b>kr</b>",
+    "#€ 1kg",
+    "# SEK / 1kg",
+    "5kg # kr # kr/kg",
+    "1kg $# USD",
+  ]
+  leading = ["1kg CHF #", "1kg CHF#", "<b>$</b><b>#</b> 500 g", "5kg $# ($# / 1 kg)"]
+  for pattern in if gap == " " { trailing[..] } else { trailing[..] + leading[..] } {
+    line = "<p>" + pattern.replace("#", amount)
+    expected = on_page(line.replace("_", ""))
+    expect expected is [offer] and offer.contains(amount.replace("_", "").replace(",", "."))
+    expect (line, on_page(line.replace("_", gap))) == (line, expected)
+  }
+
+  written = amount.replace("_", gap) + if gap == " " { " kr" } else { "" }
+  for price in [meta("price", written.replace("'", "&#39;")), "<b itemprop=price>{written}</b>"] {
+    page = read("kenya.html", kenya([item("offers", "Offer", [meta("sku", "K1"), price])]))
+    claimed = page.offers.last()?.price else panic("the microdata has a price")
+    expect "{claimed.amount}".starts_with(amount.replace("_", "").replace(",", "."))
+  }
+}
