@@ -3,7 +3,7 @@
 import unicode
 import ./offer { Availability, Location, Offer, Price, Source, normalize_code }
 import ./variant { Bag, Grind, Terms, Variant }
-import ./vocabulary { Term, is_number, terms_in }
+import ./vocabulary { Term, is_number, terms_in, words_of }
 
 // No list but `name` has repeats.
 pub data Description {
@@ -86,13 +86,15 @@ fn read(text: Str, is_title: Bool) -> Description {
 fn split_codes(text: Str) -> (List<Text>, Text) {
   spaced = text.replace(":", " : ")
   var codes = List<Text>(), rest = "", expects_code = false
-  for word in unicode.words(spaced) {
+  for word in words_of(spaced) {
     if word.equals_no_case_ascii("sku") or word.equals_no_case_ascii("(sku") {
       expects_code = true
     } else if not expects_code {
       rest.add("{word} ")
     } else if not word.trim_chars(around_code).is_empty() {
-      codes.push_unique(normalize_code(word.trim_chars(around_code)))
+      code = unicode.words(word)[0]  // Even a no-break space ends it.
+      codes.push_unique(normalize_code(code.trim_chars(around_code)))
+      rest.add("{word.trim_prefix(code)} ")
       expects_code = false
     }
   }

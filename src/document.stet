@@ -1,7 +1,7 @@
 // An HTML or XML document as a tree. The nodes are in one list, in source order, so a node's
 // descendants are a range of it, and no depth of nesting needs recursion.
-import unicode
 import ./markup { Event, Markup, Position }
+import ./vocabulary { words_of }
 
 pub data Node {
   name: Text,  // A tag's name, or else #document, #text or #erased.
@@ -40,7 +40,7 @@ pub fn Document.children(self, parent: Int) -> List<Int> {
 // Returns all the text inside a node, with each run of white space as one space.
 pub fn Document.text_in(self, at: Int) -> Text {
   text = @nodes[at..@nodes[at].end].map(node => node.text[..]).join("")
-  unicode.words(text).join(" ")
+  words_of(text).join(" ")
 }
 
 // Like `text_in`, but words in neighboring elements don't run together.

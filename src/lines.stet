@@ -3,7 +3,7 @@ import unicode
 import ./description { describe }
 import ./document { Document, Node, is_block, root }
 import ./panels { may_be_offer }
-import ./vocabulary { terms_in }
+import ./vocabulary { terms_in, words_of }
 
 pub data Line {
   at: Int,     // The node where the line's text begins.
@@ -29,7 +29,7 @@ pub fn visible_lines(html: Document, element: Int = root) -> List<Line> {
 
     if sets_line_apart(node) { continues = false }
     written = if node.name == "optgroup" { node.attribute("label") } else { node.text[..] }
-    text = if written.is_empty() { "" } else { unicode.words(written).join(" ") }
+    text = if written.is_empty() { "" } else { words_of(written).join(" ") }
     if not text.is_empty() {
       block = html.closest(at, sets_line_apart) else root
       if continues and edit lines.last() is some(line) and line.block == block {

@@ -1,4 +1,6 @@
 // Splits a shop's wording, such as "250g whole bean, £9.50", into the terms that it's made of.
+part thousands
+
 import unicode
 import ./offer { Amount, Availability, Price }
 import ./variant { Bag, Grind, Interval, Quantity, Unit }
@@ -43,7 +45,7 @@ pub fn terms_in(text: Str) -> List<Term> {
 }
 
 // Returns lower-case words, numbers and single marks. A hyphen inside a word only separates.
-fn tokenize(text: Str) -> List<Text> {
+fn split_tokens(text: Str) -> List<Text> {
   chars = unicode.lower(normalize(" {text} ")).char_list()
   var spaced = ""
   for at in 1..chars.size - 1 {
@@ -132,11 +134,14 @@ fn read_pack(tokens: [Text]) -> (Term, Int)? {
     return (:pack(try count_named(count), copy tokens[..2]), 2)
   }
 
-  ["pack" | "case" | "box" | "set" | "bundle", "of", count, ..] = tokens else return none
+  [word, "of", count, ..] = tokens else return none
+  if not is_pack_word(word) { return none }
   if weight(tokens[2..]) is not none and not is_unlikely_weight(tokens[2..]) { return none }
 
   (:pack(try count_named(count), copy tokens[..3]), 3)
 }
+
+fn is_pack_word(word: Str) -> Bool { word is "pack" | "case" | "box" | "set" | "bundle" }
 
 fn count_named(word: Str) -> Int? {
   match word {
@@ -285,7 +290,7 @@ fn is_size_after(sign: Str, tokens: [Text]) -> Bool {
 
 // Reads a field that holds a price and nothing else, such as "18.00 USD", "$18" or "18.000".
 pub fn parse_price(text: Str) -> Price? {
-  tokens = tokenize(text)
+  tokens = tokenize(text, is_price: true)
   [number] = tokens.filter(token => is_number(token)) else return none
   currency = match tokens.filter(token => not is_number(token))[..] {
     [] => ""
