@@ -507,3 +507,28 @@ test "a price whose thousands are set apart is read whole" with scenarios {
   expect check(xml.replace("USD", "SEK"), html.replace("USD", "SEK"), strictly)
     == CommandResult { stdout }
 }
+
+test "a price for wide screens is compared, and one in a closed dialog isn't" with scenarios {
+  html = nyeri_page(
+    [
+      "<ul>",
+      "<li class='hidden md:block'>250g $19.00</li>",
+      "<li>1kg $55.00</li>",
+      "</ul>",
+      "<dialog><p>1kg $40.00</p></dialog>",
+    ],
+    [annotation("250g", "18.00"), annotation("1kg", "55.00")],
+  )
+  stdout = """
+    Disagreements
+    -------------
+    Kenya Nyeri (250 g, one-time): price differs, and the page stands alone
+      page       $19.00     site/kenya.html:4:29
+      microdata  18.00 USD  site/kenya.html:8:68
+      feed       18.00 USD  feed.xml:2:1 (item K250)
+
+    1 page, 2 feed items (2 matched, 0 unmatched), 1 disagreement
+
+    """
+  expect check(two_sizes(), html) == CommandResult { exit_code: 1, stdout }
+}
