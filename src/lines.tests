@@ -41,3 +41,29 @@ test "choices know whether they're selected" {
 }
 
 test "a price may be split after its point" { expect seen("$18.<sup>50</sup>") == ["$18.50"] }
+
+test "a class for wide screens undoes the class 'hidden', and nothing else that hides" {
+  (screen, display) =
+    (each("sm", "md", "lg", "xl"), each("block", "flex", "grid", "inline", "inline-block"))
+  for (source, is_seen) in [
+    ("<p class='hidden _'>$9", true),
+    ("<p class='_ price hidden'><b>$9</b>", true),
+    ("<p class='hidden {display}'>$9", false),
+    ("<p class='hidden print:{display}'>$9", false),
+    ("<p class='hidden {screen}:hover:{display}'>$9", false),
+    ("<p class='hidden {screen}:flex-row'>$9", false),
+    ("<p class='hidden d-none _'>$9", false),
+    ("<p hidden class='hidden _'>$9", false),
+    ("<p class=hidden><b class=_>$9</b>", false),
+    ("<p class=_><b class=hidden>$9</b>", false),
+    ("<dialog class='hidden _'>$9", false),
+  ] {
+    expect (source, seen(source.replace("_", "{screen}:{display}")).has("$9")) == (source, is_seen)
+  }
+}
+
+test "a dialog's text is seen only if it's open" {
+  contents = each("$9", "<div><p>$9</div>", "<dialog open>$9</dialog>")
+  expect seen("<dialog>{contents}</dialog><p>$18") == ["$18"]
+  expect seen("<dialog {each("open", "OPEN=''")}>{contents}</dialog><p>$18") == ["$9", "$18"]
+}
