@@ -46,7 +46,7 @@ Pages need no special markup, but have to be saved HTML, in English. Scripts and
 - "Roasted monthly" is never a subscription by itself.
 - "250/500g", and a fraction other than a half or quarters, give no one size, and so are compared only by a code. The same goes for most other numbers before a slash, as in "Harvest 2026 / 250g" or "Lot 5 / 12 oz".
 - "$72 / 1 kg" or "$33 / 1 lb" is a unit price only after another size's price in the same line, list item or cell, and there it always is, even if it's meant as a larger bag's price. In a paragraph or cell of its own, after a price with no visible size, or as "per 1 kg", it's read as that bag's price.
-- An element with the class "hidden" is skipped even if another class shows it on wide screens, and a closed dialog is read. In microdata, eligibleQuantity and a price outside any Offer aren't read. A page's only Product is taken for its coffee's, whatever its name, if it has no visible text.
+- An element with the class "hidden" is skipped unless it also has block, flex, grid, inline or inline-block after sm:, md:, lg: or xl:. So "hidden md:table-cell" is skipped, and "md:hidden" is read. The text in a dialog without "open" is skipped, though its microdata is read. In microdata, eligibleQuantity and a price outside any Offer aren't read. A page's only Product is taken for its coffee's, whatever its name, if it has no visible text.
 - A "Sold out" badge that a style sheet hides is passed over only if "badge" is in its class, and a button says "Add to cart", not "Add to basket". It still makes an offer sold out if it's placed where a real one would. And a real badge that's for no one variant is missed while such a button works.
 - Stock with no price is missed in a long sentence, or if only a style such as graying out shows it. A plain paragraph such as "Monthly: sold out" beside a price that states no terms is taken to describe that price.
 

@@ -76,13 +76,22 @@ fn touches_point(html: Document, at: Int) -> Bool {
 }
 
 fn is_hidden(node: Node) -> Bool {
+  classes = node.attribute("class")
   node.name is "head" | "title" | "script" | "style" | "template" | "noscript" | "svg"
     or node.attributes.has("hidden")
-    or node.attribute("class").words().any(name => name is "hidden" | "hide" | "d-none")
+    or (node.name == "dialog" and not node.attributes.has("open"))
+    or classes.words().any(name => name is "hide" | "d-none")
+    or (classes.words().has("hidden") and not classes.words().any(shows_on_wide_screens))
     or (node.name == "span"
       and node.is_marked(["visually hidden", "sr only", "screen reader text"]))
     or has_style(node, "display:none")
     or has_style(node, "visibility:hidden")
+}
+
+fn shows_on_wide_screens(class: Str) -> Bool {
+  (screen, display) = class.cut(':')
+  screen is "sm" | "md" | "lg" | "xl"
+    and display is some("block" | "flex" | "grid" | "inline" | "inline-block")
 }
 
 fn is_struck_out(node: Node) -> Bool {
