@@ -223,3 +223,7 @@ test "a number beside a price isn't part of it" {
   apart = describe(pattern.replace("_", " - "))
   expect (said.bags, said.grinds, said.codes) == (apart.bags, apart.grinds, apart.codes)
 }
+
+test "a bag with no grind may be in stock" {
+  expect describe("1kg $55.00 Grind: None In stock").availabilities == [:in_stock]
+}

@@ -513,7 +513,7 @@ test "a price for wide screens is compared, and one in a closed dialog isn't" wi
     [
       "<ul>",
       "<li class='hidden md:block'>250g $19.00</li>",
-      "<li>1kg $55.00</li>",
+      each("<li>1kg $55.00</li>", "<li>1kg $55.00 Grind: None In stock</li>"),
       "</ul>",
       "<dialog><p>1kg $40.00</p></dialog>",
     ],
