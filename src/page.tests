@@ -756,3 +756,18 @@ test "a price is the same however its thousands are separated" {
     expect "{claimed.amount}".starts_with(amount.replace("_", "").replace(",", "."))
   }
 }
+
+test "'Grind: None' changes no stock that's stated after it" {
+  grind = each("Grind: None", "GRIND:none", "<b>Grind:</b> <i>None</i>", "Grind : None")
+  for stock in ["In stock", "Sold out", "Back in stock", "Back in stock soon", "None in stock"] {
+    body = "<p>1kg $55 _ {stock}"
+    expect (stock, on_page(body.replace("_", grind))) == (stock, on_page(body.replace("_", "")))
+  }
+
+  for body in ["<h2>1kg</h2><p>$55 {grind} In stock", "<p>1kg $55<p>{grind} In stock"] {
+    expect on_page(body) == ["1 kg, one-time: $55.00 in stock"]
+  }
+
+  other = each("Availability:", "Grind: Whole bean")
+  expect on_page("<p>1kg $55 {other} None in stock")[0].ends_with("out of stock")
+}
