@@ -62,6 +62,6 @@ None.
 ### Comparing
 - In any source's price, an apostrophe or a no-break space (narrow too) between a whole number and exactly three digits separates thousands, unless a weight's unit or "%" follows. A plain space does so only if the currency comes after the digits. The number isn't one that ends a word such as "SL28" or "V 60", or counts bags, as in "250g x 2" or "pack of 3".
 - Prices have to agree to the cent, and are never converted. "$" agrees with any of the common dollars.
-- Availability is in stock, out of stock, preorder or backorder. A page or microdata that states none contradicts nothing, and "Add to cart" states none. "Back in stock in March" is out of stock, and "Almost sold out" is in stock.
+- Availability is in stock, out of stock, preorder or backorder. A page or microdata that states none contradicts nothing, and "Add to cart" states none. "Back in stock in March" is out of stock, and "Almost sold out" is in stock. "None" straight after "Grind:" says nothing of stock.
 - A source that gives one variant twice is also compared with itself.
 - For `--strict`, an item is found in the page even if the page gives just its stock, as in "1kg Sold out".

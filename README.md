@@ -43,7 +43,7 @@ Pages need no special markup, but have to be saved HTML, in English. Scripts and
 - Another coffee's card with no link is still taken for this coffee's if the page has no different, plain price for that variant. So is one whose name isn't in a heading or a link, or whose prices are in smaller cards headed by their sizes. And a part of the page's own that begins with a link and a heading such as "Meet the farmer" is left out, with any prices in it.
 - A panel with no known class or heading is read as the coffee's. So is the part of one that comes before its heading, after both an introduction and another heading of the same rank, or outside a block that has its heading and something like a price, as in "All under $20". And a heading such as "Pairs well with" that has no offer under it, and no section element of its own, takes along what follows, microdata too, up to the next heading of its rank.
 - A plain space separates a price's thousands only if the currency follows. So "$1 250" is read as $1, and "Lot 5 350 kr" as 5,350 kr. Where an element begins or ends inside the digits, that counts as a plain space. A weight's thousands can't be set apart by a space or an apostrophe, so "1 250 g" is read as 250 g.
-- "Roasted monthly" is never a subscription by itself.
+- "Roasted monthly" is never a subscription by itself. "None in stock" is sold out unless it comes straight after "Grind:" in the same line, and so "Flavoring: None In stock" is too.
 - "250/500g", and a fraction other than a half or quarters, give no one size, and so are compared only by a code. The same goes for most other numbers before a slash, as in "Harvest 2026 / 250g" or "Lot 5 / 12 oz".
 - "$72 / 1 kg" or "$33 / 1 lb" is a unit price only after another size's price in the same line, list item or cell, and there it always is, even if it's meant as a larger bag's price. In a paragraph or cell of its own, after a price with no visible size, or as "per 1 kg", it's read as that bag's price.
 - An element with the class "hidden" is skipped unless it also has block, flex, grid, inline or inline-block after sm:, md:, lg: or xl:. So "hidden md:table-cell" is skipped, and "md:hidden" is read. The text in a dialog without "open" is skipped, though its microdata is read. In microdata, eligibleQuantity and a price outside any Offer aren't read. A page's only Product is taken for its coffee's, whatever its name, if it has no visible text.

@@ -31,7 +31,7 @@ pub fn terms_in(text: Str) -> List<Term> {
       else read_pack(rest)
       else read_habit(rest)
       else read_interval(rest, follows_price: terms.last() is some(:price(_) | :sale_price(_)))
-      else read_qualified_stock(rest)
+      else read_qualified_stock(tokens[..at], rest)
       else read_phrase(rest)
       else read_other(rest)
     terms.push(term)
@@ -378,7 +378,7 @@ pub fn interval_of(number: Str, period: Str) -> Interval? {
 }
 
 // Reads a phrase about stock that the words around it turn into something else.
-fn read_qualified_stock(tokens: [Text]) -> (Term, Int)? {
+fn read_qualified_stock(before: [Text], tokens: [Text]) -> (Term, Int)? {
   if tokens is ["back", "in", "stock", ..] {
     date = try tokens[3..].find_where(token => not is_before_date(token))
     is_later = is_date(tokens[3 + date])
@@ -394,6 +394,7 @@ fn read_qualified_stock(tokens: [Text]) -> (Term, Int)? {
 
   at = 1 + try tokens[1..].find_where(token => not is_before_stock(token))
   match tokens[at..] {
+    ["in", "stock", ..] if first == "none" and before is [.., "grind", ":"] => (:filler(first), 1)
     ["in", "stock", ..] if is_denial => (:availability(:out_of_stock), at + 2)
     ["sold", "out", ..] if is_degree => (:availability(:in_stock), at + 2)
     ["out", "of", "stock", ..] if is_degree => (:availability(:in_stock), at + 3)
