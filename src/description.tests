@@ -1,3 +1,5 @@
+import ./variant { Unit }
+
 fn variant_of(text: Str) -> Text { "{describe(text).variant()}" }
 
 test "a title gives a name and a variant" {
@@ -155,7 +157,7 @@ test "two numbers with a slash and one unit give no one size, but for halves and
   (first, second) = (each(numbers), each(numbers))
   is_known = "{first}/{second}" is "1/2" | "1/4" | "3/4"
   for slash in ["/", " / ", "\u{2044}"] {
-    for unit in variant.Unit.all {
+    for unit in Unit.all {
       for pattern in ["_ $9", "$9 _", "$9 / _", "Kenya - _ - 9 €", "2 x _ $9"] {
         text = pattern.replace("_", "{first}{slash}{second} {unit.name}")
         said = describe(text)

@@ -85,3 +85,35 @@ test "any size and price read back, in either order" (
     expect (text, bags(text), prices(text)) == expected
   }
 }
+
+const scraps: [Str] = [
+  "1",
+  "3",
+  "250",
+  "9223372036854775807",
+  " ",
+  "\u{a0}",
+  "\u{202f}",
+  "'",
+  "’",
+  "/",
+  "⅓",
+  ".",
+  "$",
+  "kr",
+  "lb",
+  "g",
+  "x",
+  "é",
+  "\u{301}",
+  "%",
+]
+
+type Scrap = Int where 0 <= it < 20
+
+test "any jumble of digits and marks can be read, and keeps all its words" (drawn: List<Scrap>) {
+  text = drawn.map(at => scraps[at]).join("")
+  _ = terms_in(text)
+  _ = parse_price(text)
+  expect unicode.words(words_of(text).join(" ")) == unicode.words(text)
+}
