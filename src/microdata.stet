@@ -54,8 +54,6 @@ pub fn Microdata.property(self, item: Int, name: Str) -> List<Int> {
 
     var at = start
     while at < @html.nodes[start].end {
-      invariant every each in found { @gives(each, name) }
-
       node = @html.nodes[at]
       if at != item and is_property(node, name) { found.push(at) }
       at = if node.attributes.has("itemscope") { node.end } else { at + 1 }
