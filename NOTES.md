@@ -33,6 +33,7 @@ None.
 - "Roasted weekly", "Roasting | Weekly" and "every day" give no terms. "Brewing | 15 g" gives no size, nor does a sentence about brewing that mentions no bag.
 - A price is one-time unless something says otherwise. It isn't compared if that's in doubt: a bare "Subscribe" follows it, or it's an unexplained lower price on a page that sells subscriptions.
 - Hidden and struck-out text, menus, unit prices (per kg, lb, oz or 100 g) and amounts after "was", "from", "above" or "save" aren't offers. That includes "Subscribe & save $16", which could be a discount. Nor is a column headed "Was", "You save" or "Per kg", in a row that has another price.
+- The class "hidden" doesn't hide an element that also has block, flex, grid, inline or inline-block after sm:, md:, lg: or xl:. Text in a dialog without "open" is hidden.
 - An amount followed by "/ 1 kg" or "/ 1 lb" is a unit price too if it follows another size's price in its line, or in the nearest list item or cell around it. That price may have its size from any visible wording, such as its row or a heading.
 - A visible code is "SKU: X" or a data-sku attribute. One that stands above several prices is given to none of them.
 - A panel is known by a class, id or label such as "related", a heading such as "You may also like", isRelatedTo or isSimilarTo, a Product with another name, or a card that begins with a link to another coffee. src/panels.stet lists them.

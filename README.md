@@ -41,11 +41,11 @@ Pages need no special markup, but have to be saved HTML, in English. Scripts and
 
 - Only a detail with "roast", "body", "acidity", "strength", "intensity", "sweetness", "brewing" or "best for" in its name is known to give no grind. Under another name, as in "Finish | Medium", or in a price's own line or table row, "Medium" or "Filter" is still taken for the grind. The feed's other grinds are then listed as not found in the page. A weight or an interval near a price is taken for its size or terms, unless it's plainly a recipe's or a roasting schedule's. And of several values on plain lines, with no list around them, only the first is known to be the detail's.
 - Another coffee's card with no link is still taken for this coffee's if the page has no different, plain price for that variant. So is one whose name isn't in a heading or a link, or whose prices are in smaller cards headed by their sizes. And a part of the page's own that begins with a link and a heading such as "Meet the farmer" is left out, with any prices in it.
-- A panel with no known class or heading is read as the coffee's. So is the part of one that comes before its heading, after both an introduction and another heading of the same rank, or outside a block that has its heading and something like a price, as in "All under $20". And a heading such as "Pairs well with" that has no offer under it, and no section element of its own, takes along what follows, microdata too, up to the next heading of its rank.
+- A panel with no known class or heading is read as the coffee's. So is the part of one that comes before its heading, after both an introduction and another heading of the same rank, or outside a block that has its heading and something like a price, as in "All under $20". And a heading such as "Pairs well with" that has no offer under it, and no section element of its own, takes along what follows, microdata too, up to the next heading of its rank. An Offer that's wrapped around that next heading is the coffee's, as is one in the block that has the page's h1.
 - A plain space separates a price's thousands only if the currency follows. So "$1 250" is read as $1, and "Lot 5 350 kr" as 5,350 kr. Where an element begins or ends inside the digits, that counts as a plain space. A weight's thousands can't be set apart by a space or an apostrophe, so "1 250 g" is read as 250 g.
 - "Roasted monthly" is never a subscription by itself. "None in stock" is sold out unless it comes straight after "Grind:" in the same line, and so "Flavoring: None In stock" is too.
 - "250/500g", and a fraction other than a half or quarters, give no one size, and so are compared only by a code. The same goes for most other numbers before a slash, as in "Harvest 2026 / 250g" or "Lot 5 / 12 oz".
-- "$72 / 1 kg" or "$33 / 1 lb" is a unit price only after another size's price in the same line, list item or cell, and there it always is, even if it's meant as a larger bag's price. In a paragraph or cell of its own, after a price with no visible size, or as "per 1 kg", it's read as that bag's price.
+- "$72 / 1 kg" or "$33 / 1 lb" is a unit price only after another size's price in the same line, list item or cell, and there it always is, even if it's meant as a larger bag's price. Any stock or terms in its line then describe the earlier price. In a paragraph or cell of its own, after a price with no visible size, or as "per 1 kg", it's read as that bag's price.
 - An element with the class "hidden" is skipped unless it also has block, flex, grid, inline or inline-block after sm:, md:, lg: or xl:. So "hidden md:table-cell" is skipped, and "md:hidden" is read. The text in a dialog without "open" is skipped, though its microdata is read. In microdata, eligibleQuantity and a price outside any Offer aren't read. A page's only Product is taken for its coffee's, whatever its name, if it has no visible text.
 - A "Sold out" badge that a style sheet hides is passed over only if "badge" is in its class, and a button says "Add to cart", not "Add to basket". It still makes an offer sold out if it's placed where a real one would. And a real badge that's for no one variant is missed while such a button works.
 - Stock with no price is missed in a long sentence, or if only a style such as graying out shows it. A plain paragraph such as "Monthly: sold out" beside a price that states no terms is taken to describe that price.
@@ -61,7 +61,7 @@ The proofs cover runs that finish. They begin where wording has been read as siz
 
 **Panels**
 - No visible or microdata offer comes from inside an element that's marked as a panel, and all of its text and attributes are erased before offers are read.
-- The same goes for what's under an h2 to h6 that announces a panel, as far as the end of the element that the heading is in, or the next part that is or has a heading of its rank or above. In that part, unless it has an h1, it also goes for all the text and each microdata offer that lies wholly before that heading. Which marks and words count, and any more of a panel than that, is only tested.
+- No text or microdata offer is read that lies wholly between an h2 to h6 that announces a panel and the next heading of its rank or above, even in that next heading's block. This holds as far as the end of the element that the panel's heading is in, or the next part that has an h1. Which marks and words count, and any more of a panel than that, is only tested.
 
 **Matching**
 - Each item in the feed gets exactly one outcome. It's either unmatched, or the only feed item in a comparison with offers from one page. No other page is likelier by code, then link, then name.
@@ -81,8 +81,9 @@ The proofs cover runs that finish. They begin where wording has been read as siz
 ## What's only tested
 
 - Finding the prices on a page, and reading their sizes, grinds, terms and stock. The tests give a lone price every menu of three options that are selected, disabled or sold out, and put priced radio buttons in six layouts.
-- That panels are recognized, that other coffees' cards and Products are left out or listed, and that the coffee's own parts are kept. The tests put eight kinds of contents in thirteen kinds of panel, and expect the same offers as without it.
-- That a sold-out variant is reported with or without a price, and makes no other look sold out. The tests draw sizes and subscriptions in nine layouts. That a "Sold out" for no one variant fails the run.
+- That panels are recognized, that other coffees' cards and Products are left out or listed, and that the coffee's own parts are kept. The tests put eight kinds of contents in thirteen kinds of panel, and expect the same offers as without it. They do the same for six kinds of offer in the block that has the next heading.
+- That a sold-out variant is reported with or without a price, and makes no other look sold out. The tests draw sizes and subscriptions in nine layouts. That a "Sold out" for no one variant fails the run, unless it's a badge on a page with a working "Add to cart".
+- Which text is hidden, which amounts are unit prices, how thousands are separated, and that "1/3 lb" and "250/500g" give no one size.
 - That a price is read the same for every grind and roast.
 - Which offer an item gets when several cover it, against a plain model, and that prices which it, or a page's other source, can't choose between are listed.
 - Reading a code, a link or a name, by which an item finds its page.
