@@ -6,15 +6,16 @@ None.
 ## Rules that always hold
 1. A subscription price is never compared with a one-time price.
 2. One bag size is never compared with another, even if they share a code.
-3. An offer in a related-products panel is never taken for the main coffee's.
+3. An offer in a related-products panel, or a related product's in JSON-LD, is never taken for the main coffee's.
 4. Every feed item is matched once, or reported as unmatched. One that plainly fits an offer is matched.
 5. If matched offers differ in price or availability, I'm told, with the location of each. If they agree, I'm not.
-6. A source is said to stand alone exactly when the other two agree with each other and not with it.
+6. A source is said to stand alone exactly when at least two others state that price or availability, all that do agree, and it differs from them.
 7. If the page says that a variant is sold out and another source says that it's in stock, I'm told, whether or not the page prices it.
 8. A sold-out size or subscription never makes another size, or the one-time purchase, look sold out.
 9. A price's comparison is the same whichever grind it's for, and whatever the page says of the roast.
 10. Every disagreement, unmatched item and unreadable or ambiguous price is in the report, and fails the run.
-11. With `--strict`, exit code 0 means that every feed item was compared with both its page and its microdata, and nothing differed.
+11. With `--strict`, exit code 0 means that every feed item was compared with its page and each source that's expected of that page, and nothing differed.
+12. Every price in the coffee's JSON-LD is compared with each other source that has its variant, or the report says why not, unless it only repeats another.
 
 ## Other rules
 
@@ -45,6 +46,17 @@ None.
 - If an element has just one visible offer and one in microdata, they're taken to be the same variant.
 - A file is UTF-8 unless it declares another encoding. One that can't be decoded stops the run.
 
+### JSON-LD
+- Every script of type application/ld+json is read, unless it's in a panel. One that isn't valid JSON is listed under "Not compared", at its start tag.
+- A Product or ProductGroup is looked for at the top, in a top-level list, in "@graph", or as a mainEntity there. "@type" may be a list or a full address.
+- An object with only "@id" stands for the one with that id in any script that's read. A reference that loops or leads nowhere gives nothing.
+- Such a product is the coffee's if it has the coffee's name, with or without a size, grind or terms, or if its url leads to the page as a feed's link would. So are its variants, by hasVariant or isVariantOf. One under isRelatedTo or isSimilarTo, or in an ItemList, never is.
+- If no product is the coffee's, each that was found and has offers or variants is listed under "Not compared".
+- Offers follow microdata's rules. A price may be a string or a number, and is read exactly. Its location is the "{" of the object that holds it, or else the offer's. An offer that's reached twice counts once.
+- An offer's url and a feed item's link count as a shared code if they have the same last part and the same value of "variant=".
+- If a page has just one visible offer and one in JSON-LD, they're taken to be the same variant.
+- A page is expected to have each variant in JSON-LD if that has any offer that can be compared, and in microdata unless only its JSON-LD has one. "Not in every source" names only expected sources.
+
 ### The feed
 - A feed with no items is a failed export, and stops the run before any page is read.
 - An item's price is its subscription_cost, or else its sale_price if the sale is running now, or else its price. A sale's date with no zone is in UTC.
@@ -63,6 +75,6 @@ None.
 ### Comparing
 - In any source's price, an apostrophe or a no-break space (narrow too) between a whole number and exactly three digits separates thousands, unless a weight's unit or "%" follows. A plain space does so only if the currency comes after the digits. The number isn't one that ends a word such as "SL28" or "V 60", or counts bags, as in "250g x 2" or "pack of 3".
 - Prices have to agree to the cent, and are never converted. "$" agrees with any of the common dollars.
-- Availability is in stock, out of stock, preorder or backorder. A page or microdata that states none contradicts nothing, and "Add to cart" states none. "Back in stock in March" is out of stock, and "Almost sold out" is in stock. "None" straight after "Grind:" says nothing of stock.
+- Availability is in stock, out of stock, preorder or backorder. A page, microdata or JSON-LD that states none contradicts nothing, and "Add to cart" states none. "Back in stock in March" is out of stock, and "Almost sold out" is in stock. "None" straight after "Grind:" says nothing of stock.
 - A source that gives one variant twice is also compared with itself.
 - For `--strict`, an item is found in the page even if the page gives just its stock, as in "1kg Sold out".
