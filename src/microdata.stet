@@ -1,5 +1,6 @@
 // HTML's microdata: items that have a type and properties, whose values may be other items.
 import ./document { Document, Node }
+import ./schema { Items, last_segment }
 
 pub type Microdata { pub readonly html: read Document, by_id: Map<Text, Int> }
 
@@ -16,8 +17,6 @@ pub fn Microdata.new(html: Document) -> Microdata {
 pub fn has_type(node: Node, name: Str) -> Bool {
   node.attribute("itemtype").words().any(address => last_segment(address) == name)
 }
-
-pub fn last_segment(address: Str) -> Str { address.cut_last('/').1 else address }
 
 pub fn is_product(node: Node) -> Bool {
   ["Product", "ProductGroup", "ProductModel", "IndividualProduct"].any(name => has_type(node, name))
@@ -82,7 +81,9 @@ pub fn Microdata.value(self, element: Int) -> Text {
   }
 }
 
-// Returns a property's first value. A missing one reads as empty.
-pub fn Microdata.text(self, item: Int, name: Str) -> Text {
-  if @property(item, name).first() is some(element) { @value(element) } else { "" }
+pub Microdata is Items {
+  fn values_of(self, item: Int, property: Str) -> List<Int> { @property(item, property) }
+  fn text_of(self, value: Int) -> Text { @value(value) }
+  fn is_item(self, value: Int) -> Bool { @html.nodes[value].attributes.has("itemscope") }
+  fn is_a(self, item: Int, kind: Str) -> Bool { has_type(@html.nodes[item], kind) }
 }

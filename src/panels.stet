@@ -8,6 +8,7 @@ import ./microdata { Microdata, is_offer, is_product, offer_around }
 import ./page { slug }
 import ./rates { as_unit_prices, find_rates }
 import ./vocabulary { is_number }
+import ./schema { Items }
 
 // Only `without_panels` makes one.
 pub type MainContent {
