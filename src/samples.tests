@@ -29,3 +29,8 @@ pub fn offer_at(price: Str, parts: [Text] = []) -> Text {
 pub fn kenya(parts: [Text]) -> Text {
   item("", "Product", ["<h1 itemprop=name>Kenya</h1>", parts.join("")])
 }
+
+// Single quotes stand for double ones.
+pub fn script(json: Str) -> Text {
+  "<script type=application/ld+json>{json.replace("'", "\"")}</script>"
+}
