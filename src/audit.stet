@@ -42,7 +42,7 @@ pub fn audit(items: [Item], pages: [Page]) -> Audit {
     }
   }
 
-  // Where the feed is silent, a page is still compared with its own microdata, and with no other's.
+  // Where the feed is silent, a page's sources are still compared, and with no other page's.
   claim every comparison in result.outside_feed {
     pages.any(page => is_complete_for(comparison, page))
   }
@@ -237,7 +237,7 @@ fn match_on(wanted: Offer, pages: [Page], likeliest: [Int], codes: Codes) -> Out
   :unmatched(:several_variants(rivals))
 }
 
-// A page and its microdata can disagree about a variant that the feed doesn't have.
+// A page's sources can disagree about a variant that the feed doesn't have.
 fn Shop.match_the_rest(self, outcomes: [Outcome]) -> List<Comparison> {
   claim every page in @directory.pages {
     every offer in page.offers {
@@ -318,10 +318,11 @@ fn Shop.find_undecided(
   var problems = List<Problem>()
   for at, item in items {
     :matched(comparison) = outcomes[at] else continue
-    if comparison.has_source(:page) and comparison.has_source(:microdata) { continue }
-
     for page in @directory.pages_for(item) {
-      for rival in search(item.offer, @directory.pages[page].offers, @item_codes()).rivals {
+      offers = @directory.pages[page].offers
+      if offers.all(offer => comparison.has_source(offer.source)) { continue }
+
+      for rival in search(item.offer, offers, @item_codes()).rivals {
         message = "item {item.id} could be this variant or another"
         if alone.has(rival) { problems.push(Problem { location: rival.location, message }) }
       }

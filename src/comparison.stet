@@ -82,7 +82,7 @@ pub fn Comparison.disagrees_on(self, field: Field) -> Bool {
   @offers.any(a => @offers.any(b => contradicts(a, b, field)))
 }
 
-// Returns the source that contradicts both of the others, if those two agree.
+// Returns the source that contradicts all the others that speak, if two or more do and they agree.
 pub fn Comparison.lone_source(self, field: Field) -> Source? {
   // A source is named if it stands alone, and never otherwise.
   claim every source: Source { (result == source) == is_outvoted(self, source, field) }
@@ -100,7 +100,9 @@ pub fn Comparison.lone_source(self, field: Field) -> Source? {
 fn Comparison.stands_alone(self, source: Source, field: Field) -> Bool {
   claim result == is_outvoted(self, source, field)
 
-  all_speak = Source.all.all(each => @offers.any(a => a.source == each and states(a, field)))
+  witnesses =
+    @offers.filter_map(a => if a.source != source and states(a, field) { a.source } else { none })
+  two_others_speak = witnesses.any(other => other != witnesses[0])
   others_agree = @offers.all(a => {
     @offers.all(b => a.source == source or b.source == source or not contradicts(a, b, field))
   })
@@ -110,7 +112,7 @@ fn Comparison.stands_alone(self, source: Source, field: Field) -> Bool {
       and @offers.all(b => b.source == source or not states(b, field) or contradicts(a, b, field))
   })
 
-  all_speak and others_agree and contradicts_others
+  two_others_speak and others_agree and contradicts_others
 }
 
 pub spec fn has_difference(comparison: Comparison, field: Field) -> Bool {
@@ -119,12 +121,18 @@ pub spec fn has_difference(comparison: Comparison, field: Field) -> Bool {
   }
 }
 
-// The other two sources both speak and agree, and one of this source's offers differs from them
-// all.
+// At least two other sources speak, all that do agree, and one of this source's offers differs from
+// them all.
 pub spec fn is_outvoted(comparison: Comparison, lone: Source, field: Field) -> Bool {
   offers = comparison.offers
-  others_speak = every other: Source {
-    other == lone or any a in offers { a.source == other and speaks(a, field) }
+  others_speak = any a in offers {
+    any b in offers {
+      a.source != lone
+        and b.source != lone
+        and a.source != b.source
+        and speaks(a, field)
+        and speaks(b, field)
+    }
   }
 
   others_agree = every a in offers {

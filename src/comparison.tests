@@ -47,3 +47,20 @@ test "an offer with no size doesn't join two sizes together" {
   expect comparison.add(offer_from(:page, "SKU K 250g"))
   expect not comparison.add(offer_from(:microdata, each("SKU K 1kg", "SKU K 250g monthly")))
 }
+
+test "one of four sources stands alone if two or three others speak, and all against it" {
+  (field, values) = each(
+    (Field.price, ["", "$18", "$18.01", "£18"]),
+    (Field.availability, ["", "in stock", "sold out", "preorder"]),
+  )
+  said = Source.all.map(_ => each(0..4))
+  var comparison = Comparison(offer_from(:feed, values[said[Int(Source.feed)]]))
+  for source in [Source.page, :microdata, :json_ld] {
+    expect comparison.add(offer_from(source, values[said[Int(source)]]))
+  }
+
+  votes = said.filter(value => value != 0)
+  odd = Source.all.first_where(source => votes.count(value => value == said[Int(source)]) == 1)
+  is_outnumbered = votes.size >= 3 and Set.of(votes).size == 2
+  expect (said, comparison.lone_source(field)) == (said, if is_outnumbered { odd } else { none })
+}

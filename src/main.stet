@@ -10,11 +10,12 @@ import ./markup { Malformed }
 import ./page { Page }
 import ./report { Report }
 
-// Compares the prices and availability on product pages, in their microdata and in a shopping feed.
+// Compares the prices and availability on product pages, in their microdata and JSON-LD, and in a
+// shopping feed.
 data Options {
   feed: cli.File,  // the feed, in RSS or Atom
   pages: Pages,    // a saved product page, or a folder of them
-  strict: Bool,    // also fail if a feed item isn't found in its page, or in the microdata
+  strict: Bool,    // also fail if a feed item isn't found in its page, or an expected source
 }
 
 type Pages = List<cli.File> where it.size > 0

@@ -67,9 +67,11 @@ pub fn search(wanted: Offer, offers: [Offer], codes: Codes) -> Search {
   own_repeats = offers.filter(offer => is_repeat(wanted, offer))
   if is_one_variant(own_repeats) { add_all(edit comparison, own_repeats) }
 
-  // Either source may know a code that leads to the other, so the first gets a second turn.
-  for source in [Source.microdata, :page, :microdata] {
+  // Any source may know a code that leads to another, so these turns have them in every order.
+  for source in [Source.microdata, :page, :microdata, :json_ld, :microdata, :page, :microdata] {
     found = closest(comparison, offers, source, offer => fits_by_code(comparison, offer, codes))
+    if found.is_empty() { continue }
+
     repeats = offers.filter(offer => {
       offer.codes.is_empty()
         and comparison.accepts(offer)
@@ -79,8 +81,9 @@ pub fn search(wanted: Offer, offers: [Offer], codes: Codes) -> Search {
     if is_one_variant(found + repeats) { add_all(edit comparison, found + repeats) }
   }
 
-  described =
-    best_fits(comparison, offers, :page, codes) + best_fits(comparison, offers, :microdata, codes)
+  described = best_fits(comparison, offers, :page, codes)
+    + best_fits(comparison, offers, :microdata, codes)
+    + best_fits(comparison, offers, :json_ld, codes)
   if not is_one_variant(described) { return Search { comparison, rivals: described } }
 
   add_all(edit comparison, described)

@@ -1,10 +1,11 @@
 import ./samples { offer_from }
 
 // Returns the amounts of the offers that a feed item is matched with. OTHER is another item's code.
-fn matched(item: Str, page: [Str] = [], microdata: [Str] = []) -> List<Int> {
+fn matched(item: Str, page: [Str] = [], microdata: [Str] = [], json_ld: [Str] = []) -> List<Int> {
   wanted = offer_from(:feed, item)
   offers = page.map(wording => offer_from(:page, wording))
     + microdata.map(wording => offer_from(:microdata, wording))
+    + json_ld.map(wording => offer_from(:json_ld, wording))
   across_sizes = codes_across_sizes(offers + [wanted])
   in_own_source = Set.of(wanted.codes + ["OTHER"])
   found = search(wanted, offers, Codes { across_sizes, in_own_source })
@@ -61,4 +62,16 @@ test "a code joins two wordings just if they have a size in common, or one names
   may_be_one = in_feed.is_empty() or on_page.is_empty() or in_feed.any(size => on_page.has(size))
   found = matched("SKU K {in_feed.join(" or ")}", ["SKU K {on_page.join(" or ")} $1"])
   expect (in_feed, on_page, not found.is_empty()) == (in_feed, on_page, may_be_one)
+}
+
+test "JSON-LD is enough to match an item, but not with another size or a subscription" {
+  offers = ["SKU K 250g $1", "SKU K 1kg $2", "SKU K 250g monthly $3"]
+  expect matched(each("SKU K 250g", "250g"), json_ld: offers) == [1]
+}
+
+test "codes lead from source to source, in any order" {
+  chain = ["SKU A SKU B $1", "SKU B SKU C $2", "SKU C $3"]
+  (first, step) = (each(0..3), each(1, 2))
+  (second, third) = ((first + step) % 3, (first + 2 * step) % 3)
+  expect matched("SKU A", [chain[first]], [chain[second]], [chain[third]]) == [1, 2, 3]
 }

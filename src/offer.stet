@@ -1,9 +1,14 @@
-// What one source says about one variant, in the form that all three sources are read into.
+// What one source says about one variant, in the form that all four sources are read into.
 import unicode
 import ./markup { Position }
 import ./variant { Variant }
 
-pub type Source = page | microdata | feed
+pub table Source | label: Str {
+  page           | "page"
+  microdata      | "microdata"
+  json_ld        | "JSON-LD"
+  feed           | "feed"
+}
 
 pub data Location { file: Text, position: Position }
 

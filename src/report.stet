@@ -12,7 +12,8 @@ import ./page { Page }
 pub type Report {
   item_count: Int,
   titles: Titles,
-  has_every_item: Bool,  // Whether each feed item was found in both its page and its microdata.
+  in_use: SourcesInUse,
+  has_every_item: Bool,  // Whether each feed item was found in every source that's expected.
   disagreements: List<Text> = [],
   unmatched: List<Text> = [],
   problems: List<Text> = [],
@@ -22,7 +23,12 @@ pub type Report {
 // Each page's, by its file.
 type Titles = Map<Text, Text>
 
+// Each page's file, with each source that has an offer there.
+type SourcesInUse = Set<(Text, Source)>
+
 pub fn Report.new(items: [Item], pages: [Page]) -> Report {
+  claim is_use_of(result.in_use, pages)
+
   // Every disagreement, unmatched item, problem and missing source has an entry.
   claim every at, outcome in audit(items, pages).outcomes { result.covers(outcome, items[at]) }
   claim every comparison in audit(items, pages).outside_feed { result.tells_of(comparison, "") }
@@ -33,19 +39,21 @@ pub fn Report.new(items: [Item], pages: [Page]) -> Report {
   // Any of those but a missing source fails the run, and nothing else does.
   claim result.passes(is_strict: false) == is_all_well(audit(items, pages), items, pages)
 
-  // A strict run also needs each feed item to have been compared with both of the other sources.
+  // A strict run also needs each feed item to have been compared with every expected source.
   claim result.passes(is_strict: true)
     == (result.passes(is_strict: false)
-      and audit(items, pages).outcomes.all(outcome => is_compared_with_both(outcome)))
+      and audit(items, pages).outcomes.all(outcome => is_fully_compared(outcome, result.in_use)))
 
   found = audit(items, pages)
   problems = items.flat_map(item => item.problems)
     + pages.flat_map(page => page.problems)
     + copy found.undecided
+  in_use = sources_in_use(pages)
   var report = Report {
     item_count: items.size,
     titles: Map.of(pages, page => (page.file, page.title)),
-    has_every_item: found.outcomes.all(outcome => is_found_in_both(outcome)),
+    has_every_item: found.outcomes.all(outcome => is_found_in_all(outcome, in_use)),
+    in_use,
     problems: problems.map(problem => explain_problem(problem)),
   }
 
@@ -70,15 +78,63 @@ pub fn Report.new(items: [Item], pages: [Page]) -> Report {
     report.add(comparison, "")
   }
 
-  prove report.has_every_item == found.outcomes.all(outcome => is_compared_with_both(outcome))
+  prove report.has_every_item
+    == found.outcomes.all(outcome => is_fully_compared(outcome, report.in_use))
   report
 }
 
-fn is_found_in_both(outcome: Outcome) -> Bool {
-  claim result == is_compared_with_both(outcome)
+fn sources_in_use(pages: [Page]) -> SourcesInUse {
+  claim is_use_of(result, pages)
 
-  :matched(comparison) = outcome else return false
-  comparison.has_source(:page) and comparison.has_source(:microdata)
+  Set.of(pages.flat_map(page => page.offers.map(offer => (offer.location.file, offer.source))))
+}
+
+spec fn is_use_of(in_use: SourcesInUse, pages: [Page]) -> Bool {
+  every file: Text {
+    every source: Source {
+      in_use.has((file, source)) == any page in pages {
+        any offer in page.offers { offer.location.file == file and offer.source == source }
+      }
+    }
+  }
+}
+
+fn is_found_in_all(outcome: Outcome, in_use: SourcesInUse) -> Bool {
+  claim result == is_fully_compared(outcome, in_use)
+
+  outcome is :matched(comparison) and missing_sources(comparison, in_use).is_empty()
+}
+
+fn missing_sources(comparison: Comparison, in_use: SourcesInUse) -> List<Source> {
+  claim every source: Source { result.has(source) == is_missing(source, comparison, in_use) }
+
+  var embedded = [Source.microdata, :json_ld].filter(source => {
+    comparison.offers.any(
+      offer => offer.source != :feed and in_use.has((offer.location.file, source))
+    )
+  })
+
+  if embedded.is_empty() { embedded.push(:microdata) }
+  Source.all.filter(source => {
+    (source is :page | :feed or embedded.has(source)) and not comparison.has_source(source)
+  })
+}
+
+// JSON-LD is expected of a page that has an offer in it, and microdata unless only JSON-LD has one.
+spec fn is_missing(source: Source, comparison: Comparison, in_use: SourcesInUse) -> Bool {
+  has_json_ld = is_used_by_page(:json_ld, comparison, in_use)
+  has_microdata = is_used_by_page(:microdata, comparison, in_use)
+  comparison.offers.all(offer => offer.source != source) and match source {
+    :page | :feed => true
+    :microdata => has_microdata or not has_json_ld
+    :json_ld => has_json_ld
+  }
+}
+
+spec fn is_used_by_page(source: Source, comparison: Comparison, in_use: SourcesInUse) -> Bool {
+  any offer in comparison.offers {
+    offer.source != :feed and in_use.has((offer.location.file, source))
+  }
 }
 
 spec fn Report.covers(self, outcome: Outcome, item: Item) -> Bool {
@@ -89,12 +145,13 @@ spec fn Report.covers(self, outcome: Outcome, item: Item) -> Bool {
 }
 
 spec fn Report.tells_of(self, comparison: Comparison, item_id: Str) -> Bool {
-  has_every_source = every source: Source { comparison.offers.any(offer => offer.source == source) }
-  (has_every_source or @gaps.has(explain_gap(@titles, comparison))) and every field: Field {
-    if has_difference(comparison, field) {
-      @disagreements.has(explain_disagreement(@titles, comparison, field, item_id))
+  has_every_source = every source: Source { not is_missing(source, comparison, @in_use) }
+  (has_every_source or @gaps.has(explain_gap(@titles, comparison, @in_use)))
+    and every field: Field {
+      if has_difference(comparison, field) {
+        @disagreements.has(explain_disagreement(@titles, comparison, field, item_id))
+      }
     }
-  }
 }
 
 spec fn problems_in(found: Audit, items: [Item], pages: [Page]) -> [Problem] {
@@ -113,10 +170,9 @@ spec fn is_settled(outcome: Outcome) -> Bool {
   outcome is :matched(comparison) and agrees(comparison)
 }
 
-spec fn is_compared_with_both(outcome: Outcome) -> Bool {
+spec fn is_fully_compared(outcome: Outcome, in_use: SourcesInUse) -> Bool {
   outcome is :matched(comparison)
-    and comparison.offers.any(offer => offer.source == :page)
-    and comparison.offers.any(offer => offer.source == :microdata)
+    and every source: Source { not is_missing(source, comparison, in_use) }
 }
 
 spec fn agrees(comparison: Comparison) -> Bool {
@@ -176,14 +232,19 @@ fn Report.add(edit self, comparison: Comparison, item_id: Str) {
     }
   }
 
-  if not Source.all.all(source => comparison.has_source(source)) {
-    @gaps.push(explain_gap(@titles, comparison))
+  if not missing_sources(comparison, @in_use).is_empty() {
+    @gaps.push(explain_gap(@titles, comparison, @in_use))
   }
 }
 
-fn explain_gap(titles: Titles, comparison: Comparison) -> Text {
-  missing = Source.all.filter(source => not comparison.has_source(source))
-  sources = missing.map(source => "the {source.name}").join(" or ")
+fn explain_gap(titles: Titles, comparison: Comparison, in_use: SourcesInUse) -> Text {
+  missing = missing_sources(comparison, in_use).map(source => "the {source.label}")
+  sources = if missing is [first, second, third] {
+    "{first}, {second} or {third}"
+  } else {
+    missing.join(" or ")
+  }
+
   line("{subject_of(titles, comparison)}: not found in {sources}")
 }
 
@@ -194,7 +255,7 @@ fn explain_disagreement(
   item_id: Str,
 ) -> Text {
   lone = if comparison.lone_source(field) is some(source) {
-    "the {source.name}"
+    "the {source.label}"
   } else {
     "no source"
   }
@@ -252,7 +313,7 @@ fn list_variants(offers: [Offer]) -> Text {
 fn line(text: Str) -> Text { "{printf.replace_control_chars(text)}\n" }
 
 fn row(source: Source, value: Str, location: Str) -> List<Text> {
-  [source.name, value, location].map(cell => printf.replace_control_chars(cell))
+  [source.label, value, location].map(cell => printf.replace_control_chars(cell))
 }
 
 fn indented(rows: [List<Text>]) -> Text {

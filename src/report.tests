@@ -163,3 +163,24 @@ test "a page that says it's sold out never passes against a feed that has it all
     }
   }
 }
+
+test "a variant is missed only in the sources that are expected of its page" {
+  (embedded, of_item, outside_feed): (List<Source>, Str, Str) = each(
+    ([:page], "the microdata", "the microdata or the feed"),
+    ([:microdata], "the microdata", "the page or the feed"),
+    ([:json_ld], "the JSON-LD", "the page or the feed"),
+    ([:microdata, :json_ld], "the microdata or the JSON-LD", "the page or the feed"),
+  )
+  var offers =
+    [offer_from(:page, "250g $18")] + embedded.map(source => offer_from(source, "1kg $55"))
+  for edit offer in offers { offer.location.file = "kenya" }
+
+  kenya = Page { file: "kenya", title: "Kenya", name: ["kenya"], slugs: [], offers }
+  item = Item { id: "", title: "", name: ["kenya"], link: "", offer: offer_from(:feed, "250g $18") }
+  report = Report([item], [kenya])
+  expect report.gaps == [
+    "Kenya (250 g, one-time): not found in {of_item}\n",
+    "Kenya (1 kg, one-time): not found in {outside_feed}\n",
+  ]
+  expect report.passes(is_strict: false) and not report.passes(is_strict: true)
+}
