@@ -128,12 +128,15 @@ fn JsonLd.is_reference(self, value: Int) -> Bool {
   members.has("@id") and members.all((name, _) => name is "@id" | "@type")
 }
 
-// Several objects may have one id. A reference to one that it's inside is a loop.
+// Scripts may reuse an id, so a reference's own script comes first. A reference to an object that
+// it's inside is a loop.
 fn JsonLd.resolve(self, value: Int) -> List<Int> {
   if not @is_reference(value) { return [value] }
 
   targets = @by_id.get(@id_of(value)) else return []
-  targets.filter(target => not (target <= value < @values[target].end))
+  nearby = targets.filter(target => @values[target].node == @values[value].node)
+  meant = if nearby.is_empty() { targets[..] } else { nearby[..] }
+  meant.filter(target => not (target <= value < @values[target].end))
 }
 
 pub JsonLd is Items {

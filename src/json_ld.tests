@@ -34,6 +34,11 @@ test "a reference stands for the object with its id, in any script" {
   expect texts(source, ["a", "n"]) == ["1"]
 }
 
+test "an id that two scripts use means the object in the reference's own" {
+  source = script(`[{'a': {'@id': 'b'}}, {'@id': 'b', 'n': 1}]`) + script(`{'@id': 'b', 'n': 2}`)
+  expect texts(source, ["a", "n"]) == ["1"]
+}
+
 test "a reference that loops or leads nowhere gives nothing" {
   expect texts(script(`[{'@id': 'a', 'a': [{'@id': 'a'}, {'@id': 'b'}]}, {'@id': 'b'}]`), ["a"])
     == []

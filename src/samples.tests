@@ -34,3 +34,13 @@ pub fn kenya(parts: [Text]) -> Text {
 pub fn script(json: Str) -> Text {
   "<script type=application/ld+json>{json.replace("'", "\"")}</script>"
 }
+
+pub fn object(kind: Str, members: [Text]) -> Text {
+  "\{{(["'@type': '{kind}'"] + members).join(", ")}}"
+}
+
+pub fn product(name: Str, members: [Text] = []) -> Text {
+  object("Product", ["'name': '{name}'"] + members)
+}
+
+pub fn reference(id: Str) -> Text { "\{'@id': '{id}'}" }
