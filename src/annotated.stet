@@ -4,7 +4,7 @@ import ./description { Description, Listing }
 import ./document { Node }
 import ./microdata { Microdata, has_type, is_product, offer_around }
 import ./panels { MainContent, may_be_offer }
-import ./schema { OfferItem, describe_item, describe_offer, has_one_price, list_prices }
+import ./schema { OfferItem, describe_offer, describe_product, has_one_price, list_prices }
 
 pub fn annotated_listings(content: MainContent) -> List<Listing> {
   claim every listing in result { content.html.still_has(listing.at) }
@@ -12,15 +12,9 @@ pub fn annotated_listings(content: MainContent) -> List<Listing> {
   items = Microdata(content.html)
   var listings = List<Listing>()
   for product in content.html.find_all(is_product) {
-    var about_product = describe_item(items, product, content.name)
-    if group_of(items, product) is some(group) {
-      about_product.inherit(Description { ..describe_item(items, group, content.name), codes: [] })
-    }
-
-    // A product with several offers and no size has the code of its first variant, or of none.
     offers = offers_of(items, product)
-    if offers.size > 1 and about_product.bags.is_empty() { about_product.codes = [] }
-
+    groups: List<Int> = if group_of(items, product) is some(group) { [group] } else { [] }
+    about_product = describe_product(items, product, groups, offers.size, content.name)
     for offer in offers {
       item = OfferItem {
         at: offer,

@@ -1,6 +1,8 @@
 // Everything that some wording says about an offer. Sources build an offer from several of these,
 // such as a row, its heading and the page's title.
 import unicode
+import ./document { Document }
+import ./markup { Position }
 import ./offer { Availability, Location, Offer, Price, Source, normalize_code }
 import ./variant { Bag, Grind, Terms, Variant }
 import ./vocabulary { Term, is_number, terms_in, words_of }
@@ -25,6 +27,11 @@ pub data Listing {
   is_rival: Bool = false,  // Whether that card's price conflicts with the page's own.
   is_implied: Bool = false,  // As in Offer.
   may_be_hidden: Bool = false,  // Whether it's a "Sold out" badge on a page that's still selling.
+  brace: Position? = none,  // For JSON-LD, where its object begins in that node's text.
+}
+
+pub fn Listing.position_in(self, html: Document) -> Position {
+  @brace else html.nodes[@at].position
 }
 
 pub fn describe(text: Str) -> Description { read(text, is_title: false) }

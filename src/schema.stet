@@ -19,6 +19,24 @@ pub fn Items.text(self, item: Int, property: Str) -> Text {
 
 pub fn last_segment(address: Str) -> Str { address.cut_last('/').1 else address }
 
+pub fn describe_product(
+  items: any Items,
+  product: Int,
+  groups: [Int],
+  offer_count: Int,
+  coffee: [Text],
+) -> Description {
+  var description = describe_item(items, product, coffee)
+  for group in groups {
+    description.inherit(Description { ..describe_item(items, group, coffee), codes: [] })
+  }
+
+  // A product with several offers and no size has the code of its first variant, or of none.
+  if offer_count > 1 and description.bags.is_empty() { description.codes = [] }
+
+  description
+}
+
 // `aggregate` is the AggregateOffer that the offer is in, and `offered` is its itemOffered.
 pub data OfferItem { at: Int, aggregate: Int?, offered: List<Int> }
 
@@ -36,7 +54,7 @@ pub fn describe_offer(items: any Items, offer: OfferItem, coffee: [Text]) -> Des
   description
 }
 
-pub fn describe_item(items: any Items, item: Int, coffee: [Text]) -> Description {
+fn describe_item(items: any Items, item: Int, coffee: [Text]) -> Description {
   // A name may be a full title, as in "Espresso 250g", or just a variant, as in "Espresso / 250g".
   name = items.text(item, "name")
   as_title = describe_title(name)
