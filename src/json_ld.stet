@@ -73,6 +73,11 @@ fn braces_in(text: Node) -> List<Position> {
   braces
 }
 
+// Whether a position is the start of a script's text, or one of its braces.
+pub spec fn is_place_in(text: Node, position: Position) -> Bool {
+  position == text.position or braces_in(text).has(position)
+}
+
 // `braces` has those that are still to come, with the next one last.
 type Reader { node: Int, first: Int, braces: List<Position>, values: List<Value> = [] }
 

@@ -1,7 +1,11 @@
-// Reads one product page: what it shows, what its microdata claims, and how a feed can refer to it.
+// Reads one product page: what it shows, what its microdata and JSON-LD claim, and how a feed can
+// refer to it.
 import ./annotated { annotated_listings }
 import ./description { Description, Listing, describe }
-import ./document { Document, root }
+import ./document { Document, Node, root }
+import ./json_ld { is_place_in }
+import ./linked { Linked, read_linked }
+import ./markup { Position }
 import ./offer { Location, Offer, Problem, Source }
 import ./panels { MainContent, is_in_panel, without_panels }
 import ./visible { visible_listings }
@@ -22,7 +26,7 @@ fn from_document(file: Str, take html: Document) -> Page {
   // No offer comes from a related-products panel.
   claim every offer in result.offers {
     any at, node in (old html).nodes {
-      node.position == offer.location.position and not is_in_panel(old html, at)
+      is_written_at(offer, node) and not is_in_panel(old html, at)
     }
   }
 
@@ -34,10 +38,11 @@ fn from_content(file: Str, content: MainContent) -> Page {
   claim every offer in result.offers { is_from(offer, content.html) }
 
   // No price that's found is dropped or changed.
-  claim result.accounts_for_all(content.html, :page, listings_in(content).shown)
-  claim result.accounts_for_all(content.html, :microdata, listings_in(content).claimed)
+  claim result.accounts_for_all(content.html, :page, listings_in(file, content).shown)
+  claim result.accounts_for_all(content.html, :microdata, listings_in(file, content).claimed)
+  claim result.accounts_for_all(content.html, :json_ld, listings_in(file, content).scripts.listings)
 
-  Listings { shown, claimed } = listings_in(content)
+  Listings { shown, claimed, scripts } = listings_in(file, content)
   var page = Page {
     file,
     title: content.title_text(),
@@ -48,35 +53,59 @@ fn from_content(file: Str, content: MainContent) -> Page {
   page.add(content.html, :page, shown)
   page.offers.append(implied_offers(page.offers))
   page.add(content.html, :microdata, claimed)
+  page.add(content.html, :json_ld, scripts.listings)
   if shown.all(listing => listing.description.prices.is_empty()) {
     location = Location { file, position: content.html.nodes[content.title else root].position }
     page.problems.push(Problem { location, message: "no visible price was found" })
   }
 
   if claimed.is_empty() {
-    page.problems.append(content.lookalikes.map(at => Problem {
-      location: Location { file, position: content.html.nodes[at].position },
-      message: "this microdata may or may not be for the page's coffee",
-    }))
+    lookalikes = content.lookalikes.map(at => content.html.nodes[at].position)
+    page.list(lookalikes, "this microdata may or may not be for the page's coffee")
   }
 
+  page.list(scripts.unreadable, "this JSON-LD can't be read")
+  page.list(scripts.doubtful, "this JSON-LD may or may not be for the page's coffee")
   page
 }
 
-spec fn is_from(offer: Offer, html: Document) -> Bool {
-  any at, node in html.nodes {
-    node.position == offer.location.position and html.still_has(at)
-  }
+fn Page.list(edit self, positions: [Position], message: Str) {
+  problems =
+    positions.map(position => Problem { location: Location { file: @file, position }, message })
+  @problems.append(problems)
 }
 
-data Listings { shown: List<Listing>, claimed: List<Listing> }
+spec fn is_from(offer: Offer, html: Document) -> Bool {
+  any at, node in html.nodes { is_written_at(offer, node) and html.still_has(at) }
+}
 
-fn listings_in(content: MainContent) -> Listings {
+spec fn is_written_at(offer: Offer, node: Node) -> Bool {
+  position = offer.location.position
+  node.position == position or (offer.source == :json_ld and is_place_in(node, position))
+}
+
+spec fn is_placed(listing: Listing, html: Document, source: Source) -> Bool {
+  html.still_has(listing.at)
+    and if listing.brace is some(position) {
+      source == :json_ld and is_place_in(html.nodes[listing.at], position)
+    } else {
+      true
+    }
+}
+
+data Listings { shown: List<Listing>, claimed: List<Listing>, scripts: Linked }
+
+fn listings_in(file: Str, content: MainContent) -> Listings {
   // What each source says may help to identify the other's offers, but never changes their values.
   claim have_same_values(result.shown, visible_listings(content))
   claim have_same_values(result.claimed, annotated_listings(content))
+  claim have_same_values(
+    result.scripts.listings,
+    read_linked(content, slugs_of(file, content.html)).listings,
+  )
 
   var shown = visible_listings(content), claimed = annotated_listings(content)
+  var scripts = read_linked(content, slugs_of(file, content.html))
   complete_pairs(content, edit shown, edit claimed)
   mark_rival_cards(edit shown)
   sells_subscriptions = content.html.text_in(root).lower_ascii().contains("subscri")
@@ -84,15 +113,17 @@ fn listings_in(content: MainContent) -> Listings {
   if sells_subscriptions {
     doubt_discounts(edit shown)
     doubt_discounts(edit claimed)
+    doubt_discounts(edit scripts.listings)
   }
 
-  Listings { shown, claimed }
+  Listings { shown, claimed, scripts }
 }
 
 spec fn have_same_values(listings: [Listing], others: [Listing]) -> Bool {
   listings.size == others.size and every index, listing in listings {
     other = others[index]
     listing.at == other.at
+      and listing.brace == other.brace
       and listing.unreadable == other.unreadable
       and listing.description.prices == other.description.prices
       and listing.description.availabilities == other.description.availabilities
@@ -129,13 +160,14 @@ spec fn is_idle_badge(listing: Listing) -> Bool {
 // states.
 spec fn Page.accounts_for(self, html: Document, source: Source, listing: Listing) -> Bool {
   node = html.nodes.get(listing.at) else return false
+  position = listing.brace else node.position
   said = listing.description
   is_readable =
     listing.unreadable.is_empty() and said.prices.size <= 1 and said.availabilities.size <= 1
-  @problems.any(problem => problem.location.position == node.position)
+  @problems.any(problem => problem.location.position == position)
     or (is_readable and any offer in @offers {
       offer.source == source
-        and offer.location.position == node.position
+        and offer.location.position == position
         and offer.price == said.prices.first()
         and offer.availability == said.availabilities.first()
         and offer.is_implied == listing.is_implied
@@ -253,7 +285,7 @@ fn undercuts(a: Description, b: Description) -> Bool {
 }
 
 fn Page.add(edit self, html: Document, source: Source, listings: [Listing]) {
-  proved require every listing in listings { html.still_has(listing.at) }
+  proved require every listing in listings { is_placed(listing, html, source) }
   claim @accounts_for_all(html, source, listings)
   claim every offer in @offers { (old @offers).has(offer) or is_from(offer, html) }
   claim @extends(old self)
@@ -276,13 +308,13 @@ fn repeats(headline: Description, other: Description) -> Bool {
 }
 
 fn Page.add_one(edit self, html: Document, source: Source, listing: Listing, listings: [Listing]) {
-  proved require html.still_has(listing.at)
+  proved require is_placed(listing, html, source)
   claim @accounts_for(html, source, listing)
   claim every offer in @offers { (old @offers).has(offer) or is_from(offer, html) }
   claim @extends(old self)
 
   said = listing.description
-  location = Location { file: @file, position: html.nodes[listing.at].position }
+  location = Location { file: @file, position: listing.position_in(html) }
   var messages = listing.unreadable.map(field => "{field} is missing or unreadable")
   if said.availabilities.size > 1 { messages.push("the wording about stock contradicts itself") }
   if obstacle(said) is some(message) {

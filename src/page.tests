@@ -1,4 +1,4 @@
-import ./samples { item, kenya, meta, offer_at, offer_from }
+import ./samples { item, kenya, meta, offer_at, offer_from, product, reference, script }
 
 // Returns a Kenya page's offers, and then its problems.
 fn findings(parts: [Text]) -> List<Text> {
@@ -770,4 +770,42 @@ test "'Grind: None' changes no stock that's stated after it" {
 
   other = each("Availability:", "Grind: Whole bean")
   expect on_page("<p>1kg $55 {other} None in stock")[0].ends_with("out of stock")
+}
+
+fn kenya_script(offers: Str) -> Text { script(product("Kenya", ["'offers': [{offers}]"])) }
+
+test "a script in a panel isn't read, reported or referred to" {
+  own = kenya_script("\{'name': '250g', 'price': 18}, {reference("o")}") + "<p>250g $18</p>"
+  inside = each(kenya_script(`{'@id': 'o', 'name': '1kg', 'price': 7}`), script("broken"))
+  for panel in [
+    "<aside class=related-products>_</aside>",
+    "<section><h2>You may also like</h2><p>Peru 250g $7</p>_</section>",
+    "<section>_<h2>You may also like</h2><p>Peru 250g $7</p></section>",
+    "<h2>You may also like</h2>_<h2>Peru</h2><p>250g $7</p>_",
+    "<h2>You may also like</h2><p>Peru 250g $7</p><div>_<h2>Sizes</h2><p>1kg $55</div>",
+    "<ul><li>_<a href=/peru>Peru</a> 250g $7</ul>",
+  ] {
+    expect (panel, on_page(own + panel.replace("_", inside)))
+      == (panel, on_page(own + panel.replace("_", "")))
+  }
+}
+
+test "the words in a script announce no panel" {
+  list = script(`{'@type':'ItemList','name':'You may also like'}`)
+  rest = kenya_script(`{'name': '250g', 'price': 17}`) + "<p>250g $18"
+  expect on_page(list + rest) == ["250 g, one-time: $18.00", "250 g, one-time: 17.00"]
+}
+
+test "JSON-LD that can't be compared is listed, unless it only repeats a price" {
+  for (offer, problem) in [
+    (`{'price': 18}`, ""),
+    (`{'price': 17}`, no_size),
+    (`{'name': '250g', 'price': 16}`, unclear),
+    (`{'name': '1kg', 'price': 55, 'price': 50}`, "price is missing or unreadable"),
+    (`{'name': '1kg', 'price': 55, 'availability': true}`, "availability is missing or unreadable"),
+  ] {
+    offers = kenya_script("\{'name': '250g', 'price': 18}, {offer}")
+    page = read("kenya.html", "<h1>Kenya</h1><p>250g $18<p>250g monthly $16</p>{offers}")
+    expect page.problems.map(each => each.message).join(", ") == problem
+  }
 }

@@ -1,8 +1,9 @@
-// Erases the parts of a page that sell other products. Both the visible offers and the microdata
-// are read from what's left, so neither reader can reach a panel, even by itemref.
+// Erases the parts of a page that sell other products. The visible offers, the microdata and the
+// JSON-LD are read from what's left, so no reader can reach a panel, even by itemref or "@id".
 import unicode
 import ./description { describe, describe_title }
 import ./document { Document, Node, root }
+import ./json_ld { is_json_ld }
 import ./lines { visible_lines }
 import ./microdata { Microdata, is_offer, is_product, offer_around }
 import ./page { slug }
@@ -82,9 +83,14 @@ spec fn is_part_of_offer(html: Document, offer: Int, at: Int, level: Int) -> Boo
     and not has_heading(html, offer, level)
 }
 
-// An offer is read from text, from the label of a group of options, or from an item of microdata.
+// An offer is read from text, the label of a group of options, an item of microdata or a script.
 pub fn may_be_offer(node: Node) -> Bool {
-  not node.text.is_empty() or node.name == "optgroup" or is_offer(node)
+  not node.text.is_empty() or node.name == "optgroup" or is_offer(node) or is_json_ld(node)
+}
+
+// A script of JSON-LD doesn't keep a part from beginning with the heading or link that follows it.
+fn MainContent.is_wording(self, node: Node) -> Bool {
+  not (node.text.is_blank() or is_json_ld(@html.nodes[node.parent]))
 }
 
 spec fn has_heading(html: Document, element: Int, level: Int) -> Bool {
@@ -282,8 +288,7 @@ fn MainContent.elements_begun_by(self, start: Int) -> List<Int> {
     invariant at == start or @is_around_parent(at, start)
 
     parent = @html.nodes[at].parent
-    follows_text =
-      @html.nodes[parent..at].find_last_where(node => not node.text.is_blank()) is not none
+    follows_text = @html.nodes[parent..at].find_last_where(node => @is_wording(node)) is not none
     if parent == root or follows_text or @holds_title(parent) { return begun }
 
     begun.push(parent)
@@ -337,7 +342,7 @@ fn announcement_level(html: Document, at: Int) -> Int? {
       or (words is [first, _]
         and first.equals_no_case_ascii("related")
         and html.nodes[node.parent].name is "p" | "div")
-    return if is_plain { 6 } else { none }
+    return if is_plain and not is_json_ld(html.nodes[node.parent]) { 6 } else { none }
   }
 
   // Elements inside it may split a word, or be all that's between two.
@@ -492,7 +497,8 @@ fn MainContent.section_end(self, start: Int, level: Int) -> Int {
 
     if @html.nodes[at].is_heading_of(level) {
       // If another coffee's name comes first, the cards' headings have the panel's own rank.
-      has_headed_cards = has_headed_cards or @html.spaced_text(first, at).is_blank()
+      has_headed_cards =
+        has_headed_cards or not @html.nodes[first..at].any(node => @is_wording(node))
       if not (has_headed_cards and @heads_another_coffee(@html.spaced_text_in(at))) { break }
     }
 
@@ -507,8 +513,8 @@ fn MainContent.begins_own_section(self, element: Int, level: Int) -> Bool {
   claim if result { has_heading(@html, element, level) }
 
   inside = @html.nodes[element..@html.nodes[element].end]
-  offset = inside.find_where(node => node.is_heading_of(level) or not node.text.is_blank())
-    else return false
+  offset =
+    inside.find_where(node => node.is_heading_of(level) or @is_wording(node)) else return false
   heading = @html.spaced_text_in(element + offset)
   inside[offset].is_heading_of(level)
     and not (heading.is_blank() or @heads_another_coffee(heading))
