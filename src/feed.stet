@@ -3,7 +3,7 @@ import time
 import ./description { Description, describe, describe_detail, describe_title }
 import ./document { Document, Node }
 import ./markup { Malformed }
-import ./offer { Availability, Location, Offer, Price, Problem, normalize_code }
+import ./offer { Availability, Location, Offer, Price, Problem, link_code, normalize_code }
 import ./vocabulary { interval_of, parse_price }
 
 pub data Item {
@@ -87,11 +87,14 @@ fn read_item(item: Element, location: Location, now: Moment) -> Item {
     availability_named(item.field("availability").lower_ascii().replace(" ", "_"))
   if offer.availability is none { unreadable.push("availability") }
 
+  link = link_of(item)
+  if link_code(link) is some(code) { offer.codes.push(code) }
+
   Item {
     id: item.field("id"),
     title: item.field("title"),
     name: title.name,
-    link: link_of(item),
+    link,
     offer,
     problems: unreadable.map(field => Problem {
       location,

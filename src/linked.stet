@@ -2,6 +2,7 @@
 import ./description { Description, Listing }
 import ./json_ld { JsonLd }
 import ./markup { Position }
+import ./offer { link_code }
 import ./panels { MainContent }
 import ./products { Products, after_coffee }
 import ./schema { Items, OfferItem, describe_offer, describe_product, has_one_price, list_prices }
@@ -86,6 +87,8 @@ fn offers_of(graph: JsonLd, product: Int, groups: [Int]) -> List<OfferItem> {
 fn list_offer(graph: JsonLd, offer: OwnOffer, coffee: [Text]) -> List<Listing> {
   var description = describe_offer(graph, offer.item, coffee)
   description.inherit_nearby(offer.about_product)
+  if link_code(graph.text(offer.item.at, "url")) is some(code) { description.codes.push(code) }
+
   list_prices(graph, offer.item, description).map(listing => {
     holds_price = not graph.values_of(listing.at, "price").is_empty()
     holder = graph.values[if holds_price { listing.at } else { offer.item.at }]

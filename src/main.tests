@@ -712,3 +712,21 @@ test "a variant that's in two scripts is compared in both" with scenarios {
     """
   expect check(two_sizes(), html) == CommandResult { exit_code: 1, stdout }
 }
+
+test "an offer that has only a url is matched by the feed's link" with scenarios {
+  link = "<link>https://shop.example/products/kenya?_</link></item>"
+  xml = feed_of([
+    feed_item("a", "Kenya Nyeri - 250g", "18.00")
+      .replace("</item>", link.replace("_", "utm_source=feed&amp;variant=41")),
+    feed_item("b", "Kenya Nyeri - 1kg", "55.00")
+      .replace("</item>", link.replace("_", "variant=42")),
+  ])
+  offers = [
+    linked_offer(`'url': '\/products\/kenya?variant=42'`, "'55.00'"),
+    linked_offer(`'url': 'https:\/\/shop.example\/products\/kenya?variant=41'`, "'18.00'"),
+  ]
+  url = `'url': 'https:\/\/shop.example\/products\/kenya'`
+  html =
+    nyeri_page([two_prices], [script(selling(offers, "Kenya Nyeri | Hilltop Roasters", [url]))])
+  expect check(xml, html, strictly) == CommandResult { stdout: both_agree }
+}

@@ -6,7 +6,7 @@ import ./document { Document, Node, root }
 import ./json_ld { is_place_in }
 import ./linked { Linked, read_linked }
 import ./markup { Position }
-import ./offer { Location, Offer, Problem, Source }
+import ./offer { Location, Offer, Problem, Source, is_link_code }
 import ./panels { MainContent, is_in_panel, without_panels }
 import ./visible { visible_listings }
 import ./vocabulary { terms_in }
@@ -107,6 +107,11 @@ fn listings_in(file: Str, content: MainContent) -> Listings {
   var shown = visible_listings(content), claimed = annotated_listings(content)
   var scripts = read_linked(content, slugs_of(file, content.html))
   complete_pairs(content, edit shown, edit claimed)
+  if scripts.listings.size == 1 and lone_offer(shown) is some(at) {
+    complete_lone_pair(edit shown[at].description, edit scripts.listings[0].description)
+    complete_pairs(content, edit shown, edit claimed)  // This passes on what the page has learned.
+  }
+
   mark_rival_cards(edit shown)
   sells_subscriptions = content.html.text_in(root).lower_ascii().contains("subscri")
     or shown.any(listing => listing.description.variant().terms != :one_time)
@@ -254,6 +259,23 @@ fn complete_pair(edit shown: Description, edit claimed: Description, is_whole_pa
   claimed.inherit(Description { bags: shown.bags, grinds: shown.grinds })
   if shown.bags.is_empty() {
     shown.inherit(Description { bags: claimed.bags, codes: claimed.codes })
+  }
+}
+
+// As with microdata, a sold-out size on a menu doesn't count beside a price.
+fn lone_offer(shown: [Listing]) -> Int? {
+  if shown.size == 1 { return 0 }
+  if shown.count(listing => not listing.description.prices.is_empty()) > 1 { return none }
+
+  shown.find_where(listing => not listing.description.prices.is_empty())
+}
+
+fn complete_lone_pair(edit shown: Description, edit in_script: Description) {
+  complete_pair(edit shown, edit in_script, is_whole_page: true)
+
+  // With no size between them, it takes a code to hold them together.
+  if in_script.bags.is_empty() and in_script.codes.all(code => is_link_code(code)) {
+    in_script.add(Description { codes: shown.codes })
   }
 }
 

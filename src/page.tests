@@ -809,3 +809,37 @@ test "JSON-LD that can't be compared is listed, unless it only repeats a price" 
     expect page.problems.map(each => each.message).join(", ") == problem
   }
 }
+
+test "a lone price, its microdata and its JSON-LD take their identity from any one of them" {
+  (name, identity) = each(("250g", "250 g, one-time"), ("SKU: K1", "no size, one-time K1"))
+  var names = ["", "", ""]
+  names[each(0..3)] = name
+  found = findings([
+    "<p>{names[0]} $18</p>",
+    offer_at("17", [meta("name", names[1])]),
+    kenya_script("\{'name': '{names[2]}', 'price': 16}"),
+  ])
+
+  // Microdata takes a size from the page, but never a code.
+  if name == "250g" or names[1] == name {
+    expect found == ["page: {identity}", "microdata: {identity}", "json_ld: {identity}"]
+  } else {
+    expect found == ["page: {identity}", "json_ld: {identity}", no_size]
+  }
+}
+
+test "a lone offer in JSON-LD is paired only with a lone price that may be the same" {
+  bare = kenya_script(`{'price': 18}`)
+  menu = "<select><option>250g<option>1kg sold out</select>"
+  expect findings(["<p>$18</p>", menu, bare]).last() == "json_ld: 250 g, one-time"
+  expect findings(["<p>250g $18<p>1kg $55</p>", bare]).last() == no_size
+  expect findings(["<p>250g subscription $16</p>", bare]).last() == unclear
+  expect findings(["<p>250g $18</p>", kenya_script(`{'name': '1kg', 'price': 55}`)])
+    == ["page: 250 g, one-time", "json_ld: 1 kg, one-time"]
+}
+
+test "an offer's url doesn't take the place of its product's code" {
+  json = product("Kenya", ["'sku': 'K1'", `'offers': {'url': '/kenya?variant=1', 'price': 55}`])
+  expect findings(["<p>250g $18<p>1kg $55</p>", script(json)]).last()
+    == "json_ld: no size, one-time K1 kenya?variant=1"
+}
