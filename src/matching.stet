@@ -1,7 +1,7 @@
 // Finds the offers on a page that are for the same variant as a given offer: first by code, and
 // then by size, grind and terms. Where several variants fit equally well, it doesn't guess.
 import ./comparison { Comparison, has_room_for }
-import ./offer { Offer, Source }
+import ./offer { Offer, Source, is_link_code }
 import ./variant { Bag, are_different_sizes, may_be_same }
 
 // `rivals` are the offers that fit, but were left out because they can't all be the one that's
@@ -65,29 +65,64 @@ pub fn search(wanted: Offer, offers: [Offer], codes: Codes) -> Search {
 
   var comparison = Comparison(wanted)
   own_repeats = offers.filter(offer => is_repeat(wanted, offer))
-  if is_one_variant(own_repeats) { add_all(edit comparison, own_repeats) }
+  if is_one_variant(own_repeats, wanted) { add_all(edit comparison, own_repeats) }
 
-  // Any source may know a code that leads to another, so these turns have them in every order.
-  for source in [Source.microdata, :page, :microdata, :json_ld, :microdata, :page, :microdata] {
-    found = closest(comparison, offers, source, offer => fits_by_code(comparison, offer, codes))
-    if found.is_empty() { continue }
-
-    repeats = offers.filter(offer => {
-      offer.codes.is_empty()
-        and comparison.accepts(offer)
-        and found.any(one => is_repeat(one, offer))
-    })
-
-    if is_one_variant(found + repeats) { add_all(edit comparison, found + repeats) }
-  }
-
+  add_by_code(edit comparison, offers, codes)
   described = best_fits(comparison, offers, :page, codes)
     + best_fits(comparison, offers, :microdata, codes)
     + best_fits(comparison, offers, :json_ld, codes)
-  if not is_one_variant(described) { return Search { comparison, rivals: described } }
+  if not is_one_variant(described, wanted) { return Search { comparison, rivals: described } }
 
   add_all(edit comparison, described)
+
+  // JSON-LD isn't beside the wording that it's about, so its only tie to the rest may be the code
+  // of an offer that was just found by its size.
+  if offers.any(offer => offer.source == :json_ld) { add_by_code(edit comparison, offers, codes) }
+
   Search { comparison, rivals: [] }
+}
+
+fn add_by_code(edit comparison: Comparison, offers: [Offer], codes: Codes) {
+  // Any source may know a code that leads to another, so these turns have them in every order.
+  for source in [Source.microdata, :page, :microdata, :json_ld, :microdata, :page, :microdata] {
+    add_source_by_code(edit comparison, offers, source, codes)
+    if source == :json_ld { add_restatements(edit comparison, offers, codes) }
+  }
+}
+
+fn add_source_by_code(edit comparison: Comparison, offers: [Offer], source: Source, codes: Codes) {
+  found = closest(comparison, offers, source, offer => fits_by_code(comparison, offer, codes))
+  if found.is_empty() { return }
+
+  repeats = offers.filter(offer => {
+    offer.codes.is_empty() and comparison.accepts(offer) and found.any(one => is_repeat(one, offer))
+  })
+
+  if is_one_variant(found + repeats, comparison.offers[0]) {
+    add_all(edit comparison, found + repeats)
+  }
+}
+
+// Each of a page's scripts may know a variant in its own way: by a code, a url or a size.
+fn add_restatements(edit comparison: Comparison, offers: [Offer], codes: Codes) {
+  if not comparison.has_source(:json_ld) { return }
+
+  loop {
+    candidates = offers.filter(offer => is_restatement(comparison, offer, codes))
+    best = candidates.max_by(offer => closeness(comparison, offer)) else return
+    add_all(edit comparison, [best])
+  }
+}
+
+fn is_restatement(comparison: Comparison, offer: Offer, codes: Codes) -> Bool {
+  members = comparison.offers
+  offer.source == :json_ld
+    and comparison.accepts(offer)
+    and not members.has(offer)
+    and members.all(member => may_be_one(member, offer, members[0]))
+    and (fits_by_code(comparison, offer, codes)
+      or (fits_by_description(comparison, offer, codes)
+        and members.any(member => offer.variant.covers(member.variant))))
 }
 
 // Whether a code or a size shows that an offer is for the wanted variant, if nothing rules that
@@ -108,19 +143,20 @@ pub spec fn is_ambiguous(wanted: Offer, offers: [Offer]) -> Bool {
     any b in offers {
       may_be_same(wanted.variant, a.variant)
         and may_be_same(wanted.variant, b.variant)
-        and are_rivals(a, b)
+        and are_rivals(a, b, wanted)
     }
   }
 }
 
 // Two offers from one source are for two variants, unless they say alike which variant that is.
-spec fn are_rivals(a: Offer, b: Offer) -> Bool {
+spec fn are_rivals(a: Offer, b: Offer, wanted: Offer) -> Bool {
   are_alike = a.variant.bag is not none
     and b.variant.bag is not none
     and a.variant.grind == b.variant.grind
     and a.variant.terms == b.variant.terms
     and (a.codes.is_empty() or b.codes.is_empty() or a.codes.any(code => b.codes.has(code)))
-  not may_be_same(a.variant, b.variant) or (a.source == b.source and a != b and not are_alike)
+  not may_be_same(a.variant, b.variant)
+    or (a.source == b.source and a != b and not are_alike and not may_restate(a, b, wanted))
 }
 
 fn add_all(edit comparison: Comparison, offers: [Offer]) {
@@ -195,14 +231,43 @@ fn closeness(comparison: Comparison, offer: Offer) -> (Bool, Bool, Bool) {
   )
 }
 
-fn is_one_variant(offers: [Offer]) -> Bool {
+fn is_one_variant(offers: [Offer], wanted: Offer) -> Bool {
   claim result == every a in offers {
-    every b in offers { not are_rivals(a, b) }
+    every b in offers { not are_rivals(a, b, wanted) }
   }
 
-  offers.all(a => offers.all(b => {
-    a.variant.is_compatible(b.variant) and (a.source != b.source or a == b or is_repeat(a, b))
-  }))
+  offers.all(a => offers.all(b => may_be_one(a, b, wanted)))
+}
+
+// Whether two offers that each fit the wanted one can both be its variant.
+fn may_be_one(a: Offer, b: Offer, wanted: Offer) -> Bool {
+  claim result == not are_rivals(a, b, wanted)
+
+  a.variant.is_compatible(b.variant)
+    and (a.source != b.source or a == b or is_repeat(a, b) or may_restate(a, b, wanted))
+}
+
+// Two such offers in JSON-LD needn't say alike which variant they are, if nothing tells them apart.
+fn may_restate(a: Offer, b: Offer, wanted: Offer) -> Bool {
+  if a.source != :json_ld or b.source != :json_ld { return false }
+
+  are_worded_apart = a.variant.bag is not none
+    and b.variant.bag is not none
+    and (a.variant.grind, a.variant.terms) != (b.variant.grind, b.variant.terms)
+  has_all_codes =
+    a.codes.all(code => wanted.codes.has(code)) and b.codes.all(code => wanted.codes.has(code))
+  not are_worded_apart and (has_all_codes or not are_coded_apart(a, b))
+}
+
+// Whether two offers have different urls or, failing those, each has a code that the other lacks.
+fn are_coded_apart(a: Offer, b: Offer) -> Bool {
+  if a.codes.first_where(code => is_link_code(code)) is some(link)
+      and b.codes.any(code => is_link_code(code)) {
+    return not b.codes.has(link)
+  }
+
+  a.codes.any(code => not (is_link_code(code) or b.codes.has(code)))
+    and b.codes.any(code => not (is_link_code(code) or a.codes.has(code)))
 }
 
 // A source may give one variant twice, as at the top of a page and again in its menu.

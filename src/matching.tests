@@ -75,3 +75,23 @@ test "codes lead from source to source, in any order" {
   (second, third) = ((first + step) % 3, (first + 2 * step) % 3)
   expect matched("SKU A", [chain[first]], [chain[second]], [chain[third]]) == [1, 2, 3]
 }
+
+test "a variant that JSON-LD gives twice is compared in both places, however each knows it" {
+  ways = ["SKU K", "SKU GTIN", "250g filter", "SKU K 250g filter"]
+  (first, second) = (ways[each(0..4)], ways[each(0..4)])
+  offers = ["{first} $1", "{second} $2", "SKU OTHER $3", "250g espresso $4", "1kg filter $5"]
+  expect matched("SKU K SKU GTIN 250g filter", json_ld: offers.map(offer => offer[..])) == [1, 2]
+}
+
+test "JSON-LD's offers for two variants aren't taken for one" {
+  expect matched("SKU K 250g", json_ld: ["SKU K $1", "250g filter $2"]) == [1]
+  expect matched("SKU K 250g filter", json_ld: ["SKU K $1", "250g $2", "250g filter $3"]) == [1, 3]
+  expect matched("SKU K 250g", json_ld: ["SKU K SKU A $1", "SKU K SKU B $2"]) == []
+  expect matched("250g", json_ld: ["SKU LIGHT 250g $1", "SKU DARK 250g $2"]) == []
+}
+
+test "an offer that's found by its size lends its code to JSON-LD, or from it" {
+  (sized, coded) = (["SKU A 250g $1", "SKU B 1kg $2"], ["SKU A $3", "SKU B $4"])
+  expect matched("250g", microdata: sized, json_ld: coded) == [1, 3]
+  expect matched("250g", microdata: coded, json_ld: sized) == [1, 3]
+}
