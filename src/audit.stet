@@ -1,11 +1,14 @@
 // Matches a whole feed with a whole shop.
+part skipped
+
 import ./comparison { Comparison }
 import ./directory { Directory, is_likeliest }
 import ./feed { Item }
 import ./matching {
-  Codes, Search, codes_across_sizes, fits, is_ambiguous, is_for_two_sizes, search,
+  Codes, Search, codes_across_sizes, codes_across_variants, fits, is_ambiguous, is_for_two_sizes,
+  is_plainly_same, search,
 }
-import ./offer { Offer, Problem, Source }
+import ./offer { Location, Offer, Problem, Source }
 import ./page { Page }
 import ./variant { are_different_sizes, may_be_same }
 
@@ -47,6 +50,19 @@ pub fn audit(items: [Item], pages: [Page]) -> Audit {
     pages.any(page => is_complete_for(comparison, page))
   }
 
+  // An offer in JSON-LD is compared with each other source that has its variant, or one is listed.
+  claim every page in pages {
+    every other in page.offers { skips_none(page, other, Shop(items, pages), result) }
+  }
+
+  claim every at, item in items {
+    every index, page in pages {
+      if result.outcomes[at] is :matched(_) and is_likeliest(item, pages, index) {
+        skips_none(page, item.offer, Shop(items, pages), result)
+      }
+    }
+  }
+
   shop = Shop(items, pages)
   outcomes = items.map(item => shop.match_item(item))
   prove every item in items {
@@ -56,7 +72,10 @@ pub fn audit(items: [Item], pages: [Page]) -> Audit {
   }
 
   outside_feed = shop.match_the_rest(outcomes)
-  Audit { outcomes, outside_feed, undecided: shop.find_undecided(items, outcomes, outside_feed) }
+  undecided = shop.find_undecided(items, outcomes, outside_feed)
+  var found = Audit { outcomes, outside_feed, undecided }
+  shop.list_skipped(items, edit found)
+  found
 }
 
 spec fn is_outcome_of(outcome: Outcome, item: Item) -> Bool {
@@ -150,7 +169,12 @@ spec fn is_complete_for(comparison: Comparison, page: Page) -> Bool {
   }
 }
 
-type Shop { directory: Directory, feed_codes: Set<Text>, across_sizes: Set<Text> }
+type Shop {
+  directory: Directory,
+  feed_codes: Set<Text>,
+  across_sizes: Set<Text>,
+  across_variants: Set<Text>,
+}
 
 fn Shop.new(items: [Item], pages: [Page]) -> Shop {
   claim identical(result.directory.pages, pages)
@@ -159,7 +183,9 @@ fn Shop.new(items: [Item], pages: [Page]) -> Shop {
 
   in_feed = items.map(item => item.offer)
   across_sizes = codes_across_sizes(in_feed + pages.flat_map(page => page.offers))
-  Shop { directory: Directory(pages), feed_codes: codes_in(in_feed, :feed), across_sizes }
+  feed_codes = codes_in(in_feed, :feed)
+  across_variants = Set.of(pages.flat_map(page => codes_across_variants(page.offers, feed_codes)))
+  Shop { directory: Directory(pages), feed_codes, across_sizes, across_variants }
 }
 
 fn codes_in(offers: [Offer], source: Source) -> Set<Text> {
@@ -167,7 +193,11 @@ fn codes_in(offers: [Offer], source: Source) -> Set<Text> {
 }
 
 fn Shop.item_codes(self) -> Codes {
-  Codes { across_sizes: @across_sizes, in_own_source: @feed_codes }
+  Codes {
+    across_sizes: @across_sizes,
+    across_variants: @across_variants,
+    in_own_source: @feed_codes,
+  }
 }
 
 fn Shop.match_item(self, item: Item) -> Outcome {
@@ -295,7 +325,7 @@ fn Shop.match_within(self, page: Page, edit covered: Set<Offer>) -> List<Compari
 
 inline fn Shop.search_page(self, page: Page, offer: Offer) -> Search {
   in_own_source = codes_in(page.offers, offer.source)
-  search(offer, page.offers, Codes { across_sizes: @across_sizes, in_own_source })
+  search(offer, page.offers, Codes { ..@item_codes(), in_own_source })
 }
 
 // An item may match one source by its code, and fit several of the other's variants. If those are

@@ -188,3 +188,100 @@ test "without a feed, an offer that the other source may share is compared or li
     if is_shared { expect is_compared or is_listed }
   }
 }
+
+// One source's offer for one of a coffee's variants, and which of its marks that source gives.
+type Mention {
+  source: Source,
+  variant: VariantNumber,
+  has_wording: Bool,
+  has_sku: Bool,
+  has_url: Bool,
+  has_family_code: Bool,  // Beside its SKU, as a part number that all the variants share.
+}
+
+type VariantNumber = Int where 0 <= it <= 3
+type Mentions = List<Mention> where it.size <= 14
+
+fn variant_number(offer: Offer) -> Int? { offer.price?.amount.to_int(:down) }
+
+// Its dollars are its variant's number, and its cents keep it from merely repeating another.
+fn Mention.offer(self, line: Int) -> Offer {
+  words = ["250g filter", "250g espresso", "1kg filter", "250g filter"][@variant]
+  terms = if @variant == 3 { "monthly" } else { "" }
+  var offer = offer_from(
+    @source,
+    "{if @has_wording { words } else { "" }}, {terms}, ${@variant}.{line.zero_pad(2)}",
+    line,
+  )
+  if @has_url and @source is :json_ld | :feed { offer.codes.push("kenya?variant={@variant}") }
+  if @has_sku or (offer.codes.is_empty() and not @has_wording) {
+    offer.codes.push("K{@variant}")
+    if @has_family_code and @source != :feed { offer.codes.push("KENYA") }
+  }
+
+  offer
+}
+
+test "JSON-LD is compared with each source that has its variant, and with no other variant" (
+  mentions: Mentions,
+) {
+  var items = List<Item>(), kenya = page_of("kenya", [])
+  for line, mention in mentions {
+    if mention.source == :feed {
+      items.push(Item { ..item("", name: "kenya"), offer: mention.offer(line) })
+    } else {
+      kenya.offers.push(mention.offer(line))
+    }
+  }
+
+  found = audit(items, [kenya])
+  var comparisons = copy found.outside_feed
+  var listed = found.undecided.map(problem => problem.location)
+  for at, outcome in found.outcomes {
+    match outcome {
+      :matched(comparison) => comparisons.push(comparison)
+      :unmatched(_) => listed.push(items[at].offer.location)
+    }
+  }
+
+  // Unless a source gives it to two variants, the part number may pass for one variant's code.
+  family = kenya.offers.filter(offer => offer.codes.has("KENYA"))
+  is_misleading = family.any(a => family.any(b => variant_number(a) != variant_number(b)))
+    and not family.any(
+      a => family.any(b => variant_number(a) != variant_number(b) and a.source == b.source)
+    )
+  for offer in kenya.offers.filter(offer => offer.source == :json_ld) {
+    partners = comparisons.filter(one => one.offers.has(offer)).flat_map(one => one.offers)
+    expect is_misleading or partners.all(other => variant_number(other) == variant_number(offer))
+    for other in kenya.offers + items.map(wanted => wanted.offer) {
+      is_same = (other.variant == offer.variant and offer.variant.bag is not none)
+        or other.codes.any(code => code != "KENYA" and offer.codes.has(code))
+      if is_same and not (listed.has(offer.location) or listed.has(other.location)) {
+        expect partners.any(partner => partner.source == other.source)
+      }
+    }
+  }
+}
+
+fn with_json_ld(take page: Page, wordings: [Str]) -> Page {
+  for line, wording in wordings { page.offers.push(offer_from(:json_ld, wording, line)) }
+  page
+}
+
+test "JSON-LD that's kept from a source with its variant is listed, unless it's a repeat" {
+  kenya = with_json_ld(page_of("kenya", ["SKU K $1", "SKU K $2"], ["SKU K $3"]), ["SKU K $3"])
+  expect audit([], [kenya]).undecided.is_empty()  // Each of the page's offers finds it.
+
+  twice = with_json_ld(page_of("kenya", []), ["SKU K 250g filter $1", "SKU K 250g $2"])
+  expect audit([item("SKU K 250g filter")], [twice]).undecided.map(problem => problem.message)
+    == ["this offer couldn't be paired with its variant in the feed"]
+
+  repeated = with_json_ld(page_of("kenya", []), ["SKU K 250g filter $1", "SKU K 250g $1"])
+  expect audit([item("SKU K 250g filter")], [repeated]).undecided.is_empty()
+
+  crossed = with_json_ld(page_of("kenya", ["SKU K $1", "SKU K $2"], ["SKU K SKU KENYA $1"]), [
+    "SKU K $1", "SKU B SKU KENYA $5",
+  ])
+  expect audit([], [crossed]).undecided.map(problem => problem.message)
+    == ["this offer couldn't be paired with its variant in the page"]
+}

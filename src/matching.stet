@@ -40,8 +40,26 @@ pub spec fn is_for_two_sizes(code: Text, offers: [Offer]) -> Bool {
   }
 }
 
+// Returns the codes that a page gives to several variants, as it may a part number. JSON-LD often
+// has no sizes to show that, so this goes by their other codes, in one source or in the feed.
+pub fn codes_across_variants(offers: [Offer], feed_codes: Set<Text>) -> List<Text> {
+  if offers.all(offer => offer.source != :json_ld) { return [] }
+
+  offers.flat_map(a => a.codes.filter(code => offers.any(b => {
+    b.codes.has(code)
+      and are_coded_apart(a, b)
+      and (a.source == b.source
+        or (has_own_item(a, b, feed_codes) and has_own_item(b, a, feed_codes)))
+  })))
+}
+
+fn has_own_item(offer: Offer, other: Offer, feed_codes: Set<Text>) -> Bool {
+  offer.codes.any(code => feed_codes.has(code) and not other.codes.has(code))
+}
+
 pub data Codes {
   across_sizes: read Set<Text>,
+  across_variants: read Set<Text>,
   in_own_source: read Set<Text>,  // Every code in the source of the offer that's being matched.
 }
 
@@ -133,8 +151,23 @@ pub spec fn fits(wanted: Offer, offer: Offer, codes: Codes) -> Bool {
       or offer.codes.any(code => wanted.codes.has(code))
       or offer.codes.all(code => not codes.in_own_source.has(code))
   } else {
-    offer.codes.any(code => wanted.codes.has(code) and not codes.across_sizes.has(code))
+    offer.codes.any(
+      code => wanted.codes.has(code)
+        and not codes.across_sizes.has(code)
+        and (wanted.source == :feed or not codes.across_variants.has(code))
+    )
   }
+}
+
+// Whether two offers name one variant, by the same wording or by a code that's no other's.
+pub fn is_plainly_same(a: Offer, b: Offer, codes: Codes) -> Bool {
+  if not a.variant.is_compatible(b.variant) { return false }
+
+  is_worded_alike = a.variant.bag is not none
+    and b.variant.bag is not none
+    and (a.variant.grind, a.variant.terms) == (b.variant.grind, b.variant.terms)
+  (is_worded_alike and not are_coded_apart(a, b))
+    or a.codes.any(code => b.codes.has(code) and codes.names_one_variant(code, a))
 }
 
 // Whether two offers could each be the wanted one, but not both.
@@ -189,9 +222,14 @@ fn fits_by_code(comparison: Comparison, offer: Offer, codes: Codes) -> Bool {
   comparison.offers.any(member => {
     are_both_sized = member.variant.bag is not none and offer.variant.bag is not none
     offer.codes.any(
-      code => member.codes.has(code) and (are_both_sized or not codes.across_sizes.has(code))
+      code => member.codes.has(code) and (are_both_sized or codes.names_one_variant(code, member))
     )
   })
+}
+
+// A feed item's own code is trusted further, since an item that it leaves in doubt is reported.
+fn Codes.names_one_variant(self, code: Str, holder: Offer) -> Bool {
+  not @across_sizes.has(code) and (holder.source == :feed or not @across_variants.has(code))
 }
 
 fn fits_by_description(comparison: Comparison, offer: Offer, codes: Codes) -> Bool {

@@ -8,7 +8,8 @@ fn matched(item: Str, page: [Str] = [], microdata: [Str] = [], json_ld: [Str] = 
     + json_ld.map(wording => offer_from(:json_ld, wording))
   across_sizes = codes_across_sizes(offers + [wanted])
   in_own_source = Set.of(wanted.codes + ["OTHER"])
-  found = search(wanted, offers, Codes { across_sizes, in_own_source })
+  across_variants = Set.of(codes_across_variants(offers, in_own_source))
+  found = search(wanted, offers, Codes { across_sizes, across_variants, in_own_source })
   found.comparison.offers.filter_map(offer => offer.price?.amount.to_int(:down)).sorted()
 }
 
@@ -94,4 +95,11 @@ test "an offer that's found by its size lends its code to JSON-LD, or from it" {
   (sized, coded) = (["SKU A 250g $1", "SKU B 1kg $2"], ["SKU A $3", "SKU B $4"])
   expect matched("250g", microdata: sized, json_ld: coded) == [1, 3]
   expect matched("250g", microdata: coded, json_ld: sized) == [1, 3]
+}
+
+test "a part number that two variants share doesn't lead from one to the other" {
+  (own, other) = ("SKU K SKU KENYA $1", "SKU OTHER SKU KENYA $2")
+  expect matched("SKU K 250g", microdata: [other], json_ld: [own]) == [1]
+  expect matched("SKU K 250g", microdata: [own], json_ld: [other]) == [1]
+  expect matched("SKU K 250g", [], ["SKU KENYA $3"], [own, "SKU B SKU KENYA $2"]) == [1]
 }
