@@ -328,23 +328,17 @@ inline fn Shop.search_page(self, page: Page, offer: Offer) -> Search {
   search(offer, page.offers, Codes { ..@item_codes(), in_own_source })
 }
 
-// An item may match one source by its code, and fit several of the other's variants. If those are
-// compared with nothing else either, a wrong price among them would pass.
+// An item may match one source by its code, and fit several of another's variants. If those aren't
+// compared with the first source either, a wrong price among them would pass.
 fn Shop.find_undecided(
   self,
   items: [Item],
   outcomes: [Outcome],
   outside_feed: [Comparison],
 ) -> List<Problem> {
-  var single = Set<Offer>(), compared = Set<Offer>()
-  for comparison in outside_feed {
-    edit offers = if comparison.spans_sources() { compared } else { single }
-    offers.extend(comparison.offers)
-  }
+  if outside_feed.is_empty() { return [] }
 
-  alone = single.difference(compared)
-  if alone.is_empty() { return [] }
-
+  partners = partners_in(outside_feed)
   var problems = List<Problem>()
   for at, item in items {
     :matched(comparison) = outcomes[at] else continue
@@ -354,17 +348,35 @@ fn Shop.find_undecided(
 
       for rival in search(item.offer, offers, @item_codes()).rivals {
         message = "item {item.id} could be this variant or another"
-        if alone.has(rival) { problems.push(Problem { location: rival.location, message }) }
+        sources = partners.get(rival) else continue
+        if not sources.any(source => comparison.has_source(source)) {
+          problems.push(Problem { location: rival.location, message })
+        }
       }
     }
   }
 
   listed = Set.of(problems.map(problem => problem.location))
+  alone =
+    Set.of(partners.filter_map((offer, sources) => if sources.is_empty() { offer } else { none }))
   unpaired = @directory.pages.flat_map(page => @find_unpaired(page, alone))
   problems + unpaired.filter(problem => not listed.has(problem.location))
 }
 
-// Where the feed is silent, an offer may likewise fit several in the page's other source.
+// Returns each offer with the other sources that it's compared with.
+fn partners_in(comparisons: [Comparison]) -> Map<Offer, Set<Source>> {
+  var partners = Map<Offer, Set<Source>>()
+  for comparison in comparisons {
+    sources = comparison.offers.map(offer => offer.source)
+    for offer in comparison.offers {
+      partners.get_or_insert(offer, Set()).extend(sources.filter(source => source != offer.source))
+    }
+  }
+
+  partners
+}
+
+// Where the feed is silent, an offer may likewise fit several in another of the page's sources.
 fn Shop.find_unpaired(self, page: Page, alone: Set<Offer>) -> List<Problem> {
   unpaired = page.offers.filter(
     offer => alone.has(offer) and not @search_page(page, offer).rivals.is_empty()

@@ -285,3 +285,19 @@ test "JSON-LD that's kept from a source with its variant is listed, unless it's 
   expect audit([], [crossed]).undecided.map(problem => problem.message)
     == ["this offer couldn't be paired with its variant in the page"]
 }
+
+test "a choice in one source doesn't keep a matched item from the page" {
+  (coded, grinds) = (["SKU K $1"], ["250g filter $2", "250g espresso $2"])
+  kenya = each(
+    with_json_ld(page_of("kenya", ["250g $2"], coded), grinds),
+    with_json_ld(page_of("kenya", ["250g $2"], grinds), coded),
+  )
+  expect audit([item("SKU K 250g")], [kenya]).outcomes[0] is :matched(comparison)
+    and amounts(comparison) == [1, 2]
+}
+
+test "prices that a matched item can't choose between are listed, if they only meet each other" {
+  grinds = ["250g filter $2", "250g espresso $2"]
+  kenya = with_json_ld(page_of("kenya", grinds, grinds), ["SKU K $1"])
+  expect audit([item("SKU K 250g $1")], [kenya]).undecided.size == 4
+}

@@ -89,15 +89,23 @@ pub fn search(wanted: Offer, offers: [Offer], codes: Codes) -> Search {
   described = best_fits(comparison, offers, :page, codes)
     + best_fits(comparison, offers, :microdata, codes)
     + best_fits(comparison, offers, :json_ld, codes)
-  if not is_one_variant(described, wanted) { return Search { comparison, rivals: described } }
+  disputed = described.filter(a => not described.all(b => may_be_one(a, b, wanted)))
+  if not (disputed.is_empty() or comparison.spans_sources()) {
+    return Search { comparison, rivals: described }
+  }
 
-  add_all(edit comparison, described)
+  // Once a code has made a match, a choice in one source doesn't keep out another.
+  add_all(
+    edit comparison,
+    described.filter(offer => disputed.all(rival => rival.source != offer.source)),
+  )
 
   // JSON-LD isn't beside the wording that it's about, so its only tie to the rest may be the code
   // of an offer that was just found by its size.
   if offers.any(offer => offer.source == :json_ld) { add_by_code(edit comparison, offers, codes) }
 
-  Search { comparison, rivals: [] }
+  rivals = described.filter(offer => not comparison.has_source(offer.source))
+  Search { comparison, rivals }
 }
 
 fn add_by_code(edit comparison: Comparison, offers: [Offer], codes: Codes) {
