@@ -2,9 +2,11 @@
 """Runs the built program, $PROGRAM, on a made-up shop, and expects just the mistakes planted in it.
 
 Each coffee has 18 variants, one of several layouts, a table of facts and a panel or a card for
-another coffee. Some sold-out variants have no visible price. An argument sets the number of coffees.
+another coffee. It has microdata, JSON-LD or both. Some sold-out variants have no visible price. An
+argument sets the number of coffees.
 """
 import itertools
+import json
 import os
 import random
 import subprocess
@@ -60,9 +62,30 @@ def microdata(v):
       <link itemprop=availability href=https://schema.org/{"InStock" if v.is_in_stock else "SoldOut"}></div>"""
 
 
+def link(v):
+    number, variant = v.code.removeprefix("C").split("-")
+    return f"https://shop.example/products/{number}?variant={variant}"
+
+
+def json_ld(name, variants, identified_by="name"):
+    offers = [
+        {
+            "@type": "Offer",
+            identified_by: link(v) if identified_by == "url" else f"{v.size} / {v.grind}",
+            "category": v.terms,
+            "price": v.cents / 100,
+            "priceCurrency": "USD",
+            "availability": "InStock" if v.is_in_stock else "SoldOut",
+        }
+        for v in variants
+    ]
+    product = {"@type": "Product", "name": name, "offers": offers}
+    return f"<script type=application/ld+json>{json.dumps(product, indent=1)}</script>"
+
+
 def feed_item(name, v, item_id):
     return f"""<item><g:id>{item_id}</g:id><title>{name} - {v.size} - {v.grind} - {v.terms}</title>
-      <g:price>{amount(v)} USD</g:price>
+      <link>{link(v)}</link><g:price>{amount(v)} USD</g:price>
       <g:availability>{"in_stock" if v.is_in_stock else "out_of_stock"}</g:availability></item>"""
 
 
@@ -73,7 +96,8 @@ def write_coffee(number, rng):
         Variant(*traits, f"C{number}-{index}", rng.randrange(900, 9000), rng.random() < 0.8)
         for index, traits in enumerate(itertools.product([ONE_TIME, MONTHLY], SIZES, GRINDS))
     ]
-    sources = {source: list(variants) for source in ["page", "microdata", "feed"]}
+    embedded = rng.choice([["microdata"], ["JSON-LD"], ["microdata", "JSON-LD"]])
+    sources = {source: list(variants) for source in ["page", *embedded, "feed"]}
     culprit, field = rng.choice(list(sources)), rng.choice(["price", "availability"])
     index, right = rng.choice(list(enumerate(variants)))
     change = {"cents": right.cents + 1} if field == "price" else {"is_in_stock": not right.is_in_stock}
@@ -84,14 +108,20 @@ def write_coffee(number, rng):
         unpriced = [v for v in unpriced if v.code != right.code]
 
     decoy = variants[0]._replace(cents=1)
+    decoys = visible([decoy], rng.choice(LAYOUTS)) + microdata(decoy)
+    head = ""
+    if "JSON-LD" in sources:
+        head = f"<head>{json_ld(name, sources['JSON-LD'], rng.choice(['name', 'url']))}</head>"
+        decoys += json_ld(name, [decoy])
+
     parts = [
         FACTS + visible(sources["page"], rng.choice(LAYOUTS), unpriced),
-        "\n".join(map(microdata, sources["microdata"])),
-        rng.choice(PANELS).format(visible([decoy], rng.choice(LAYOUTS)) + microdata(decoy)),
+        "\n".join(map(microdata, sources.get("microdata", []))),
+        rng.choice(PANELS).format(decoys),
     ]
     rng.shuffle(parts)
     page = f"<main itemscope itemtype=https://schema.org/Product><h1>{name}</h1>{''.join(parts)}</main>"
-    Path(f"pages/{number}.html").write_text(page)
+    Path(f"pages/{number}.html").write_text(head + page)
 
     items = [feed_item(name, v, rng.choice([v.code, f"unrelated-{v.code}"])) for v in sources["feed"]]
     subject = f"{name} ({right.size}, {right.grind}, {right.terms})"
