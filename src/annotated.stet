@@ -7,7 +7,7 @@ import ./panels { MainContent, may_be_offer }
 import ./schema { OfferItem, describe_offer, describe_product, has_one_price, list_prices }
 
 pub fn annotated_listings(content: MainContent) -> List<Listing> {
-  claim every listing in result { content.html.still_has(listing.at) }
+  claim every listing in result { listing.is_at_node_of(content.html) }
 
   items = Microdata(content.html)
   var listings = List<Listing>()
@@ -16,24 +16,33 @@ pub fn annotated_listings(content: MainContent) -> List<Listing> {
     groups: List<Int> = if group_of(items, product) is some(group) { [group] } else { [] }
     about_product = describe_product(items, product, groups, offers.size, content.name)
     for offer in offers {
-      item = OfferItem {
-        at: offer,
-        aggregate: content.html.closest(offer, is_aggregate),
-        offered: items.property(offer, "itemOffered"),
-      }
-
-      var description = describe_offer(items, item, content.name)
-      description.inherit_nearby(about_product)
-      for listing in list_prices(items, item, description) {
-        listings.push(Listing {
-          ..listing,
-          at: items.property(listing.at, "price").first() else offer,
-        })
-      }
+      listings.append(list_offer(items, offer, about_product, content.name))
     }
   }
 
   listings.sorted_by(listing => listing.at)
+}
+
+fn list_offer(
+  items: Microdata,
+  offer: Int,
+  about_product: Description,
+  coffee: [Text],
+) -> List<Listing> {
+  proved require items.html.still_has(offer)
+  claim every listing in result { listing.is_at_node_of(items.html) }
+
+  item = OfferItem {
+    at: offer,
+    aggregate: items.html.closest(offer, is_aggregate),
+    offered: items.property(offer, "itemOffered"),
+  }
+
+  var description = describe_offer(items, item, coffee)
+  description.inherit_nearby(about_product)
+  list_prices(items, item, description).map(listing => {
+    Listing { ..listing, at: items.property(listing.at, "price").first() else offer }
+  })
 }
 
 fn group_of(items: Microdata, product: Int) -> Int? {

@@ -51,17 +51,7 @@ pub fn audit(items: [Item], pages: [Page]) -> Audit {
   }
 
   // An offer in JSON-LD is compared with each other source that has its variant, or one is listed.
-  claim every page in pages {
-    every other in page.offers { skips_none(page, other, Shop(items, pages), result) }
-  }
-
-  claim every at, item in items {
-    every index, page in pages {
-      if result.outcomes[at] is :matched(_) and is_likeliest(item, pages, index) {
-        skips_none(page, item.offer, Shop(items, pages), result)
-      }
-    }
-  }
+  claim Shop(items, pages).skips_no_json_ld(items, result)
 
   shop = Shop(items, pages)
   outcomes = items.map(item => shop.match_item(item))
@@ -73,9 +63,7 @@ pub fn audit(items: [Item], pages: [Page]) -> Audit {
 
   outside_feed = shop.match_the_rest(outcomes)
   undecided = shop.find_undecided(items, outcomes, outside_feed)
-  var found = Audit { outcomes, outside_feed, undecided }
-  shop.list_skipped(items, edit found)
-  found
+  shop.with_skipped(items, Audit { outcomes, outside_feed, undecided })
 }
 
 spec fn is_outcome_of(outcome: Outcome, item: Item) -> Bool {

@@ -34,6 +34,10 @@ pub fn Listing.position_in(self, html: Document) -> Position {
   @brace else html.nodes[@at].position
 }
 
+pub spec fn Listing.is_at_node_of(self, html: Document) -> Bool {
+  html.still_has(@at) and @brace is none
+}
+
 pub fn describe(text: Str) -> Description { read(text, is_title: false) }
 
 // A title begins with the coffee's name, even if that's "Espresso".

@@ -15,6 +15,10 @@ pub data Value {
   members: Map<Text, List<Int>> = Map(),
 }
 
+pub spec fn Value.is_written_in(self, html: Document) -> Bool {
+  html.still_has(@node) and is_place_in(html.nodes[@node], @position)
+}
+
 pub type JsonLd {
   pub readonly values: List<Value>,
   pub readonly tops: List<Int>,        // The outermost objects.
@@ -28,6 +32,8 @@ pub fn is_json_ld(node: Node) -> Bool {
 }
 
 pub fn JsonLd.new(html: Document) -> JsonLd {
+  claim every value in result.values { value.is_written_in(html) }
+
   var graph = JsonLd { values: [], tops: [], unreadable: [] }
   for script in html.find_all(is_json_ld) {
     if html.children(script) is [text]
@@ -51,10 +57,16 @@ pub fn JsonLd.new(html: Document) -> JsonLd {
 
 // `first` is the index that the script's first value will have.
 fn read_script(html: Document, node: Int, first: Int) -> List<Value>? {
+  claim if result is some(values) {
+    every value in values { value.is_written_in(html) }
+  }
+
   text = html.nodes[node]
+  if text.text.is_empty() { return none }
+
   options = json.Options { max_depth: 10_000, allow_duplicates: true }  // That's std's deepest.
   parsed = json.parse_with(text.text, options) catch _ { return none }
-  var reader = Reader { node, first, braces: braces_in(text).reversed() }
+  var reader = Reader { node, first, places: [text.position] + braces_in(text) }
   _ = reader.add(parsed.root(), text.position)
   reader.values
 }
@@ -78,11 +90,20 @@ pub spec fn is_place_in(text: Node, position: Position) -> Bool {
   position == text.position or braces_in(text).has(position)
 }
 
-// `braces` has those that are still to come, with the next one last.
-type Reader { node: Int, first: Int, braces: List<Position>, values: List<Value> = [] }
+type Reader {
+  node: Int,
+  first: Int,
+  places: List<Position>,  // The script's start, and then each of its braces.
+  object_count: Int = 0,
+  values: List<Value> = [],
+}
+  claim every value in @values { value.node == @node and @places.has(value.position) }
 
 // Returns the index of the value, or of each one in a list.
 fn Reader.add(edit self, written: json.Node, around: Position) -> List<Int> {
+  proved require @places.has(around)
+  claim @node == old @node and @places == old @places
+
   match written.value() {
     :object(members) => [@add_object(members)]
     :list(items) => {
@@ -101,7 +122,10 @@ fn Reader.add(edit self, written: json.Node, around: Position) -> List<Int> {
 }
 
 fn Reader.add_object(edit self, take members: json.Members) -> Int {
-  position = @braces.pop() else panic("each object has a brace")
+  claim @node == old @node and @places == old @places
+
+  @object_count += 1
+  position = @places[@object_count]
   at = @push(position, "", is_object: true)
   for member in take members {
     added = @add(member.value, position)
@@ -113,6 +137,8 @@ fn Reader.add_object(edit self, take members: json.Members) -> Int {
 }
 
 fn Reader.push(edit self, position: Position, text: Str, is_object: Bool = false) -> Int {
+  proved require @places.has(position)
+
   at = @first + @values.size
   @values.push(Value { node: @node, position, end: at + 1, is_object, text })
   at

@@ -1,6 +1,7 @@
 // Finds the coffee's offers in a page's JSON-LD.
 import ./description { Description, Listing }
-import ./json_ld { JsonLd }
+import ./document { Document }
+import ./json_ld { JsonLd, is_place_in }
 import ./markup { Position }
 import ./offer { link_code }
 import ./panels { MainContent }
@@ -15,6 +16,8 @@ pub data Linked {
 
 // A url that ends in one of `slugs` leads to this page.
 pub fn read_linked(content: MainContent, slugs: [Text]) -> Linked {
+  claim every listing in result.listings { is_in_script(listing, content.html) }
+
   graph = JsonLd(content.html)
   catalog = Products(graph, content.name, slugs)
   var listings = List<Listing>(), doubtful = copy catalog.doubtful
@@ -35,6 +38,12 @@ pub fn read_linked(content: MainContent, slugs: [Text]) -> Linked {
     unreadable: graph.unreadable.map(at => content.html.nodes[at].position),
     doubtful: doubtful.map(at => graph.values[at].position),
   }
+}
+
+pub spec fn is_in_script(listing: Listing, html: Document) -> Bool {
+  html.still_has(listing.at)
+    and listing.brace is some(position)
+    and is_place_in(html.nodes[listing.at], position)
 }
 
 data OwnOffer { item: OfferItem, about_product: Description }
@@ -85,6 +94,10 @@ fn offers_of(graph: JsonLd, product: Int, groups: [Int]) -> List<OfferItem> {
 }
 
 fn list_offer(graph: JsonLd, offer: OwnOffer, coffee: [Text]) -> List<Listing> {
+  claim every listing in result {
+    graph.values.any(value => listing.at == value.node and listing.brace == value.position)
+  }
+
   var description = describe_offer(graph, offer.item, coffee)
   description.inherit_nearby(offer.about_product)
   if link_code(graph.text(offer.item.at, "url")) is some(code) { description.codes.push(code) }

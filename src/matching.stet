@@ -86,19 +86,7 @@ pub fn search(wanted: Offer, offers: [Offer], codes: Codes) -> Search {
   if is_one_variant(own_repeats, wanted) { add_all(edit comparison, own_repeats) }
 
   add_by_code(edit comparison, offers, codes)
-  described = best_fits(comparison, offers, :page, codes)
-    + best_fits(comparison, offers, :microdata, codes)
-    + best_fits(comparison, offers, :json_ld, codes)
-  disputed = described.filter(a => not described.all(b => may_be_one(a, b, wanted)))
-  if not (disputed.is_empty() or comparison.spans_sources()) {
-    return Search { comparison, rivals: described }
-  }
-
-  // Once a code has made a match, a choice in one source doesn't keep out another.
-  add_all(
-    edit comparison,
-    described.filter(offer => disputed.all(rival => rival.source != offer.source)),
-  )
+  described = add_by_description(edit comparison, offers, codes)
 
   // JSON-LD isn't beside the wording that it's about, so its only tie to the rest may be the code
   // of an offer that was just found by its size.
@@ -108,15 +96,62 @@ pub fn search(wanted: Offer, offers: [Offer], codes: Codes) -> Search {
   Search { comparison, rivals }
 }
 
+// Returns the offers that fit best, whether or not it could add them.
+fn add_by_description(edit comparison: Comparison, offers: [Offer], codes: Codes) -> List<Offer> {
+  claim grew_from(comparison, old comparison, offers)
+  claim every offer in offers {
+    if fits(comparison.offers[0], offer, codes) and has_room_for(old comparison, offer) {
+      comparison.has_source(offer.source) or is_ambiguous(comparison.offers[0], offers)
+    }
+  }
+
+  wanted = comparison.offers[0]
+  described = best_fits(comparison, offers, :page, codes)
+    + best_fits(comparison, offers, :microdata, codes)
+    + best_fits(comparison, offers, :json_ld, codes)
+  prove every offer in described {
+    offers.has(offer) and may_be_same(wanted.variant, offer.variant)
+  }
+
+  if is_one_variant(described, wanted) {
+    add_all(edit comparison, described)
+  } else if comparison.spans_sources() {
+    // Once a code has made a match, a choice in one source doesn't keep out another.
+    add_all(edit comparison, without_disputed_sources(described, wanted))
+  }
+
+  described
+}
+
+fn without_disputed_sources(offers: [Offer], wanted: Offer) -> List<Offer> {
+  claim every offer in result { offers.has(offer) }
+
+  disputed = offers.filter(a => not offers.all(b => may_be_one(a, b, wanted)))
+  offers.filter(offer => disputed.all(rival => rival.source != offer.source))
+}
+
+// It has lost nothing, and gained only some of `offers`.
+spec fn grew_from(comparison: Comparison, before: Comparison, offers: [Offer]) -> Bool {
+  comparison.offers[0] == before.offers[0]
+    and before.offers.all(offer => comparison.offers.has(offer))
+    and comparison.offers.all(offer => before.offers.has(offer) or offers.has(offer))
+}
+
 fn add_by_code(edit comparison: Comparison, offers: [Offer], codes: Codes) {
+  claim grew_from(comparison, old comparison, offers)
+
   // Any source may know a code that leads to another, so these turns have them in every order.
   for source in [Source.microdata, :page, :microdata, :json_ld, :microdata, :page, :microdata] {
+    invariant grew_from(comparison, old comparison, offers)
+
     add_source_by_code(edit comparison, offers, source, codes)
     if source == :json_ld { add_restatements(edit comparison, offers, codes) }
   }
 }
 
 fn add_source_by_code(edit comparison: Comparison, offers: [Offer], source: Source, codes: Codes) {
+  claim grew_from(comparison, old comparison, offers)
+
   found = closest(comparison, offers, source, offer => fits_by_code(comparison, offer, codes))
   if found.is_empty() { return }
 
@@ -131,9 +166,13 @@ fn add_source_by_code(edit comparison: Comparison, offers: [Offer], source: Sour
 
 // Each of a page's scripts may know a variant in its own way: by a code, a url or a size.
 fn add_restatements(edit comparison: Comparison, offers: [Offer], codes: Codes) {
+  claim grew_from(comparison, old comparison, offers)
+
   if not comparison.has_source(:json_ld) { return }
 
   loop {
+    invariant grew_from(comparison, old comparison, offers)
+
     candidates = offers.filter(offer => is_restatement(comparison, offer, codes))
     best = candidates.max_by(offer => closeness(comparison, offer)) else return
     add_all(edit comparison, [best])
@@ -169,6 +208,22 @@ pub spec fn fits(wanted: Offer, offer: Offer, codes: Codes) -> Bool {
 
 // Whether two offers name one variant, by the same wording or by a code that's no other's.
 pub fn is_plainly_same(a: Offer, b: Offer, codes: Codes) -> Bool {
+  claim if may_be_same(a.variant, b.variant)
+      and a.variant.bag is not none
+      and b.variant.bag is not none
+      and a.variant.grind == b.variant.grind
+      and a.variant.terms == b.variant.terms {
+    result or not (a.codes.is_empty() or b.codes.is_empty())
+  }
+
+  claim if may_be_same(a.variant, b.variant) {
+    every code in a.codes {
+      if b.codes.has(code) {
+        result or codes.across_sizes.has(code) or codes.across_variants.has(code)
+      }
+    }
+  }
+
   if not a.variant.is_compatible(b.variant) { return false }
 
   is_worded_alike = a.variant.bag is not none

@@ -4,7 +4,7 @@ import ./annotated { annotated_listings }
 import ./description { Description, Listing, describe }
 import ./document { Document, Node, root }
 import ./json_ld { is_place_in }
-import ./linked { Linked, read_linked }
+import ./linked { Linked, is_in_script, read_linked }
 import ./markup { Position }
 import ./offer { Location, Offer, Problem, Source, is_link_code }
 import ./panels { MainContent, is_in_panel, without_panels }
@@ -42,7 +42,17 @@ fn from_content(file: Str, content: MainContent) -> Page {
   claim result.accounts_for_all(content.html, :microdata, listings_in(file, content).claimed)
   claim result.accounts_for_all(content.html, :json_ld, listings_in(file, content).scripts.listings)
 
-  Listings { shown, claimed, scripts } = listings_in(file, content)
+  from_listings(file, content, listings_in(file, content))
+}
+
+fn from_listings(file: Str, content: MainContent, listings: Listings) -> Page {
+  proved require listings.are_placed_in(content.html)
+  claim every offer in result.offers { is_from(offer, content.html) }
+  claim result.accounts_for_all(content.html, :page, listings.shown)
+  claim result.accounts_for_all(content.html, :microdata, listings.claimed)
+  claim result.accounts_for_all(content.html, :json_ld, listings.scripts.listings)
+
+  Listings { shown, claimed, scripts } = listings
   var page = Page {
     file,
     title: content.title_text(),
@@ -70,6 +80,8 @@ fn from_content(file: Str, content: MainContent) -> Page {
 }
 
 fn Page.list(edit self, positions: [Position], message: Str) {
+  claim @offers == old @offers and @extends(old self)
+
   problems =
     positions.map(position => Problem { location: Location { file: @file, position }, message })
   @problems.append(problems)
@@ -85,17 +97,20 @@ spec fn is_written_at(offer: Offer, node: Node) -> Bool {
 }
 
 spec fn is_placed(listing: Listing, html: Document, source: Source) -> Bool {
-  html.still_has(listing.at)
-    and if listing.brace is some(position) {
-      source == :json_ld and is_place_in(html.nodes[listing.at], position)
-    } else {
-      true
-    }
+  listing.is_at_node_of(html) or (source == :json_ld and is_in_script(listing, html))
 }
 
 data Listings { shown: List<Listing>, claimed: List<Listing>, scripts: Linked }
 
+spec fn Listings.are_placed_in(self, html: Document) -> Bool {
+  @shown.all(listing => is_placed(listing, html, :page))
+    and @claimed.all(listing => is_placed(listing, html, :microdata))
+    and @scripts.listings.all(listing => is_placed(listing, html, :json_ld))
+}
+
 fn listings_in(file: Str, content: MainContent) -> Listings {
+  claim result.are_placed_in(content.html)
+
   // What each source says may help to identify the other's offers, but never changes their values.
   claim have_same_values(result.shown, visible_listings(content))
   claim have_same_values(result.claimed, annotated_listings(content))
@@ -395,7 +410,9 @@ fn mark_rival_cards(edit listings: List<Listing>) {
 // Matching prefers a grind's own offer to one for any grind. So where one of those has only a price
 // and the other only stock, this repeats the wider one for that grind. The same goes for intervals.
 fn implied_offers(shown: [Offer]) -> List<Offer> {
-  claim every offer in result { shown.any(wider => wider.location == offer.location) }
+  claim every offer in result {
+    shown.any(wider => wider.location == offer.location and wider.source == offer.source)
+  }
 
   if shown.all(offer => offer.price is not none) { return [] }
 

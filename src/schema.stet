@@ -105,6 +105,8 @@ fn unit_of(items: any Items, item: Int) -> Text {
 // Each is `at` the item that should hold its price, which the caller turns into a place on the
 // page.
 pub fn list_prices(items: any Items, offer: OfferItem, about_offer: Description) -> List<Listing> {
+  claim every listing in result { listing.brace is none }
+
   // No offer passes in silence for want of a price.
   claim not result.is_empty()
   claim every listing in result {

@@ -6,7 +6,7 @@ part of visible
 type Reading { at: Int, noticed: Description, alone: Description }
 
 fn Layout.all_listings(self) -> List<Listing> {
-  claim every listing in result { @content.html.still_has(listing.at) }
+  claim every listing in result { listing.is_at_node_of(@content.html) }
 
   as_written = @listings()
   notices = @notices()
@@ -48,7 +48,7 @@ fn Layout.all_listings(self) -> List<Listing> {
 
 // Returns a listing for each bare "Sold out" that has made nothing near it sold out.
 fn Layout.stray_badges(self, listings: [Listing]) -> List<Listing> {
-  claim every listing in result { @content.html.still_has(listing.at) }
+  claim every listing in result { listing.is_at_node_of(@content.html) }
 
   sold_out = listings.filter(listing => listing.description.availabilities.has(:out_of_stock))
   badges = @lines.filter(line => {
@@ -192,7 +192,7 @@ fn Layout.is_alternative(self, notice: Notice, price: Int) -> Bool {
 
 // Describes each notice as a price in its place would be.
 fn Layout.unpriced_listings(self, notices: [Notice], priced: [Listing]) -> List<Listing> {
-  claim every listing in result { @content.html.still_has(listing.at) }
+  claim every listing in result { listing.is_at_node_of(@content.html) }
 
   var layout = copy self
   for notice in notices {

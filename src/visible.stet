@@ -38,7 +38,7 @@ type Layout {
   claim every line in @lines { @content.html.still_has(line.at) }
 
 pub fn visible_listings(content: MainContent) -> List<Listing> {
-  claim every listing in result { content.html.still_has(listing.at) }
+  claim every listing in result { listing.is_at_node_of(content.html) }
 
   // A price's size may come from anywhere around it, so it takes a reading without the rates to
   // tell which of them follow another size's.
@@ -61,7 +61,7 @@ fn follows_other_size(rate: Rate, listings: [Listing]) -> Bool {
 
 fn read_lines(content: MainContent, take visible: List<Line>) -> List<Listing> {
   proved require every line in visible { content.html.still_has(line.at) }
-  claim every listing in result { content.html.still_has(listing.at) }
+  claim every listing in result { listing.is_at_node_of(content.html) }
 
   seen = without_idle_menus(content.html, visible)
   plain = without_priced_choices(content.html, seen)
@@ -95,7 +95,7 @@ fn Layout.ignore_other_amounts(edit self) {
 
 // Returns a listing for each of `prices`.
 fn Layout.listings(self) -> List<Listing> {
-  claim every listing in result { @content.html.still_has(listing.at) }
+  claim every listing in result { listing.is_at_node_of(@content.html) }
 
   var listings = List<Listing>(), lead_in = LeadIn {}, index = 0
   while index < @lines.size {
