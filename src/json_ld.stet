@@ -172,12 +172,7 @@ fn JsonLd.resolve(self, value: Int) -> List<Int> {
 
 pub JsonLd is Items {
   fn values_of(self, item: Int, property: Str) -> List<Int> {
-    var found = List<Int>()
-    for value in @written(item, property) {
-      for target in @resolve(value) { found.push_unique(target) }
-    }
-
-    found
+    Set.of(@written(item, property).flat_map(value => @resolve(value))).keys()
   }
 
   fn text_of(self, value: Int) -> Text { @values[value].text }
