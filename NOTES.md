@@ -49,12 +49,15 @@ None.
 ### JSON-LD
 - Every script of type application/ld+json is read, unless it's in a panel. One that isn't valid JSON is listed under "Not compared", at its start tag.
 - A Product or ProductGroup is looked for at the top, in a top-level list, in "@graph", or as a mainEntity there. "@type" may be a list or a full address.
-- An object with only "@id" stands for the one with that id in any script that's read. A reference that loops or leads nowhere gives nothing.
-- Such a product is the coffee's if it has the coffee's name, with or without a size, grind or terms, or if its url leads to the page as a feed's link would. So are its variants, by hasVariant or isVariantOf. One under isRelatedTo or isSimilarTo, or in an ItemList, never is.
-- If no product is the coffee's, each that was found and has offers or variants is listed under "Not compared".
+- An object with only "@id" stands for the one with that id in any script that's read. It may also repeat "@type". If several have the id, it stands for those in its own script, or else for them all. A reference that loops or leads nowhere gives nothing. A name that's repeated in an object has all of its values.
+- Such a product is the coffee's if it has the coffee's name, with or without a size, grind or terms, or if its url leads to the page as a feed's link would. So are its variants, by hasVariant or isVariantOf. One under isRelatedTo or isSimilarTo, or in an ItemList, never is, even by reference, and nor are its variants. Another coffee's reference back to this one is a loop. A group that's written out in a found product's isVariantOf may be the coffee's too.
+- If no product is the coffee's, each that was found and has offers or variants is listed under "Not compared". So is an offer of the coffee's that's written inside a related product, or has one as its itemOffered.
 - Offers follow microdata's rules. A price may be a string or a number, and is read exactly. Its location is the "{" of the object that holds it, or else the offer's. An offer that's reached twice counts once.
 - An offer's url and a feed item's link count as a shared code if they have the same last part and the same value of "variant=".
-- If a page has just one visible offer and one in JSON-LD, they're taken to be the same variant.
+- If a page has just one visible offer and one in JSON-LD, they're taken to be the same variant. Beside a price, stock with no price doesn't count as a second offer.
+- Two offers that fit one variant are both compared with it, whether each gives a code, a url or a size, unless they give different grinds or terms, their urls differ, or each has a code that the other lacks and the feed item doesn't have them all. Two with the same wording and a shared code always are.
+- An offer that isn't compared with a source that has its wording or its code is listed as one that "couldn't be paired with its variant", unless it repeats the price and stock of one that is.
+- A code doesn't join a page's offers, without their sizes, if other codes show that the page gives it to several variants.
 - A page is expected to have each variant in JSON-LD if that has any offer that can be compared, and in microdata unless only its JSON-LD has one. "Not in every source" names only expected sources.
 
 ### The feed
@@ -64,8 +67,8 @@ None.
 
 ### Matching
 - An item finds its page by a code (id, GTIN or MPN), or else by the last part of its link, or else by exactly the coffee's name. Codes ignore case. A link's last part isn't a size or "p", and has the query too if it's a script, the site's root or a word such as "product".
-- An item is unmatched if its code is another size's, or if it fits several variants equally well. If its code matches it with one source all the same, the other's variants that it fits are listed under "Not compared", unless they're compared with the first source.
-- Where the feed is silent, an offer that fits several in the page's other source, and is compared with none, is listed under "Not compared".
+- An item is unmatched if its code is another size's, or if it fits several variants equally well. If its code matches it with one source all the same, another's variants that it fits are listed under "Not compared", unless they're compared with the first source.
+- Where the feed is silent, an offer that fits several in another of the page's sources, and is compared with none, is listed under "Not compared".
 - An offer with no grind or interval covers every one that has no offer of its own. "Ground" covers all but whole bean. So several feed items may be compared with one visible price. Of several that cover an item, one with its grind wins, then one with its interval, and then one that says "ground".
 - An offer with no size is matched only by a code that isn't used for several sizes. So is one that names several, and never with a size that it doesn't name.
 - Two numbers with a slash and one unit give no one size, unless they're a half or quarters. "250/500g" names both sizes. What may be a fraction, such as "1/3 lb" or "2/5 lb", names only that part of a pound, so it's never compared with 3 lb or 5 lb.

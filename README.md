@@ -1,6 +1,6 @@
 # coffee-check
 
-Compares the prices and availability that a coffee roaster's product pages show, that their microdata claims and that the shopping feed gives, for every bag size, grind and subscription. Python's html.parser and xml.etree.ElementTree read the files, in a sandbox. The rest is Stet.
+Compares the prices and availability that a coffee roaster's product pages show, that their microdata and JSON-LD claim and that the shopping feed gives, for every bag size, grind and subscription. Python's html.parser and xml.etree.ElementTree read the files, in a sandbox. The rest is Stet.
 
     stet build -o tmp/coffee-check
     tmp/coffee-check example/feed.xml example/pages
@@ -14,10 +14,17 @@ The first argument is a Google Shopping feed, in RSS or Atom. The others are sav
     Kenya Nyeri (340 g, filter, one-time): price differs, and the feed stands alone
       page       $18.00     example/pages/kenya-nyeri.html:10:40
       microdata  18.00 USD  example/pages/kenya-nyeri.html:16:5
+      JSON-LD    18.00 USD  example/pages/kenya-nyeri.html:33:3
       feed       20.00 USD  example/feed.xml:4:5 (item KEN-340-FI)
+    Kenya Nyeri (1 kg, whole bean, one-time): price differs, and the JSON-LD stands alone
+      page       $48.00     example/pages/kenya-nyeri.html:11:21
+      microdata  48.00 USD  example/pages/kenya-nyeri.html:21:5
+      JSON-LD    45.00 USD  example/pages/kenya-nyeri.html:34:3
+      feed       48.00 USD  example/feed.xml:10:5 (item KEN-1KG-WB)
     Kenya Nyeri (1 kg, whole bean, one-time): availability differs, and the microdata stands alone
       page       out of stock  example/pages/kenya-nyeri.html:11:21
       microdata  in stock      example/pages/kenya-nyeri.html:21:5
+      JSON-LD    not stated    example/pages/kenya-nyeri.html:34:3
       feed       out of stock  example/feed.xml:10:5 (item KEN-1KG-WB)
 
     Unmatched feed items
@@ -26,16 +33,16 @@ The first argument is a Google Shopping feed, in RSS or Atom. The others are sav
 
     Not in every source
     -------------------
-    Kenya Nyeri (12 oz, subscription every month): not found in the microdata or the feed
-    Kenya Nyeri (1 kg, subscription every month): not found in the microdata or the feed
+    Kenya Nyeri (12 oz, subscription every month): not found in the microdata, the JSON-LD or the feed
+    Kenya Nyeri (1 kg, subscription every month): not found in the microdata, the JSON-LD or the feed
 
-    1 page, 3 feed items (2 matched, 1 unmatched), 2 disagreements
+    1 page, 3 feed items (2 matched, 1 unmatched), 3 disagreements
 
-A location is a file, a line and a column. A variant that the page shows with its stock and no price, as in "1kg Sold out", is compared too, and its price is "not stated". A price that's unreadable or ambiguous, or a "Sold out" that's for no one variant, is listed under "Not compared". The exit code is 1 if anything disagrees, is unmatched or wasn't compared, 2 if a file can't be read or the feed has no items, and otherwise 0.
+A location is a file, a line and a column. A variant that the page shows with its stock and no price, as in "1kg Sold out", is compared too, and its price is "not stated". A price that's unreadable or ambiguous, JSON-LD that's broken or may be another coffee's, or a "Sold out" that's for no one variant, is listed under "Not compared". The exit code is 1 if anything disagrees, is unmatched or wasn't compared, 2 if a file can't be read or the feed has no items, and otherwise 0.
 
-Many pages price only their chosen size, so a variant under "Not in every source" doesn't fail the run, and neither does a price that was missed. With `--strict`, a feed item that isn't found in its page, or in the microdata, also makes the exit code 1. A variant that the feed leaves out still doesn't, and the report is the same either way.
+Many pages price only their chosen size, so a variant under "Not in every source" doesn't fail the run, and neither does a price that was missed. With `--strict`, a feed item that isn't found in its page, or in an expected source, also makes the exit code 1. A variant that the feed leaves out still doesn't, and the report is the same either way. JSON-LD is expected of a page that has an offer in it, and microdata unless only the page's JSON-LD has one.
 
-Pages need no special markup, but have to be saved HTML, in English. Scripts and style sheets aren't run, and JSON-LD isn't read. NOTES.md has the rules for reading and matching.
+Pages need no special markup, but have to be saved HTML, in English. Scripts and style sheets aren't run, so JSON-LD that a script adds isn't seen. NOTES.md has the rules for reading and matching.
 
 ## What can be misread
 
@@ -50,6 +57,14 @@ Pages need no special markup, but have to be saved HTML, in English. Scripts and
 - A "Sold out" badge that a style sheet hides is passed over only if "badge" is in its class, and a button says "Add to cart", not "Add to basket". It still makes an offer sold out if it's placed where a real one would. And a real badge that's for no one variant is missed while such a button works.
 - Stock with no price is missed in a long sentence, or if only a style such as graying out shows it. A plain paragraph such as "Monthly: sold out" beside a price that states no terms is taken to describe that price.
 
+In JSON-LD:
+- "@context" and "@value" aren't interpreted, so "schema:Product" is missed. So is a product that's only somewhere else, such as in a Review, and an Offer that names its product but isn't among that product's offers. Objects that share an id aren't merged. Entities such as `&amp;` stay as they're written.
+- A script can't be read if it's empty, has a comment or a trailing comma, or is nested more than 10,000 deep.
+- Once any product is the coffee's, even one with no offers, the others are passed over without a word, such as "Kenya Nyeri | Hilltop" with no url. "Kenya Nyeri Espresso" is taken for a grind of Kenya Nyeri. The coffee's own product is left out if an ItemList refers to it.
+- A script is in a panel, and isn't read, if it follows a bare heading such as "You may also like" in the same element, with no heading of that rank between.
+- An offer that states no terms is one-time, even if its code or its url is a subscription's. Only an offer's own url counts as a code, and not its product's or a bare "?variant=41". An offer with no size, whose code or url no other source has, is only listed under "Not in every source".
+- A page's only offer in JSON-LD, if it has no size, takes that of the only visible price, even if its code is another size's. A part number that several variants share passes for one variant's code if nothing shows that it's shared.
+
 ## What's proved
 
 The proofs cover runs that finish. They begin where wording has been read as sizes, terms, prices and stock, and that reading is only tested.
@@ -60,31 +75,34 @@ The proofs cover runs that finish. They begin where wording has been read as siz
 - A drop-down menu with nothing selected has its first option chosen that isn't disabled. That the price then takes that option's size is only tested.
 
 **Panels**
-- No visible or microdata offer comes from inside an element that's marked as a panel, and all of its text and attributes are erased before offers are read.
-- No text or microdata offer is read that lies wholly between an h2 to h6 that announces a panel and the next heading of its rank or above, even in that next heading's block. This holds as far as the end of the element that the panel's heading is in, or the next part that has an h1. Which marks and words count, and any more of a panel than that, is only tested.
+- No visible, microdata or JSON-LD offer comes from inside an element that's marked as a panel, and all of its text and attributes are erased before offers are read.
+- No text, microdata offer or script of JSON-LD is read that lies wholly between an h2 to h6 that announces a panel and the next heading of its rank or above, even in that next heading's block. This holds as far as the end of the element that the panel's heading is in, or the next part that has an h1. Which marks and words count, and any more of a panel than that, is only tested.
 
 **Matching**
 - Each item in the feed gets exactly one outcome. It's either unmatched, or the only feed item in a comparison with offers from one page. No other page is likelier by code, then link, then name.
 - An item is matched with each source that has a fitting offer, provided that one page is the likeliest, that no two of its offers are rivals for the item, and that the item's code isn't just another size's there. An offer fits by its size, unless it has another grind and another item's code, or else by a code that's used for one size. Two offers are rivals if both could be the item's variant but they aren't the same one, as with a price for any grind and one for the item's.
-- Every offer that a page states is in some comparison, if only by itself. Where the feed is silent, it's still compared with the other source's offer for its size, grind and terms, unless there are rivals.
+- Every offer that a page states is in some comparison, if only by itself. Where the feed is silent, the offer that begins a comparison is still compared with each other source's offer for its size, grind and terms, unless there are rivals.
+- An offer in JSON-LD is compared with each other source that has its variant, or else it or that source's offer is listed under "Not compared", or the feed item is unmatched. The exception is one with the price and stock of another for that variant that is compared. A source has its variant if it gives the same size, grind and terms and one of the two has no code, or if they share a code that's for just one variant and nothing in their wording conflicts. Telling which codes are for several variants is only tested.
 
 **Comparing**
 - Offers that are compared disagree exactly when they state different amounts, currencies or availability. Two currency codes always differ, and a sign such as "$" agrees only with the codes that are listed for it.
-- A source is named exactly when it stands alone: the other two both give the same answer, and one of its offers differs from all of theirs.
+- A source is named exactly when it stands alone: at least two others state that price or availability, all that do agree, and one of its offers differs from all of theirs.
 
 **Reporting**
-- Every price that's found on a page or in its microdata becomes an offer with that price and stock, or is listed under "Not compared". The exception is one with no size or code that repeats another's price and stock, where "In stock" repeats one that states none. A feed item whose price or availability can't be read is listed too.
+- Every price that's found on a page, in its microdata or in the coffee's JSON-LD becomes an offer with that price and stock, or is listed under "Not compared". The exception is one with no size or code that repeats another's price and stock, where "In stock" repeats one that states none. A feed item whose price or availability can't be read is listed too.
 - No report is made of a feed with no items.
-- Every disagreement, unmatched item, entry for "Not compared" and variant that a source leaves out is printed.
-- Unless the run stops with 2, the exit code is 1 if there's one of the first three, and 0 if there's none. With `--strict`, it's 0 exactly when there's none and every feed item was compared with an offer from its page and one from its microdata. The page's offer may give just its stock, and no price.
+- Every disagreement, unmatched item, entry for "Not compared" and variant that an expected source leaves out is printed.
+- Unless the run stops with 2, the exit code is 1 if there's one of the first three, and 0 if there's none. With `--strict`, it's 0 exactly when there's none and every feed item was compared with an offer from its page and one from each expected source. The page's offer may give just its stock, and no price.
 
 ## What's only tested
 
 - Finding the prices on a page, and reading their sizes, grinds, terms and stock. The tests give a lone price every menu of three options that are selected, disabled or sold out, and put priced radio buttons in six layouts.
 - That panels are recognized, that other coffees' cards and Products are left out or listed, and that the coffee's own parts are kept. The tests put eight kinds of contents in thirteen kinds of panel, and expect the same offers as without it. They do the same for six kinds of offer in the block that has the next heading.
+- Parsing JSON-LD, following its references, and which products are the coffee's, including that a related or listed one never is. That a broken script is listed. The tests draw offers from 22 properties, and expect the same reading in JSON-LD as in microdata.
+- That a variant which JSON-LD gives twice is compared in both places, and that offers with only codes aren't set against another variant's.
 - That a sold-out variant is reported with or without a price, and makes no other look sold out. The tests draw sizes and subscriptions in nine layouts. That a "Sold out" for no one variant fails the run, unless it's a badge on a page with a working "Add to cart".
 - Which text is hidden, which amounts are unit prices, how thousands are separated, and that "1/3 lb" and "250/500g" give no one size.
 - That a price is read the same for every grind and roast.
-- Which offer an item gets when several cover it, against a plain model, and that prices which it, or a page's other source, can't choose between are listed.
+- Which offer an item gets when several cover it, against a plain model, and that prices which it, or another of a page's sources, can't choose between are listed.
 - Reading a code, a link or a name, by which an item finds its page.
 - The Python, finding the files, and each entry's wording and locations. test/large_shop.py plants 500 mistakes among 9,000 variants, and expects the report to have exactly those.

@@ -28,3 +28,9 @@
     </p>
   </section>
 </main>
+<script type="application/ld+json">
+{"@context": "https://schema.org", "@type": "Product", "name": "Kenya Nyeri", "offers": [
+  {"@type": "Offer", "sku": "KEN-340-FI", "price": 18, "priceCurrency": "USD"},
+  {"@type": "Offer", "sku": "KEN-1KG-WB", "price": 45, "priceCurrency": "USD"}
+]}
+</script>
