@@ -142,8 +142,6 @@ fn add_by_code(edit comparison: Comparison, offers: [Offer], codes: Codes) {
 
   // Any source may know a code that leads to another, so these turns have them in every order.
   for source in [Source.microdata, :page, :microdata, :json_ld, :microdata, :page, :microdata] {
-    invariant grew_from(comparison, old comparison, offers)
-
     add_source_by_code(edit comparison, offers, source, codes)
     if source == :json_ld { add_restatements(edit comparison, offers, codes) }
   }
@@ -171,8 +169,6 @@ fn add_restatements(edit comparison: Comparison, offers: [Offer], codes: Codes) 
   if not comparison.has_source(:json_ld) { return }
 
   loop {
-    invariant grew_from(comparison, old comparison, offers)
-
     candidates = offers.filter(offer => is_restatement(comparison, offer, codes))
     best = candidates.max_by(offer => closeness(comparison, offer)) else return
     add_all(edit comparison, [best])

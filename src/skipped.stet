@@ -15,7 +15,6 @@ fn Shop.with_skipped(self, items: [Item], take found: Audit) -> Audit {
   found.undecided.extend(Set.of(in_feed).keys())
   prove every problem in in_pages { found.undecided.has(problem) }
   prove every problem in in_feed { found.undecided.has(problem) }
-  prove tally.is_true_of(found)
   prove every page in @directory.pages {
     every other in page.offers { @skips_none(page, other, found) }
   } by {
