@@ -1,7 +1,7 @@
 # Notes
 
 ## Open questions
-None.
+- Should a range that states no terms take in the subscriptions' prices? The ticket compares it with all of its page's items, which would break rules 1 and 2. For now it's one-time, as any price is, so "$16 – $55" differs if only a subscription costs $16. Likewise, a range that's shown for one size is compared with just that size.
 
 ## Rules that always hold
 1. A subscription price is never compared with a one-time price.
@@ -16,6 +16,8 @@ None.
 10. Every disagreement, unmatched item and unreadable or ambiguous price is in the report, and fails the run.
 11. With `--strict`, exit code 0 means that every feed item was compared with its page and each source that's expected of that page, and nothing differed.
 12. Every price in the coffee's JSON-LD is compared with each other source that has its variant, or the report says why not, unless it only repeats another.
+13. Every price range that's shown for the coffee is compared with the feed, or listed under "Not compared".
+14. A range whose ends are right never fails the run by itself.
 
 ## Other rules
 
@@ -25,7 +27,7 @@ None.
 - A menu's chosen option is the one that a browser shows: the last that's selected, or else the first that isn't disabled. A list box has none by default, and several selected in a multiple one count as none. In a menu with no prices, a group's label is part of each of its options.
 - Radio buttons that have prices of their own are read as plain labels, whichever is chosen.
 - A page's only price has no one size if its own line gives none, and a title or a label gives another than the chosen one.
-- Wording that gives a variant's stock with no price is an offer, read as a price in its place would be, unless it describes a price. It may be a list item, a menu option, a card, a table's row or cell, or a paragraph that says little else. Its location is where the line with the stock wording begins. A page with no price at all is still listed under "Not compared".
+- Wording that gives a variant's stock with no price is an offer, read as a price in its place would be, unless it describes a price. It may be a list item, a menu option, a card, a table's row or cell, or a paragraph that says little else. Its location is where the line with the stock wording begins. A page with no price or range at all is still listed under "Not compared".
 - A sold-out grind or subscription that has no size is for the sizes of the price, or the group of prices, before it. It isn't listed if the other sources leave it out.
 - A bare "Sold out" in a table is for each column of prices that its cell spans. In a stock column of a row with no price, it's for them all.
 - A bare "Sold out" that makes no offer near it sold out is listed under "Not compared", unless it's in a part that's headed by another name. Nor is it if its element has "badge" in its class, and the page has an "Add to cart" button that isn't disabled, hidden or in a panel. That may be any element out to its own block, such as a paragraph, that has no other line. A button is also disabled by its fieldset, or by aria-disabled.
@@ -45,6 +47,16 @@ None.
 - An AggregateOffer with no offers in it counts only if it has one price, and not a range. Two different prices or availabilities in one Offer are unreadable.
 - If an element has just one visible offer and one in microdata, they're taken to be the same variant.
 - A file is UTF-8 unless it declares another encoding. One that can't be decoded stops the run.
+
+### Price ranges
+- "From $18 – $55" is a range. "Was $18 – $55", "$18 – 55" and "$18 – $18" aren't, and nor is a line whose second amount is a unit price. "$18 – $55 USD" is in one currency.
+- A range in a sentence is read if a price there would be, or if the sentence has only the coffee's name and words about prices, such as "Price range". So "Shipping $5 – $10" isn't the coffee's.
+- A range's terms are read as a price's would be. Its size and grind come from its line, its table row and column, the headings and labels before it, and its card if the page has other prices. Labels after it count only if the prices beside it have their sizes after them too. A menu, the title and a sold-out size's wording give it none.
+- A range is compared with its page's matched items that have its terms, and any size, grind and interval that it has. It's also right if it agrees with those of every grind and interval. The same goes for every size, if its own line gives none, and the page's other prices aren't all for other sizes.
+- A range whose terms are in doubt passes if it agrees with the one-time items, the subscriptions or both together, and is otherwise listed under "Not compared". They're in doubt as a price's are, or if it states none and is below another range on a page that sells subscriptions.
+- A card with a range is a panel just as one with a price is. A range under another name that follows the page's first price is listed under "Not compared" if it differs.
+- A range that has no size, grind, terms or code beside it leaves the page to be read as if it weren't there. Any other keeps its wording from the prices around it, and the stock beside it is read as stock with no price.
+- An item's currency differs from another's as it does between prices, so one that states none differs from none. Ranges come last under "Not compared".
 
 ### JSON-LD
 - Every script of type application/ld+json is read, unless it's in a panel. One that isn't valid JSON is listed under "Not compared", at its start tag.
