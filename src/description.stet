@@ -3,9 +3,9 @@
 import unicode
 import ./document { Document }
 import ./markup { Position }
-import ./offer { Availability, Location, Offer, Price, Source, normalize_code }
+import ./offer { Availability, Ends, Location, Offer, Price, Source, normalize_code }
 import ./variant { Bag, Grind, Terms, Variant }
-import ./vocabulary { Term, is_number, terms_in, words_of }
+import ./vocabulary { Term, is_number, read_range, terms_in, words_of }
 
 // No list but `name` has repeats.
 pub data Description {
@@ -42,6 +42,8 @@ pub fn describe(text: Str) -> Description { read(text, is_title: false) }
 
 // A title begins with the coffee's name, even if that's "Espresso".
 pub fn describe_title(text: Str) -> Description { read(text, is_title: true) }
+
+pub fn range_in(text: Str) -> Ends? { read_range(split_codes(text).1) }
 
 // Reads a named detail, such as Grind: Espresso. Others, such as Roast: Espresso, say nothing.
 pub fn describe_detail(name: Str, value: Str) -> Description {

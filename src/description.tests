@@ -229,3 +229,59 @@ test "a number beside a price isn't part of it" {
 test "a bag with no grind may be in stock" {
   expect describe("1kg $55.00 Grind: None In stock").availabilities == [:in_stock]
 }
+
+fn ends_of(text: Str) -> Text {
+  if range_in(text) is some(ends) { "{ends.low} to {ends.high}" } else { "" }
+}
+
+test "a range has any hyphen or dash between its prices, spaced or not" {
+  dash = each("-", "\u{2010}", "\u{2011}", "\u{2012}", "–", "—", "\u{2212}")
+  between = each("_", " _ ", " _", "\u{a0}_\u{a0}").replace("_", dash)
+  for (written, ends) in [
+    ("$18.00_$55.00", "$18.00 to $55.00"),
+    ("$18_$55 USD", "$18.00 to 55.00 USD"),
+    ("18,00 €_55,00 €", "18.00 EUR to 55.00 EUR"),
+    ("18.00 USD_55.00 USD", "18.00 USD to 55.00 USD"),
+    ("CHF 18_CHF 55", "18.00 CHF to 55.00 CHF"),
+    ("CA$18_CA$55", "18.00 CAD to 55.00 CAD"),
+    ("950 kr_1 250 kr", "950.00 kr to 1250.00 kr"),
+  ] {
+    expect ends_of(written.replace("_", between)) == ends
+  }
+}
+
+test "a range's line may have other wording, and amounts that aren't prices" {
+  pattern = each(
+    "From _",
+    "Starting at _",
+    "Sale price _",
+    "Was $60, now _",
+    "250g - pour-over _ - In stock",
+    "_ ($72 / kg)",
+    "Lot 5 _",
+    "SKU: KR250 _",
+  )
+  expect ends_of(pattern.replace("_", "$18 – $55")) == "$18.00 to $55.00"
+}
+
+test "any other line isn't a range" {
+  text = each(
+    "$55 – $18",
+    "$18 – $18",
+    "$18 – £55",
+    "18 USD – 55 CAD",
+    "$18 to $55",
+    "$18 $55 - in stock",
+    "$18 -- $55",
+    "$18 – 1kg $55",
+    "$18 – now $55",
+    "$18 – 55",
+    "$18 – $55 – $90",
+    "$18 – $55 or $18",
+    "$18 – $72 / kg",
+    "Was $18 – $55",
+    "Save $2 – $5",
+    "–",
+  )
+  expect range_in(text) is none
+}

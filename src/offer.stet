@@ -31,8 +31,13 @@ pub Price is Shown {
 pub fn Price.agrees_with(self, other: Price) -> Bool {
   claim result == not are_different_prices(self, other)
 
-  @amount == other.amount
-    and (may_mean(@currency, other.currency) or may_mean(other.currency, @currency))
+  @amount == other.amount and @shares_currency(other)
+}
+
+pub fn Price.shares_currency(self, other: Price) -> Bool {
+  claim result == not are_different_currencies(self, other)
+
+  may_mean(@currency, other.currency) or may_mean(other.currency, @currency)
 }
 
 fn may_mean(sign: Str, code: Str) -> Bool {
@@ -45,14 +50,17 @@ fn may_mean(sign: Str, code: Str) -> Bool {
   }
 }
 
-// Two currencies differ unless one is unstated, or one is the sign that the other is written with.
 pub spec fn are_different_prices(a: Price, b: Price) -> Bool {
-  a.amount != b.amount
-    or (a.currency != b.currency
-      and a.currency != ""
-      and b.currency != ""
-      and not is_written_with(a.currency, b.currency)
-      and not is_written_with(b.currency, a.currency))
+  a.amount != b.amount or are_different_currencies(a, b)
+}
+
+// Two currencies differ unless one is unstated, or one is the sign that the other is written with.
+pub spec fn are_different_currencies(a: Price, b: Price) -> Bool {
+  a.currency != b.currency
+    and a.currency != ""
+    and b.currency != ""
+    and not is_written_with(a.currency, b.currency)
+    and not is_written_with(b.currency, a.currency)
 }
 
 spec fn is_written_with(code: Str, sign: Str) -> Bool {
@@ -68,6 +76,9 @@ spec fn is_written_with(code: Str, sign: Str) -> Bool {
 pub proof fn codes_never_agree(a: Price, b: Price) {
   claim if a.currency.size == 3 and b.currency.size == 3 { a.agrees_with(b) == (a == b) }
 }
+
+// The two prices of a range such as "$18 – $55".
+pub data Ends { low: Price, high: Price }
 
 pub table Availability | label: Str {
   in_stock             | "in stock"

@@ -1,8 +1,8 @@
 // Splits a shop's wording, such as "250g whole bean, £9.50", into the terms that it's made of.
-part thousands
+part dashes, thousands
 
 import unicode
-import ./offer { Amount, Availability, Price }
+import ./offer { Amount, Availability, Ends, Price }
 import ./variant { Bag, Grind, Interval, Quantity, Unit }
 
 pub type Term =
@@ -20,8 +20,9 @@ pub type Term =
   | pause  // Punctuation, or an amount that isn't what a bag costs.
   | word(Text)
 
-pub fn terms_in(text: Str) -> List<Term> {
-  tokens = tokenize(text)
+pub fn terms_in(text: Str) -> List<Term> { terms_of(tokenize(text)) }
+
+fn terms_of(tokens: [Text]) -> List<Term> {
   var terms = List<Term>(), at = 0, after_grind = 0
   while at < tokens.size {
     rest = tokens[at..]
