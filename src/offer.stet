@@ -80,6 +80,14 @@ pub proof fn codes_never_agree(a: Price, b: Price) {
 // The two prices of a range such as "$18 – $55".
 pub data Ends { low: Price, high: Price }
 
+// A range that a page shows, and what the wording near it says that it's for.
+pub data Range {
+  ends: Ends,
+  variant: Variant = Variant {},
+  is_size_sure: Bool = false,  // Otherwise its size may be just the one that's chosen.
+  may_be_another_products: Bool = false,
+}
+
 pub table Availability | label: Str {
   in_stock             | "in stock"
   out_of_stock         | "out of stock"
