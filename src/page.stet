@@ -6,7 +6,7 @@ import ./document { Document, Node, root }
 import ./json_ld { is_place_in }
 import ./linked { Linked, is_in_script, read_linked }
 import ./markup { Position }
-import ./offer { Location, Offer, Problem, Source, is_link_code }
+import ./offer { Location, Offer, Problem, Range, Source, is_link_code }
 import ./panels { MainContent, is_in_panel, without_panels }
 import ./visible { visible_listings }
 import ./vocabulary { terms_in }
@@ -17,8 +17,11 @@ pub data Page {
   name: List<Text>,  // The words of the title that name the coffee.
   slugs: List<Text>,
   offers: List<Offer> = [],
+  ranges: List<ShownRange> = [],
   problems: List<Problem> = [],
 }
+
+pub data ShownRange { location: Location, range: Range }
 
 pub fn read(file: Str, source: [u8]) -> Page { from_document(file, Document.from_html(source)) }
 

@@ -2,6 +2,7 @@
 import ./audit { Outcome }
 import ./feed { Item }
 import ./offer { Ends, Location, Price, Range }
+import ./page { Page, ShownRange }
 import ./variant { Terms, Variant }
 
 // The price of a feed item that's matched with a page.
@@ -13,7 +14,29 @@ pub data Quote {
   variants: List<Variant>,  // Each source's, since the feed may leave out the size.
 }
 
-pub fn quotes_in(items: [Item], outcomes: [Outcome]) -> List<Quote> {
+// `extremes` is none if the range can't be compared.
+pub data RangeCheck { location: Location, ends: Ends, extremes: Extremes? }
+
+// Returns a check of each range, in the order of pages and lines.
+pub fn check_ranges(items: [Item], outcomes: [Outcome], pages: [Page]) -> List<RangeCheck> {
+  require items.size == outcomes.size
+
+  by_page = quotes_in(items, outcomes).group_by(quote => quote.file)
+  pages.flat_map(page => {
+    quotes = by_page.get(page.file) else []
+    page.ranges.map(shown => check_range(shown, quotes))
+  })
+}
+
+fn check_range(shown: ShownRange, quotes: [Quote]) -> RangeCheck {
+  RangeCheck {
+    location: shown.location,
+    ends: shown.range.ends,
+    extremes: compare(shown.range, quotes),
+  }
+}
+
+fn quotes_in(items: [Item], outcomes: [Outcome]) -> List<Quote> {
   require items.size == outcomes.size
 
   var quotes = List<Quote>()
@@ -38,7 +61,7 @@ fn quote_of(item: Item, outcome: Outcome) -> Quote? {
 pub data Extremes { cheapest: Quote, dearest: Quote }
 
 // Returns what a range's ends are compared with, or none if they can't be.
-pub fn compare(range: Range, quotes: [Quote]) -> Extremes? {
+fn compare(range: Range, quotes: [Quote]) -> Extremes? {
   for reading in readings_of(range) {
     if extremes_for(reading, quotes) is some(found) and found.agree_with(range.ends) {
       return found

@@ -5,8 +5,9 @@ import ./audit { Audit, Outcome, Reason, audit }
 import ./comparison { Comparison, Field, has_difference }
 import ./description { Description }
 import ./feed { Item }
-import ./offer { Offer, Problem, Source }
+import ./offer { Location, Offer, Price, Problem, Source }
 import ./page { Page }
+import ./ranges { Quote, RangeCheck, check_ranges }
 
 // Each entry is one finding, ready to print.
 pub type Report {
@@ -78,6 +79,7 @@ pub fn Report.new(items: [Item], pages: [Page]) -> Report {
     report.add(comparison, "")
   }
 
+  report.add_ranges(check_ranges(items, found.outcomes, pages))
   prove report.has_every_item
     == found.outcomes.all(outcome => is_fully_compared(outcome, report.in_use))
   report
@@ -237,6 +239,43 @@ fn Report.add(edit self, comparison: Comparison, item_id: Str) {
   }
 }
 
+fn Report.add_ranges(edit self, checks: [RangeCheck]) {
+  for check in checks {
+    found = check.extremes else {
+      @problems.push(explain_uncompared(check.location))
+      continue
+    }
+
+    @add_end("low", check.location, check.ends.low, found.cheapest)
+    @add_end("high", check.location, check.ends.high, found.dearest)
+  }
+}
+
+fn Report.add_end(edit self, end: Str, location: Location, shown: Price, quote: Quote) {
+  if not shown.agrees_with(quote.price) {
+    @disagreements.push(explain_end(@titles, end, location, shown, quote))
+  }
+}
+
+fn explain_uncompared(range: Location) -> Text {
+  explain_problem(Problem {
+    location: range,
+    message: "this price range can't be compared with the feed",
+  })
+}
+
+fn explain_end(titles: Titles, end: Str, location: Location, shown: Price, quote: Quote) -> Text {
+  line("{coffee_at(titles, location)} (price range): the {end} end differs from the feed")
+    + indented([
+      row(:page, "{shown}", "{location}"),
+      row(:feed, "{quote.price}", with_item(quote.location, quote.id)),
+    ])
+}
+
+fn with_item(location: Location, item_id: Str) -> Text {
+  if item_id.is_empty() { "{location}" } else { "{location} (item {item_id})" }
+}
+
 fn explain_gap(titles: Titles, comparison: Comparison, in_use: SourcesInUse) -> Text {
   missing = missing_sources(comparison, in_use).map(source => "the {source.label}")
   sources = if missing is [first, second, third] {
@@ -261,8 +300,8 @@ fn explain_disagreement(
   }
 
   rows = comparison.offers.sorted_by(offer => Int(offer.source)).map(offer => {
-    item = if offer.source == :feed and not item_id.is_empty() { " (item {item_id})" } else { "" }
-    row(offer.source, value_of(offer, field) else "not stated", "{offer.location}{item}")
+    id = if offer.source == :feed { item_id } else { "" }
+    row(offer.source, value_of(offer, field) else "not stated", with_item(offer.location, id))
   })
 
   line("{subject_of(titles, comparison)}: {field.name} differs, and {lone} stands alone")
@@ -273,7 +312,6 @@ fn explain_disagreement(
 fn subject_of(titles: Titles, comparison: Comparison) -> Text {
   on_page = comparison.offers.first_where(offer => offer.source != :feed)
     else panic("a feed item by itself is unmatched")
-  title = titles.get(on_page.location.file) else panic("the offer came from one of the pages")
 
   var known = Description {}
   for offer in comparison.offers {
@@ -282,7 +320,12 @@ fn subject_of(titles: Titles, comparison: Comparison) -> Text {
     known.terms.push_unique(offer.variant.terms)
   }
 
-  "{if title.is_empty() { on_page.location.file } else { title }} ({known.variant()})"
+  "{coffee_at(titles, on_page.location)} ({known.variant()})"
+}
+
+fn coffee_at(titles: Titles, location: Location) -> Text {
+  title = titles.get(location.file) else panic("the location is in one of the pages")
+  if title.is_empty() { location.file } else { title }
 }
 
 fn value_of(offer: Offer, field: Field) -> Text? {

@@ -1,6 +1,8 @@
 // These tests draw a coffee's variants, show them in one of many layouts, and compare the page with
 // a feed that has everything in stock.
-import ./page
+import ./description { range_in }
+import ./offer { Range }
+import ./page { ShownRange }
 import ./samples { offer_from }
 
 table Showing | price: Str | stock: Str {
@@ -183,4 +185,44 @@ test "a variant is missed only in the sources that are expected of its page" {
     "Kenya (1 kg, one-time): not found in {outside_feed}\n",
   ]
   expect report.passes(is_strict: false) and not report.passes(is_strict: true)
+}
+
+// The page prices 250 g at $18 and 1 kg at $55.
+fn page_with_ranges(name: Str, ranges: [Str]) -> Page {
+  var offers = ["250g $18", "1kg $55"].map(wording => offer_from(:page, wording))
+  for edit offer in offers { offer.location.file = name }
+
+  shown = ranges.map(text => ShownRange {
+    location: offers[0].location,
+    range: Range { ends: range_in(text) else panic("that's a range") },
+  })
+
+  Page { file: name, title: "", name: [name], slugs: [], offers, ranges: shown }
+}
+
+test "each range is compared with its own page's readable prices, after all the offers" {
+  items = [
+    ("peru", "1kg $55"),
+    ("kenya", "250g $18"),
+    ("kenya", "1kg"),
+    ("kenya", "3kg $150"),
+    ("peru", "250g $17"),
+  ].map(((name, wording)) => {
+    Item { id: "", title: "", name: [name], link: "", offer: offer_from(:feed, wording) }
+  })
+
+  report = Report(items, [
+    page_with_ranges("kenya", ["$18 - $55"]),
+    page_with_ranges("java", ["$18 - $55"]),
+    page_with_ranges("peru", ["$16 - $50", "$17 - $55", "$18 - $55"]),
+  ])
+  expect report.disagreements.map(finding => copy finding.lines()[0]) == [
+    "peru (250 g, one-time): price differs, and no source stands alone",
+    "kenya (price range): the high end differs from the feed",
+    "peru (price range): the low end differs from the feed",
+    "peru (price range): the high end differs from the feed",
+    "peru (price range): the low end differs from the feed",
+  ]
+  expect report.disagreements[1].ends_with("  page  $55.00  kenya:1:1\n  feed  $18.00  feed:1:1\n")
+  expect report.problems == ["java:1:1: this price range can't be compared with the feed\n"]
 }
