@@ -68,7 +68,7 @@ fn Layout.under_headings(self, take notice: Notice) -> Notice? {
     notice.lines.push_unique(heading)
   }
 
-  if notice.said.names_variant() or @prices.is_empty() { notice } else { none }
+  if notice.said.names_variant() or not @shows_prices() { notice } else { none }
 }
 
 fn is_short(text: Str) -> Bool { text.words().count() <= 6 and not text.ends_with(".") }

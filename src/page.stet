@@ -55,19 +55,23 @@ fn from_listings(file: Str, content: MainContent, listings: Listings) -> Page {
   claim result.accounts_for_all(content.html, :microdata, listings.claimed)
   claim result.accounts_for_all(content.html, :json_ld, listings.scripts.listings)
 
-  Listings { shown, claimed, scripts } = listings
+  Listings { shown, ranges, claimed, scripts } = listings
   var page = Page {
     file,
     title: content.title_text(),
     name: content.name,
     slugs: slugs_of(file, content.html),  // A panel may give another page's address.
+    ranges: ranges.filter_map(listing => ShownRange {
+      location: Location { file, position: listing.position_in(content.html) },
+      range: try listing.range,
+    }),
   }
 
   page.add(content.html, :page, shown)
   page.offers.append(implied_offers(page.offers))
   page.add(content.html, :microdata, claimed)
   page.add(content.html, :json_ld, scripts.listings)
-  if shown.all(listing => listing.description.prices.is_empty()) {
+  if ranges.is_empty() and shown.all(listing => listing.description.prices.is_empty()) {
     location = Location { file, position: content.html.nodes[content.title else root].position }
     page.problems.push(Problem { location, message: "no visible price was found" })
   }
@@ -103,10 +107,16 @@ spec fn is_placed(listing: Listing, html: Document, source: Source) -> Bool {
   listing.is_at_node_of(html) or (source == :json_ld and is_in_script(listing, html))
 }
 
-data Listings { shown: List<Listing>, claimed: List<Listing>, scripts: Linked }
+data Listings {
+  shown: List<Listing>,
+  ranges: List<Listing>,
+  claimed: List<Listing>,
+  scripts: Linked,
+}
 
 spec fn Listings.are_placed_in(self, html: Document) -> Bool {
   @shown.all(listing => is_placed(listing, html, :page))
+    and @ranges.all(listing => is_placed(listing, html, :page))
     and @claimed.all(listing => is_placed(listing, html, :microdata))
     and @scripts.listings.all(listing => is_placed(listing, html, :json_ld))
 }
@@ -115,14 +125,16 @@ fn listings_in(file: Str, content: MainContent) -> Listings {
   claim result.are_placed_in(content.html)
 
   // What each source says may help to identify the other's offers, but never changes their values.
-  claim have_same_values(result.shown, visible_listings(content))
+  claim have_same_values(result.shown, without_ranges(visible_listings(content)))
   claim have_same_values(result.claimed, annotated_listings(content))
   claim have_same_values(
     result.scripts.listings,
     read_linked(content, slugs_of(file, content.html)).listings,
   )
 
-  var shown = visible_listings(content), claimed = annotated_listings(content)
+  seen = visible_listings(content)
+  ranges = seen.filter(listing => listing.range is not none)
+  var shown = without_ranges(seen), claimed = annotated_listings(content)
   var scripts = read_linked(content, slugs_of(file, content.html))
   complete_pairs(content, edit shown, edit claimed)
   if scripts.listings.size == 1 and lone_offer(shown) is some(at) {
@@ -139,7 +151,11 @@ fn listings_in(file: Str, content: MainContent) -> Listings {
     doubt_discounts(edit scripts.listings)
   }
 
-  Listings { shown, claimed, scripts }
+  Listings { shown, ranges, claimed, scripts }
+}
+
+fn without_ranges(listings: [Listing]) -> List<Listing> {
+  listings.filter(listing => listing.range is none)
 }
 
 spec fn have_same_values(listings: [Listing], others: [Listing]) -> Bool {
@@ -155,7 +171,10 @@ spec fn have_same_values(listings: [Listing], others: [Listing]) -> Bool {
 
 spec fn Page.accounts_for_all(self, html: Document, source: Source, listings: [Listing]) -> Bool {
   every listing in listings {
-    @accounts_for(html, source, listing) or is_headline(listing, listings) or is_idle_badge(listing)
+    @accounts_for(html, source, listing)
+      or is_headline(listing, listings)
+      or is_idle_badge(listing)
+      or is_blank(listing)
   }
 }
 
@@ -177,6 +196,13 @@ spec fn is_idle_badge(listing: Listing) -> Bool {
   listing.may_be_hidden
     and listing.description.prices.is_empty()
     and is_anonymous(listing.description)
+}
+
+// What's left of a range's wording may have neither a price nor stock.
+spec fn is_blank(listing: Listing) -> Bool {
+  listing.is_beside_range
+    and listing.description.prices.is_empty()
+    and listing.description.availabilities.is_empty()
 }
 
 // A listing is a problem at its location, or else an offer there with all the values that it
@@ -282,7 +308,7 @@ fn complete_pair(edit shown: Description, edit claimed: Description, is_whole_pa
 
 // As with microdata, a sold-out size on a menu doesn't count beside a price.
 fn lone_offer(shown: [Listing]) -> Int? {
-  if shown.size == 1 { return 0 }
+  if shown is [only] and not only.is_beside_range { return 0 }
   if shown.count(listing => not listing.description.prices.is_empty()) > 1 { return none }
 
   shown.find_where(listing => not listing.description.prices.is_empty())
@@ -337,7 +363,11 @@ fn Page.add(edit self, html: Document, source: Source, listings: [Listing]) {
 
     // A badge gets this far since the microdata around it may have given it a size.
     is_idle = is_anonymous(said) and said.prices.is_empty() and listing.may_be_hidden
-    if not (is_repeat or is_idle) { @add_one(html, source, listing, listings) }
+
+    // So does a range's wording, since it may identify the microdata beside it.
+    says_nothing =
+      listing.is_beside_range and said.prices.is_empty() and said.availabilities.is_empty()
+    if not (is_repeat or is_idle or says_nothing) { @add_one(html, source, listing, listings) }
   }
 }
 

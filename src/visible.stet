@@ -1,12 +1,12 @@
 // Finds the offers that a page shows. Each price is described by the wording nearest to it: its own
 // line, its card, its row and column, the headings and labels that lead up to it, and the labels
 // that follow it.
-part details, notices, unpriced
+part details, notices, range_lines, unpriced
 
-import ./description { Description, Listing, describe, describe_title }
+import ./description { Description, Listing, describe, describe_title, range_in }
 import ./document { Document, Node, root }
 import ./lines { Line, can_add_to_cart, priced_labels, visible_lines }
-import ./offer { normalize_code }
+import ./offer { Ends, Range, normalize_code }
 import ./panels { MainContent }
 import ./rates { Rate, as_unit_prices, find_rates }
 import ./tables { Cell, cells_in_row, cells_of, is_cell, is_table }
@@ -24,6 +24,7 @@ type Wording {
   description: Description,
   is_selected: Bool?,
   unchosen: Description? = none,  // All that a choice says, if it isn't the selected one.
+  ends: Ends? = none,             // If its prices are a range.
 }
 
 fn Wording.said(self) -> read Description { @unchosen else @description }
@@ -34,6 +35,7 @@ type Layout {
   lines: List<Wording>,
   prices: List<Int>,
   tables: Map<Int, List<Cell>>,
+  has_range: Bool = false,  // It may not be among `prices`.
 }
   claim every line in @lines { @content.html.still_has(line.at) }
 
@@ -71,10 +73,16 @@ fn read_lines(content: MainContent, take visible: List<Line>) -> List<Listing> {
   var layout = Layout { content, lines, prices, tables: cells }
   layout.ignore_other_amounts()
   layout.ignore_details()
-  var listings = layout.all_listings()
+  ranges = layout.take_ranges()
+  var listings = layout.all_listings().map(listing => {
+    if ranges.any(range => range.at == listing.at) { without_range(listing) } else { listing }
+  })
+
   listings.append(layout.stray_badges(listings))
-  listings.sorted_by(listing => listing.at)
+  (listings + ranges).sorted_by(listing => listing.at)
 }
+
+fn Layout.shows_prices(self) -> Bool { @has_range or not @prices.is_empty() }
 
 // Takes out the amounts under a header such as "Per kg", unless they're all that their row has.
 fn Layout.ignore_other_amounts(edit self) {
@@ -109,7 +117,7 @@ fn Layout.listings(self) -> List<Listing> {
       var description = @describe_card(line, card)
       @describe_by_table(edit description, line.at)
       lead_in.describe(edit description, is_only_price: @prices.size == 1)
-      index += @describe_by_following(edit description, card, @lines[index..])
+      index += @describe_by_following(edit description, line, card, @lines[index..])
       @describe_by_rest(edit description, card)
       if @is_lone_bare_price(line) { description.add(Description { bags: @selected().bags }) }
       listings.push(Listing { at: line.at, description, named_card: @named_card(line) })
@@ -128,6 +136,8 @@ fn classify(content: MainContent, line: Line) -> Wording {
   var description = if is_title { describe_title(line.text) } else { describe(line.text) }
   if description.name == content.name { description.name = [] }
   if is_about_whole_coffee(description, content.name) { description.name = [] }
+  ends = if description.prices.is_empty() { none } else { range_in(line.text) }
+  if ends is not none and is_about_prices(description.name, content.name) { description.name = [] }
   role = role_of(content.html, line, description)
 
   // A page's price is for the chosen size and terms, but for any of the grinds on its menu.
@@ -151,6 +161,7 @@ fn classify(content: MainContent, line: Line) -> Wording {
     description,
     is_selected: line.is_selected,
     unchosen,
+    ends: if role is :price { ends } else { none },
   }
 }
 
@@ -406,6 +417,7 @@ fn Wording.as_afterthought(self) -> Description {
 fn Layout.describe_by_following(
   self,
   edit description: Description,
+  price: Wording,
   card: Int,
   following: [Wording],
 ) -> Int {
@@ -419,13 +431,14 @@ fn Layout.describe_by_following(
     and @content.html.contains(parent, next.at)
     and (next.role is :price or @owner_of(next) != parent)
 
+  needs_size = price.ends is none or @has_sizes_after_prices(card)
   var labels = Description {}, used = 0
   for line in following[..size] {
     said = line.description
     if line.role is :label and not @is_self_contained(line) {
       has_size = not (description.bags.is_empty() and labels.bags.is_empty())
       is_new_variant = not (said.grinds.is_empty() and said.terms.is_empty())
-        or (has_size and not said.bags.is_empty())
+        or ((has_size or not needs_size) and not said.bags.is_empty())
       if leads_to_price and is_new_variant { break }
 
       labels.add(line.as_afterthought())
