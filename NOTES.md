@@ -28,7 +28,7 @@
 - Radio buttons that have prices of their own are read as plain labels, whichever is chosen.
 - A page's only price has no one size if its own line gives none, and a title or a label gives another than the chosen one.
 - Wording that gives a variant's stock with no price is an offer, read as a price in its place would be, unless it describes a price. It may be a list item, a menu option, a card, a table's row or cell, or a paragraph that says little else. Its location is where the line with the stock wording begins. A page with no price or range at all is still listed under "Not compared".
-- A sold-out grind or subscription that has no size is for the sizes of the price, or the group of prices, before it. It isn't listed if the other sources leave it out.
+- A sold-out grind or subscription that has no size is for the sizes of the price, or the group of prices, before it. Beside a range with no size, it's for each size that the page names, or is listed under "Not compared" if there's none. It isn't listed if the other sources leave it out.
 - A bare "Sold out" in a table is for each column of prices that its cell spans. In a stock column of a row with no price, it's for them all.
 - A bare "Sold out" that makes no offer near it sold out is listed under "Not compared", unless it's in a part that's headed by another name. Nor is it if its element has "badge" in its class, and the page has an "Add to cart" button that isn't disabled, hidden or in a panel. That may be any element out to its own block, such as a paragraph, that has no other line. A button is also disabled by its fieldset, or by aria-disabled.
 - A size's stock with no price covers each of its priced grinds that states none. A size's price covers each of its unpriced grinds that isn't sold out.

@@ -843,3 +843,10 @@ test "an offer's url doesn't take the place of its product's code" {
   expect findings(["<p>250g $18<p>1kg $55</p>", script(json)]).last()
     == "json_ld: no size, one-time K1 kenya?variant=1"
 }
+
+test "a range isn't paired with an offer, but leaves its size to the microdata beside it" {
+  expect findings(["<p>$18 - $55<p>250g $18</p>", offer_at("18")])
+    == ["page: 250 g, one-time", "microdata: 250 g, one-time"]
+  expect findings(["<ul><li>250g $18 - $20{offer_at("18")}<li>1kg $55</ul>"])
+    == ["page: 1 kg, one-time", "microdata: 250 g, one-time"]
+}

@@ -3,7 +3,7 @@
 import ./description { range_in }
 import ./offer { Range }
 import ./page { ShownRange }
-import ./samples { offer_from }
+import ./samples { object, offer_from, product, script }
 
 table Showing | price: Str | stock: Str {
   absent      | ""         | ""
@@ -225,4 +225,144 @@ test "each range is compared with its own page's readable prices, after all the 
   ]
   expect report.disagreements[1].ends_with("  page  $55.00  kenya:1:1\n  feed  $18.00  feed:1:1\n")
   expect report.problems == ["java:1:1: this price range can't be compared with the feed\n"]
+}
+
+fn range_differs(end: Str) -> Text { "Kenya (price range): the {end} end differs from the feed" }
+
+// Returns the findings that fail the run, for a page whose JSON-LD has all that the feed does.
+fn failures_for(body: Str, wordings: [Str] = ["250g $18", "1kg $55"]) -> List<Text> {
+  offers = wordings.map(wording => {
+    price = offer_from(:feed, wording).price else panic("each has a price")
+    object("Offer", ["'name': '{wording.cut('$').0}'", "'price': {price.amount}"])
+  })
+
+  data_block = script(product("Kenya", ["'offers': [{offers.join(", ")}]"]))
+  headlines_for(data_block + body, wordings).filter_map(finding => {
+    if finding.contains("not found in") { return none }
+
+    if finding.starts_with("kenya.html") { finding.cut(' ').1 else finding } else { finding }
+  })
+}
+
+fn expect_failures(body: Str, wordings: [Str], expected: [Text]) {
+  expect (body, failures_for(body, wordings)[..]) == (body, expected)
+}
+
+const in_two_sizes: [Str] = ["250g $18 in stock", "1kg $55 in stock"]
+
+test "a range for the whole coffee takes no size from the page, and changes nothing else" {
+  rest = each(
+    "",
+    "<p>In stock</p>",
+    "<select><option>250g<option>1kg</select><p>In stock</p>",
+    "<select><option>250g<option selected>1kg</select><p>$55</p>",
+    "<label><input type=radio checked>250g</label><label><input type=radio>1kg</label>",
+    "<button>250g</button><button>1kg</button>",
+    "<p>Size: 250g</p>",
+    "<p>Size: 250g</p><p>$18</p>",
+    "<p>SKU: K250</p><p>250g $18</p>",
+    "<p>250g<p>$18<p>1kg<p>$55</p>",
+    "<p>$18<p>250g<p>$55<p>1kg</p>",
+    "<table><tr><th>Weight<td>250g</table>",
+    "<ul><li>250g $18<li>1kg $55</ul>",
+  )
+  frame = each("_", "<div>_</div>")
+  expect_failures(frame.replace("_", "<p>$18 – $55</p>{rest}"), in_two_sizes, [])
+  expect_failures(frame.replace("_", "<p>$18 – $50</p>{rest}"), in_two_sizes, [
+    range_differs("high"),
+  ])
+}
+
+test "a range that's right passes wherever it stands" {
+  body = each(
+    "<p>Size: 250g</p>_<ul><li>250g $18<li>1kg $55</ul>",
+    "<h3>250g</h3><p>$18</p><h3>1kg</h3><p>$55</p>_",
+    "<select><option>250g<option>1kg</select>_",
+    "<div>_<p>Weight: 250g</p></div><ul><li>250g $18<li>1kg $55</ul>",
+    "<div>_<p>Subscribe and save 10%</p></div>",
+    "<h2>One-time</h2>_<p>250g<p>$18<p>1kg<p>$55</p>",
+    "_<ul><li>250g $18<li>1kg $55</ul>_",
+  )
+  expect_failures(body.replace("_", "<p>$18 – $55</p>"), in_two_sizes, [])
+}
+
+test "a range in a sentence is the coffee's only if that's about its price" {
+  ours = each("Price range: _", "Kenya costs _ depending on size", "From _", "Sale price _")
+  expect failures_for("<p>{ours.replace("_", "$18 - $50")}") == [range_differs("high")]
+  expect failures_for("<p>250g $18<p>Shipping $5 - $10").is_empty()
+}
+
+test "a range is compared only with its own size and terms, in any layout" {
+  feed = [
+    "250g beans $18",
+    "250g filter $20",
+    "1kg beans $55",
+    "1kg filter $57",
+    "250g monthly beans $16",
+    "250g monthly filter $17",
+    "1kg monthly beans $50",
+    "1kg monthly filter $52",
+  ]
+  arrangement = each(Arrangement.all)
+  rows = [("250g", "", 18), ("250g", "monthly", 16), ("1kg", "", 55), ("1kg", "monthly", 50)].map(
+    ((size, terms, amount)) => Row { size, terms, amount, showing: :priced }
+  )
+  body = write_page(arrangement, rows)
+    .replace("$16", "$16 - $17")
+    .replace("$55", "$55 - $57")
+    .replace("$50", "$50 - $52")
+  expect_failures(body.replace("$18", "$18 - $20"), feed, [])
+  expect_failures(body.replace("$18", "$16 - $20"), feed, [range_differs("low")])
+  expect_failures(body.replace("$18", "$18 - $57"), feed, [range_differs("high")])
+}
+
+test "ranges with their sizes after them keep those sizes" {
+  feed = ["250g beans $18", "250g filter $20", "1kg $55"]
+  body = each("<p>$18 - $20<p>250g<p>$55<p>1kg", "<div><p>$18 - $20<p>250g</div><p>1kg $55")
+  expect_failures(body, feed, [])
+}
+
+test "a range's subscription wording stays with it" {
+  feed = ["250g $18", "1kg $55", "250g monthly $16", "1kg monthly $50"]
+  body = each(
+    "<div><h3>Subscribe</h3><p>$16 - $50</p></div><p>250g $18",
+    "<p>$18 - $55<h2>Subscribe</h2><p>$16 - $50",
+    "<p>$16 - $50</p><label><input type=radio checked>Subscribe</label>",
+  )
+  expect_failures(body, feed, [])
+}
+
+test "a range doesn't hide what's sold out" {
+  for body in [
+    "<p>$18 - $55<p>1kg Sold out",
+    "<div><p>$18 - $55</p><select><option>250g<option>1kg - Sold out</select></div>",
+  ] {
+    expect_failures(body, in_two_sizes, [differs("1 kg, one-time")])
+  }
+
+  feed = ["250g $18 in stock", "1kg beans $55 sold out", "1kg filter $57 in stock"]
+  for body in [
+    "<ul><li>250g $18<li>1kg $55 - $57 Sold out</ul>",
+    "<h3>250g</h3><p>$18<h3>1kg</h3><p>$55 - $57<p>Sold out",
+  ] {
+    expect_failures(body, feed, [differs("1 kg, filter, one-time")])
+  }
+
+  for body in ["<p>$18 - $55 Sold out", "<p>$18 - $55<p>Sold out", "<p>Sold out<p>$18 - $55"] {
+    expect_failures(body, in_two_sizes, ["this offer has no code, and no one bag size"])
+  }
+}
+
+test "a sold-out grind beside a range is for each size that the page names" {
+  feed = ["250g beans $18 in stock", "1kg beans $55 in stock", "1kg filter $55 in stock"]
+  body = "<p>$18 - $55</p><select><option>Whole bean<option>Filter - sold out</select>"
+  sizes = "<select><option>Choose<option>250g<option>1kg</select>"
+  expect_failures(body + sizes, feed, [differs("1 kg, filter, one-time")])
+  expect_failures(body + sizes, feed[..2], [])
+  expect_failures(body, feed, ["this offer has no code, and no one bag size"])
+}
+
+test "a unit price after a dash makes no range, and one after a range leaves it be" {
+  expect_failures("<p>250g $18 - $72 / 1 kg", in_two_sizes, [])
+  expect_failures("<p>250g $18 - $20 ($72 / 1 kg)", in_two_sizes, [range_differs("high")])
 }

@@ -213,7 +213,12 @@ fn Layout.unpriced_listings(self, notices: [Notice], priced: [Listing]) -> List<
     said = Description { ..listing.description, codes: notice.said.codes }
     is_implied = said.bags.is_empty()
     if is_implied or (said.lists_sizes() and said.is_label() and said.availabilities.size == 1) {
-      for bag in if is_implied { @implied_sizes(notice, said, priced) } else { said.bags } {
+      sizes = if is_implied { @implied_sizes(notice, said, priced) } else { copy said.bags }
+      if sizes.is_empty() and @has_range and said.availabilities == [:out_of_stock] {
+        listings.push(Listing { ..listing, description: said })
+      }
+
+      for bag in sizes {
         listings.push(Listing {
           ..listing,
           description: Description { ..said, bags: [bag] },
@@ -260,6 +265,7 @@ fn Layout.other_columns(self, notice: Notice) -> List<Description> {
 }
 
 // "Espresso, sold out" is for the price or the group of prices before it, or else the one after.
+// If that's a range with no size, it's for all that the page names.
 fn Layout.implied_sizes(self, notice: Notice, said: Description, priced: [Listing]) -> List<Bag> {
   is_clear = notice.said.names_variant() and said.variant().terms is not :unclear
   if not (is_clear and said.availabilities == [:out_of_stock]) { return [] }
@@ -267,9 +273,16 @@ fn Layout.implied_sizes(self, notice: Notice, said: Description, priced: [Listin
   html = @content.html
   line = @lines[notice.line]
   prices = html.those_in(@owner_of(line), @prices)
-  nearest = prices.last_where(at => at < line.at) else prices.first() else return []
+  nearest = prices.last_where(at => at < line.at) else prices.first() else return @sizes_in_range()
   group = html.apart_from(line.at, nearest)
-  priced
+  sizes = priced
     .filter(price => html.contains(group, price.at))
     .filter_map(price => price.description.variant().bag)
+  if sizes.is_empty() { @sizes_in_range() } else { sizes }
+}
+
+fn Layout.sizes_in_range(self) -> List<Bag> {
+  if not @has_range { return [] }
+
+  @lines.filter(line => line.role is not :prose).filter_map(line => line.said().variant().bag)
 }
