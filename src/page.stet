@@ -133,7 +133,7 @@ fn listings_in(file: Str, content: MainContent) -> Listings {
   )
 
   seen = visible_listings(content)
-  ranges = seen.filter(listing => listing.range is not none)
+  var ranges = seen.filter(listing => listing.range is not none)
   var shown = without_ranges(seen), claimed = annotated_listings(content)
   var scripts = read_linked(content, slugs_of(file, content.html))
   complete_pairs(content, edit shown, edit claimed)
@@ -149,6 +149,7 @@ fn listings_in(file: Str, content: MainContent) -> Listings {
     doubt_discounts(edit shown)
     doubt_discounts(edit claimed)
     doubt_discounts(edit scripts.listings)
+    doubt_lower_ranges(edit ranges)
   }
 
   Listings { shown, ranges, claimed, scripts }
@@ -348,6 +349,23 @@ fn undercuts(a: Description, b: Description) -> Bool {
     and are_identified
     and a.grinds == b.grinds
     and a.variant().is_compatible(b.variant())
+}
+
+// So may a second range that's lower at both ends.
+fn doubt_lower_ranges(edit listings: List<Listing>) {
+  plain =
+    listings.filter_map(listing => listing.range).filter(range => not range.may_be_another_products)
+  for edit listing in listings {
+    if listing.description.terms.is_empty() and edit listing.range is some(range) {
+      is_doubtful = plain.any(other => {
+        other.variant == range.variant
+          and range.ends.low.amount < other.ends.low.amount
+          and range.ends.high.amount < other.ends.high.amount
+      })
+
+      if is_doubtful { range.variant.terms = :unclear }
+    }
+  }
 }
 
 fn Page.add(edit self, html: Document, source: Source, listings: [Listing]) {

@@ -1,7 +1,7 @@
 // Erases the parts of a page that sell other products. The visible offers, the microdata and the
 // JSON-LD are read from what's left, so no reader can reach a panel, even by itemref or "@id".
 import unicode
-import ./description { describe, describe_title }
+import ./description { describe, describe_title, range_in }
 import ./document { Document, Node, root }
 import ./json_ld { is_json_ld }
 import ./lines { visible_lines }
@@ -580,14 +580,19 @@ fn MainContent.erase_linked_cards(edit self) {
   }
 }
 
-// A rate such as "$60 / 1 kg" after a card's price isn't a second one.
+// A rate such as "$60 / 1 kg" after a card's price isn't a second one, and a range counts as one.
 fn MainContent.has_several_prices(self, card: Int) -> Bool {
   if @price_count(card) <= 1 { return false }
 
   lines = visible_lines(@html, card)
   rates = find_rates(@html, lines)
-  rates.is_empty()
-    or describe(as_unit_prices(lines, rates).map(line => line.text).join(" ")).prices.size > 1
+  texts = as_unit_prices(lines, rates).map(line => line.text)
+  if texts.filter(text => not describe(text).prices.is_empty()) is [only]
+      and range_in(only) is not none {
+    return false
+  }
+
+  rates.is_empty() or describe(texts.join(" ")).prices.size > 1
 }
 
 // The link may be just a picture, and then the card's heading says what it sells.

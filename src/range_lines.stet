@@ -33,9 +33,9 @@ fn Layout.take_ranges(edit self) -> List<Listing> {
   for listing in as_prices {
     said = near.get(listing.at) else continue
     ranges.push(Listing { ..listing, range: @range_of(listing, said, as_prices) })
-    if not said.names_variant() and said.codes.is_empty() and listing.named_card is none {
-      headlines.add(listing.at)
-    }
+    is_in_place =
+      said.names_variant() or not said.codes.is_empty() or listing.named_card is not none
+    if not is_in_place { headlines.add(listing.at) }
   }
 
   @set_aside(headlines)
@@ -104,10 +104,12 @@ fn Layout.range_of(self, listing: Listing, near: Description, prices: [Listing])
   others = prices.filter(other => other.at != listing.at).map(other => other.description.variant())
   is_one_of_sizes = others.any(other => other.differs_in_size(variant))
     and not others.any(other => other.is_compatible(variant))
+  is_named = listing.named_card is not none or not line.description.is_label()
   Range {
     ends: line.ends else panic("only ranges were described"),
     variant,
     is_size_sure: is_one_of_sizes or not line.description.bags.is_empty(),
+    may_be_another_products: is_named and @prices[0] < (listing.named_card else listing.at),
   }
 }
 

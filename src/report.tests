@@ -366,3 +366,34 @@ test "a unit price after a dash makes no range, and one after a range leaves it 
   expect_failures("<p>250g $18 - $72 / 1 kg", in_two_sizes, [])
   expect_failures("<p>250g $18 - $20 ($72 / 1 kg)", in_two_sizes, [range_differs("high")])
 }
+
+const range_listed = "this price range can't be compared with the feed"
+
+test "a range in a panel or another coffee's card is left out" {
+  card = each(
+    "<div class=related><p>_</p></div>",
+    "<section><h2>You may also like</h2><p>_</p></section>",
+    "<div><a href=/peru>Peru</a><p>_</p></div>",
+    "<div><a href=/peru>Peru</a><p><del>$20 - $50</del> _</p><p>Sold out</p></div>",
+    "<div><a href=/peru><img src=peru.jpg></a><h3>Peru</h3><p>_</p></div>",
+  ).replace("_", "$15 - $40")
+  expect_failures("<p>$18 - $55</p>{card}", in_two_sizes, [])
+  expect_failures(card, in_two_sizes, ["no visible price was found"])
+}
+
+test "a later range under another name is listed if it differs" {
+  card = each("<div><h3>Peru</h3><p>$15 - $40</p></div>", "<p class=price>Peru $15 - $40</p>")
+  first = each("<p>$18 - $55</p>", "<p>250g $18</p>")
+  expect_failures(first + card, in_two_sizes, [range_listed])
+  expect_failures("<div><h2>Single origin</h2><p>$18 - $50</p></div>{first}", in_two_sizes, [
+    range_differs("high"),
+  ])
+}
+
+test "an unexplained lower range may be the subscribers'" {
+  feed = ["250g $18", "1kg $55", "250g monthly $16", "1kg monthly $50"]
+  body = "<p>We also sell subscriptions here.<p>$18 - $55<p>_"
+  expect_failures(body.replace("_", "$16 - $50"), feed, [])
+  expect_failures(body.replace("_", "$16 - $49"), feed, [range_listed])
+  expect_failures(body.replace("_", "$18 - $50"), feed, [range_differs("high")])
+}
