@@ -2,8 +2,8 @@
 """Runs the built program, $PROGRAM, on a made-up shop, and expects just the mistakes planted in it.
 
 Each coffee has 18 variants, one of several layouts, a table of facts and a panel or a card for
-another coffee. It has microdata, JSON-LD or both. Some sold-out variants have no visible price. An
-argument sets the number of coffees.
+another coffee. It has microdata, JSON-LD or both. Some sold-out variants have no visible price. Most
+have a price range, and some of those are stale. An argument sets the number of coffees.
 """
 import itertools
 import json
@@ -89,8 +89,18 @@ def feed_item(name, v, item_id):
       <g:availability>{"in_stock" if v.is_in_stock else "out_of_stock"}</g:availability></item>"""
 
 
+def price_range(name, variants, rng):
+    """Returns a range of the one-time prices, and a finding for each end that it gets wrong."""
+    by_price = sorted((v for v in variants if v.terms == ONE_TIME), key=lambda v: v.cents)
+    ends = {"low": by_price[0], "high": by_price[-1]}
+    stale = [end for end in ends if rng.random() < 0.2]
+    low, high = (amount(v._replace(cents=v.cents + (end in stale))) for end, v in ends.items())
+    findings = [f"{name} (price range): the {end} end differs from the feed" for end in stale]
+    return f"<p>${low} &ndash; ${high}</p>", findings
+
+
 def write_coffee(number, rng):
-    """Writes a page, and returns its feed items and the finding that its one mistake should cause."""
+    """Writes a page, and returns its feed items and the findings that its mistakes should cause."""
     name = f"Espresso Lot {number}"
     variants = [
         Variant(*traits, f"C{number}-{index}", rng.randrange(900, 9000), rng.random() < 0.8)
@@ -120,19 +130,21 @@ def write_coffee(number, rng):
         rng.choice(PANELS).format(decoys),
     ]
     rng.shuffle(parts)
-    page = f"<main itemscope itemtype=https://schema.org/Product><h1>{name}</h1>{''.join(parts)}</main>"
+    headline, stale = price_range(name, sources["feed"], rng) if number % 5 else ("", [])
+    page = f"<main itemscope itemtype=https://schema.org/Product><h1>{name}</h1>{headline}{''.join(parts)}</main>"
     Path(f"pages/{number}.html").write_text(head + page)
 
     items = [feed_item(name, v, rng.choice([v.code, f"unrelated-{v.code}"])) for v in sources["feed"]]
     subject = f"{name} ({right.size}, {right.grind}, {right.terms})"
-    return items, f"{subject}: {field} differs, and the {culprit} stands alone"
+    return items, [f"{subject}: {field} differs, and the {culprit} stands alone", *stale]
 
 
 def main():
     count = int(sys.argv[1]) if len(sys.argv) > 1 else 500
     rng = random.Random(1)
     Path("pages").mkdir()
-    items, expected = zip(*(write_coffee(number, rng) for number in range(count)))
+    items, mistakes = zip(*(write_coffee(number, rng) for number in range(count)))
+    expected = list(itertools.chain(*mistakes))
     body = "\n".join(itertools.chain(*items))
     Path("feed.xml").write_text(f"<rss xmlns:g='http://base.google.com/ns/1.0'><channel>{body}</channel></rss>")
 
@@ -140,7 +152,7 @@ def main():
     assert run.returncode == 1, run.stderr
     _heading, _rule, *findings, summary = [line for line in run.stdout.splitlines() if line[:1].strip()]
     assert sorted(findings) == sorted(expected), sorted(set(findings) ^ set(expected))[:10]
-    assert summary.endswith(f"({18 * count:,} matched, 0 unmatched), {count:,} disagreements"), summary
+    assert summary.endswith(f"({18 * count:,} matched, 0 unmatched), {len(expected):,} disagreements"), summary
 
 
 main()
