@@ -33,12 +33,25 @@ fn from_document(file: Str, take html: Document) -> Page {
     }
   }
 
+  // Nor does any range.
+  claim every shown in result.ranges {
+    any at, node in (old html).nodes {
+      node.position == shown.location.position and not is_in_panel(old html, at)
+    }
+  }
+
   addresses = slugs_of(file, html)
   from_content(file, without_panels(html, addresses))
 }
 
 fn from_content(file: Str, content: MainContent) -> Page {
   claim every offer in result.offers { is_from(offer, content.html) }
+  claim every shown in result.ranges { is_range_from(shown, content.html) }
+
+  // No range that's found is dropped or changed.
+  claim every listing in listings_in(file, content).ranges {
+    result.has_range(content.html, listing)
+  }
 
   // No price that's found is dropped or changed.
   claim result.accounts_for_all(content.html, :page, listings_in(file, content).shown)
@@ -51,6 +64,8 @@ fn from_content(file: Str, content: MainContent) -> Page {
 fn from_listings(file: Str, content: MainContent, listings: Listings) -> Page {
   proved require listings.are_placed_in(content.html)
   claim every offer in result.offers { is_from(offer, content.html) }
+  claim every shown in result.ranges { is_range_from(shown, content.html) }
+  claim every listing in listings.ranges { result.has_range(content.html, listing) }
   claim result.accounts_for_all(content.html, :page, listings.shown)
   claim result.accounts_for_all(content.html, :microdata, listings.claimed)
   claim result.accounts_for_all(content.html, :json_ld, listings.scripts.listings)
@@ -98,6 +113,18 @@ spec fn is_from(offer: Offer, html: Document) -> Bool {
   any at, node in html.nodes { is_written_at(offer, node) and html.still_has(at) }
 }
 
+spec fn is_range_from(shown: ShownRange, html: Document) -> Bool {
+  any at, node in html.nodes {
+    node.position == shown.location.position and html.still_has(at)
+  }
+}
+
+spec fn Page.has_range(self, html: Document, listing: Listing) -> Bool {
+  range = listing.range else return true
+  node = html.nodes.get(listing.at) else return false
+  @ranges.any(shown => shown.range == range and shown.location.position == node.position)
+}
+
 spec fn is_written_at(offer: Offer, node: Node) -> Bool {
   position = offer.location.position
   node.position == position or (offer.source == :json_ld and is_place_in(node, position))
@@ -126,6 +153,11 @@ fn listings_in(file: Str, content: MainContent) -> Listings {
 
   // What each source says may help to identify the other's offers, but never changes their values.
   claim have_same_values(result.shown, without_ranges(visible_listings(content)))
+  claim have_same_values(
+    result.ranges,
+    visible_listings(content).filter(listing => listing.range is not none),
+  )
+
   claim have_same_values(result.claimed, annotated_listings(content))
   claim have_same_values(
     result.scripts.listings,
@@ -165,6 +197,7 @@ spec fn have_same_values(listings: [Listing], others: [Listing]) -> Bool {
     listing.at == other.at
       and listing.brace == other.brace
       and listing.unreadable == other.unreadable
+      and listing.range?.ends == other.range?.ends
       and listing.description.prices == other.description.prices
       and listing.description.availabilities == other.description.availabilities
   }
@@ -353,6 +386,8 @@ fn undercuts(a: Description, b: Description) -> Bool {
 
 // So may a second range that's lower at both ends.
 fn doubt_lower_ranges(edit listings: List<Listing>) {
+  claim have_same_values(listings, old listings)
+
   plain =
     listings.filter_map(listing => listing.range).filter(range => not range.may_be_another_products)
   for edit listing in listings {

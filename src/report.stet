@@ -5,7 +5,7 @@ import ./audit { Audit, Outcome, Reason, audit }
 import ./comparison { Comparison, Field, has_difference }
 import ./description { Description }
 import ./feed { Item }
-import ./offer { Location, Offer, Price, Problem, Source }
+import ./offer { Location, Offer, Price, Problem, Source, are_different_prices }
 import ./page { Page }
 import ./ranges { Quote, RangeCheck, check_ranges }
 
@@ -37,8 +37,15 @@ pub fn Report.new(items: [Item], pages: [Page]) -> Report {
     result.problems.has(explain_problem(problem))
   }
 
+  // So does each end of a range that differs, and each range that can't be compared.
+  claim every check in check_ranges(items, audit(items, pages).outcomes, pages) {
+    result.tells_of_range(check)
+  }
+
   // Any of those but a missing source fails the run, and nothing else does.
-  claim result.passes(is_strict: false) == is_all_well(audit(items, pages), items, pages)
+  claim result.passes(is_strict: false)
+    == (is_all_well(audit(items, pages), items, pages)
+      and check_ranges(items, audit(items, pages).outcomes, pages).all(check => is_right(check)))
 
   // A strict run also needs each feed item to have been compared with every expected source.
   claim result.passes(is_strict: true)
@@ -156,6 +163,27 @@ spec fn Report.tells_of(self, comparison: Comparison, item_id: Str) -> Bool {
     }
 }
 
+spec fn Report.tells_of_range(self, check: RangeCheck) -> Bool {
+  found = check.extremes else return @problems.has(explain_uncompared(check.location))
+  @tells_of_end("low", check.location, check.ends.low, found.cheapest)
+    and @tells_of_end("high", check.location, check.ends.high, found.dearest)
+}
+
+spec fn Report.tells_of_end(
+  self,
+  end: Str,
+  location: Location,
+  shown: Price,
+  quote: Quote,
+) -> Bool {
+  not are_different_prices(shown, quote.price)
+    or @disagreements.has(explain_end(@titles, end, location, shown, quote))
+}
+
+spec fn is_right(check: RangeCheck) -> Bool {
+  check.extremes is some(found) and found.are_ends(check.ends)
+}
+
 spec fn problems_in(found: Audit, items: [Item], pages: [Page]) -> [Problem] {
   items.flat_map(item => item.problems) + pages.flat_map(page => page.problems) + found.undecided
 }
@@ -240,6 +268,14 @@ fn Report.add(edit self, comparison: Comparison, item_id: Str) {
 }
 
 fn Report.add_ranges(edit self, checks: [RangeCheck]) {
+  claim every check in checks { @tells_of_range(check) }
+  claim every entry in old @disagreements { @disagreements.has(entry) }
+  claim every entry in old @problems { @problems.has(entry) }
+  claim (@disagreements.is_empty() and @problems.is_empty())
+    == ((old @disagreements).is_empty()
+      and (old @problems).is_empty()
+      and checks.all(check => is_right(check)))
+
   for check in checks {
     found = check.extremes else {
       @problems.push(explain_uncompared(check.location))
