@@ -55,7 +55,7 @@
 - A range is compared with its page's matched items that have its terms, and any size, grind and interval that it has. It's also right if it agrees with those of every grind and interval. The same goes for every size, if its own line gives none, and the page's other prices aren't all for other sizes.
 - A range whose terms are in doubt passes if it agrees with the one-time items, the subscriptions or both together, and is otherwise listed under "Not compared". They're in doubt as a price's are, or if it states none and is below another range on a page that sells subscriptions.
 - A card with a range is a panel just as one with a price is. A range under another name that follows the page's first price is listed under "Not compared" if it differs.
-- A range that has no size, grind, terms or code beside it leaves the page to be read as if it weren't there. Any other keeps its wording from the prices around it, and the stock beside it is read as stock with no price.
+- A range that has no size, grind, terms or code beside it leaves the page to be read as if it weren't there, but that a bare "In stock" or a badge that's passed over makes no offer. Any other keeps its wording from the prices around it, and the stock beside it is read as stock with no price.
 - An item's currency differs from another's as it does between prices, so one that states none differs from none. Ranges come last under "Not compared".
 
 ### JSON-LD

@@ -68,7 +68,14 @@ fn Layout.under_headings(self, take notice: Notice) -> Notice? {
     notice.lines.push_unique(heading)
   }
 
-  if notice.said.names_variant() or not @shows_prices() { notice } else { none }
+  is_alone = @prices.is_empty() and (not @has_range or @is_surely_sold_out(@lines[notice.line]))
+  if notice.said.names_variant() or is_alone { notice } else { none }
+}
+
+// A range has no stock of its own, so such a line beside one would otherwise be lost.
+fn Layout.is_surely_sold_out(self, line: Wording) -> Bool {
+  line.said().availabilities.has(:out_of_stock)
+    and not (@is_marked_as_badge(line) and can_add_to_cart(@content.html))
 }
 
 fn is_short(text: Str) -> Bool { text.words().count() <= 6 and not text.ends_with(".") }

@@ -353,6 +353,15 @@ test "a range doesn't hide what's sold out" {
   }
 }
 
+test "a page with just a range is sold out as one with no price is, unless it's by an idle badge" {
+  menu = "<select><option>250g<option>1kg - Sold out</select>"
+  feed = ["250g $18 in stock", "1kg $55 sold out"]
+  notice = each("<p>Sold out</p>", "<p>Sold out until May</p>", "<p class=badge>Sold out</p>")
+  expect_failures("<p>$18 - $55</p>{notice}{menu}", feed, [differs("250 g, one-time")])
+  expect_failures("<p>$18 - $55</p>{notice}", feed, ["this offer has no code, and no one bag size"])
+  expect_failures("<p>$18 - $55<p class=badge>Sold out</p><button>Add to cart</button>", feed, [])
+}
+
 test "a sold-out grind beside a range is for each size that the page names" {
   feed = ["250g beans $18 in stock", "1kg beans $55 in stock", "1kg filter $55 in stock"]
   body = "<p>$18 - $55</p><select><option>Whole bean<option>Filter - sold out</select>"

@@ -53,7 +53,7 @@ fn Layout.stray_badges(self, listings: [Listing]) -> List<Listing> {
   sold_out = listings.filter(listing => listing.description.availabilities.has(:out_of_stock))
   badges = @lines.filter(line => {
     line.description == Description { availabilities: [:out_of_stock] }
-      and @shows_prices()
+      and (@has_range or not @prices.is_empty())
       and not sold_out.any(listing => @content.html.contains(@owner_of(line), listing.at))
       and @content.html.nodes[line.block].name != "th"
       and not @is_about_another(@branch_of(line))

@@ -82,8 +82,6 @@ fn read_lines(content: MainContent, take visible: List<Line>) -> List<Listing> {
   (listings + ranges).sorted_by(listing => listing.at)
 }
 
-fn Layout.shows_prices(self) -> Bool { @has_range or not @prices.is_empty() }
-
 // Takes out the amounts under a header such as "Per kg", unless they're all that their row has.
 fn Layout.ignore_other_amounts(edit self) {
   html = @content.html
