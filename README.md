@@ -44,6 +44,18 @@ Many pages price only their chosen size, so a variant under "Not in every source
 
 Pages need no special markup, but have to be saved HTML, in English. Scripts and style sheets aren't run, so JSON-LD that a script adds isn't seen. NOTES.md has the rules for reading and matching.
 
+## Price ranges
+
+A visible line such as "$18.00 – $55.00" is a range if those are its only two prices, the lower first, in one currency, with just a hyphen or a dash between them. Its low end is compared with the cheapest of the feed items that are matched with its page, and its high end with the dearest, in stock or not. Of equal prices, the first in the feed is named. Each end that differs is a disagreement, after all the others:
+
+    Kenya Nyeri (price range): the high end differs from the feed
+      page  $50.00     kenya.html:2:4
+      feed  55.00 USD  feed.xml:3:1 (item K1)
+
+A range is one-time unless the page says otherwise, and is compared only with items of its own terms. One such as "250g $18 – $20" is compared only with that size. It's listed under "Not compared" if no such item has a readable price, or their currencies differ. So is one that doesn't agree and may be a subscription's or another coffee's.
+
+A range is no variant's offer. It matches no feed item and doesn't count as finding one in the page, even with `--strict`, though a page that has one isn't said to have no visible price. Ranges in microdata and JSON-LD aren't compared.
+
 ## What can be misread
 
 - Only a detail with "roast", "body", "acidity", "strength", "intensity", "sweetness", "brewing" or "best for" in its name is known to give no grind. Under another name, as in "Finish | Medium", or in a price's own line or table row, "Medium" or "Filter" is still taken for the grind. The feed's other grinds are then listed as not found in the page. A weight or an interval near a price is taken for its size or terms, unless it's plainly a recipe's or a roasting schedule's. And of several values on plain lines, with no list around them, only the first is known to be the detail's.
@@ -56,6 +68,11 @@ Pages need no special markup, but have to be saved HTML, in English. Scripts and
 - An element with the class "hidden" is skipped unless it also has block, flex, grid, inline or inline-block after sm:, md:, lg: or xl:. So "hidden md:table-cell" is skipped, and "md:hidden" is read. The text in a dialog without "open" is skipped, though its microdata is read. In microdata, eligibleQuantity and a price outside any Offer aren't read. A page's only Product is taken for its coffee's, whatever its name, if it has no visible text.
 - A "Sold out" badge that a style sheet hides is passed over only if "badge" is in its class, and a button says "Add to cart", not "Add to basket". It still makes an offer sold out if it's placed where a real one would. And a real badge that's for no one variant is missed while such a button works.
 - Stock with no price is missed in a long sentence, or if only a style such as graying out shows it. A plain paragraph such as "Monthly: sold out" beside a price that states no terms is taken to describe that price.
+
+In a range:
+- "$18 – 55" and "18 – 55 €" are one price, and "$18 to $55" is two. A range in a sentence with other words, such as "Freshly roasted, $18 – $55", is missed unless a price there would be read. One in a block that begins with a link to another page, such as "All coffees", is taken for another coffee's, as a price is.
+- A range for the whole coffee may take a size from a label before it, or from its card. If it's stale, it's then set against that size's items. It's set against them even if it's right, should the page's other prices all be for other sizes.
+- "Pre-order" beside a range with no size isn't compared.
 
 In JSON-LD:
 - "@context" and "@value" aren't interpreted, so "schema:Product" is missed. So is a product that's only somewhere else, such as in a Review, and an Offer that names its product but isn't among that product's offers. Objects that share an id aren't merged. Entities such as `&amp;` stay as they're written.
@@ -75,7 +92,7 @@ The proofs cover runs that finish. They begin where wording has been read as siz
 - A drop-down menu with nothing selected has its first option chosen that isn't disabled. That the price then takes that option's size is only tested.
 
 **Panels**
-- No visible, microdata or JSON-LD offer comes from inside an element that's marked as a panel, and all of its text and attributes are erased before offers are read.
+- No range, and no visible, microdata or JSON-LD offer, comes from inside an element that's marked as a panel, and all of its text and attributes are erased before offers are read.
 - No text, microdata offer or script of JSON-LD is read that lies wholly between an h2 to h6 that announces a panel and the next heading of its rank or above, even in that next heading's block. This holds as far as the end of the element that the panel's heading is in, or the next part that has an h1. Which marks and words count, and any more of a panel than that, is only tested.
 
 **Matching**
@@ -88,10 +105,15 @@ The proofs cover runs that finish. They begin where wording has been read as siz
 - Offers that are compared disagree exactly when they state different amounts, currencies or availability. Two currency codes always differ, and a sign such as "$" agrees only with the codes that are listed for it.
 - A source is named exactly when it stands alone: at least two others state that price or availability, all that do agree, and one of its offers differs from all of theirs.
 
+**Ranges**
+- Every range that's found on a page is compared with items that are matched with that page, or is listed under "Not compared". It's compared if it has items with readable prices in one currency, unless its terms or its coffee are in doubt.
+- A one-time range is never compared with a subscription's price, nor the other way round, and one whose size isn't in doubt never with another size.
+- An end is said to differ only from the cheapest or the dearest item of the range's own size, grind and terms, and from the first in the feed of equal ones. A range that agrees with those two passes. Any other passes only if it agrees with the cheapest and dearest under a wider reading. Which wider readings count, beyond the rule above, is only tested.
+
 **Reporting**
-- Every price that's found on a page, in its microdata or in the coffee's JSON-LD becomes an offer with that price and stock, or is listed under "Not compared". The exception is one with no size or code that repeats another's price and stock, where "In stock" repeats one that states none. A feed item whose price or availability can't be read is listed too.
+- Every price that's found on a page outside a range, in its microdata or in the coffee's JSON-LD becomes an offer with that price and stock, or is listed under "Not compared". The exception is one with no size or code that repeats another's price and stock, where "In stock" repeats one that states none. A feed item whose price or availability can't be read is listed too.
 - No report is made of a feed with no items.
-- Every disagreement, unmatched item, entry for "Not compared" and variant that an expected source leaves out is printed.
+- Every disagreement, including each end of a range, and every unmatched item, entry for "Not compared" and variant that an expected source leaves out is printed.
 - Unless the run stops with 2, the exit code is 1 if there's one of the first three, and 0 if there's none. With `--strict`, it's 0 exactly when there's none and every feed item was compared with an offer from its page and one from each expected source. The page's offer may give just its stock, and no price.
 
 ## What's only tested
@@ -102,7 +124,8 @@ The proofs cover runs that finish. They begin where wording has been read as siz
 - That a variant which JSON-LD gives twice is compared in both places, and that offers with only codes aren't set against another variant's.
 - That a sold-out variant is reported with or without a price, and makes no other look sold out. The tests draw sizes and subscriptions in nine layouts. That a "Sold out" for no one variant fails the run, unless it's a badge on a page with a working "Add to cart".
 - Which text is hidden, which amounts are unit prices, how thousands are separated, and that "1/3 lb" and "250/500g" give no one size.
+- Finding ranges, what each is for, and that one makes no offer and hides no "Sold out". The tests put a range for the whole coffee before thirteen layouts, and ranges for each size and terms in nine. The order of their disagreements.
 - That a price is read the same for every grind and roast.
 - Which offer an item gets when several cover it, against a plain model, and that prices which it, or another of a page's sources, can't choose between are listed.
 - Reading a code, a link or a name, by which an item finds its page.
-- The Python, finding the files, and each entry's wording and locations. test/large_shop.py plants 500 mistakes among 9,000 variants, and expects the report to have exactly those.
+- The Python, finding the files, and each entry's wording and locations. test/large_shop.py plants 500 mistakes among 9,000 variants, and more in 400 ranges, and expects the report to have exactly those.
