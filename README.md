@@ -72,6 +72,7 @@ A range is no variant's offer. It matches no feed item and doesn't count as find
 In a range:
 - "$18 – 55" and "18 – 55 €" are one price, and "$18 to $55" is two. A range in a sentence with other words, such as "Freshly roasted, $18 – $55", is missed unless a price there would be read. One in a block that begins with a link to another page, such as "All coffees", is taken for another coffee's, as a price is.
 - A range for the whole coffee may take a size from a label before it, or from its card. If it's stale, it's then set against that size's items. It's set against them even if it's right, should the page's other prices all be for other sizes.
+- In a plain run of lines such as "$18 – $55", "250g", "$18", "1kg", which ends with a size that has no price or stock, each size is taken for that of the range or price before it.
 - "Pre-order" beside a range with no size isn't compared.
 
 In JSON-LD:
