@@ -1,0 +1,78 @@
+# Reviews
+
+## 2027-01-08, at c3c33f8
+
+I ran the built program on about 230 made-up pages: right and stale ranges, subscription wording, panels, stock, currencies, repeated pages and offers, cut files, and most of the gaps that README.md names. Folders reached through links and a piped feed work. Nothing panicked on 18,000 random pages. A page with 500 variants, 5,000 reviews or 5,000 nested elements takes under 2 s.
+
+Unless a case says otherwise, the feed has K250 "Kenya Nyeri 250g" at 18.00 USD and K1 "Kenya Nyeri 1kg" at 55.00 USD, both in stock and linked to /products/kenya. The page kenya.html is this, and then the case's HTML:
+
+    <script type="application/ld+json">{"@type": "Product", "name": "Kenya Nyeri", "offers": [
+      {"@type": "Offer", "sku": "K250", "price": 18, "priceCurrency": "USD"},
+      {"@type": "Offer", "sku": "K1", "price": 55, "priceCurrency": "USD"}]}</script>
+    <h1>Kenya Nyeri</h1>
+
+SIZES stands for `<ul><li>250g $18.00</li><li>1kg $55.00</li></ul>`.
+
+### Bugs, worst first
+
+1. **A one-time price is compared with a subscription's if its line goes on "or subscribe".**
+   - Input: `<p>250g $18 — or subscribe and save 10%</p>`, or `<p>250g: buy now $18, or subscribe for $16.20</p>`. Take K1 out of both sources, and give the feed S250 "Kenya Nyeri 250g monthly" at 16.20 USD.
+   - Right: $18 is the one-time price and agrees, or it's listed as in doubt. SPEC.md says that the two kinds are never compared.
+   - Got: "(250 g, subscription every month): price differs, and the feed stands alone", with the page's $18 and the JSON-LD's K250 set against S250. K250 is unmatched.
+   - It also hides mistakes. With the usual feed, `<p>250g $18</p><p>1kg $50 — or subscribe and save 10%</p>` exits 0, and the right range `<p>$18 – $55 — or subscribe and save 10%</p>` fails the run.
+2. **A wrong price vanishes if another in its line says "now".**
+   - Input: `<p>250g whole bean $19, ground now $18</p><p>1kg $55</p>`, with K250 titled "Kenya Nyeri 250g whole bean".
+   - Right: $19 differs from 18.00 USD, or the line is listed as having several prices (NOTES.md, rule 10).
+   - Got: an empty report and exit 0, even with `--strict`.
+3. **"Sold out" on an input button is missed.**
+   - Input: `<form>250g $18 <input type="submit" value="Add to cart"></form><form>1kg $55 <input type="submit" value="Sold out" disabled></form>`
+   - Right: the 1 kg's availability differs (rule 7), as it does with `<button disabled>Sold out</button>`.
+   - Got: an empty report and exit 0, even with `--strict`.
+4. **Another coffee's linked card is taken for this coffee's if it's on sale.**
+   - Input: `<p>250g $18</p><div><a href="/products/peru">Peru</a><p>1kg <del>$45</del> $40</p></div>`
+   - Right: the card is left out, as it is without the `<del>`. NOTES.md makes such a card a panel (rule 3), and says that struck-out text is no offer.
+   - Got: "Kenya Nyeri (1 kg, one-time): price differs, and the page stands alone", for Peru's $40. If Peru costs $55, it satisfies `--strict` for K1.
+5. **A currency code before the sign is ignored.**
+   - Input: `<p>250g CAD $18</p><p>1kg CAD $55</p>`
+   - Right: both differ from the feed's USD, as "$18.00 CAD" does.
+   - Got: an empty report and exit 0, even with `--strict`. So does the stale range `<p>USD $18 – USD $50</p>` before SIZES (rule 13).
+6. **A link to the page's own reviews hides the range or price after it.**
+   - Input: `<div><a href="/products/kenya#reviews">12 reviews</a><p>$18 – $50</p></div>` and SIZES.
+   - Right: the high end differs (rule 13), as it does with `href="#reviews"`. README.md's exception is for a link to another page.
+   - Got: an empty report and exit 0, even with `--strict`.
+7. **One bag size is compared with another.** SPEC.md rules that out, and both of these pages are right.
+   - SIZES and `<p>250g (2 bags) $34</p>` gives "price differs, and the page stands alone", with $34 set against one bag's $18. "Two 250g bags" is also read as one bag, on a page or in a feed title.
+   - `<p>250–1000g: $18 – $55</p>` gives "the low end differs", with $18 set against K1's 55.00 USD (rule 14).
+8. **A range of shipping costs is reported as the coffee's.**
+   - Input: SIZES, and `<h2>Shipping</h2><p>$5 – $10</p>` or `<table><tr><th>Shipping</th><td>$5 – $10</td></tr></table>`.
+   - Right: no disagreement. NOTES.md says that "Shipping $5 – $10" isn't the coffee's, and that a later range under another name is only listed.
+   - Got: two disagreements, "Kenya Nyeri (price range): the low end differs from the feed", and the high end.
+9. **Microdata that's repeated exactly leaves every item unmatched.**
+   - Input: no JSON-LD, SIZES, and two identical microdata Products named "Kenya Nyeri". Each has two Offers with just a sku, a price and a currency: K250 at 18 USD, and K1 at 55 USD.
+   - Right: both items match and agree. An item that plainly fits is matched (rule 4), and a source may give a variant twice.
+   - Got: both are unmatched, with "it could be any of these", and exit 1.
+
+### Known gaps that could hurt, for the owner to decide
+
+Each of these follows from README.md or NOTES.md.
+
+**A mistake passes with an empty report, even with `--strict`:**
+- A stale range before SIZES, if it's written "$18 – $50 excl. VAT" or "$18 – 50", or its block begins with a link to the roaster. "incl. VAT" is checked. The ticket asks that every range be compared or listed.
+- A wrong price in JSON-LD, on a page with right microdata, if the script follows a bare "You may also like" heading. The same goes for one named "Kenya Nyeri | Hilltop", if another script has a "Kenya Nyeri" with no offers, as a reviews widget adds.
+- Peru's "1kg $55" under an unknown heading, such as "Try these next", counts as finding K1 in the page.
+- A "Sold out" badge for no one variant beside a working "Add to cart", or a size whose option is only disabled.
+
+**A mistake leaves the exit code 0 without `--strict`:**
+- A line "Subscribe and save 10%" between the h1 and the prices makes them all subscriptions, so "1kg $50" isn't compared. "Monthly: sold out" after a price does the same to that price.
+- "1kg $50" in "hidden md:table-cell", "d-none d-md-block" or a closed dialog, or under "Pairs well with" or a linked "Meet the farmer".
+- A wrong price in JSON-LD whose offer has only a code that no other source has, or a subscription's code. A stale AggregateOffer range isn't mentioned at all.
+- "We are very sorry, but the 1kg bag has sold out for this season."
+- A code outranks both the link and the name. So a Peru item with the id 101 is compared with Kenya's "SKU: 101", and not with the different price on Peru's page.
+
+**A right page is said to disagree:**
+- "$16.20 – $55", where only the subscription costs $16.20. This is the open question in NOTES.md.
+- "Regular price $20 – $60" above "Sale price $18 – $55", "From 250g: $18 – $55", and the two layouts in which README.md says that a range takes a nearby size.
+- "$72 / 1 kg" in its own paragraph, a shipping table's row "Up to 1kg | $5", "$1 250" and "1 250 g".
+- Another coffee's unlinked card, for a size that the page doesn't price, under a `<div>` that says "More coffees". The same goes for a bare h2 "You may also like", if an introduction comes before cards that have h2s.
+- A theme's hidden "Sold out" badge in the price's own block, and "Flavoring: None In stock".
+- A JSON-LD offer named "250g" with a subscription's code is compared with the one-time price. A lone one with K1's code is compared with the page's only price, for 250 g. SPEC.md rules out both.
