@@ -85,37 +85,44 @@ In JSON-LD:
 
 ## What's proved
 
-The proofs cover runs that finish. They begin where wording has been read as sizes, terms, prices and stock, and that reading is only tested.
+These rules are proved for runs that finish, and for offers and ranges as they were read. Finding them, and deciding each one's size, grind, terms, price and stock, is only tested. So a price that's missed is in none of these rules, and a one-time price that's misread as a subscription's is compared as one. REVIEWS.md has cases of both.
 
 **What's compared**
-- A subscription price is never compared with a one-time price, nor one grind or interval with another.
-- Two offers that both state a bag size are compared only if it's the same: exactly so in one system of units, and never more than 1.1% apart across them, as with 12 oz and 340 g. Within 0.9%, they're always the same size. One that names several sizes is never compared with a size that isn't among them.
-- A drop-down menu with nothing selected has its first option chosen that isn't disabled. That the price then takes that option's size is only tested.
+- A subscription price is never compared with a one-time price, nor one grind or interval with another. An offer that names no grind or interval may be compared with any, and "ground" with any grind but whole bean.
+- Two offers that both state a bag size are compared only if it's the same. In one system of units, that's exact. Across them, as with 12 oz and 340 g, sizes within 0.9% are the same, and those over 1.1% apart aren't. An offer that names several sizes is never compared with a size that isn't among them.
+- In a drop-down menu with nothing selected, the first option that isn't disabled counts as chosen.
 
-**Panels**
-- No range, and no visible, microdata or JSON-LD offer, comes from inside an element that's marked as a panel, and all of its text and attributes are erased before offers are read.
-- No text, microdata offer or script of JSON-LD is read that lies wholly between an h2 to h6 that announces a panel and the next heading of its rank or above, even in that next heading's block. This holds as far as the end of the element that the panel's heading is in, or the next part that has an h1. Which marks and words count, and any more of a panel than that, is only tested.
+**Panels of related products**
+- No offer or range comes from inside an element that's marked as a panel.
+- Nor does any that lies wholly between an h2 to h6 that announces a panel and the next heading of that rank or above. This is proved only up to the end of the element directly around the panel's heading, or up to a part that has an h1.
+- Which marks and words make a panel is only tested, and so is leaving out other coffees' cards.
 
 **Matching**
-- Each item in the feed gets exactly one outcome. It's either unmatched, or the only feed item in a comparison with offers from one page. No other page is likelier by code, then link, then name.
-- An item is matched with each source that has a fitting offer, provided that one page is the likeliest, that no two of its offers are rivals for the item, and that the item's code isn't just another size's there. An offer fits by its size, unless it has another grind and another item's code, or else by a code that's used for one size. Two offers are rivals if both could be the item's variant but they aren't the same one, as with a price for any grind and one for the item's.
-- Every offer that a page states is in some comparison, if only by itself. Where the feed is silent, the offer that begins a comparison is still compared with each other source's offer for its size, grind and terms, unless there are rivals.
-- An offer in JSON-LD is compared with each other source that has its variant, or else it or that source's offer is listed under "Not compared", or the feed item is unmatched. The exception is one with the price and stock of another for that variant that is compared. A source has its variant if it gives the same size, grind and terms and one of the two has no code, or if they share a code that's for just one variant and nothing in their wording conflicts. Telling which codes are for several variants is only tested.
+- Each feed item is either unmatched or matched once, with offers from one page and with no other item. No other page is likelier by code, then link, then name.
+- An item is matched with each source that has a fitting offer, unless pages tie for it, its code is only another size's there, or it has rivals. An offer fits by its size, unless it has another grind and another item's code. If either has no size, it fits by a shared code that's used for just one size.
+- Rivals are two offers that could each be the item's variant, but aren't known to be the same one. A price for any grind and one for the item's grind are rivals. So are two copies of a visible or microdata offer that has a code and no size.
+- Each offer that a page states is compared, or else its variant is listed under "Not in every source". That leaves out offers that are only implied, as by a sold-out grind with no size.
+- A variant that the feed leaves out is still compared among the page's sources that give its size, grind and terms, unless there are rivals.
+- An offer in JSON-LD is compared with each other source that has its variant, unless it repeats the price and stock of one that is. Failing that, one of the two offers is listed under "Not compared", or the feed item is unmatched.
+- For that rule, a source has the variant if it gives the same size, grind and terms, and one of the two offers has no code. It also does if they share a code that's for just one variant, and their wording doesn't conflict. Telling which codes are for several variants is only tested.
 
 **Comparing**
-- Offers that are compared disagree exactly when they state different amounts, currencies or availability. Two currency codes always differ, and a sign such as "$" agrees only with the codes that are listed for it.
+- Offers that are compared disagree exactly when they state different amounts, currencies or availability. Two different currency codes never agree, and a sign such as "$" agrees only with the codes that are listed for it. A price with no currency agrees with any currency.
 - A source is named exactly when it stands alone: at least two others state that price or availability, all that do agree, and one of its offers differs from all of theirs.
 
 **Ranges**
-- Every range that's found on a page is compared with items that are matched with that page, or is listed under "Not compared". It's compared if it has items with readable prices in one currency, unless its terms or its coffee are in doubt.
-- A one-time range is never compared with a subscription's price, nor the other way round, and one whose size isn't in doubt never with another size.
-- An end is said to differ only from the cheapest or the dearest item of the range's own size, grind and terms, and from the first in the feed of equal ones. A range that agrees with those two passes. Any other passes only if it agrees with the cheapest and dearest under a wider reading. Which wider readings count, beyond the rule above, is only tested.
+- Every range that's found is compared with feed items that are matched with its page, or is listed under "Not compared". It's compared if it has items with readable prices in one currency, unless its terms or its coffee are in doubt.
+- A one-time range is never compared with a subscription's price, nor the other way round. One whose terms are in doubt may be compared with both.
+- A range that's surely for one size, as "250g $18 – $20" is, is never compared with another size. Deciding that it's sure is only tested, and a heading such as "1kg" isn't enough by itself.
+- A range passes if it agrees with the cheapest and the dearest item of its own size, grind and terms, and an end is said to differ only from those. That the first in the feed is named, of equal prices, is only tested.
+- Any other range passes only by agreeing with the cheapest and dearest under another reading, such as all the sizes. Which readings count is only tested.
 
 **Reporting**
-- Every price that's found on a page outside a range, in its microdata or in the coffee's JSON-LD becomes an offer with that price and stock, or is listed under "Not compared". The exception is one with no size or code that repeats another's price and stock, where "In stock" repeats one that states none. A feed item whose price or availability can't be read is listed too.
-- No report is made of a feed with no items.
-- Every disagreement, including each end of a range, and every unmatched item, entry for "Not compared" and variant that an expected source leaves out is printed.
-- Unless the run stops with 2, the exit code is 1 if there's one of the first three, and 0 if there's none. With `--strict`, it's 0 exactly when there's none and every feed item was compared with an offer from its page and one from each expected source. The page's offer may give just its stock, and no price.
+- Every price that's found, other than a range, becomes an offer with that price and stock, or is listed under "Not compared". The exception is one with no size or code that repeats another's price and stock. There "In stock" counts as repeating an offer that states none.
+- A feed item whose price or availability can't be read is listed under "Not compared". No report is made of a feed with no items.
+- The report has an entry for every disagreement, including each end of a range, every unmatched item, everything for "Not compared", and every variant that an expected source leaves out. What an entry says is only tested.
+- Unless the run stops with 2, the exit code is 1 if there's a disagreement, an unmatched item or anything under "Not compared", and otherwise 0.
+- With `--strict`, it's also 1 unless every feed item was compared with an offer from its page and one from each expected source. The page's offer may give just its stock, and no price. A source in which no offer was found may not be expected, so `--strict` doesn't show that all of a page's JSON-LD or microdata was read.
 
 ## What's only tested
 
