@@ -850,3 +850,69 @@ test "a range isn't paired with an offer, but leaves its size to the microdata b
   expect findings(["<ul><li>250g $18 - $20{offer_at("18")}<li>1kg $55</ul>"])
     == ["page: 1 kg, one-time", "microdata: 250 g, one-time"]
 }
+
+// Returns the offers, the ranges and the problems.
+fn with_ranges(body: Str) -> List<Text> {
+  ranges = read("kenya.html", "<main><h1>Kenya</h1>{body}</main>").ranges
+  on_page(body) + ranges.map(shown => "{shown.range}")
+}
+
+test "another way to buy, offered after a price or a range, changes nothing that's read" {
+  alternative = each(
+    " — or subscribe and save 10%",
+    " (OR: Subscribe & save $2)",
+    " per bag, or subscribe monthly",
+    ", or 10% off every 2 weeks",
+    "</b> <i>or</i> <b>subscription",
+    " or buy once",
+  )
+  price = each("$18", "18,00 €", "was $20 now $18", "$18 – $20")
+  for layout in [
+    "<p>250g _</p><p>1kg $55</p>",
+    "<p>250g one-time _</p>",
+    "<p>250g weekly _</p>",
+    "<h2>Subscription</h2><ul><li>250g _<li>1kg $50</ul>",
+    "<div><h3>250g</h3><p>_</p><p>Sold out</p></div><div><h3>1kg</h3><p>$55</p></div>",
+    "<table><tr><th><th>Once<th>Monthly<tr><td>250g<td>_<td>$16</table>",
+    "<p>_</p><select><option>250g<option>1kg</select>",
+    "<select><option>250g _<option>1kg $55</select>",
+  ] {
+    (plain, body) = (layout.replace("_", price), layout.replace("_", price + alternative))
+    expect (body, with_ranges(body)) == (body, with_ranges(plain))
+  }
+}
+
+test "a second price in such wording is never dropped, nor drops the first" {
+  first = each("$18", "buy now $18", "Regular price $20 Sale price $18", "$18 – $20")
+  second = each(", or subscribe for $16", " each or subscribe now $16", " or $16 monthly")
+  expect with_ranges("<p>250g {first}{second}")
+    == ["one line has several prices, and it's unclear which is which"]
+}
+
+test "any other 'or' leaves a price its terms" {
+  for (body, found) in [
+    ("<p>250g $16 weekly or monthly", "250 g, subscription: $16.00"),
+    ("<p>250g $16 every 2 or 4 weeks", "250 g, subscription: $16.00"),
+    ("<p>250g $16, filter or espresso, monthly", "250 g, subscription every month: $16.00"),
+    ("<p>250g: or subscribe for $16", "250 g, subscription: $16.00"),
+    ("<p>250g was $18, or subscribe for $16", "250 g, subscription: $16.00"),
+    ("<h2>Pay $5 shipping, or subscribe</h2><p>250g $16", "250 g, subscription: $16.00"),
+    ("<p>250g, buy once or subscribe: $16", "{unclear}"),
+  ] {
+    expect (body, on_page(body)) == (body, [found])
+  }
+}
+
+test "such wording still shows that its line is an offer, and that there are subscriptions" {
+  expect on_page("<h2>250g</h2><ul><li>$18 or subscribe and get a mug</ul>")
+    == ["250 g, one-time: $18.00"]
+  expect on_page("<p>250g $18 or 10% off monthly<p>250g $16")
+    == ["250 g, one-time: $18.00", unclear]
+  expect on_page("<label><input type=checkbox>250g $18 or subscribe</label><select><option>Weekly")
+    == ["250 g, one-time: $18.00"]
+}
+
+test "such wording doesn't make another coffee's card this one's" {
+  card = "<div><a href=/peru>Peru</a><p>1kg now $40, or subscribe for $36</div>"
+  expect on_page("<p>250g $18</p>{card}") == ["250 g, one-time: $18.00"]
+}
