@@ -12,6 +12,7 @@ pub data Description {
   bags: List<Bag> = [],
   grinds: List<Grind> = [],
   terms: List<Terms> = [],
+  other_terms: List<Terms> = [],  // Those offered in a price's place, as by "$18 or subscribe".
   codes: List<Text> = [],
   prices: List<Price> = [],
   availabilities: List<Availability> = [],
@@ -47,6 +48,9 @@ pub fn describe_title(text: Str) -> Description { read(text, is_title: true) }
 
 pub fn range_in(text: Str) -> Ends? { read_range(split_codes(text).1) }
 
+// Unlike `describe`, this lets a sale price replace those of every way to buy.
+pub fn prices_in(text: Str) -> List<Price> { prices_among(terms_in(split_codes(text).1)) }
+
 // Reads a named detail, such as Grind: Espresso. Others, such as Roast: Espresso, say nothing.
 pub fn describe_detail(name: Str, value: Str) -> Description {
   match name.lower_ascii()[..] {
@@ -69,32 +73,61 @@ fn read(text: Str, is_title: Bool) -> Description {
   (codes, wording) = split_codes(text)
   terms = terms_in(wording)
   counts = terms.filter_map(term => if term is :pack(count, _) { count } else { none })
-  var found = Description { codes }, sale_prices = List<Price>()
+  alternative = find_alternative(terms) else terms.size
+  var found = Description { codes, prices: prices_among(terms[..alternative]) }
+  add_new(edit found.prices, prices_among(terms[alternative..]))
   for at, term in terms {
     match term {
       :bag(bag) if bag.count == 1 and not counts.is_empty() =>
         add_new(edit found.bags, counts.map(count => Bag { ..bag, count }))
       :bag(bag) => found.bags.push_unique(bag)
       :pack(_, words) => if not terms.any(other => other is :bag(_)) { found.name.extend(words) }
-      :price(price) => found.prices.push_unique(price)
-      :sale_price(price) => sale_prices.push_unique(price)
       :grind(grind) => found.grinds.push_unique(grind)
       :method(grind, _) if not (is_title and at == 0) and names_grind(terms, at) => {
         found.grinds.push_unique(grind)
       }
-      :one_time => found.terms.push_unique(:one_time)
-      :subscription => found.terms.push_unique(:subscription(none))
-      :interval(interval) => found.terms.push_unique(:subscription(interval))
+      :one_time => found.add_terms(:one_time, is_other: at > alternative)
+      :subscription | :subscribe => found.add_terms(:subscription(none), is_other: at > alternative)
+      :interval(interval) => found.add_terms(:subscription(interval), is_other: at > alternative)
       :availability(availability) => found.availabilities.push_unique(availability)
       :word("available") if is_whole_phrase(terms, at) =>
         found.availabilities.push_unique(:in_stock)
       :method(_, word) | :word(word) => found.name.push(word)
-      :filler(_) | :pause => {}
+      :price(_) | :sale_price(_) | :filler(_) | :pause => {}
     }
   }
 
-  if not sale_prices.is_empty() { found.prices = sale_prices }
   found
+}
+
+fn Description.add_terms(edit self, terms: Terms, is_other: Bool) {
+  if is_other { @other_terms.push_unique(terms) } else { @terms.push_unique(terms) }
+}
+
+// Finds where another way to buy begins after a price: at "or subscribe", or at an "or" that comes
+// straight after the price.
+fn find_alternative(terms: [Term]) -> Int? {
+  price = try terms.find_where(term => term is :price(_) | :sale_price(_))
+  for at in price + 1..terms.size {
+    if terms[at] is not :filler("or") { continue }
+
+    before = terms[..at].last_where(term => term is not :pause)
+    after = terms[at + 1..].first_where(term => term is not :pause)
+    if before is some(:price(_) | :sale_price(_)) or after is some(:subscribe) { return at }
+  }
+
+  none
+}
+
+// A sale price replaces the regular ones.
+fn prices_among(terms: [Term]) -> List<Price> {
+  var regular = List<Price>(), on_sale = List<Price>()
+  for term in terms {
+    if term is :price(price) { regular.push_unique(price) }
+    if term is :sale_price(price) { on_sale.push_unique(price) }
+  }
+
+  if on_sale.is_empty() { regular } else { on_sale }
 }
 
 // Returns the code of each "SKU: KEN-250", and the rest of the text.
@@ -138,6 +171,12 @@ pub fn Description.is_label(self) -> Bool { @name.all(word => is_number(word)) }
 
 pub fn Description.names_variant(self) -> Bool {
   not (@bags.is_empty() and @grinds.is_empty() and @terms.is_empty())
+}
+
+pub fn Description.all_terms(self) -> List<Terms> {
+  var all = copy @terms
+  add_new(edit all, @other_terms)
+  all
 }
 
 pub fn Description.is_just_terms(self) -> Bool { self == Description { terms: @terms } }

@@ -176,7 +176,7 @@ fn listings_in(file: Str, content: MainContent) -> Listings {
 
   mark_rival_cards(edit shown)
   sells_subscriptions = content.html.text_in(root).lower_ascii().contains("subscri")
-    or shown.any(listing => listing.description.variant().terms != :one_time)
+    or shown.any(listing => listing.description.all_terms().any(terms => terms != :one_time))
   if sells_subscriptions {
     doubt_discounts(edit shown)
     doubt_discounts(edit claimed)

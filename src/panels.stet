@@ -1,7 +1,7 @@
 // Erases the parts of a page that sell other products. The visible offers, the microdata and the
 // JSON-LD are read from what's left, so no reader can reach a panel, even by itemref or "@id".
 import unicode
-import ./description { describe, describe_title, range_in }
+import ./description { describe, describe_title, prices_in, range_in }
 import ./document { Document, Node, root }
 import ./json_ld { is_json_ld }
 import ./lines { visible_lines }
@@ -301,7 +301,7 @@ spec fn MainContent.is_around_parent(self, outer: Int, inner: Int) -> Bool {
   0 <= outer <= node.parent and @html.nodes[node.parent].end <= @html.nodes[outer].end
 }
 
-fn MainContent.price_count(self, at: Int) -> Int { describe(@html.spaced_text_in(at)).prices.size }
+fn MainContent.price_count(self, at: Int) -> Int { prices_in(@html.spaced_text_in(at)).size }
 
 fn MainContent.has_offer(self, at: Int) -> Bool { states_offer(@html.spaced_text_in(at)) }
 
@@ -592,7 +592,7 @@ fn MainContent.has_several_prices(self, card: Int) -> Bool {
     return false
   }
 
-  rates.is_empty() or describe(texts.join(" ")).prices.size > 1
+  rates.is_empty() or prices_in(texts.join(" ")).size > 1
 }
 
 // The link may be just a picture, and then the card's heading says what it sells.

@@ -138,6 +138,9 @@ fn classify(content: MainContent, line: Line) -> Wording {
   if ends is not none and is_about_prices(description.name, content.name) { description.name = [] }
   role = role_of(content.html, line, description)
 
+  // An amount that's no offer, as in "Pay $5 shipping, or subscribe", has no terms to keep apart.
+  if role is not :price { description.terms = description.all_terms() }
+
   // A page's price is for the chosen size and terms, but for any of the grinds on its menu.
   var unchosen: Description? = none
   if role is not :price and line.is_selected == false {
@@ -170,7 +173,7 @@ fn without_idle_menus(html: Document, take lines: List<Line>) -> List<Line> {
 
   has_other_choice = lines.any(line => {
     line.is_selected is not none
-      and not describe(line.text).terms.is_empty()
+      and not describe(line.text).all_terms().is_empty()
       and not is_interval_option(html, line)
   })
 
@@ -239,7 +242,8 @@ fn role_of(html: Document, line: Line, said: Description) -> Role {
     is_offer = said.is_label()
       or not (said.bags.is_empty() and said.codes.is_empty())
       or block.name is "td" | "dd" | "option"
-      or (block.name is "li" | "label" and not (said.grinds.is_empty() and said.terms.is_empty()))
+      or (block.name is "li" | "label"
+        and not (said.grinds.is_empty() and said.all_terms().is_empty()))
       or elements.any(at => html.nodes[at].is_marked(["price"]))
     if is_offer { return :price }
   }

@@ -14,6 +14,7 @@ pub type Term =
   | method(Grind, Text)  // A word such as "espresso", which may also be part of a coffee's name.
   | one_time
   | subscription
+  | subscribe  // That very word, which may also invite a shopper to something else.
   | interval(Interval)
   | availability(Availability)
   | filler(Text)
@@ -450,8 +451,9 @@ fn meaning_of(phrase: Str) -> Term? {
     "coarse" => :method(:coarse, phrase)
     "one time" | "onetime" | "one off" | "once" | "single purchase" | "no subscription"
       | "without subscription" | "without a subscription" | "non subscribers" => :one_time
-    "subscription" | "subscriptions" | "subscribe" | "subscriber" | "subscribers" | "recurring"
-      | "autoship" | "auto ship" | "auto delivery" | "repeat delivery" | "subscribed" | "bimonthly"
+    "subscribe" => :subscribe
+    "subscription" | "subscriptions" | "subscriber" | "subscribers" | "recurring" | "autoship"
+      | "auto ship" | "auto delivery" | "repeat delivery" | "subscribed" | "bimonthly"
       | "bi monthly" | "semi monthly" | "twice monthly" | "twice a month" => :subscription
     "weekly" | "once a week" => :interval(:days(7))
     "fortnightly" | "biweekly" | "bi weekly" => :interval(:days(14))
