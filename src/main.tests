@@ -935,3 +935,36 @@ test "a line with a second price after 'or subscribe' is listed" with scenarios 
     """
   expect check(two_sizes(), html) == CommandResult { exit_code: 1, stdout }
 }
+
+test "'Sold out' counts in a form that asks for an email address" with scenarios {
+  xml = feed_of([
+    feed_item("K250", "Kenya Nyeri 250g", "18.00"),
+    feed_item("K500", "Kenya Nyeri 500g", "32.00"),
+    feed_item("K1", "Kenya Nyeri 1kg", "55.00"),
+  ])
+  email = "<input type=email>"
+  html = with_script(
+    [
+      "<div><p>250g $18.00</p><form>{email}<button>Subscribe</button></form></div>",
+      "<div><p>500g $32.00</p><form><label>Gift recipient {email}</label><button disabled>Sold out</button></form></div>",
+      "<div><p>1kg $55.00</p><form><p>Sold out</p>{email}<button>Notify me</button></form></div>",
+    ],
+    [linked_offer(small, "18"), linked_offer("'name': '500g'", "32"), linked_offer(large, "55")],
+  )
+  stdout = """
+    Disagreements
+    -------------
+    Kenya Nyeri (500 g, one-time): availability differs, and the page stands alone
+      page     out of stock  site/kenya.html:3:9
+      JSON-LD  in stock      site/kenya.html:7:1
+      feed     in stock      feed.xml:3:1 (item K500)
+    Kenya Nyeri (1 kg, one-time): availability differs, and the page stands alone
+      page     out of stock  site/kenya.html:4:9
+      JSON-LD  in stock      site/kenya.html:8:1
+      feed     in stock      feed.xml:4:1 (item K1)
+
+    1 page, 3 feed items (3 matched, 0 unmatched), 2 disagreements
+
+    """
+  expect check(xml, html) == CommandResult { exit_code: 1, stdout }
+}
