@@ -916,3 +916,53 @@ test "such wording doesn't make another coffee's card this one's" {
   card = "<div><a href=/peru>Peru</a><p>1kg now $40, or subscribe for $36</div>"
   expect on_page("<p>250g $18</p>{card}") == ["250 g, one-time: $18.00"]
 }
+
+// Each has a place for a form's contents.
+const form_layouts: [Str] = [
+  "<div><p>250g $18</p></div><div><p>1kg $55</p><form>_</form></div>",
+  "<p>250g $18</p><p>1kg $55</p><form>_</form>",
+  "<form>_</form><ul><li>250g $18<li>1kg $55</ul>",
+  "<ul><li>250g $18<li>1kg $55</ul><form>_</form>",
+  "<p>250g $18</p><div><h3>1kg</h3><form>_</form></div>",
+  "<table><tr><td>250g<td>$18<td><tr><td>1kg<td>$55<td><form>_</form></table>",
+  "<p>$55</p><select><option>1kg<option>250g</select><form>_</form>",
+]
+
+test "an email field, and a call to subscribe beside it, change nothing about a form's stock" {
+  stock = each(
+    "<p>Sold out</p>",
+    "<b>OUT OF</b> <b>STOCK</b>",
+    "<button disabled>Sold out</button>",
+    "<p>Sorry, this coffee is currently unavailable</p>",
+    "<p>Sold out - notify me when back in stock</p>",
+    "<p>Espresso: sold out</p>",
+    "<h4>Monthly</h4><p>Sold out</p>",
+    "<h4>Subscribe & save</h4><p>Sold out</p>",
+    "<h4>Peru</h4><p>Sold out</p>",
+  )
+  form = each(
+    "_<input type=email><button>Notify me</button>",
+    "_<input type=email><button>Subscribe</button>",
+    "<h5>Subscribe for news</h5><label>Gift recipient <input type=email></label>_",
+    "_<p>Get our weekly email, and hear when the coffee is back in stock.</p><input type=email>",
+  )
+  for layout in form_layouts {
+    body = layout.replace("_", form.replace("_", stock))
+    expect (body, on_page(body)) == (body, on_page(layout.replace("_", stock)))
+  }
+}
+
+test "a form with an email field says nothing unless it shows that something is sold out" {
+  contents = each(
+    "<button>Subscribe</button>",
+    "<h3>Monthly</h3><p>In stock</p>",
+    "<button>Notify me when back in stock</button>",
+    "<h3>Monthly</h3><p>Email me when it's in stock</p>",
+    "<h3>Monthly</h3><p>Almost sold out</p>",
+    "<h3>Monthly</h3><p hidden>Sold out</p>",
+  )
+  for layout in form_layouts {
+    body = layout.replace("_", "{contents}<input type=email>")
+    expect (body, on_page(body)) == (body, on_page(layout.replace("_", "")))
+  }
+}
