@@ -37,6 +37,7 @@
 - Wording from "or subscribe" on, or from an "or" straight after a price, gives no terms to an earlier price or range in its line. Punctuation, a percentage and a unit price are passed over. Its size, grind and stock still count. If it has a different price, the line has several, even if one says "now" or "sale". The same goes for a name or a title in the other sources.
 - A price is one-time unless something says otherwise. It isn't compared if that's in doubt: a bare "Subscribe" follows it, or it's an unexplained lower price on a page that sells subscriptions.
 - Hidden and struck-out text, menus, unit prices (per kg, lb, oz or 100 g) and amounts after "was", "from", "above" or "save" aren't offers. That includes "Subscribe & save $16", which could be a discount. Nor is a column headed "Was", "You save" or "Per kg", in a row that has another price.
+- A form with an email field and no digit is skipped, unless it shows that something is out of stock by more than "when back in stock". Then that line is read, with the form's headings and labels, though not one with "subscribe" and no "save".
 - The class "hidden" doesn't hide an element that also has block, flex, grid, inline or inline-block after sm:, md:, lg: or xl:. Text in a dialog without "open" is hidden.
 - An amount followed by "/ 1 kg" or "/ 1 lb" is a unit price too if it follows another size's price in its line, or in the nearest list item or cell around it. That price may have its size from any visible wording, such as its row or a heading.
 - A visible code is "SKU: X" or a data-sku attribute. One that stands above several prices is given to none of them.

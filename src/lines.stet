@@ -19,7 +19,7 @@ pub fn visible_lines(html: Document, element: Int = root) -> List<Line> {
   }
 
   choices = find_choices(html)
-  var lines = List<Line>(), continues = false, at = element
+  var lines = List<Line>(), sign_ups = List<Int>(), continues = false, at = element
   while at < html.nodes[element].end {
     node = html.nodes[at]
     if html.is_erased(at) or is_hidden(node) or is_struck_out(node) or is_site_furniture(html, at) {
@@ -42,9 +42,13 @@ pub fn visible_lines(html: Document, element: Int = root) -> List<Line> {
       continues = true
     }
 
+    if is_sign_up(html, at) { sign_ups.push(at) }
+
     at += 1
   }
 
+  idle = Set.of(sign_ups.flat_map(form => idle_lines(html, form, lines)))
+  lines.retain(line => not idle.has(line.at))
   lines
 }
 
@@ -131,12 +135,37 @@ fn is_site_furniture(html: Document, at: Int) -> Bool {
       is_site_wide(html, at)
         and not html.nodes[at..html.nodes[at].end].any(node => node.name == "h1")
     }
-    "form" => {
-      html.nodes[at..html.nodes[at].end].any(node => node.attribute("type") == "email")
-        and not html.text_in(at).bytes.any(byte => byte.is_digit())
-    }
+    "form" => is_sign_up(html, at) and not says_sold_out(html.spaced_text_in(at))
     else => false
   }
+}
+
+// Whether an element is a form that asks for an email address, and has no size or price in it.
+fn is_sign_up(html: Document, at: Int) -> Bool {
+  html.nodes[at].name == "form"
+    and html.nodes[at..html.nodes[at].end].any(node => node.attribute("type") == "email")
+    and not html.text_in(at).bytes.any(byte => byte.is_digit())
+}
+
+// "Notify me when back in stock" only hints at that, and a theme may show it for any bag.
+fn says_sold_out(text: Str) -> Bool {
+  describe(text.lower_ascii().replace("when", "")).availabilities.has(:out_of_stock)
+}
+
+// Returns the node of each line in such a form that neither says "Sold out" nor could say what is.
+fn idle_lines(html: Document, form: Int, lines: [Line]) -> List<Int> {
+  first = lines.partition_point(line => line.at < form)
+  inside = lines[first..lines.partition_point(line => line.at < html.nodes[form].end)]
+  others = inside.filter(line => not says_sold_out(line.text))
+  is_sold_out = others.size < inside.size
+  others.filter(line => not (is_sold_out and may_name_offer(html, line))).map(line => line.at)
+}
+
+// Beside an email field, "Subscribe" is to a mailing list unless it's to save money.
+fn may_name_offer(html: Document, line: Line) -> Bool {
+  terms = terms_in(line.text)
+  (html.nodes[line.block].heading_level() is not none or describe(line.text).is_label())
+    and (terms.has(:filler("save")) or not terms.has(:subscribe))
 }
 
 // A card's header may hold its terms, so a header has to be at the very top to be the site's.
