@@ -968,3 +968,45 @@ test "'Sold out' counts in a form that asks for an email address" with scenarios
     """
   expect check(xml, html) == CommandResult { exit_code: 1, stdout }
 }
+
+test "a bag that isn't back yet is out of stock" with scenarios {
+  xml = feed_of([
+    feed_item("K250", "Kenya Nyeri 250g", "18.00"),
+    feed_item("K500", "Kenya Nyeri 500g", "32.00"),
+    feed_item("K1", "Kenya Nyeri 1kg", "55.00"),
+    feed_item("K2", "Kenya Nyeri 2kg", "99.00", "out_of_stock"),
+    feed_item("K3", "Kenya Nyeri 3kg", "140.00", "out_of_stock"),
+  ])
+  html = with_script(
+    [
+      "<p>250g $18.00 Back in stock, 12 left</p>",
+      "<p>500g $32.00 In stock: 0</p>",
+      "<p>1kg $55.00 Back in stock 15 Feb</p>",
+      "<p>2kg $99.00 Back in stock on 2027-02-15</p>",
+      "<p>3kg $140.00 Back in stock mid-February</p>",
+    ],
+    [
+      linked_offer(small, "18"),
+      linked_offer("'name': '500g'", "32"),
+      linked_offer(large, "55"),
+      linked_offer("'name': '2kg'", "99", "OutOfStock"),
+      linked_offer("'name': '3kg'", "140", "OutOfStock"),
+    ],
+  )
+  stdout = """
+    Disagreements
+    -------------
+    Kenya Nyeri (500 g, one-time): availability differs, and the page stands alone
+      page     out of stock  site/kenya.html:3:4
+      JSON-LD  in stock      site/kenya.html:9:1
+      feed     in stock      feed.xml:3:1 (item K500)
+    Kenya Nyeri (1 kg, one-time): availability differs, and the page stands alone
+      page     out of stock  site/kenya.html:4:4
+      JSON-LD  in stock      site/kenya.html:10:1
+      feed     in stock      feed.xml:4:1 (item K1)
+
+    1 page, 5 feed items (5 matched, 0 unmatched), 2 disagreements
+
+    """
+  expect check(xml, html) == CommandResult { exit_code: 1, stdout }
+}
