@@ -285,3 +285,86 @@ test "any other line isn't a range" {
   )
   expect range_in(text) is none
 }
+
+// The wording is read just as "Sold out" would be, and takes nothing from a size or price after it.
+fn expect_sold_out(wording: Str) {
+  for pattern in ["_", "1kg $55 _", "_ 12 oz $18", "_ 18 € 250g", "_ 2 x 250g", "_ $18 / 250g"] {
+    text = pattern.replace("_", wording)
+    expect (text, describe(text)) == (text, describe(pattern.replace("_", "Sold out")))
+  }
+}
+
+test "'Back in stock' is out of stock before a date, however that's written" {
+  months = "January February March April May June July August September October November December"
+  name = each((months + " Sept").words().list())
+  for month in [name, name.first_bytes(3)] {
+    for date in ["_", "15 _", "_ 15", "in _", "early _", "mid-_", "in late _", "by the end of _"] {
+      for opening in ["Back in stock ", "BACK IN STOCK: "] {
+        expect_sold_out(opening + date.replace("_", month))
+      }
+    }
+  }
+}
+
+test "such a date may have a weekday or a year, or be in digits" {
+  date = each(
+    "2027-02-15",
+    "2027/2/15",
+    "15/02/2027",
+    "02/15/27",
+    "15-02-2027",
+    "15.02.2027",
+    "15/02",
+    "15 Feb 2027",
+    "Feb. 15th, 2027",
+    "Mon 15 Feb",
+    "Monday, February 15",
+    "the 1st of March",
+    "the 15th",
+    "early 2027",
+  )
+  expect_sold_out("Back in stock{each(" ", ": ", " on ", ": by ", " – ", ", ")}{date}")
+}
+
+test "stock that's promised, or denied after the words, is out of stock" {
+  expect_sold_out(
+    each(
+      "In stock soon",
+      "In stock again shortly",
+      "Back in stock: soon",
+      "Back in stock: next week",
+      "Back in stock early next month",
+      "In stock: No",
+      "In stock:0",
+      "In stock? None",
+    )
+  )
+}
+
+test "a number or a word that's no date or denial leaves a bag in stock" {
+  wording = each(
+    "Back in stock, 12 left",
+    "Back in stock: 12",
+    "Back in stock: 2 day delivery",
+    "Back in stock 2-3 day delivery",
+    "Back in stock: 10-12 bags",
+    "Back in stock: 1/2 lb",
+    "Back in stock: 8/12 oz",
+    "Back in stock 18.50 €",
+    "Back in stock: 4.8/5 stars",
+    "Back in stock: 2027 harvest",
+    "Back in stock, 2nd harvest",
+    "Back in stock: late harvest",
+    "Back in stock since 15 Feb",
+    "Back in stock, March harvest",
+    "Back in stock: may sell out",
+    "Back in stock: sun-dried",
+    "In stock: 10",
+    "In stock: 0.5 kg",
+    "In stock: 0% VAT",
+    "In stock, no minimum order",
+    "In stock: no minimum order",
+    "In stock: no subscription needed",
+  )
+  expect (wording, describe(wording).availabilities) == (wording, [:in_stock])
+}
