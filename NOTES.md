@@ -92,6 +92,8 @@
 ### Comparing
 - In any source's price, an apostrophe or a no-break space (narrow too) between a whole number and exactly three digits separates thousands, unless a weight's unit or "%" follows. A plain space does so only if the currency comes after the digits. The number isn't one that ends a word such as "SL28" or "V 60", or counts bags, as in "250g x 2" or "pack of 3".
 - Prices have to agree to the cent, and are never converted. "$" agrees with any of the common dollars.
-- Availability is in stock, out of stock, preorder or backorder. A page, microdata or JSON-LD that states none contradicts nothing, and "Add to cart" states none. "Back in stock in March" is out of stock, and "Almost sold out" is in stock. "None" straight after "Grind:" says nothing of stock.
+- Availability is in stock, out of stock, preorder or backorder. A page, microdata or JSON-LD that states none contradicts nothing, and "Add to cart" states none. "Almost sold out" is in stock. "None" straight after "Grind:" says nothing of stock.
+- "Back in stock" is out of stock if a date follows, past or future, with or without a colon, a comma, a dash or a bracket. A date is a month or a weekday in full or short, digits such as 2027-02-15, 15/02/2027 or 15/02, or wording such as "mid-February", "the 15th" or "next week". It isn't one in "Back in stock, March harvest" or "Back in stock: may sell out".
+- "In stock soon", "In stock: No" and "In stock: 0" are out of stock. "In stock: 10" and "In stock: no minimum order" aren't.
 - A source that gives one variant twice is also compared with itself.
 - For `--strict`, an item is found in the page even if the page gives just its stock, as in "1kg Sold out".

@@ -1,5 +1,5 @@
 // Splits a shop's wording, such as "250g whole bean, £9.50", into the terms that it's made of.
-part dashes, thousands
+part dashes, restock, thousands
 
 import unicode
 import ./offer { Amount, Availability, Ends, Price }
@@ -381,12 +381,7 @@ pub fn interval_of(number: Str, period: Str) -> Interval? {
 
 // Reads a phrase about stock that the words around it turn into something else.
 fn read_qualified_stock(before: [Text], tokens: [Text]) -> (Term, Int)? {
-  if tokens is ["back", "in", "stock", ..] {
-    date = try tokens[3..].find_where(token => not is_before_date(token))
-    is_later = is_date(tokens[3 + date])
-      or (tokens[3] is "in" | "next" and interval_of("1", tokens[3 + date]) is not none)
-    return if is_later { (:availability(:out_of_stock), 4 + date) } else { none }
-  }
+  if not_yet_in_stock(tokens) is some(size) { return (:availability(:out_of_stock), size) }
 
   first = tokens[0]
   is_denial = first is "not" | "none" | "0" | "isn" | "aren" | "when" | "will"
@@ -410,16 +405,6 @@ fn read_qualified_stock(before: [Text], tokens: [Text]) -> (Term, Int)? {
 fn is_before_stock(token: Str) -> Bool {
   token is "'" | "’" | "t" | "s" | "it" | "this" | "is" | "be" | "longer" | "currently" | "yet"
     | "back"
-}
-
-fn is_before_date(token: Str) -> Bool {
-  is_number(token) or token is "in" | "on" | "by" | "next" | "st" | "nd" | "rd" | "th"
-}
-
-fn is_date(token: Str) -> Bool {
-  token is "soon" | "shortly" | "tomorrow" | "monday" | "tuesday" | "wednesday" | "thursday"
-    | "friday" | "saturday" | "sunday" | "january" | "february" | "march" | "april" | "may" | "june"
-    | "july" | "august" | "september" | "october" | "november" | "december"
 }
 
 fn read_phrase(tokens: [Text]) -> (Term, Int)? {
