@@ -1010,3 +1010,16 @@ test "a bag that isn't back yet is out of stock" with scenarios {
     """
   expect check(xml, html) == CommandResult { exit_code: 1, stdout }
 }
+
+test "another coffee's card is left out when it's on sale" with scenarios {
+  card = "<div><a href=/products/peru>Peru</a><p>1kg <del>$45.00</del> $40.00</p></div>"
+  stdout = """
+    Not in every source
+    -------------------
+    Kenya Nyeri (1 kg, one-time): not found in the page
+
+    {both_agree}
+    """
+  expect check(two_sizes(), with_script(["<p>250g $18.00</p>", card], both_offers()))
+    == CommandResult { stdout }
+}
