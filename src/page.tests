@@ -966,3 +966,66 @@ test "a form with an email field says nothing unless it shows that something is 
     expect (body, on_page(body)) == (body, on_page(layout.replace("_", "")))
   }
 }
+
+test "an amount that's struck out or unseen never changes whose card it is, wherever it is" {
+  amount = each(
+    "<del>$45</del>",
+    "<s><b>$</b>45<sup>00</sup></s>",
+    "<span class=price--compare-at>Was 45 USD</span>",
+    "<span hidden>Sale price $45</span>",
+    "<span class=sr-only>$45 – $50</span>",
+    "<span style='display: none'>$45</span>",
+  )
+  for (layout, is_ours) in [
+    ("<div>_<a href=/peru>_Peru_</a>_<p>1kg _ $40 _</p>_</div>", false),
+    ("<div>_<div><a href=/peru>Peru</a>_</div><p>1kg $40 – $42_</p></div>", false),
+    ("<div><h3><a href=/peru>Peru_</a></h3><p>500g _ $22<p>1kg $40</div>", false),
+    ("<div>_<div>{picture}<h3>Peru_</h3>_</div><p>1kg $40</div>", false),
+    (
+      "<ul><li>_<a href=/peru>Peru _ 1kg $40</a><li><a href=/java>Java</a>_ 1kg sold out</ul>",
+      false,
+    ),
+    ("<div>_<a href=/help>Size guide_</a><p>500g $32 _<p>1kg $55_</div>", true),
+    ("<div>_<a href=/cart/add>1kg_</a> $55</div>", true),
+    ("<div>{picture}<h3>Kenya_</h3><p>1kg _ $55</div>", true),
+  ] {
+    pieces = "<p>250g $18</p>{layout}".split('_').list()
+    expected = with_ranges(pieces.join(" "))
+    expect (layout, expected.size > 1) == (layout, is_ours)
+    for at in 1..pieces.size {
+      body = pieces[..at].join(" ") + amount + pieces[at..].join(" ")
+      expect (body, with_ranges(body)) == (body, expected)
+    }
+  }
+}
+
+test "nor does an amount in a script or a sentence that's unseen" {
+  unseen =
+    each(`<script>x.replace(/a/, "$1")</script>`, "<b class=hide>Original price was $45.</b>")
+  expect on_page("<p>250g $18</p><div><a href=/peru>Peru</a><p>1kg $40</p>{unseen}</div>")
+    == ["250 g, one-time: $18.00"]
+  expect on_page("<p>250g $18</p><div><a href=/help>Restocks</a><p>Sold out</p>{unseen}</div>")
+    == ["250 g, one-time: $18.00 out of stock"]
+}
+
+test "unseen words still say whose card it is, and which price is the old one" {
+  card = each(
+    "<a href=/peru><img><span class=sr-only>Peru, $40</span></a><p>1kg $40",
+    "<a href=/peru>Peru</a><p>1kg <span class=sr-only>Was</span><s>$45</s> $40",
+    "<a href=/peru>Peru</a><p>1kg $45 <span class=sr-only>Sale price</span> $40",
+  )
+  expect on_page("<p>250g $18</p><div>{card}</div>") == ["250 g, one-time: $18.00"]
+}
+
+test "a card that shows no price doesn't pass its stock or its microdata to this coffee" {
+  opening = each("<a href=/peru>Peru</a>", "<div>{picture}<h3>Peru</h3></div>")
+  offer = offer_at("40", [meta("name", "1kg")])
+  card = each(
+    "<div>_<p><del>$45</del> Sold out</div>",
+    "<div>_<b hidden>$40</b>{offer}</div>",
+    "<div hidden>_<p>1kg $40</p>{offer}</div>",
+  ).replace("_", opening)
+  page = read("kenya.html", kenya(["<p>250g $18</p>", card]))
+  expect page.offers.map(found => "{found.variant}") == ["250 g, one-time"]
+  expect page.offers[0].availability is none and page.problems.is_empty()
+}
