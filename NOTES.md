@@ -44,6 +44,7 @@
 - A panel is known by a class, id or label such as "related", a heading such as "You may also like", isRelatedTo or isSimilarTo, a Product with another name, or a card that begins with a link to another coffee. src/panels.stet lists them.
 - A panel's heading stands for the element that it begins, if that has an offer or is a section with more text. Otherwise it stands for what follows, up to the next heading of its rank, or a part that begins with one such as "Sizes". It also has each offer in that part that lies wholly before the heading, unless the part has the page's h1. If another coffee's heading comes straight after it, such headings don't end it. A legend, summary or caption stands for its own element. An h1 in a panel doesn't name the page's coffee.
 - A card is also left out if it begins with any link to another page, and its first heading names another coffee. A heading does so unless it's only a size, a grind, terms, this coffee's name or shop words such as "Our sizes". A link to a picture or to the page itself doesn't count.
+- An amount that's struck out or unseen, as in a script, doesn't change whose card it is, even before the link or inside it. Unseen words still count. The exception keeps rule 3: a card that shows no offer is left out for such an amount if it has microdata's Offer or JSON-LD, or if it states its stock beside something that's struck out.
 - Without the link, such a card's price is listed as maybe another product's if the page has a different, plain price for that variant, as is a line such as "Peru 250g $15". The card that has the page's first price counts as plain against the others. If such a card or line has no price, it's listed where its stock differs from a plain offer's, which is taken to be in stock if it doesn't say.
 - If leaving out Products leaves a page with no microdata offer, each is listed under "Not compared" whose name is missing, or is the coffee's with more or fewer words.
 - An AggregateOffer with no offers in it counts only if it has one price, and not a range. Two different prices or availabilities in one Offer are unreadable.

@@ -22,7 +22,7 @@ pub fn visible_lines(html: Document, element: Int = root) -> List<Line> {
   var lines = List<Line>(), sign_ups = List<Int>(), continues = false, at = element
   while at < html.nodes[element].end {
     node = html.nodes[at]
-    if html.is_erased(at) or is_hidden(node) or is_struck_out(node) or is_site_furniture(html, at) {
+    if html.is_erased(at) or is_unseen(node) or is_site_furniture(html, at) {
       at = node.end
       continue
     }
@@ -79,6 +79,8 @@ fn touches_point(html: Document, at: Int) -> Bool {
   before.text.bytes is [.., '.' | ','] and html.nodes[at].text.bytes is ['0'..='9', ..]
 }
 
+pub fn is_unseen(node: Node) -> Bool { is_hidden(node) or is_struck_out(node) }
+
 fn is_hidden(node: Node) -> Bool {
   classes = node.attribute("class")
   node.name is "head" | "title" | "script" | "style" | "template" | "noscript" | "svg"
@@ -98,7 +100,7 @@ fn shows_on_wide_screens(class: Str) -> Bool {
     and display is some("block" | "flex" | "grid" | "inline" | "inline-block")
 }
 
-fn is_struck_out(node: Node) -> Bool {
+pub fn is_struck_out(node: Node) -> Bool {
   node.name is "del" | "s" | "strike"
     or has_style(node, "line-through")
     or node.is_marked(["line through", "compare at", "old price", "was price"])

@@ -1,10 +1,12 @@
 // Erases the parts of a page that sell other products. The visible offers, the microdata and the
 // JSON-LD are read from what's left, so no reader can reach a panel, even by itemref or "@id".
+part unseen
+
 import unicode
 import ./description { describe, describe_title, prices_in, range_in }
 import ./document { Document, Node, root }
 import ./json_ld { is_json_ld }
-import ./lines { visible_lines }
+import ./lines { is_struck_out, is_unseen, visible_lines }
 import ./microdata { Microdata, is_offer, is_product, offer_around }
 import ./page { slug }
 import ./rates { as_unit_prices, find_rates }
@@ -288,8 +290,7 @@ fn MainContent.elements_begun_by(self, start: Int) -> List<Int> {
     invariant at == start or @is_around_parent(at, start)
 
     parent = @html.nodes[at].parent
-    follows_text = @html.nodes[parent..at].find_last_where(node => @is_wording(node)) is not none
-    if parent == root or follows_text or @holds_title(parent) { return begun }
+    if parent == root or @follows_wording(at) or @holds_title(parent) { return begun }
 
     begun.push(parent)
     at = parent
@@ -301,7 +302,7 @@ spec fn MainContent.is_around_parent(self, outer: Int, inner: Int) -> Bool {
   0 <= outer <= node.parent and @html.nodes[node.parent].end <= @html.nodes[outer].end
 }
 
-fn MainContent.price_count(self, at: Int) -> Int { prices_in(@html.spaced_text_in(at)).size }
+fn MainContent.price_count(self, at: Int) -> Int { prices_in(@offer_text(at)).size }
 
 fn MainContent.has_offer(self, at: Int) -> Bool { states_offer(@html.spaced_text_in(at)) }
 
@@ -567,16 +568,19 @@ fn MainContent.erase_linked_cards(edit self) {
   claim @html.is_left_of(old @html)
 
   for link in @html.find_all(leaves_page) {
-    if @holds_title(link) or not @is_another_coffee(@html.spaced_text_in(link)) { continue }
+    if @holds_title(link) or not @is_another_coffee(@name_text(link)) { continue }
 
     begun = @elements_begun_by(link)
 
     // A link that has a size and its stock may still have its price after it.
-    card = begun.first_where(at => if at == link { @price_count(at) > 0 } else { @has_offer(at) })
-      else begun.first_where(at => @has_offer(at))
-      else continue
+    card = begun.first_where(at => if at == link { @price_count(at) > 0 } else { @shows_offer(at) })
+      else begun.first_where(at => @shows_offer(at))
     is_card_title = begun.any(at => @html.nodes[at].heading_level() is not none)
-    if is_card_title or card == link or not @has_several_prices(card) { @html.erase(card) }
+    if card is some(found) and (is_card_title or found == link or not @has_several_prices(found)) {
+      @html.erase(found)
+    } else if begun.first_where(at => @hides_offer(at)) is some(found) {
+      @html.erase(found)
+    }
   }
 }
 
@@ -592,7 +596,7 @@ fn MainContent.has_several_prices(self, card: Int) -> Bool {
     return false
   }
 
-  rates.is_empty() or prices_in(texts.join(" ")).size > 1
+  lines.is_empty() or prices_in(texts.join(" ")).size > 1
 }
 
 // The link may be just a picture, and then the card's heading says what it sells.
@@ -607,7 +611,7 @@ fn MainContent.erase_headed_cards(edit self, slugs: [Text]) {
     smallest = headed.first() else continue
     heading = @html.those_in(smallest, headings)[0]
     level = @html.nodes[heading].heading_level() else panic("it's a heading")
-    if not @heads_another_coffee(@html.spaced_text_in(heading)) { continue }
+    if not @heads_another_coffee(@name_text(heading)) { continue }
 
     // A heading of the same rank further on is another card's, and an offer may be under that.
     candidates = headed.filter(element => @html.those_in(element, headings).all(at => {
@@ -617,11 +621,9 @@ fn MainContent.erase_headed_cards(edit self, slugs: [Text]) {
 
     // A card that says only "Sold out" would otherwise be taken to describe a price near it.
     has_stock = not describe(@html.spaced_text_in(smallest)).availabilities.is_empty()
-    if candidates.first_where(at => @has_offer(at)) is some(card) {
-      @html.erase(card)
-    } else if has_stock {
-      @html.erase(smallest)
-    }
+    card = candidates.first_where(at => @shows_offer(at))
+      else candidates.first_where(at => @hides_offer(at))
+    if card is some(found) { @html.erase(found) } else if has_stock { @html.erase(smallest) }
 
     headings.retain(at => @html.nodes[at].heading_level() is not none)
   }
