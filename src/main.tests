@@ -1023,3 +1023,56 @@ test "another coffee's card is left out when it's on sale" with scenarios {
   expect check(two_sizes(), with_script(["<p>250g $18.00</p>", card], both_offers()))
     == CommandResult { stdout }
 }
+
+fn with_field(item: Text, name: Str, value: Str) -> Text {
+  item.replace("</item>", "<g:{name}>{value}</g:{name}></item>")
+}
+
+test "a pack in the feed is compared with that many bags" with scenarios {
+  xml = feed_of([
+    with_field(feed_item("K250", "Kenya Nyeri 250g", "18.00"), "multipack", "1"),
+    with_field(feed_item("K3", "Kenya Nyeri 3-pack", "51.00"), "size", "250g"),
+    with_field(feed_item("K4", "Kenya Nyeri 4 x 250g", "66.00"), "multipack", "4"),
+    with_field(feed_item("K6", "Kenya Nyeri 250g", "90.00"), "multipack", "6"),
+  ])
+  html = with_script(
+    [
+      "<p>250g $18.00</p>",
+      "<p>3 x 250g $51.00</p>",
+      "<p>4 x 250g $66.00</p>",
+      "<p>6 x 250g $96.00</p>",
+    ],
+    [
+      linked_offer(small, "18"),
+      linked_offer("'name': '3 x 250g'", "51"),
+      linked_offer("'name': '4 x 250g'", "66"),
+      linked_offer("'name': '6 x 250g'", "96"),
+    ],
+  )
+  stdout = """
+    Disagreements
+    -------------
+    Kenya Nyeri (6 x 250 g, one-time): price differs, and the feed stands alone
+      page     $96.00     site/kenya.html:5:4
+      JSON-LD  96.00 USD  site/kenya.html:10:1
+      feed     90.00 USD  feed.xml:5:1 (item K6)
+
+    1 page, 4 feed items (4 matched, 0 unmatched), 1 disagreement
+
+    """
+  expect check(xml, html) == CommandResult { exit_code: 1, stdout }
+}
+
+test "a pack that the page doesn't sell is unmatched" with scenarios {
+  xml = two_sizes_and(with_field(feed_item("K6", "Kenya Nyeri 250g", "96.00"), "multipack", "6"))
+  stdout = """
+    Unmatched feed items
+    --------------------
+    feed.xml:4:1: item K6 "Kenya Nyeri 250g": nothing in site/kenya.html is 6 x 250 g, one-time
+
+    1 page, 3 feed items (2 matched, 1 unmatched), 0 disagreements
+
+    """
+  expect check(xml, with_script([two_prices], both_offers()))
+    == CommandResult { exit_code: 1, stdout }
+}
