@@ -170,3 +170,9 @@ test "a sale price replaces a regular one from beside it, if that has the same t
   expect claimed(kenya([item("offers", "Offer", prices)]))
     == ["no size, one-time: 18.00", "no size, subscription every month: 16.00"]
 }
+
+test "a count in an offer's name is of the bags that its size or weight gives" {
+  weight = meta(each("size", "weight"), "250g")
+  expect claimed(kenya([offer_at("96", [meta("name", "6-pack"), weight])]))
+    == ["6 x 250 g, one-time: 96.00"]
+}

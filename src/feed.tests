@@ -98,3 +98,45 @@ test "a price may have its thousands separated" {
   written = each("1 250.00 SEK", "1'250.00 SEK", "SEK 1&#160;250,00", "1&#x202f;250")
   expect item_with("<g:price>{written}</g:price>").offer.price?.amount == 1250
 }
+
+test "an item is as many bags as it says, wherever it says so, and never some other number" {
+  (title, in_title) = each(
+    ("Kenya", 1),
+    ("Kenya 250g", 1),
+    ("Kenya 6-pack", 6),
+    ("Kenya, case of six", 6),
+    ("Kenya 250g (pack of 6)", 6),
+    ("Kenya 6 x 250g", 6),
+    ("Kenya 4 x 250g", 4),
+  )
+  (fields, in_fields) = each(
+    ("<g:size>250g</g:size>", 1),
+    ("<g:size>6 x 250g</g:size>", 6),
+    ("<g:size>4-pack</g:size><g:product_weight>250 g</g:product_weight>", 4),
+    ("<g:unit_pricing_measure>250 g</g:unit_pricing_measure>", 1),
+    (detail("Size", "250g"), 1),
+  )
+  for (multipack, stated) in [("", 1), ("0", 1), ("1", 1), (" 6 ", 6), ("4", 4)] {
+    xml = "<title>{title}</title>{fields}<g:multipack>{multipack}</g:multipack>"
+    variant = item_with(xml).offer.variant
+    counts = Set.of([in_title, in_fields, stated].filter(count => count > 1)).keys()
+    size = match counts[..] {
+      [] => "250 g"
+      [count] => "{count} x 250 g"
+      else => "no size"
+    }
+
+    expect (xml, "{variant}") == (xml, "{size}, one-time")
+    expect variant.differs_in_size(describe("250g").variant()) == not counts.is_empty()
+  }
+}
+
+test "not even a code could match an unreadable multipack with one bag" {
+  multipack = each("many", "-6", "6.5", "6 bags", "99999999999999999999")
+  title = each("Kenya 250g", "Kenya 6 x 250g")
+  variant = item_with("<title>{title}</title><g:multipack>{multipack}</g:multipack>").offer.variant
+  expect variant.bag is none
+  for other in ["250g", "1kg", "6 x 1kg"] {
+    expect variant.differs_in_size(describe(other).variant())
+  }
+}

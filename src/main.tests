@@ -1076,3 +1076,9 @@ test "a pack that the page doesn't sell is unmatched" with scenarios {
   expect check(xml, with_script([two_prices], both_offers()))
     == CommandResult { exit_code: 1, stdout }
 }
+
+test "a pack finds its page by name, with or without the count" with scenarios {
+  xml = feed_of([with_field(feed_item("K6", "Kenya 6-pack", "96.00"), "size", "250g")])
+  expect check(xml, "<h1>{each("Kenya", "Kenya 6-pack")}</h1><p>6 x 250g $96</p>").stdout
+    .ends_with(all_is_well)
+}
