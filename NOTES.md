@@ -79,16 +79,18 @@
 - A feed with no items is a failed export, and stops the run before any page is read.
 - An item's price is its subscription_cost, or else its sale_price if the sale is running now, or else its price. A sale's date with no zone is in UTC.
 - Its variant comes from its title, size, grind and product_detail, and failing those from unit_pricing_measure or product_weight. Its description and shipping weight are ignored.
+- An item with a multipack, or a count such as "6-pack" or "6 x 250g" in its title or size, is that many bags of its weight, whichever field gives that. A count that's stated twice counts once, and a multipack that's 0, 1 or empty changes nothing.
+- Different counts give no one size, and nor does a multipack that isn't a whole number in digits. A code may match such an item with a pack whose count it states, but never with one bag.
 
 ### Matching
-- An item finds its page by a code (id, GTIN or MPN), or else by the last part of its link, or else by exactly the coffee's name. Codes ignore case. A link's last part isn't a size or "p", and has the query too if it's a script, the site's root or a word such as "product".
+- An item finds its page by a code (id, GTIN or MPN), or else by the last part of its link, or else by exactly the coffee's name, with or without a count such as "6-pack". Codes ignore case. A link's last part isn't a size or "p", and has the query too if it's a script, the site's root or a word such as "product".
 - An item is unmatched if its code is another size's, or if it fits several variants equally well. If its code matches it with one source all the same, another's variants that it fits are listed under "Not compared", unless they're compared with the first source.
 - Where the feed is silent, an offer that fits several in another of the page's sources, and is compared with none, is listed under "Not compared".
 - An offer with no grind or interval covers every one that has no offer of its own. "Ground" covers all but whole bean. So several feed items may be compared with one visible price. Of several that cover an item, one with its grind wins, then one with its interval, and then one that says "ground".
 - An offer with no size is matched only by a code that isn't used for several sizes. So is one that names several, and never with a size that it doesn't name.
 - Two numbers with a slash and one unit give no one size, unless they're a half or quarters. "250/500g" names both sizes. What may be a fraction, such as "1/3 lb" or "2/5 lb", names only that part of a pound, so it's never compared with 3 lb or 5 lb.
 - The first of those numbers isn't a weight if it's a price, as in "$18/250g", or ends a word such as "SL28". Nor is it after "Lot" or "pack of", if it would be under 50 g or the second is 1, as in "Lot 12 / 250g" and "Pack of 2 / 1 kg".
-- Metric and imperial sizes are the same if they're within 1%. "2 x 250 g" is a size of its own, as is "2-pack" or "case of 2" in the same line or field as 250 g. Four weeks aren't a month.
+- Metric and imperial sizes are the same if they're within 1%. "2 x 250 g" is a size of its own, as is "2-pack" or "case of 2" in the same line or field as 250 g. In microdata and JSON-LD, such a count may also be in the name or size of the item that gives the weight. Four weeks aren't a month.
 
 ### Comparing
 - In any source's price, an apostrophe or a no-break space (narrow too) between a whole number and exactly three digits separates thousands, unless a weight's unit or "%" follows. A plain space does so only if the currency comes after the digits. The number isn't one that ends a word such as "SL28" or "V 60", or counts bags, as in "250g x 2" or "pack of 3".

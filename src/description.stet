@@ -46,6 +46,18 @@ pub fn describe(text: Str) -> Description { read(text, is_title: false) }
 // A title begins with the coffee's name, even if that's "Espresso".
 pub fn describe_title(text: Str) -> Description { read(text, is_title: true) }
 
+// Returns the name in a title whose weight is given elsewhere, which leaves out a "6-pack".
+pub fn name_without_count(title: Str) -> List<Text> {
+  read(title, is_title: true, has_weight: true).name
+}
+
+// Returns each count such as "6-pack" or "case of 6".
+pub fn counts_in(text: Str) -> List<Int> { counts_among(terms_in(split_codes(text).1)) }
+
+fn counts_among(terms: [Term]) -> List<Int> {
+  terms.filter_map(term => if term is :pack(count, _) { count } else { none })
+}
+
 pub fn range_in(text: Str) -> Ends? { read_range(split_codes(text).1) }
 
 // Unlike `describe`, this lets a sale price replace those of every way to buy.
@@ -69,10 +81,10 @@ pub fn describe_detail(name: Str, value: Str) -> Description {
   }
 }
 
-fn read(text: Str, is_title: Bool) -> Description {
+fn read(text: Str, is_title: Bool, has_weight: Bool = false) -> Description {
   (codes, wording) = split_codes(text)
   terms = terms_in(wording)
-  counts = terms.filter_map(term => if term is :pack(count, _) { count } else { none })
+  counts = counts_among(terms)
   alternative = find_alternative(terms) else terms.size
   var found = Description { codes, prices: prices_among(terms[..alternative]) }
   add_new(edit found.prices, prices_among(terms[alternative..]))
@@ -81,7 +93,9 @@ fn read(text: Str, is_title: Bool) -> Description {
       :bag(bag) if bag.count == 1 and not counts.is_empty() =>
         add_new(edit found.bags, counts.map(count => Bag { ..bag, count }))
       :bag(bag) => found.bags.push_unique(bag)
-      :pack(_, words) => if not terms.any(other => other is :bag(_)) { found.name.extend(words) }
+      :pack(_, words) => if not (has_weight or terms.any(other => other is :bag(_))) {
+        found.name.extend(words)
+      }
       :grind(grind) => found.grinds.push_unique(grind)
       :method(grind, _) if not (is_title and at == 0) and names_grind(terms, at) => {
         found.grinds.push_unique(grind)
@@ -195,6 +209,16 @@ pub fn Description.add(edit self, other: Description) {
   add_new(edit @terms, other.terms)
   add_new(edit @codes, other.codes)
   add_new(edit @availabilities, other.availabilities)
+}
+
+// Makes each weight that many bags. Counts that differ leave several sizes, and so no one size.
+pub fn Description.count_bags(edit self, counts: [Int]) {
+  if counts.is_empty() { return }
+
+  for bag in replace(edit @bags, []) {
+    if bag.count != 1 { @bags.push_unique(bag) }
+    add_new(edit @bags, counts.map(count => Bag { ..bag, count }))
+  }
 }
 
 fn add_new<T: Equal + Copy>(edit items: List<T>, others: [T]) {

@@ -27,7 +27,7 @@ pub fn Directory.pages_for(self, item: Item) -> List<Int> {
 
   by_code = look_up(@by_code, item.offer.codes)
   by_slug = look_up(@by_slug, [slug(item.link)])
-  by_name = look_up(@by_name, [name_key(item.name)])
+  by_name = look_up(@by_name, [name_key(item.name), name_key(item.name_without_count)])
   prove are_pages_by(by_code, item, @pages, :code)
   prove are_pages_by(by_slug, item, @pages, :link)
   prove are_pages_by(by_name, item, @pages, :name)
@@ -82,6 +82,7 @@ spec fn leads_to(item: Item, page: Page, clue: Clue) -> Bool {
     :code => any code in item.offer.codes { is_known_by(page, :code, code) }
     :link => is_known_by(page, :link, slug(item.link))
     :name => is_known_by(page, :name, name_key(item.name))
+      or is_known_by(page, :name, name_key(item.name_without_count))
   }
 }
 

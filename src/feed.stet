@@ -1,6 +1,8 @@
 // Reads a Google Shopping feed, in RSS or Atom.
 import time
-import ./description { Description, describe, describe_detail, describe_title }
+import ./description {
+  Description, counts_in, describe, describe_detail, describe_title, name_without_count,
+}
 import ./document { Document, Node }
 import ./markup { Malformed }
 import ./offer { Availability, Location, Offer, Price, Problem, link_code, normalize_code }
@@ -9,7 +11,8 @@ import ./vocabulary { interval_of, parse_price }
 pub data Item {
   id: Text,
   title: Text,
-  name: List<Text>,  // The words of the title that name the coffee.
+  name: List<Text>,                     // The words of the title that name the coffee.
+  name_without_count: List<Text> = [],  // If the title has one such as "6-pack".
   link: Text,
   offer: Offer,
   problems: List<Problem> = [],
@@ -77,7 +80,11 @@ fn read_item(item: Element, location: Location, now: Moment) -> Item {
   claim result.offer.location == location and is_complete_or_listed(result)
 
   title = describe_title(item.field("title"))
-  var offer = describe_variant(item, title).offer(:feed, location), unreadable = List<Text>()
+  counts = counts_in(item.field("title"))
+  var described = describe_variant(item, title)
+  count_bags(edit described, item, counts)
+
+  var offer = described.offer(:feed, location), unreadable = List<Text>()
   offer.price = current_price(item, now) catch e {
     unreadable.push(e.field)
     none
@@ -94,6 +101,11 @@ fn read_item(item: Element, location: Location, now: Moment) -> Item {
     id: item.field("id"),
     title: item.field("title"),
     name: title.name,
+    name_without_count: if counts.is_empty() {
+      []
+    } else {
+      name_without_count(item.field("title"))
+    },
     link,
     offer,
     problems: unreadable.map(field => Problem {
@@ -139,6 +151,27 @@ fn describe_variant(item: Element, title: Description) -> Description {
   found.inherit(describe(item.field("product_weight")))
   found
 }
+
+// An item may state its count in one field and its weight in another.
+fn count_bags(edit found: Description, item: Element, in_title: [Int]) {
+  var counts = found.bags.map(bag => bag.count).filter(count => count != 1)
+  counts.extend(in_title)
+  counts.extend(counts_in(item.field("size")))
+
+  multipack = item.field("multipack")
+  stated = multipack.parse_digits(10)
+  if stated is some(count) and count > 1 { counts.push(count) }
+
+  is_unreadable = stated is none and not multipack.is_empty()
+  if is_unreadable and counts.is_empty() { counts.push(unknown_count) }
+
+  found.count_bags(counts)
+  if is_unreadable {
+    for edit bag in found.bags { bag.is_doubtful = true }
+  }
+}
+
+const unknown_count = 0  // No pack has this, so not even a code matches it with one bag.
 
 fn current_price(item: Element, now: Moment) -> Price {
   if item.all("subscription_cost").first() is some(cost) { return price_in(cost, "amount") }

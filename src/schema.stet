@@ -1,5 +1,5 @@
 // What schema.org's products and offers mean, whichever syntax they're written in.
-import ./description { Description, Listing, describe, describe_detail, describe_title }
+import ./description { Description, Listing, counts_in, describe, describe_detail, describe_title }
 import ./offer { Availability, Price, normalize_code }
 import ./variant { Interval, Terms }
 import ./vocabulary { interval_of, parse_price }
@@ -60,7 +60,8 @@ fn describe_item(items: any Items, item: Int, coffee: [Text]) -> Description {
   as_title = describe_title(name)
   var found = if as_title.name == coffee { as_title } else { describe(name) }
 
-  found.add(describe(measure(items, item, "size")))
+  size = measure(items, item, "size")
+  found.add(describe(size))
   for detail in items.values_of(item, "additionalProperty") {
     found.add(describe_detail(items.text(detail, "name"), quantity(items, detail)))
   }
@@ -72,6 +73,7 @@ fn describe_item(items: any Items, item: Int, coffee: [Text]) -> Description {
 
   // This is a last resort, since it may count the packaging.
   found.inherit(describe(measure(items, item, "weight")))
+  found.count_bags(counts_in(name) + counts_in(size))
   found
 }
 
