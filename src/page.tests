@@ -1029,3 +1029,14 @@ test "a card that shows no price doesn't pass its stock or its microdata to this
   expect page.offers.map(found => "{found.variant}") == ["250 g, one-time"]
   expect page.offers[0].availability is none and page.problems.is_empty()
 }
+
+test "a price or a range before 'or subscribe' isn't put in doubt by what follows it" {
+  price = each("$18", "$18 – $20")
+  rest = each(
+    "<button>Subscribe</button>",
+    "<select><option>Every 2 weeks<option>Monthly</select>",
+    "<p>250g $19 – $21<p>250g $22",
+  )
+  expect with_ranges("<p>250g {price} or subscribe and save 10%</p>{rest}")
+    == with_ranges("<p>250g {price} one-time</p>{rest}")
+}

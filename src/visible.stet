@@ -115,6 +115,13 @@ fn Layout.listings(self) -> List<Listing> {
       var description = @describe_card(line, card)
       @describe_by_table(edit description, line.at)
       lead_in.describe(edit description, is_only_price: @prices.size == 1)
+
+      // After "$18 or subscribe", a "Subscribe" button or a menu of intervals is for that other
+      // way.
+      if description.other_terms.has(:subscription(none)) {
+        description.inherit(Description { terms: [:one_time] })
+      }
+
       index += @describe_by_following(edit description, line, card, @lines[index..])
       @describe_by_rest(edit description, card)
       if @is_lone_bare_price(line) { description.add(Description { bags: @selected().bags }) }
