@@ -34,7 +34,7 @@
 - A size's stock with no price covers each of its priced grinds that states none. A size's price covers each of its unpriced grinds that isn't sold out.
 - The value of a detail whose name has "roast", "body", "acidity", "strength", "intensity", "sweetness", "brewing" or "best for" in it gives no grind, unless it's in an offer's own line or table row. The value is what follows the name: the rest of its line, the next line or list, or the cells beside or below it. "Light roast" and "Roasted to order" aren't names.
 - "Roasted weekly", "Roasting | Weekly" and "every day" give no terms. "Brewing | 15 g" gives no size, nor does a sentence about brewing that mentions no bag.
-- Wording from "or subscribe" on, or from an "or" straight after a price, gives no terms to an earlier price or range in its line. Punctuation, a percentage and a unit price are passed over. Its size, grind and stock still count. If it has a different price, the line has several, even if one says "now" or "sale". The same goes for a name or a title in the other sources.
+- Wording from "or subscribe" on, or from an "or" straight after a price, gives no terms to an earlier price or range in its line. Punctuation, a percentage and a unit price are passed over. Its size, grind and stock still count, but "Sold out" straight after its terms, as in "or subscribe (sold out)", is listed as contradicting itself. If it has a different price, the line has several, even if one says "now" or "sale". The same goes for a name or a title in the other sources.
 - A visible price before "or subscribe" may take terms from its card, its table or the wording before it. Otherwise it's one-time, and neither a "Subscribe" after it nor a higher price puts that in doubt.
 - A price is one-time unless something says otherwise. It isn't compared if that's in doubt: a bare "Subscribe" follows it, or it's an unexplained lower price on a page that sells subscriptions.
 - Hidden and struck-out text, menus, unit prices (per kg, lb, oz or 100 g) and amounts after "was", "from", "above" or "save" aren't offers. That includes "Subscribe & save $16", which could be a discount. Nor is a column headed "Was", "You save" or "Per kg", in a row that has another price.

@@ -103,6 +103,9 @@ fn read(text: Str, is_title: Bool, has_weight: Bool = false) -> Description {
       :one_time => found.add_terms(:one_time, is_other: at > alternative)
       :subscription | :subscribe => found.add_terms(:subscription(none), is_other: at > alternative)
       :interval(interval) => found.add_terms(:subscription(interval), is_other: at > alternative)
+      // This may be just the other way's, so it's left in doubt.
+      :availability(:out_of_stock) if at > alternative and follows_terms(terms[alternative..at]) =>
+        add_new(edit found.availabilities, [:in_stock, :out_of_stock])
       :availability(availability) => found.availabilities.push_unique(availability)
       :word("available") if is_whole_phrase(terms, at) =>
         found.availabilities.push_unique(:in_stock)
@@ -131,6 +134,11 @@ fn find_alternative(terms: [Term]) -> Int? {
   }
 
   none
+}
+
+fn follows_terms(before: [Term]) -> Bool {
+  before.last_where(term => term is not :pause | :word(_))
+    is some(:one_time | :subscription | :subscribe | :interval(_))
 }
 
 // A sale price replaces the regular ones.

@@ -1040,3 +1040,13 @@ test "a price or a range before 'or subscribe' isn't put in doubt by what follow
   expect with_ranges("<p>250g {price} or subscribe and save 10%</p>{rest}")
     == with_ranges("<p>250g {price} one-time</p>{rest}")
 }
+
+test "a sold-out subscription after 'or' is listed, and doesn't make the price sold out" {
+  wording =
+    each("subscribe (sold out)", "monthly: sold out", "subscribe. Subscriptions are sold out")
+  expect on_page("<p>1kg $55 or {wording}")
+    == ["1 kg, one-time: $55.00", "the wording about stock contradicts itself"]
+  expect on_page(
+    each("<p>1kg $55 or subscribe and save 10% - Sold out", "<p>Sold out: 1kg $55 or subscribe")
+  ) == ["1 kg, one-time: $55.00 out of stock"]
+}
