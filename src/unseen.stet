@@ -13,6 +13,10 @@ fn is_just_amount(text: Str) -> Bool { has_digit(text) and describe(text).is_lab
 
 // The element itself may be unseen, as a carousel's later cards are.
 fn MainContent.text_without(self, element: Int, is_amount: fn(Str) -> Bool) -> Text {
+  // This saves time on deep pages.
+  whole = @html.spaced_text_in(element)
+  if not has_digit(whole) { return whole }
+
   var text = "", at = element + 1
   while at < @html.nodes[element].end {
     node = @html.nodes[at]
@@ -50,10 +54,10 @@ fn MainContent.shows_offer(self, element: Int) -> Bool { states_offer(@offer_tex
 // Whether an element's only price is unseen, and yet it has an offer that would pass for this
 // coffee's: in microdata or JSON-LD, or as "Sold out" beside a struck-out price.
 fn MainContent.hides_offer(self, element: Int) -> Bool {
+  if not @has_offer(element) or @shows_offer(element) { return false }
+
   inside = @html.nodes[element..@html.nodes[element].end]
   has_stock = inside.any(is_struck_out)
     and not describe(@html.spaced_text_in(element)).availabilities.is_empty()
-  (has_stock or inside.any(node => is_offer(node) or is_json_ld(node)))
-    and @has_offer(element)
-    and not @shows_offer(element)
+  has_stock or inside.any(node => is_offer(node) or is_json_ld(node))
 }
