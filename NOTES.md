@@ -1,7 +1,8 @@
 # Notes
 
 ## Open questions
-- Should a range that states no terms take in the subscriptions' prices? The ticket compares it with all of its page's items, which would break rules 1 and 2. For now it's one-time, as any price is, so "$16 – $55" differs if only a subscription costs $16. Likewise, a range that's shown for one size is compared with just that size.
+- Should a linked card whose only price is struck out or unseen be left out? The owner asks that such an amount never change whose card it is. But without it, Peru's bare "Sold out" or microdata is taken for this coffee's, which breaks rule 3. For now such a card is left out.
+- Is the "Sold out" in "1kg $55 or subscribe (sold out)" for the bag or just the subscription? A wrong guess would break rule 7 or 8, so for now it's listed under "Not compared". After more wording, as in "or subscribe and save 10% (sold out)", it's the bag's.
 
 ## Rules that always hold
 1. A subscription price is never compared with a one-time price.
@@ -55,7 +56,7 @@
 ### Price ranges
 - "From $18 – $55" is a range. "Was $18 – $55", "$18 – 55" and "$18 – $18" aren't, and nor is a line whose second amount is a unit price. "$18 – $55 USD" is in one currency.
 - A range in a sentence is read if a price there would be, or if the sentence has only the coffee's name and words about prices, such as "Price range". So "Shipping $5 – $10" isn't the coffee's.
-- A range's terms are read as a price's would be. Its size and grind come from its line, its table row and column, the headings and labels before it, and its card if the page has other prices. Labels after it count only if the prices beside it have their sizes after them too. A menu, or a sold-out size outside its card, gives it none.
+- A range's terms are read as a price's would be, so one that states none is one-time. Its size and grind come from its line, its table row and column, the headings and labels before it, and its card if the page has other prices. Labels after it count only if the prices beside it have their sizes after them too. A menu, or a sold-out size outside its card, gives it none.
 - A range is compared with its page's matched items that have its terms, and any size, grind and interval that it has. It's also right if it agrees with those of every grind and interval. The same goes for every size, if its own line gives none, and the page's other prices aren't all for other sizes.
 - A range whose terms are in doubt passes if it agrees with the one-time items, the subscriptions or both together, and is otherwise listed under "Not compared". They're in doubt as a price's are, or if it states none and is below another range on a page that sells subscriptions.
 - A card with a range is a panel just as one with a price is. A range under another name that follows the page's first price is listed under "Not compared" if it differs.

@@ -67,6 +67,11 @@ A range is no variant's offer. It matches no feed item and doesn't count as find
 - "$72 / 1 kg" or "$33 / 1 lb" is a unit price only after another size's price in the same line, list item or cell, and there it always is, even if it's meant as a larger bag's price. Any stock or terms in its line then describe the earlier price. In a paragraph or cell of its own, after a price with no visible size, or as "per 1 kg", it's read as that bag's price.
 - An element with the class "hidden" is skipped unless it also has block, flex, grid, inline or inline-block after sm:, md:, lg: or xl:. So "hidden md:table-cell" is skipped, and "md:hidden" is read. The text in a dialog without "open" is skipped, though its microdata is read. In microdata, eligibleQuantity and a price outside any Offer aren't read. A page's only Product is taken for its coffee's, whatever its name, if it has no visible text.
 - A "Sold out" badge that a style sheet hides is passed over only if "badge" is in its class, and a button says "Add to cart", not "Add to basket". It still makes an offer sold out if it's placed where a real one would. And a real badge that's for no one variant is missed while such a button works.
+- An "or" keeps its terms from a price only if it comes straight after that price, or is "or subscribe". So "$18 each, or monthly" is a subscription, and "$16 or weekly" is one-time. A size or a grind after the "or" is still the price's. So are terms before the price or in its card, such as a menu of intervals. A line with a second price after the "or" is listed, and neither price is compared.
+- A form with an email field and no digit is skipped unless it shows that something is out of stock, so its "In stock", "Pre-order" or "Notify me when back in stock" isn't read. Its "Sold out" is read as it would be anywhere else. Outside a price's card, that's missed in a sentence such as "Sold out. Enter your email to be notified.", or under a heading such as "Get notified". A subscription's "Sold out" under a bare "Subscribe" in such a form is taken for the bag's.
+- "Back in stock" is out of stock before any date, even a past one, and before what looks like one, such as "4/5 stars". It's in stock before other wording, such as "after Easter", "the week of 15 Feb" or "! 15 Feb", and so is "In stock 15 Feb". The date, or the "No" or "0" after "In stock:", has to be in the same line, and not in the next cell. "In stock: no waiting" is out of stock.
+- An amount is known to be struck out or unseen only by its tag, attributes, inline style or a known class. One in the block with a panel's heading still counts as a price there, and so ends the panel. Another coffee's linked card is still taken for this coffee's if it shows two prices and its link isn't in a heading, or if it shows just "Sold out".
+- A feed item's weight is taken for one bag's, so a six-pack that gives its total, 1.5 kg, is 6 x 1.5 kg. "x6" and "6 bags" aren't counts without a weight beside them. A pack with no weight at all is matched by its code, whatever size that has. On a page, a count has to be in its weight's line, and in microdata and JSON-LD in its weight's item.
 - Stock with no price is missed in a long sentence, or if only a style such as graying out shows it. A plain paragraph such as "Monthly: sold out" beside a price that states no terms is taken to describe that price.
 
 In a range:
@@ -82,6 +87,21 @@ In JSON-LD:
 - A script is in a panel, and isn't read, if it follows a bare heading such as "You may also like" in the same element, with no heading of that rank between.
 - An offer that states no terms is one-time, even if its code or its url is a subscription's. Only an offer's own url counts as a code, and not its product's or a bare "?variant=41". An offer with no size, whose code or url no other source has, is only listed under "Not in every source".
 - A page's only offer in JSON-LD, if it has no size, takes that of the only visible price, even if its code is another size's. A part number that several variants share passes for one variant's code if nothing shows that it's shared.
+
+Known bugs, whose inputs are in REVIEWS.md. These compare one kind of purchase, size or coffee with another:
+- "Not eligible for subscription", or a detail "Subscription: Not available", makes a price a subscription's. "Once a fortnight" and "once a quarter" are one-time.
+- A word in a coffee's name, as in "Monthly Special" or "Higher Ground", is taken for its terms or its grind.
+- "250g (2 bags)" and "Two 250g bags" are one bag, and "250–1000g" is 1 kg.
+- A range of shipping costs under a heading, or in a table, is taken for the coffee's.
+
+These can let a mistake pass with the exit code 0:
+- A price is dropped if another in its line says "now" or "sale", unless an "or" sets them apart as above.
+- "Sold out" is missed as the value of an input button.
+- A currency code before the sign, as in "CAD $18", is ignored, and "USD $18 – USD $50" is no range. An offer's second, conflicting currency in microdata or JSON-LD is ignored too.
+- A link to the page's own reviews or variant, by its whole address, hides a price or a range that's in it or after it.
+- A line break in the h1 joins two words, so the coffee's own microdata or JSON-LD may be left out.
+
+And a right page fails if its microdata is repeated exactly, with codes and no sizes, since that leaves its items unmatched.
 
 ## What's proved
 
@@ -133,6 +153,10 @@ These rules are proved for runs that finish, and for offers and ranges as they w
 - That a sold-out variant is reported with or without a price, and makes no other look sold out. The tests draw sizes and subscriptions in nine layouts. That a "Sold out" for no one variant fails the run, unless it's a badge on a page with a working "Add to cart".
 - Which text is hidden, which amounts are unit prices, how thousands are separated, and that "1/3 lb" and "250/500g" give no one size.
 - Finding ranges, what each is for, and that one makes no offer and hides no "Sold out". The tests put a range for the whole coffee before thirteen layouts, and ranges for each size and terms in nine. The order of their disagreements.
+- That another way to buy, offered after a price or a range, changes nothing about it, for six wordings in eight layouts.
+- That an email field changes nothing about a form's "Sold out", and which dates and answers make "in stock" out of stock.
+- That a struck-out or unseen amount doesn't change whose card it is, wherever it is in eight cards.
+- How many bags a feed item is, for every mix of seven titles, five sets of fields and five multipacks.
 - That a price is read the same for every grind and roast.
 - Which offer an item gets when several cover it, against a plain model, and that prices which it, or another of a page's sources, can't choose between are listed.
 - Reading a code, a link or a name, by which an item finds its page.

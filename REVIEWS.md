@@ -1,5 +1,7 @@
 # Reviews
 
+Since these were written, bugs 1 and 4 of the first review have been fixed, and bugs 2, 3, 6 and 10 of the second. README.md lists the others as limits. The owner has settled that a range with no terms is one-time.
+
 ## 2027-01-08, at c3c33f8
 
 I ran the built program on about 230 made-up pages: right and stale ranges, subscription wording, panels, stock, currencies, repeated pages and offers, cut files, and most of the gaps that README.md names. Folders reached through links and a piped feed work. Nothing panicked on 18,000 random pages. A page with 500 variants, 5,000 reviews or 5,000 nested elements takes under 2 s.
