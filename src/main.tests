@@ -11,15 +11,19 @@ fn feed_item(id: Str, title: Str, price: Str, stock: Str = "in_stock") -> Text {
     + "<g:availability>{stock}</g:availability></item>"
 }
 
-fn check(xml: Str, html: Str, arguments: Str = "feed.xml site") -> CommandResult {
+fn run_on(files: [(Str, Str)], arguments: Str = "feed.xml site") -> CommandResult {
   var outcome = CommandResult {}
   scenarios.run(
     main,
     autostart: false,
-    files: [("feed.xml", xml), ("site/kenya.html", html), ("site/css/a.css", "")],
+    files: files.map(x => (x.0, x.1.bytes)),
     () => outcome = run_command(arguments),
   )
   outcome
+}
+
+fn check(xml: Str, html: Str, arguments: Str = "feed.xml site") -> CommandResult {
+  run_on([("feed.xml", xml), ("site/kenya.html", html), ("site/css/a.css", "")], arguments)
 }
 
 fn small_bag() -> Text {
@@ -321,12 +325,22 @@ test "any one kind of finding is enough for the exit code 1" with scenarios {
 test "an item that fits several variants is listed with them" with scenarios {
   html = kenya(["\n<p>250g filter $18\n<p>250g espresso $19"])
   outcome = check(feed_of([feed_item("K", "Kenya 250g", "18")]), html)
-  entry = """
+  stdout = """
+    Unmatched feed items
+    --------------------
     feed.xml:2:1: item K "Kenya 250g": it could be any of these
       page  250 g, filter, one-time    site/kenya.html:2:4
       page  250 g, espresso, one-time  site/kenya.html:3:4
+
+    Not in every source
+    -------------------
+    Kenya (250 g, filter, one-time): not found in the microdata or the feed
+    Kenya (250 g, espresso, one-time): not found in the microdata or the feed
+
+    1 page, 1 feed item (0 matched, 1 unmatched), 0 disagreements
+
     """
-  expect outcome.exit_code == 1 and outcome.stdout.contains(entry)
+  expect outcome == CommandResult { exit_code: 1, stdout }
 }
 
 test "a page that can't be decoded stops the run" with scenarios {
@@ -1081,4 +1095,157 @@ test "a pack finds its page by name, with or without the count" with scenarios {
   xml = feed_of([with_field(feed_item("K6", "Kenya 6-pack", "96.00"), "size", "250g")])
   expect check(xml, "<h1>{each("Kenya", "Kenya 6-pack")}</h1><p>6 x 250g $96</p>").stdout
     .ends_with(all_is_well)
+}
+
+test "a folder stands for each .html and .htm file below it, and a feed may be Atom"
+    with scenarios {
+  entries = [
+    ("K250", "Kenya Nyeri 250g", "18.00", "kenya"),
+    ("P250", "Hilltop Peru 250g", "16.00", "peru"),
+    ("J250", "Java 250g", "17.00", "java"),
+  ].map(((id, title, price, slug)) => {
+    feed_item(id, title, price)
+      .replace("<item>", "<entry><link href='https://shop.example/products/{slug}'/>")
+      .replace("</item>", "</entry>")
+  })
+
+  xml = "<feed xmlns='http://www.w3.org/2005/Atom' xmlns:g='http://base.google.com/ns/1.0'>\n"
+    + "{entries.join("\n")}</feed>"
+  html = with_script(["<p>250g $18.00</p>"], [linked_offer(small, "18")])
+  other = html.replace("Kenya Nyeri", "Peru Cajamarca").replace("18", "15")
+  stdout = """
+    Disagreements
+    -------------
+    Peru Cajamarca (250 g, one-time): price differs, and the feed stands alone
+      page     $15.00     site/americas/peru.htm:2:4
+      JSON-LD  15.00 USD  site/americas/peru.htm:4:1
+      feed     16.00 USD  feed.xml:3:1 (item P250)
+
+    Unmatched feed items
+    --------------------
+    feed.xml:4:1: item J250 "Java 250g": no page has its code, link or name
+
+    2 pages, 3 feed items (2 matched, 1 unmatched), 1 disagreement
+
+    """
+  outcome = run_on([
+    ("feed.xml", xml),
+    ("site/kenya.html", html),
+    ("site/americas/peru.htm", other),
+    ("site/notes.txt", "<h1>Java</h1><p>250g $17.00</p>"),
+  ])
+  expect outcome == CommandResult { exit_code: 1, stdout }
+}
+
+fn on_sale(item: Text, price: Str, period: Str) -> Text {
+  with_field(with_field(item, "sale_price", "{price} USD"), "sale_price_effective_date", period)
+}
+
+test "an item's price is its subscription's, or else that of a sale that's running" with scenarios {
+  cost = "<g:period>month</g:period><g:period_length>1</g:period_length>"
+    + "<g:amount>16.00 USD</g:amount>"
+  xml = feed_of([
+    on_sale(feed_item("K250", "Kenya Nyeri 250g", "18.00"), "15.00", "2020-01-01/2020-01-31"),
+    on_sale(feed_item("K1", "Kenya Nyeri 1kg", "55.00"), "49.00", "2020-01-01/2999-12-31"),
+    with_field(feed_item("S250", "Kenya Nyeri 250g", "0.00"), "subscription_cost", cost),
+  ])
+  html = with_script(
+    ["<p>250g $18.00</p>", "<p>1kg $55.00</p>", "<p>250g monthly $16.00</p>"],
+    both_offers() + [linked_offer("'name': '250g monthly'", "16")],
+  )
+  stdout = """
+    Disagreements
+    -------------
+    Kenya Nyeri (1 kg, one-time): price differs, and the feed stands alone
+      page     $55.00     site/kenya.html:3:4
+      JSON-LD  55.00 USD  site/kenya.html:7:1
+      feed     49.00 USD  feed.xml:3:1 (item K1)
+
+    1 page, 3 feed items (3 matched, 0 unmatched), 1 disagreement
+
+    """
+  expect check(xml, html) == CommandResult { exit_code: 1, stdout }
+}
+
+test "a GTIN matches however it's padded, and another size's code doesn't" with scenarios {
+  xml = feed_of([
+    with_field(feed_item("K250", "Kenya Nyeri 250g", "18.00"), "gtin", "012345678905"),
+    feed_item("K500", "Kenya Nyeri 500g", "32.00"),
+  ])
+  html = with_script(
+    [two_prices],
+    [linked_offer("'gtin13': '0012345678905'", "18"), linked_offer("{large}, 'sku': 'k500'", "55")],
+  )
+  stdout = """
+    Unmatched feed items
+    --------------------
+    feed.xml:3:1: item K500 "Kenya Nyeri 500g": its code is another size's
+      JSON-LD  1 kg, one-time  site/kenya.html:6:1
+
+    Not in every source
+    -------------------
+    Kenya Nyeri (1 kg, one-time): not found in the feed
+
+    1 page, 2 feed items (1 matched, 1 unmatched), 0 disagreements
+
+    """
+  expect check(xml, html) == CommandResult { exit_code: 1, stdout }
+}
+
+test "unreadable fields are listed before a page that has no visible price" with scenarios {
+  xml = feed_of([
+    feed_item("K250", "Kenya Nyeri 250g", "call us"),
+    feed_item("K1", "Kenya Nyeri 1kg", "55.00", "plenty"),
+  ])
+  stdout = """
+    Not compared
+    ------------
+    feed.xml:2:1: price is missing or unreadable
+    feed.xml:3:1: availability is missing or unreadable
+    site/kenya.html:1:1: no visible price was found
+
+    {neither_in_page}
+    {both_agree}
+    """
+  expect check(xml, with_script(["<p>Juicy and bright.</p>"], both_offers()))
+    == CommandResult { exit_code: 1, stdout }
+}
+
+test "an unexplained lower price in JSON-LD may be the subscription's" with scenarios {
+  html = with_script(
+    ["<p>250g $18.00</p>", "<p>250g subscription $16.00</p>"],
+    [linked_offer(small, "18"), linked_offer(small, "16")],
+  )
+  stdout = """
+    Not compared
+    ------------
+    site/kenya.html:6:1: this price may or may not be for a subscription
+
+    Not in every source
+    -------------------
+    Kenya Nyeri (250 g, subscription): not found in the JSON-LD or the feed
+
+    {all_is_well}
+    """
+  xml = feed_of([feed_item("K250", "Kenya Nyeri - 250g", "18.00")])
+  expect check(xml, html) == CommandResult { exit_code: 1, stdout }
+}
+
+test "'or subscribe (sold out)' is listed, and another coffee's 'Sold out' isn't" with scenarios {
+  html = with_script(
+    [
+      "<p>1kg $55.00 or subscribe (sold out)</p>",
+      "<p>250g $18.00</p>",
+      "<div><a href=/products/peru>Peru</a><p><del>$45.00</del> Sold out</p></div>",
+    ],
+    both_offers(),
+  )
+  stdout = """
+    Not compared
+    ------------
+    site/kenya.html:2:4: the wording about stock contradicts itself
+
+    {both_agree}
+    """
+  expect check(two_sizes(), html) == CommandResult { exit_code: 1, stdout }
 }
