@@ -4,9 +4,9 @@ fn item(wording: Str, link: Str = "", name: Str = "") -> Item {
   Item { id: "", title: "", name: [name], link, offer: offer_from(:feed, wording) }
 }
 
-fn page_of(name: Str, shown: [Str], claimed: [Str] = []) -> Page {
+fn page_of(name: Str, shown: [Str], microdata: [Str] = []) -> Page {
   offers = shown.map(wording => offer_from(:page, wording))
-    + claimed.map(wording => offer_from(:microdata, wording))
+    + microdata.map(wording => offer_from(:microdata, wording))
   Page { file: name, title: name, name: [name], slugs: [name], offers }
 }
 
@@ -106,7 +106,7 @@ test "every item is accounted for exactly once, and no offer on a page is lost" 
   }
 }
 
-type Sold { is_claimed: Bool, is_large: Bool, grind: GrindWord, plan: Plan }
+type Sold { is_microdata: Bool, is_large: Bool, grind: GrindWord, plan: Plan }
 
 table Plan     | text: Str {
   once         | ""
@@ -132,15 +132,15 @@ test "an item is compared with just the most specific offer in each source" (
     size = if one.is_large { "1kg" } else { "250g" }
     code = if has_codes { "SKU {size}-{one.grind.name}-{one.plan.name}" } else { "" }
     wording = "{code}, {size}, {one.grind.text}, {one.plan.text}, ${at}"
-    kenya.offers.push(offer_from(if one.is_claimed { :microdata } else { :page }, wording))
+    kenya.offers.push(offer_from(if one.is_microdata { :microdata } else { :page }, wording))
   }
 
   for grind in [GrindWord.filter, :beans] {
     for plan in [Plan.once, :monthly] {
-      expected = [false, true].filter_map(is_claimed => {
+      expected = [false, true].filter_map(is_microdata => {
         stand_ins(grind, plan)
           .filter_map(pair => sold.find(Sold {
-            is_claimed,
+            is_microdata,
             is_large: false,
             grind: pair.0,
             plan: pair.1,
@@ -175,7 +175,7 @@ test "without a feed, an offer that the other source may share is compared or li
     size = if one.is_large { "1kg" } else { "250g" }
     code = if has_codes { "SKU {at}" } else { "" }
     wording = "{code}, {size}, {one.grind.text}, {one.plan.text}, ${at}"
-    kenya.offers.push(offer_from(if one.is_claimed { :microdata } else { :page }, wording, at))
+    kenya.offers.push(offer_from(if one.is_microdata { :microdata } else { :page }, wording, at))
   }
 
   found = audit([], [kenya])

@@ -1,6 +1,7 @@
 // Finds the pages that a feed item may be about, by its codes, its link and its name.
+import ./address { slug }
 import ./feed { Item }
-import ./page { Page, slug }
+import ./page { Page }
 
 pub type Directory { pub readonly pages: [Page], by_code: Index, by_slug: Index, by_name: Index }
   claim is_index_of(@by_code, @pages, :code)

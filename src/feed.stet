@@ -1,11 +1,12 @@
 // Reads a Google Shopping feed, in RSS or Atom.
 import time
+import ./address { link_code }
 import ./description {
   Description, counts_in, describe, describe_detail, describe_title, name_without_count,
 }
 import ./document { Document, Node }
 import ./markup { Malformed }
-import ./offer { Availability, Location, Offer, Price, Problem, link_code, normalize_code }
+import ./offer { Availability, Location, Offer, Price, Problem, normalize_code }
 import ./vocabulary { interval_of, parse_price }
 
 pub data Item {

@@ -90,7 +90,7 @@ fn nyeri_page(lines: [Str], offers: [Text]) -> Text {
     + "{lines.join("\n")}\n{offers.join("\n")}\n</main>\n"
 }
 
-fn annotation(name: Str, price: Str, stock: Str = "InStock") -> Text {
+fn microdata_offer(name: Str, price: Str, stock: Str = "InStock") -> Text {
   availability = "\n<link itemprop=availability href='https://schema.org/{stock}'>"
   offer_at(price, [meta("name", name), meta("priceCurrency", "USD"), availability])
 }
@@ -108,7 +108,7 @@ test "the price of a pour-over grind is compared" with scenarios {
       "<li>1kg pour-over: $55.00</li>",
       "</ul>",
     ],
-    [annotation("250g / Pour Over", "18.00"), annotation("1kg / Pour Over", "55.00")],
+    [microdata_offer("250g / Pour Over", "18.00"), microdata_offer("1kg / Pour Over", "55.00")],
   )
   stdout = """
     Disagreements
@@ -140,7 +140,7 @@ test "a table of facts doesn't give the prices a grind" with scenarios {
       "<li>1kg $55.00</li>",
       "</ul>",
     ],
-    [annotation("250g", "18.00"), annotation("1kg", "55.00")],
+    [microdata_offer("250g", "18.00"), microdata_offer("1kg", "55.00")],
   )
   stdout = """
     Disagreements
@@ -166,13 +166,13 @@ test "facts before and after a price don't give it a grind" with scenarios {
       "<p>250g</p><p>$18.00</p>",
       "<p>Roast level</p><p>Medium</p>",
     ],
-    [annotation("250g", "18.00")],
+    [microdata_offer("250g", "18.00")],
   )
   expect check(xml, html) == CommandResult { stdout: all_is_well }
 }
 
 fn nyeri_with(section: Str) -> CommandResult {
-  html = nyeri_page(["<ul>", "<li>250g $18.00</li>", "</ul>"], [annotation("250g", "18.00")])
+  html = nyeri_page(["<ul>", "<li>250g $18.00</li>", "</ul>"], [microdata_offer("250g", "18.00")])
   xml = feed_of([feed_item("K250", "Kenya Nyeri - 250g", "18.00")])
   check(xml, "{html}<section>\n{section}\n</section>")
 }
@@ -204,7 +204,7 @@ test "a sold-out size with no price is compared" with scenarios {
   ])
   html = nyeri_page(
     ["<ul>", "<li>250g $18.00 In stock</li>", "<li>1kg Sold out</li>", "</ul>"],
-    [annotation("250g", "18.00"), annotation("1kg", "55.00")],
+    [microdata_offer("250g", "18.00"), microdata_offer("1kg", "55.00")],
   )
   stdout = """
     Disagreements
@@ -233,8 +233,8 @@ test "a sold-out option's price is not stated" with scenarios {
       "</select>",
     ],
     [
-      annotation("250g / Whole Bean", "18.00"),
-      annotation("1kg / Whole Bean", "55.00", "OutOfStock"),
+      microdata_offer("250g / Whole Bean", "18.00"),
+      microdata_offer("1kg / Whole Bean", "55.00", "OutOfStock"),
     ],
   )
   stdout = """
@@ -267,10 +267,10 @@ test "a sold-out cell is for its own row and column" with scenarios {
       "</table>",
     ],
     [
-      annotation("250g one-time", "18.00"),
-      annotation("250g every month", "16.00"),
-      annotation("1kg one-time", "55.00"),
-      annotation("1kg every month", "50.00", "OutOfStock"),
+      microdata_offer("250g one-time", "18.00"),
+      microdata_offer("250g every month", "16.00"),
+      microdata_offer("1kg one-time", "55.00"),
+      microdata_offer("1kg every month", "50.00", "OutOfStock"),
     ],
   )
   stdout = """
@@ -294,7 +294,7 @@ test "a lone price isn't for a sold-out option that can't be chosen" with scenar
   ])
   html = nyeri_page(
     ["<p>$55.00</p>", "<select><option disabled>250g - Sold out<option>1kg</select>"],
-    [annotation("250g", "18.00", "OutOfStock"), annotation("1kg", "55.00")],
+    [microdata_offer("250g", "18.00", "OutOfStock"), microdata_offer("1kg", "55.00")],
   )
   stdout = "1 page, 2 feed items (2 matched, 0 unmatched), 0 disagreements\n"
   expect check(xml, html) == CommandResult { stdout }
@@ -349,8 +349,8 @@ test "a page that can't be decoded stops the run" with scenarios {
     == CommandResult { exit_code: 2, stderr }
 }
 
-fn with_two_grinds(annotation: [Text]) -> CommandResult {
-  html = kenya(["\n<p>250g filter $19\n<p>250g espresso $19</p>", offer_at("18", annotation)])
+fn with_two_grinds(properties: [Text]) -> CommandResult {
+  html = kenya(["\n<p>250g filter $19\n<p>250g espresso $19</p>", offer_at("18", properties)])
   check(feed_of([feed_item("K1", "Kenya 250g", "18")]), html)
 }
 
@@ -384,7 +384,7 @@ test "--strict fails a feed item that a source lacks, and prints the same report
   xml = if in_feed { two_sizes() } else { feed_of([feed_item("K250", "Kenya Nyeri 250g", "18")]) }
   html = nyeri_page(
     ["<p>250g $18</p>", if on_page { "<p>1kg $55</p>" } else { "" }],
-    [annotation("250g", "18"), if in_microdata { annotation("1kg", "55") } else { "" }],
+    [microdata_offer("250g", "18"), if in_microdata { microdata_offer("1kg", "55") } else { "" }],
   )
   scenarios.run(
     main,
@@ -408,10 +408,10 @@ test "a panel's offer is left out even if it's in the next heading's block" with
   html = nyeri_page(
     ["<p>250g $18.00</p>"],
     [
-      annotation("250g", "18.00"),
-      annotation("1kg", "55.00"),
+      microdata_offer("250g", "18.00"),
+      microdata_offer("1kg", "55.00"),
       "<h2>You may also like</h2>\n<p>Peru 250g $15.00</p>",
-      "<div>\n{annotation("1kg", "40.00")}\n<h2>Sizes</h2>\n<p>1kg $55.00</p>\n</div>",
+      "<div>\n{microdata_offer("1kg", "40.00")}\n<h2>Sizes</h2>\n<p>1kg $55.00</p>\n</div>",
     ],
   )
   stdout = "1 page, 2 feed items (2 matched, 0 unmatched), 0 disagreements\n"
@@ -426,7 +426,7 @@ test "a theme's hidden badge doesn't fail a page that's selling" with scenarios 
       "<select><option selected>250g</option><option>1kg</option></select>",
       "<button>Add to cart</button>",
     ],
-    [annotation("250g", "18.00"), annotation("1kg", "55.00")],
+    [microdata_offer("250g", "18.00"), microdata_offer("1kg", "55.00")],
   )
   stdout = """
     Not in every source
@@ -455,7 +455,11 @@ test "a price per 1 kg isn't the 1 kg bag's" with scenarios {
       "<li>250g monthly subscription $16.00</li>",
       "</ul>",
     ],
-    [annotation("250g", "18.00"), annotation("1kg", "55.00"), annotation("500g", "32.00")],
+    [
+      microdata_offer("250g", "18.00"),
+      microdata_offer("1kg", "55.00"),
+      microdata_offer("500g", "32.00"),
+    ],
   )
   stdout = """
     Not in every source
@@ -483,7 +487,11 @@ test "1/3 lb isn't compared with 3 lb, nor 250/500g with 500 g" with scenarios {
       "<li>3 lb $60.00</li>",
       "</ul>",
     ],
-    [annotation("8 oz", "13.00"), annotation("500g", "32.00"), annotation("3 lb", "60.00")],
+    [
+      microdata_offer("8 oz", "13.00"),
+      microdata_offer("500g", "32.00"),
+      microdata_offer("3 lb", "60.00"),
+    ],
   )
   stdout = """
     Not compared
@@ -515,7 +523,11 @@ test "a price whose thousands are set apart is read whole" with scenarios {
       "<li>2kg 2&nbsp;400 kr</li>",
       "</ul>",
     ],
-    [annotation("250g", "350.00"), annotation("1kg", "1250.00"), annotation("2kg", "2400.00")],
+    [
+      microdata_offer("250g", "350.00"),
+      microdata_offer("1kg", "1250.00"),
+      microdata_offer("2kg", "2400.00"),
+    ],
   )
   stdout = "1 page, 3 feed items (3 matched, 0 unmatched), 0 disagreements\n"
   expect check(xml.replace("USD", "SEK"), html.replace("USD", "SEK"), strictly)
@@ -531,7 +543,7 @@ test "a price for wide screens is compared, and one in a closed dialog isn't" wi
       "</ul>",
       "<dialog><p>1kg $40.00</p></dialog>",
     ],
-    [annotation("250g", "18.00"), annotation("1kg", "55.00")],
+    [microdata_offer("250g", "18.00"), microdata_offer("1kg", "55.00")],
   )
   stdout = """
     Disagreements
@@ -548,7 +560,7 @@ test "a price for wide screens is compared, and one in a closed dialog isn't" wi
 }
 
 // It's on a line of its own.
-fn linked_offer(identity: Str, price: Str, stock: Str = "InStock") -> Text {
+fn json_ld_offer(identity: Str, price: Str, stock: Str = "InStock") -> Text {
   availability = "'availability': 'https://schema.org/{stock}'"
   "\n" + object("Offer", [identity, "'price': {price}", "'priceCurrency': 'USD'", availability])
 }
@@ -563,7 +575,7 @@ const two_prices = "<ul><li>250g $18.00</li>\n<li>1kg $55.00</li></ul>"
 const both_agree = "1 page, 2 feed items (2 matched, 0 unmatched), 0 disagreements\n"
 
 test "JSON-LD stands alone on a page that has no microdata" with scenarios {
-  offers = [linked_offer("'sku': 'K250'", "17"), linked_offer("'sku': 'K1'", "55.0")]
+  offers = [json_ld_offer("'sku': 'K250'", "17"), json_ld_offer("'sku': 'K1'", "55.0")]
   html = "<head>{script(selling(offers))}</head>\n<h1>Kenya Nyeri</h1>\n{two_prices}"
   stdout = """
     Disagreements
@@ -580,10 +592,10 @@ test "JSON-LD stands alone on a page that has no microdata" with scenarios {
 }
 
 test "with two sources against two, none stands alone" with scenarios {
-  offers = [linked_offer(small, "'18.00'", "OutOfStock"), linked_offer(large, "'50.00'")]
+  offers = [json_ld_offer(small, "'18.00'", "OutOfStock"), json_ld_offer(large, "'50.00'")]
   html = nyeri_page(
     [two_prices],
-    [annotation("250g", "18.00"), annotation("1kg", "55.00"), script(selling(offers))],
+    [microdata_offer("250g", "18.00"), microdata_offer("1kg", "55.00"), script(selling(offers))],
   )
   stdout = """
     Disagreements
@@ -613,7 +625,7 @@ test "a subscription in another script is compared where the feed is silent" wit
   monthly = "'priceSpecification':\n " + `{'price': '15.00', 'billingDuration': 'P1M'}`
   variant = object("https://schema.org/Product", [
     `'@id': '#small', 'isVariantOf': {'@id': '#group'}, 'size': '250 g'`,
-    "'offers': {linked_offer(monthly, "'18.00'")}",
+    "'offers': {json_ld_offer(monthly, "'18.00'")}",
   ])
   html = nyeri_page(
     ["<ul><li>250g one-time purchase $18.00", "<li>250g subscription, every month $16.00</ul>"],
@@ -638,11 +650,11 @@ test "a subscription in another script is compared where the feed is silent" wit
 }
 
 test "a shop with just JSON-LD passes --strict, whatever else its pages sell" with scenarios {
-  (cheap_small, cheap_large) = (linked_offer(small, "14"), linked_offer(large, "40"))
+  (cheap_small, cheap_large) = (json_ld_offer(small, "14"), json_ld_offer(large, "40"))
   related = "'isRelatedTo': {selling([cheap_small])}"
   entry = object("ListItem", ["'item': {selling([cheap_large], "Brazil Cerrado")}"])
   products = [
-    selling([linked_offer(small, "18"), linked_offer(large, "55")], more: [related]),
+    selling([json_ld_offer(small, "18"), json_ld_offer(large, "55")], more: [related]),
     selling([cheap_small], "Peru Cajamarca"),
     object("ItemList", ["'itemListElement': [{entry}]"]),
   ]
@@ -656,7 +668,7 @@ test "JSON-LD that's broken or in doubt is listed, and the rest is checked" with
     [two_prices.replace("18", "19")],
     [
       script(product("Kenya 'AA' Nyeri")),
-      script(selling([linked_offer(small, "17")], "Coffee of the Season")),
+      script(selling([json_ld_offer(small, "17")], "Coffee of the Season")),
     ],
   )
   stdout = """
@@ -683,10 +695,10 @@ test "JSON-LD that's broken or in doubt is listed, and the rest is checked" with
 }
 
 test "--strict fails a feed item that a page's JSON-LD lacks" with scenarios {
-  offers = [linked_offer(small, "18"), linked_offer("'name': '500g'", "32")]
+  offers = [json_ld_offer(small, "18"), json_ld_offer("'name': '500g'", "32")]
   html = nyeri_page(
     [two_prices],
-    [annotation("250g", "18.00"), annotation("1kg", "55.00"), script(selling(offers))],
+    [microdata_offer("250g", "18.00"), microdata_offer("1kg", "55.00"), script(selling(offers))],
   )
   stdout = """
     Not in every source
@@ -704,8 +716,8 @@ test "a variant that's in two scripts is compared in both" with scenarios {
   html = nyeri_page(
     ["<p>250g $18.00</p>"],
     [
-      script(selling([linked_offer(small, "18"), linked_offer(large, "55")])),
-      script(selling([linked_offer("'name': ''", "17")], "Kenya Nyeri 250g")),
+      script(selling([json_ld_offer(small, "18"), json_ld_offer(large, "55")])),
+      script(selling([json_ld_offer("'name': ''", "17")], "Kenya Nyeri 250g")),
     ],
   )
   stdout = """
@@ -736,8 +748,8 @@ test "an offer that has only a url is matched by the feed's link" with scenarios
       .replace("</item>", link.replace("_", "variant=42")),
   ])
   offers = [
-    linked_offer(`'url': '\/products\/kenya?variant=42'`, "'55.00'"),
-    linked_offer(`'url': 'https:\/\/shop.example\/products\/kenya?variant=41'`, "'18.00'"),
+    json_ld_offer(`'url': '\/products\/kenya?variant=42'`, "'55.00'"),
+    json_ld_offer(`'url': 'https:\/\/shop.example\/products\/kenya?variant=41'`, "'18.00'"),
   ]
   url = `'url': 'https:\/\/shop.example\/products\/kenya'`
   html =
@@ -750,7 +762,7 @@ const size_menu = "<select><option value=''>Choose an option</option><option>250
 fn with_range(range: Str, rest: Str = size_menu) -> Text {
   nyeri_page(
     [range, rest],
-    [script(selling([linked_offer(small, "18"), linked_offer(large, "55")]))],
+    [script(selling([json_ld_offer(small, "18"), json_ld_offer(large, "55")]))],
   )
 }
 
@@ -795,7 +807,7 @@ test "a range's ends follow the other disagreements, and take today's prices" wi
       .replace("</item>", "<g:sale_price>16.00 USD</g:sale_price></item>"),
     feed_item("KE", "Kenya Nyeri - 250g - Espresso", "16.00"),
   ])
-  offers = [linked_offer(small, "16"), linked_offer(large, "55", "OutOfStock")]
+  offers = [json_ld_offer(small, "16"), json_ld_offer(large, "55", "OutOfStock")]
   html = nyeri_page(
     ["<p>$18.00-$50.00</p>", "<ul><li>250g $16.00</li>", "<li>1kg $56.00</li></ul>"],
     [script(selling(offers))],
@@ -885,7 +897,7 @@ fn with_script(lines: [Str], offers: [Text]) -> Text {
   "<h1>Kenya Nyeri</h1>\n{lines.join("\n")}\n{script(selling(offers))}"
 }
 
-fn both_offers() -> List<Text> { [linked_offer(small, "18"), linked_offer(large, "55")] }
+fn both_offers() -> List<Text> { [json_ld_offer(small, "18"), json_ld_offer(large, "55")] }
 
 fn two_sizes_and(item: Text) -> Text { two_sizes().replace("</channel>", "\n{item}</channel>") }
 
@@ -925,7 +937,7 @@ test "a right range before 'or subscribe' passes" with scenarios {
       "<p>$18.00 – $55.00 — or subscribe and save 10%</p>",
       "<ul><li>250g $18.00</li><li>1kg $55.00</li><li>250g $16.20 weekly or monthly</li></ul>",
     ],
-    both_offers() + [linked_offer("'name': '250g subscription'", "16.20")],
+    both_offers() + [json_ld_offer("'name': '250g subscription'", "16.20")],
   )
   stdout = "1 page, 3 feed items (3 matched, 0 unmatched), 0 disagreements\n"
   expect check(with_monthly(), html, strictly) == CommandResult { stdout }
@@ -963,7 +975,7 @@ test "'Sold out' counts in a form that asks for an email address" with scenarios
       "<div><p>500g $32.00</p><form><label>Gift recipient {email}</label><button disabled>Sold out</button></form></div>",
       "<div><p>1kg $55.00</p><form><p>Sold out</p>{email}<button>Notify me</button></form></div>",
     ],
-    [linked_offer(small, "18"), linked_offer("'name': '500g'", "32"), linked_offer(large, "55")],
+    [json_ld_offer(small, "18"), json_ld_offer("'name': '500g'", "32"), json_ld_offer(large, "55")],
   )
   stdout = """
     Disagreements
@@ -1000,11 +1012,11 @@ test "a bag that isn't back yet is out of stock" with scenarios {
       "<p>3kg $140.00 Back in stock mid-February</p>",
     ],
     [
-      linked_offer(small, "18"),
-      linked_offer("'name': '500g'", "32"),
-      linked_offer(large, "55"),
-      linked_offer("'name': '2kg'", "99", "OutOfStock"),
-      linked_offer("'name': '3kg'", "140", "OutOfStock"),
+      json_ld_offer(small, "18"),
+      json_ld_offer("'name': '500g'", "32"),
+      json_ld_offer(large, "55"),
+      json_ld_offer("'name': '2kg'", "99", "OutOfStock"),
+      json_ld_offer("'name': '3kg'", "140", "OutOfStock"),
     ],
   )
   stdout = """
@@ -1057,10 +1069,10 @@ test "a pack in the feed is compared with that many bags" with scenarios {
       "<p>6 x 250g $96.00</p>",
     ],
     [
-      linked_offer(small, "18"),
-      linked_offer("'name': '3 x 250g'", "51"),
-      linked_offer("'name': '4 x 250g'", "66"),
-      linked_offer("'name': '6 x 250g'", "96"),
+      json_ld_offer(small, "18"),
+      json_ld_offer("'name': '3 x 250g'", "51"),
+      json_ld_offer("'name': '4 x 250g'", "66"),
+      json_ld_offer("'name': '6 x 250g'", "96"),
     ],
   )
   stdout = """
@@ -1111,7 +1123,7 @@ test "a folder stands for each .html and .htm file below it, and a feed may be A
 
   xml = "<feed xmlns='http://www.w3.org/2005/Atom' xmlns:g='http://base.google.com/ns/1.0'>\n"
     + "{entries.join("\n")}</feed>"
-  html = with_script(["<p>250g $18.00</p>"], [linked_offer(small, "18")])
+  html = with_script(["<p>250g $18.00</p>"], [json_ld_offer(small, "18")])
   other = html.replace("Kenya Nyeri", "Peru Cajamarca").replace("18", "15")
   stdout = """
     Disagreements
@@ -1151,7 +1163,7 @@ test "an item's price is its subscription's, or else that of a sale that's runni
   ])
   html = with_script(
     ["<p>250g $18.00</p>", "<p>1kg $55.00</p>", "<p>250g monthly $16.00</p>"],
-    both_offers() + [linked_offer("'name': '250g monthly'", "16")],
+    both_offers() + [json_ld_offer("'name': '250g monthly'", "16")],
   )
   stdout = """
     Disagreements
@@ -1174,7 +1186,10 @@ test "a GTIN matches however it's padded, and another size's code doesn't" with 
   ])
   html = with_script(
     [two_prices],
-    [linked_offer("'gtin13': '0012345678905'", "18"), linked_offer("{large}, 'sku': 'k500'", "55")],
+    [
+      json_ld_offer("'gtin13': '0012345678905'", "18"),
+      json_ld_offer("{large}, 'sku': 'k500'", "55"),
+    ],
   )
   stdout = """
     Unmatched feed items
@@ -1214,7 +1229,7 @@ test "unreadable fields are listed before a page that has no visible price" with
 test "an unexplained lower price in JSON-LD may be the subscription's" with scenarios {
   html = with_script(
     ["<p>250g $18.00</p>", "<p>250g subscription $16.00</p>"],
-    [linked_offer(small, "18"), linked_offer(small, "16")],
+    [json_ld_offer(small, "18"), json_ld_offer(small, "16")],
   )
   stdout = """
     Not compared

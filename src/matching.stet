@@ -1,7 +1,8 @@
 // Finds the offers on a page that are for the same variant as a given offer: first by code, and
 // then by size, grind and terms. Where several variants fit equally well, it doesn't guess.
+import ./address { is_link_code }
 import ./comparison { Comparison, has_room_for }
-import ./offer { Offer, Source, is_link_code }
+import ./offer { Offer, Source }
 import ./variant { Bag, are_different_sizes, may_be_same }
 
 // `rivals` are the offers that fit, but were left out because they can't all be the one that's

@@ -1,7 +1,6 @@
 // What one source says about one variant, in the form that all four sources are read into.
 import unicode
 import ./markup { Position }
-import ./page { slug }
 import ./variant { Variant }
 
 pub table Source | label: Str {
@@ -116,18 +115,6 @@ pub fn normalize_code(written: Str) -> Text {
   is_gtin = code.size is 8 | 12 | 13 and code.bytes.all(byte => byte.is_digit())
   if is_gtin { code.pad_start(14, '0') } else { code }
 }
-
-// An address such as /products/kenya?variant=41 identifies a variant as a SKU would.
-pub fn link_code(address: Str) -> Text? {
-  query = try address.cut('#').0.cut('?').1
-  variant = try query.split('&').filter_map(each => each.strip_prefix("variant=")).first()
-  product = slug(address)
-  if product.is_empty() or variant.is_empty() { none } else { "{product}{link_mark}{variant}" }
-}
-
-const link_mark = "?variant="  // No other code has this, since they're in capitals.
-
-pub fn is_link_code(code: Str) -> Bool { code.contains(link_mark) }
 
 // Something in a source that couldn't be read, and so wasn't compared.
 pub data Problem { location: Location, message: Text }

@@ -1,15 +1,15 @@
 // Reads one product page: what it shows, what its microdata and JSON-LD claim, and how a feed can
 // refer to it.
-import ./annotated { annotated_listings }
+import ./address { is_link_code, slug }
 import ./description { Description, Listing, describe }
 import ./document { Document, Node, root }
 import ./json_ld { is_place_in }
-import ./linked { Linked, is_in_script, read_linked }
+import ./json_ld_offers { JsonLdOffers, is_in_script, read_json_ld }
 import ./markup { Position }
-import ./offer { Location, Offer, Problem, Range, Source, is_link_code }
+import ./microdata_offers { microdata_listings }
+import ./offer { Location, Offer, Problem, Range, Source }
 import ./panels { MainContent, is_in_panel, without_panels }
 import ./visible { visible_listings }
-import ./vocabulary { terms_in }
 
 pub data Page {
   file: Text,
@@ -55,8 +55,8 @@ fn from_content(file: Str, content: MainContent) -> Page {
 
   // No price that's found is dropped or changed.
   claim result.accounts_for_all(content.html, :page, listings_in(file, content).shown)
-  claim result.accounts_for_all(content.html, :microdata, listings_in(file, content).claimed)
-  claim result.accounts_for_all(content.html, :json_ld, listings_in(file, content).scripts.listings)
+  claim result.accounts_for_all(content.html, :microdata, listings_in(file, content).microdata)
+  claim result.accounts_for_all(content.html, :json_ld, listings_in(file, content).json_ld.listings)
 
   from_listings(file, content, listings_in(file, content))
 }
@@ -67,10 +67,10 @@ fn from_listings(file: Str, content: MainContent, listings: Listings) -> Page {
   claim every shown in result.ranges { is_range_from(shown, content.html) }
   claim every listing in listings.ranges { result.has_range(content.html, listing) }
   claim result.accounts_for_all(content.html, :page, listings.shown)
-  claim result.accounts_for_all(content.html, :microdata, listings.claimed)
-  claim result.accounts_for_all(content.html, :json_ld, listings.scripts.listings)
+  claim result.accounts_for_all(content.html, :microdata, listings.microdata)
+  claim result.accounts_for_all(content.html, :json_ld, listings.json_ld.listings)
 
-  Listings { shown, ranges, claimed, scripts } = listings
+  Listings { shown, ranges, microdata, json_ld } = listings
   var page = Page {
     file,
     title: content.title_text(),
@@ -84,20 +84,20 @@ fn from_listings(file: Str, content: MainContent, listings: Listings) -> Page {
 
   page.add(content.html, :page, shown)
   page.offers.append(implied_offers(page.offers))
-  page.add(content.html, :microdata, claimed)
-  page.add(content.html, :json_ld, scripts.listings)
+  page.add(content.html, :microdata, microdata)
+  page.add(content.html, :json_ld, json_ld.listings)
   if ranges.is_empty() and shown.all(listing => listing.description.prices.is_empty()) {
     location = Location { file, position: content.html.nodes[content.title else root].position }
     page.problems.push(Problem { location, message: "no visible price was found" })
   }
 
-  if claimed.is_empty() {
+  if microdata.is_empty() {
     lookalikes = content.lookalikes.map(at => content.html.nodes[at].position)
     page.list(lookalikes, "this microdata may or may not be for the page's coffee")
   }
 
-  page.list(scripts.unreadable, "this JSON-LD can't be read")
-  page.list(scripts.doubtful, "this JSON-LD may or may not be for the page's coffee")
+  page.list(json_ld.unreadable, "this JSON-LD can't be read")
+  page.list(json_ld.doubtful, "this JSON-LD may or may not be for the page's coffee")
   page
 }
 
@@ -137,15 +137,15 @@ spec fn is_placed(listing: Listing, html: Document, source: Source) -> Bool {
 data Listings {
   shown: List<Listing>,
   ranges: List<Listing>,
-  claimed: List<Listing>,
-  scripts: Linked,
+  microdata: List<Listing>,
+  json_ld: JsonLdOffers,
 }
 
 spec fn Listings.are_placed_in(self, html: Document) -> Bool {
   @shown.all(listing => is_placed(listing, html, :page))
     and @ranges.all(listing => is_placed(listing, html, :page))
-    and @claimed.all(listing => is_placed(listing, html, :microdata))
-    and @scripts.listings.all(listing => is_placed(listing, html, :json_ld))
+    and @microdata.all(listing => is_placed(listing, html, :microdata))
+    and @json_ld.listings.all(listing => is_placed(listing, html, :json_ld))
 }
 
 fn listings_in(file: Str, content: MainContent) -> Listings {
@@ -158,20 +158,22 @@ fn listings_in(file: Str, content: MainContent) -> Listings {
     visible_listings(content).filter(listing => listing.range is not none),
   )
 
-  claim have_same_values(result.claimed, annotated_listings(content))
+  claim have_same_values(result.microdata, microdata_listings(content))
   claim have_same_values(
-    result.scripts.listings,
-    read_linked(content, slugs_of(file, content.html)).listings,
+    result.json_ld.listings,
+    read_json_ld(content, slugs_of(file, content.html)).listings,
   )
 
   seen = visible_listings(content)
   var ranges = seen.filter(listing => listing.range is not none)
-  var shown = without_ranges(seen), claimed = annotated_listings(content)
-  var scripts = read_linked(content, slugs_of(file, content.html))
-  complete_pairs(content, edit shown, edit claimed)
-  if scripts.listings.size == 1 and lone_offer(shown) is some(at) {
-    complete_lone_pair(edit shown[at].description, edit scripts.listings[0].description)
-    complete_pairs(content, edit shown, edit claimed)  // This passes on what the page has learned.
+  var shown = without_ranges(seen), microdata = microdata_listings(content)
+  var json_ld = read_json_ld(content, slugs_of(file, content.html))
+  complete_pairs(content, edit shown, edit microdata)
+  if json_ld.listings.size == 1 and lone_offer(shown) is some(at) {
+    complete_lone_pair(edit shown[at].description, edit json_ld.listings[0].description)
+
+    // This passes on what the page has learned.
+    complete_pairs(content, edit shown, edit microdata)
   }
 
   mark_rival_cards(edit shown)
@@ -179,12 +181,12 @@ fn listings_in(file: Str, content: MainContent) -> Listings {
     or shown.any(listing => listing.description.all_terms().any(terms => terms != :one_time))
   if sells_subscriptions {
     doubt_discounts(edit shown)
-    doubt_discounts(edit claimed)
-    doubt_discounts(edit scripts.listings)
+    doubt_discounts(edit microdata)
+    doubt_discounts(edit json_ld.listings)
     doubt_lower_ranges(edit ranges)
   }
 
-  Listings { shown, ranges, claimed, scripts }
+  Listings { shown, ranges, microdata, json_ld }
 }
 
 fn without_ranges(listings: [Listing]) -> List<Listing> {
@@ -257,28 +259,6 @@ spec fn Page.accounts_for(self, html: Document, source: Source, listing: Listing
     })
 }
 
-// Returns the part of an address or a file name that names a product, such as the "kenya" of
-// /products/kenya?variant=2, kenya.html or kenya/250g/index.html. If the path names none, its
-// query does.
-pub fn slug(address: Str) -> Text {
-  (path, query) = address.cut('#').0.cut('?')
-  names = path.split('/').map(name => name.trim_suffix(".html").trim_suffix(".htm"))
-  last = names.last_where(name => name is not "" | "index" | "p" and not is_size(name)) else ""
-  is_generic = last is "" | "product" | "products" | "item" | "shop" | "store"
-    or last.cut_last('.').1 is some("php" | "asp" | "aspx" | "jsp")
-    or (path.contains("://") and path.split('/').get(2) == last)
-  if not is_generic { return last.lower_ascii() }
-
-  parameters = (query else "").split('&').filter(parameter => {
-    not (parameter.is_empty()
-      or ["variant=", "attribute_", "utm_"].any(prefix => parameter.starts_with(prefix)))
-  })
-
-  if parameters.is_empty() { last.lower_ascii() } else { "{last}?{parameters.join("&")}" }
-}
-
-fn is_size(name: Str) -> Bool { terms_in(name) is [:bag(_)] }
-
 fn slugs_of(file: Str, html: Document) -> List<Text> {
   var slugs: List<Text> = [slug(file)]
   for node in html.nodes {
@@ -292,15 +272,15 @@ fn slugs_of(file: Str, html: Document) -> List<Text> {
 // Microdata often marks up just a price, and leaves the size and terms to the words around it. So
 // if an element has one offer of each kind, they help to identify each other. Neither takes the
 // other's price or stock, which are what's being compared.
-fn complete_pairs(content: MainContent, edit shown: List<Listing>, edit claimed: List<Listing>) {
-  claim have_same_values(shown, old shown) and have_same_values(claimed, old claimed)
+fn complete_pairs(content: MainContent, edit shown: List<Listing>, edit microdata: List<Listing>) {
+  claim have_same_values(shown, old shown) and have_same_values(microdata, old microdata)
 
   html = content.html
   shown_at = shown.map(listing => listing.at)
   priced_at =
     shown.filter(listing => not listing.description.prices.is_empty()).map(listing => listing.at)
-  claimed_at = claimed.map(listing => listing.at)
-  for edit listing in claimed {
+  microdata_at = microdata.map(listing => listing.at)
+  for edit listing in microdata {
     // A sold-out size on a menu doesn't come between a price and its microdata.
     nearest = element_around(html, listing.at, shown_at)
     is_unpriced = html.those_in(nearest, priced_at).is_empty()
@@ -309,7 +289,7 @@ fn complete_pairs(content: MainContent, edit shown: List<Listing>, edit claimed:
     partners = if is_unpriced { shown_at[..] } else { priced_at[..] }
     around = element_around(html, listing.at, partners)
     [at] = html.those_in(around, partners) else continue
-    if html.those_in(around, claimed_at).size > 1 { continue }
+    if html.those_in(around, microdata_at).size > 1 { continue }
 
     edit partner = shown.first_where(other => other.at == at) else panic("it came from that list")
     complete_pair(edit partner.description, edit listing.description, content.holds_title(around))
@@ -326,17 +306,17 @@ fn element_around(html: Document, start: Int, others: [Int]) -> Int {
   around
 }
 
-fn complete_pair(edit shown: Description, edit claimed: Description, is_whole_page: Bool) {
-  if claimed.terms.is_empty() {
+fn complete_pair(edit shown: Description, edit embedded: Description, is_whole_page: Bool) {
+  if embedded.terms.is_empty() {
     // A page that shows just a subscription may still have its one-time price in its microdata.
-    are_same_price = shown.prices.any(a => claimed.prices.any(b => a.agrees_with(b)))
+    are_same_price = shown.prices.any(a => embedded.prices.any(b => a.agrees_with(b)))
     is_doubtful = is_whole_page and not are_same_price and shown.variant().terms != :one_time
-    claimed.terms = if is_doubtful { [:unclear] } else { shown.terms }
+    embedded.terms = if is_doubtful { [:unclear] } else { shown.terms }
   }
 
-  claimed.inherit(Description { bags: shown.bags, grinds: shown.grinds })
+  embedded.inherit(Description { bags: shown.bags, grinds: shown.grinds })
   if shown.bags.is_empty() {
-    shown.inherit(Description { bags: claimed.bags, codes: claimed.codes })
+    shown.inherit(Description { bags: embedded.bags, codes: embedded.codes })
   }
 }
 
@@ -348,12 +328,12 @@ fn lone_offer(shown: [Listing]) -> Int? {
   shown.find_where(listing => not listing.description.prices.is_empty())
 }
 
-fn complete_lone_pair(edit shown: Description, edit in_script: Description) {
-  complete_pair(edit shown, edit in_script, is_whole_page: true)
+fn complete_lone_pair(edit shown: Description, edit json_ld: Description) {
+  complete_pair(edit shown, edit json_ld, is_whole_page: true)
 
   // With no size between them, it takes a code to hold them together.
-  if in_script.bags.is_empty() and in_script.codes.all(code => is_link_code(code)) {
-    in_script.add(Description { codes: shown.codes })
+  if json_ld.bags.is_empty() and json_ld.codes.all(code => is_link_code(code)) {
+    json_ld.add(Description { codes: shown.codes })
   }
 }
 

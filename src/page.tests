@@ -752,8 +752,8 @@ test "a price is the same however its thousands are separated" {
   written = amount.replace("_", gap) + if gap == " " { " kr" } else { "" }
   for price in [meta("price", written.replace("'", "&#39;")), "<b itemprop=price>{written}</b>"] {
     page = read("kenya.html", kenya([item("offers", "Offer", [meta("sku", "K1"), price])]))
-    claimed = page.offers.last()?.price else panic("the microdata has a price")
-    expect "{claimed.amount}".starts_with(amount.replace("_", "").replace(",", "."))
+    stated = page.offers.last()?.price else panic("the microdata has a price")
+    expect "{stated.amount}".starts_with(amount.replace("_", "").replace(",", "."))
   }
 }
 

@@ -3,15 +3,15 @@
 part unseen
 
 import unicode
+import ./address { slug }
 import ./description { describe, describe_title, prices_in, range_in }
 import ./document { Document, Node, root }
 import ./json_ld { is_json_ld }
 import ./lines { is_struck_out, is_unseen, visible_lines }
 import ./microdata { Microdata, is_offer, is_product, offer_around }
-import ./page { slug }
 import ./rates { as_unit_prices, find_rates }
-import ./vocabulary { is_number }
 import ./schema { Items }
+import ./vocabulary { is_number }
 
 // Only `without_panels` makes one.
 pub type MainContent {

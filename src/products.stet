@@ -1,7 +1,7 @@
 // Finds which of the products in a page's JSON-LD are its coffee.
+import ./address { slug }
 import ./description { Description, describe, describe_title }
 import ./json_ld { JsonLd }
-import ./page { slug }
 import ./schema { Items }
 
 pub type Products {

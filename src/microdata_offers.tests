@@ -3,10 +3,10 @@ import ./panels { without_panels }
 import ./samples { item, kenya, meta, offer_at, summary }
 
 fn listings_in(source: Str) -> List<Listing> {
-  annotated_listings(without_panels(Document.from_html(source)))
+  microdata_listings(without_panels(Document.from_html(source)))
 }
 
-fn claimed(source: Str) -> List<Text> { listings_in(source).map(summary) }
+fn offers_in(source: Str) -> List<Text> { listings_in(source).map(summary) }
 
 test "a group's variants each have their own offers" {
   weight = item("weight", "QuantitativeValue", [meta("value", "1"), meta("unitCode", "KGM")])
@@ -16,13 +16,13 @@ test "a group's variants each have their own offers" {
   small = [meta("name", "Kenya 250g"), meta("sku", "k1"), offer_at("18", [sold_out])]
   large = [weight, offer_at("60", [meta("priceCurrency", "usd")])]
   variants = item("hasVariant", "Product", small) + item("hasVariant", "Product", large)
-  expect claimed(item("", "ProductGroup", ["<h1>Kenya</h1>", grind, variants]))
+  expect offers_in(item("", "ProductGroup", ["<h1>Kenya</h1>", grind, variants]))
     == ["250 g, filter, one-time: 18.00 out of stock K1", "1 kg, filter, one-time: 60.00 USD"]
 }
 
 test "an aggregate stands for the offers in it, which don't share the product's code" {
   parts = [meta("lowPrice", "1"), offer_at("18", [meta("name", "Espresso / 250g")]), offer_at("60")]
-  expect claimed(kenya([meta("sku", "K1"), item("offers", "AggregateOffer", parts)]))
+  expect offers_in(kenya([meta("sku", "K1"), item("offers", "AggregateOffer", parts)]))
     == ["250 g, espresso, one-time: 18.00", "no size, one-time: 60.00"]
 }
 
@@ -31,7 +31,7 @@ test "an offer's category or its aggregate can make it a subscription" {
     offer_at("16", [meta("category", "Subscription")]),
     item("offers", "AggregateOffer", [meta("name", "Subscriptions"), offer_at("16")]),
   )
-  expect claimed(kenya([offers])) == ["no size, subscription: 16.00"]
+  expect offers_in(kenya([offers])) == ["no size, subscription: 16.00"]
 }
 
 fn specification(price: Str, details: Str) -> Text {
@@ -45,23 +45,23 @@ test "a recurring price is a subscription beside the offer's own price" {
     item("referenceQuantity", "QuantitativeValue", [meta("value", "14"), meta("unitCode", "DAY")]),
     meta("name", "Every 2 weeks"),
   )
-  expect claimed(kenya([meta("sku", "K1"), offer_at("18", [specification("16", period)])]))
+  expect offers_in(kenya([meta("sku", "K1"), offer_at("18", [specification("16", period)])]))
     == ["no size, one-time: 18.00 K1", "no size, subscription every 2 weeks: 16.00 K1"]
-  expect claimed(kenya([offer_at("16", [specification("16", period)])]))
+  expect offers_in(kenya([offer_at("16", [specification("16", period)])]))
     == ["no size, subscription every 2 weeks: 16.00"]
 }
 
 test "former prices and unit prices aren't offers" {
   details =
     each(meta("priceType", "https://schema.org/ListPrice"), meta("referenceQuantity", "1 kg"))
-  expect claimed(kenya([offer_at("18", [specification("72", details)])]))
+  expect offers_in(kenya([offer_at("18", [specification("72", details)])]))
     == ["no size, one-time: 18.00"]
 }
 
 test "an offer in a panel isn't the product's, even by nesting or itemref" {
   panel = "<div class=related><div id=peru>{offer_at("7")}</div></div>"
   source = kenya([offer_at("18"), panel]).replace_first("itemscope", "itemscope itemref=peru")
-  expect claimed(source) == ["no size, one-time: 18.00"]
+  expect offers_in(source) == ["no size, one-time: 18.00"]
 }
 
 test "fields that make no sense are named" {
@@ -72,7 +72,7 @@ test "fields that make no sense are named" {
 test "a weight's unit is given by its code" {
   (code, unit) = each(("GRM", "g"), ("KGM", "kg"), ("ONZ", "oz"), ("LBR", "lb"))
   weight = item("weight", "QuantitativeValue", [meta("value", "2"), meta("unitCode", code)])
-  expect claimed(kenya([offer_at("18", [weight])])) == ["2 {unit}, one-time: 18.00"]
+  expect offers_in(kenya([offer_at("18", [weight])])) == ["2 {unit}, one-time: 18.00"]
 }
 
 test "a billing period's unit is given by its code or its letter" {
@@ -86,13 +86,13 @@ test "a billing period's unit is given by its code or its letter" {
     meta("billingDuration", "3") + meta("unitCode", code),
     meta("billingDuration", "P3{letter}"),
   )
-  expect claimed(kenya([offer_at("16", [specification("16", period)])]))
+  expect offers_in(kenya([offer_at("16", [specification("16", period)])]))
     == ["no size, subscription every {interval}: 16.00"]
 }
 
 test "a billing period that makes no sense is still a subscription's" {
   period = meta("billingDuration", each("P1H", "often"))
-  expect claimed(kenya([offer_at("16", [specification("16", period)])]))
+  expect offers_in(kenya([offer_at("16", [specification("16", period)])]))
     == ["no size, subscription: 16.00"]
 }
 
@@ -103,7 +103,7 @@ test "an offer takes its size and terms from its item or its details, before its
 
   own = each(item("itemOffered", "Thing", details), details.join(""))
   product = [meta("size", "250g monthly"), offer_at("55", [own])]
-  expect claimed(kenya(product)) == ["1 kg, one-time: 55.00"]
+  expect offers_in(kenya(product)) == ["1 kg, one-time: 55.00"]
 }
 
 test "each of schema.org's availabilities" {
@@ -114,7 +114,7 @@ test "each of schema.org's availabilities" {
     ("BackOrder", "backorder"),
   )
   for name in names.words() {
-    expect claimed(kenya([offer_at("18", [meta("availability", "http://schema.org/{name}")])]))
+    expect offers_in(kenya([offer_at("18", [meta("availability", "http://schema.org/{name}")])]))
       == ["no size, one-time: 18.00 {label}"]
   }
 }
@@ -124,14 +124,14 @@ test "an offer's description can say how often, unless it's a sentence" {
     ("Monthly subscription", "subscription every month"),
     ("Our subscribers love it", "one-time"),
   ] {
-    expect claimed(kenya([offer_at("16", [meta("description", description)])]))
+    expect offers_in(kenya([offer_at("16", [meta("description", description)])]))
       == ["no size, {terms}: 16.00"]
   }
 }
 
 test "an offer may be around its product" {
   product = item("itemOffered", "Product", [meta("name", "Kenya 250g")])
-  expect claimed("<h1>Kenya</h1>" + item("", "Offer", [meta("price", "11"), product]))
+  expect offers_in("<h1>Kenya</h1>" + item("", "Offer", [meta("price", "11"), product]))
     == ["250 g, one-time: 11.00"]
 }
 
@@ -151,7 +151,7 @@ test "each way of nesting an offer gives all of its values, and only to its own 
     around,
     around + around.replace("Kenya", "Peru"),
   ] {
-    expect (nesting, claimed(kenya([nesting])))
+    expect (nesting, offers_in(kenya([nesting])))
       == (nesting, ["no size, one-time: 11.00 EUR out of stock"])
   }
 
@@ -167,12 +167,12 @@ test "a sale price replaces a regular one from beside it, if that has the same t
     specification("18", sale),
     specification("16", regular + monthly),
   ]
-  expect claimed(kenya([item("offers", "Offer", prices)]))
+  expect offers_in(kenya([item("offers", "Offer", prices)]))
     == ["no size, one-time: 18.00", "no size, subscription every month: 16.00"]
 }
 
 test "a count in an offer's name is of the bags that its size or weight gives" {
   weight = meta(each("size", "weight"), "250g")
-  expect claimed(kenya([offer_at("96", [meta("name", "6-pack"), weight])]))
+  expect offers_in(kenya([offer_at("96", [meta("name", "6-pack"), weight])]))
     == ["6 x 250 g, one-time: 96.00"]
 }

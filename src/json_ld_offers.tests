@@ -1,14 +1,13 @@
-import ./annotated { annotated_listings }
-import ./document { Document }
+import ./microdata_offers { microdata_listings }
 import ./panels { without_panels }
 import ./samples { item, meta, object, product, reference, script, summary }
 
-fn linked_in(objects: [Text]) -> Linked {
+fn json_ld_in(objects: [Text]) -> JsonLdOffers {
   source = "<h1>Kenya</h1>{script("[{objects.join(",\n")}]")}"
-  read_linked(without_panels(Document.from_html(source)), [])
+  read_json_ld(without_panels(Document.from_html(source)), [])
 }
 
-fn claimed(objects: [Text]) -> List<Text> { linked_in(objects).listings.map(summary) }
+fn offers_in(objects: [Text]) -> List<Text> { json_ld_in(objects).listings.map(summary) }
 
 // A property, as it's written in each syntax.
 data Both { microdata: Text, json: Text }
@@ -66,8 +65,8 @@ test "offers read the same in JSON-LD as in microdata" (picks: [Picks; 5], is_ag
 
   parts = pick(picks[3]) + [nested("hasVariant", "Product", pick(picks[4]) + offers)]
   html = item("", "Product", ["<h1 itemprop=name>Kenya</h1>"] + parts.map(part => part.microdata))
-  expected = annotated_listings(without_panels(Document.from_html(html)))
-  found = linked_in([product("Kenya", parts.map(part => part.json))]).listings
+  expected = microdata_listings(without_panels(Document.from_html(html)))
+  found = json_ld_in([product("Kenya", parts.map(part => part.json))]).listings
   expect found.map(one => (summary(one), one.unreadable)).sorted()
     == expected.map(one => (summary(one), one.unreadable)).sorted()
 }
@@ -86,7 +85,7 @@ test "a price that's a number is read exactly, or not at all" {
     ("true", ""),
     ("null", ""),
   ] {
-    expect claimed([product("Kenya", ["'offers': \{'price': {number}}"])])
+    expect offers_in([product("Kenya", ["'offers': \{'price': {number}}"])])
       == ["no size, one-time: {price}"]
   }
 }
@@ -94,7 +93,7 @@ test "a price that's a number is read exactly, or not at all" {
 test "an offer is at the object that holds its price, or else at its own" {
   offers =
     "'offers': [\n\{'priceSpecification':\n \{'price': 1}},\n  \{'priceSpecification':\n\{}}]"
-  expect linked_in([product("Kenya", [offers])]).listings.map(listing => listing.brace)
+  expect json_ld_in([product("Kenya", [offers])]).listings.map(listing => listing.brace)
     == [Position { line: 3, column: 2 }, Position { line: 4, column: 3 }]
 }
 
@@ -103,12 +102,12 @@ test "an offer that's reached twice counts once, with all that's said of it" {
   aggregate = object("AggregateOffer", ["'priceCurrency': 'EUR'", offers])
   variant = product("250g", ["'sku': 'K1'", offers])
   group = product("Kenya", ["'sku': 'K'", "'offers': {aggregate}", "'hasVariant': {variant}"])
-  expect claimed([group, `{'@id': 'o', 'price': 18}`]) == ["250 g, one-time: 18.00 EUR K1"]
+  expect offers_in([group, `{'@id': 'o', 'price': 18}`]) == ["250 g, one-time: 18.00 EUR K1"]
 }
 
 test "a reference back to the product or the aggregate gives no offer and no code" {
   offers = "'offers': [{["kenya", "all", "a", "b", "nowhere"].map(id => reference(id)).join(", ")}]"
-  expect claimed([
+  expect offers_in([
     product("Kenya", ["'@id': 'kenya'", "'sku': 'K1'", offers]),
     object("AggregateOffer", ["'@id': 'all'", offers]),
     `{'@id': 'a', 'price': 18, 'itemOffered': {'@id': 'kenya'}}`,
@@ -117,13 +116,13 @@ test "a reference back to the product or the aggregate gives no offer and no cod
 }
 
 test "a grind may run on from the coffee's name" {
-  expect claimed([product("Kenya Espresso 250g", [`'offers': {'price': 18}`])])
+  expect offers_in([product("Kenya Espresso 250g", [`'offers': {'price': 18}`])])
     == ["250 g, espresso, one-time: 18.00"]
 }
 
 test "an offer that's both the coffee's and a related product's is in doubt" {
   offers = each(reference("o"), `{'price': 7, 'itemOffered': {'@id': 'peru'}}`)
   peru = product("Peru", ["'@id': 'peru'", `'offers': {'@id': 'o', 'price': 7}`])
-  found = linked_in([product("Kenya", ["'isRelatedTo': {peru}", "'offers': {offers}"])])
+  found = json_ld_in([product("Kenya", ["'isRelatedTo': {peru}", "'offers': {offers}"])])
   expect found.listings.is_empty() and found.doubtful.size == 1
 }

@@ -1,21 +1,21 @@
 // Finds the coffee's offers in a page's JSON-LD.
+import ./address { link_code }
 import ./description { Description, Listing }
 import ./document { Document }
 import ./json_ld { JsonLd, is_place_in }
 import ./markup { Position }
-import ./offer { link_code }
 import ./panels { MainContent }
 import ./products { Products, after_coffee }
 import ./schema { Items, OfferItem, describe_offer, describe_product, has_one_price, list_prices }
 
-pub data Linked {
+pub data JsonLdOffers {
   listings: List<Listing>,
   unreadable: List<Position>,  // The scripts that aren't valid JSON.
   doubtful: List<Position>,    // The products and offers that may or may not be the coffee's.
 }
 
 // A url that ends in one of `slugs` leads to this page.
-pub fn read_linked(content: MainContent, slugs: [Text]) -> Linked {
+pub fn read_json_ld(content: MainContent, slugs: [Text]) -> JsonLdOffers {
   claim every listing in result.listings { is_in_script(listing, content.html) }
 
   graph = JsonLd(content.html)
@@ -30,7 +30,7 @@ pub fn read_linked(content: MainContent, slugs: [Text]) -> Linked {
     }
   }
 
-  Linked {
+  JsonLdOffers {
     listings: listings.sorted_by(listing => {
       position = listing.position_in(content.html)
       (position.line, position.column)

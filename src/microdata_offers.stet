@@ -6,7 +6,7 @@ import ./microdata { Microdata, has_type, is_product, offer_around }
 import ./panels { MainContent, may_be_offer }
 import ./schema { OfferItem, describe_offer, describe_product, has_one_price, list_prices }
 
-pub fn annotated_listings(content: MainContent) -> List<Listing> {
+pub fn microdata_listings(content: MainContent) -> List<Listing> {
   claim every listing in result { listing.is_at_node_of(content.html) }
 
   items = Microdata(content.html)
