@@ -3,7 +3,7 @@
 import unicode
 import ./document { Document }
 import ./markup { Position }
-import ./offer { Availability, Ends, Location, Offer, Price, Range, Source, normalize_code }
+import ./offer { Availability, Ends, Location, Offer, Price, Source, normalize_code }
 import ./variant { Bag, Grind, Terms, Variant }
 import ./vocabulary { Term, is_number, read_range, terms_in, words_of }
 
@@ -29,7 +29,6 @@ pub data Listing {
   is_implied: Bool = false,  // As in Offer.
   may_be_hidden: Bool = false,  // Whether it's a "Sold out" badge on a page that's still selling.
   brace: Position? = none,  // For JSON-LD, where its object begins in that node's text.
-  range: Range? = none,  // If it has one, it's no offer.
   is_beside_range: Bool = false,  // Whether it's the rest of a range's wording, and has no price.
 }
 

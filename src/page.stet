@@ -9,7 +9,7 @@ import ./markup { Position }
 import ./microdata_offers { microdata_listings }
 import ./offer { Location, Offer, Problem, Range, Source }
 import ./panels { MainContent, is_in_panel, without_panels }
-import ./visible { visible_listings }
+import ./visible { RangeLine, read_visible }
 
 pub data Page {
   file: Text,
@@ -49,9 +49,7 @@ fn from_content(file: Str, content: MainContent) -> Page {
   claim every shown in result.ranges { is_range_from(shown, content.html) }
 
   // No range that's found is dropped or changed.
-  claim every listing in listings_in(file, content).ranges {
-    result.has_range(content.html, listing)
-  }
+  claim every line in listings_in(file, content).ranges { result.has_range(content.html, line) }
 
   // No price that's found is dropped or changed.
   claim result.accounts_for_all(content.html, :page, listings_in(file, content).shown)
@@ -65,7 +63,7 @@ fn from_listings(file: Str, content: MainContent, listings: Listings) -> Page {
   proved require listings.are_placed_in(content.html)
   claim every offer in result.offers { is_from(offer, content.html) }
   claim every shown in result.ranges { is_range_from(shown, content.html) }
-  claim every listing in listings.ranges { result.has_range(content.html, listing) }
+  claim every line in listings.ranges { result.has_range(content.html, line) }
   claim result.accounts_for_all(content.html, :page, listings.shown)
   claim result.accounts_for_all(content.html, :microdata, listings.microdata)
   claim result.accounts_for_all(content.html, :json_ld, listings.json_ld.listings)
@@ -76,9 +74,9 @@ fn from_listings(file: Str, content: MainContent, listings: Listings) -> Page {
     title: content.title_text(),
     name: content.name,
     slugs: slugs_of(file, content.html),  // A panel may give another page's address.
-    ranges: ranges.filter_map(listing => ShownRange {
-      location: Location { file, position: listing.position_in(content.html) },
-      range: try listing.range,
+    ranges: ranges.map(line => ShownRange {
+      location: Location { file, position: content.html.nodes[line.at].position },
+      range: line.range,
     }),
   }
 
@@ -119,10 +117,9 @@ spec fn is_range_from(shown: ShownRange, html: Document) -> Bool {
   }
 }
 
-spec fn Page.has_range(self, html: Document, listing: Listing) -> Bool {
-  range = listing.range else return true
-  node = html.nodes.get(listing.at) else return false
-  @ranges.any(shown => shown.range == range and shown.location.position == node.position)
+spec fn Page.has_range(self, html: Document, line: RangeLine) -> Bool {
+  node = html.nodes.get(line.at) else return false
+  @ranges.any(shown => shown.range == line.range and shown.location.position == node.position)
 }
 
 spec fn is_written_at(offer: Offer, node: Node) -> Bool {
@@ -136,14 +133,14 @@ spec fn is_placed(listing: Listing, html: Document, source: Source) -> Bool {
 
 data Listings {
   shown: List<Listing>,
-  ranges: List<Listing>,
+  ranges: List<RangeLine>,
   microdata: List<Listing>,
   json_ld: JsonLdOffers,
 }
 
 spec fn Listings.are_placed_in(self, html: Document) -> Bool {
   @shown.all(listing => is_placed(listing, html, :page))
-    and @ranges.all(listing => is_placed(listing, html, :page))
+    and @ranges.all(line => html.still_has(line.at))
     and @microdata.all(listing => is_placed(listing, html, :microdata))
     and @json_ld.listings.all(listing => is_placed(listing, html, :json_ld))
 }
@@ -152,21 +149,17 @@ fn listings_in(file: Str, content: MainContent) -> Listings {
   claim result.are_placed_in(content.html)
 
   // What each source says may help to identify the other's offers, but never changes their values.
-  claim have_same_values(result.shown, without_ranges(visible_listings(content)))
-  claim have_same_values(
-    result.ranges,
-    visible_listings(content).filter(listing => listing.range is not none),
-  )
-
+  claim have_same_values(result.shown, read_visible(content).listings)
+  claim have_same_ends(result.ranges, read_visible(content).ranges)
   claim have_same_values(result.microdata, microdata_listings(content))
   claim have_same_values(
     result.json_ld.listings,
     read_json_ld(content, slugs_of(file, content.html)).listings,
   )
 
-  seen = visible_listings(content)
-  var ranges = seen.filter(listing => listing.range is not none)
-  var shown = without_ranges(seen), microdata = microdata_listings(content)
+  visible = read_visible(content)
+  var shown = take visible.listings, ranges = take visible.ranges
+  var microdata = microdata_listings(content)
   var json_ld = read_json_ld(content, slugs_of(file, content.html))
   complete_pairs(content, edit shown, edit microdata)
   if json_ld.listings.size == 1 and lone_offer(shown) is some(at) {
@@ -189,19 +182,20 @@ fn listings_in(file: Str, content: MainContent) -> Listings {
   Listings { shown, ranges, microdata, json_ld }
 }
 
-fn without_ranges(listings: [Listing]) -> List<Listing> {
-  listings.filter(listing => listing.range is none)
-}
-
 spec fn have_same_values(listings: [Listing], others: [Listing]) -> Bool {
   listings.size == others.size and every index, listing in listings {
     other = others[index]
     listing.at == other.at
       and listing.brace == other.brace
       and listing.unreadable == other.unreadable
-      and listing.range?.ends == other.range?.ends
       and listing.description.prices == other.description.prices
       and listing.description.availabilities == other.description.availabilities
+  }
+}
+
+spec fn have_same_ends(lines: [RangeLine], others: [RangeLine]) -> Bool {
+  lines.size == others.size and every index, line in lines {
+    line.at == others[index].at and line.range.ends == others[index].range.ends
   }
 }
 
@@ -365,22 +359,20 @@ fn undercuts(a: Description, b: Description) -> Bool {
 }
 
 // So may a second range that's lower at both ends.
-fn doubt_lower_ranges(edit listings: List<Listing>) {
-  claim have_same_values(listings, old listings)
+fn doubt_lower_ranges(edit lines: List<RangeLine>) {
+  claim have_same_ends(lines, old lines)
 
-  plain =
-    listings.filter_map(listing => listing.range).filter(range => not range.may_be_another_products)
-  for edit listing in listings {
-    if listing.description.terms.is_empty() and edit listing.range is some(range) {
-      is_doubtful = plain.any(other => {
-        other.variant == range.variant
-          and range.ends.low.amount < other.ends.low.amount
-          and range.ends.high.amount < other.ends.high.amount
-      })
-
-      if is_doubtful { range.variant.terms = :unclear }
-    }
+  plain = lines.map(line => line.range).filter(range => not range.may_be_another_products)
+  for edit line in lines {
+    is_doubtful = line.as_price.terms.is_empty() and plain.any(other => is_below(line.range, other))
+    if is_doubtful { line.range.variant.terms = :unclear }
   }
+}
+
+fn is_below(range: Range, other: Range) -> Bool {
+  range.variant == other.variant
+    and range.ends.low.amount < other.ends.low.amount
+    and range.ends.high.amount < other.ends.high.amount
 }
 
 fn Page.add(edit self, html: Document, source: Source, listings: [Listing]) {

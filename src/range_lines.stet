@@ -2,6 +2,12 @@
 // in "250g $18 – $20".
 part of visible
 
+pub data RangeLine {
+  at: Int,  // The node where the line begins.
+  range: Range,
+  as_price: Description,  // What a price in its place would be taken for.
+}
+
 // Whether these words, unlike "Shipping" or "Peru", leave a range to be the coffee's.
 fn is_about_prices(words: [Text], coffee: [Text]) -> Bool {
   words.all(word => {
@@ -13,10 +19,10 @@ fn is_about_prices(words: [Text], coffee: [Text]) -> Bool {
   })
 }
 
-// Returns a listing with a `range` for each, and takes out those that stand for the whole coffee.
-fn Layout.take_ranges(edit self) -> List<Listing> {
+// Returns every range, and takes out those that stand for the whole coffee.
+fn Layout.take_ranges(edit self) -> List<RangeLine> {
   claim identical(@content, old @content)
-  claim every listing in result { listing.is_at_node_of(@content.html) }
+  claim every line in result { @content.html.still_has(line.at) }
 
   lines = @lines.filter(line => line.ends is not none)
   if lines.is_empty() { return [] }
@@ -29,10 +35,11 @@ fn Layout.take_ranges(edit self) -> List<Listing> {
   plain = @without(others, [])
   as_prices = plain.listings()
   near = plain.without_choices().describe_ranges()
-  var ranges = List<Listing>(), headlines = Set<Int>()
+  var ranges = List<RangeLine>(), headlines = Set<Int>()
   for listing in as_prices {
     said = near.get(listing.at) else continue
-    ranges.push(Listing { ..listing, range: @range_of(listing, said, as_prices) })
+    range = @range_of(listing, said, as_prices)
+    ranges.push(RangeLine { at: listing.at, range, as_price: listing.description })
     is_in_place =
       said.names_variant() or not said.codes.is_empty() or listing.named_card is not none
     if not is_in_place { headlines.add(listing.at) }
@@ -131,7 +138,7 @@ fn Layout.set_aside(edit self, headlines: Set<Int>) {
 
 // A range in a variant's place is no offer, but "Sold out" beside it still is. "In stock" is too,
 // if it's clear what for.
-fn without_range(listing: Listing) -> Listing {
+fn as_wording_beside_range(listing: Listing) -> Listing {
   var said = Description { ..listing.description, prices: [] }
   is_clear = said.variant().bag is not none and said.variant().terms is not :unclear
   if said.availabilities == [:in_stock] and not is_clear { said.availabilities = [] }

@@ -39,31 +39,41 @@ type Layout {
 }
   claim every line in @lines { @content.html.still_has(line.at) }
 
-pub fn visible_listings(content: MainContent) -> List<Listing> {
-  claim every listing in result { listing.is_at_node_of(content.html) }
+// Each list is in the page's order.
+pub data Visible { listings: List<Listing>, ranges: List<RangeLine> }
+
+pub spec fn Visible.is_placed_in(self, html: Document) -> Bool {
+  @listings.all(listing => listing.is_at_node_of(html))
+    and @ranges.all(line => html.still_has(line.at))
+}
+
+pub fn read_visible(content: MainContent) -> Visible {
+  claim result.is_placed_in(content.html)
 
   // A price's size may come from anywhere around it, so it takes a reading without the rates to
   // tell which of them follow another size's.
   lines = visible_lines(content.html)
   rates = find_rates(content.html, lines)
-  listings = read_lines(content, as_unit_prices(lines, rates))
-  unit_prices = rates.filter(rate => follows_other_size(rate, listings))
-  if unit_prices == rates { return listings }
+  found = read_lines(content, as_unit_prices(lines, rates))
+  unit_prices = rates.filter(rate => {
+    found.listings.any(listing => follows_other_size(rate, listing.at, listing.description))
+      or found.ranges.any(line => follows_other_size(rate, line.at, line.as_price))
+  })
+
+  if unit_prices == rates { return found }
 
   read_lines(content, as_unit_prices(lines, unit_prices))
 }
 
-fn follows_other_size(rate: Rate, listings: [Listing]) -> Bool {
-  listings.any(listing => {
-    rate.earlier.has(listing.at)
-      and not listing.description.prices.is_empty()
-      and listing.description.variant().differs_in_size(Variant { bag: rate.unit })
-  })
+fn follows_other_size(rate: Rate, price: Int, said: Description) -> Bool {
+  rate.earlier.has(price)
+    and not said.prices.is_empty()
+    and said.variant().differs_in_size(Variant { bag: rate.unit })
 }
 
-fn read_lines(content: MainContent, take visible: List<Line>) -> List<Listing> {
+fn read_lines(content: MainContent, take visible: List<Line>) -> Visible {
   proved require every line in visible { content.html.still_has(line.at) }
-  claim every listing in result { listing.is_at_node_of(content.html) }
+  claim result.is_placed_in(content.html)
 
   seen = without_idle_menus(content.html, visible)
   plain = without_priced_choices(content.html, seen)
@@ -75,11 +85,15 @@ fn read_lines(content: MainContent, take visible: List<Line>) -> List<Listing> {
   layout.ignore_details()
   ranges = layout.take_ranges()
   var listings = layout.all_listings().map(listing => {
-    if ranges.any(range => range.at == listing.at) { without_range(listing) } else { listing }
+    if ranges.any(range => range.at == listing.at) {
+      as_wording_beside_range(listing)
+    } else {
+      listing
+    }
   })
 
   listings.append(layout.stray_badges(listings))
-  (listings + ranges).sorted_by(listing => listing.at)
+  Visible { listings: listings.sorted_by(listing => listing.at), ranges }
 }
 
 // Takes out the amounts under a header such as "Per kg", unless they're all that their row has.

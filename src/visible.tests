@@ -3,7 +3,7 @@ import ./samples { summary }
 
 fn shown(body: Str, title: Str = "<h1>Kenya</h1>") -> List<Text> {
   content = without_panels(Document.from_html("{title}{body}"))
-  visible_listings(content).map(summary)
+  read_visible(content).listings.map(summary)
 }
 
 test "a price is described by its own line" {
