@@ -1,8 +1,6 @@
 // Everything that some wording says about an offer. Sources build an offer from several of these,
 // such as a row, its heading and the page's title.
 import unicode
-import ./document { Document }
-import ./markup { Position }
 import ./offer { Availability, Ends, Location, Offer, Price, Source, normalize_code }
 import ./variant { Bag, Grind, Terms, Variant }
 import ./vocabulary { Term, is_number, read_range, terms_in, words_of }
@@ -17,27 +15,6 @@ pub data Description {
   prices: List<Price> = [],
   availabilities: List<Availability> = [],
   name: List<Text> = [],  // The words that mean none of the above.
-}
-
-// What a page says about one offer, the node where its price is, and any fields that made no sense.
-pub data Listing {
-  at: Int,
-  description: Description,
-  unreadable: List<Text> = [],
-  named_card: Int? = none,  // The card that it's in, if its heading seems to name another coffee.
-  is_rival: Bool = false,  // Whether that card's price conflicts with the page's own.
-  is_implied: Bool = false,  // As in Offer.
-  may_be_hidden: Bool = false,  // Whether it's a "Sold out" badge on a page that's still selling.
-  brace: Position? = none,  // For JSON-LD, where its object begins in that node's text.
-  is_beside_range: Bool = false,  // Whether it's the rest of a range's wording, and has no price.
-}
-
-pub fn Listing.position_in(self, html: Document) -> Position {
-  @brace else html.nodes[@at].position
-}
-
-pub spec fn Listing.is_at_node_of(self, html: Document) -> Bool {
-  html.still_has(@at) and @brace is none
 }
 
 pub fn describe(text: Str) -> Description { read(text, is_title: false) }

@@ -1,12 +1,15 @@
 // Finds the coffee's offers in a page's JSON-LD.
 import ./address { link_code }
-import ./description { Description, Listing }
+import ./description { Description }
 import ./document { Document }
 import ./json_ld { JsonLd, is_place_in }
+import ./listing { Listing }
 import ./markup { Position }
 import ./panels { MainContent }
 import ./products { Products, after_coffee }
-import ./schema { Items, OfferItem, describe_offer, describe_product, has_one_price, list_prices }
+import ./schema {
+  Items, OfferItem, describe_offer, describe_prices, describe_product, has_one_price,
+}
 
 pub data JsonLdOffers {
   listings: List<Listing>,
@@ -42,8 +45,8 @@ pub fn read_json_ld(content: MainContent, slugs: [Text]) -> JsonLdOffers {
 
 pub spec fn is_in_script(listing: Listing, html: Document) -> Bool {
   html.still_has(listing.at)
-    and listing.brace is some(position)
-    and is_place_in(html.nodes[listing.at], position)
+    and listing.origin is :json_ld(_, brace)
+    and is_place_in(html.nodes[listing.at], brace)
 }
 
 data OwnOffer { item: OfferItem, about_product: Description }
@@ -95,16 +98,21 @@ fn offers_of(graph: JsonLd, product: Int, groups: [Int]) -> List<OfferItem> {
 
 fn list_offer(graph: JsonLd, offer: OwnOffer, coffee: [Text]) -> List<Listing> {
   claim every listing in result {
-    graph.values.any(value => listing.at == value.node and listing.brace == value.position)
+    listing.origin is :json_ld(_, brace)
+      and graph.values.any(value => listing.at == value.node and brace == value.position)
   }
 
   var description = describe_offer(graph, offer.item, coffee)
   description.inherit_nearby(offer.about_product)
   if link_code(graph.text(offer.item.at, "url")) is some(code) { description.codes.push(code) }
 
-  list_prices(graph, offer.item, description).map(listing => {
-    holds_price = not graph.values_of(listing.at, "price").is_empty()
-    holder = graph.values[if holds_price { listing.at } else { offer.item.at }]
-    Listing { ..listing, at: holder.node, brace: holder.position }
+  describe_prices(graph, offer.item, description).map(price => {
+    holds_price = not graph.values_of(price.item, "price").is_empty()
+    holder = graph.values[if holds_price { price.item } else { offer.item.at }]
+    Listing {
+      at: holder.node,
+      description: price.description,
+      origin: :json_ld(price.unreadable, holder.position),
+    }
   })
 }

@@ -67,8 +67,8 @@ test "offers read the same in JSON-LD as in microdata" (picks: [Picks; 5], is_ag
   html = item("", "Product", ["<h1 itemprop=name>Kenya</h1>"] + parts.map(part => part.microdata))
   expected = microdata_listings(without_panels(Document.from_html(html)))
   found = json_ld_in([product("Kenya", parts.map(part => part.json))]).listings
-  expect found.map(one => (summary(one), one.unreadable)).sorted()
-    == expected.map(one => (summary(one), one.unreadable)).sorted()
+  expect found.map(one => (summary(one), one.unreadable())).sorted()
+    == expected.map(one => (summary(one), one.unreadable())).sorted()
 }
 
 test "a price that's a number is read exactly, or not at all" {
@@ -93,8 +93,10 @@ test "a price that's a number is read exactly, or not at all" {
 test "an offer is at the object that holds its price, or else at its own" {
   offers =
     "'offers': [\n\{'priceSpecification':\n \{'price': 1}},\n  \{'priceSpecification':\n\{}}]"
-  expect json_ld_in([product("Kenya", [offers])]).listings.map(listing => listing.brace)
-    == [Position { line: 3, column: 2 }, Position { line: 4, column: 3 }]
+  expect json_ld_in([product("Kenya", [offers])]).listings.map(listing => listing.origin) == [
+    :json_ld([], Position { line: 3, column: 2 }),
+    :json_ld(["price"], Position { line: 4, column: 3 }),
+  ]
 }
 
 test "an offer that's reached twice counts once, with all that's said of it" {

@@ -1,10 +1,11 @@
 // Finds the offers in a page's microdata, by following schema.org's nesting: a ProductGroup has
 // Products, which have Offers or AggregateOffers of them, which have price specifications.
-import ./description { Description, Listing }
+import ./description { Description }
 import ./document { Node }
+import ./listing { Listing }
 import ./microdata { Microdata, has_type, is_product, offer_around }
 import ./panels { MainContent, may_be_offer }
-import ./schema { OfferItem, describe_offer, describe_product, has_one_price, list_prices }
+import ./schema { OfferItem, describe_offer, describe_prices, describe_product, has_one_price }
 
 pub fn microdata_listings(content: MainContent) -> List<Listing> {
   claim every listing in result { listing.is_at_node_of(content.html) }
@@ -40,8 +41,10 @@ fn list_offer(
 
   var description = describe_offer(items, item, coffee)
   description.inherit_nearby(about_product)
-  list_prices(items, item, description).map(listing => {
-    Listing { ..listing, at: items.property(listing.at, "price").first() else offer }
+  describe_prices(items, item, description).map(price => Listing {
+    at: items.property(price.item, "price").first() else offer,
+    description: price.description,
+    origin: :microdata(price.unreadable),
   })
 }
 

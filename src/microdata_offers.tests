@@ -66,7 +66,7 @@ test "an offer in a panel isn't the product's, even by nesting or itemref" {
 
 test "fields that make no sense are named" {
   source = kenya([offer_at("ask us", [meta("availability", "Plenty")])])
-  expect listings_in(source)[0].unreadable == ["price", "availability"]
+  expect listings_in(source)[0].unreadable() == ["price", "availability"]
 }
 
 test "a weight's unit is given by its code" {
@@ -156,7 +156,7 @@ test "each way of nesting an offer gives all of its values, and only to its own 
   }
 
   twice = listings_in(kenya([offer_at("18", [meta("availability", "InStock"), all])]))
-  expect twice[0].unreadable == ["price", "availability"]
+  expect twice[0].unreadable() == ["price", "availability"]
 }
 
 test "a sale price replaces a regular one from beside it, if that has the same terms" {

@@ -1,10 +1,11 @@
 // Reads one product page: what it shows, what its microdata and JSON-LD claim, and how a feed can
 // refer to it.
 import ./address { is_link_code, slug }
-import ./description { Description, Listing, describe }
+import ./description { Description, describe }
 import ./document { Document, Node, root }
 import ./json_ld { is_place_in }
 import ./json_ld_offers { JsonLdOffers, is_in_script, read_json_ld }
+import ./listing { Listing, NamedCard, have_same_values }
 import ./markup { Position }
 import ./microdata_offers { microdata_listings }
 import ./offer { Location, Offer, Problem, Range, Source }
@@ -182,17 +183,6 @@ fn listings_in(file: Str, content: MainContent) -> Listings {
   Listings { shown, ranges, microdata, json_ld }
 }
 
-spec fn have_same_values(listings: [Listing], others: [Listing]) -> Bool {
-  listings.size == others.size and every index, listing in listings {
-    other = others[index]
-    listing.at == other.at
-      and listing.brace == other.brace
-      and listing.unreadable == other.unreadable
-      and listing.description.prices == other.description.prices
-      and listing.description.availabilities == other.description.availabilities
-  }
-}
-
 spec fn have_same_ends(lines: [RangeLine], others: [RangeLine]) -> Bool {
   lines.size == others.size and every index, line in lines {
     line.at == others[index].at and line.range.ends == others[index].range.ends
@@ -223,14 +213,14 @@ spec fn is_headline(listing: Listing, listings: [Listing]) -> Bool {
 
 // So may a badge that a style sheet may be hiding, if it has no price, size or code.
 spec fn is_idle_badge(listing: Listing) -> Bool {
-  listing.may_be_hidden
+  listing.origin is :idle_badge
     and listing.description.prices.is_empty()
     and is_anonymous(listing.description)
 }
 
 // What's left of a range's wording may have neither a price nor stock.
 spec fn is_blank(listing: Listing) -> Bool {
-  listing.is_beside_range
+  listing.origin is :beside_range(_)
     and listing.description.prices.is_empty()
     and listing.description.availabilities.is_empty()
 }
@@ -239,17 +229,17 @@ spec fn is_blank(listing: Listing) -> Bool {
 // states.
 spec fn Page.accounts_for(self, html: Document, source: Source, listing: Listing) -> Bool {
   node = html.nodes.get(listing.at) else return false
-  position = listing.brace else node.position
+  position = if listing.origin is :json_ld(_, brace) { brace } else { node.position }
   said = listing.description
-  is_readable =
-    listing.unreadable.is_empty() and said.prices.size <= 1 and said.availabilities.size <= 1
+  has_unreadable = listing.origin is :microdata(names) | :json_ld(names, _) and names.size > 0
+  is_readable = not has_unreadable and said.prices.size <= 1 and said.availabilities.size <= 1
   @problems.any(problem => problem.location.position == position)
     or (is_readable and any offer in @offers {
       offer.source == source
         and offer.location.position == position
         and offer.price == said.prices.first()
         and offer.availability == said.availabilities.first()
-        and offer.is_implied == listing.is_implied
+        and offer.is_implied == (listing.origin is :implied | :beside_range(true))
     })
 }
 
@@ -316,7 +306,7 @@ fn complete_pair(edit shown: Description, edit embedded: Description, is_whole_p
 
 // As with microdata, a sold-out size on a menu doesn't count beside a price.
 fn lone_offer(shown: [Listing]) -> Int? {
-  if shown is [only] and not only.is_beside_range { return 0 }
+  if shown is [only] and only.origin is not :beside_range(_) { return 0 }
   if shown.count(listing => not listing.description.prices.is_empty()) > 1 { return none }
 
   shown.find_where(listing => not listing.description.prices.is_empty())
@@ -337,12 +327,12 @@ fn doubt_discounts(edit listings: List<Listing>) {
 
   for at in 0..listings.size {
     listing = listings[at]
-    if listing.is_rival or not listing.description.terms.is_empty() { continue }
+    if listing.is_rival() or not listing.description.terms.is_empty() { continue }
 
     // A rival card that comes first may yet turn out to have the one-time price.
     is_doubtful = listings.any(other => {
       undercuts(listing.description, other.description)
-        and not (other.is_rival and other.at > listing.at)
+        and not (other.is_rival() and other.at > listing.at)
     })
 
     if is_doubtful { listings[at].description.terms = [:unclear] }
@@ -387,11 +377,12 @@ fn Page.add(edit self, html: Document, source: Source, listings: [Listing]) {
     is_repeat = is_anonymous(said) and listings.any(other => repeats(said, other.description))
 
     // A badge gets this far since the microdata around it may have given it a size.
-    is_idle = is_anonymous(said) and said.prices.is_empty() and listing.may_be_hidden
+    is_idle = is_anonymous(said) and said.prices.is_empty() and listing.origin is :idle_badge
 
     // So does a range's wording, since it may identify the microdata beside it.
-    says_nothing =
-      listing.is_beside_range and said.prices.is_empty() and said.availabilities.is_empty()
+    says_nothing = listing.origin is :beside_range(_)
+      and said.prices.is_empty()
+      and said.availabilities.is_empty()
     if not (is_repeat or is_idle or says_nothing) { @add_one(html, source, listing, listings) }
   }
 }
@@ -410,14 +401,14 @@ fn Page.add_one(edit self, html: Document, source: Source, listing: Listing, lis
 
   said = listing.description
   location = Location { file: @file, position: listing.position_in(html) }
-  var messages = listing.unreadable.map(field => "{field} is missing or unreadable")
+  var messages = listing.unreadable().map(field => "{field} is missing or unreadable")
   if said.availabilities.size > 1 { messages.push("the wording about stock contradicts itself") }
   if obstacle(said) is some(message) {
     messages.push(message)
-  } else if listing.is_rival or (source == :page and may_be_another_product(listing, listings)) {
+  } else if listing.is_rival() or (source == :page and may_be_another_product(listing, listings)) {
     messages.push("this price may be another product's")
   } else {
-    @offers.push(Offer { ..said.offer(source, location), is_implied: listing.is_implied })
+    @offers.push(Offer { ..said.offer(source, location), is_implied: listing.is_implied() })
   }
 
   @problems.append(messages.map(message => Problem { location, message }))
@@ -432,13 +423,13 @@ spec fn Page.extends(self, earlier: Page) -> Bool {
 // Nor is the price in a card that's headed "Peru".
 fn may_be_another_product(listing: Listing, listings: [Listing]) -> Bool {
   said = listing.description
-  if said.is_label() and listing.named_card is none { return false }
+  if said.is_label() and listing.card is none { return false }
 
   identified = listings.filter(other => not is_anonymous(other.description))
   identified.any(other => {
     // Whatever its heading, the page's first card outranks the rest, and any card a later line.
-    is_plain = other.named_card is none
-      or (other.named_card == identified[0].named_card and other.named_card != listing.named_card)
+    is_plain = other.card is none
+      or (other.card?.at == identified[0].card?.at and other.card?.at != listing.card?.at)
       or (other.at < listing.at and not said.is_label())
     is_plain
       and other.description.is_label()
@@ -460,8 +451,9 @@ fn mark_rival_cards(edit listings: List<Listing>) {
   claim have_same_values(listings, old listings)
 
   for at in 0..listings.size {
-    listings[at].is_rival =
-      listings[at].named_card is not none and may_be_another_product(listings[at], listings)
+    card = listings[at].card else continue
+    is_rival = may_be_another_product(listings[at], listings)
+    listings[at].card = NamedCard { ..card, is_rival }
   }
 }
 

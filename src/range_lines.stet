@@ -40,8 +40,7 @@ fn Layout.take_ranges(edit self) -> List<RangeLine> {
     said = near.get(listing.at) else continue
     range = @range_of(listing, said, as_prices)
     ranges.push(RangeLine { at: listing.at, range, as_price: listing.description })
-    is_in_place =
-      said.names_variant() or not said.codes.is_empty() or listing.named_card is not none
+    is_in_place = said.names_variant() or not said.codes.is_empty() or listing.card is not none
     if not is_in_place { headlines.add(listing.at) }
   }
 
@@ -111,12 +110,12 @@ fn Layout.range_of(self, listing: Listing, near: Description, prices: [Listing])
   others = prices.filter(other => other.at != listing.at).map(other => other.description.variant())
   is_one_of_sizes = others.any(other => other.differs_in_size(variant))
     and not others.any(other => other.is_compatible(variant))
-  is_named = listing.named_card is not none or not line.description.is_label()
+  is_named = listing.card is not none or not line.description.is_label()
   Range {
     ends: line.ends else panic("only ranges were described"),
     variant,
     is_size_sure: is_one_of_sizes or not line.description.bags.is_empty(),
-    may_be_another_products: is_named and @prices[0] < (listing.named_card else listing.at),
+    may_be_another_products: is_named and @prices[0] < (listing.card?.at else listing.at),
   }
 }
 
@@ -142,5 +141,5 @@ fn as_wording_beside_range(listing: Listing) -> Listing {
   var said = Description { ..listing.description, prices: [] }
   is_clear = said.variant().bag is not none and said.variant().terms is not :unclear
   if said.availabilities == [:in_stock] and not is_clear { said.availabilities = [] }
-  Listing { ..listing, description: said, is_beside_range: true }
+  Listing { ..listing, description: said, origin: :beside_range(listing.is_implied()) }
 }

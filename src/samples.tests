@@ -1,5 +1,6 @@
 // Helpers for the other modules' tests.
-import ./description { Listing, describe }
+import ./description { describe }
+import ./listing { Listing }
 import ./markup { Position }
 import ./offer { Location, Offer, Source }
 

@@ -1,5 +1,5 @@
 // What schema.org's products and offers mean, whichever syntax they're written in.
-import ./description { Description, Listing, counts_in, describe, describe_detail, describe_title }
+import ./description { Description, counts_in, describe, describe_detail, describe_title }
 import ./offer { Availability, Price, normalize_code }
 import ./variant { Interval, Terms }
 import ./vocabulary { interval_of, parse_price }
@@ -103,20 +103,26 @@ fn unit_of(items: any Items, item: Int) -> Text {
   }
 }
 
-// Makes a listing for each price of an offer, since one may be for a subscription and another not.
-// Each is `at` the item that should hold its price, which the caller turns into a place on the
-// page.
-pub fn list_prices(items: any Items, offer: OfferItem, about_offer: Description) -> List<Listing> {
-  claim every listing in result { listing.brace is none }
+pub data ItemPrice {
+  item: Int,  // The offer or the specification that should hold the price.
+  description: Description,
+  unreadable: List<Text>,  // The properties that made no sense.
+}
 
+// Describes each price of an offer, since one may be for a subscription and another not.
+pub fn describe_prices(
+  items: any Items,
+  offer: OfferItem,
+  about_offer: Description,
+) -> List<ItemPrice> {
   // No offer passes in silence for want of a price.
   claim not result.is_empty()
-  claim every listing in result {
-    listing.description.prices.size == 1 or not listing.unreadable.is_empty()
+  claim every price in result {
+    price.description.prices.size == 1 or not price.unreadable.is_empty()
   }
 
   stock = stock_of(items, offer)
-  var listings = List<Listing>()
+  var prices = List<ItemPrice>()
   for priced in priced_items(items, offer) {
     var description = Description { ..about_offer, prices: [], availabilities: [] }
     var unreadable = List<Text>()
@@ -137,10 +143,10 @@ pub fn list_prices(items: any Items, offer: OfferItem, about_offer: Description)
       unreadable.push("availability")
     }
 
-    listings.push(Listing { at: priced, description, unreadable })
+    prices.push(ItemPrice { item: priced, description, unreadable })
   }
 
-  listings
+  prices
 }
 
 // Returns each different value, or none for one that makes no sense. An aggregate is in stock if

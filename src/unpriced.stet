@@ -36,8 +36,8 @@ fn Layout.all_listings(self) -> List<Listing> {
   for listing in @unpriced_listings(unpriced, listings) {
     said = listing.description
     is_repeat = listings.any(other => {
-      (other.description.variant(), other.description.availabilities, other.named_card)
-        == (said.variant(), said.availabilities, listing.named_card)
+      (other.description.variant(), other.description.availabilities, other.card)
+        == (said.variant(), said.availabilities, listing.card)
     })
 
     if not is_repeat { listings.push(listing) }
@@ -63,7 +63,7 @@ fn Layout.stray_badges(self, listings: [Listing]) -> List<Listing> {
   badges.map(line => Listing {
     at: line.at,
     description: line.description,
-    may_be_hidden: is_selling and @is_marked_as_badge(line),
+    origin: if is_selling and @is_marked_as_badge(line) { :idle_badge } else { :wording },
   })
 }
 
@@ -222,7 +222,7 @@ fn Layout.unpriced_listings(self, notices: [Notice], priced: [Listing]) -> List<
         listings.push(Listing {
           ..listing,
           description: Description { ..said, bags: [bag] },
-          is_implied,
+          origin: if is_implied { :implied } else { :wording },
         })
       }
     } else {
@@ -236,7 +236,7 @@ fn Layout.unpriced_listings(self, notices: [Notice], priced: [Listing]) -> List<
           terms: copy said.terms,
         })
 
-        listings.push(Listing { ..listing, description: spanned, is_implied: true })
+        listings.push(Listing { ..listing, description: spanned, origin: :implied })
       }
     }
   }

@@ -3,9 +3,10 @@
 // that follow it.
 part details, notices, range_lines, unpriced
 
-import ./description { Description, Listing, describe, describe_title, range_in }
+import ./description { Description, describe, describe_title, range_in }
 import ./document { Document, Node, root }
 import ./lines { Line, can_add_to_cart, priced_labels, visible_lines }
+import ./listing { Listing, NamedCard }
 import ./offer { Ends, Range, normalize_code }
 import ./panels { MainContent }
 import ./rates { Rate, as_unit_prices, find_rates }
@@ -139,7 +140,7 @@ fn Layout.listings(self) -> List<Listing> {
       index += @describe_by_following(edit description, line, card, @lines[index..])
       @describe_by_rest(edit description, card)
       if @is_lone_bare_price(line) { description.add(Description { bags: @selected().bags }) }
-      listings.push(Listing { at: line.at, description, named_card: @named_card(line) })
+      listings.push(Listing { at: line.at, description, origin: :wording, card: @named_card(line) })
     } else if @leads_in(line) {
       lead_in.add(line, @owner_of(line))
     }
@@ -319,7 +320,7 @@ fn Layout.lines_in(self, element: Int) -> [Wording] {
 
 // Returns the smallest element around a price that has headings of its own, if they name another
 // coffee and not this one.
-fn Layout.named_card(self, price: Wording) -> Int? {
+fn Layout.named_card(self, price: Wording) -> NamedCard? {
   html = @content.html
   var card = html.nodes[price.at].parent
   while card != root and not @content.holds_title(card) {
@@ -335,7 +336,7 @@ fn Layout.named_card(self, price: Wording) -> Int? {
       own = headings.filter(line => line == headings[0] or line.at < price.at)
       is_ours = own.any(line => describe(line.text).name == @content.name)
       is_named = own.any(line => @content.heads_another_coffee(line.text))
-      return if is_named and not is_ours { card } else { none }
+      return if is_named and not is_ours { NamedCard { at: card } } else { none }
     }
 
     card = html.nodes[card].parent
