@@ -171,6 +171,9 @@ pub fn Description.names_variant(self) -> Bool {
   not (@bags.is_empty() and @grinds.is_empty() and @terms.is_empty())
 }
 
+// Whether there's neither one size nor a code to match it by.
+pub fn Description.is_anonymous(self) -> Bool { @variant().bag is none and @codes.is_empty() }
+
 pub fn Description.all_terms(self) -> List<Terms> {
   var all = copy @terms
   add_new(edit all, @other_terms)
