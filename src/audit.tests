@@ -1,7 +1,7 @@
-import ./samples { offer_from }
+import ./samples { item_from, offer_from }
 
 fn item(wording: Str, link: Str = "", name: Str = "") -> Item {
-  Item { id: "", title: "", name: [name], link, offer: offer_from(:feed, wording) }
+  item_from(offer_from(:feed, wording), name, link)
 }
 
 fn page_of(name: Str, shown: [Str], microdata: [Str] = []) -> Page {
@@ -83,11 +83,7 @@ test "every item is accounted for exactly once, and no offer on a page is lost" 
   for line, parts in drawn {
     wording = [parts.bag.text, parts.grind.text, parts.terms.text, parts.code.text].join(", ")
     offer = offer_from(parts.source, wording, line)
-    if parts.source == :feed {
-      items.push(Item { ..item("", name: "kenya"), offer })
-    } else {
-      kenya.offers.push(offer)
-    }
+    if parts.source == :feed { items.push(item_from(offer)) } else { kenya.offers.push(offer) }
   }
 
   found = audit(items, [kenya])
@@ -228,7 +224,7 @@ test "JSON-LD is compared with each source that has its variant, and with no oth
   var items = List<Item>(), kenya = page_of("kenya", [])
   for line, mention in mentions {
     if mention.source == :feed {
-      items.push(Item { ..item("", name: "kenya"), offer: mention.offer(line) })
+      items.push(item_from(mention.offer(line)))
     } else {
       kenya.offers.push(mention.offer(line))
     }

@@ -2,7 +2,7 @@
 // such as a row, its heading and the page's title.
 import unicode
 import ./offer { Availability, Ends, Location, Offer, Price, Source, normalize_code }
-import ./variant { Bag, Grind, Terms, Variant }
+import ./variant { Bag, Count, Grind, Terms, Variant }
 import ./vocabulary { Term, is_number, read_range, terms_in, words_of }
 
 // No list but `name` has repeats.
@@ -28,10 +28,15 @@ pub fn name_without_count(title: Str) -> List<Text> {
 }
 
 // Returns each count such as "6-pack" or "case of 6".
-pub fn counts_in(text: Str) -> List<Int> { counts_among(terms_in(split_codes(text).1)) }
+pub fn counts_in(text: Str) -> List<Count> { counts_among(terms_in(split_codes(text).1)) }
 
-fn counts_among(terms: [Term]) -> List<Int> {
-  terms.filter_map(term => if term is :pack(count, _) { count } else { none })
+fn counts_among(terms: [Term]) -> List<Count> {
+  var counts = List<Count>()
+  for term in terms {
+    if term is :pack(count, _) { counts.push(count) }
+  }
+
+  counts
 }
 
 pub fn range_in(text: Str) -> Ends? { read_range(split_codes(text).1) }
@@ -66,9 +71,8 @@ fn read(text: Str, is_title: Bool, has_weight: Bool = false) -> Description {
   add_new(edit found.prices, prices_among(terms[alternative..]))
   for at, term in terms {
     match term {
-      :bag(bag) if bag.count == 1 and not counts.is_empty() =>
-        add_new(edit found.bags, counts.map(count => Bag { ..bag, count }))
-      :bag(bag) => found.bags.push_unique(bag)
+      :bag(bag) if bag.count == 1 => found.add_counted(bag, counts)
+      :bag(pack) => found.bags.push_unique(pack)  // "6 x 250g" has its own count.
       :pack(_, words) => if not (has_weight or terms.any(other => other is :bag(_))) {
         found.name.extend(words)
       }
@@ -198,14 +202,18 @@ pub fn Description.add(edit self, other: Description) {
   add_new(edit @availabilities, other.availabilities)
 }
 
-// Makes each weight that many bags. Counts that differ leave several sizes, and so no one size.
-pub fn Description.count_bags(edit self, counts: [Int]) {
+// Applies counts that are stated in another field than the weight.
+pub fn Description.count_bags(edit self, counts: [Count]) {
   if counts.is_empty() { return }
 
-  for bag in replace(edit @bags, []) {
-    if bag.count != 1 { @bags.push_unique(bag) }
-    add_new(edit @bags, counts.map(count => Bag { ..bag, count }))
-  }
+  for bag in replace(edit @bags, []) { @add_counted(bag, counts) }
+}
+
+// Adds a pack of this weight for each count. Counts that differ, the bag's own among them, leave
+// several sizes, and so no one size.
+fn Description.add_counted(edit self, bag: Bag, counts: [Count]) {
+  if bag.count != 1 or counts.is_empty() { @bags.push_unique(bag) }
+  for count in counts { @bags.push_unique(Bag { ..bag, count }) }
 }
 
 fn add_new<T: Equal + Copy>(edit items: List<T>, others: [T]) {

@@ -7,13 +7,14 @@ import ./description {
 import ./document { Document, Node }
 import ./markup { Malformed }
 import ./offer { Availability, Location, Offer, Price, Problem, normalize_code }
+import ./variant { Bag, Count }
 import ./vocabulary { interval_of, parse_price }
 
 pub data Item {
   id: Text,
   title: Text,
-  name: List<Text>,                     // The words of the title that name the coffee.
-  name_without_count: List<Text> = [],  // If the title has one such as "6-pack".
+  name: List<Text>,                // The words of the title that name the coffee.
+  name_without_count: List<Text>,  // The same, less any count such as "6-pack".
   link: Text,
   offer: Offer,
   problems: List<Problem> = [],
@@ -81,9 +82,13 @@ fn read_item(item: Element, location: Location, now: Moment) -> Item {
   claim result.offer.location == location and is_complete_or_listed(result)
 
   title = describe_title(item.field("title"))
-  counts = counts_in(item.field("title"))
+  title_counts = counts_in(item.field("title"))
   var described = describe_variant(item, title)
-  count_bags(edit described, item, counts)
+  multipack = multipack_of(item)
+  described.count_bags(counts_of(item, described.bags, title_counts, multipack))
+  if multipack is none {
+    for edit bag in described.bags { bag.is_doubtful = true }
+  }
 
   var offer = described.offer(:feed, location), unreadable = List<Text>()
   offer.price = current_price(item, now) catch e {
@@ -102,8 +107,8 @@ fn read_item(item: Element, location: Location, now: Moment) -> Item {
     id: item.field("id"),
     title: item.field("title"),
     name: title.name,
-    name_without_count: if counts.is_empty() {
-      []
+    name_without_count: if title_counts.is_empty() {
+      title.name
     } else {
       name_without_count(item.field("title"))
     },
@@ -153,26 +158,23 @@ fn describe_variant(item: Element, title: Description) -> Description {
   found
 }
 
-// An item may state its count in one field and its weight in another.
-fn count_bags(edit found: Description, item: Element, in_title: [Int]) {
-  var counts = found.bags.map(bag => bag.count).filter(count => count != 1)
+// Returns every count that an item states. One beside a weight is also for its other weights.
+fn counts_of(item: Element, bags: [Bag], in_title: [Count], multipack: Count) -> List<Count> {
+  var counts = bags.map(bag => bag.count).filter(count => count != 1)
   counts.extend(in_title)
   counts.extend(counts_in(item.field("size")))
 
-  multipack = item.field("multipack")
-  stated = multipack.parse_digits(10)
-  if stated is some(count) and count > 1 { counts.push(count) }
+  // A multipack that can't be read adds nothing to a count that can.
+  is_telling = if multipack is some(count) { count > 1 } else { counts.is_empty() }
+  if is_telling { counts.push(multipack) }
 
-  is_unreadable = stated is none and not multipack.is_empty()
-  if is_unreadable and counts.is_empty() { counts.push(unknown_count) }
-
-  found.count_bags(counts)
-  if is_unreadable {
-    for edit bag in found.bags { bag.is_doubtful = true }
-  }
+  counts
 }
 
-const unknown_count = 0  // No pack has this, so not even a code matches it with one bag.
+fn multipack_of(item: Element) -> Count {
+  written = item.field("multipack")
+  if written.is_empty() { 1 } else { written.parse_digits(10) }
+}
 
 fn current_price(item: Element, now: Moment) -> Price {
   if item.all("subscription_cost").first() is some(cost) { return price_in(cost, "amount") }

@@ -140,3 +140,15 @@ test "not even a code could match an unreadable multipack with one bag" {
     expect variant.differs_in_size(describe(other).variant())
   }
 }
+
+test "an unknown count differs from every count but 0" {
+  variant = item_with("<title>Kenya 250g</title><g:multipack>many</g:multipack>").offer.variant
+  expect variant.possible_bags.map(bag => "{bag}") == ["? x 250 g"]
+  count = each(0..=6)
+  expect variant.differs_in_size(describe("{count} x 250g").variant()) == (count != 0)
+}
+
+test "an item has a name without a count, whether or not its title has one" {
+  title = each("Kenya", "Kenya 250g", "Kenya 6-pack", "Kenya 6-pack 250g")
+  expect item_with("<title>{title}</title>").name_without_count == ["kenya"]
+}

@@ -3,7 +3,7 @@
 import ./description { range_in }
 import ./offer { Range }
 import ./page { ShownRange }
-import ./samples { object, offer_from, product, script }
+import ./samples { item_from, object, offer_from, product, script }
 
 table Showing | price: Str | stock: Str {
   absent      | ""         | ""
@@ -65,7 +65,7 @@ fn check_every_arrangement(showings: [Showing; 4], once: Str) {
     if row.showing == :absent { continue }
 
     offer = offer_from(:feed, "{size} {terms} ${row.amount} in stock", at)
-    items.push(Item { id: "", title: "", name: ["kenya"], link: "", offer })
+    items.push(item_from(offer))
     if row.showing.stock == "Sold out" {
       expected.push("Kenya ({offer.variant}): availability differs, and no source stands alone")
     }
@@ -100,10 +100,7 @@ test "a lone price doesn't take the stock of another variant" {
 
 // Compares a page with a feed of `wordings`, and returns the first line of every finding.
 fn headlines_for(body: Str, wordings: [Str]) -> List<Text> {
-  items = wordings.map(wording => {
-    Item { id: "", title: "", name: ["kenya"], link: "", offer: offer_from(:feed, wording) }
-  })
-
+  items = wordings.map(wording => item_from(offer_from(:feed, wording)))
   report = Report(items, [page.read("kenya.html", "<h1>Kenya</h1>{body}")])
   missing = report.gaps.filter(gap => gap.contains("the feed") or gap.contains("the page"))
   (report.disagreements + report.unmatched + report.problems + missing).map(
@@ -178,8 +175,7 @@ test "a variant is missed only in the sources that are expected of its page" {
   for edit offer in offers { offer.location.file = "kenya" }
 
   kenya = Page { file: "kenya", title: "Kenya", name: ["kenya"], slugs: [], offers }
-  item = Item { id: "", title: "", name: ["kenya"], link: "", offer: offer_from(:feed, "250g $18") }
-  report = Report([item], [kenya])
+  report = Report([item_from(offer_from(:feed, "250g $18"))], [kenya])
   expect report.gaps == [
     "Kenya (250 g, one-time): not found in {of_item}\n",
     "Kenya (1 kg, one-time): not found in {outside_feed}\n",
@@ -207,9 +203,7 @@ test "each range is compared with its own page's readable prices, after all the 
     ("kenya", "1kg"),
     ("kenya", "3kg $150"),
     ("peru", "250g $17"),
-  ].map(((name, wording)) => {
-    Item { id: "", title: "", name: [name], link: "", offer: offer_from(:feed, wording) }
-  })
+  ].map(((name, wording)) => item_from(offer_from(:feed, wording), name))
 
   report = Report(items, [
     page_with_ranges("kenya", ["$18 - $55"]),

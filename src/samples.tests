@@ -1,5 +1,6 @@
 // Helpers for the other modules' tests.
-import ./description { describe }
+import ./description { describe, name_without_count }
+import ./feed { Item }
 import ./listing { Listing }
 import ./markup { Position }
 import ./offer { Location, Offer, Source }
@@ -7,6 +8,10 @@ import ./offer { Location, Offer, Source }
 pub fn offer_from(source: Source, wording: Str, line: Int = 1) -> Offer {
   location = Location { file: source.name, position: Position { line, column: 1 } }
   describe(wording).offer(source, location)
+}
+
+pub fn item_from(offer: Offer, name: Str = "kenya", link: Str = "") -> Item {
+  Item { id: "", title: "", name: [name], name_without_count: [name], link, offer }
 }
 
 // Returns "variant: price availability codes", leaving out what isn't stated.

@@ -9,9 +9,12 @@ pub table Unit | milligrams: Int | is_metric: Bool {
 
 pub type Quantity = Decimal(3)
 
-// `count` is the 2 of "2 x 250 g", which is neither a 250 g bag nor a 500 g one.
+// The 2 of "2 x 250 g", which is neither a 250 g bag nor a 500 g one. It's none for a pack whose
+// count can't be read.
+pub type Count = Int?
+
 pub data Bag {
-  count: Int = 1,
+  count: Count = 1,
   quantity: Quantity,
   unit: Unit,
   is_doubtful: Bool = false,  // Whether its wording may mean something else, as "1/3 lb" may.
@@ -20,7 +23,11 @@ pub data Bag {
 pub Bag is Shown {
   fn text(self) -> Text {
     weight = "{@quantity.text().without_trailing_zeros()} {@unit.name}"
-    if @count == 1 { weight } else { "{@count} x {weight}" }
+    match @count {
+      some(1) => weight
+      some(count) => "{count} x {weight}"
+      none => "? x {weight}"
+    }
   }
 }
 
@@ -32,8 +39,12 @@ pub fn Bag.is_same_size(self, other: Bag) -> Bool {
   lighter = min(@micrograms(), other.micrograms())
   heavier = max(@micrograms(), other.micrograms())
   is_converted = @unit.is_metric != other.unit.is_metric
-  @count == other.count
-    and (heavier == lighter or (is_converted and heavier * 100 <= lighter * 101))
+  @has_count_of(other) and (heavier == lighter or (is_converted and heavier * 100 <= lighter * 101))
+}
+
+// An unknown count is never one bag's or a real pack's, but "0 x 250 g" is no more telling.
+fn Bag.has_count_of(self, other: Bag) -> Bool {
+  @count == other.count or (@count is none | some(0) and other.count is none | some(0))
 }
 
 pub table Grind | label: Str {
@@ -183,17 +194,17 @@ fn Grind.may_be(self, other: Grind) -> Bool {
 pub proof fn same_size_is_strict(a: Bag, b: Bag) {
   claim a.is_same_size(b) == b.is_same_size(a)
   claim if a.unit == b.unit {
-    a.is_same_size(b) == (a.count == b.count and a.quantity == b.quantity)
+    a.is_same_size(b) == (are_counted_alike(a, b) and a.quantity == b.quantity)
   }
 
   claim if a.is_same_size(b) and a.quantity > 0 {
-    a.count == b.count and 1000 * legal_weight(a) <= 1011 * legal_weight(b)
+    are_counted_alike(a, b) and 1000 * legal_weight(a) <= 1011 * legal_weight(b)
   }
 }
 
 // Nor does another unit make one size into two.
 pub proof fn units_dont_divide_a_size(a: Bag, b: Bag) {
-  require a.count == b.count
+  require are_counted_alike(a, b)
 
   claim if a.unit.is_metric == b.unit.is_metric {
     a.is_same_size(b) == (legal_weight(a) == legal_weight(b))
@@ -203,6 +214,14 @@ pub proof fn units_dont_divide_a_size(a: Bag, b: Bag) {
       and 1000 * legal_weight(a) <= 1009 * legal_weight(b)
       and 1000 * legal_weight(b) <= 1009 * legal_weight(a) {
     a.is_same_size(b)
+  }
+}
+
+spec fn are_counted_alike(a: Bag, b: Bag) -> Bool {
+  match (a.count, b.count) {
+    (some(one), some(other)) => one == other
+    (some(stated), none) | (none, some(stated)) => stated == 0
+    (none, none) => true
   }
 }
 
