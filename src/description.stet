@@ -1,7 +1,8 @@
 // Everything that some wording says about an offer. Sources build an offer from several of these,
 // such as a row, its heading and the page's title.
 import unicode
-import ./offer { Availability, Ends, Location, Offer, Price, Source, normalize_code }
+import ./offer { Ends, Location, Offer, Price, Source, normalize_code }
+import ./stock { Stock }
 import ./variant { Bag, Count, Grind, Terms, Variant }
 import ./vocabulary { Term, is_number, read_range, terms_in, words_of }
 
@@ -13,7 +14,7 @@ pub data Description {
   other_terms: List<Terms> = [],  // Those offered in a price's place, as by "$18 or subscribe".
   codes: List<Text> = [],
   prices: List<Price> = [],
-  availabilities: List<Availability> = [],
+  stock: Stock = :unstated,
   name: List<Text> = [],  // The words that mean none of the above.
 }
 
@@ -83,12 +84,11 @@ fn read(text: Str, is_title: Bool, has_weight: Bool = false) -> Description {
       :one_time => found.add_terms(:one_time, is_other: at > alternative)
       :subscription | :subscribe => found.add_terms(:subscription(none), is_other: at > alternative)
       :interval(interval) => found.add_terms(:subscription(interval), is_other: at > alternative)
-      // This may be just the other way's, so it's left in doubt.
+      // This may be for the price's bag, or just for the other way to buy.
       :availability(:out_of_stock) if at > alternative and follows_terms(terms[alternative..at]) =>
-        add_new(edit found.availabilities, [:in_stock, :out_of_stock])
-      :availability(availability) => found.availabilities.push_unique(availability)
-      :word("available") if is_whole_phrase(terms, at) =>
-        found.availabilities.push_unique(:in_stock)
+        found.stock.add(:unclear([:in_stock, :out_of_stock]))
+      :availability(availability) => found.stock.add(:known(availability))
+      :word("available") if is_whole_phrase(terms, at) => found.stock.add(:known(:in_stock))
       :method(_, word) | :word(word) => found.name.push(word)
       :price(_) | :sale_price(_) | :filler(_) | :pause => {}
     }
@@ -199,7 +199,7 @@ pub fn Description.add(edit self, other: Description) {
   add_new(edit @grinds, other.grinds)
   add_new(edit @terms, other.terms)
   add_new(edit @codes, other.codes)
-  add_new(edit @availabilities, other.availabilities)
+  @stock.add(other.stock)
 }
 
 // Applies counts that are stated in another field than the weight.
@@ -228,7 +228,7 @@ pub fn Description.inherit(edit self, outer: Description) {
   if @grinds.is_empty() { @grinds = outer.grinds }
   if @terms.is_empty() { @terms = outer.terms }
   if @codes.is_empty() { @codes = outer.codes }
-  if @availabilities.is_empty() { @availabilities = outer.availabilities }
+  if @stock is :unstated { @stock = outer.stock }
 
   // A "Subscribe" button under the heading "Every 2 weeks" has that interval.
   if @terms is [:subscription(none)] {
@@ -247,9 +247,9 @@ pub fn Description.inherit_nearby(edit self, nearby: Description) {
     and not @terms.is_empty()
     and not Variant { terms }.is_compatible(Variant { terms: combine(@terms) })
   if not mine.is_compatible(theirs) {
-    @inherit(Description { ..nearby, codes: [], availabilities: [] })
+    @inherit(Description { ..nearby, codes: [], stock: :unstated })
   } else if is_other_size or is_other_purchase {
-    @inherit(Description { ..nearby, availabilities: [] })
+    @inherit(Description { ..nearby, stock: :unstated })
   } else {
     @inherit(nearby)
   }
@@ -296,7 +296,7 @@ pub fn Description.offer(self, source: Source, location: Location) -> Offer {
     variant: @variant(),
     codes: @codes,
     price: sole(@prices),
-    availability: sole(@availabilities),
+    availability: if @stock is :known(availability) { availability } else { none },
   }
 }
 

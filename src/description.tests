@@ -32,8 +32,8 @@ test "a sale price replaces the regular one" {
 }
 
 test "'available' means in stock only by itself" {
-  expect describe("250g - Available").availabilities == [:in_stock]
-  expect describe("Available for pre-order").availabilities == [:preorder]
+  expect describe("250g - Available").stock == :known(:in_stock)
+  expect describe("Available for pre-order").stock == :known(:preorder)
   expect not describe("Subscription available").is_label()
   expect describe("Only 3 left in stock").is_label()
 }
@@ -47,7 +47,7 @@ test "nearer wording wins" {
 
 test "a shop system's stock phrases aren't taken literally" {
   expect describe("SKU: N/A").codes.is_empty()
-  expect describe("12 in stock (can be backordered)").availabilities == [:in_stock]
+  expect describe("12 in stock (can be backordered)").stock == :known(:in_stock)
 }
 
 test "a price is read the same whichever grind it's for" {
@@ -120,35 +120,37 @@ test "wording that says how often is a subscription, with no interval but the on
 }
 
 test "a bag that's no longer in stock is out of stock" {
-  expect describe("250g $18, no longer in stock").availabilities == [:out_of_stock]
+  expect describe("250g $18, no longer in stock").stock == :known(:out_of_stock)
 }
 
-fn expect_stock(text: Str, expected: [Availability]) {
+fn expect_stock(text: Str, expected: Stock) {
   said = describe("250g $18, {text}")
-  expect (text, said.availabilities[..], said.variant().terms) == (text, expected, :one_time)
+  expect (text, said.stock, said.variant().terms) == (text, expected, :one_time)
 }
 
 test "stock that's denied or only promised isn't taken at its word" {
   for denial in ["not", "isn't", "aren’t", "no longer", "none", "0", "when it's", "will be"] {
     for adverb in ["", "currently", "yet", "back"] {
-      expect_stock("{denial} {adverb} in stock", [:out_of_stock])
+      expect_stock("{denial} {adverb} in stock", :known(:out_of_stock))
     }
   }
 
   for date in ["in March", "on 5 May", "next week", "on Friday", "in 2 weeks", "shortly"] {
-    expect_stock("back in stock {date}", [:out_of_stock])
+    expect_stock("back in stock {date}", :known(:out_of_stock))
   }
 
   for degree in ["almost", "nearly", "not"] {
-    for phrase in ["sold out", "out of stock"] { expect_stock("{degree} {phrase}", [:in_stock]) }
+    for phrase in ["sold out", "out of stock"] {
+      expect_stock("{degree} {phrase}", :known(:in_stock))
+    }
   }
 
   for text in ["back in stock!", "10 in stock", "not ground, in stock", "in stock, ships Friday"] {
-    expect_stock(text, [:in_stock])
+    expect_stock(text, :known(:in_stock))
   }
 
   for text in ["pickup currently unavailable", "not available for subscription"] {
-    expect_stock(text, [])
+    expect_stock(text, :unstated)
   }
 }
 
@@ -227,7 +229,7 @@ test "a number beside a price isn't part of it" {
 }
 
 test "a bag with no grind may be in stock" {
-  expect describe("1kg $55.00 Grind: None In stock").availabilities == [:in_stock]
+  expect describe("1kg $55.00 Grind: None In stock").stock == :known(:in_stock)
 }
 
 fn ends_of(text: Str) -> Text {
@@ -366,5 +368,5 @@ test "a number or a word that's no date or denial leaves a bag in stock" {
     "In stock: no minimum order",
     "In stock: no subscription needed",
   )
-  expect (wording, describe(wording).availabilities) == (wording, [:in_stock])
+  expect (wording, describe(wording).stock) == (wording, :known(:in_stock))
 }

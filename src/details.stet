@@ -111,7 +111,7 @@ fn Layout.has_offer(self, element: Int) -> Bool {
   lines = @lines_in(element)
   @price_count(element) > 0
     or (lines.any(line => not line.description.bags.is_empty())
-      and lines.any(line => not line.description.availabilities.is_empty()))
+      and lines.any(line => line.description.stock.is_stated()))
 }
 
 // Returns the lines of the element that follows a name, and of any more values after that.

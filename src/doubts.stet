@@ -27,7 +27,7 @@ pub fn may_be_another_product(listing: Listing, listings: [Listing]) -> Bool {
 
 fn says_otherwise(plain: Description, doubtful: Description) -> Bool {
   if doubtful.prices.is_empty() {
-    return doubtful.availabilities.first() != (plain.availabilities.first() else :in_stock)
+    return doubtful.stock is :unstated or doubtful.stock.presumed() != plain.stock.presumed()
   }
 
   not plain.prices.is_empty() and plain.prices != doubtful.prices

@@ -151,7 +151,7 @@ fn is_sign_up(html: Document, at: Int) -> Bool {
 
 // "Notify me when back in stock" only hints at that, and a theme may show it for any bag.
 fn says_sold_out(text: Str) -> Bool {
-  describe(text.lower_ascii().replace("when", "")).availabilities.has(:out_of_stock)
+  describe(text.lower_ascii().replace("when", "")).stock.may_be(:out_of_stock)
 }
 
 // Returns the node of each line in such a form that neither says "Sold out" nor could say what is.

@@ -47,6 +47,6 @@ pub spec fn have_same_values(listings: [Listing], others: [Listing]) -> Bool {
     listing.at == other.at
       and listing.origin == other.origin
       and listing.description.prices == other.description.prices
-      and listing.description.availabilities == other.description.availabilities
+      and listing.description.stock == other.description.stock
   }
 }

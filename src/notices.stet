@@ -8,13 +8,13 @@ type Notice { line: Int, lines: List<Int>, said: Description }
 fn Layout.notices(self) -> List<Notice> {
   var notices = List<Notice>()
   for index, line in @lines {
-    stock = line.said().availabilities
-    if stock.is_empty() or line.role is :price or line.block == @content.title { continue }
+    stock = line.said().stock
+    if stock is :unstated or line.role is :price or line.block == @content.title { continue }
 
     is_repeat = not line.said().names_variant()
       and notices.last() is some(last)
       and last.lines.has(index)
-      and @lines[last.line].said().availabilities == stock
+      and @lines[last.line].said().stock == stock
     if not is_repeat and @notice_at(index) is some(notice) { notices.push(notice) }
   }
 
@@ -74,7 +74,7 @@ fn Layout.under_headings(self, take notice: Notice) -> Notice? {
 
 // A range has no stock of its own, so such a line beside one would otherwise be lost.
 fn Layout.is_surely_sold_out(self, line: Wording) -> Bool {
-  line.said().availabilities.has(:out_of_stock)
+  line.said().stock.may_be(:out_of_stock)
     and not (@is_marked_as_badge(line) and can_add_to_cart(@content.html))
 }
 
@@ -102,21 +102,22 @@ fn is_plain_word(word: Str, coffee: [Text]) -> Bool {
 
 // "Sorry, this coffee is sold out" says no more than the label "Sold out".
 fn is_about_whole_coffee(said: Description, coffee: [Text]) -> Bool {
-  not (said.availabilities.is_empty() or said.names_variant())
+  said.stock.is_stated()
+    and not said.names_variant()
     and said.name.all(word => is_plain_word(word, coffee))
 }
 
-// Returns the lines of an element that may say what `stock` is about, so not its menus or tables.
-fn Layout.lines_about(self, element: Int, stock: Wording) -> List<Int> {
+// Returns the lines of an element that may say what `status` is about, so not its menus or tables.
+fn Layout.lines_about(self, element: Int, status: Wording) -> List<Int> {
   html = @content.html
   inside = @lines_in(element)
   choices = Set.of(inside.filter(line => line.is_selected is not none).map(line => {
     html.closest(line.at, node => node.name is "label" | "option")
   }))
 
-  cell = html.closest(stock.at, is_cell)
+  cell = html.closest(status.at, is_cell)
   about = inside.filter(line => {
-    line.at == stock.at
+    line.at == status.at
       or ((line.is_selected is none or choices.size == 1)
         and (line.role is not :prose or is_short(line.text))
         and html.closest(line.at, is_cell) == cell)
@@ -131,27 +132,27 @@ fn Layout.combine(self, lines: [Int]) -> Description {
   said
 }
 
-// Whether an element has no price, and speaks of no variant but the one that `stock` is about.
-fn Layout.is_one_variant(self, element: Int, stock: Wording) -> Bool {
+// Whether an element has no price, and speaks of no variant but the one that `status` is about.
+fn Layout.is_one_variant(self, element: Int, status: Wording) -> Bool {
   if @price_count(element) > 0 or @content.holds_title(element) { return false }
 
-  lines = @lines_about(element, stock)
+  lines = @lines_about(element, status)
   said = @combine(lines)
   naming = lines.filter(index => @lines[index].said().names_variant())
-  stating = lines.filter(index => not @lines[index].said().availabilities.is_empty())
+  stating = lines.filter(index => @lines[index].said().stock.is_stated())
   alternates =
     stating.size > 1 and naming is [first, .., last] and stating.any(index => first <= index < last)
-  (said.variant().bag is not none or said.bags == stock.said().bags)
-    and said.availabilities == stock.said().availabilities
+  (said.variant().bag is not none or said.bags == status.said().bags)
+    and said.stock == status.said().stock
     and not alternates
 }
 
 // A grind or "Subscribe" that's merely near a "Sold out" button doesn't make a card of the two.
-fn Layout.names_variant(self, element: Int, stock: Wording) -> Bool {
-  @lines_about(element, stock).any(index => {
+fn Layout.names_variant(self, element: Int, status: Wording) -> Bool {
+  @lines_about(element, status).any(index => {
     line = @lines[index]
     is_telling =
-      line.at == stock.at or line.role is :heading(_) or is_item(@content.html.nodes[element])
+      line.at == status.at or line.role is :heading(_) or is_item(@content.html.nodes[element])
     if is_telling { line.said().names_variant() } else { not line.said().bags.is_empty() }
   })
 }
@@ -163,7 +164,7 @@ fn Layout.run_around(self, index: Int) -> List<Int> {
   while first > 0 and @combine([index, first]).bags.is_empty() and @is_beside(first - 1, index) {
     ends_picker = first >= 2
       and @lines[first - 2..first].all(line => is_choice(@content.html.nodes[line.block]))
-    if ends_picker or not @lines[first - 1].said().availabilities.is_empty() { break }
+    if ends_picker or @lines[first - 1].said().stock.is_stated() { break }
 
     first -= 1
   }
@@ -218,7 +219,7 @@ fn Layout.headings_over(self, index: Int) -> List<Int> {
       scope = if is_in_branch { branch } else { @owner_of(line) }
       rest = @lines[at + 1..]
       size = rest.find_where(next => {
-        is_badge = not (next.said().names_variant() or next.said().availabilities.is_empty())
+        is_badge = next.said().stock.is_stated() and not next.said().names_variant()
         not html.contains(scope, next.at)
           or (next.role is :heading(other) and other <= level and not is_badge)
       }) else rest.size
@@ -229,7 +230,7 @@ fn Layout.headings_over(self, index: Int) -> List<Int> {
     } else if is_in_branch and line.role is :label and not is_choice(html.nodes[line.block]) {
       // A size among others on a picker says nothing about a bare "Sold out" after them.
       is_clear = line.description.is_just_terms() or @lines[index].said().names_variant()
-      if is_clear and line.description.availabilities.is_empty() { headings.push(at) }
+      if is_clear and line.description.stock is :unstated { headings.push(at) }
     }
   }
 
@@ -263,7 +264,7 @@ fn Layout.notice_in_cell(self, index: Int, element: Int) -> Notice? {
       is_header_of_column = other.is_in_header and other.columns.overlaps(cell.columns)
       if other.rows.overlaps(cell.rows) or is_header_of_column {
         lines += @lines_about(other.at, @lines_in(other.at).first() else continue)
-          .filter(at => @lines[at].description.availabilities.is_empty())
+          .filter(at => @lines[at].description.stock is :unstated)
       }
     }
   }

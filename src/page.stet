@@ -14,7 +14,7 @@ import ./json_ld_offers { JsonLdOffers, is_in_script, read_json_ld }
 import ./listing { Listing, have_same_values }
 import ./markup { Position }
 import ./microdata_offers { microdata_listings }
-import ./offer { Location, Offer, Problem, Range, Source }
+import ./offer { Availability, Location, Offer, Problem, Range, Source }
 import ./pairing { pair_sources }
 import ./panels { MainContent, is_in_panel, without_panels }
 import ./visible { RangeLine, read_visible }
@@ -175,9 +175,8 @@ fn Page.add(edit self, html: Document, source: Source, listings: [Listing]) {
     is_idle = said.is_anonymous() and said.prices.is_empty() and listing.origin is :idle_badge
 
     // So does a range's wording, since it may identify the microdata beside it.
-    says_nothing = listing.origin is :beside_range(_)
-      and said.prices.is_empty()
-      and said.availabilities.is_empty()
+    says_nothing =
+      listing.origin is :beside_range(_) and said.prices.is_empty() and said.stock is :unstated
     if not (is_repeat or is_idle or says_nothing) { @add_one(html, source, listing, listings) }
   }
 }
@@ -185,7 +184,7 @@ fn Page.add(edit self, html: Document, source: Source, listings: [Listing]) {
 fn repeats(headline: Description, other: Description) -> Bool {
   other.prices == headline.prices
     and not other.is_anonymous()
-    and headline.availabilities.all(stock => stock == (other.availabilities.first() else :in_stock))
+    and (headline.stock is :unstated or headline.stock == :known(other.stock.presumed()))
 }
 
 fn Page.add_one(edit self, html: Document, source: Source, listing: Listing, listings: [Listing]) {
@@ -197,7 +196,7 @@ fn Page.add_one(edit self, html: Document, source: Source, listing: Listing, lis
   said = listing.description
   location = Location { file: @file, position: listing.position_in(html) }
   var messages = listing.unreadable().map(field => "{field} is missing or unreadable")
-  if said.availabilities.size > 1 { messages.push("the wording about stock contradicts itself") }
+  if said.stock is :unclear(_) { messages.push("the wording about stock contradicts itself") }
   if obstacle(said) is some(message) {
     messages.push(message)
   } else if listing.is_rival() or (source == :page and may_be_another_product(listing, listings)) {

@@ -39,13 +39,14 @@ spec fn Page.accounts_for(self, html: Document, source: Source, listing: Listing
   position = if listing.origin is :json_ld(_, brace) { brace } else { node.position }
   said = listing.description
   has_unreadable = listing.origin is :microdata(names) | :json_ld(names, _) and names.size > 0
-  is_readable = not has_unreadable and said.prices.size <= 1 and said.availabilities.size <= 1
+  is_readable = not has_unreadable and said.prices.size <= 1 and said.stock is not :unclear(_)
   @problems.any(problem => problem.location.position == position)
     or (is_readable and any offer in @offers {
       offer.source == source
         and offer.location.position == position
         and offer.price == said.prices.first()
-        and offer.availability == said.availabilities.first()
+        and said.stock
+          == (if offer.availability is some(stated) { :known(stated) } else { :unstated })
         and offer.is_implied == (listing.origin is :implied | :beside_range(true))
     })
 }
@@ -63,11 +64,13 @@ spec fn Page.accounts_for_all(self, html: Document, source: Source, listings: [L
 // stock that it states has to be that one's too, which is taken to be in stock if it has none.
 spec fn is_headline(listing: Listing, listings: [Listing]) -> Bool {
   listing.description.is_anonymous() and any other in listings {
-    stock = other.description.availabilities
+    stock = other.description.stock
     other.description.prices == listing.description.prices
       and not other.description.is_anonymous()
-      and every stated in listing.description.availabilities {
-        stock.has(stated) or (stock.is_empty() and stated == :in_stock)
+      and every stated: Availability {
+        if listing.description.stock.may_be(stated) {
+          stock.may_be(stated) or (stock is :unstated and stated == :in_stock)
+        }
       }
   }
 }
@@ -83,7 +86,7 @@ spec fn is_idle_badge(listing: Listing) -> Bool {
 spec fn is_blank(listing: Listing) -> Bool {
   listing.origin is :beside_range(_)
     and listing.description.prices.is_empty()
-    and listing.description.availabilities.is_empty()
+    and listing.description.stock is :unstated
 }
 
 spec fn Page.extends(self, earlier: Page) -> Bool {

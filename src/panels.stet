@@ -309,7 +309,7 @@ fn MainContent.has_offer(self, at: Int) -> Bool { states_offer(@html.spaced_text
 // Whether some wording has a price, or else a size and its stock.
 fn states_offer(text: Str) -> Bool {
   said = describe(text)
-  not said.prices.is_empty() or not (said.bags.is_empty() or said.availabilities.is_empty())
+  not said.prices.is_empty() or (not said.bags.is_empty() and said.stock.is_stated())
 }
 
 // A heading such as "You may also like", or other wording that does its job.
@@ -620,7 +620,7 @@ fn MainContent.erase_headed_cards(edit self, slugs: [Text]) {
     }))
 
     // A card that says only "Sold out" would otherwise be taken to describe a price near it.
-    has_stock = not describe(@html.spaced_text_in(smallest)).availabilities.is_empty()
+    has_stock = describe(@html.spaced_text_in(smallest)).stock.is_stated()
     card = candidates.first_where(at => @shows_offer(at))
       else candidates.first_where(at => @hides_offer(at))
     if card is some(found) { @html.erase(found) } else if has_stock { @html.erase(smallest) }

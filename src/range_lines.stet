@@ -128,10 +128,10 @@ fn Layout.set_aside(edit self, headlines: Set<Int>) {
   @lines = @lines.filter_map(line => {
     if not headlines.has(line.at) { return line }
 
-    stock = line.description.availabilities
-    if stock.is_empty() { return none }
+    stock = line.description.stock
+    if stock is :unstated { return none }
 
-    Wording { ..line, role: :label, description: Description { availabilities: stock }, ends: none }
+    Wording { ..line, role: :label, description: Description { stock }, ends: none }
   })
 }
 
@@ -140,6 +140,6 @@ fn Layout.set_aside(edit self, headlines: Set<Int>) {
 fn as_wording_beside_range(listing: Listing) -> Listing {
   var said = Description { ..listing.description, prices: [] }
   is_clear = said.variant().bag is not none and said.variant().terms is not :unclear
-  if said.availabilities == [:in_stock] and not is_clear { said.availabilities = [] }
+  if said.stock is :known(:in_stock) and not is_clear { said.stock = :unstated }
   Listing { ..listing, description: said, origin: :beside_range(listing.is_implied()) }
 }

@@ -3,7 +3,7 @@ import ./description { describe, name_without_count }
 import ./feed { Item }
 import ./listing { Listing }
 import ./markup { Position }
-import ./offer { Location, Offer, Source }
+import ./offer { Availability, Location, Offer, Source }
 
 pub fn offer_from(source: Source, wording: Str, line: Int = 1) -> Offer {
   location = Location { file: source.name, position: Position { line, column: 1 } }
@@ -17,7 +17,8 @@ pub fn item_from(offer: Offer, name: Str = "kenya", link: Str = "") -> Item {
 // Returns "variant: price availability codes", leaving out what isn't stated.
 pub fn summary(listing: Listing) -> Text {
   said = listing.description
-  facts = said.prices.map(price => "{price}") + said.availabilities.map(stock => "{stock.label}")
+  possible = Availability.all.filter(each => said.stock.may_be(each))
+  facts = said.prices.map(price => "{price}") + possible.map(each => "{each.label}")
   "{said.variant()}: {(facts + said.codes).join(" ")}"
 }
 

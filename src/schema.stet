@@ -124,7 +124,7 @@ pub fn describe_prices(
   stock = stock_of(items, offer)
   var prices = List<ItemPrice>()
   for priced in priced_items(items, offer) {
-    var description = Description { ..about_offer, prices: [], availabilities: [] }
+    var description = Description { ..about_offer, prices: [], stock: :unstated }
     var unreadable = List<Text>()
     if priced != offer.at {
       description.terms = terms_of(items, priced)
@@ -138,7 +138,7 @@ pub fn describe_prices(
     }
 
     if stock is [some(known)] {
-      description.availabilities.push(known)
+      description.stock = :known(known)
     } else if not stock.is_empty() {
       unreadable.push("availability")
     }

@@ -28,7 +28,7 @@ fn Layout.all_listings(self) -> List<Listing> {
     // say.
     is_spent = is_for_price
       and not notice.said.lists_sizes()
-      and nearby.any(price => notice.fits(price) and not price.noticed.availabilities.is_empty())
+      and nearby.any(price => notice.fits(price) and price.noticed.stock.is_stated())
     if not is_spent { unpriced.push(notice) }
   }
 
@@ -36,8 +36,8 @@ fn Layout.all_listings(self) -> List<Listing> {
   for listing in @unpriced_listings(unpriced, listings) {
     said = listing.description
     is_repeat = listings.any(other => {
-      (other.description.variant(), other.description.availabilities, other.card)
-        == (said.variant(), said.availabilities, listing.card)
+      (other.description.variant(), other.description.stock, other.card)
+        == (said.variant(), said.stock, listing.card)
     })
 
     if not is_repeat { listings.push(listing) }
@@ -50,9 +50,9 @@ fn Layout.all_listings(self) -> List<Listing> {
 fn Layout.stray_badges(self, listings: [Listing]) -> List<Listing> {
   claim every listing in result { listing.is_at_node_of(@content.html) }
 
-  sold_out = listings.filter(listing => listing.description.availabilities.has(:out_of_stock))
+  sold_out = listings.filter(listing => listing.description.stock.may_be(:out_of_stock))
   badges = @lines.filter(line => {
-    line.description == Description { availabilities: [:out_of_stock] }
+    line.description == Description { stock: :known(:out_of_stock) }
       and (@has_range or not @prices.is_empty())
       and not sold_out.any(listing => @content.html.contains(@owner_of(line), listing.at))
       and @content.html.nodes[line.block].name != "th"
@@ -71,7 +71,7 @@ fn Layout.stray_badges(self, listings: [Listing]) -> List<Listing> {
 // element that's around the line's block, or has other lines too, isn't the line's own.
 fn Layout.is_marked_as_badge(self, line: Wording) -> Bool {
   html = @content.html
-  stating = line.parts.filter(at => not describe(html.nodes[at].text).availabilities.is_empty())
+  stating = line.parts.filter(at => describe(html.nodes[at].text).stock.is_stated())
   parts = if stating.is_empty() { line.parts[..] } else { stating[..] }
   parts.all(at => {
     badge = html.closest(at, node => node.attribute("class").lower_ascii().contains("badge"))
@@ -117,23 +117,23 @@ fn Layout.describes_price(self, notice: Notice, prices: [Reading]) -> Bool {
 
   // Another coffee's card mustn't make this one look sold out.
   is_named = notice.lines.any(index => @heads_another_coffee(@lines[index]))
-  if is_named and notice.said.availabilities.has(:out_of_stock) { return false }
+  if is_named and notice.said.stock.may_be(:out_of_stock) { return false }
 
   varied = prices.filter(price => notice.fits(price) and notice.varies(price))
   if not varied.is_empty() {
     return varied.any(price => not @is_alternative(notice, price.at))
   }
 
-  stock = notice.said.availabilities
+  stock = notice.said.stock
   stocked = prices.filter(price => {
-    price.noticed.availabilities != price.alone.availabilities
-      and price.noticed.availabilities.any(each => stock.has(each))
+    price.noticed.stock != price.alone.stock
+      and Availability.all.any(each => price.noticed.stock.may_be(each) and stock.may_be(each))
   })
 
   stocked.any(price => {
     price.noticed.variant().terms == notice.said.variant().terms
       or not @is_alternative(notice, price.at)
-  }) and stocked.all(price => notice.fits(price) and price.noticed.availabilities == stock)
+  }) and stocked.all(price => notice.fits(price) and price.noticed.stock == stock)
 }
 
 fn Notice.gives_size(self, price: Reading) -> Bool {
@@ -163,13 +163,13 @@ fn Notice.fits(self, price: Reading) -> Bool {
 // "250g monthly, sold out" is another way to buy than the "250g $18" that it's laid out like.
 fn Layout.is_alternative(self, notice: Notice, price: Int) -> Bool {
   html = @content.html
-  stock = @lines[notice.line]
-  (own, other) = (html.apart_from(price, stock.at), html.apart_from(stock.at, price))
+  status = @lines[notice.line]
+  (own, other) = (html.apart_from(price, status.at), html.apart_from(status.at, price))
   lines = notice.lines.map(index => @lines[index])
   sized = lines.first_where(line => not line.description.bags.is_empty()) else {
     is_apart = html.nodes[own].name == html.nodes[other].name
       or (own > other and @lines_in(other).any(line => not line.description.bags.is_empty()))
-    return stock.description.availabilities == [:out_of_stock]
+    return status.description.stock is :known(:out_of_stock)
       and is_apart
       and (is_item(html.nodes[own]) or lines.any(line => line.role is :heading(_)))
       and (own > other or not is_cell(html.nodes[own]))
@@ -177,10 +177,10 @@ fn Layout.is_alternative(self, notice: Notice, price: Int) -> Bool {
 
   @lines_in(html.nodes[own].parent).any(line => {
     is_alike = html.nodes[line.block].name == html.nodes[sized.block].name
-    is_prices_own = if stock.at > price {
+    is_prices_own = if status.at > price {
       html.contains(other, line.at) or (is_alike and line.at < price)
     } else {
-      is_alike and stock.at < line.at < html.nodes[other].end
+      is_alike and status.at < line.at < html.nodes[other].end
     }
 
     is_prices_own
@@ -212,9 +212,9 @@ fn Layout.unpriced_listings(self, notices: [Notice], priced: [Listing]) -> List<
     // A code from further away is that of whichever variant is selected.
     said = Description { ..listing.description, codes: notice.said.codes }
     is_implied = said.bags.is_empty()
-    if is_implied or (said.lists_sizes() and said.is_label() and said.availabilities.size == 1) {
+    if is_implied or (said.lists_sizes() and said.is_label() and said.stock is :known(_)) {
       sizes = if is_implied { @implied_sizes(notice, said, priced) } else { copy said.bags }
-      if sizes.is_empty() and @has_range and said.availabilities == [:out_of_stock] {
+      if sizes.is_empty() and @has_range and said.stock is :known(:out_of_stock) {
         listings.push(Listing { ..listing, description: said })
       }
 
@@ -228,7 +228,7 @@ fn Layout.unpriced_listings(self, notices: [Notice], priced: [Listing]) -> List<
     } else {
       listings.push(Listing { ..listing, description: said })
       for column in @other_columns(notice) {
-        var spanned = Description { availabilities: copy said.availabilities }
+        var spanned = Description { stock: copy said.stock }
         spanned.inherit(column)
         spanned.inherit(Description {
           bags: copy said.bags,
@@ -251,7 +251,7 @@ fn Layout.other_columns(self, notice: Notice) -> List<Description> {
   line = @lines[notice.line]
   cells = @cells_around(line.at)
   own = cells.first_where(cell => html.contains(cell.at, line.at)) else return []
-  if line.said().names_variant() or line.said().availabilities != [:out_of_stock] { return [] }
+  if line.said().names_variant() or line.said().stock is not :known(:out_of_stock) { return [] }
 
   is_for_row = not (@column_has_prices(cells, own)
     or @describe_column(cells, own).names_variant()
@@ -268,7 +268,7 @@ fn Layout.other_columns(self, notice: Notice) -> List<Description> {
 // If that's a range with no size, it's for all that the page names.
 fn Layout.implied_sizes(self, notice: Notice, said: Description, priced: [Listing]) -> List<Bag> {
   is_clear = notice.said.names_variant() and said.variant().terms is not :unclear
-  if not (is_clear and said.availabilities == [:out_of_stock]) { return [] }
+  if not (is_clear and said.stock is :known(:out_of_stock)) { return [] }
 
   html = @content.html
   line = @lines[notice.line]

@@ -57,7 +57,7 @@ fn MainContent.hides_offer(self, element: Int) -> Bool {
   if not @has_offer(element) or @shows_offer(element) { return false }
 
   inside = @html.nodes[element..@html.nodes[element].end]
-  has_stock = inside.any(is_struck_out)
-    and not describe(@html.spaced_text_in(element)).availabilities.is_empty()
+  has_stock =
+    inside.any(is_struck_out) and describe(@html.spaced_text_in(element)).stock.is_stated()
   has_stock or inside.any(node => is_offer(node) or is_json_ld(node))
 }

@@ -7,7 +7,7 @@ import ./description { Description, describe, describe_title, range_in }
 import ./document { Document, Node, root }
 import ./lines { Line, can_add_to_cart, priced_labels, visible_lines }
 import ./listing { Listing, NamedCard }
-import ./offer { Ends, Range, normalize_code }
+import ./offer { Availability, Ends, Range, normalize_code }
 import ./panels { MainContent }
 import ./rates { Rate, as_unit_prices, find_rates }
 import ./tables { Cell, cells_in_row, cells_of, is_cell, is_table }
@@ -203,7 +203,7 @@ fn without_idle_menus(html: Document, take lines: List<Line>) -> List<Line> {
 
   lines.filter_map(line => {
     if not is_interval_option(html, line) { return line }
-    if describe(line.text).availabilities.is_empty() { return none }
+    if describe(line.text).stock is :unstated { return none }
 
     Line { ..line, is_selected: false }
   })
@@ -225,7 +225,7 @@ fn without_priced_choices(html: Document, take lines: List<Line>) -> List<Line> 
   if lines.all(line => line.is_selected is none) { return lines }
 
   prices = lines.filter(line => role_of(html, line, describe(line.text)) is :price)
-  stocks = lines.filter(line => not describe(line.text).availabilities.is_empty())
+  stocks = lines.filter(line => describe(line.text).stock.is_stated())
   labels = priced_labels(html, prices.map(line => line.at), stocks.map(line => line.at))
   for edit line in lines {
     if labels.any(label => html.contains(label, line.at)) { line.is_selected = none }
@@ -241,7 +241,7 @@ fn with_group_labels(html: Document, take lines: List<Line>) -> List<Line> {
 
   groups = html.find_all(node => node.name == "optgroup").filter(at => {
     said = describe(html.nodes[at].attribute("label"))
-    (said.names_variant() or not said.availabilities.is_empty())
+    (said.names_variant() or said.stock.is_stated())
       and said.prices.is_empty()
       and describe(html.spaced_text_in(html.nodes[at].parent)).prices.is_empty()
   })
@@ -421,7 +421,7 @@ fn Layout.describe_column(self, cells: [Cell], own: Cell) -> Description {
     }
   }
 
-  Description { ..headers, availabilities: [] }
+  Description { ..headers, stock: :unstated }
 }
 
 // A row with one cell is read as a heading instead, which lasts only until the next such row.
@@ -504,7 +504,7 @@ fn Layout.describe_by_rest(self, edit description: Description, card: Int) {
 
   for line in @lines_in(card) {
     var said = line.as_afterthought()
-    if line.is_invitation() and description.terms is [:one_time] { said.availabilities = [] }
+    if line.is_invitation() and description.terms is [:one_time] { said.stock = :unstated }
     description.inherit_nearby(said)
   }
 }
@@ -515,7 +515,7 @@ fn Layout.is_self_contained(self, line: Wording) -> Bool {
   said = line.description
   match @content.html.nodes[@branch_of(line)].name[..] {
     "td" | "th" | "tr" | "thead" | "tbody" => line.role is :label
-    "li" | "option" => not (said.bags.is_empty() and said.availabilities.is_empty())
+    "li" | "option" => not (said.bags.is_empty() and said.stock is :unstated)
     else => false
   }
 }
@@ -579,7 +579,7 @@ fn LeadIn.describe(edit self, edit description: Description, is_only_price: Bool
   for at, step in reverse @steps {
     // "Sold out" just under a heading is about that heading's size and terms.
     var said = copy step.description
-    if step.is_under_heading and not said.availabilities.is_empty() {
+    if step.is_under_heading and said.stock.is_stated() {
       heading = @steps[at - 1].description
       said.inherit(Description { bags: copy heading.bags, terms: copy heading.terms })
     }
