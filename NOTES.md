@@ -54,7 +54,7 @@ These add to SPEC.md and README.md. "Listed" means listed under "Not compared".
 - A size's stock with no price covers each of its priced grinds that states none. A size's price covers each of its unpriced grinds that isn't sold out.
 
 ### Panels and other coffees' cards
-- A panel is known by a class, id or label such as "related", a heading such as "You may also like", isRelatedTo or isSimilarTo, or a Product with another name. src/panels.stet lists the marks and headings.
+- A panel is known by a class, id or label such as "related", a heading such as "You may also like", isRelatedTo or isSimilarTo, or a Product with another name. src/announcements.stet lists the marks and headings.
 - A panel's heading stands for the element that it begins, if that has an offer or is a section with more text. Otherwise it stands for what follows, up to the next heading of its rank, or a part that begins with one such as "Sizes". It also has each offer in that part that lies wholly before the heading, unless the part has the page's h1. If another coffee's heading comes straight after it, such headings don't end it. A legend, summary or caption stands for its own element. An h1 in a panel doesn't name the page's coffee.
 - A card with an offer or a range is left out if it begins with a link that names another coffee, or with any link to another page if its first heading names one. A heading does so unless it's only a size, a grind, terms, this coffee's name or shop words such as "Our sizes". Before such a heading, a link to a picture or to the page itself doesn't count.
 - An amount that's struck out or unseen, as in a script, doesn't change whose card it is, even before the link or inside it. Unseen words still count. But a linked card that shows no offer is left out for such an amount if it has microdata's Offer or JSON-LD, or if it states its stock beside something that's struck out.

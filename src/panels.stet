@@ -2,8 +2,10 @@
 // JSON-LD are read from what's left, so no reader can reach a panel, even by itemref or "@id".
 part unseen
 
-import unicode
 import ./address { slug }
+import ./announcements {
+  Announcement, announces_panel, find_announcements, is_caption, is_marked_as_panel, may_be_advice,
+}
 import ./description { describe, describe_title, prices_in, range_in }
 import ./document { Document, Node, root }
 import ./json_ld { is_json_ld }
@@ -11,6 +13,7 @@ import ./lines { is_struck_out, is_unseen, visible_lines }
 import ./microdata { Microdata, is_offer, is_product, offer_around }
 import ./rates { as_unit_prices, find_rates }
 import ./schema { Items }
+import ./title { find_title, read_title }
 import ./vocabulary { is_number }
 
 // Only `without_panels` makes one.
@@ -173,114 +176,6 @@ pub fn MainContent.holds_title(self, at: Int) -> Bool {
   @title is some(title) and @html.contains(at, title)
 }
 
-const panel_marks: [Str] = [
-  "related",
-  "relatedproducts",
-  "recommendations",
-  "productrecommendations",
-  "recommended products",
-  "recommended items",
-  "similar products",
-  "complementary",
-  "upsell",
-  "upsells",
-  "up sells",
-  "crosssell",
-  "cross sell",
-  "cross sells",
-  "also like",
-  "also bought",
-  "recently viewed",
-  "cart drawer",
-  "mini cart",
-  "minicart",
-]
-
-const panel_headings: [Str] = [
-  "related",
-  "also like",
-  "also love",
-  "also enjoy",
-  "also bought",
-  "also viewed",
-  "also purchased",
-  "be interested in",
-  "may like",
-  "might like",
-  "bought together",
-  "recently viewed",
-  "recommended for you",
-  "recommended products",
-  "recommended coffees",
-  "more coffees",
-  "other coffees",
-  "featured coffees",
-  "more products",
-  "other products",
-  "featured products",
-  "more from",
-]
-
-// These may also head mere advice, such as what to eat with the coffee.
-const advice_headings: [Str] = ["we recommend", "similar", "pairs well", "goes well"]
-
-// These count only as a whole heading, and so not in "Brewing recommendations".
-const whole_headings: [Str] = [
-  "recommendations",
-  "best sellers",
-  "bestsellers",
-  "you may enjoy",
-  "you might enjoy",
-]
-
-fn announces_panel(text: Str) -> Bool {
-  lower = text.lower_ascii()
-  panel_headings.any(heading => lower.contains(heading))
-    or may_be_advice(text)
-    or whole_headings.has(lower.trim().trim_prefix("our "))
-}
-
-fn may_be_advice(text: Str) -> Bool {
-  lower = text.lower_ascii()
-  advice_headings.any(heading => lower.contains(heading))
-}
-
-fn is_marked_as_panel(node: Node) -> Bool {
-  if node.name is "html" | "body" | "main" { return false }
-
-  node.name is "product-recommendations" | "related-products" | "cart-drawer"
-    or node.is_marked(panel_marks, splits_camel_case: true)
-    or announces_panel(node.attribute("aria-label"))
-    or node.attribute("itemprop").words().any(name => {
-      name is "isRelatedTo" | "isSimilarTo" | "isAccessoryOrSparePartFor" | "isConsumableFor"
-    })
-}
-
-// Some sites also make their logo an h1, or the name on each card in a panel.
-fn find_title(html: Document, announcements: [Announcement]) -> Int? {
-  claim if result is some(at) { html.nodes.get(at) is some(node) and node.name == "h1" }
-
-  all = html.find_all(node => node.name == "h1")
-  outside = all.filter(at => not announcements.any(each => each.is_over(html, at)))
-  headings = if outside.all(at => is_in_masthead(html, at)) { all } else { outside }
-  headings.first_where(at => {
-    html.closest(at, node => node.name is "main" | "article" or is_product(node)) is not none
-  })
-    else headings.first_where(at => not is_in_masthead(html, at))
-    else headings.first()
-}
-
-fn is_in_masthead(html: Document, at: Int) -> Bool {
-  html.closest(at, node => node.name is "header" | "nav") is not none
-}
-
-fn read_title(html: Document, title: Int?) -> Text {
-  if title is some(at) { return html.text_in(at) }
-
-  product = html.nodes.find_where(is_product) else return ""
-  Microdata(html).text(product, "name")
-}
-
 // Returns a node and then each ancestor whose text it begins, short of one that holds the title.
 fn MainContent.elements_begun_by(self, start: Int) -> List<Int> {
   claim every element in result { element == start or @is_around_parent(element, start) }
@@ -310,64 +205,6 @@ fn MainContent.has_offer(self, at: Int) -> Bool { states_offer(@html.spaced_text
 fn states_offer(text: Str) -> Bool {
   said = describe(text)
   not said.prices.is_empty() or (not said.bags.is_empty() and said.stock.is_stated())
-}
-
-// A heading such as "You may also like", or other wording that does its job.
-data Announcement { at: Int, level: Int }
-
-fn find_announcements(html: Document) -> List<Announcement> {
-  claim every at, node in html.nodes {
-    if node.heading_level() is some(level) and announces_panel(html.text_in(at)) {
-      result.has(Announcement { at, level })
-    }
-  }
-
-  var found = List<Announcement>()
-  for at in 0..html.nodes.size {
-    if announcement_level(html, at) is some(level) { found.push(Announcement { at, level }) }
-  }
-
-  found
-}
-
-// The plainest wordings announce a panel even if they aren't in a heading.
-fn announcement_level(html: Document, at: Int) -> Int? {
-  node = html.nodes[at]
-  if node.heading_level() is none and not is_caption(node) {
-    words = unicode.words(node.text)
-    is_short = words.size <= 4
-      or (words.size <= 7 and words[0] is "You" | "Customers" and not node.text.has('.'))
-    if not (is_short and announces_panel(words.join(" "))) { return none }
-
-    is_plain = words.any(word => word.equals_no_case_ascii("also"))
-      or (words is [first, _]
-        and first.equals_no_case_ascii("related")
-        and html.nodes[node.parent].name is "p" | "div")
-    return if is_plain and not is_json_ld(html.nodes[node.parent]) { 6 } else { none }
-  }
-
-  // Elements inside it may split a word, or be all that's between two.
-  spaced = html.spaced_text_in(at).words().list().join(" ")
-  if announces_panel(html.text_in(at)) or announces_panel(spaced) {
-    node.heading_level() else 6
-  } else {
-    none
-  }
-}
-
-// Such an element names the one that it's in, and nothing beyond that.
-fn is_caption(node: Node) -> Bool { node.name is "legend" | "summary" | "caption" }
-
-// Whether a node follows the announcement in its element, with no heading of its rank between.
-fn Announcement.is_over(self, html: Document, at: Int) -> Bool {
-  element = html.closest(@at, node => node.name is "section" | "aside")
-    else html.closest(@at, node => node.end > html.nodes[@at].end)
-    else root
-  not html.is_erased(@at)
-    and html.nodes[element].name is not "#document" | "html" | "body"
-    and @at <= at < html.nodes[element].end
-    and not html.children(element)
-      .any(next => @at < next <= at and html.nodes[next].is_heading_of(@level))
 }
 
 fn MainContent.erase_announced_sections(edit self, announcements: [Announcement]) {
