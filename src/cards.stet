@@ -2,25 +2,83 @@
 // begins with a link to its product.
 part of panels
 
-// Even in a panel that isn't recognized, a card has an offer and begins with a link to its product.
-fn MainContent.erase_linked_cards(edit self) {
+// Each card is erased before the next is looked for, since an element may then begin with that one.
+fn MainContent.erase_cards(edit self, slugs: [Text]) {
   claim @html.is_left_of(old @html)
 
   for link in @html.find_all(leaves_page) {
-    if @holds_title(link) or not @is_another_coffee(@name_text(link)) { continue }
-
-    begun = @elements_begun_by(link)
-
-    // A link that has a size and its stock may still have its price after it.
-    card = begun.first_where(at => if at == link { @price_count(at) > 0 } else { @shows_offer(at) })
-      else begun.first_where(at => @shows_offer(at))
-    is_card_title = begun.any(at => @html.nodes[at].heading_level() is not none)
-    if card is some(found) and (is_card_title or found == link or not @has_several_prices(found)) {
-      @html.erase(found)
-    } else if begun.first_where(at => @hides_offer(at)) is some(found) {
-      @html.erase(found)
-    }
+    if @card_named_by_link(link) is some(card) { @html.erase(card) }
   }
+
+  var headings = @html.find_all(node => node.heading_level() is not none)
+  for link in @html.find_all(node => leads_to_another_page(node, slugs)) {
+    card = @card_named_by_heading(link, headings) else continue
+    @html.erase(card)
+    headings.retain(at => not @html.contains(card, at))
+  }
+}
+
+fn MainContent.card_named_by_link(self, link: Int) -> Int? {
+  if @holds_title(link) or not @is_another_coffee(@name_text(link)) { return none }
+
+  // A link that has a size and its stock may still have its price after it, so it's tried last.
+  var elements = @elements_begun_by(link)
+  if @has_visible_offer(link) {
+    if @price_count(link) > 0 { return link }
+
+    elements = elements[1..] + [link]
+  }
+
+  // Several prices after a link such as "Size guide" are the page's own, unless it's in a heading.
+  is_title = elements.any(at => @html.nodes[at].heading_level() is not none)
+  @card_among(elements, at => is_title or not @has_several_prices(at))
+}
+
+// The link may be just a picture, and then the card's heading says what it sells.
+fn MainContent.card_named_by_heading(self, link: Int, headings: [Int]) -> Int? {
+  if @holds_title(link) { return none }
+
+  headed = @elements_begun_by(link).filter(at => not @html.those_in(at, headings).is_empty())
+  smallest = try headed.first()
+  heading = @html.those_in(smallest, headings)[0]
+  level = @html.nodes[heading].heading_level() else panic("it's a heading")
+  if not @heads_another_coffee(@name_text(heading)) { return none }
+
+  // A heading of the same rank further on is another card's, and an offer may be under that.
+  elements = headed.filter(element => @html.those_in(element, headings).all(at => {
+    @html.contains(smallest, at)
+      or (@html.nodes[at].heading_level() is some(other) and other > level)
+  }))
+
+  if @card_among(elements, _ => true) is some(card) { return card }
+
+  // A card that says only "Sold out" would otherwise be taken to describe a price near it.
+  if describe(@html.spaced_text_in(smallest)).stock.is_stated() { smallest } else { none }
+}
+
+// A card is the first element that has a visible offer, if that's accepted, or else the first that
+// has one with an unseen price.
+fn MainContent.card_among(self, elements: [Int], accepts: fn(Int) -> Bool) -> Int? {
+  if elements.first_where(at => @has_visible_offer(at)) is some(card) and accepts(card) {
+    return card
+  }
+
+  elements.first_where(at => @has_offer_with_unseen_price(at))
+}
+
+fn MainContent.has_visible_offer(self, element: Int) -> Bool {
+  describe(@offer_text(element)).has_price_or_sized_stock()
+}
+
+// Whether an element's only price is unseen, and yet it has an offer that would pass for this
+// coffee's: in microdata or JSON-LD, or as "Sold out" beside a struck-out price.
+fn MainContent.has_offer_with_unseen_price(self, element: Int) -> Bool {
+  said = describe(@html.spaced_text_in(element))
+  if not said.has_price_or_sized_stock() or @has_visible_offer(element) { return false }
+
+  inside = @html.nodes[element..@html.nodes[element].end]
+  (said.stock.is_stated() and inside.any(is_struck_out))
+    or inside.any(node => is_offer(node) or is_json_ld(node))
 }
 
 fn MainContent.price_count(self, at: Int) -> Int { prices_in(@offer_text(at)).size }
@@ -38,36 +96,6 @@ fn MainContent.has_several_prices(self, card: Int) -> Bool {
   }
 
   lines.is_empty() or prices_in(texts.join(" ")).size > 1
-}
-
-// The link may be just a picture, and then the card's heading says what it sells.
-fn MainContent.erase_headed_cards(edit self, slugs: [Text]) {
-  claim @html.is_left_of(old @html)
-
-  var headings = @html.find_all(node => node.heading_level() is not none)
-  for link in @html.find_all(node => leads_to_another_page(node, slugs)) {
-    if @holds_title(link) { continue }
-
-    headed = @elements_begun_by(link).filter(at => not @html.those_in(at, headings).is_empty())
-    smallest = headed.first() else continue
-    heading = @html.those_in(smallest, headings)[0]
-    level = @html.nodes[heading].heading_level() else panic("it's a heading")
-    if not @heads_another_coffee(@name_text(heading)) { continue }
-
-    // A heading of the same rank further on is another card's, and an offer may be under that.
-    candidates = headed.filter(element => @html.those_in(element, headings).all(at => {
-      @html.contains(smallest, at)
-        or (@html.nodes[at].heading_level() is some(other) and other > level)
-    }))
-
-    // A card that says only "Sold out" would otherwise be taken to describe a price near it.
-    has_stock = describe(@html.spaced_text_in(smallest)).stock.is_stated()
-    card = candidates.first_where(at => @shows_offer(at))
-      else candidates.first_where(at => @hides_offer(at))
-    if card is some(found) { @html.erase(found) } else if has_stock { @html.erase(smallest) }
-
-    headings.retain(at => @html.nodes[at].heading_level() is not none)
-  }
 }
 
 fn leads_to_another_page(node: Node, slugs: [Text]) -> Bool {

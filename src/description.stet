@@ -175,6 +175,11 @@ pub fn Description.names_variant(self) -> Bool {
   not (@bags.is_empty() and @grinds.is_empty() and @terms.is_empty())
 }
 
+// Either is enough to make an offer.
+pub fn Description.has_price_or_sized_stock(self) -> Bool {
+  not @prices.is_empty() or (not @bags.is_empty() and @stock.is_stated())
+}
+
 // Whether there's neither one size nor a code to match it by.
 pub fn Description.is_anonymous(self) -> Bool { @variant().bag is none and @codes.is_empty() }
 

@@ -107,7 +107,7 @@ fn Layout.is_marked_as_name(self, line: Wording) -> Bool {
 }
 
 // Whether an element has a price, or else a size and its stock.
-fn Layout.has_offer(self, element: Int) -> Bool {
+fn Layout.has_lines_of_offer(self, element: Int) -> Bool {
   lines = @lines_in(element)
   @price_count(element) > 0
     or (lines.any(line => not line.description.bags.is_empty())
@@ -125,18 +125,22 @@ fn Layout.value_after(self, index: Int) -> List<Int> {
     return []
   }
 
-  if @has_offer(first) {
+  if @has_lines_of_offer(first) {
     return if next.role is :heading(_) { [] } else { [next.at] }
   }
 
   tag = html.nodes[first].name
   may_repeat = tag is "td" | "dd" | "label" | "button"
-    or (tag != html.nodes[name].name and not @has_offer(parent))
+    or (tag != html.nodes[name].name and not @has_lines_of_offer(parent))
   var values = List<Int>()
   for line in @lines[index + 1..] {
     value = html.apart_from(name, line.at)
     is_repeat = may_repeat and html.nodes[value].parent == parent and html.nodes[value].name == tag
-    if not (value == first or is_repeat) or @has_offer(value) or asks_for_grind(line.text) { break }
+    if not (value == first or is_repeat)
+        or @has_lines_of_offer(value)
+        or asks_for_grind(line.text) {
+      break
+    }
 
     values.push(line.at)
   }
@@ -149,7 +153,8 @@ fn Layout.describes_offers(self, name: Int, value: Int) -> Bool {
   html = @content.html
   row = html.nodes[name].parent
   are_headers = html.nodes[value].name == "th" or cells_in_row(html, row).first() != name
-  @has_offer(row) or (are_headers and @price_count(html.closest(row, is_table) else row) > 0)
+  @has_lines_of_offer(row)
+    or (are_headers and @price_count(html.closest(row, is_table) else row) > 0)
 }
 
 // Returns the lines in the column that a name heads, if it heads one.
@@ -162,7 +167,7 @@ fn Layout.values_below(self, name: Wording) -> List<Int> {
     row = html.nodes[cell.at].parent
     cell.rows.start >= header.rows.end
       and cell.columns.overlaps(header.columns)
-      and not (@has_offer(row) or @lines_in(row).any(line => asks_for_grind(line.text)))
+      and not (@has_lines_of_offer(row) or @lines_in(row).any(line => asks_for_grind(line.text)))
   })
 
   values.flat_map(cell => @lines_in(cell.at).map(line => line.at))

@@ -2,7 +2,7 @@
 import unicode
 import ./description { describe }
 import ./document { Document, Node, is_block, root }
-import ./panels { may_be_offer }
+import ./listing { is_read_for_offers }
 import ./vocabulary { terms_in, words_of }
 
 pub data Line {
@@ -15,7 +15,7 @@ pub data Line {
 
 pub fn visible_lines(html: Document, element: Int = root) -> List<Line> {
   claim every line in result {
-    html.still_has(line.at) and may_be_offer(html.nodes[line.at])
+    html.still_has(line.at) and is_read_for_offers(html.nodes[line.at])
   }
 
   choices = find_choices(html)

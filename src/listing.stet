@@ -1,7 +1,9 @@
 // What a page says about one offer, before it's known whether that can be compared.
 import ./description { Description }
-import ./document { Document }
+import ./document { Document, Node }
+import ./json_ld { is_json_ld }
 import ./markup { Position }
+import ./microdata { is_offer }
 
 pub data Listing {
   at: Int,  // The node that has its price, or else its stock.
@@ -34,6 +36,11 @@ pub fn Listing.unreadable(self) -> List<Text> {
 
 pub fn Listing.position_in(self, html: Document) -> Position {
   if @origin is :json_ld(_, brace) { brace } else { html.nodes[@at].position }
+}
+
+// A listing is read from text, the label of a group of options, an item of microdata or a script.
+pub fn is_read_for_offers(node: Node) -> Bool {
+  not node.text.is_empty() or node.name == "optgroup" or is_offer(node) or is_json_ld(node)
 }
 
 pub spec fn Listing.is_at_node_of(self, html: Document) -> Bool {

@@ -2,9 +2,9 @@
 // Products, which have Offers or AggregateOffers of them, which have price specifications.
 import ./description { Description }
 import ./document { Node }
-import ./listing { Listing }
+import ./listing { Listing, is_read_for_offers }
 import ./microdata { Microdata, has_type, is_product, offer_around }
-import ./panels { MainContent, may_be_offer }
+import ./panels { MainContent }
 import ./schema { OfferItem, describe_offer, describe_prices, describe_product, has_one_price }
 
 pub fn microdata_listings(content: MainContent) -> List<Listing> {
@@ -56,7 +56,7 @@ fn group_of(items: Microdata, product: Int) -> Int? {
 // An AggregateOffer stands for the offers in it, or for itself if it has just one price.
 fn offers_of(items: Microdata, product: Int) -> List<Int> {
   claim every offer in result {
-    items.html.still_has(offer) and may_be_offer(items.html.nodes[offer])
+    items.html.still_has(offer) and is_read_for_offers(items.html.nodes[offer])
   }
 
   var offers = items.property(product, "offers")

@@ -65,7 +65,7 @@ spec fn MainContent.reaches(self, heading: Announcement, at: Int) -> Bool {
 // Whether a node is part of an offer that has no heading of that level in it.
 spec fn is_part_of_offer(html: Document, offer: Int, at: Int, level: Int) -> Bool {
   is_within(html, offer, at)
-    and may_be_offer(html.nodes[offer])
+    and is_read_for_offers(html.nodes[offer])
     and not has_heading(html, offer, level)
 }
 

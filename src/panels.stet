@@ -10,6 +10,7 @@ import ./description { describe, describe_title, prices_in, range_in }
 import ./document { Document, Node, root }
 import ./json_ld { is_json_ld }
 import ./lines { is_struck_out, is_unseen, visible_lines }
+import ./listing { is_read_for_offers }
 import ./microdata { Microdata, is_offer, is_product, offer_around }
 import ./rates { as_unit_prices, find_rates }
 import ./schema { Items }
@@ -35,19 +36,8 @@ pub fn without_panels(take html: Document, slugs: [Text] = []) -> MainContent {
 
   var content = without_announced(html)
   content.erase_other_products()
-  content.erase_linked_cards()
-  content.erase_headed_cards(slugs)
+  content.erase_cards(slugs)
   content
-}
-
-// An offer is read from text, the label of a group of options, an item of microdata or a script.
-pub fn may_be_offer(node: Node) -> Bool {
-  not node.text.is_empty() or node.name == "optgroup" or is_offer(node) or is_json_ld(node)
-}
-
-// A script of JSON-LD doesn't keep a part from beginning with the heading or link that follows it.
-fn MainContent.is_wording(self, node: Node) -> Bool {
-  not (node.text.is_blank() or is_json_ld(@html.nodes[node.parent]))
 }
 
 // Erases the panels that say what they are, by their markup or their heading.
@@ -119,6 +109,11 @@ pub fn MainContent.holds_title(self, at: Int) -> Bool {
   @title is some(title) and @html.contains(at, title)
 }
 
+// A script of JSON-LD doesn't keep a part from beginning with the heading or link that follows it.
+fn MainContent.is_wording(self, node: Node) -> Bool {
+  not (node.text.is_blank() or is_json_ld(@html.nodes[node.parent]))
+}
+
 // Returns a node and then each ancestor whose text it begins, short of one that holds the title.
 fn MainContent.elements_begun_by(self, start: Int) -> List<Int> {
   claim every element in result { element == start or @is_around_parent(element, start) }
@@ -133,14 +128,6 @@ fn MainContent.elements_begun_by(self, start: Int) -> List<Int> {
     begun.push(parent)
     at = parent
   }
-}
-
-fn MainContent.has_offer(self, at: Int) -> Bool { states_offer(@html.spaced_text_in(at)) }
-
-// Whether some wording has a price, or else a size and its stock.
-fn states_offer(text: Str) -> Bool {
-  said = describe(text)
-  not said.prices.is_empty() or (not said.bags.is_empty() and said.stock.is_stated())
 }
 
 fn MainContent.is_another_coffee(self, title: Str) -> Bool {

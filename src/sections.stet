@@ -45,7 +45,8 @@ fn MainContent.section_of(self, heading: Announcement) -> List<(Int, Int)> {
   start = @elements_begun_by(heading.at).last() else panic("the heading itself is listed")
   end = @html.nodes[start].end
   rest = @html.spaced_text(node.end, end)
-  is_whole = states_offer(rest) or (is_section(@html.nodes[start]) and not rest.is_blank())
+  is_whole = describe(rest).has_price_or_sized_stock()
+    or (is_section(@html.nodes[start]) and not rest.is_blank())
   if start != heading.at and is_whole { return [(start, end)] }
 
   var header = start
@@ -68,13 +69,13 @@ fn MainContent.section_of(self, heading: Announcement) -> List<(Int, Int)> {
 // Returns the range of each offer that lies wholly in a range of nodes.
 fn offers_within(html: Document, start: Int, end: Int) -> List<(Int, Int)> {
   claim every at, node in html.nodes {
-    if start <= at and node.end <= end and may_be_offer(node) { result.has((at, node.end)) }
+    if start <= at and node.end <= end and is_read_for_offers(node) { result.has((at, node.end)) }
   }
 
   var offers = List<(Int, Int)>()
   for at in start..end {
     node = html.nodes[at]
-    if node.end <= end and may_be_offer(node) { offers.push((at, node.end)) }
+    if node.end <= end and is_read_for_offers(node) { offers.push((at, node.end)) }
   }
 
   offers
@@ -82,7 +83,8 @@ fn offers_within(html: Document, start: Int, end: Int) -> List<(Int, Int)> {
 
 // A heading may share a block with lines such as "Hand picked" and "See all".
 fn MainContent.is_header(self, block: Int, heading: Announcement) -> Bool {
-  if block == root or @holds_title(block) or @has_offer(block) { return false }
+  if block == root or @holds_title(block) { return false }
+  if describe(@html.spaced_text_in(block)).has_price_or_sized_stock() { return false }
 
   (start, end) = (@html.nodes[heading.at].end, @html.nodes[block].end)
   @html.spaced_text(start, end).is_blank()

@@ -48,16 +48,3 @@ fn MainContent.follows_wording(self, element: Int) -> Bool {
 
   false
 }
-
-fn MainContent.shows_offer(self, element: Int) -> Bool { states_offer(@offer_text(element)) }
-
-// Whether an element's only price is unseen, and yet it has an offer that would pass for this
-// coffee's: in microdata or JSON-LD, or as "Sold out" beside a struck-out price.
-fn MainContent.hides_offer(self, element: Int) -> Bool {
-  if not @has_offer(element) or @shows_offer(element) { return false }
-
-  inside = @html.nodes[element..@html.nodes[element].end]
-  has_stock =
-    inside.any(is_struck_out) and describe(@html.spaced_text_in(element)).stock.is_stated()
-  has_stock or inside.any(node => is_offer(node) or is_json_ld(node))
-}
