@@ -9,12 +9,13 @@ import ./announcements {
 import ./description { describe, describe_title, prices_in, range_in }
 import ./document { Document, Node, root }
 import ./json_ld { is_json_ld }
-import ./lines { is_struck_out, is_unseen, visible_lines }
+import ./lines { visible_lines }
 import ./listing { is_read_for_offers }
 import ./microdata { Microdata, is_offer, is_product, offer_around }
 import ./rates { as_unit_prices, find_rates }
 import ./schema { Items }
 import ./title { find_title, read_title }
+import ./visibility { is_struck_out, is_unseen }
 import ./vocabulary { is_number }
 
 // Only `without_panels` makes one.

@@ -3,9 +3,11 @@
 // that follow it.
 part details, notices, range_lines, unpriced
 
+import ./cart { can_add_to_cart }
+import ./choices { priced_labels }
 import ./description { Description, describe, describe_title, range_in }
 import ./document { Document, Node, root }
-import ./lines { Line, can_add_to_cart, priced_labels, visible_lines }
+import ./lines { Line, visible_lines }
 import ./listing { Listing, NamedCard }
 import ./offer { Availability, Ends, Range, normalize_code }
 import ./panels { MainContent }
