@@ -2,8 +2,10 @@
 import ./document { Document, Node, root }
 
 // Says of each option, and each node in an input's label, whether it's selected.
-pub fn find_choices(html: Document) -> Map<Int, Bool> {
-  var choices = Map<Int, Bool>()
+pub type Choices = Map<Int, Bool>
+
+pub fn find_choices(html: Document) -> Choices {
+  var choices = Choices()
   all_options = html.find_all(node => node.name == "option")
   for menu in html.find_all(node => node.name == "select") {
     options = html.those_in(menu, all_options)

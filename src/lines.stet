@@ -1,11 +1,13 @@
 // The text that a shopper sees on a page, line by line. Style sheets and scripts aren't run.
+part email_forms
+
 import unicode
-import ./choices { find_choices }
+import ./choices { Choices, find_choices }
 import ./description { describe }
 import ./document { Document, Node, is_block, root }
 import ./listing { is_read_for_offers }
 import ./visibility { is_unseen }
-import ./vocabulary { terms_in, words_of }
+import ./vocabulary { as_statement, terms_in, words_of }
 
 pub data Line {
   at: Int,     // The node where the line's text begins.
@@ -16,15 +18,34 @@ pub data Line {
 }
 
 pub fn visible_lines(html: Document, element: Int = root) -> List<Line> {
-  claim every line in result {
+  claim are_written_in(result, html)
+
+  lines_between(html, find_choices(html), element, html.nodes[element].end)
+}
+
+pub spec fn are_written_in(lines: [Line], html: Document) -> Bool {
+  every line in lines {
     html.still_has(line.at) and is_read_for_offers(html.nodes[line.at])
   }
+}
 
-  choices = find_choices(html)
-  var lines = List<Line>(), sign_ups = List<Int>(), continues = false, at = element
-  while at < html.nodes[element].end {
+fn lines_between(html: Document, choices: Choices, start: Int, end: Int) -> List<Line> {
+  claim are_written_in(result, html)
+
+  var lines = List<Line>(), continues = false, at = start
+  while at < end {
     node = html.nodes[at]
     if html.is_erased(at) or is_unseen(node) or is_site_furniture(html, at) {
+      at = node.end
+      continue
+    }
+
+    if is_email_form(html, at) {
+      if read_email_form(html, choices, at) is some(inside) {
+        lines.extend(inside)
+        continues = false
+      }
+
       at = node.end
       continue
     }
@@ -44,13 +65,9 @@ pub fn visible_lines(html: Document, element: Int = root) -> List<Line> {
       continues = true
     }
 
-    if is_sign_up(html, at) { sign_ups.push(at) }
-
     at += 1
   }
 
-  idle = Set.of(sign_ups.flat_map(form => idle_lines(html, form, lines)))
-  lines.retain(line => not idle.has(line.at))
   lines
 }
 
@@ -81,7 +98,7 @@ fn touches_point(html: Document, at: Int) -> Bool {
   before.text.bytes is [.., '.' | ','] and html.nodes[at].text.bytes is ['0'..='9', ..]
 }
 
-// A menu's or a newsletter form's "Subscribe" says nothing about the prices near it.
+// A "Subscribe" in the site's menu, header or footer says nothing about the prices near it.
 fn is_site_furniture(html: Document, at: Int) -> Bool {
   match html.nodes[at].name[..] {
     "nav" => true
@@ -89,37 +106,8 @@ fn is_site_furniture(html: Document, at: Int) -> Bool {
       is_site_wide(html, at)
         and not html.nodes[at..html.nodes[at].end].any(node => node.name == "h1")
     }
-    "form" => is_sign_up(html, at) and not says_sold_out(html.spaced_text_in(at))
     else => false
   }
-}
-
-// Whether an element is a form that asks for an email address, and has no size or price in it.
-fn is_sign_up(html: Document, at: Int) -> Bool {
-  html.nodes[at].name == "form"
-    and html.nodes[at..html.nodes[at].end].any(node => node.attribute("type") == "email")
-    and not html.text_in(at).bytes.any(byte => byte.is_digit())
-}
-
-// "Notify me when back in stock" only hints at that, and a theme may show it for any bag.
-fn says_sold_out(text: Str) -> Bool {
-  describe(text.lower_ascii().replace("when", "")).stock.may_be(:out_of_stock)
-}
-
-// Returns the node of each line in such a form that neither says "Sold out" nor could say what is.
-fn idle_lines(html: Document, form: Int, lines: [Line]) -> List<Int> {
-  first = lines.partition_point(line => line.at < form)
-  inside = lines[first..lines.partition_point(line => line.at < html.nodes[form].end)]
-  others = inside.filter(line => not says_sold_out(line.text))
-  is_sold_out = others.size < inside.size
-  others.filter(line => not (is_sold_out and may_name_offer(html, line))).map(line => line.at)
-}
-
-// Beside an email field, "Subscribe" is to a mailing list unless it's to save money.
-fn may_name_offer(html: Document, line: Line) -> Bool {
-  terms = terms_in(line.text)
-  (html.nodes[line.block].heading_level() is not none or describe(line.text).is_label())
-    and (terms.has(:filler("save")) or not terms.has(:subscribe))
 }
 
 // A card's header may hold its terms, so a header has to be at the very top to be the site's.

@@ -67,3 +67,20 @@ test "a dialog's text is seen only if it's open" {
   expect seen("<dialog>{contents}</dialog><p>$18") == ["$18"]
   expect seen("<dialog {each("open", "OPEN=''")}>{contents}</dialog><p>$18") == ["$9", "$18"]
 }
+
+test "an email form ends the line around it only if it says that something is sold out" {
+  around = "<div>250g <form>_<input type=email></form> $18</div>"
+  expect seen(around.replace("_", "Subscribe")) == ["250g $18"]
+  expect seen(around.replace("_", "<p hidden>Sold out</p>Monthly")) == ["250g", "$18"]
+  expect seen(around.replace("_", "Sold out")) == ["250g", "Sold out", "$18"]
+}
+
+test "in an email form, 'when' neither puts a bag out of stock nor parts the words around it" {
+  (text, is_read) = each(
+    ("Notify me when back in stock", false),
+    ("Notify me when back in stock next week", true),
+    ("Back in stock when next week's roast is done", true),
+    ("Ships daily, but not when sold out", false),
+  )
+  expect seen("<form>{text}<input type=email></form>").has(text) == is_read
+}

@@ -402,6 +402,10 @@ fn read_qualified_stock(before: [Text], tokens: [Text]) -> (Term, Int)? {
   }
 }
 
+// Rewrites wording as if it had no condition, so that "when back in stock" is no denial. The words
+// on either side join up, as in "not when sold out", so this can't be done once they're terms.
+pub fn as_statement(text: Str) -> Text { text.lower_ascii().replace("when", "") }
+
 fn is_before_stock(token: Str) -> Bool {
   token is "'" | "’" | "t" | "s" | "it" | "this" | "is" | "be" | "longer" | "currently" | "yet"
     | "back"
