@@ -64,29 +64,25 @@ fn Layout.without_choices(self) -> Layout {
   layout
 }
 
-// Returns what the nearest wording says of each range, by its node.
+// Returns what the nearest wording says of each range, by its node. Unlike a price, a range takes
+// nothing from the rest of the page, and uses up no labels.
 fn Layout.describe_ranges(self) -> Map<Int, Description> {
-  var described = Map<Int, Description>(), lead_in = LeadIn {}
-  for index, line in @lines {
-    lead_in.move_to(@content.html, line.at)
-    if line.role is not :price {
-      if @leads_in(line) { lead_in.add(line, @owner_of(line)) }
-      continue
-    }
-
-    card = @card_of_range(line)
-    var said = @describe_card(line, card)
-    @describe_by_table(edit said, line.at)
-    if line.ends is not none and @has_sizes_after_prices(card) {
-      last = index + @lines_in(card).count(other => other.at > line.at)
-      _ = @describe_by_following(edit said, line, card, @lines[last + 1..])
-    }
-
-    lead_in.describe(edit said, is_only_price: false)
-    if line.ends is not none { described[line.at] = said }
-  }
+  var described = Map<Int, Description>()
+  @walk((index, lead_in) => {
+    line = @lines[index]
+    if line.ends is not none { described[line.at] = @describe_range(line, lead_in) }
+    index + 1
+  })
 
   described
+}
+
+fn Layout.describe_range(self, line: Wording, lead_in: LeadIn) -> Description {
+  card = @card_of_range(line)
+  var said = @describe_in_place(line, card)
+  if @has_sizes_after_prices(card) { _ = @describe_by_following(edit said, line, card) }
+  lead_in.describe(edit said, is_only_price: false)
+  said
 }
 
 // Whether the last of the prices beside a card has its size after it, and so the others do too.

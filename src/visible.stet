@@ -116,37 +116,45 @@ fn Layout.ignore_other_amounts(edit self) {
   @prices.retain(at => not others.has(at))
 }
 
+// Passes `visit` the position of each price's line, and the wording that leads up to it. That
+// returns the position to go on from, past any lines that the price has used up.
+fn Layout.walk(self, visit: fn(Int, LeadIn) -> Int) {
+  var lead_in = LeadIn {}, index = 0
+  while index < @lines.size {
+    line = @lines[index]
+    lead_in.move_to(@content.html, line.at)
+    if line.role is :price {
+      index = visit(index, lead_in)
+      lead_in.follows_price = true
+    } else {
+      if @leads_in(line) { lead_in.add(line, @owner_of(line)) }
+      index += 1
+    }
+  }
+}
+
 // Returns a listing for each of `prices`.
 fn Layout.listings(self) -> List<Listing> {
   claim every listing in result { listing.is_at_node_of(@content.html) }
 
-  var listings = List<Listing>(), lead_in = LeadIn {}, index = 0
-  while index < @lines.size {
+  var listings = List<Listing>()
+  @walk((index, lead_in) => {
     line = @lines[index]
-    lead_in.move_to(@content.html, line.at)
-    index += 1
-    if line.role is :price {
-      card = @card_of(line.at)
-      while @lines.get(index) is some(next) and @content.html.contains(card, next.at) { index += 1 }
+    card = @card_of(line.at)
+    var description = @describe_in_place(line, card)
+    lead_in.describe(edit description, is_only_price: @prices.size == 1)
 
-      var description = @describe_card(line, card)
-      @describe_by_table(edit description, line.at)
-      lead_in.describe(edit description, is_only_price: @prices.size == 1)
-
-      // After "$18 or subscribe", a "Subscribe" button or a menu of intervals is for that other
-      // way.
-      if description.other_terms.has(:subscription(none)) {
-        description.inherit(Description { terms: [:one_time] })
-      }
-
-      index += @describe_by_following(edit description, line, card, @lines[index..])
-      @describe_by_rest(edit description, card)
-      if @is_lone_bare_price(line) { description.add(Description { bags: @selected().bags }) }
-      listings.push(Listing { at: line.at, description, origin: :wording, card: @named_card(line) })
-    } else if @leads_in(line) {
-      lead_in.add(line, @owner_of(line))
+    // After "$18 or subscribe", a "Subscribe" button or a menu of intervals is for that other way.
+    if description.other_terms.has(:subscription(none)) {
+      description.inherit(Description { terms: [:one_time] })
     }
-  }
+
+    next = @describe_by_following(edit description, line, card)
+    @describe_by_rest(edit description, card)
+    if @is_lone_bare_price(line) { description.add(Description { bags: @selected().bags }) }
+    listings.push(Listing { at: line.at, description, origin: :wording, card: @named_card(line) })
+    next
+  })
 
   listings
 }
@@ -315,9 +323,12 @@ fn Layout.owner_of(self, line: Wording) -> Int {
 }
 
 fn Layout.lines_in(self, element: Int) -> [Wording] {
+  @lines[@lines.partition_point(line => line.at < element)..@first_line_after(element)]
+}
+
+fn Layout.first_line_after(self, element: Int) -> Int {
   end = @content.html.nodes[element].end
-  first = @lines.partition_point(line => line.at < element)
-  @lines[first..@lines.partition_point(line => line.at < end)]
+  @lines.partition_point(line => line.at < end)
 }
 
 // Returns the smallest element around a price that has headings of its own, if they name another
@@ -353,8 +364,8 @@ fn Layout.cells_around(self, at: Int) -> [Cell] {
   @tables.get(element) else panic("every table is listed")
 }
 
-// Works outward from the price, so that nearer labels win.
-fn Layout.describe_card(self, price: Wording, card: Int) -> Description {
+// Works outward from a price through its card and then its table, so that nearer labels win.
+fn Layout.describe_in_place(self, price: Wording, card: Int) -> Description {
   var description = price.description, element = price.at
   while element != card {
     element = @content.html.nodes[element].parent
@@ -370,6 +381,7 @@ fn Layout.describe_card(self, price: Wording, card: Int) -> Description {
     description.inherit(labels)
   }
 
+  @describe_by_table(edit description, price.at)
   description
 }
 
@@ -438,15 +450,16 @@ fn Wording.as_afterthought(self) -> Description {
   if @is_invitation() { Description { ..@description, terms: [:unclear] } } else { @description }
 }
 
-// Takes the labels after a card, up to those that introduce the next price, and returns how many of
-// `following` it has used up.
+// Takes the labels after a card, up to those that introduce the next price, and returns the
+// position of the first line that it leaves.
 fn Layout.describe_by_following(
   self,
   edit description: Description,
   price: Wording,
   card: Int,
-  following: [Wording],
 ) -> Int {
+  first = @first_line_after(card)
+  following = @lines[first..]
   parent = @content.html.nodes[card].parent
   size = following.find_where(line => {
     line.role is :price | :heading(_) or @owner_of(line) != parent
@@ -474,7 +487,7 @@ fn Layout.describe_by_following(
   }
 
   description.inherit_nearby(labels)
-  used
+  first + used
 }
 
 fn Layout.selected(self) -> Description {
@@ -576,7 +589,7 @@ fn LeadIn.add(edit self, line: Wording, owner: Int) {
   @follows_price = false
 }
 
-fn LeadIn.describe(edit self, edit description: Description, is_only_price: Bool) {
+fn LeadIn.describe(self, edit description: Description, is_only_price: Bool) {
   own_codes = description.codes
   for at, step in reverse @steps {
     // "Sold out" just under a heading is about that heading's size and terms.
@@ -591,5 +604,4 @@ fn LeadIn.describe(edit self, edit description: Description, is_only_price: Bool
 
   // A code above several prices is just that of whichever variant is selected.
   if not is_only_price { description.codes = own_codes }
-  @follows_price = true
 }
