@@ -32,7 +32,7 @@ fn Layout.take_ranges(edit self) -> List<RangeLine> {
     not cards.any(card => @content.html.contains(card, @lines[notice.line].at))
   })
 
-  plain = @without(others, [])
+  plain = @without_wording_of(others)
   as_prices = plain.listings()
   near = plain.without_choices().describe_ranges()
   var ranges = List<RangeLine>(), headlines = Set<Int>()
@@ -81,7 +81,7 @@ fn Layout.describe_range(self, line: Wording, lead_in: LeadIn) -> Description {
   card = @card_of_range(line)
   var said = @describe_in_place(line, card)
   if @has_sizes_after_prices(card) { _ = @describe_by_following(edit said, line, card) }
-  lead_in.describe(edit said, is_only_price: false)
+  lead_in.describe(edit said, is_only_offer: false)
   said
 }
 
@@ -89,7 +89,7 @@ fn Layout.describe_range(self, line: Wording, lead_in: LeadIn) -> Description {
 fn Layout.has_sizes_after_prices(self, card: Int) -> Bool {
   html = @content.html
   parent = html.nodes[card].parent
-  [_, .., last] = html.those_in(parent, @prices) else return false
+  [_, .., last] = html.those_in(parent, @offers) else return false
   last_card = @card_of(last)
   @lines_in(last_card).all(line => line.description.bags.is_empty())
     and @lines_in(parent).first_where(line => {
@@ -120,7 +120,6 @@ fn Layout.set_aside(edit self, headlines: Set<Int>) {
   claim identical(@content, old @content)
 
   @has_range = true
-  @prices.retain(at => not headlines.has(at))
   @lines = @lines.filter_map(line => {
     if not headlines.has(line.at) { return line }
 
@@ -129,6 +128,8 @@ fn Layout.set_aside(edit self, headlines: Set<Int>) {
 
     Wording { ..line, role: :label, description: Description { stock }, ends: none }
   })
+
+  @index_offers()
 }
 
 // A range in a variant's place is no offer, but "Sold out" beside it still is. "In stock" is too,

@@ -12,7 +12,7 @@ fn Layout.all_listings(self) -> List<Listing> {
   notices = @notices()
   if notices.is_empty() { return as_written }
 
-  alone = @without(notices, []).listings()
+  alone = @without_wording_of(notices).listings()
   readings = List.filled_by(alone.size, at => {
     Reading { at: alone[at].at, noticed: as_written[at].description, alone: alone[at].description }
   })
@@ -32,7 +32,7 @@ fn Layout.all_listings(self) -> List<Listing> {
     if not is_spent { unpriced.push(notice) }
   }
 
-  var listings = @without(notices, kept).listings()
+  var listings = @without_wording_of(notices, except: kept).listings()
   for listing in @unpriced_listings(unpriced, listings) {
     said = listing.description
     is_repeat = listings.any(other => {
@@ -93,13 +93,13 @@ fn Layout.heads_another_coffee(self, line: Wording) -> Bool {
   line.role is :heading(2..=6) and @content.heads_another_coffee(line.text)
 }
 
-// Returns the layout with the wording of all but the `kept` notices left blank.
-fn Layout.without(self, notices: [Notice], kept: [Notice]) -> Layout {
+// Returns a layout in which the notices' lines describe nothing, but for those that `except` has.
+fn Layout.without_wording_of(self, notices: [Notice], except: [Notice] = []) -> Layout {
   claim identical(result.content, @content)
 
   var layout = copy self
   for index in notices.flat_map(notice => notice.lines) {
-    if kept.any(notice => notice.lines.has(index)) { continue }
+    if except.any(notice => notice.lines.has(index)) { continue }
 
     // A menu with no prices still says which grinds the page's price is for.
     line = @lines[index]
@@ -190,9 +190,9 @@ fn Layout.is_alternative(self, notice: Notice, price: Int) -> Bool {
   })
 }
 
-// Describes each notice as a price in its place would be.
-fn Layout.unpriced_listings(self, notices: [Notice], priced: [Listing]) -> List<Listing> {
-  claim every listing in result { listing.is_at_node_of(@content.html) }
+// Returns a layout in which each notice's line is an offer.
+fn Layout.with_offers_for(self, notices: [Notice]) -> Layout {
+  claim identical(result.content, @content)
 
   var layout = copy self
   for notice in notices {
@@ -200,13 +200,22 @@ fn Layout.unpriced_listings(self, notices: [Notice], priced: [Listing]) -> List<
     var said = copy line.said()
     if said.bags.is_empty() or @is_statement(line) { said.name = [] }
     said.inherit(Description { bags: notice.said.bags })
-    layout.lines[notice.line] = Wording { ..line, role: :price, description: said }
-    layout.prices.push(line.at)
+
+    // An amount that made no offer by itself is now this offer's price.
+    role: Role = if said.prices.is_empty() { :notice } else { :price }
+    layout.lines[notice.line] = Wording { ..line, role, description: said }
   }
 
-  layout.prices.sort()
+  layout.index_offers()
+  layout
+}
+
+// Describes each notice as a price in its place would be.
+fn Layout.unpriced_listings(self, notices: [Notice], priced: [Listing]) -> List<Listing> {
+  claim every listing in result { listing.is_at_node_of(@content.html) }
+
   var listings = List<Listing>()
-  for listing in layout.listings() {
+  for listing in @with_offers_for(notices).listings() {
     notice = notices.first_where(each => @lines[each.line].at == listing.at) else continue
 
     // A code from further away is that of whichever variant is selected.
@@ -255,10 +264,10 @@ fn Layout.other_columns(self, notice: Notice) -> List<Description> {
 
   is_for_row = not (@column_has_prices(cells, own)
     or @describe_column(cells, own).names_variant()
-    or @has_amount(html.nodes[own.at].parent))
+    or @price_count(html.nodes[own.at].parent) > 0)
   cells
     .filter(cell => {
-      @has_amount(cell.at)
+      @price_count(cell.at) > 0
         and (is_for_row or (cell.columns.overlaps(own.columns) and cell.columns != own.columns))
     })
     .map(cell => @describe_column(cells, Cell { ..own, columns: cell.columns }))

@@ -16,7 +16,8 @@ import ./tables { Cell, cells_in_row, cells_of, is_cell, is_table }
 import ./variant { Bag, Variant }
 import ./vocabulary { heads_other_amounts, is_number, terms_in }
 
-type Role = price | heading(level: Int) | label | prose
+// A line is a `notice` only while `unpriced_listings` reads it as a price in its place would be.
+type Role = price | notice | heading(level: Int) | label | prose
 
 type Wording {
   at: Int,
@@ -31,16 +32,23 @@ type Wording {
 }
 
 fn Wording.said(self) -> read Description { @unchosen else @description }
+fn Wording.is_offer(self) -> Bool { @role is :price | :notice }
 
-// `prices` has the node of each price, in order.
 type Layout {
   content: read MainContent,
   lines: List<Wording>,
-  prices: List<Int>,
+  prices: List<Int> = [],  // The node of each line that's a price, in order.
+  offers: List<Int> = [],  // The same, with any notices.
   tables: Map<Int, List<Cell>>,
   has_range: Bool = false,  // It may not be among `prices`.
 }
   claim every line in @lines { @content.html.still_has(line.at) }
+
+// This has to follow any change to which lines are offers.
+fn Layout.index_offers(edit self) {
+  @prices = @lines.filter_map(line => if line.role is :price { line.at } else { none })
+  @offers = @lines.filter_map(line => if line.is_offer() { line.at } else { none })
+}
 
 // Each list is in the page's order.
 pub data Visible { listings: List<Listing>, ranges: List<RangeLine> }
@@ -81,9 +89,9 @@ fn read_lines(content: MainContent, take visible: List<Line>) -> Visible {
   seen = without_idle_menus(content.html, visible)
   plain = without_priced_choices(content.html, seen)
   lines = with_group_labels(content.html, plain).map(line => classify(content, line))
-  prices = lines.filter(line => line.role is :price).map(line => line.at)
   cells = Map.of(content.html.find_all(is_table), at => (at, cells_of(content.html, at)))
-  var layout = Layout { content, lines, prices, tables: cells }
+  var layout = Layout { content, lines, tables: cells }
+  layout.index_offers()
   layout.ignore_other_amounts()
   layout.ignore_details()
   ranges = layout.take_ranges()
@@ -113,19 +121,19 @@ fn Layout.ignore_other_amounts(edit self) {
   })
 
   @lines.retain(line => not others.has(line.at))
-  @prices.retain(at => not others.has(at))
+  @index_offers()
 }
 
-// Passes `visit` the position of each price's line, and the wording that leads up to it. That
-// returns the position to go on from, past any lines that the price has used up.
+// Passes `visit` the position of each offer's line, and the wording that leads up to it. That
+// returns the position to go on from, past any lines that the offer has used up.
 fn Layout.walk(self, visit: fn(Int, LeadIn) -> Int) {
   var lead_in = LeadIn {}, index = 0
   while index < @lines.size {
     line = @lines[index]
     lead_in.move_to(@content.html, line.at)
-    if line.role is :price {
+    if line.is_offer() {
       index = visit(index, lead_in)
-      lead_in.follows_price = true
+      lead_in.follows_offer = true
     } else {
       if @leads_in(line) { lead_in.add(line, @owner_of(line)) }
       index += 1
@@ -133,7 +141,7 @@ fn Layout.walk(self, visit: fn(Int, LeadIn) -> Int) {
   }
 }
 
-// Returns a listing for each of `prices`.
+// Returns a listing for each of `offers`.
 fn Layout.listings(self) -> List<Listing> {
   claim every listing in result { listing.is_at_node_of(@content.html) }
 
@@ -142,7 +150,7 @@ fn Layout.listings(self) -> List<Listing> {
     line = @lines[index]
     card = @card_of(line.at)
     var description = @describe_in_place(line, card)
-    lead_in.describe(edit description, is_only_price: @prices.size == 1)
+    lead_in.describe(edit description, is_only_offer: @offers.size == 1)
 
     // After "$18 or subscribe", a "Subscribe" button or a menu of intervals is for that other way.
     if description.other_terms.has(:subscription(none)) {
@@ -291,14 +299,15 @@ fn role_of(html: Document, line: Line, said: Description) -> Role {
 }
 
 fn Layout.price_count(self, element: Int) -> Int { @content.html.those_in(element, @prices).size }
+fn Layout.offer_count(self, element: Int) -> Int { @content.html.those_in(element, @offers).size }
 
-// A price's card is the largest node around it that has no other price, and not the page's title.
+// An offer's card is the largest node around it that has no other offer, and not the page's title.
 // It's no larger than a table's cell.
-fn Layout.card_of(self, price: Int) -> Int {
-  var card = price
+fn Layout.card_of(self, offer: Int) -> Int {
+  var card = offer
   while not is_cell(@content.html.nodes[card]) {
     parent = @content.html.nodes[card].parent
-    if parent == root or @price_count(parent) > 1 or @content.holds_title(parent) { break }
+    if parent == root or @offer_count(parent) > 1 or @content.holds_title(parent) { break }
 
     card = parent
   }
@@ -306,20 +315,20 @@ fn Layout.card_of(self, price: Int) -> Int {
   card
 }
 
-// Returns the largest node around a line that has no price.
+// Returns the largest node around a line that has no offer.
 fn Layout.branch_of(self, line: Wording) -> Int {
   var branch = line.at
   loop {
     parent = @content.html.nodes[branch].parent
-    if parent == root or @price_count(parent) > 0 { return branch }
+    if parent == root or @offer_count(parent) > 0 { return branch }
 
     branch = parent
   }
 }
 
-// Returns the smallest node around a line that has a price.
+// Returns the smallest node around a line that has an offer.
 fn Layout.owner_of(self, line: Wording) -> Int {
-  if @price_count(line.at) > 0 { line.at } else { @content.html.nodes[@branch_of(line)].parent }
+  if @offer_count(line.at) > 0 { line.at } else { @content.html.nodes[@branch_of(line)].parent }
 }
 
 fn Layout.lines_in(self, element: Int) -> [Wording] {
@@ -331,22 +340,22 @@ fn Layout.first_line_after(self, element: Int) -> Int {
   @lines.partition_point(line => line.at < end)
 }
 
-// Returns the smallest element around a price that has headings of its own, if they name another
+// Returns the smallest element around an offer that has headings of its own, if they name another
 // coffee and not this one.
-fn Layout.named_card(self, price: Wording) -> NamedCard? {
+fn Layout.named_card(self, offer: Wording) -> NamedCard? {
   html = @content.html
-  var card = html.nodes[price.at].parent
+  var card = html.nodes[offer.at].parent
   while card != root and not @content.holds_title(card) {
     headings = @lines_in(card).filter(line => {
       line.role is :heading(1..=6)
-        and (line.at < price.at or @price_count(card) == 1)
+        and (line.at < offer.at or @offer_count(card) == 1)
         and @owner_of(line) == card
         and @leads_in(line)
     })
 
     if not headings.is_empty() {
-      // A heading after the price is the card's only if there's none before it.
-      own = headings.filter(line => line == headings[0] or line.at < price.at)
+      // A heading after the offer is the card's only if there's none before it.
+      own = headings.filter(line => line == headings[0] or line.at < offer.at)
       is_ours = own.any(line => describe(line.text).name == @content.name)
       is_named = own.any(line => @content.heads_another_coffee(line.text))
       return if is_named and not is_ours { NamedCard { at: card } } else { none }
@@ -406,7 +415,7 @@ fn Layout.describe_by_table(self, edit description: Description, price: Int) {
     if variant == Variant {} or variant == column.variant() {
       for line in @lines_in(cell.at) {
         said = line.description
-        row.add(if line.role is :price { Description { bags: said.bags } } else { said })
+        row.add(if line.is_offer() { Description { bags: said.bags } } else { said })
       }
     }
   }
@@ -415,15 +424,8 @@ fn Layout.describe_by_table(self, edit description: Description, price: Int) {
   description.inherit(column)
 }
 
-// Unlike `price_count`, this leaves out any notice that's being read as a price.
-fn Layout.has_amount(self, element: Int) -> Bool {
-  @price_count(element) > 0
-    and @lines_in(element)
-      .any(line => line.role is :price and not line.description.prices.is_empty())
-}
-
 fn Layout.column_has_prices(self, cells: [Cell], own: Cell) -> Bool {
-  cells.any(other => other.columns.overlaps(own.columns) and @has_amount(other.at))
+  cells.any(other => other.columns.overlaps(own.columns) and @price_count(other.at) > 0)
 }
 
 fn Layout.describe_column(self, cells: [Cell], own: Cell) -> Description {
@@ -440,7 +442,7 @@ fn Layout.describe_column(self, cells: [Cell], own: Cell) -> Description {
 
 // A row with one cell is read as a heading instead, which lasts only until the next such row.
 fn Layout.is_header_row(self, row: Int) -> Bool {
-  not @has_amount(row) and cells_in_row(@content.html, row).size > 1
+  @price_count(row) == 0 and cells_in_row(@content.html, row).size > 1
 }
 
 // A bare "Subscribe" after a price may describe that price, or advertise a different one.
@@ -462,13 +464,13 @@ fn Layout.describe_by_following(
   following = @lines[first..]
   parent = @content.html.nodes[card].parent
   size = following.find_where(line => {
-    line.role is :price | :heading(_) or @owner_of(line) != parent
+    line.is_offer() or line.role is :heading(_) or @owner_of(line) != parent
   }) else following.size
 
   // Labels just before a heading can't be introducing the price that's under it.
   leads_to_price = following.get(size) is some(next)
     and @content.html.contains(parent, next.at)
-    and (next.role is :price or @owner_of(next) != parent)
+    and (next.is_offer() or @owner_of(next) != parent)
 
   needs_size = price.ends is none or @has_sizes_after_prices(card)
   var labels = Description {}, used = 0
@@ -493,7 +495,7 @@ fn Layout.describe_by_following(
 fn Layout.selected(self) -> Description {
   var selected = Description {}
   for line in @lines {
-    if line.is_selected == true and line.role is not :price { selected.add(line.description) }
+    if line.is_selected == true and not line.is_offer() { selected.add(line.description) }
   }
 
   selected
@@ -501,12 +503,8 @@ fn Layout.selected(self) -> Description {
 
 // Such a price changes with the chosen size. If a title or a label gives it another, it has both,
 // and so isn't compared.
-fn Layout.is_lone_bare_price(self, price: Wording) -> Bool {
-  price.description.bags.is_empty()
-    and not price.description.prices.is_empty()
-    and not @lines.any(line => {
-      line.role is :price and line.at != price.at and not line.description.prices.is_empty()
-    })
+fn Layout.is_lone_bare_price(self, line: Wording) -> Bool {
+  @prices == [line.at] and line.description.bags.is_empty()
 }
 
 // The last resorts are the page's selected choices, its title, and whatever else is in the card.
@@ -535,7 +533,7 @@ fn Layout.is_self_contained(self, line: Wording) -> Bool {
   }
 }
 
-// Whether a line describes the prices that follow it. A heading doesn't reach past its own section.
+// Whether a line describes the offers that follow it. A heading doesn't reach past its own section.
 fn Layout.leads_in(self, line: Wording) -> Bool {
   if line.role is :prose or @is_self_contained(line) { return false }
   if line.role is :label | :heading(1) { return true }
@@ -544,11 +542,11 @@ fn Layout.leads_in(self, line: Wording) -> Bool {
     node.name is "section" | "article" | "aside" | "details"
   })
 
-  @price_count(section else root) > 0
+  @offer_count(section else root) > 0
 }
 
 // The headings and labels that are in force at some point in a page, from the outermost in.
-type LeadIn { steps: List<Step> = [], follows_price: Bool = false }
+type LeadIn { steps: List<Step> = [], follows_offer: Bool = false }
 
 // A heading, or a run of labels. It's in force until the end of the node `owner`.
 type Step {
@@ -571,13 +569,13 @@ fn LeadIn.add(edit self, line: Wording, owner: Int) {
 
     @steps.truncate(ended else @steps.size)
     @steps.push(Step { heading_level: level, description: line.description, owner })
-  } else if not @follows_price
+  } else if not @follows_offer
       and edit @steps.last() is some(run)
       and run.heading_level is none
       and run.owner == owner {
     run.description.add(line.description)
   } else {
-    is_under_heading = not @follows_price and @steps.last()?.heading_level is some(2..=8)
+    is_under_heading = not @follows_offer and @steps.last()?.heading_level is some(2..=8)
     @steps.push(Step {
       heading_level: none,
       description: line.description,
@@ -586,10 +584,10 @@ fn LeadIn.add(edit self, line: Wording, owner: Int) {
     })
   }
 
-  @follows_price = false
+  @follows_offer = false
 }
 
-fn LeadIn.describe(self, edit description: Description, is_only_price: Bool) {
+fn LeadIn.describe(self, edit description: Description, is_only_offer: Bool) {
   own_codes = description.codes
   for at, step in reverse @steps {
     // "Sold out" just under a heading is about that heading's size and terms.
@@ -603,5 +601,5 @@ fn LeadIn.describe(self, edit description: Description, is_only_price: Bool) {
   }
 
   // A code above several prices is just that of whichever variant is selected.
-  if not is_only_price { description.codes = own_codes }
+  if not is_only_offer { description.codes = own_codes }
 }
