@@ -223,10 +223,7 @@ pub fn is_plainly_same(a: Offer, b: Offer, codes: Codes) -> Bool {
 
   if not a.variant.is_compatible(b.variant) { return false }
 
-  is_worded_alike = a.variant.bag is not none
-    and b.variant.bag is not none
-    and (a.variant.grind, a.variant.terms) == (b.variant.grind, b.variant.terms)
-  (is_worded_alike and not are_coded_apart(a, b))
+  (compare_wording(a, b) == :alike and not are_coded_apart(a, b))
     or a.codes.any(code => b.codes.has(code) and codes.names_one_variant(code, a))
 }
 
@@ -349,12 +346,19 @@ fn may_be_one(a: Offer, b: Offer, wanted: Offer) -> Bool {
 fn may_restate(a: Offer, b: Offer, wanted: Offer) -> Bool {
   if a.source != :json_ld or b.source != :json_ld { return false }
 
-  are_worded_apart = a.variant.bag is not none
-    and b.variant.bag is not none
-    and (a.variant.grind, a.variant.terms) != (b.variant.grind, b.variant.terms)
   has_all_codes =
     a.codes.all(code => wanted.codes.has(code)) and b.codes.all(code => wanted.codes.has(code))
-  not are_worded_apart and (has_all_codes or not are_coded_apart(a, b))
+  compare_wording(a, b) != :apart and (has_all_codes or not are_coded_apart(a, b))
+}
+
+// Two offers' grinds and terms show nothing unless each has a size too.
+type Likeness = alike | apart | unsized
+
+fn compare_wording(a: Offer, b: Offer) -> Likeness {
+  if a.variant.bag is none or b.variant.bag is none { return :unsized }
+
+  is_alike = a.variant.grind == b.variant.grind and a.variant.terms == b.variant.terms
+  if is_alike { :alike } else { :apart }
 }
 
 // Whether two offers have different urls or, failing those, each has a code that the other lacks.
@@ -371,10 +375,8 @@ fn are_coded_apart(a: Offer, b: Offer) -> Bool {
 // A source may give one variant twice, as at the top of a page and again in its menu.
 fn is_repeat(a: Offer, b: Offer) -> Bool {
   a.source == b.source
-    and a.variant.bag is not none
-    and b.variant.bag is not none
+    and compare_wording(a, b) == :alike
     and a.variant.is_compatible(b.variant)
-    and (a.variant.grind, a.variant.terms) == (b.variant.grind, b.variant.terms)
     and (a.codes.is_empty() or b.codes.is_empty() or a.shares_code(b))
     and a != b
 }
