@@ -1,5 +1,5 @@
 // Matches a whole feed with a whole shop.
-part skipped
+part uncompared
 
 import ./comparison { Comparison }
 import ./directory { Directory, is_likeliest }
@@ -23,8 +23,7 @@ pub type Reason =
 pub data Audit {
   outcomes: List<Outcome>,         // One for each feed item, in order.
   outside_feed: List<Comparison>,  // The pages' variants that no feed item matched.
-  // The offers that were left uncompared for want of a choice among them.
-  undecided: List<Problem>,
+  uncompared: List<Problem> = [],  // The offers that weren't compared as they should have been.
 }
 
 pub fn audit(items: [Item], pages: [Page]) -> Audit {
@@ -62,8 +61,7 @@ pub fn audit(items: [Item], pages: [Page]) -> Audit {
   }
 
   outside_feed = shop.match_the_rest(outcomes)
-  undecided = shop.find_undecided(items, outcomes, outside_feed)
-  shop.with_skipped(items, Audit { outcomes, outside_feed, undecided })
+  shop.with_uncompared(items, Audit { outcomes, outside_feed })
 }
 
 spec fn is_outcome_of(outcome: Outcome, item: Item) -> Bool {
@@ -314,63 +312,4 @@ fn Shop.match_within(self, page: Page, edit covered: Set<Offer>) -> List<Compari
 inline fn Shop.search_page(self, page: Page, offer: Offer) -> Search {
   in_own_source = codes_in(page.offers, offer.source)
   search(offer, page.offers, Codes { ..@item_codes(), in_own_source })
-}
-
-// An item may match one source by its code, and fit several of another's variants. If those aren't
-// compared with the first source either, a wrong price among them would pass.
-fn Shop.find_undecided(
-  self,
-  items: [Item],
-  outcomes: [Outcome],
-  outside_feed: [Comparison],
-) -> List<Problem> {
-  if outside_feed.is_empty() { return [] }
-
-  partners = partners_in(outside_feed)
-  var problems = List<Problem>()
-  for at, item in items {
-    :matched(comparison) = outcomes[at] else continue
-    for page in @directory.pages_for(item) {
-      offers = @directory.pages[page].offers
-      if offers.all(offer => comparison.has_source(offer.source)) { continue }
-
-      for rival in search(item.offer, offers, @item_codes()).rivals {
-        message = "item {item.id} could be this variant or another"
-        sources = partners.get(rival) else continue
-        if not sources.any(source => comparison.has_source(source)) {
-          problems.push(Problem { location: rival.location, message })
-        }
-      }
-    }
-  }
-
-  listed = Set.of(problems.map(problem => problem.location))
-  alone =
-    Set.of(partners.filter_map((offer, sources) => if sources.is_empty() { offer } else { none }))
-  unpaired = @directory.pages.flat_map(page => @find_unpaired(page, alone))
-  problems + unpaired.filter(problem => not listed.has(problem.location))
-}
-
-// Returns each offer with the other sources that it's compared with.
-fn partners_in(comparisons: [Comparison]) -> Map<Offer, Set<Source>> {
-  var partners = Map<Offer, Set<Source>>()
-  for comparison in comparisons {
-    sources = comparison.offers.map(offer => offer.source)
-    for offer in comparison.offers {
-      partners.get_or_insert(offer, Set()).extend(sources.filter(source => source != offer.source))
-    }
-  }
-
-  partners
-}
-
-// Where the feed is silent, an offer may likewise fit several in another of the page's sources.
-fn Shop.find_unpaired(self, page: Page, alone: Set<Offer>) -> List<Problem> {
-  unpaired = page.offers.filter(
-    offer => alone.has(offer) and not @search_page(page, offer).rivals.is_empty()
-  )
-  unpaired.map(offer => Problem {
-    location: offer.location,
-    message: "this offer could be any of several in the page's other source",
-  })
 }

@@ -157,7 +157,7 @@ test "an item is compared with just the most specific offer in each source" (
 test "offers under unrelated codes that can't be paired are listed" {
   kenya =
     page_of("kenya", ["SKU A 250g $18", "SKU B 250g $18"], ["SKU C 250g $11", "SKU D 250g $11"])
-  expect audit([], [kenya]).undecided.size == 4
+  expect audit([], [kenya]).uncompared.size == 4
 }
 
 type Shelf = List<Sold> where it.size <= 30
@@ -179,7 +179,7 @@ test "without a feed, an offer that the other source may share is compared or li
     is_shared =
       kenya.offers.any(other => other.source != offer.source and other.variant == offer.variant)
     is_compared = found.outside_feed.any(one => one.spans_sources() and one.offers.has(offer))
-    is_listed = found.undecided.any(problem => problem.location == offer.location)
+    is_listed = found.uncompared.any(problem => problem.location == offer.location)
     expect not (is_compared and is_listed)
     if is_shared { expect is_compared or is_listed }
   }
@@ -232,7 +232,7 @@ test "JSON-LD is compared with each source that has its variant, and with no oth
 
   found = audit(items, [kenya])
   var comparisons = copy found.outside_feed
-  var listed = found.undecided.map(problem => problem.location)
+  var listed = found.uncompared.map(problem => problem.location)
   for at, outcome in found.outcomes {
     match outcome {
       :matched(comparison) => comparisons.push(comparison)
@@ -266,19 +266,19 @@ fn with_json_ld(take page: Page, wordings: [Str]) -> Page {
 
 test "JSON-LD that's kept from a source with its variant is listed, unless it's a repeat" {
   kenya = with_json_ld(page_of("kenya", ["SKU K $1", "SKU K $2"], ["SKU K $3"]), ["SKU K $3"])
-  expect audit([], [kenya]).undecided.is_empty()  // Each of the page's offers finds it.
+  expect audit([], [kenya]).uncompared.is_empty()  // Each of the page's offers finds it.
 
   twice = with_json_ld(page_of("kenya", []), ["SKU K 250g filter $1", "SKU K 250g $2"])
-  expect audit([item("SKU K 250g filter")], [twice]).undecided.map(problem => problem.message)
+  expect audit([item("SKU K 250g filter")], [twice]).uncompared.map(problem => problem.message)
     == ["this offer couldn't be paired with its variant in the feed"]
 
   repeated = with_json_ld(page_of("kenya", []), ["SKU K 250g filter $1", "SKU K 250g $1"])
-  expect audit([item("SKU K 250g filter")], [repeated]).undecided.is_empty()
+  expect audit([item("SKU K 250g filter")], [repeated]).uncompared.is_empty()
 
   crossed = with_json_ld(page_of("kenya", ["SKU K $1", "SKU K $2"], ["SKU K SKU KENYA $1"]), [
     "SKU K $1", "SKU B SKU KENYA $5",
   ])
-  expect audit([], [crossed]).undecided.map(problem => problem.message)
+  expect audit([], [crossed]).uncompared.map(problem => problem.message)
     == ["this offer couldn't be paired with its variant in the page"]
 }
 
@@ -295,5 +295,5 @@ test "a choice in one source doesn't keep a matched item from the page" {
 test "prices that a matched item can't choose between are listed, if they only meet each other" {
   grinds = ["250g filter $2", "250g espresso $2"]
   kenya = with_json_ld(page_of("kenya", grinds, grinds), ["SKU K $1"])
-  expect audit([item("SKU K 250g $1")], [kenya]).undecided.size == 4
+  expect audit([item("SKU K 250g $1")], [kenya]).uncompared.size == 4
 }

@@ -55,7 +55,7 @@ pub fn Report.new(items: [Item], pages: [Page]) -> Report {
   found = audit(items, pages)
   problems = items.flat_map(item => item.problems)
     + pages.flat_map(page => page.problems)
-    + copy found.undecided
+    + copy found.uncompared
   in_use = sources_in_use(pages)
   var report = Report {
     item_count: items.size,
@@ -185,13 +185,13 @@ spec fn is_right(check: RangeCheck) -> Bool {
 }
 
 spec fn problems_in(found: Audit, items: [Item], pages: [Page]) -> [Problem] {
-  items.flat_map(item => item.problems) + pages.flat_map(page => page.problems) + found.undecided
+  items.flat_map(item => item.problems) + pages.flat_map(page => page.problems) + found.uncompared
 }
 
 spec fn is_all_well(found: Audit, items: [Item], pages: [Page]) -> Bool {
   found.outcomes.all(outcome => is_settled(outcome))
     and found.outside_feed.all(comparison => agrees(comparison))
-    and found.undecided.is_empty()
+    and found.uncompared.is_empty()
     and items.all(item => item.problems.is_empty())
     and pages.all(page => page.problems.is_empty())
 }
