@@ -1,5 +1,5 @@
 // Matches a whole feed with a whole shop.
-part uncompared
+part audit_specs, uncompared
 
 import ./comparison { Comparison }
 import ./directory { Directory, is_likeliest }
@@ -62,97 +62,6 @@ pub fn audit(items: [Item], pages: [Page]) -> Audit {
 
   outside_feed = shop.match_the_rest(outcomes)
   shop.with_uncompared(items, Audit { outcomes, outside_feed })
-}
-
-spec fn is_outcome_of(outcome: Outcome, item: Item) -> Bool {
-  if outcome is :matched(comparison) { comparison.offers[0] == item.offer } else { true }
-}
-
-spec fn stays_on_its_page(outcome: Outcome, item: Item, pages: [Page]) -> Bool {
-  :matched(comparison) = outcome else return true
-  comparison.offers.size >= 2 and any at in 0..pages.size {
-    is_likeliest(item, pages, at)
-      and every offer in comparison.offers { offer == item.offer or pages[at].offers.has(offer) }
-  }
-}
-
-spec fn finds_what_fits(outcome: Outcome, item: Item, items: [Item], pages: [Page]) -> Bool {
-  every at, page in pages {
-    every offer in page.offers {
-      if is_only_page(item, pages, at)
-          and is_identified(item, offer, items, pages)
-          and is_beyond_doubt(item.offer, offer, page.offers) {
-        is_matched_with(outcome, offer.source)
-      }
-    }
-  }
-}
-
-// An offer is known by its size, unless it has another grind and another item's code. If either has
-// no size, it takes a shared code that's used for just one.
-spec fn is_identified(item: Item, offer: Offer, items: [Item], pages: [Page]) -> Bool {
-  wanted = item.offer
-  if wanted.variant.bag is not none and offer.variant.bag is not none {
-    offer.variant.grind == wanted.variant.grind
-      or offer.codes.any(code => wanted.codes.has(code))
-      or offer.codes.all(code => not is_in_feed(code, items))
-  } else {
-    offer.codes.any(
-      code => wanted.codes.has(code) and not is_for_two_sizes(code, all_offers(items, pages))
-    )
-  }
-}
-
-spec fn is_in_feed(code: Text, items: [Item]) -> Bool {
-  items.any(item => item.offer.codes.has(code))
-}
-
-spec fn all_offers(items: [Item], pages: [Page]) -> [Offer] {
-  items.map(item => item.offer) + pages.flat_map(page => page.offers)
-}
-
-spec fn is_only_page(item: Item, pages: [Page], page: Int) -> Bool {
-  every at in 0..pages.size { is_likeliest(item, pages, at) == (at == page) }
-}
-
-spec fn is_beyond_doubt(wanted: Offer, offer: Offer, on_page: [Offer]) -> Bool {
-  offer.source != :feed
-    and may_be_same(wanted.variant, offer.variant)
-    and not (is_ambiguous(wanted, on_page) or is_code_of_other_size(wanted, on_page))
-}
-
-spec fn is_code_of_other_size(wanted: Offer, on_page: [Offer]) -> Bool {
-  on_page.any(offer => offer.shares_code(wanted)) and every offer in on_page {
-    if offer.shares_code(wanted) { are_different_sizes(offer.variant, wanted.variant) }
-  }
-}
-
-spec fn is_matched_with(outcome: Outcome, source: Source) -> Bool {
-  outcome is :matched(comparison) and comparison.offers.any(offer => offer.source == source)
-}
-
-spec fn is_matched(offer: Offer, outcomes: [Outcome]) -> Bool {
-  any outcome in outcomes {
-    outcome is :matched(comparison) and comparison.offers.has(offer)
-  }
-}
-
-spec fn is_among(offer: Offer, comparisons: [Comparison]) -> Bool {
-  any comparison in comparisons { comparison.offers.has(offer) }
-}
-
-// The comparison is of this page's offers, and has each source that names the first one's variant.
-spec fn is_complete_for(comparison: Comparison, page: Page) -> Bool {
-  first = comparison.offers[0]
-  (every offer in comparison.offers { page.offers.has(offer) }) and every offer in page.offers {
-    is_same_variant = first.variant.bag is not none
-      and offer.variant.bag is not none
-      and offer.variant.grind == first.variant.grind
-      and may_be_same(first.variant, offer.variant)
-    if is_same_variant and offer.source != :feed {
-      comparison.has_source(offer.source) or is_ambiguous(first, page.offers)
-    }
-  }
 }
 
 type Shop {

@@ -213,78 +213,3 @@ fn Shop.is_json_ld_for(self, offer: Offer, other: Offer) -> Bool {
     and other.source != :json_ld
     and is_plainly_same(offer, other, @item_codes())
 }
-
-// An unmatched item is in the report already.
-spec fn Shop.skips_no_json_ld(self, items: [Item], found: Audit) -> Bool {
-  every index, page in @directory.pages {
-    page.offers.all(other => @skips_none(page, other, found)) and every at, item in items {
-      if found.outcomes.get(at) is some(:matched(_))
-          and is_likeliest(item, @directory.pages, index) {
-        @skips_none(page, item.offer, found)
-      }
-    }
-  }
-}
-
-// Each offer in JSON-LD for `other`'s variant is listed, or has the price and stock of one that's
-// compared with that source, if only itself. Otherwise `other` is listed.
-spec fn Shop.skips_none(self, page: Page, other: Offer, found: Audit) -> Bool {
-  is_listed(other, found.uncompared) or every offer in page.offers {
-    if @is_json_ld_for(offer, other) {
-      is_listed(offer, found.uncompared) or any twin in page.offers {
-        @is_json_ld_for(twin, other)
-          and twin.price == offer.price
-          and twin.availability == offer.availability
-          and has_met(twin, other.source, found.outcomes, found.outside_feed)
-      }
-    }
-  }
-}
-
-spec fn is_listed(offer: Offer, problems: [Problem]) -> Bool {
-  problems.any(problem => problem.location == offer.location)
-}
-
-spec fn has_met(
-  offer: Offer,
-  source: Source,
-  outcomes: [Outcome],
-  outside_feed: [Comparison],
-) -> Bool {
-  outside_feed.any(comparison => comparison.offers.has(offer) and comparison.has_source(source))
-    or any outcome in outcomes {
-      outcome is :matched(comparison)
-        and comparison.offers.has(offer)
-        and comparison.has_source(source)
-    }
-}
-
-spec fn Shop.has_unmet_for(self, item: Item, tally: Tally, problems: [Problem]) -> Bool {
-  every at, page in @directory.pages {
-    every offer in page.offers {
-      if is_likeliest(item, @directory.pages, at) and @is_unmet(offer, page, item.offer, tally) {
-        is_listed(offer, problems)
-      }
-    }
-  }
-}
-
-spec fn Meetings.are_true_of(self, outcomes: [Outcome], outside_feed: [Comparison]) -> Bool {
-  (every meeting in @outside_feed { has_met(meeting.0, meeting.1, outcomes, outside_feed) })
-    and every meeting in @through_items { has_met(meeting.0, meeting.1, outcomes, outside_feed) }
-}
-
-spec fn Tally.is_true_of(self, found: Audit) -> Bool {
-  @meetings.are_true_of(found.outcomes, found.outside_feed) and every location in @listed {
-    found.uncompared.any(problem => problem.location == location)
-  }
-}
-
-proof fn Shop.listing_suffices(self, page: Page, other: Offer, tally: Tally, found: Audit) {
-  require tally.is_true_of(found)
-  require every offer in page.offers {
-    if @is_unmet(offer, page, other, tally) { is_listed(offer, found.uncompared) }
-  }
-
-  claim @skips_none(page, other, found)
-}
