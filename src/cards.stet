@@ -20,18 +20,17 @@ fn MainContent.erase_cards(edit self, slugs: [Text]) {
 
 fn MainContent.card_named_by_link(self, link: Int) -> Int? {
   if @holds_title(link) or not @is_another_coffee(@name_text(link)) { return none }
+  if @price_count(link) > 0 { return link }
 
   // A link that has a size and its stock may still have its price after it, so it's tried last.
-  var elements = @elements_begun_by(link)
-  if @has_visible_offer(link) {
-    if @price_count(link) > 0 { return link }
-
-    elements = elements[1..] + [link]
-  }
+  elements = @elements_begun_by(link)
+  visible = @first_with_visible_offer(elements[1..] + [link])
 
   // Several prices after a link such as "Size guide" are the page's own, unless it's in a heading.
   is_title = elements.any(at => @html.nodes[at].heading_level() is not none)
-  @card_among(elements, at => is_title or not @has_several_prices(at))
+  if visible is some(card) and (is_title or not @has_several_prices(card)) { return card }
+
+  @first_with_unseen_price(elements)
 }
 
 // The link may be just a picture, and then the card's heading says what it sells.
@@ -50,35 +49,32 @@ fn MainContent.card_named_by_heading(self, link: Int, headings: [Int]) -> Int? {
       or (@html.nodes[at].heading_level() is some(other) and other > level)
   }))
 
-  if @card_among(elements, _ => true) is some(card) { return card }
+  card = @first_with_visible_offer(elements) else @first_with_unseen_price(elements)
+  if card is not none { return card }
 
   // A card that says only "Sold out" would otherwise be taken to describe a price near it.
   if describe(@html.spaced_text_in(smallest)).stock.is_stated() { smallest } else { none }
 }
 
-// A card is the first element that has a visible offer, if that's accepted, or else the first that
-// has one with an unseen price.
-fn MainContent.card_among(self, elements: [Int], accepts: fn(Int) -> Bool) -> Int? {
-  if elements.first_where(at => @has_visible_offer(at)) is some(card) and accepts(card) {
-    return card
-  }
+fn MainContent.first_with_visible_offer(self, elements: [Int]) -> Int? {
+  elements.first_where(at => @has_visible_offer(at))
+}
 
-  elements.first_where(at => @has_offer_with_unseen_price(at))
+// Finds an element whose only price is unseen, and which yet has an offer that would pass for this
+// coffee's: in microdata or JSON-LD, or as "Sold out" beside a struck-out price.
+fn MainContent.first_with_unseen_price(self, elements: [Int]) -> Int? {
+  elements.first_where(at => {
+    said = describe(@html.spaced_text_in(at))
+    if not said.has_price_or_sized_stock() or @has_visible_offer(at) { return false }
+
+    inside = @html.nodes[at..@html.nodes[at].end]
+    (said.stock.is_stated() and inside.any(is_struck_out))
+      or inside.any(node => is_offer(node) or is_json_ld(node))
+  })
 }
 
 fn MainContent.has_visible_offer(self, element: Int) -> Bool {
   describe(@offer_text(element)).has_price_or_sized_stock()
-}
-
-// Whether an element's only price is unseen, and yet it has an offer that would pass for this
-// coffee's: in microdata or JSON-LD, or as "Sold out" beside a struck-out price.
-fn MainContent.has_offer_with_unseen_price(self, element: Int) -> Bool {
-  said = describe(@html.spaced_text_in(element))
-  if not said.has_price_or_sized_stock() or @has_visible_offer(element) { return false }
-
-  inside = @html.nodes[element..@html.nodes[element].end]
-  (said.stock.is_stated() and inside.any(is_struck_out))
-    or inside.any(node => is_offer(node) or is_json_ld(node))
 }
 
 fn MainContent.price_count(self, at: Int) -> Int { prices_in(@offer_text(at)).size }
