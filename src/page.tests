@@ -1,20 +1,49 @@
-import ./samples { item, kenya, meta, offer_at, offer_from, product, reference, script }
+import ./samples { item, kenya, meta, offer_at, product, reference, script }
 
-// Returns a Kenya page's offers, and then its problems.
-fn findings(parts: [Text]) -> List<Text> {
-  page = read("kenya.html", kenya(parts))
-  page.offers.map(offer => (["{offer.source.name}: {offer.variant}"] + offer.codes).join(" "))
-    + page.problems.map(problem => problem.message)
+// Locations are left out, so that two pages are equal if all that's read from them is.
+fn read_page(html: Str) -> Page {
+  var found = read("kenya.html", html)
+  nowhere = Position { line: 0, column: 0 }
+  for edit offer in found.offers { offer.location.position = nowhere }
+  for edit shown in found.ranges { shown.location.position = nowhere }
+  for edit problem in found.problems { problem.location.position = nowhere }
+  found
 }
 
+// Returns a page's offers, its problems and its ranges.
+fn findings(html: Str) -> List<Text> {
+  found = read_page(html)
+  found.offers.map(write_offer)
+    + found.problems.map(problem => problem.message)
+    + found.ranges.map(shown => write_range(shown.range))
+}
+
+fn write_offer(offer: Offer) -> Text {
+  var text = if offer.source == :page { "" } else { "{offer.source.label} " }
+  text.add("{offer.variant}:")
+  if offer.price is some(price) { text.add(" {price}") }
+  if offer.availability is some(stock) { text.add(" {stock.label}") }
+  for code in offer.codes { text.add(" {code}") }
+  text
+}
+
+fn write_range(range: Range) -> Text {
+  var text = "{range.variant}: {range.ends.low} to {range.ends.high}"
+  if range.is_size_sure { text.add(", surely that size") }
+  if range.may_be_another_products { text.add(", maybe another product's") }
+  text
+}
+
+fn on_page(body: Str) -> List<Text> { findings("<main><h1>Kenya</h1>{body}</main>") }
+
 test "microdata inside a row takes that row's size and terms" {
-  expect findings(["<h2>Subscribe</h2><ul><li>250g $16{offer_at("15")}</ul>"])
-    == ["page: 250 g, subscription", "microdata: 250 g, subscription"]
+  expect findings(kenya(["<h2>Subscribe</h2><ul><li>250g $16{offer_at("15")}</ul>"]))
+    == ["250 g, subscription: $16.00", "microdata 250 g, subscription: 15.00"]
 }
 
 test "a lone price takes its identity from the microdata" {
-  expect findings(["<p>$18</p>", meta("sku", "K1"), offer_at("17")])
-    == ["page: no size, one-time K1", "microdata: no size, one-time K1"]
+  expect findings(kenya(["<p>$18</p>", meta("sku", "K1"), offer_at("17")]))
+    == ["no size, one-time: $18.00 K1", "microdata no size, one-time: 17.00 K1"]
 }
 
 test "neither source takes the other's stock" {
@@ -26,35 +55,42 @@ const unclear = "this price may or may not be for a subscription"
 
 test "a price that could be of either kind is reported and not compared" {
   bag = meta("name", "250g")
-  expect findings([
+  expect findings(kenya([
     "<p>250g $18<p>250g subscription $16</p>",
     offer_at("18", [bag]),
     offer_at("16", [bag]),
-  ])
-    == ["page: 250 g, one-time", "page: 250 g, subscription", "microdata: 250 g, one-time", unclear]
-  expect findings(["<p>250g subscription $16</p>", offer_at("18")])
-    == ["page: 250 g, subscription", unclear]
-  expect findings(["<p>250g $18, or $16 by subscription"])
+  ]))
+    == [
+      "250 g, one-time: $18.00",
+      "250 g, subscription: $16.00",
+      "microdata 250 g, one-time: 18.00",
+      unclear,
+    ]
+  expect findings(kenya(["<p>250g subscription $16</p>", offer_at("18")]))
+    == ["250 g, subscription: $16.00", unclear]
+  expect findings(kenya(["<p>250g $18, or $16 by subscription"]))
     == ["one line has several prices, and it's unclear which is which"]
 }
 
 test "an interval alone shows that a lower price may be the subscribers'" {
   offers = ["18", "16"].map(price => offer_at(price, [meta("sku", "K")]))
-  expect findings(["<p>250g $18<p>250g monthly $16</p>", offers.join("")]).last() == unclear
+  expect findings(kenya(["<p>250g $18<p>250g monthly $16</p>", offers.join("")])).last() == unclear
 }
 
 test "a headline price is reported only if no variant has it" {
-  expect findings(["<p>$18<ul><li>250g $18</ul>"]) == ["page: 250 g, one-time"]
-  expect findings(["<p>$17<ul><li>250g $18</ul>"])
-    == ["page: 250 g, one-time", "this price has no code, and no one bag size"]
+  expect findings(kenya(["<p>$18<ul><li>250g $18</ul>"])) == ["250 g, one-time: $18.00"]
+  expect findings(kenya(["<p>$17<ul><li>250g $18</ul>"]))
+    == ["250 g, one-time: $18.00", "this price has no code, and no one bag size"]
 }
 
 test "a rival price under another name is reported and not compared" {
-  expect findings(["<p>250g $18<h2>Try something new</h2><p>Peru 250g $7"])
-    == ["page: 250 g, one-time", "this price may be another product's"]
+  expect findings(kenya(["<p>250g $18<h2>Try something new</h2><p>Peru 250g $7"]))
+    == ["250 g, one-time: $18.00", "this price may be another product's"]
 }
 
-test "a page with no prices is reported" { expect findings([]) == ["no visible price was found"] }
+test "a page with no prices is reported" {
+  expect findings(kenya([])) == ["no visible price was found"]
+}
 
 test "a page is known by its file's name and its canonical address" {
   page = read("site/Kenya/index.html", "<link rel=canonical href='https://shop.example/p/nyeri/'>")
@@ -87,18 +123,6 @@ test "any jumble of markup gives an offer or a problem" (fragments: List<Fragmen
 }
 
 const rival = "this price may be another product's"
-
-// Returns the visible offers with all that they state, and then the problems.
-fn on_page(body: Str) -> List<Text> {
-  page = read("kenya.html", "<main><h1>Kenya</h1>{body}</main>")
-  offers = page.offers.map(offer => {
-    price = if offer.price is some(stated) { " {stated}" } else { "" }
-    stock = if offer.availability is some(stated) { " {stated.label}" } else { "" }
-    "{offer.variant}:{price}{stock}"
-  })
-
-  offers + page.problems.map(problem => problem.message)
-}
 
 // Returns a card for 250 g in each layout, with `opening` as the first thing in it.
 fn cards(opening: Str, heading: Str, price: Str) -> List<Text> {
@@ -256,12 +280,14 @@ test "a link to a sold-out size isn't another coffee's" {
 }
 
 test "microdata is paired with the sold-out row that it's in, or else with the lone price" {
-  (small, large) = ("page: 250 g, one-time", "page: 1 kg, one-time")
-  expect findings(["<ul><li>250g $18<li>1kg sold out{offer_at("55")}</ul>"])
-    == [small, large, "microdata: 1 kg, one-time"]
+  (small, large) = ("250 g, one-time: $18.00", "1 kg, one-time: out of stock")
+  expect findings(kenya(["<ul><li>250g $18<li>1kg sold out{offer_at("55")}</ul>"]))
+    == [small, large, "microdata 1 kg, one-time: 55.00"]
   menu = "<select><option>250g<option>1kg sold out</select>"
-  expect findings(["<p>$18</p>", each(menu + offer_at("18"), "<div>{menu}{offer_at("18")}</div>")])
-    == [small, large, "microdata: 250 g, one-time"]
+  expect findings(kenya([
+    "<p>$18</p>",
+    each(menu + offer_at("18"), "<div>{menu}{offer_at("18")}</div>"),
+  ])) == [small, large, "microdata 250 g, one-time: 18.00"]
 }
 
 test "a sold-out cell covers each column that it spans, or else its whole row" {
@@ -421,12 +447,9 @@ fn panel_contents() -> List<Text> {
   ]
 }
 
-// Returns all that's read from a page, but for the locations.
-fn read_whole(body: Str) -> (Text, List<Text>, List<Offer>, List<Text>) {
-  page = read("kenya.html", "<div itemscope itemtype=Product itemref=more>{body}</div>")
-  nowhere = offer_from(:page, "").location
-  offers = page.offers.map(offer => Offer { ..offer, location: nowhere })
-  (page.title, page.slugs, offers, page.problems.map(problem => problem.message))
+// Its itemref reaches for anything with the id "more", as in a panel.
+fn read_product(body: Str) -> Page {
+  read_page("<div itemscope itemtype=Product itemref=more>{body}</div>")
 }
 
 test "no panel changes what's read of the coffee, whatever it holds and wherever it is" {
@@ -436,13 +459,13 @@ test "no panel changes what's read of the coffee, whatever it holds and wherever
     "<p>$55</p><select><option>1kg<option>250g - sold out</select>",
     "<h2>Subscribe</h2><ul><li>250g $16</ul><h2>One-time</h2><ul><li>250g $18</ul>",
   )
-  expected = read_whole(title + own)
-  expect expected.2.size >= 2 and expected.3.is_empty()
+  expected = read_product(title + own)
+  expect expected.offers.size >= 2 and expected.problems.is_empty()
   frame = each(panel_frames)
   for contents in panel_contents() {
     panel = frame.replace("_", contents)
     for body in ["{panel}{title}{own}", "{title}{panel}{own}", "{title}{own}{panel}"] {
-      expect (body, read_whole(body)) == (body, expected)
+      expect (body, read_product(body)) == (body, expected)
     }
   }
 }
@@ -519,8 +542,8 @@ test "a section that sounds like a panel but sells nothing changes nothing that'
     "<section>_</section>{own}",
     "<aside>_</aside>{own}",
   ] {
-    expect read_whole(title + rest.replace("_", advice))
-      == read_whole(title + rest.replace("_", ""))
+    expect read_product(title + rest.replace("_", advice))
+      == read_product(title + rest.replace("_", ""))
   }
 }
 
@@ -614,8 +637,8 @@ test "no offer before the heading that ends a panel changes what's read, in any 
     item("offers", "AggregateOffer", [meta("priceCurrency", "USD"), "OTHER OWN"]),
   )
   large = meta("name", "1kg")
-  expected = read_whole(top + block.replace("OTHER", "").replace("OWN", own))
-  expect expected.2.size == 3 and expected.3.is_empty()
+  expected = read_product(top + block.replace("OTHER", "").replace("OWN", own))
+  expect expected.offers.size == 3 and expected.problems.is_empty()
   for other in [
     offer_at("40", [large]),
     "<div id=more itemprop=offers itemscope>{large}{meta("price", "40")}</div>",
@@ -625,7 +648,7 @@ test "no offer before the heading that ends a panel changes what's read, in any 
     "<select><optgroup label='1kg $40'></optgroup></select>",
   ] {
     body = top + opening + block.replace("OTHER", other).replace("OWN", own)
-    expect (body, read_whole(body)) == (body, expected)
+    expect (body, read_product(body)) == (body, expected)
   }
 }
 
@@ -635,8 +658,8 @@ test "an Offer or a table around the heading that ends a panel is kept whole" {
     offer_at("55", [meta("sku", "K1"), "<h2>Sizes</h2><p>1kg $55</p>"]),
     "<table><tr><th><th><h2>Once</h2><th>Monthly<tr><td>1kg<td>$55<td>$50</table>",
   )
-  expect read_whole(title + own).2.size == 2
-  expect read_whole(title + panel_opening + own) == read_whole(title + own)
+  expect read_product(title + own).offers.size == 2
+  expect read_product(title + panel_opening + own) == read_product(title + own)
 }
 
 const stray = "this offer has no code, and no one bag size"
@@ -793,7 +816,7 @@ test "a script in a panel isn't read, reported or referred to" {
 test "the words in a script announce no panel" {
   list = script(`{'@type':'ItemList','name':'You may also like'}`)
   rest = kenya_script(`{'name': '250g', 'price': 17}`) + "<p>250g $18"
-  expect on_page(list + rest) == ["250 g, one-time: $18.00", "250 g, one-time: 17.00"]
+  expect on_page(list + rest) == ["250 g, one-time: $18.00", "JSON-LD 250 g, one-time: 17.00"]
 }
 
 test "JSON-LD that can't be compared is listed, unless it only repeats a price" {
@@ -811,50 +834,52 @@ test "JSON-LD that can't be compared is listed, unless it only repeats a price" 
 }
 
 test "a lone price, its microdata and its JSON-LD take their identity from any one of them" {
-  (name, identity) = each(("250g", "250 g, one-time"), ("SKU: K1", "no size, one-time K1"))
+  (name, offer) = each(("250g", "250 g, one-time: _"), ("SKU: K1", "no size, one-time: _ K1"))
   var names = ["", "", ""]
   names[each(0..3)] = name
-  found = findings([
+  found = findings(kenya([
     "<p>{names[0]} $18</p>",
     offer_at("17", [meta("name", names[1])]),
     kenya_script("\{'name': '{names[2]}', 'price': 16}"),
-  ])
+  ]))
+
+  (shown, in_json_ld) = (offer.replace("_", "$18.00"), "JSON-LD " + offer.replace("_", "16.00"))
 
   // Microdata takes a size from the page, but never a code.
   if name == "250g" or names[1] == name {
-    expect found == ["page: {identity}", "microdata: {identity}", "json_ld: {identity}"]
+    expect found == [shown, "microdata " + offer.replace("_", "17.00"), in_json_ld]
   } else {
-    expect found == ["page: {identity}", "json_ld: {identity}", no_size]
+    expect found == [shown, in_json_ld, no_size]
   }
 }
 
 test "a lone offer in JSON-LD is paired only with a lone price that may be the same" {
   bare = kenya_script(`{'price': 18}`)
   menu = "<select><option>250g<option>1kg sold out</select>"
-  expect findings(["<p>$18</p>", menu, bare]).last() == "json_ld: 250 g, one-time"
-  expect findings(["<p>250g $18<p>1kg $55</p>", bare]).last() == no_size
-  expect findings(["<p>250g subscription $16</p>", bare]).last() == unclear
-  expect findings(["<p>250g $18</p>", kenya_script(`{'name': '1kg', 'price': 55}`)])
-    == ["page: 250 g, one-time", "json_ld: 1 kg, one-time"]
+  expect findings(kenya(["<p>$18</p>", menu, bare])).last() == "JSON-LD 250 g, one-time: 18.00"
+  expect findings(kenya(["<p>250g $18<p>1kg $55</p>", bare])).last() == no_size
+  expect findings(kenya(["<p>250g subscription $16</p>", bare])).last() == unclear
+  expect findings(kenya(["<p>250g $18</p>", kenya_script(`{'name': '1kg', 'price': 55}`)]))
+    == ["250 g, one-time: $18.00", "JSON-LD 1 kg, one-time: 55.00"]
 }
 
 test "an offer's url doesn't take the place of its product's code" {
   json = product("Kenya", ["'sku': 'K1'", `'offers': {'url': '/kenya?variant=1', 'price': 55}`])
-  expect findings(["<p>250g $18<p>1kg $55</p>", script(json)]).last()
-    == "json_ld: no size, one-time K1 kenya?variant=1"
+  expect findings(kenya(["<p>250g $18<p>1kg $55</p>", script(json)])).last()
+    == "JSON-LD no size, one-time: 55.00 K1 kenya?variant=1"
 }
 
 test "a range isn't paired with an offer, but leaves its size to the microdata beside it" {
-  expect findings(["<p>$18 - $55<p>250g $18</p>", offer_at("18")])
-    == ["page: 250 g, one-time", "microdata: 250 g, one-time"]
-  expect findings(["<ul><li>250g $18 - $20{offer_at("18")}<li>1kg $55</ul>"])
-    == ["page: 1 kg, one-time", "microdata: 250 g, one-time"]
-}
-
-// Returns the offers, the ranges and the problems.
-fn with_ranges(body: Str) -> List<Text> {
-  ranges = read("kenya.html", "<main><h1>Kenya</h1>{body}</main>").ranges
-  on_page(body) + ranges.map(shown => "{shown.range}")
+  expect findings(kenya(["<p>$18 - $55<p>250g $18</p>", offer_at("18")])) == [
+    "250 g, one-time: $18.00",
+    "microdata 250 g, one-time: 18.00",
+    "no size, one-time: $18.00 to $55.00",
+  ]
+  expect findings(kenya(["<ul><li>250g $18 - $20{offer_at("18")}<li>1kg $55</ul>"])) == [
+    "1 kg, one-time: $55.00",
+    "microdata 250 g, one-time: 18.00",
+    "250 g, one-time: $18.00 to $20.00, surely that size",
+  ]
 }
 
 test "another way to buy, offered after a price or a range, changes nothing that's read" {
@@ -878,18 +903,18 @@ test "another way to buy, offered after a price or a range, changes nothing that
     "<select><option>250g _<option>1kg $55</select>",
   ] {
     (plain, body) = (layout.replace("_", price), layout.replace("_", price + alternative))
-    expect (body, with_ranges(body)) == (body, with_ranges(plain))
+    expect (body, on_page(body)) == (body, on_page(plain))
   }
 }
 
-test "a second price in such wording is never dropped, nor drops the first" {
+test "a second price after 'or subscribe' is never dropped, nor drops the first" {
   first = each("$18", "buy now $18", "Regular price $20 Sale price $18", "$18 – $20")
   second = each(", or subscribe for $16", " each or subscribe now $16", " or $16 monthly")
-  expect with_ranges("<p>250g {first}{second}")
+  expect on_page("<p>250g {first}{second}")
     == ["one line has several prices, and it's unclear which is which"]
 }
 
-test "any other 'or' leaves a price its terms" {
+test "an 'or' that offers no other way to buy leaves a price its terms" {
   for (body, found) in [
     ("<p>250g $16 weekly or monthly", "250 g, subscription: $16.00"),
     ("<p>250g $16 every 2 or 4 weeks", "250 g, subscription: $16.00"),
@@ -903,7 +928,7 @@ test "any other 'or' leaves a price its terms" {
   }
 }
 
-test "such wording still shows that its line is an offer, and that there are subscriptions" {
+test "'or subscribe' still shows that its line is an offer, and that there are subscriptions" {
   expect on_page("<h2>250g</h2><ul><li>$18 or subscribe and get a mug</ul>")
     == ["250 g, one-time: $18.00"]
   expect on_page("<p>250g $18 or 10% off monthly<p>250g $16")
@@ -912,7 +937,7 @@ test "such wording still shows that its line is an offer, and that there are sub
     == ["250 g, one-time: $18.00"]
 }
 
-test "such wording doesn't make another coffee's card this one's" {
+test "'or subscribe' doesn't make another coffee's card this one's" {
   card = "<div><a href=/peru>Peru</a><p>1kg now $40, or subscribe for $36</div>"
   expect on_page("<p>250g $18</p>{card}") == ["250 g, one-time: $18.00"]
 }
@@ -990,16 +1015,16 @@ test "an amount that's struck out or unseen never changes whose card it is, wher
     ("<div>{picture}<h3>Kenya_</h3><p>1kg _ $55</div>", true),
   ] {
     pieces = "<p>250g $18</p>{layout}".split('_').list()
-    expected = with_ranges(pieces.join(" "))
+    expected = on_page(pieces.join(" "))
     expect (layout, expected.size > 1) == (layout, is_ours)
     for at in 1..pieces.size {
       body = pieces[..at].join(" ") + amount + pieces[at..].join(" ")
-      expect (body, with_ranges(body)) == (body, expected)
+      expect (body, on_page(body)) == (body, expected)
     }
   }
 }
 
-test "nor does an amount in a script or a sentence that's unseen" {
+test "an amount in a script or an unseen sentence doesn't change whose card it is" {
   unseen =
     each(`<script>x.replace(/a/, "$1")</script>`, "<b class=hide>Original price was $45.</b>")
   expect on_page("<p>250g $18</p><div><a href=/peru>Peru</a><p>1kg $40</p>{unseen}</div>")
@@ -1037,8 +1062,8 @@ test "a price or a range before 'or subscribe' isn't put in doubt by what follow
     "<select><option>Every 2 weeks<option>Monthly</select>",
     "<p>250g $19 – $21<p>250g $22",
   )
-  expect with_ranges("<p>250g {price} or subscribe and save 10%</p>{rest}")
-    == with_ranges("<p>250g {price} one-time</p>{rest}")
+  expect on_page("<p>250g {price} or subscribe and save 10%</p>{rest}")
+    == on_page("<p>250g {price} one-time</p>{rest}")
 }
 
 test "a sold-out subscription after 'or' is listed, and doesn't make the price sold out" {
