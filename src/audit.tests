@@ -1,6 +1,6 @@
 import ./samples { item_from, offer_from }
 
-fn item(wording: Str, link: Str = "", name: Str = "") -> Item {
+fn feed_item_for(wording: Str, link: Str = "", name: Str = "") -> Item {
   item_from(offer_from(:feed, wording), name, link)
 }
 
@@ -21,19 +21,19 @@ fn outcome_of(wanted: Item) -> Outcome {
 
 test "an item finds its page by code, link or name" {
   wanted = each(
-    item("SKU K", link: "/peru"),
-    item("SKU BOTH", link: "/kenya"),
-    item("250g", link: "https://shop.example/kenya?variant=1", name: "peru"),
-    item("250g", name: "kenya"),
+    feed_item_for("SKU K", link: "/peru"),
+    feed_item_for("SKU BOTH", link: "/kenya"),
+    feed_item_for("250g", link: "https://shop.example/kenya?variant=1", name: "peru"),
+    feed_item_for("250g", name: "kenya"),
   )
   expect outcome_of(wanted) is :matched(comparison) and amounts(comparison) == [1]
 }
 
 test "an unmatched item has a reason" {
-  expect outcome_of(item("250g", name: each("", "kenya decaf"))) is :unmatched(:no_page)
-  expect outcome_of(item("SKU K 250g monthly")) is :unmatched(:no_variant(_))
-  expect outcome_of(item("SKU K 1kg")) is :unmatched(:code_of_other_size(_))
-  expect outcome_of(item("SKU BOTH 250g")) is :unmatched(:several_variants(_))
+  expect outcome_of(feed_item_for("250g", name: each("", "kenya decaf"))) is :unmatched(:no_page)
+  expect outcome_of(feed_item_for("SKU K 250g monthly")) is :unmatched(:no_variant(_))
+  expect outcome_of(feed_item_for("SKU K 1kg")) is :unmatched(:code_of_other_size(_))
+  expect outcome_of(feed_item_for("SKU BOTH 250g")) is :unmatched(:several_variants(_))
 }
 
 test "a page is compared with its microdata even where the feed is silent" {
@@ -144,8 +144,10 @@ test "an item is compared with just the most specific offer in each source" (
           .first()
       })
 
-      wanted =
-        item("SKU 250g-{grind.name}-{plan.name}, 250g, {grind.text}, {plan.text}", name: "kenya")
+      wanted = feed_item_for(
+        "SKU 250g-{grind.name}-{plan.name}, 250g, {grind.text}, {plan.text}",
+        name: "kenya",
+      )
       match audit([wanted], [kenya]).outcomes[0] {
         :matched(comparison) => expect amounts(comparison) == expected.sorted()
         :unmatched(reason) => expect expected.is_empty() and reason is :no_variant(_)
@@ -269,11 +271,12 @@ test "JSON-LD that's kept from a source with its variant is listed, unless it's 
   expect audit([], [kenya]).uncompared.is_empty()  // Each of the page's offers finds it.
 
   twice = with_json_ld(page_of("kenya", []), ["SKU K 250g filter $1", "SKU K 250g $2"])
-  expect audit([item("SKU K 250g filter")], [twice]).uncompared.map(problem => problem.message)
+  expect audit([feed_item_for("SKU K 250g filter")], [twice]).uncompared
+      .map(problem => problem.message)
     == ["this offer couldn't be paired with its variant in the feed"]
 
   repeated = with_json_ld(page_of("kenya", []), ["SKU K 250g filter $1", "SKU K 250g $1"])
-  expect audit([item("SKU K 250g filter")], [repeated]).uncompared.is_empty()
+  expect audit([feed_item_for("SKU K 250g filter")], [repeated]).uncompared.is_empty()
 
   crossed = with_json_ld(page_of("kenya", ["SKU K $1", "SKU K $2"], ["SKU K SKU KENYA $1"]), [
     "SKU K $1", "SKU B SKU KENYA $5",
@@ -288,12 +291,12 @@ test "a choice in one source doesn't keep a matched item from the page" {
     with_json_ld(page_of("kenya", ["250g $2"], coded), grinds),
     with_json_ld(page_of("kenya", ["250g $2"], grinds), coded),
   )
-  expect audit([item("SKU K 250g")], [kenya]).outcomes[0] is :matched(comparison)
+  expect audit([feed_item_for("SKU K 250g")], [kenya]).outcomes[0] is :matched(comparison)
     and amounts(comparison) == [1, 2]
 }
 
 test "prices that a matched item can't choose between are listed, if they only meet each other" {
   grinds = ["250g filter $2", "250g espresso $2"]
   kenya = with_json_ld(page_of("kenya", grinds, grinds), ["SKU K $1"])
-  expect audit([item("SKU K 250g $1")], [kenya]).uncompared.size == 4
+  expect audit([feed_item_for("SKU K 250g $1")], [kenya]).uncompared.size == 4
 }

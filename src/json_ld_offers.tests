@@ -1,6 +1,6 @@
 import ./microdata_offers { microdata_listings }
 import ./panels { without_panels }
-import ./samples { item, meta, object, product, reference, script, summary }
+import ./samples { meta, microdata_item, object, product, reference, script, summary }
 
 fn json_ld_in(objects: [Text]) -> JsonLdOffers {
   source = "<h1>Kenya</h1>{script("[{objects.join(",\n")}]")}"
@@ -18,7 +18,7 @@ fn plain(name: Str, value: Str) -> Both {
 
 fn nested(name: Str, kind: Str, parts: [Both]) -> Both {
   Both {
-    microdata: item(name, kind, parts.map(part => part.microdata)),
+    microdata: microdata_item(name, kind, parts.map(part => part.microdata)),
     json: "'{name}': {object(kind, parts.map(part => part.json))}",
   }
 }
@@ -64,7 +64,11 @@ test "offers read the same in JSON-LD as in microdata" (picks: [Picks; 5], is_ag
   }
 
   parts = pick(picks[3]) + [nested("hasVariant", "Product", pick(picks[4]) + offers)]
-  html = item("", "Product", ["<h1 itemprop=name>Kenya</h1>"] + parts.map(part => part.microdata))
+  html = microdata_item(
+    "",
+    "Product",
+    ["<h1 itemprop=name>Kenya</h1>"] + parts.map(part => part.microdata),
+  )
   expected = microdata_listings(without_panels(Document.from_html(html)))
   found = json_ld_in([product("Kenya", parts.map(part => part.json))]).listings
   expect found.map(one => (summary(one), one.unreadable())).sorted()

@@ -84,10 +84,13 @@ test "input that can't be read stops the run" with scenarios {
     == CommandResult { exit_code: 2, stderr: "coffee-check: {message}\n" }
 }
 
-// The title is on line 2. Each of `lines` follows it, and then each of `offers`, on two lines.
-fn nyeri_page(lines: [Str], offers: [Text]) -> Text {
-  "<main itemscope itemtype='https://schema.org/Product'>\n<h1>Kenya Nyeri</h1>\n"
-    + "{lines.join("\n")}\n{offers.join("\n")}\n</main>\n"
+// The title is on line 2, or on line 1 if no Product is around it. Each of `lines` follows it, and
+// then each of `embedded`.
+fn nyeri_page(lines: [Str], embedded: [Text], in_product: Bool = true) -> Text {
+  body = "<h1>Kenya Nyeri</h1>\n{lines.join("\n")}\n{embedded.join("\n")}"
+  if not in_product { return body }
+
+  "<main itemscope itemtype='https://schema.org/Product'>\n{body}\n</main>\n"
 }
 
 fn microdata_offer(name: Str, price: Str, stock: Str = "InStock") -> Text {
@@ -171,18 +174,17 @@ test "facts before and after a price don't give it a grind" with scenarios {
   expect check(xml, html) == CommandResult { stdout: all_is_well }
 }
 
-fn nyeri_with(section: Str) -> CommandResult {
+// Returns a page that ends with a card for Peru, whose first part is `opening`.
+fn before_peru(heading: Str, opening: Str = "") -> Text {
   html = nyeri_page(["<ul>", "<li>250g $18.00</li>", "</ul>"], [microdata_offer("250g", "18.00")])
-  xml = feed_of([feed_item("K250", "Kenya Nyeri - 250g", "18.00")])
-  check(xml, "{html}<section>\n{section}\n</section>")
+  card = "<div>{opening}<h3>Peru Cajamarca</h3><p>250g</p><p>$15.00</p></div>"
+  "{html}<section>\n<h2>{heading}</h2>\n{card}\n</section>"
 }
-
-const peru = "<h3>Peru Cajamarca</h3><p>250g</p><p>$15.00</p>"
 
 test "another coffee's card is left out if it begins with a linked picture" with scenarios {
   picture = "<a href=/products/peru><img src=peru.jpg alt=''></a>"
-  expect nyeri_with("<h2>Customer favourites</h2>\n<div>{picture}{peru}</div>")
-    == CommandResult { stdout: all_is_well }
+  html = before_peru("Customer favourites", picture)
+  expect check(one_size(), html) == CommandResult { stdout: all_is_well }
 }
 
 test "another coffee's card with no link is listed and not compared" with scenarios {
@@ -193,15 +195,10 @@ test "another coffee's card with no link is listed and not compared" with scenar
 
     {all_is_well}
     """
-  expect nyeri_with("<h2>Try these next</h2>\n<div>{peru}</div>")
-    == CommandResult { exit_code: 1, stdout }
+  expect check(one_size(), before_peru("Try these next")) == CommandResult { exit_code: 1, stdout }
 }
 
 test "a sold-out size with no price is compared" with scenarios {
-  xml = feed_of([
-    feed_item("K250", "Kenya Nyeri - 250g", "18.00"),
-    feed_item("K1", "Kenya Nyeri - 1kg", "55.00"),
-  ])
   html = nyeri_page(
     ["<ul>", "<li>250g $18.00 In stock</li>", "<li>1kg Sold out</li>", "</ul>"],
     [microdata_offer("250g", "18.00"), microdata_offer("1kg", "55.00")],
@@ -217,7 +214,7 @@ test "a sold-out size with no price is compared" with scenarios {
     1 page, 2 feed items (2 matched, 0 unmatched), 1 disagreement
 
     """
-  expect check(xml, html) == CommandResult { exit_code: 1, stdout }
+  expect check(two_sizes(), html) == CommandResult { exit_code: 1, stdout }
 }
 
 test "a sold-out option's price is not stated" with scenarios {
@@ -296,8 +293,7 @@ test "a lone price isn't for a sold-out option that can't be chosen" with scenar
     ["<p>$55.00</p>", "<select><option disabled>250g - Sold out<option>1kg</select>"],
     [microdata_offer("250g", "18.00", "OutOfStock"), microdata_offer("1kg", "55.00")],
   )
-  stdout = "1 page, 2 feed items (2 matched, 0 unmatched), 0 disagreements\n"
-  expect check(xml, html) == CommandResult { stdout }
+  expect check(xml, html) == CommandResult { stdout: both_agree }
 }
 
 fn expect_only(finding: Str, items: [Text], more_html: Str = "") {
@@ -365,12 +361,15 @@ test "prices that a matched item can't choose between don't pass in silence" wit
   expect outcome.exit_code == 1 and outcome.stdout.starts_with(entries)
 }
 
-test "such prices aren't listed if they're compared with the microdata" with scenarios {
+test "prices that an item can't choose between aren't listed if they meet the microdata"
+    with scenarios {
   stdout = with_two_grinds([meta("sku", "K1"), meta("name", "250g")]).stdout
   expect stdout.count("price differs") == 2 and not stdout.contains("Not compared")
 }
 
 const strictly = "--strict feed.xml site"
+
+fn one_size() -> Text { feed_of([feed_item("K250", "Kenya Nyeri - 250g", "18.00")]) }
 
 fn two_sizes() -> Text {
   feed_of([
@@ -414,8 +413,7 @@ test "a panel's offer is left out even if it's in the next heading's block" with
       "<div>\n{microdata_offer("1kg", "40.00")}\n<h2>Sizes</h2>\n<p>1kg $55.00</p>\n</div>",
     ],
   )
-  stdout = "1 page, 2 feed items (2 matched, 0 unmatched), 0 disagreements\n"
-  expect check(two_sizes(), html) == CommandResult { stdout }
+  expect check(two_sizes(), html) == CommandResult { stdout: both_agree }
 }
 
 test "a theme's hidden badge doesn't fail a page that's selling" with scenarios {
@@ -645,8 +643,7 @@ test "a subscription in another script is compared where the feed is silent" wit
     1 page, 1 feed item (1 matched, 0 unmatched), 1 disagreement
 
     """
-  xml = feed_of([feed_item("K250", "Kenya Nyeri - 250g", "18.00")])
-  expect check(xml, html) == CommandResult { exit_code: 1, stdout }
+  expect check(one_size(), html) == CommandResult { exit_code: 1, stdout }
 }
 
 test "a shop with just JSON-LD passes --strict, whatever else its pages sell" with scenarios {
@@ -740,12 +737,14 @@ test "a variant that's in two scripts is compared in both" with scenarios {
 }
 
 test "an offer that has only a url is matched by the feed's link" with scenarios {
-  link = "<link>https://shop.example/products/kenya?_</link></item>"
+  link = "https://shop.example/products/kenya"
   xml = feed_of([
-    feed_item("a", "Kenya Nyeri - 250g", "18.00")
-      .replace("</item>", link.replace("_", "utm_source=feed&amp;variant=41")),
-    feed_item("b", "Kenya Nyeri - 1kg", "55.00")
-      .replace("</item>", link.replace("_", "variant=42")),
+    with_field(
+      feed_item("a", "Kenya Nyeri - 250g", "18.00"),
+      "link",
+      "{link}?utm_source=feed&amp;variant=41",
+    ),
+    with_field(feed_item("b", "Kenya Nyeri - 1kg", "55.00"), "link", "{link}?variant=42"),
   ])
   offers = [
     json_ld_offer(`'url': '\/products\/kenya?variant=42'`, "'55.00'"),
@@ -759,13 +758,6 @@ test "an offer that has only a url is matched by the feed's link" with scenarios
 
 const size_menu = "<select><option value=''>Choose an option</option><option>250g</option><option>1kg</option></select>"
 
-fn with_range(range: Str, rest: Str = size_menu) -> Text {
-  nyeri_page(
-    [range, rest],
-    [script(selling([json_ld_offer(small, "18"), json_ld_offer(large, "55")]))],
-  )
-}
-
 const neither_in_page = """
   Not in every source
   -------------------
@@ -775,10 +767,9 @@ const neither_in_page = """
   """
 
 test "a range that's right passes, but doesn't find an item in the page" with scenarios {
-  html = with_range(
-    "<p class=price><span><bdi><span>$</span>18.00</bdi></span> &ndash; "
-      + "<span><bdi><span>$</span>55.00</bdi></span></p>"
-  )
+  range = "<p class=price><span><bdi><span>$</span>18.00</bdi></span> &ndash; "
+    + "<span><bdi><span>$</span>55.00</bdi></span></p>"
+  html = nyeri_page([range, size_menu], [script(selling(both_offers()))])
   (arguments, exit_code) = each(("feed.xml site", 0), (strictly, 1))
   expect check(two_sizes(), html, arguments)
     == CommandResult { exit_code, stdout: "{neither_in_page}\n{both_agree}" }
@@ -796,15 +787,18 @@ test "a stale range is a disagreement" with scenarios {
     1 page, 2 feed items (2 matched, 0 unmatched), 1 disagreement
 
     """
-  expect check(two_sizes(), with_range("<p>$18.00 &ndash; $50.00</p>"))
-    == CommandResult { exit_code: 1, stdout }
+  html = nyeri_page(["<p>$18.00 &ndash; $50.00</p>", size_menu], [script(selling(both_offers()))])
+  expect check(two_sizes(), html) == CommandResult { exit_code: 1, stdout }
 }
 
 test "a range's ends follow the other disagreements, and take today's prices" with scenarios {
   xml = feed_of([
     feed_item("K1", "Kenya Nyeri - 1kg", "55.00", "out_of_stock"),
-    feed_item("KW", "Kenya Nyeri - 250g - Whole Bean", "18.00")
-      .replace("</item>", "<g:sale_price>16.00 USD</g:sale_price></item>"),
+    with_field(
+      feed_item("KW", "Kenya Nyeri - 250g - Whole Bean", "18.00"),
+      "g:sale_price",
+      "16.00 USD",
+    ),
     feed_item("KE", "Kenya Nyeri - 250g - Espresso", "16.00"),
   ])
   offers = [json_ld_offer(small, "16"), json_ld_offer(large, "55", "OutOfStock")]
@@ -858,8 +852,10 @@ test "a range leaves out unmatched items, and other pages'" with scenarios {
     feed_item("P250", "Peru Cajamarca - 250g", "15.00"),
     feed_item("P1", "Peru Cajamarca - 1kg", "40.00"),
   ]).replace("USD", "EUR")
-  html = with_range("<p>18,00 € – 55,00 €</p>", "<ul><li>250g 18,00 €<li>1kg 55,00 €</ul>")
-    .replace("USD", "EUR")
+  html = nyeri_page(
+    ["<p>18,00 € – 55,00 €</p>", "<ul><li>250g 18,00 €<li>1kg 55,00 €</ul>"],
+    [script(selling(both_offers()))],
+  ).replace("USD", "EUR")
   other = html.replace("Kenya Nyeri", "Peru Cajamarca").replace("18", "15").replace("55", "40")
   stdout = """
     Unmatched feed items
@@ -869,14 +865,8 @@ test "a range leaves out unmatched items, and other pages'" with scenarios {
     2 pages, 5 feed items (4 matched, 1 unmatched), 0 disagreements
 
     """
-  scenarios.run(
-    main,
-    autostart: false,
-    files: [("feed.xml", xml), ("site/kenya.html", html), ("site/peru.html", other)],
-    () => {
-      expect run_command("feed.xml site") == CommandResult { exit_code: 1, stdout }
-    },
-  )
+  expect run_on([("feed.xml", xml), ("site/kenya.html", html), ("site/peru.html", other)])
+    == CommandResult { exit_code: 1, stdout }
 }
 
 test "two prices with the higher first are no range" with scenarios {
@@ -888,13 +878,8 @@ test "two prices with the higher first are no range" with scenarios {
     {neither_in_page}
     {both_agree}
     """
-  expect check(two_sizes(), with_range("<p>$55.00 - $18.00</p>"))
-    == CommandResult { exit_code: 1, stdout }
-}
-
-// The title is on line 1. Each of `lines` follows it, then a script's tag, and then its offers.
-fn with_script(lines: [Str], offers: [Text]) -> Text {
-  "<h1>Kenya Nyeri</h1>\n{lines.join("\n")}\n{script(selling(offers))}"
+  html = nyeri_page(["<p>$55.00 - $18.00</p>", size_menu], [script(selling(both_offers()))])
+  expect check(two_sizes(), html) == CommandResult { exit_code: 1, stdout }
 }
 
 fn both_offers() -> List<Text> { [json_ld_offer(small, "18"), json_ld_offer(large, "55")] }
@@ -906,12 +891,13 @@ fn with_monthly() -> Text {
 }
 
 test "a price before 'or subscribe' is compared with the one-time price" with scenarios {
-  html = with_script(
+  html = nyeri_page(
     [
       "<p>250g $18.00 — or subscribe and save 10%</p>",
       "<p>1kg $50.00 — or subscribe and save 10%</p>",
     ],
-    both_offers(),
+    [script(selling(both_offers()))],
+    in_product: false,
   )
   stdout = """
     Disagreements
@@ -932,21 +918,23 @@ test "a price before 'or subscribe' is compared with the one-time price" with sc
 }
 
 test "a right range before 'or subscribe' passes" with scenarios {
-  html = with_script(
+  html = nyeri_page(
     [
       "<p>$18.00 – $55.00 — or subscribe and save 10%</p>",
       "<ul><li>250g $18.00</li><li>1kg $55.00</li><li>250g $16.20 weekly or monthly</li></ul>",
     ],
-    both_offers() + [json_ld_offer("'name': '250g subscription'", "16.20")],
+    [script(selling(both_offers() + [json_ld_offer("'name': '250g subscription'", "16.20")]))],
+    in_product: false,
   )
   stdout = "1 page, 3 feed items (3 matched, 0 unmatched), 0 disagreements\n"
   expect check(with_monthly(), html, strictly) == CommandResult { stdout }
 }
 
 test "a line with a second price after 'or subscribe' is listed" with scenarios {
-  html = with_script(
+  html = nyeri_page(
     ["<p>250g: buy now $18.00, or subscribe for $16.20</p>", "<p>1kg $55.00</p>"],
-    both_offers(),
+    [script(selling(both_offers()))],
+    in_product: false,
   )
   stdout = """
     Not compared
@@ -969,13 +957,20 @@ test "'Sold out' counts in a form that asks for an email address" with scenarios
     feed_item("K1", "Kenya Nyeri 1kg", "55.00"),
   ])
   email = "<input type=email>"
-  html = with_script(
+  html = nyeri_page(
     [
       "<div><p>250g $18.00</p><form>{email}<button>Subscribe</button></form></div>",
       "<div><p>500g $32.00</p><form><label>Gift recipient {email}</label><button disabled>Sold out</button></form></div>",
       "<div><p>1kg $55.00</p><form><p>Sold out</p>{email}<button>Notify me</button></form></div>",
     ],
-    [json_ld_offer(small, "18"), json_ld_offer("'name': '500g'", "32"), json_ld_offer(large, "55")],
+    [
+      script(selling([
+        json_ld_offer(small, "18"),
+        json_ld_offer("'name': '500g'", "32"),
+        json_ld_offer(large, "55"),
+      ])),
+    ],
+    in_product: false,
   )
   stdout = """
     Disagreements
@@ -1003,7 +998,7 @@ test "a bag that isn't back yet is out of stock" with scenarios {
     feed_item("K2", "Kenya Nyeri 2kg", "99.00", "out_of_stock"),
     feed_item("K3", "Kenya Nyeri 3kg", "140.00", "out_of_stock"),
   ])
-  html = with_script(
+  html = nyeri_page(
     [
       "<p>250g $18.00 Back in stock, 12 left</p>",
       "<p>500g $32.00 In stock: 0</p>",
@@ -1012,12 +1007,15 @@ test "a bag that isn't back yet is out of stock" with scenarios {
       "<p>3kg $140.00 Back in stock mid-February</p>",
     ],
     [
-      json_ld_offer(small, "18"),
-      json_ld_offer("'name': '500g'", "32"),
-      json_ld_offer(large, "55"),
-      json_ld_offer("'name': '2kg'", "99", "OutOfStock"),
-      json_ld_offer("'name': '3kg'", "140", "OutOfStock"),
+      script(selling([
+        json_ld_offer(small, "18"),
+        json_ld_offer("'name': '500g'", "32"),
+        json_ld_offer(large, "55"),
+        json_ld_offer("'name': '2kg'", "99", "OutOfStock"),
+        json_ld_offer("'name': '3kg'", "140", "OutOfStock"),
+      ])),
     ],
+    in_product: false,
   )
   stdout = """
     Disagreements
@@ -1046,22 +1044,23 @@ test "another coffee's card is left out when it's on sale" with scenarios {
 
     {both_agree}
     """
-  expect check(two_sizes(), with_script(["<p>250g $18.00</p>", card], both_offers()))
-    == CommandResult { stdout }
+  html =
+    nyeri_page(["<p>250g $18.00</p>", card], [script(selling(both_offers()))], in_product: false)
+  expect check(two_sizes(), html) == CommandResult { stdout }
 }
 
 fn with_field(item: Text, name: Str, value: Str) -> Text {
-  item.replace("</item>", "<g:{name}>{value}</g:{name}></item>")
+  item.replace("</item>", "<{name}>{value}</{name}></item>")
 }
 
 test "a pack in the feed is compared with that many bags" with scenarios {
   xml = feed_of([
-    with_field(feed_item("K250", "Kenya Nyeri 250g", "18.00"), "multipack", "1"),
-    with_field(feed_item("K3", "Kenya Nyeri 3-pack", "51.00"), "size", "250g"),
-    with_field(feed_item("K4", "Kenya Nyeri 4 x 250g", "66.00"), "multipack", "4"),
-    with_field(feed_item("K6", "Kenya Nyeri 250g", "90.00"), "multipack", "6"),
+    with_field(feed_item("K250", "Kenya Nyeri 250g", "18.00"), "g:multipack", "1"),
+    with_field(feed_item("K3", "Kenya Nyeri 3-pack", "51.00"), "g:size", "250g"),
+    with_field(feed_item("K4", "Kenya Nyeri 4 x 250g", "66.00"), "g:multipack", "4"),
+    with_field(feed_item("K6", "Kenya Nyeri 250g", "90.00"), "g:multipack", "6"),
   ])
-  html = with_script(
+  html = nyeri_page(
     [
       "<p>250g $18.00</p>",
       "<p>3 x 250g $51.00</p>",
@@ -1069,11 +1068,14 @@ test "a pack in the feed is compared with that many bags" with scenarios {
       "<p>6 x 250g $96.00</p>",
     ],
     [
-      json_ld_offer(small, "18"),
-      json_ld_offer("'name': '3 x 250g'", "51"),
-      json_ld_offer("'name': '4 x 250g'", "66"),
-      json_ld_offer("'name': '6 x 250g'", "96"),
+      script(selling([
+        json_ld_offer(small, "18"),
+        json_ld_offer("'name': '3 x 250g'", "51"),
+        json_ld_offer("'name': '4 x 250g'", "66"),
+        json_ld_offer("'name': '6 x 250g'", "96"),
+      ])),
     ],
+    in_product: false,
   )
   stdout = """
     Disagreements
@@ -1090,7 +1092,7 @@ test "a pack in the feed is compared with that many bags" with scenarios {
 }
 
 test "a pack that the page doesn't sell is unmatched" with scenarios {
-  xml = two_sizes_and(with_field(feed_item("K6", "Kenya Nyeri 250g", "96.00"), "multipack", "6"))
+  xml = two_sizes_and(with_field(feed_item("K6", "Kenya Nyeri 250g", "96.00"), "g:multipack", "6"))
   stdout = """
     Unmatched feed items
     --------------------
@@ -1099,12 +1101,12 @@ test "a pack that the page doesn't sell is unmatched" with scenarios {
     1 page, 3 feed items (2 matched, 1 unmatched), 0 disagreements
 
     """
-  expect check(xml, with_script([two_prices], both_offers()))
-    == CommandResult { exit_code: 1, stdout }
+  html = nyeri_page([two_prices], [script(selling(both_offers()))], in_product: false)
+  expect check(xml, html) == CommandResult { exit_code: 1, stdout }
 }
 
 test "a pack finds its page by name, with or without the count" with scenarios {
-  xml = feed_of([with_field(feed_item("K6", "Kenya 6-pack", "96.00"), "size", "250g")])
+  xml = feed_of([with_field(feed_item("K6", "Kenya 6-pack", "96.00"), "g:size", "250g")])
   expect check(xml, "<h1>{each("Kenya", "Kenya 6-pack")}</h1><p>6 x 250g $96</p>").stdout
     .ends_with(all_is_well)
 }
@@ -1123,7 +1125,11 @@ test "a folder stands for each .html and .htm file below it, and a feed may be A
 
   xml = "<feed xmlns='http://www.w3.org/2005/Atom' xmlns:g='http://base.google.com/ns/1.0'>\n"
     + "{entries.join("\n")}</feed>"
-  html = with_script(["<p>250g $18.00</p>"], [json_ld_offer(small, "18")])
+  html = nyeri_page(
+    ["<p>250g $18.00</p>"],
+    [script(selling([json_ld_offer(small, "18")]))],
+    in_product: false,
+  )
   other = html.replace("Kenya Nyeri", "Peru Cajamarca").replace("18", "15")
   stdout = """
     Disagreements
@@ -1150,7 +1156,7 @@ test "a folder stands for each .html and .htm file below it, and a feed may be A
 }
 
 fn on_sale(item: Text, price: Str, period: Str) -> Text {
-  with_field(with_field(item, "sale_price", "{price} USD"), "sale_price_effective_date", period)
+  with_field(with_field(item, "g:sale_price", "{price} USD"), "g:sale_price_effective_date", period)
 }
 
 test "an item's price is its subscription's, or else that of a sale that's running" with scenarios {
@@ -1159,11 +1165,12 @@ test "an item's price is its subscription's, or else that of a sale that's runni
   xml = feed_of([
     on_sale(feed_item("K250", "Kenya Nyeri 250g", "18.00"), "15.00", "2020-01-01/2020-01-31"),
     on_sale(feed_item("K1", "Kenya Nyeri 1kg", "55.00"), "49.00", "2020-01-01/2999-12-31"),
-    with_field(feed_item("S250", "Kenya Nyeri 250g", "0.00"), "subscription_cost", cost),
+    with_field(feed_item("S250", "Kenya Nyeri 250g", "0.00"), "g:subscription_cost", cost),
   ])
-  html = with_script(
+  html = nyeri_page(
     ["<p>250g $18.00</p>", "<p>1kg $55.00</p>", "<p>250g monthly $16.00</p>"],
-    both_offers() + [json_ld_offer("'name': '250g monthly'", "16")],
+    [script(selling(both_offers() + [json_ld_offer("'name': '250g monthly'", "16")]))],
+    in_product: false,
   )
   stdout = """
     Disagreements
@@ -1181,15 +1188,18 @@ test "an item's price is its subscription's, or else that of a sale that's runni
 
 test "a GTIN matches however it's padded, and another size's code doesn't" with scenarios {
   xml = feed_of([
-    with_field(feed_item("K250", "Kenya Nyeri 250g", "18.00"), "gtin", "012345678905"),
+    with_field(feed_item("K250", "Kenya Nyeri 250g", "18.00"), "g:gtin", "012345678905"),
     feed_item("K500", "Kenya Nyeri 500g", "32.00"),
   ])
-  html = with_script(
+  html = nyeri_page(
     [two_prices],
     [
-      json_ld_offer("'gtin13': '0012345678905'", "18"),
-      json_ld_offer("{large}, 'sku': 'k500'", "55"),
+      script(selling([
+        json_ld_offer("'gtin13': '0012345678905'", "18"),
+        json_ld_offer("{large}, 'sku': 'k500'", "55"),
+      ])),
     ],
+    in_product: false,
   )
   stdout = """
     Unmatched feed items
@@ -1222,14 +1232,16 @@ test "unreadable fields are listed before a page that has no visible price" with
     {neither_in_page}
     {both_agree}
     """
-  expect check(xml, with_script(["<p>Juicy and bright.</p>"], both_offers()))
-    == CommandResult { exit_code: 1, stdout }
+  html =
+    nyeri_page(["<p>Juicy and bright.</p>"], [script(selling(both_offers()))], in_product: false)
+  expect check(xml, html) == CommandResult { exit_code: 1, stdout }
 }
 
 test "an unexplained lower price in JSON-LD may be the subscription's" with scenarios {
-  html = with_script(
+  html = nyeri_page(
     ["<p>250g $18.00</p>", "<p>250g subscription $16.00</p>"],
-    [json_ld_offer(small, "18"), json_ld_offer(small, "16")],
+    [script(selling([json_ld_offer(small, "18"), json_ld_offer(small, "16")]))],
+    in_product: false,
   )
   stdout = """
     Not compared
@@ -1242,18 +1254,18 @@ test "an unexplained lower price in JSON-LD may be the subscription's" with scen
 
     {all_is_well}
     """
-  xml = feed_of([feed_item("K250", "Kenya Nyeri - 250g", "18.00")])
-  expect check(xml, html) == CommandResult { exit_code: 1, stdout }
+  expect check(one_size(), html) == CommandResult { exit_code: 1, stdout }
 }
 
 test "'or subscribe (sold out)' is listed, and another coffee's 'Sold out' isn't" with scenarios {
-  html = with_script(
+  html = nyeri_page(
     [
       "<p>1kg $55.00 or subscribe (sold out)</p>",
       "<p>250g $18.00</p>",
       "<div><a href=/products/peru>Peru</a><p><del>$45.00</del> Sold out</p></div>",
     ],
-    both_offers(),
+    [script(selling(both_offers()))],
+    in_product: false,
   )
   stdout = """
     Not compared

@@ -1,6 +1,6 @@
 import ./document { Document }
 import ./panels { without_panels }
-import ./samples { item, kenya, meta, offer_at, summary }
+import ./samples { kenya, meta, microdata_item, offer_at, summary }
 
 fn listings_in(source: Str) -> List<Listing> {
   microdata_listings(without_panels(Document.from_html(source)))
@@ -9,40 +9,47 @@ fn listings_in(source: Str) -> List<Listing> {
 fn offers_in(source: Str) -> List<Text> { listings_in(source).map(summary) }
 
 test "a group's variants each have their own offers" {
-  weight = item("weight", "QuantitativeValue", [meta("value", "1"), meta("unitCode", "KGM")])
-  grind =
-    item("additionalProperty", "PropertyValue", [meta("name", "Grind"), meta("value", "Drip")])
+  weight =
+    microdata_item("weight", "QuantitativeValue", [meta("value", "1"), meta("unitCode", "KGM")])
+  grind = microdata_item("additionalProperty", "PropertyValue", [
+    meta("name", "Grind"),
+    meta("value", "Drip"),
+  ])
   sold_out = meta("availability", "https://schema.org/SoldOut")
   small = [meta("name", "Kenya 250g"), meta("sku", "k1"), offer_at("18", [sold_out])]
   large = [weight, offer_at("60", [meta("priceCurrency", "usd")])]
-  variants = item("hasVariant", "Product", small) + item("hasVariant", "Product", large)
-  expect offers_in(item("", "ProductGroup", ["<h1>Kenya</h1>", grind, variants]))
+  variants =
+    microdata_item("hasVariant", "Product", small) + microdata_item("hasVariant", "Product", large)
+  expect offers_in(microdata_item("", "ProductGroup", ["<h1>Kenya</h1>", grind, variants]))
     == ["250 g, filter, one-time: 18.00 out of stock K1", "1 kg, filter, one-time: 60.00 USD"]
 }
 
 test "an aggregate stands for the offers in it, which don't share the product's code" {
   parts = [meta("lowPrice", "1"), offer_at("18", [meta("name", "Espresso / 250g")]), offer_at("60")]
-  expect offers_in(kenya([meta("sku", "K1"), item("offers", "AggregateOffer", parts)]))
+  expect offers_in(kenya([meta("sku", "K1"), microdata_item("offers", "AggregateOffer", parts)]))
     == ["250 g, espresso, one-time: 18.00", "no size, one-time: 60.00"]
 }
 
 test "an offer's category or its aggregate can make it a subscription" {
   offers = each(
     offer_at("16", [meta("category", "Subscription")]),
-    item("offers", "AggregateOffer", [meta("name", "Subscriptions"), offer_at("16")]),
+    microdata_item("offers", "AggregateOffer", [meta("name", "Subscriptions"), offer_at("16")]),
   )
   expect offers_in(kenya([offers])) == ["no size, subscription: 16.00"]
 }
 
 fn specification(price: Str, details: Str) -> Text {
-  item("priceSpecification", "UnitPriceSpecification", [meta("price", price), details])
+  microdata_item("priceSpecification", "UnitPriceSpecification", [meta("price", price), details])
 }
 
 test "a recurring price is a subscription beside the offer's own price" {
   period = each(
     meta("billingDuration", "P2W"),
     meta("billingDuration", "2") + meta("unitCode", "WEE"),
-    item("referenceQuantity", "QuantitativeValue", [meta("value", "14"), meta("unitCode", "DAY")]),
+    microdata_item("referenceQuantity", "QuantitativeValue", [
+      meta("value", "14"),
+      meta("unitCode", "DAY"),
+    ]),
     meta("name", "Every 2 weeks"),
   )
   expect offers_in(kenya([meta("sku", "K1"), offer_at("18", [specification("16", period)])]))
@@ -71,7 +78,8 @@ test "fields that make no sense are named" {
 
 test "a weight's unit is given by its code" {
   (code, unit) = each(("GRM", "g"), ("KGM", "kg"), ("ONZ", "oz"), ("LBR", "lb"))
-  weight = item("weight", "QuantitativeValue", [meta("value", "2"), meta("unitCode", code)])
+  weight =
+    microdata_item("weight", "QuantitativeValue", [meta("value", "2"), meta("unitCode", code)])
   expect offers_in(kenya([offer_at("18", [weight])])) == ["2 {unit}, one-time: 18.00"]
 }
 
@@ -98,10 +106,13 @@ test "a billing period that makes no sense is still a subscription's" {
 
 test "an offer takes its size and terms from its item or its details, before its product's" {
   details = [("Bag size", "1kg"), ("Subscription", "No")].map(((name, value)) => {
-    item("additionalProperty", "PropertyValue", [meta("name", name), meta("value", value)])
+    microdata_item("additionalProperty", "PropertyValue", [
+      meta("name", name),
+      meta("value", value),
+    ])
   })
 
-  own = each(item("itemOffered", "Thing", details), details.join(""))
+  own = each(microdata_item("itemOffered", "Thing", details), details.join(""))
   product = [meta("size", "250g monthly"), offer_at("55", [own])]
   expect offers_in(kenya(product)) == ["1 kg, one-time: 55.00"]
 }
@@ -130,8 +141,8 @@ test "an offer's description can say how often, unless it's a sentence" {
 }
 
 test "an offer may be around its product" {
-  product = item("itemOffered", "Product", [meta("name", "Kenya 250g")])
-  expect offers_in("<h1>Kenya</h1>" + item("", "Offer", [meta("price", "11"), product]))
+  product = microdata_item("itemOffered", "Product", [meta("name", "Kenya 250g")])
+  expect offers_in("<h1>Kenya</h1>" + microdata_item("", "Offer", [meta("price", "11"), product]))
     == ["250 g, one-time: 11.00"]
 }
 
@@ -140,14 +151,20 @@ test "each way of nesting an offer gives all of its values, and only to its own 
   stock = meta("availability", "SoldOut")
   all = price + currency + stock
   range = meta("lowPrice", "11") + meta("highPrice", "11.00")
-  around = item("", "Offer", [all, item("itemOffered", "Product", [meta("name", "Kenya")])])
+  around = microdata_item("", "Offer", [
+    all,
+    microdata_item("itemOffered", "Product", [meta("name", "Kenya")]),
+  ])
   for nesting in [
-    item("offers", "Offer", [all]),
-    item("offers", "Offer", [all, all]),
-    item("offers", "Offer", [all, item("itemOffered", "Product", [meta("name", "Kenya")])]),
-    item("offers", "AggregateOffer", [all]),
-    item("offers", "AggregateOffer", [range, currency, stock]),
-    item("offers", "AggregateOffer", [currency, stock, offer_at("11")]),
+    microdata_item("offers", "Offer", [all]),
+    microdata_item("offers", "Offer", [all, all]),
+    microdata_item("offers", "Offer", [
+      all,
+      microdata_item("itemOffered", "Product", [meta("name", "Kenya")]),
+    ]),
+    microdata_item("offers", "AggregateOffer", [all]),
+    microdata_item("offers", "AggregateOffer", [range, currency, stock]),
+    microdata_item("offers", "AggregateOffer", [currency, stock, offer_at("11")]),
     around,
     around + around.replace("Kenya", "Peru"),
   ] {
@@ -167,7 +184,7 @@ test "a sale price replaces a regular one from beside it, if that has the same t
     specification("18", sale),
     specification("16", regular + monthly),
   ]
-  expect offers_in(kenya([item("offers", "Offer", prices)]))
+  expect offers_in(kenya([microdata_item("offers", "Offer", prices)]))
     == ["no size, one-time: 18.00", "no size, subscription every month: 16.00"]
 }
 

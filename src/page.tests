@@ -1,4 +1,4 @@
-import ./samples { item, kenya, meta, offer_at, product, reference, script }
+import ./samples { kenya, meta, microdata_item, offer_at, product, reference, script }
 
 // Locations are left out, so that two pages are equal if all that's read from them is.
 fn read_page(html: Str) -> Page {
@@ -555,7 +555,10 @@ fn problems_beside(title: Str, products: Str) -> List<Text> {
 }
 
 fn product_named(name: Str) -> Text {
-  item("", "Product", ["<b itemprop=name>{name}</b> Juicy", offer_at("11", [meta("sku", "A")])])
+  microdata_item("", "Product", [
+    "<b itemprop=name>{name}</b> Juicy",
+    offer_at("11", [meta("sku", "A")]),
+  ])
 }
 
 test "a page's only microdata is listed if it has a longer name than the heading's" {
@@ -609,7 +612,7 @@ test "wording that only resembles a panel, cents, a count, terms or stock change
     "<div>{own}</div><h2>Gear</h2><div><a href=/mug>Mug</a><p>Sold out</div>",
     "<label><input type=radio checked>12 oz $18</label><label><input type=radio>Monthly</label>",
     "<label><input type=radio>Subscribe</label><label><input type=radio checked>12 oz $18</label>",
-    own + item("", "Product", ["4 stars"]),
+    own + microdata_item("", "Product", ["4 stars"]),
   )
   expect on_page(body) == ["12 oz, one-time: $18.00"]
 }
@@ -633,8 +636,8 @@ test "no offer before the heading that ends a panel changes what's read, in any 
   block = each(
     "<div>OTHER OWN</div>",
     "<section><div><div>OTHER</div></div><div>OTHER OWN</div></section>",
-    item("", "Product", [meta("name", "Kenya"), "OTHER OWN"]),
-    item("offers", "AggregateOffer", [meta("priceCurrency", "USD"), "OTHER OWN"]),
+    microdata_item("", "Product", [meta("name", "Kenya"), "OTHER OWN"]),
+    microdata_item("offers", "AggregateOffer", [meta("priceCurrency", "USD"), "OTHER OWN"]),
   )
   large = meta("name", "1kg")
   expected = read_product(top + block.replace("OTHER", "").replace("OWN", own))
@@ -642,9 +645,12 @@ test "no offer before the heading that ends a panel changes what's read, in any 
   for other in [
     offer_at("40", [large]),
     "<div id=more itemprop=offers itemscope>{large}{meta("price", "40")}</div>",
-    item("offers", "AggregateOffer", [offer_at("40", [large])]),
-    item("hasVariant", "Product", [large, offer_at("40")]),
-    item("", "Offer", [meta("price", "40"), item("itemOffered", "Product", [large])]),
+    microdata_item("offers", "AggregateOffer", [offer_at("40", [large])]),
+    microdata_item("hasVariant", "Product", [large, offer_at("40")]),
+    microdata_item("", "Offer", [
+      meta("price", "40"),
+      microdata_item("itemOffered", "Product", [large]),
+    ]),
     "<select><optgroup label='1kg $40'></optgroup></select>",
   ] {
     body = top + opening + block.replace("OTHER", other).replace("OWN", own)
@@ -774,7 +780,8 @@ test "a price is the same however its thousands are separated" {
 
   written = amount.replace("_", gap) + if gap == " " { " kr" } else { "" }
   for price in [meta("price", written.replace("'", "&#39;")), "<b itemprop=price>{written}</b>"] {
-    page = read("kenya.html", kenya([item("offers", "Offer", [meta("sku", "K1"), price])]))
+    page =
+      read("kenya.html", kenya([microdata_item("offers", "Offer", [meta("sku", "K1"), price])]))
     stated = page.offers.last()?.price else panic("the microdata has a price")
     expect "{stated.amount}".starts_with(amount.replace("_", "").replace(",", "."))
   }

@@ -22,7 +22,7 @@ pub fn summary(listing: Listing) -> Text {
   "{said.variant()}: {(facts + said.codes).join(" ")}"
 }
 
-pub fn item(property: Str, kind: Str, parts: [Text]) -> Text {
+pub fn microdata_item(property: Str, kind: Str, parts: [Text]) -> Text {
   role = if property.is_empty() { "" } else { "itemprop={property}" }
   "<div {role} itemscope itemtype='https://schema.org/{kind}'>{parts.join("")}</div>"
 }
@@ -30,11 +30,11 @@ pub fn item(property: Str, kind: Str, parts: [Text]) -> Text {
 pub fn meta(property: Str, value: Str) -> Text { "<meta itemprop={property} content='{value}'>" }
 
 pub fn offer_at(price: Str, parts: [Text] = []) -> Text {
-  item("offers", "Offer", [meta("price", price), parts.join("")])
+  microdata_item("offers", "Offer", [meta("price", price), parts.join("")])
 }
 
 pub fn kenya(parts: [Text]) -> Text {
-  item("", "Product", ["<h1 itemprop=name>Kenya</h1>", parts.join("")])
+  microdata_item("", "Product", ["<h1 itemprop=name>Kenya</h1>", parts.join("")])
 }
 
 // Single quotes stand for double ones.
