@@ -1,40 +1,5 @@
-import ./samples { kenya, meta, microdata_item, offer_at, product, reference, script }
-
-// Locations are left out, so that two pages are equal if all that's read from them is.
-fn read_page(html: Str) -> Page {
-  var found = read("kenya.html", html)
-  nowhere = Position { line: 0, column: 0 }
-  for edit offer in found.offers { offer.location.position = nowhere }
-  for edit shown in found.ranges { shown.location.position = nowhere }
-  for edit problem in found.problems { problem.location.position = nowhere }
-  found
-}
-
-// Returns a page's offers, its problems and its ranges.
-fn findings(html: Str) -> List<Text> {
-  found = read_page(html)
-  found.offers.map(write_offer)
-    + found.problems.map(problem => problem.message)
-    + found.ranges.map(shown => write_range(shown.range))
-}
-
-fn write_offer(offer: Offer) -> Text {
-  var text = if offer.source == :page { "" } else { "{offer.source.label} " }
-  text.add("{offer.variant}:")
-  if offer.price is some(price) { text.add(" {price}") }
-  if offer.availability is some(stock) { text.add(" {stock.label}") }
-  for code in offer.codes { text.add(" {code}") }
-  text
-}
-
-fn write_range(range: Range) -> Text {
-  var text = "{range.variant}: {range.ends.low} to {range.ends.high}"
-  if range.is_size_sure { text.add(", surely that size") }
-  if range.may_be_another_products { text.add(", maybe another product's") }
-  text
-}
-
-fn on_page(body: Str) -> List<Text> { findings("<main><h1>Kenya</h1>{body}</main>") }
+import ./page_tests/helpers { findings, kenya_script, no_size, on_page, read_page, stray, unclear }
+import ./samples { kenya, meta, microdata_item, offer_at, product, script }
 
 test "microdata inside a row takes that row's size and terms" {
   expect findings(kenya(["<h2>Subscribe</h2><ul><li>250g $16{offer_at("15")}</ul>"]))
@@ -47,11 +12,9 @@ test "a lone price takes its identity from the microdata" {
 }
 
 test "neither source takes the other's stock" {
-  page = read("kenya.html", kenya(["<ul><li>250g $18 sold out{offer_at("18")}</ul>"]))
+  page = read_page(kenya(["<ul><li>250g $18 sold out{offer_at("18")}</ul>"]))
   expect page.offers.map(offer => offer.availability) == [:out_of_stock, none]
 }
-
-const unclear = "this price may or may not be for a subscription"
 
 test "a price that could be of either kind is reported and not compared" {
   bag = meta("name", "250g")
@@ -81,11 +44,6 @@ test "a headline price is reported only if no variant has it" {
   expect findings(kenya(["<p>$18<ul><li>250g $18</ul>"])) == ["250 g, one-time: $18.00"]
   expect findings(kenya(["<p>$17<ul><li>250g $18</ul>"]))
     == ["250 g, one-time: $18.00", "this price has no code, and no one bag size"]
-}
-
-test "a rival price under another name is reported and not compared" {
-  expect findings(kenya(["<p>250g $18<h2>Try something new</h2><p>Peru 250g $7"]))
-    == ["250 g, one-time: $18.00", "this price may be another product's"]
 }
 
 test "a page with no prices is reported" {
@@ -118,79 +76,8 @@ table Fragment | text: Str {
 }
 
 test "any jumble of markup gives an offer or a problem" (fragments: List<Fragment>) {
-  page = read("kenya.html", fragments.map(fragment => fragment.text).join(""))
+  page = read_page(fragments.map(fragment => fragment.text).join(""))
   expect page.offers.size + page.problems.size > 0
-}
-
-const rival = "this price may be another product's"
-
-// Returns a card for 250 g in each layout, with `opening` as the first thing in it.
-fn cards(opening: Str, heading: Str, price: Str) -> List<Text> {
-  [
-    "<div>{opening}<h3>{heading}</h3><p>250g<p>{price}</div>",
-    "<ul><li>{opening}<p>{price}<h3>{heading}</h3><p>250g</ul>",
-    "<article><div>{opening}</div><div><h2>{heading}</h2></div><div>250g {price}</div></article>",
-    "<div><div>{opening}<h3>{heading}</h3></div><h4>250g</h4><b>{price}</b></div>",
-    "<section><h2>Favourites</h2><div>{opening}<h3>{heading}</h3><p>250g {price}</div></section>",
-  ]
-}
-
-const picture = "<a href=/products/peru><img src=peru.jpg></a>"
-
-test "another coffee's card never changes this coffee's offers" {
-  own = each(
-    "<p>250g $18</p>",
-    "<section><h2>Bag sizes</h2><ul><li>250g $18<li>1kg $55</ul></section>",
-    "<ul><li>250g $18<li>250g subscription $16</ul>",
-  )
-  heading = each("Peru Cajamarca", "Kenya Decaf", "House Espresso")
-  price = each("$15", "$21")
-  for card in cards(picture, heading, price) {
-    expect on_page("{own}{card}") == on_page(own)
-    expect on_page("{card}{own}") == on_page(own)
-  }
-
-  for card in cards("<img src=peru.jpg>", heading, price) {
-    expect on_page("{own}{card}") == on_page(own) + [rival]
-  }
-}
-
-test "a card that's headed by a variant or by this coffee is compared" {
-  heading = each("250g", "Espresso", "One-time purchase", "Kenya", "Kenya espresso")
-  for card in cards(each(picture, ""), heading, "$15") {
-    found = on_page("<p>250g $18</p>{card}")
-    expect found.size == 2 and found[1].ends_with("one-time: $15.00")
-  }
-}
-
-test "a card with no link is compared unless a plain price contradicts it" {
-  peru = "<div><h3>Peru</h3><p>250g $15<p>1kg $45</div>"
-  expect on_page("<p>250g $15</p>{peru}")
-    == ["250 g, one-time: $15.00", "250 g, one-time: $15.00", "1 kg, one-time: $45.00"]
-  expect on_page("{peru}<p>250g $18<p>1kg $55")
-    == ["250 g, one-time: $18.00", "1 kg, one-time: $55.00", rival, rival]
-}
-
-test "the page's own prices may be under any heading" {
-  other = each("<div><h3>Peru</h3><p>250g $15</div>", "<p>Peru 250g $15")
-  expect on_page("<section><h2>Treat yourself</h2><p>250g $18</section>{other}")
-    == ["250 g, one-time: $18.00", rival]
-}
-
-test "a link to a picture or to this page doesn't make a card another coffee's" {
-  address = each("big.jpg?v=2", "/products/kenya?variant=2", "#zoom", "javascript:zoom()")
-  expect on_page("<div><a href='{address}'><img></a><h3>Gift tin</h3>1kg $55</div>")
-    == ["1 kg, one-time: $55.00"]
-}
-
-test "a linked card with no price doesn't take its neighbor with it" {
-  body = "<div><div>{picture}<h3>Peru</h3></div><div><h3>Kenya</h3>250g $18</div></div>"
-  expect on_page(body) == ["250 g, one-time: $18.00"]
-}
-
-test "a doubtful card still casts doubt on a lower price that may be the subscribers'" {
-  expect on_page("<div><h3>Single tin</h3>250g $18</div><p>250g $16<p>Our subscribers love it")
-    == [rival, unclear]
 }
 
 test "a sold-out size or subscription doesn't pass its stock on to another" {
@@ -254,29 +141,9 @@ test "a page with no price is listed, and its stock is still compared" {
   expect on_page(body) == ["250 g, one-time: out of stock", "no visible price was found"]
 }
 
-test "another coffee's sold-out card never changes this coffee's offers" {
-  own = each("<p>250g $18</p>", "<p>250g in stock</p><p>1kg $55</p>")
-  for card in cards(picture, "Peru", "Sold out") + [
-    "<ul><li><a href=/peru>Peru</a> 250g sold out</ul>",
-    "<div>{picture}<h3>Peru</h3><p>Sold out</div>",
-  ] {
-    expect on_page("{own}{card}") == on_page(own)
-    expect on_page("{card}{own}") == on_page(own)
-  }
-
-  for card in cards("", "Peru", "Sold out") + ["<ul><li>Peru 250g sold out</ul>"] {
-    expect on_page("{own}{card}") == on_page(own) + [rival]
-  }
-}
-
 test "a notice is no rival to a price" {
   expect on_page("<p>Large 1kg $55</p><h2>Stock</h2><ul><li>250g in stock<li>1kg sold out</ul>")
     == ["1 kg, one-time: $55.00", "250 g, one-time: in stock", "1 kg, one-time: out of stock"]
-}
-
-test "a link to a sold-out size isn't another coffee's" {
-  expect on_page("<p>250g $18</p><a href=/kenya?size=2><b>1kg</b><b>Sold out</b></a>")
-    == ["250 g, one-time: $18.00", "1 kg, one-time: out of stock"]
 }
 
 test "microdata is paired with the sold-out row that it's in, or else with the lone price" {
@@ -308,12 +175,6 @@ test "a variant in a card or a nested list takes the size that's over it" {
     == ["250 g, one-time: $18.00", "250 g, subscription every month: out of stock"]
 }
 
-test "a card may have several links, or another card in it" {
-  opening = "<div>{picture}{each("", picture)}<h3>Peru</h3>"
-  expect on_page("<p>250g $18</p>{opening}{each("", opening)}<p>1kg in stock")
-    == ["250 g, one-time: $18.00"]
-}
-
 table Choice        | markup: Str                                  | is_selected: Bool | can_be_picked: Bool {
   plain             | "<option>SIZE"                               | false             | true
   selected          | "<option selected>SIZE"                      | true              | true
@@ -322,8 +183,6 @@ table Choice        | markup: Str                                  | is_selected
   stuck             | "<option selected disabled>SIZE - Sold out"  | true              | false
   in_disabled_group | "<optgroup disabled><option>SIZE</optgroup>" | false             | false
 }
-
-const no_size = "this price has no code, and no one bag size"
 
 // Returns the priced offers without their stock, and then the problems.
 fn prices_on(body: Str) -> List<Text> {
@@ -398,15 +257,15 @@ test "a sold-out option has its group's size, and an option has its group's stoc
 test "a lone price isn't compared if a title or a label contradicts the chosen size" {
   heading = each("<h1>Kenya 12 oz</h1>", "<h1>Kenya</h1><p>Net weight 12 oz</p>")
   menu = "<select><option>340g<option selected>1kg</select>"
-  above = read("kenya.html", "{heading}<p>$55</p>{menu}")
+  above = read_page("{heading}<p>$55</p>{menu}")
   expect above.offers.is_empty() and above.problems.map(problem => problem.message) == [no_size]
 
   // Here the chosen size is the nearer.
-  below = read("kenya.html", "{heading}<h2>Size</h2>{menu}<p>$55</p>")
+  below = read_page("{heading}<h2>Size</h2>{menu}<p>$55</p>")
   expect below.offers.map(offer => "{offer.variant}") == ["1 kg, one-time"]
 
   for body in around_lone_price("<select><option>340g<option>1kg</select>") {
-    page = read("kenya.html", heading + body)
+    page = read_page(heading + body)
     expect page.offers.size == 1 and page.problems.is_empty()
   }
 }
@@ -414,60 +273,6 @@ test "a lone price isn't compared if a title or a label contradicts the chosen s
 test "a price whose own line has a size keeps it, whatever is chosen" {
   expect on_page("<p>250g $18</p><select><option>250g<option selected>1kg</select>")
     == ["250 g, one-time: $18.00"]
-}
-
-// Each has a place for its contents.
-const panel_frames: [Str] = [
-  "<div class=related>_</div>",
-  "<div class=related-products-with-slider>_</div>",
-  "<div id=productRecommendations>_</div>",
-  "<aside aria-label='You may also like'>_</aside>",
-  "<div itemprop=isRelatedTo itemscope>_</div>",
-  "<section><h2>You may also like</h2>_</section>",
-  "<section><header><h2>You may also<br>like</h2></header>_</section>",
-  "<section><h2 class=related-title>Related</h2>_</section>",
-  "<section><div><p>Hand picked</p><h2>More from Hilltop</h2></div>_</section>",
-  "<div><div class=title>Related products</div>_</div>",
-  "<h2>More coffees under $20</h2>_<h2>Details</h2>",
-  "<details><summary>Similar coffees</summary>_</details>",
-  "<fieldset><legend>Goes well with</legend>_</fieldset>",
-]
-
-// Each of these would change the coffee's offers if it were read.
-fn panel_contents() -> List<Text> {
-  [
-    "<p>250g $7</p>",
-    "<ul><li>250g sold out</ul>",
-    "<p>1kg $7</p><select><option selected>2kg monthly</select><p>Sold out</p>",
-    "<table><tr><th>Size<th>Subscription<tr><td>250g<td>$7</table>",
-    "<article><h1>Peru</h1><p>250g $7</article>",
-    "<p>$7</p>{offer_at("7", [meta("name", "250g"), meta("sku", "K1")])}",
-    "<div id=more><p>$7</p>{offer_at("7", [meta("name", "1kg")])}</div>",
-    "<link rel=canonical href=/products/peru><p>250g $7</p>",
-  ]
-}
-
-// Its itemref reaches for anything with the id "more", as in a panel.
-fn read_product(body: Str) -> Page {
-  read_page("<div itemscope itemtype=Product itemref=more>{body}</div>")
-}
-
-test "no panel changes what's read of the coffee, whatever it holds and wherever it is" {
-  title = "<h1 itemprop=name>Kenya</h1>"
-  own = each(
-    "<p>250g $18</p>{offer_at("18", [meta("sku", "K1")])}",
-    "<p>$55</p><select><option>1kg<option>250g - sold out</select>",
-    "<h2>Subscribe</h2><ul><li>250g $16</ul><h2>One-time</h2><ul><li>250g $18</ul>",
-  )
-  expected = read_product(title + own)
-  expect expected.offers.size >= 2 and expected.problems.is_empty()
-  frame = each(panel_frames)
-  for contents in panel_contents() {
-    panel = frame.replace("_", contents)
-    for body in ["{panel}{title}{own}", "{title}{panel}{own}", "{title}{own}{panel}"] {
-      expect (body, read_product(body)) == (body, expected)
-    }
-  }
 }
 
 test "wording that gives two kinds of stock is listed, and the price is still compared" {
@@ -530,50 +335,6 @@ test "a bag that's temporarily out of stock is out of stock" {
     == ["250 g, one-time: $18.00 out of stock"]
 }
 
-test "a section that sounds like a panel but sells nothing changes nothing that's read" {
-  title = "<h1 itemprop=name>Kenya</h1><p>250g $18</p>"
-  heading = each("Pairs well with", "We recommend", "Tastes similar to blackcurrant")
-  advice = each("<h2>_</h2>", "<h3>_</h3>").replace("_", heading) + "<p>A slice of lemon cake</p>"
-  own = "<p>1kg $55</p>{offer_at("55", [meta("name", "1kg")])}"
-  for rest in [
-    "_<div><h2>Sizes</h2>{own}</div>",
-    "_<section><header><h2>Subscribe</h2></header>{own}</section>",
-    "<div>_</div><div><h2>Order</h2>{own}</div>",
-    "<section>_</section>{own}",
-    "<aside>_</aside>{own}",
-  ] {
-    expect read_product(title + rest.replace("_", advice))
-      == read_product(title + rest.replace("_", ""))
-  }
-}
-
-const lookalike = "this microdata may or may not be for the page's coffee"
-
-fn problems_beside(title: Str, products: Str) -> List<Text> {
-  page = read("kenya.html", "<h1>{title}</h1><p>250g $18</p>{products}")
-  page.problems.map(problem => problem.message)
-}
-
-fn product_named(name: Str) -> Text {
-  microdata_item("", "Product", [
-    "<b itemprop=name>{name}</b> Juicy",
-    offer_at("11", [meta("sku", "A")]),
-  ])
-}
-
-test "a page's only microdata is listed if it has a longer name than the heading's" {
-  expect problems_beside("Kenya", product_named("Hilltop Kenya")) == [lookalike]
-}
-
-test "a page's only microdata is read or listed, unless it's plainly another coffee's" {
-  words = ["Hilltop", "Kenya", "Nyeri", "AA"].filter(_ => each(false, true))
-  name = words.join(" ")
-  is_alike = name.contains("Kenya Nyeri") or "Kenya Nyeri".contains(name)
-  problems = problems_beside("Kenya Nyeri", product_named(name))
-  expect (name, problems.has(lookalike)) == (name, is_alike and name != "Kenya Nyeri")
-  expect problems_beside("Kenya Nyeri", product_named("Kenya Nyeri") + product_named(name)) == []
-}
-
 test "two products' addresses may differ only in their query" {
   expect slug("https://shop.example/product?id=1") != slug("https://shop.example/product?id=2")
 }
@@ -627,48 +388,6 @@ test "a part of an address that's more than a size names the product" {
   expect slug("/products/{name}") == name
 }
 
-const panel_opening = "<h2>You may also like</h2><p>Peru 250g $15</p>"
-
-test "no offer before the heading that ends a panel changes what's read, in any block" {
-  top = "<h1 itemprop=name>Kenya</h1><p>250g $18</p>"
-  own = "<h2>Sizes</h2><p>1kg $55</p>{offer_at("55", [meta("name", "1kg")])}"
-  opening = each(panel_opening, "<div><h3>Related</h3></div><p>Peru 250g $15</p>")
-  block = each(
-    "<div>OTHER OWN</div>",
-    "<section><div><div>OTHER</div></div><div>OTHER OWN</div></section>",
-    microdata_item("", "Product", [meta("name", "Kenya"), "OTHER OWN"]),
-    microdata_item("offers", "AggregateOffer", [meta("priceCurrency", "USD"), "OTHER OWN"]),
-  )
-  large = meta("name", "1kg")
-  expected = read_product(top + block.replace("OTHER", "").replace("OWN", own))
-  expect expected.offers.size == 3 and expected.problems.is_empty()
-  for other in [
-    offer_at("40", [large]),
-    "<div id=more itemprop=offers itemscope>{large}{meta("price", "40")}</div>",
-    microdata_item("offers", "AggregateOffer", [offer_at("40", [large])]),
-    microdata_item("hasVariant", "Product", [large, offer_at("40")]),
-    microdata_item("", "Offer", [
-      meta("price", "40"),
-      microdata_item("itemOffered", "Product", [large]),
-    ]),
-    "<select><optgroup label='1kg $40'></optgroup></select>",
-  ] {
-    body = top + opening + block.replace("OTHER", other).replace("OWN", own)
-    expect (body, read_product(body)) == (body, expected)
-  }
-}
-
-test "an Offer or a table around the heading that ends a panel is kept whole" {
-  title = "<h1 itemprop=name>Kenya</h1>"
-  own = each(
-    offer_at("55", [meta("sku", "K1"), "<h2>Sizes</h2><p>1kg $55</p>"]),
-    "<table><tr><th><th><h2>Once</h2><th>Monthly<tr><td>1kg<td>$55<td>$50</table>",
-  )
-  expect read_product(title + own).offers.size == 2
-  expect read_product(title + panel_opening + own) == read_product(title + own)
-}
-
-const stray = "this offer has no code, and no one bag size"
 const cart_button = "<button>Add to cart</button>"
 
 test "a stray 'Sold out' is listed, unless it's a badge on a page that's selling" {
@@ -713,7 +432,7 @@ test "a badge that makes an offer sold out does so on a page that's selling" {
     "<p>250g $18</p><div><h3>1kg</h3>{badge}</div>",
     "<ul><li>250g $18<li>500g $32</ul>{offer_at("55", [meta("name", "1kg"), badge])}",
   )
-  page = read("kenya.html", kenya([body, each("", cart_button)]))
+  page = read_page(kenya([body, each("", cart_button)]))
   sold_out = page.offers.filter(offer => offer.availability == :out_of_stock)
   expect sold_out.map(offer => "{offer.source.name}: {offer.variant}") == ["page: 1 kg, one-time"]
 }
@@ -780,8 +499,7 @@ test "a price is the same however its thousands are separated" {
 
   written = amount.replace("_", gap) + if gap == " " { " kr" } else { "" }
   for price in [meta("price", written.replace("'", "&#39;")), "<b itemprop=price>{written}</b>"] {
-    page =
-      read("kenya.html", kenya([microdata_item("offers", "Offer", [meta("sku", "K1"), price])]))
+    page = read_page(kenya([microdata_item("offers", "Offer", [meta("sku", "K1"), price])]))
     stated = page.offers.last()?.price else panic("the microdata has a price")
     expect "{stated.amount}".starts_with(amount.replace("_", "").replace(",", "."))
   }
@@ -802,30 +520,6 @@ test "'Grind: None' changes no stock that's stated after it" {
   expect on_page("<p>1kg $55 {other} None in stock")[0].ends_with("out of stock")
 }
 
-fn kenya_script(offers: Str) -> Text { script(product("Kenya", ["'offers': [{offers}]"])) }
-
-test "a script in a panel isn't read, reported or referred to" {
-  own = kenya_script("\{'name': '250g', 'price': 18}, {reference("o")}") + "<p>250g $18</p>"
-  inside = each(kenya_script(`{'@id': 'o', 'name': '1kg', 'price': 7}`), script("broken"))
-  for panel in [
-    "<aside class=related-products>_</aside>",
-    "<section><h2>You may also like</h2><p>Peru 250g $7</p>_</section>",
-    "<section>_<h2>You may also like</h2><p>Peru 250g $7</p></section>",
-    "<h2>You may also like</h2>_<h2>Peru</h2><p>250g $7</p>_",
-    "<h2>You may also like</h2><p>Peru 250g $7</p><div>_<h2>Sizes</h2><p>1kg $55</div>",
-    "<ul><li>_<a href=/peru>Peru</a> 250g $7</ul>",
-  ] {
-    expect (panel, on_page(own + panel.replace("_", inside)))
-      == (panel, on_page(own + panel.replace("_", "")))
-  }
-}
-
-test "the words in a script announce no panel" {
-  list = script(`{'@type':'ItemList','name':'You may also like'}`)
-  rest = kenya_script(`{'name': '250g', 'price': 17}`) + "<p>250g $18"
-  expect on_page(list + rest) == ["250 g, one-time: $18.00", "JSON-LD 250 g, one-time: 17.00"]
-}
-
 test "JSON-LD that can't be compared is listed, unless it only repeats a price" {
   for (offer, problem) in [
     (`{'price': 18}`, ""),
@@ -835,7 +529,7 @@ test "JSON-LD that can't be compared is listed, unless it only repeats a price" 
     (`{'name': '1kg', 'price': 55, 'availability': true}`, "availability is missing or unreadable"),
   ] {
     offers = kenya_script("\{'name': '250g', 'price': 18}, {offer}")
-    page = read("kenya.html", "<h1>Kenya</h1><p>250g $18<p>250g monthly $16</p>{offers}")
+    page = read_page("<h1>Kenya</h1><p>250g $18<p>250g monthly $16</p>{offers}")
     expect page.problems.map(each => each.message).join(", ") == problem
   }
 }
@@ -944,11 +638,6 @@ test "'or subscribe' still shows that its line is an offer, and that there are s
     == ["250 g, one-time: $18.00"]
 }
 
-test "'or subscribe' doesn't make another coffee's card this one's" {
-  card = "<div><a href=/peru>Peru</a><p>1kg now $40, or subscribe for $36</div>"
-  expect on_page("<p>250g $18</p>{card}") == ["250 g, one-time: $18.00"]
-}
-
 // Each has a place for a form's contents.
 const form_layouts: [Str] = [
   "<div><p>250g $18</p></div><div><p>1kg $55</p><form>_</form></div>",
@@ -997,69 +686,6 @@ test "a form with an email field says nothing unless it shows that something is 
     body = layout.replace("_", "{contents}<input type=email>")
     expect (body, on_page(body)) == (body, on_page(layout.replace("_", "")))
   }
-}
-
-test "an amount that's struck out or unseen never changes whose card it is, wherever it is" {
-  amount = each(
-    "<del>$45</del>",
-    "<s><b>$</b>45<sup>00</sup></s>",
-    "<span class=price--compare-at>Was 45 USD</span>",
-    "<span hidden>Sale price $45</span>",
-    "<span class=sr-only>$45 – $50</span>",
-    "<span style='display: none'>$45</span>",
-  )
-  for (layout, is_ours) in [
-    ("<div>_<a href=/peru>_Peru_</a>_<p>1kg _ $40 _</p>_</div>", false),
-    ("<div>_<div><a href=/peru>Peru</a>_</div><p>1kg $40 – $42_</p></div>", false),
-    ("<div><h3><a href=/peru>Peru_</a></h3><p>500g _ $22<p>1kg $40</div>", false),
-    ("<div>_<div>{picture}<h3>Peru_</h3>_</div><p>1kg $40</div>", false),
-    (
-      "<ul><li>_<a href=/peru>Peru _ 1kg $40</a><li><a href=/java>Java</a>_ 1kg sold out</ul>",
-      false,
-    ),
-    ("<div>_<a href=/help>Size guide_</a><p>500g $32 _<p>1kg $55_</div>", true),
-    ("<div>_<a href=/cart/add>1kg_</a> $55</div>", true),
-    ("<div>{picture}<h3>Kenya_</h3><p>1kg _ $55</div>", true),
-  ] {
-    pieces = "<p>250g $18</p>{layout}".split('_').list()
-    expected = on_page(pieces.join(" "))
-    expect (layout, expected.size > 1) == (layout, is_ours)
-    for at in 1..pieces.size {
-      body = pieces[..at].join(" ") + amount + pieces[at..].join(" ")
-      expect (body, on_page(body)) == (body, expected)
-    }
-  }
-}
-
-test "an amount in a script or an unseen sentence doesn't change whose card it is" {
-  unseen =
-    each(`<script>x.replace(/a/, "$1")</script>`, "<b class=hide>Original price was $45.</b>")
-  expect on_page("<p>250g $18</p><div><a href=/peru>Peru</a><p>1kg $40</p>{unseen}</div>")
-    == ["250 g, one-time: $18.00"]
-  expect on_page("<p>250g $18</p><div><a href=/help>Restocks</a><p>Sold out</p>{unseen}</div>")
-    == ["250 g, one-time: $18.00 out of stock"]
-}
-
-test "unseen words still say whose card it is, and which price is the old one" {
-  card = each(
-    "<a href=/peru><img><span class=sr-only>Peru, $40</span></a><p>1kg $40",
-    "<a href=/peru>Peru</a><p>1kg <span class=sr-only>Was</span><s>$45</s> $40",
-    "<a href=/peru>Peru</a><p>1kg $45 <span class=sr-only>Sale price</span> $40",
-  )
-  expect on_page("<p>250g $18</p><div>{card}</div>") == ["250 g, one-time: $18.00"]
-}
-
-test "a card that shows no price doesn't pass its stock or its microdata to this coffee" {
-  opening = each("<a href=/peru>Peru</a>", "<div>{picture}<h3>Peru</h3></div>")
-  offer = offer_at("40", [meta("name", "1kg")])
-  card = each(
-    "<div>_<p><del>$45</del> Sold out</div>",
-    "<div>_<b hidden>$40</b>{offer}</div>",
-    "<div hidden>_<p>1kg $40</p>{offer}</div>",
-  ).replace("_", opening)
-  page = read("kenya.html", kenya(["<p>250g $18</p>", card]))
-  expect page.offers.map(found => "{found.variant}") == ["250 g, one-time"]
-  expect page.offers[0].availability is none and page.problems.is_empty()
 }
 
 test "a price or a range before 'or subscribe' isn't put in doubt by what follows it" {
