@@ -1,17 +1,13 @@
 // These tests run the real main, and the real Python, on a simulated machine.
 import server/scenarios { CommandResult, run_command }
-import ./samples { kenya, meta, object, offer_at, product, script }
-
-fn feed_of(items: [Text]) -> Text {
-  "<rss xmlns:g='http://base.google.com/ns/1.0'><channel>\n{items.join("\n")}</channel></rss>"
+import ./main_tests/helpers {
+  all_is_well, both_agree, both_offers, feed_item, feed_of, json_ld_offer, large, microdata_offer,
+  neither_in_page, nyeri_page, one_size, selling, small, strictly, two_prices, two_sizes,
+  two_sizes_and, with_field,
 }
+import ./samples { kenya, meta, offer_at, script }
 
-fn feed_item(id: Str, title: Str, price: Str, stock: Str = "in_stock") -> Text {
-  "<item><g:id>{id}</g:id><title>{title}</title><g:price>{price} USD</g:price>"
-    + "<g:availability>{stock}</g:availability></item>"
-}
-
-fn run_on(files: [(Str, Str)], arguments: Str = "feed.xml site") -> CommandResult {
+pub fn run_on(files: [(Str, Str)], arguments: Str = "feed.xml site") -> CommandResult {
   var outcome = CommandResult {}
   scenarios.run(
     main,
@@ -22,7 +18,7 @@ fn run_on(files: [(Str, Str)], arguments: Str = "feed.xml site") -> CommandResul
   outcome
 }
 
-fn check(xml: Str, html: Str, arguments: Str = "feed.xml site") -> CommandResult {
+pub fn check(xml: Str, html: Str, arguments: Str = "feed.xml site") -> CommandResult {
   run_on([("feed.xml", xml), ("site/kenya.html", html), ("site/css/a.css", "")], arguments)
 }
 
@@ -82,20 +78,6 @@ test "input that can't be read stops the run" with scenarios {
   )
   expect check(xml, small_bag(), arguments)
     == CommandResult { exit_code: 2, stderr: "coffee-check: {message}\n" }
-}
-
-// The title is on line 2, or on line 1 if no Product is around it. Each of `lines` follows it, and
-// then each of `embedded`.
-fn nyeri_page(lines: [Str], embedded: [Text], in_product: Bool = true) -> Text {
-  body = "<h1>Kenya Nyeri</h1>\n{lines.join("\n")}\n{embedded.join("\n")}"
-  if not in_product { return body }
-
-  "<main itemscope itemtype='https://schema.org/Product'>\n{body}\n</main>\n"
-}
-
-fn microdata_offer(name: Str, price: Str, stock: Str = "InStock") -> Text {
-  availability = "\n<link itemprop=availability href='https://schema.org/{stock}'>"
-  offer_at(price, [meta("name", name), meta("priceCurrency", "USD"), availability])
 }
 
 test "the price of a pour-over grind is compared" with scenarios {
@@ -158,8 +140,6 @@ test "a table of facts doesn't give the prices a grind" with scenarios {
     """
   expect check(xml, html) == CommandResult { exit_code: 1, stdout }
 }
-
-const all_is_well = "1 page, 1 feed item (1 matched, 0 unmatched), 0 disagreements\n"
 
 test "facts before and after a price don't give it a grind" with scenarios {
   xml = feed_of([feed_item("K250", "Kenya Nyeri - 250g - Whole Bean", "18.00")])
@@ -367,17 +347,6 @@ test "prices that an item can't choose between aren't listed if they meet the mi
   expect stdout.count("price differs") == 2 and not stdout.contains("Not compared")
 }
 
-const strictly = "--strict feed.xml site"
-
-fn one_size() -> Text { feed_of([feed_item("K250", "Kenya Nyeri - 250g", "18.00")]) }
-
-fn two_sizes() -> Text {
-  feed_of([
-    feed_item("K250", "Kenya Nyeri - 250g", "18.00"),
-    feed_item("K1", "Kenya Nyeri - 1kg", "55.00"),
-  ])
-}
-
 test "--strict fails a feed item that a source lacks, and prints the same report" with scenarios {
   (in_feed, on_page, in_microdata) = (each(false, true), each(false, true), each(false, true))
   xml = if in_feed { two_sizes() } else { feed_of([feed_item("K250", "Kenya Nyeri 250g", "18")]) }
@@ -557,335 +526,6 @@ test "a price for wide screens is compared, and one in a closed dialog isn't" wi
   expect check(two_sizes(), html) == CommandResult { exit_code: 1, stdout }
 }
 
-// It's on a line of its own.
-fn json_ld_offer(identity: Str, price: Str, stock: Str = "InStock") -> Text {
-  availability = "'availability': 'https://schema.org/{stock}'"
-  "\n" + object("Offer", [identity, "'price': {price}", "'priceCurrency': 'USD'", availability])
-}
-
-fn selling(offers: [Text], name: Str = "Kenya Nyeri", more: [Text] = []) -> Text {
-  product(name, more + ["'offers': [{offers.join(",")}]"])
-}
-
-const small = "'name': '250g'"
-const large = "'name': '1kg'"
-const two_prices = "<ul><li>250g $18.00</li>\n<li>1kg $55.00</li></ul>"
-const both_agree = "1 page, 2 feed items (2 matched, 0 unmatched), 0 disagreements\n"
-
-test "JSON-LD stands alone on a page that has no microdata" with scenarios {
-  offers = [json_ld_offer("'sku': 'K250'", "17"), json_ld_offer("'sku': 'K1'", "55.0")]
-  html = "<head>{script(selling(offers))}</head>\n<h1>Kenya Nyeri</h1>\n{two_prices}"
-  stdout = """
-    Disagreements
-    -------------
-    Kenya Nyeri (250 g, one-time): price differs, and the JSON-LD stands alone
-      page     $18.00     site/kenya.html:5:9
-      JSON-LD  17.00 USD  site/kenya.html:2:1
-      feed     18.00 USD  feed.xml:2:1 (item K250)
-
-    1 page, 2 feed items (2 matched, 0 unmatched), 1 disagreement
-
-    """
-  expect check(two_sizes(), html) == CommandResult { exit_code: 1, stdout }
-}
-
-test "with two sources against two, none stands alone" with scenarios {
-  offers = [json_ld_offer(small, "'18.00'", "OutOfStock"), json_ld_offer(large, "'50.00'")]
-  html = nyeri_page(
-    [two_prices],
-    [microdata_offer("250g", "18.00"), microdata_offer("1kg", "55.00"), script(selling(offers))],
-  )
-  stdout = """
-    Disagreements
-    -------------
-    Kenya Nyeri (250 g, one-time): availability differs, and the JSON-LD stands alone
-      page       not stated    site/kenya.html:3:9
-      microdata  in stock      site/kenya.html:5:68
-      JSON-LD    out of stock  site/kenya.html:10:1
-      feed       in stock      feed.xml:2:1 (item K250)
-    Kenya Nyeri (1 kg, one-time): price differs, and no source stands alone
-      page       $55.00     site/kenya.html:4:5
-      microdata  55.00 USD  site/kenya.html:7:68
-      JSON-LD    50.00 USD  site/kenya.html:11:1
-      feed       50.00 USD  feed.xml:3:1 (item K1)
-
-    1 page, 2 feed items (2 matched, 0 unmatched), 2 disagreements
-
-    """
-  expect check(two_sizes().replace("55.00", "50.00"), html)
-    == CommandResult { exit_code: 1, stdout }
-}
-
-test "a subscription in another script is compared where the feed is silent" with scenarios {
-  group = `{'@graph': [{'@type': 'WebPage', 'mainEntity': {'@id': '#group'}}, `
-    + `{'@type': ['ProductGroup'], '@id': '#group', 'name': 'Kenya Nyeri', `
-    + `'hasVariant': [{'@id': '#small'}]}]}`
-  monthly = "'priceSpecification':\n " + `{'price': '15.00', 'billingDuration': 'P1M'}`
-  variant = object("https://schema.org/Product", [
-    `'@id': '#small', 'isVariantOf': {'@id': '#group'}, 'size': '250 g'`,
-    "'offers': {json_ld_offer(monthly, "'18.00'")}",
-  ])
-  html = nyeri_page(
-    ["<ul><li>250g one-time purchase $18.00", "<li>250g subscription, every month $16.00</ul>"],
-    [script(group), script(variant)],
-  )
-  stdout = """
-    Disagreements
-    -------------
-    Kenya Nyeri (250 g, subscription every month): price differs, and no source stands alone
-      page     $16.00     site/kenya.html:4:5
-      JSON-LD  15.00 USD  site/kenya.html:8:2
-
-    Not in every source
-    -------------------
-    Kenya Nyeri (250 g, subscription every month): not found in the feed
-
-    1 page, 1 feed item (1 matched, 0 unmatched), 1 disagreement
-
-    """
-  expect check(one_size(), html) == CommandResult { exit_code: 1, stdout }
-}
-
-test "a shop with just JSON-LD passes --strict, whatever else its pages sell" with scenarios {
-  (cheap_small, cheap_large) = (json_ld_offer(small, "14"), json_ld_offer(large, "40"))
-  related = "'isRelatedTo': {selling([cheap_small])}"
-  entry = object("ListItem", ["'item': {selling([cheap_large], "Brazil Cerrado")}"])
-  products = [
-    selling([json_ld_offer(small, "18"), json_ld_offer(large, "55")], more: [related]),
-    selling([cheap_small], "Peru Cajamarca"),
-    object("ItemList", ["'itemListElement': [{entry}]"]),
-  ]
-  panel = "<aside class=related-products>{script(selling([cheap_large]))}</aside>"
-  html = nyeri_page([two_prices], [script("[{products.join(", ")}]"), panel])
-  expect check(two_sizes(), html, strictly) == CommandResult { stdout: both_agree }
-}
-
-test "JSON-LD that's broken or in doubt is listed, and the rest is checked" with scenarios {
-  html = nyeri_page(
-    [two_prices.replace("18", "19")],
-    [
-      script(product("Kenya 'AA' Nyeri")),
-      script(selling([json_ld_offer(small, "17")], "Coffee of the Season")),
-    ],
-  )
-  stdout = """
-    Disagreements
-    -------------
-    Kenya Nyeri (250 g, one-time): price differs, and no source stands alone
-      page  $19.00     site/kenya.html:3:9
-      feed  18.00 USD  feed.xml:2:1 (item K250)
-
-    Not compared
-    ------------
-    site/kenya.html:5:1: this JSON-LD can't be read
-    site/kenya.html:6:34: this JSON-LD may or may not be for the page's coffee
-
-    Not in every source
-    -------------------
-    Kenya Nyeri (250 g, one-time): not found in the microdata
-    Kenya Nyeri (1 kg, one-time): not found in the microdata
-
-    1 page, 2 feed items (2 matched, 0 unmatched), 1 disagreement
-
-    """
-  expect check(two_sizes(), html) == CommandResult { exit_code: 1, stdout }
-}
-
-test "--strict fails a feed item that a page's JSON-LD lacks" with scenarios {
-  offers = [json_ld_offer(small, "18"), json_ld_offer("'name': '500g'", "32")]
-  html = nyeri_page(
-    [two_prices],
-    [microdata_offer("250g", "18.00"), microdata_offer("1kg", "55.00"), script(selling(offers))],
-  )
-  stdout = """
-    Not in every source
-    -------------------
-    Kenya Nyeri (1 kg, one-time): not found in the JSON-LD
-    Kenya Nyeri (500 g, one-time): not found in the page, the microdata or the feed
-
-    {both_agree}
-    """
-  (arguments, exit_code) = each(("feed.xml site", 0), (strictly, 1))
-  expect check(two_sizes(), html, arguments) == CommandResult { exit_code, stdout }
-}
-
-test "a variant that's in two scripts is compared in both" with scenarios {
-  html = nyeri_page(
-    ["<p>250g $18.00</p>"],
-    [
-      script(selling([json_ld_offer(small, "18"), json_ld_offer(large, "55")])),
-      script(selling([json_ld_offer("'name': ''", "17")], "Kenya Nyeri 250g")),
-    ],
-  )
-  stdout = """
-    Disagreements
-    -------------
-    Kenya Nyeri (250 g, one-time): price differs, and the JSON-LD stands alone
-      page     $18.00     site/kenya.html:3:4
-      JSON-LD  18.00 USD  site/kenya.html:5:1
-      JSON-LD  17.00 USD  site/kenya.html:8:1
-      feed     18.00 USD  feed.xml:2:1 (item K250)
-
-    Not in every source
-    -------------------
-    Kenya Nyeri (1 kg, one-time): not found in the page
-
-    1 page, 2 feed items (2 matched, 0 unmatched), 1 disagreement
-
-    """
-  expect check(two_sizes(), html) == CommandResult { exit_code: 1, stdout }
-}
-
-test "an offer that has only a url is matched by the feed's link" with scenarios {
-  link = "https://shop.example/products/kenya"
-  xml = feed_of([
-    with_field(
-      feed_item("a", "Kenya Nyeri - 250g", "18.00"),
-      "link",
-      "{link}?utm_source=feed&amp;variant=41",
-    ),
-    with_field(feed_item("b", "Kenya Nyeri - 1kg", "55.00"), "link", "{link}?variant=42"),
-  ])
-  offers = [
-    json_ld_offer(`'url': '\/products\/kenya?variant=42'`, "'55.00'"),
-    json_ld_offer(`'url': 'https:\/\/shop.example\/products\/kenya?variant=41'`, "'18.00'"),
-  ]
-  url = `'url': 'https:\/\/shop.example\/products\/kenya'`
-  html =
-    nyeri_page([two_prices], [script(selling(offers, "Kenya Nyeri | Hilltop Roasters", [url]))])
-  expect check(xml, html, strictly) == CommandResult { stdout: both_agree }
-}
-
-const size_menu = "<select><option value=''>Choose an option</option><option>250g</option><option>1kg</option></select>"
-
-const neither_in_page = """
-  Not in every source
-  -------------------
-  Kenya Nyeri (250 g, one-time): not found in the page
-  Kenya Nyeri (1 kg, one-time): not found in the page
-
-  """
-
-test "a range that's right passes, but doesn't find an item in the page" with scenarios {
-  range = "<p class=price><span><bdi><span>$</span>18.00</bdi></span> &ndash; "
-    + "<span><bdi><span>$</span>55.00</bdi></span></p>"
-  html = nyeri_page([range, size_menu], [script(selling(both_offers()))])
-  (arguments, exit_code) = each(("feed.xml site", 0), (strictly, 1))
-  expect check(two_sizes(), html, arguments)
-    == CommandResult { exit_code, stdout: "{neither_in_page}\n{both_agree}" }
-}
-
-test "a stale range is a disagreement" with scenarios {
-  stdout = """
-    Disagreements
-    -------------
-    Kenya Nyeri (price range): the high end differs from the feed
-      page  $50.00     site/kenya.html:3:4
-      feed  55.00 USD  feed.xml:3:1 (item K1)
-
-    {neither_in_page}
-    1 page, 2 feed items (2 matched, 0 unmatched), 1 disagreement
-
-    """
-  html = nyeri_page(["<p>$18.00 &ndash; $50.00</p>", size_menu], [script(selling(both_offers()))])
-  expect check(two_sizes(), html) == CommandResult { exit_code: 1, stdout }
-}
-
-test "a range's ends follow the other disagreements, and take today's prices" with scenarios {
-  xml = feed_of([
-    feed_item("K1", "Kenya Nyeri - 1kg", "55.00", "out_of_stock"),
-    with_field(
-      feed_item("KW", "Kenya Nyeri - 250g - Whole Bean", "18.00"),
-      "g:sale_price",
-      "16.00 USD",
-    ),
-    feed_item("KE", "Kenya Nyeri - 250g - Espresso", "16.00"),
-  ])
-  offers = [json_ld_offer(small, "16"), json_ld_offer(large, "55", "OutOfStock")]
-  html = nyeri_page(
-    ["<p>$18.00-$50.00</p>", "<ul><li>250g $16.00</li>", "<li>1kg $56.00</li></ul>"],
-    [script(selling(offers))],
-  )
-  stdout = """
-    Disagreements
-    -------------
-    Kenya Nyeri (1 kg, one-time): price differs, and the page stands alone
-      page     $56.00     site/kenya.html:5:5
-      JSON-LD  55.00 USD  site/kenya.html:8:1
-      feed     55.00 USD  feed.xml:2:1 (item K1)
-    Kenya Nyeri (price range): the low end differs from the feed
-      page  $18.00     site/kenya.html:3:4
-      feed  16.00 USD  feed.xml:3:1 (item KW)
-    Kenya Nyeri (price range): the high end differs from the feed
-      page  $50.00     site/kenya.html:3:4
-      feed  55.00 USD  feed.xml:2:1 (item K1)
-
-    1 page, 3 feed items (3 matched, 0 unmatched), 3 disagreements
-
-    """
-  expect check(xml, html) == CommandResult { exit_code: 1, stdout }
-}
-
-test "a range matches no item, and is listed if its page has none" with scenarios {
-  stdout = """
-    Unmatched feed items
-    --------------------
-    feed.xml:2:1: item K250 "Kenya Nyeri - 250g": nothing in site/kenya.html is 250 g, one-time
-    feed.xml:3:1: item K1 "Kenya Nyeri - 1kg": nothing in site/kenya.html is 1 kg, one-time
-
-    Not compared
-    ------------
-    site/kenya.html:3:4: this price range can't be compared with the feed
-
-    1 page, 2 feed items (0 matched, 2 unmatched), 0 disagreements
-
-    """
-  expect check(two_sizes(), nyeri_page(["<p>$18.00 - $55.00</p>", size_menu], []))
-    == CommandResult { exit_code: 1, stdout }
-}
-
-test "a range leaves out unmatched items, and other pages'" with scenarios {
-  xml = feed_of([
-    feed_item("K250", "Kenya Nyeri - 250g", "18.00"),
-    feed_item("K1", "Kenya Nyeri - 1kg", "55.00"),
-    feed_item("K3", "Kenya Nyeri - 3kg", "150.00"),
-    feed_item("P250", "Peru Cajamarca - 250g", "15.00"),
-    feed_item("P1", "Peru Cajamarca - 1kg", "40.00"),
-  ]).replace("USD", "EUR")
-  html = nyeri_page(
-    ["<p>18,00 € – 55,00 €</p>", "<ul><li>250g 18,00 €<li>1kg 55,00 €</ul>"],
-    [script(selling(both_offers()))],
-  ).replace("USD", "EUR")
-  other = html.replace("Kenya Nyeri", "Peru Cajamarca").replace("18", "15").replace("55", "40")
-  stdout = """
-    Unmatched feed items
-    --------------------
-    feed.xml:4:1: item K3 "Kenya Nyeri - 3kg": nothing in site/kenya.html is 3 kg, one-time
-
-    2 pages, 5 feed items (4 matched, 1 unmatched), 0 disagreements
-
-    """
-  expect run_on([("feed.xml", xml), ("site/kenya.html", html), ("site/peru.html", other)])
-    == CommandResult { exit_code: 1, stdout }
-}
-
-test "two prices with the higher first are no range" with scenarios {
-  stdout = """
-    Not compared
-    ------------
-    site/kenya.html:3:4: one line has several prices, and it's unclear which is which
-
-    {neither_in_page}
-    {both_agree}
-    """
-  html = nyeri_page(["<p>$55.00 - $18.00</p>", size_menu], [script(selling(both_offers()))])
-  expect check(two_sizes(), html) == CommandResult { exit_code: 1, stdout }
-}
-
-fn both_offers() -> List<Text> { [json_ld_offer(small, "18"), json_ld_offer(large, "55")] }
-
-fn two_sizes_and(item: Text) -> Text { two_sizes().replace("</channel>", "\n{item}</channel>") }
-
 fn with_monthly() -> Text {
   two_sizes_and(feed_item("S250", "Kenya Nyeri 250g monthly", "16.20"))
 }
@@ -1047,10 +687,6 @@ test "another coffee's card is left out when it's on sale" with scenarios {
   html =
     nyeri_page(["<p>250g $18.00</p>", card], [script(selling(both_offers()))], in_product: false)
   expect check(two_sizes(), html) == CommandResult { stdout }
-}
-
-fn with_field(item: Text, name: Str, value: Str) -> Text {
-  item.replace("</item>", "<{name}>{value}</{name}></item>")
 }
 
 test "a pack in the feed is compared with that many bags" with scenarios {
@@ -1235,26 +871,6 @@ test "unreadable fields are listed before a page that has no visible price" with
   html =
     nyeri_page(["<p>Juicy and bright.</p>"], [script(selling(both_offers()))], in_product: false)
   expect check(xml, html) == CommandResult { exit_code: 1, stdout }
-}
-
-test "an unexplained lower price in JSON-LD may be the subscription's" with scenarios {
-  html = nyeri_page(
-    ["<p>250g $18.00</p>", "<p>250g subscription $16.00</p>"],
-    [script(selling([json_ld_offer(small, "18"), json_ld_offer(small, "16")]))],
-    in_product: false,
-  )
-  stdout = """
-    Not compared
-    ------------
-    site/kenya.html:6:1: this price may or may not be for a subscription
-
-    Not in every source
-    -------------------
-    Kenya Nyeri (250 g, subscription): not found in the JSON-LD or the feed
-
-    {all_is_well}
-    """
-  expect check(one_size(), html) == CommandResult { exit_code: 1, stdout }
 }
 
 test "'or subscribe (sold out)' is listed, and another coffee's 'Sold out' isn't" with scenarios {
