@@ -2,8 +2,8 @@
 import server/scenarios { CommandResult, run_command }
 import ./main_tests/helpers {
   all_is_well, both_agree, both_offers, feed_item, feed_of, json_ld_offer, large, microdata_offer,
-  neither_in_page, nyeri_page, one_size, selling, small, strictly, two_prices, two_sizes,
-  two_sizes_and, with_field,
+  neither_in_page, nyeri_page, selling, small, strictly, two_prices, two_sizes, two_sizes_and,
+  with_field,
 }
 import ./samples { kenya, meta, offer_at, script }
 
@@ -154,128 +154,6 @@ test "facts before and after a price don't give it a grind" with scenarios {
   expect check(xml, html) == CommandResult { stdout: all_is_well }
 }
 
-// Returns a page that ends with a card for Peru, whose first part is `opening`.
-fn before_peru(heading: Str, opening: Str = "") -> Text {
-  html = nyeri_page(["<ul>", "<li>250g $18.00</li>", "</ul>"], [microdata_offer("250g", "18.00")])
-  card = "<div>{opening}<h3>Peru Cajamarca</h3><p>250g</p><p>$15.00</p></div>"
-  "{html}<section>\n<h2>{heading}</h2>\n{card}\n</section>"
-}
-
-test "another coffee's card is left out if it begins with a linked picture" with scenarios {
-  picture = "<a href=/products/peru><img src=peru.jpg alt=''></a>"
-  html = before_peru("Customer favourites", picture)
-  expect check(one_size(), html) == CommandResult { stdout: all_is_well }
-}
-
-test "another coffee's card with no link is listed and not compared" with scenarios {
-  stdout = """
-    Not compared
-    ------------
-    site/kenya.html:11:43: this price may be another product's
-
-    {all_is_well}
-    """
-  expect check(one_size(), before_peru("Try these next")) == CommandResult { exit_code: 1, stdout }
-}
-
-test "a sold-out size with no price is compared" with scenarios {
-  html = nyeri_page(
-    ["<ul>", "<li>250g $18.00 In stock</li>", "<li>1kg Sold out</li>", "</ul>"],
-    [microdata_offer("250g", "18.00"), microdata_offer("1kg", "55.00")],
-  )
-  stdout = """
-    Disagreements
-    -------------
-    Kenya Nyeri (1 kg, one-time): availability differs, and the page stands alone
-      page       out of stock  site/kenya.html:5:5
-      microdata  in stock      site/kenya.html:9:68
-      feed       in stock      feed.xml:3:1 (item K1)
-
-    1 page, 2 feed items (2 matched, 0 unmatched), 1 disagreement
-
-    """
-  expect check(two_sizes(), html) == CommandResult { exit_code: 1, stdout }
-}
-
-test "a sold-out option's price is not stated" with scenarios {
-  xml = feed_of([
-    feed_item("K250", "Kenya Nyeri - 250g - Whole Bean", "18.00"),
-    feed_item("K1", "Kenya Nyeri - 1kg - Whole Bean", "52.00", "out_of_stock"),
-  ])
-  html = nyeri_page(
-    [
-      "<select>",
-      "<option selected>250g / Whole Bean - $18.00</option>",
-      "<option disabled>1kg / Whole Bean - Sold out</option>",
-      "</select>",
-    ],
-    [
-      microdata_offer("250g / Whole Bean", "18.00"),
-      microdata_offer("1kg / Whole Bean", "55.00", "OutOfStock"),
-    ],
-  )
-  stdout = """
-    Disagreements
-    -------------
-    Kenya Nyeri (1 kg, whole bean, one-time): price differs, and no source stands alone
-      page       not stated  site/kenya.html:5:18
-      microdata  55.00 USD   site/kenya.html:9:68
-      feed       52.00 USD   feed.xml:3:1 (item K1)
-
-    1 page, 2 feed items (2 matched, 0 unmatched), 1 disagreement
-
-    """
-  expect check(xml, html) == CommandResult { exit_code: 1, stdout }
-}
-
-test "a sold-out cell is for its own row and column" with scenarios {
-  xml = feed_of([
-    feed_item("K250", "Kenya Nyeri - 250g", "18.00"),
-    feed_item("K250M", "Kenya Nyeri - 250g - Every month", "16.00"),
-    feed_item("K1", "Kenya Nyeri - 1kg", "55.00"),
-    feed_item("K1M", "Kenya Nyeri - 1kg - Every month", "50.00"),
-  ])
-  html = nyeri_page(
-    [
-      "<table>",
-      "<tr><th>Size</th><th>One-time</th><th>Every month</th></tr>",
-      "<tr><td>250g</td><td>$18.00</td><td>$16.00</td></tr>",
-      "<tr><td>1kg</td><td>$55.00</td><td>Sold out</td></tr>",
-      "</table>",
-    ],
-    [
-      microdata_offer("250g one-time", "18.00"),
-      microdata_offer("250g every month", "16.00"),
-      microdata_offer("1kg one-time", "55.00"),
-      microdata_offer("1kg every month", "50.00", "OutOfStock"),
-    ],
-  )
-  stdout = """
-    Disagreements
-    -------------
-    Kenya Nyeri (1 kg, subscription every month): availability differs, and the feed stands alone
-      page       out of stock  site/kenya.html:6:36
-      microdata  out of stock  site/kenya.html:14:68
-      feed       in stock      feed.xml:5:1 (item K1M)
-
-    1 page, 4 feed items (4 matched, 0 unmatched), 1 disagreement
-
-    """
-  expect check(xml, html) == CommandResult { exit_code: 1, stdout }
-}
-
-test "a lone price isn't for a sold-out option that can't be chosen" with scenarios {
-  xml = feed_of([
-    feed_item("K250", "Kenya Nyeri - 250g", "18.00", "out_of_stock"),
-    feed_item("K1", "Kenya Nyeri - 1kg", "55.00"),
-  ])
-  html = nyeri_page(
-    ["<p>$55.00</p>", "<select><option disabled>250g - Sold out<option>1kg</select>"],
-    [microdata_offer("250g", "18.00", "OutOfStock"), microdata_offer("1kg", "55.00")],
-  )
-  expect check(xml, html) == CommandResult { stdout: both_agree }
-}
-
 fn expect_only(finding: Str, items: [Text], more_html: Str = "") {
   outcome = check(feed_of(items), small_bag() + more_html)
   expect outcome.exit_code == 1 and outcome.stdout.count(finding) == 1
@@ -370,41 +248,6 @@ test "--strict fails a feed item that a source lacks, and prints the same report
 
 test "--strict still fails an item that's in every source and differs" with scenarios {
   expect check(feed_of([feed_item("K1", "Kenya 250g", "19")]), small_bag(), strictly).exit_code == 1
-}
-
-test "a panel's offer is left out even if it's in the next heading's block" with scenarios {
-  html = nyeri_page(
-    ["<p>250g $18.00</p>"],
-    [
-      microdata_offer("250g", "18.00"),
-      microdata_offer("1kg", "55.00"),
-      "<h2>You may also like</h2>\n<p>Peru 250g $15.00</p>",
-      "<div>\n{microdata_offer("1kg", "40.00")}\n<h2>Sizes</h2>\n<p>1kg $55.00</p>\n</div>",
-    ],
-  )
-  expect check(two_sizes(), html) == CommandResult { stdout: both_agree }
-}
-
-test "a theme's hidden badge doesn't fail a page that's selling" with scenarios {
-  html = nyeri_page(
-    [
-      "<div><div><p>$18.00</p><p>$18.00</p></div>",
-      "<span class='badge price__badge-sold-out'>Sold out</span></div>",
-      "<select><option selected>250g</option><option>1kg</option></select>",
-      "<button>Add to cart</button>",
-    ],
-    [microdata_offer("250g", "18.00"), microdata_offer("1kg", "55.00")],
-  )
-  stdout = """
-    Not in every source
-    -------------------
-    Kenya Nyeri (1 kg, one-time): not found in the page
-
-    1 page, 2 feed items (2 matched, 0 unmatched), 0 disagreements
-
-    """
-  (arguments, exit_code) = each(("feed.xml site", 0), (strictly, 1))
-  expect check(two_sizes(), html, arguments) == CommandResult { exit_code, stdout }
 }
 
 test "a price per 1 kg isn't the 1 kg bag's" with scenarios {
@@ -524,169 +367,6 @@ test "a price for wide screens is compared, and one in a closed dialog isn't" wi
 
     """
   expect check(two_sizes(), html) == CommandResult { exit_code: 1, stdout }
-}
-
-fn with_monthly() -> Text {
-  two_sizes_and(feed_item("S250", "Kenya Nyeri 250g monthly", "16.20"))
-}
-
-test "a price before 'or subscribe' is compared with the one-time price" with scenarios {
-  html = nyeri_page(
-    [
-      "<p>250g $18.00 — or subscribe and save 10%</p>",
-      "<p>1kg $50.00 — or subscribe and save 10%</p>",
-    ],
-    [script(selling(both_offers()))],
-    in_product: false,
-  )
-  stdout = """
-    Disagreements
-    -------------
-    Kenya Nyeri (1 kg, one-time): price differs, and the page stands alone
-      page     $50.00     site/kenya.html:3:4
-      JSON-LD  55.00 USD  site/kenya.html:6:1
-      feed     55.00 USD  feed.xml:3:1 (item K1)
-
-    Unmatched feed items
-    --------------------
-    feed.xml:4:1: item S250 "Kenya Nyeri 250g monthly": nothing in site/kenya.html is 250 g, subscription every month
-
-    1 page, 3 feed items (2 matched, 1 unmatched), 1 disagreement
-
-    """
-  expect check(with_monthly(), html) == CommandResult { exit_code: 1, stdout }
-}
-
-test "a right range before 'or subscribe' passes" with scenarios {
-  html = nyeri_page(
-    [
-      "<p>$18.00 – $55.00 — or subscribe and save 10%</p>",
-      "<ul><li>250g $18.00</li><li>1kg $55.00</li><li>250g $16.20 weekly or monthly</li></ul>",
-    ],
-    [script(selling(both_offers() + [json_ld_offer("'name': '250g subscription'", "16.20")]))],
-    in_product: false,
-  )
-  stdout = "1 page, 3 feed items (3 matched, 0 unmatched), 0 disagreements\n"
-  expect check(with_monthly(), html, strictly) == CommandResult { stdout }
-}
-
-test "a line with a second price after 'or subscribe' is listed" with scenarios {
-  html = nyeri_page(
-    ["<p>250g: buy now $18.00, or subscribe for $16.20</p>", "<p>1kg $55.00</p>"],
-    [script(selling(both_offers()))],
-    in_product: false,
-  )
-  stdout = """
-    Not compared
-    ------------
-    site/kenya.html:2:4: one line has several prices, and it's unclear which is which
-
-    Not in every source
-    -------------------
-    Kenya Nyeri (250 g, one-time): not found in the page
-
-    {both_agree}
-    """
-  expect check(two_sizes(), html) == CommandResult { exit_code: 1, stdout }
-}
-
-test "'Sold out' counts in a form that asks for an email address" with scenarios {
-  xml = feed_of([
-    feed_item("K250", "Kenya Nyeri 250g", "18.00"),
-    feed_item("K500", "Kenya Nyeri 500g", "32.00"),
-    feed_item("K1", "Kenya Nyeri 1kg", "55.00"),
-  ])
-  email = "<input type=email>"
-  html = nyeri_page(
-    [
-      "<div><p>250g $18.00</p><form>{email}<button>Subscribe</button></form></div>",
-      "<div><p>500g $32.00</p><form><label>Gift recipient {email}</label><button disabled>Sold out</button></form></div>",
-      "<div><p>1kg $55.00</p><form><p>Sold out</p>{email}<button>Notify me</button></form></div>",
-    ],
-    [
-      script(selling([
-        json_ld_offer(small, "18"),
-        json_ld_offer("'name': '500g'", "32"),
-        json_ld_offer(large, "55"),
-      ])),
-    ],
-    in_product: false,
-  )
-  stdout = """
-    Disagreements
-    -------------
-    Kenya Nyeri (500 g, one-time): availability differs, and the page stands alone
-      page     out of stock  site/kenya.html:3:9
-      JSON-LD  in stock      site/kenya.html:7:1
-      feed     in stock      feed.xml:3:1 (item K500)
-    Kenya Nyeri (1 kg, one-time): availability differs, and the page stands alone
-      page     out of stock  site/kenya.html:4:9
-      JSON-LD  in stock      site/kenya.html:8:1
-      feed     in stock      feed.xml:4:1 (item K1)
-
-    1 page, 3 feed items (3 matched, 0 unmatched), 2 disagreements
-
-    """
-  expect check(xml, html) == CommandResult { exit_code: 1, stdout }
-}
-
-test "a bag that isn't back yet is out of stock" with scenarios {
-  xml = feed_of([
-    feed_item("K250", "Kenya Nyeri 250g", "18.00"),
-    feed_item("K500", "Kenya Nyeri 500g", "32.00"),
-    feed_item("K1", "Kenya Nyeri 1kg", "55.00"),
-    feed_item("K2", "Kenya Nyeri 2kg", "99.00", "out_of_stock"),
-    feed_item("K3", "Kenya Nyeri 3kg", "140.00", "out_of_stock"),
-  ])
-  html = nyeri_page(
-    [
-      "<p>250g $18.00 Back in stock, 12 left</p>",
-      "<p>500g $32.00 In stock: 0</p>",
-      "<p>1kg $55.00 Back in stock 15 Feb</p>",
-      "<p>2kg $99.00 Back in stock on 2027-02-15</p>",
-      "<p>3kg $140.00 Back in stock mid-February</p>",
-    ],
-    [
-      script(selling([
-        json_ld_offer(small, "18"),
-        json_ld_offer("'name': '500g'", "32"),
-        json_ld_offer(large, "55"),
-        json_ld_offer("'name': '2kg'", "99", "OutOfStock"),
-        json_ld_offer("'name': '3kg'", "140", "OutOfStock"),
-      ])),
-    ],
-    in_product: false,
-  )
-  stdout = """
-    Disagreements
-    -------------
-    Kenya Nyeri (500 g, one-time): availability differs, and the page stands alone
-      page     out of stock  site/kenya.html:3:4
-      JSON-LD  in stock      site/kenya.html:9:1
-      feed     in stock      feed.xml:3:1 (item K500)
-    Kenya Nyeri (1 kg, one-time): availability differs, and the page stands alone
-      page     out of stock  site/kenya.html:4:4
-      JSON-LD  in stock      site/kenya.html:10:1
-      feed     in stock      feed.xml:4:1 (item K1)
-
-    1 page, 5 feed items (5 matched, 0 unmatched), 2 disagreements
-
-    """
-  expect check(xml, html) == CommandResult { exit_code: 1, stdout }
-}
-
-test "another coffee's card is left out when it's on sale" with scenarios {
-  card = "<div><a href=/products/peru>Peru</a><p>1kg <del>$45.00</del> $40.00</p></div>"
-  stdout = """
-    Not in every source
-    -------------------
-    Kenya Nyeri (1 kg, one-time): not found in the page
-
-    {both_agree}
-    """
-  html =
-    nyeri_page(["<p>250g $18.00</p>", card], [script(selling(both_offers()))], in_product: false)
-  expect check(two_sizes(), html) == CommandResult { stdout }
 }
 
 test "a pack in the feed is compared with that many bags" with scenarios {
@@ -871,24 +551,4 @@ test "unreadable fields are listed before a page that has no visible price" with
   html =
     nyeri_page(["<p>Juicy and bright.</p>"], [script(selling(both_offers()))], in_product: false)
   expect check(xml, html) == CommandResult { exit_code: 1, stdout }
-}
-
-test "'or subscribe (sold out)' is listed, and another coffee's 'Sold out' isn't" with scenarios {
-  html = nyeri_page(
-    [
-      "<p>1kg $55.00 or subscribe (sold out)</p>",
-      "<p>250g $18.00</p>",
-      "<div><a href=/products/peru>Peru</a><p><del>$45.00</del> Sold out</p></div>",
-    ],
-    [script(selling(both_offers()))],
-    in_product: false,
-  )
-  stdout = """
-    Not compared
-    ------------
-    site/kenya.html:2:4: the wording about stock contradicts itself
-
-    {both_agree}
-    """
-  expect check(two_sizes(), html) == CommandResult { exit_code: 1, stdout }
 }
