@@ -2,8 +2,8 @@
 // subject, such as stock or ranges, are in main_tests/.
 import server/scenarios { CommandResult, run_command }
 import ./main_tests/helpers {
-  both_agree, both_offers, feed_item, feed_of, json_ld_offer, microdata_offer, neither_in_page,
-  nyeri_page, selling, small, strictly, two_sizes,
+  all_is_well, both_agree, both_offers, feed_item, feed_of, json_ld_offer, microdata_offer,
+  neither_in_page, nyeri_page, selling, small, strictly, two_sizes,
 }
 import ./samples { kenya, meta, offer_at, script }
 
@@ -12,7 +12,7 @@ pub fn run_on(files: [(Str, Str)], arguments: Str = "feed.xml site") -> CommandR
   scenarios.run(
     main,
     autostart: false,
-    files: files.map(x => (x.0, x.1.bytes)),
+    files: files.map(((name, text)) => (name, text.bytes)),
     () => outcome = run_command(arguments),
   )
   outcome
@@ -36,7 +36,7 @@ fn expect_only(finding: Str, items: [Text], more_html: Str = "") {
 test "a shop that agrees with itself gets just the summary" with scenarios {
   arguments = each("feed.xml site", "feed.xml site/ ./site/kenya.html")
   expect check(feed_of([feed_item("K1", "Kenya 250g", "18")]), small_bag(), arguments)
-    == CommandResult { stdout: "1 page, 1 feed item (1 matched, 0 unmatched), 0 disagreements\n" }
+    == CommandResult { stdout: all_is_well }
 }
 
 test "each kind of finding is reported with its locations" with scenarios {

@@ -1,5 +1,4 @@
 // Helpers for the tests that read one page, whose coffee is Kenya.
-import /src/page
 import ../markup { Position }
 import ../offer { Offer, Range }
 import ../page { Page }
