@@ -166,16 +166,16 @@ fn Shop.list_unmet_in_feed(
     if outcomes[at] is :matched(_) { @has_unmet_for(item, tally, result) }
   }
 
-  var skipped = List<Problem>()
+  var problems = List<Problem>()
   for at, item in items {
     invariant every done in 0..at {
-      if outcomes[done] is :matched(_) { @has_unmet_for(items[done], tally, skipped) }
+      if outcomes[done] is :matched(_) { @has_unmet_for(items[done], tally, problems) }
     }
 
-    if outcomes[at] is :matched(_) { skipped.append(@list_unmet_for(item, tally)) }
+    if outcomes[at] is :matched(_) { problems.append(@list_unmet_for(item, tally)) }
   }
 
-  skipped
+  problems
 }
 
 fn Shop.list_unmet_for(self, item: Item, tally: Tally) -> List<Problem> {
