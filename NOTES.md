@@ -20,7 +20,7 @@ These add to SPEC.md and README.md. "Listed" means listed under "Not compared".
 
 ### Files and visible text
 - A file is UTF-8 unless it declares another encoding. One that can't be decoded stops the run. A feed with no items stops it before any page is read.
-- Hidden and struck-out text, and the site's menus, aren't read.
+- Hidden and struck-out text, and the site's menus, aren't read. Such text is known only by its tag, attributes, inline style or a known class. The class "hidden" doesn't hide an element that also has block, flex, grid, inline or inline-block after sm:, md:, lg: or xl:, and "md:hidden" hides nothing. A dialog without "open" hides its text, but not its microdata.
 - A form with an email field and no digit is skipped, unless it shows that something is out of stock by more than "when back in stock". Then that line is read, with the form's headings and labels, though not one with "subscribe" and no "save".
 
 ### What a visible price is for
@@ -34,7 +34,7 @@ These add to SPEC.md and README.md. "Listed" means listed under "Not compared".
 
 ### Amounts
 - Unit prices (per kg, lb, oz or 100 g) and amounts after "was", "from", "above" or "save" aren't offers. That includes "Subscribe & save $16", which could be a discount. Nor is a column headed "Was", "You save" or "Per kg", in a row that has another price.
-- An amount followed by "/ 1 kg" or "/ 1 lb" is a unit price too if it follows another size's price in its line, or in the nearest list item or cell around it. That price may have its size from any visible wording, such as its row or a heading.
+- An amount followed by "/ 1 kg" or "/ 1 lb" is a unit price too if it follows another size's price in its line, or in the nearest list item or cell around it. That price may have its size from any visible wording, such as its row or a heading. Any stock or terms in the unit price's line describe that price.
 - In any source's price, an apostrophe or a no-break space (narrow too) between a whole number and exactly three digits separates thousands, unless a weight's unit or "%" follows. A plain space, or the start or end of an element, does so only if the currency comes after the digits. The number isn't one that ends a word such as "SL28" or "V 60", or counts bags, as in "250g x 2" or "pack of 3".
 
 ### Subscriptions
@@ -64,14 +64,14 @@ These add to SPEC.md and README.md. "Listed" means listed under "Not compared".
 ### Price ranges
 - "From $18 – $55" is a range. "Was $18 – $55" and "$18 – $18" aren't, and nor is a line whose second amount is a unit price. "$18 – $55 USD" is in one currency.
 - A range in a sentence is read if a price there would be, or if the sentence has only the coffee's name and words about prices, such as "Price range". So "Shipping $5 – $10" isn't the coffee's.
-- A range's terms are read as a price's would be. Its size and grind come from its line, its table row and column, the headings and labels before it, and its card if the page has other prices. Labels after it count only if the prices beside it have their sizes after them too. A menu, or a sold-out size outside its card, gives it none.
+- A range's terms are read as a price's would be. Its size and grind come from its line, its table row and column, the headings and labels before it, and its card if the page has other prices. Labels after it count only if the prices beside it have their sizes after them too, as they're taken to in a plain run of lines that ends with a bare size. A menu, or a sold-out size outside its card, gives it none.
 - A range is compared with the items that have any size, grind and interval that it has. It's also right if it agrees with those of every grind and interval. The same goes for every size, if its own line gives none, and the page's other prices aren't all for other sizes.
 - A range whose terms are in doubt passes if it agrees with the one-time items, the subscriptions or both together. They're in doubt as a price's are, or if it states none and is below another range on a page that sells subscriptions.
-- A range that has no size, grind, terms or code beside it leaves the page to be read as if it weren't there, but that a bare "In stock" or a badge that's passed over makes no offer. Any other keeps its wording from the prices around it, and the stock beside it is read as stock with no price.
+- A range that has no size, grind, terms or code beside it leaves the page to be read as if it weren't there, but that a bare "In stock" or "Pre-order", or a badge that's passed over, makes no offer. Any other keeps its wording from the prices around it, and the stock beside it is read as stock with no price.
 - An item's currency differs from another's as it does between prices, so one that states none differs from none. Ranges are listed last.
 
 ### Microdata and JSON-LD
-- An AggregateOffer with no offers in it counts only if it has one price, and not a range. Two different prices or availabilities in one Offer are unreadable.
+- Offers follow the same rules in both. An AggregateOffer with no offers in it counts only if it has one price, and not a range. Two different prices or availabilities in one Offer are unreadable.
 - A visible offer and one in microdata are taken to be the same variant if an element has just one of each. For JSON-LD, the whole page has to have just one of each. Beside a price, stock with no price doesn't count as a second offer.
 - Every script of type application/ld+json is read, unless it's in a panel. One that isn't valid JSON is listed at its start tag.
 - A Product or ProductGroup is looked for at the top, in a top-level list, in "@graph", or as a mainEntity there. "@type" may be a list or a full address.
@@ -85,6 +85,7 @@ These add to SPEC.md and README.md. "Listed" means listed under "Not compared".
 - Its variant comes from its title, size, grind and product_detail, and failing those from unit_pricing_measure or product_weight. Its description and shipping weight are ignored.
 
 ### Sizes and packs
+- Metric and imperial sizes are the same if they're within 1%.
 - "2 x 250 g" is a size of its own, as is "2-pack" or "case of 2" in the same line or field as 250 g. In microdata and JSON-LD, such a count may also be in the name or size of the item that gives the weight.
 - A feed item with a multipack, or with a count in its title or size, is that many bags of its weight, whichever field gives that. A count that's stated twice counts once, and a multipack that's 0, 1 or empty changes nothing.
 - Different counts give no one size, and nor does a multipack that isn't a whole number in digits. A code may match such an item with a pack whose count it states, or with "0 x 250g" if it states none, but never with one bag.

@@ -1,13 +1,15 @@
 # coffee-check
 
-Compares the prices and availability that a coffee roaster's product pages show, that their microdata and JSON-LD claim and that the shopping feed gives, for every bag size, grind and subscription. Python's html.parser and xml.etree.ElementTree read the files, in a sandbox. The rest is Stet.
+A coffee roaster states each price in up to four places: on the product page, in the page's hidden microdata, in its JSON-LD, and in the feed for shopping sites. coffee-check tells the shop manager where those disagree on price or availability, for every bag size, grind and subscription. It gives each location, and names the source that stands alone.
+
+## Running it
+
+Build the program, and run it on the example shop:
 
     stet build -o tmp/coffee-check
     tmp/coffee-check example/feed.xml example/pages
 
-Building needs Python 3.11 or later and a C compiler. Keep the folder coffee-check.foreign beside the program.
-
-The first argument is a Google Shopping feed, in RSS or Atom. The others are saved product pages, or folders of them. The example prints:
+That prints this report, and exits with 1:
 
     Disagreements
     -------------
@@ -38,13 +40,22 @@ The first argument is a Google Shopping feed, in RSS or Atom. The others are sav
 
     1 page, 3 feed items (2 matched, 1 unmatched), 3 disagreements
 
-A location is a file, a line and a column. A variant that the page shows with its stock and no price, as in "1kg Sold out", is compared too, and its price is "not stated". A price that's unreadable or ambiguous, JSON-LD that's broken or may be another coffee's, or a "Sold out" that's for no one variant, is listed under "Not compared". The exit code is 1 if anything disagrees, is unmatched or wasn't compared, 2 if a file can't be read or the feed has no items, and otherwise 0.
+The first argument is a Google Shopping feed, in RSS or Atom. The others are product pages, or folders, which stand for every .html and .htm file below them. A page has to be saved HTML, in English, and sell one coffee, which its h1 names. It needs no special markup.
 
-Many pages price only their chosen size, so a variant under "Not in every source" doesn't fail the run, and neither does a price that was missed. With `--strict`, a feed item that isn't found in its page, or in an expected source, also makes the exit code 1. A variant that the feed leaves out still doesn't, and the report is the same either way. JSON-LD is expected of a page that has an offer in it, and microdata unless only the page's JSON-LD has one.
+Building needs Python 3.11 or later and a C compiler. Keep the folder coffee-check.foreign beside the program.
 
-Pages need no special markup, but have to be saved HTML, in English. Scripts and style sheets aren't run, so JSON-LD that a script adds isn't seen. NOTES.md has the rules for reading and matching.
+## Reading the report
 
-## Price ranges
+- **Disagreements** are variants whose sources differ. Prices have to agree to the cent, and are never converted. A variant that the page shows with no price, as in "1kg Sold out", is compared too, and its price is "not stated". A location is a file, a line and a column.
+- **Unmatched feed items** fit no one variant. An item finds its page by a code, or else by its link, or else by the coffee's name. It finds its variant by a code, or by its size, grind and terms.
+- **Not compared** lists what needs a person's eye. That may be a price that's unreadable or ambiguous, JSON-LD that's broken or may be another coffee's, or a "Sold out" that's for no one variant.
+- **Not in every source** lists the variants that the page, the feed or an expected source leaves out. JSON-LD is expected of a page that has an offer in it that can be compared, and microdata unless only the page's JSON-LD has one.
+
+The exit code is 1 if anything disagrees, is unmatched or wasn't compared. It's 2 if a file can't be read, a folder has no pages or the feed has no items, and otherwise 0.
+
+Many pages price only their chosen size, so a variant under "Not in every source" doesn't fail the run, and neither does a price that was missed. With `--strict`, a feed item that isn't found in its page, or in an expected source, also makes the exit code 1. A variant that the feed leaves out still doesn't, and the report is the same either way.
+
+### Price ranges
 
 A visible line such as "$18.00 – $55.00" is a range if those are its only two prices, the lower first, in one currency, with just a hyphen or a dash between them. Its low end is compared with the cheapest of the feed items that are matched with its page, and its high end with the dearest, in stock or not. Of equal prices, the first in the feed is named. Each end that differs is a disagreement, after all the others:
 
@@ -56,56 +67,9 @@ A range is one-time unless the page says otherwise, and is compared only with it
 
 A range is no variant's offer. It matches no feed item and doesn't count as finding one in the page, even with `--strict`, though a page that has one isn't said to have no visible price. Ranges in microdata and JSON-LD aren't compared.
 
-## What can be misread
-
-- Only a detail with "roast", "body", "acidity", "strength", "intensity", "sweetness", "brewing" or "best for" in its name is known to give no grind. Under another name, as in "Finish | Medium", or in a price's own line or table row, "Medium" or "Filter" is still taken for the grind. The feed's other grinds are then listed as not found in the page. A weight or an interval near a price is taken for its size or terms, unless it's plainly a recipe's or a roasting schedule's. And of several values on plain lines, with no list around them, only the first is known to be the detail's.
-- Another coffee's card with no link is still taken for this coffee's if the page has no different, plain price for that variant. So is one whose name isn't in a heading or a link, or whose prices are in smaller cards headed by their sizes. And a part of the page's own that begins with a link and a heading such as "Meet the farmer" is left out, with any prices in it.
-- A panel with no known class or heading is read as the coffee's. So is the part of one that comes before its heading, after both an introduction and another heading of the same rank, or outside a block that has its heading and something like a price, as in "All under $20". And a heading such as "Pairs well with" that has no offer under it, and no section element of its own, takes along what follows, microdata too, up to the next heading of its rank. An Offer that's wrapped around that next heading is the coffee's, as is one in the block that has the page's h1.
-- A plain space separates a price's thousands only if the currency follows. So "$1 250" is read as $1, and "Lot 5 350 kr" as 5,350 kr. Where an element begins or ends inside the digits, that counts as a plain space. A weight's thousands can't be set apart by a space or an apostrophe, so "1 250 g" is read as 250 g.
-- "Roasted monthly" is never a subscription by itself. "None in stock" is sold out unless it comes straight after "Grind:" in the same line, and so "Flavoring: None In stock" is too.
-- "250/500g", and a fraction other than a half or quarters, give no one size, and so are compared only by a code. The same goes for most other numbers before a slash, as in "Harvest 2026 / 250g" or "Lot 5 / 12 oz".
-- "$72 / 1 kg" or "$33 / 1 lb" is a unit price only after another size's price in the same line, list item or cell, and there it always is, even if it's meant as a larger bag's price. Any stock or terms in its line then describe the earlier price. In a paragraph or cell of its own, after a price with no visible size, or as "per 1 kg", it's read as that bag's price.
-- An element with the class "hidden" is skipped unless it also has block, flex, grid, inline or inline-block after sm:, md:, lg: or xl:. So "hidden md:table-cell" is skipped, and "md:hidden" is read. The text in a dialog without "open" is skipped, though its microdata is read. In microdata, eligibleQuantity and a price outside any Offer aren't read. A page's only Product is taken for its coffee's, whatever its name, if it has no visible text.
-- A "Sold out" badge that a style sheet hides is passed over only if "badge" is in its class, and a button says "Add to cart", not "Add to basket". It still makes an offer sold out if it's placed where a real one would. And a real badge that's for no one variant is missed while such a button works.
-- An "or" keeps its terms from a price only if it comes straight after that price, or is "or subscribe". So "$18 each, or monthly" is a subscription, and "$16 or weekly" is one-time. A size or a grind after the "or" is still the price's. So are terms before the price or in its card, such as a menu of intervals. A line with a second price after the "or" is listed, and neither price is compared.
-- A form with an email field and no digit is skipped unless it shows that something is out of stock, so its "In stock", "Pre-order" or "Notify me when back in stock" isn't read. Its "Sold out" is read as it would be anywhere else. Outside a price's card, that's missed in a sentence such as "Sold out. Enter your email to be notified.", or under a heading such as "Get notified". A subscription's "Sold out" under a bare "Subscribe" in such a form is taken for the bag's.
-- "Back in stock" is out of stock before any date, even a past one, and before what looks like one, such as "4/5 stars". It's in stock before other wording, such as "after Easter", "the week of 15 Feb" or "! 15 Feb", and so is "In stock 15 Feb". The date, or the "No" or "0" after "In stock:", has to be in the same line, and not in the next cell. "In stock: no waiting" is out of stock.
-- An amount is known to be struck out or unseen only by its tag, attributes, inline style or a known class. One in the block with a panel's heading still counts as a price there, and so ends the panel. Another coffee's linked card is still taken for this coffee's if it shows two prices and its link isn't in a heading, or if it shows just "Sold out".
-- A feed item's weight is taken for one bag's, so a six-pack that gives its total, 1.5 kg, is 6 x 1.5 kg. "x6" and "6 bags" aren't counts without a weight beside them. A pack with no weight at all is matched by its code, whatever size that has. On a page, a count has to be in its weight's line, and in microdata and JSON-LD in its weight's item.
-- Stock with no price is missed in a long sentence, or if only a style such as graying out shows it. A plain paragraph such as "Monthly: sold out" beside a price that states no terms is taken to describe that price.
-
-In a range:
-- "$18 – 55" and "18 – 55 €" are one price, and "$18 to $55" is two. A range in a sentence with other words, such as "Freshly roasted, $18 – $55", is missed unless a price there would be read. One in a block that begins with a link to another page, such as "All coffees", is taken for another coffee's, as a price is.
-- A range for the whole coffee may take a size from a label before it, or from its card. If it's stale, it's then set against that size's items. It's set against them even if it's right, should the page's other prices all be for other sizes.
-- In a plain run of lines such as "$18 – $55", "250g", "$18", "1kg", which ends with a size that has no price or stock, each size is taken for that of the range or price before it.
-- "Pre-order" beside a range with no size isn't compared.
-
-In JSON-LD:
-- "@context" and "@value" aren't interpreted, so "schema:Product" is missed. So is a product that's only somewhere else, such as in a Review, and an Offer that names its product but isn't among that product's offers. Objects that share an id aren't merged. Entities such as `&amp;` stay as they're written.
-- A script can't be read if it's empty, has a comment or a trailing comma, or is nested more than 10,000 deep.
-- Once any product is the coffee's, even one with no offers, the others are passed over without a word, such as "Kenya Nyeri | Hilltop" with no url. "Kenya Nyeri Espresso" is taken for a grind of Kenya Nyeri. The coffee's own product is left out if an ItemList refers to it.
-- A script is in a panel, and isn't read, if it follows a bare heading such as "You may also like" in the same element, with no heading of that rank between.
-- An offer that states no terms is one-time, even if its code or its url is a subscription's. Only an offer's own url counts as a code, and not its product's or a bare "?variant=41". An offer with no size, whose code or url no other source has, is only listed under "Not in every source".
-- A page's only offer in JSON-LD, if it has no size, takes that of the only visible price, even if its code is another size's. A part number that several variants share passes for one variant's code if nothing shows that it's shared.
-
-Known bugs, whose inputs are in REVIEWS.md. These compare one kind of purchase, size or coffee with another:
-- "Not eligible for subscription", or a detail "Subscription: Not available", makes a price a subscription's. "Once a fortnight" and "once a quarter" are one-time.
-- A word in a coffee's name, as in "Monthly Special" or "Higher Ground", is taken for its terms or its grind.
-- "250g (2 bags)" and "Two 250g bags" are one bag, and "250–1000g" is 1 kg.
-- A range of shipping costs under a heading, or in a table, is taken for the coffee's.
-
-These can let a mistake pass with the exit code 0:
-- A price is dropped if another in its line says "now" or "sale", unless an "or" sets them apart as above.
-- "Sold out" is missed as the value of an input button.
-- A currency code before the sign, as in "CAD $18", is ignored, and "USD $18 – USD $50" is no range. An offer's second, conflicting currency in microdata or JSON-LD is ignored too.
-- A link to the page's own reviews or variant, by its whole address, hides a price or a range that's in it or after it.
-- A line break in the h1 joins two words, so the coffee's own microdata or JSON-LD may be left out.
-
-And a right page fails if its microdata is repeated exactly, with codes and no sizes, since that leaves its items unmatched.
-
 ## What's proved
 
-These rules are proved for runs that finish, and for offers and ranges as they were read. Finding them, and deciding each one's size, grind, terms, price and stock, is only tested. So a price that's missed is in none of these rules, and a one-time price that's misread as a subscription's is compared as one. REVIEWS.md has cases of both.
+These rules are proved for runs that finish, and for offers and ranges as they were read. Finding them, and deciding each one's size, grind, terms, price and stock, is only tested. So a price that's missed is in none of these rules, and a one-time price that's misread as a subscription's is compared as one. The limits below have cases of both.
 
 **What's compared**
 - A subscription price is never compared with a one-time price, nor one grind or interval with another. An offer that names no grind or interval may be compared with any, and "ground" with any grind but whole bean.
@@ -146,18 +110,106 @@ These rules are proved for runs that finish, and for offers and ranges as they w
 
 ## What's only tested
 
-- Finding the prices on a page, and reading their sizes, grinds, terms and stock. The tests give a lone price every menu of three options that are selected, disabled or sold out, and put priced radio buttons in six layouts.
-- That panels are recognized, that other coffees' cards and Products are left out or listed, and that the coffee's own parts are kept. The tests put eight kinds of contents in thirteen kinds of panel, and expect the same offers as without it. They do the same for six kinds of offer in the block that has the next heading.
-- Parsing JSON-LD, following its references, and which products are the coffee's, including that a related or listed one never is. That a broken script is listed. The tests draw offers from 22 properties, and expect the same reading in JSON-LD as in microdata.
-- That a variant which JSON-LD gives twice is compared in both places, and that offers with only codes aren't set against another variant's.
-- That a sold-out variant is reported with or without a price, and makes no other look sold out. The tests draw sizes and subscriptions in nine layouts. That a "Sold out" for no one variant fails the run, unless it's a badge on a page with a working "Add to cart".
-- Which text is hidden, which amounts are unit prices, how thousands are separated, and that "1/3 lb" and "250/500g" give no one size.
-- Finding ranges, what each is for, and that one makes no offer and hides no "Sold out". The tests put a range for the whole coffee before thirteen layouts, and ranges for each size and terms in nine. The order of their disagreements.
-- That another way to buy, offered after a price or a range, changes nothing about it, for six wordings in eight layouts.
-- That an email field changes nothing about a form's "Sold out", and which dates and answers make "in stock" out of stock.
-- That a struck-out or unseen amount doesn't change whose card it is, wherever it is in eight cards.
-- How many bags a feed item is, for every mix of seven titles, five sets of fields and five multipacks.
-- That a price is read the same for every grind and roast.
-- Which offer an item gets when several cover it, against a plain model, and that prices which it, or another of a page's sources, can't choose between are listed.
-- Reading a code, a link or a name, by which an item finds its page.
-- The Python, finding the files, and each entry's wording and locations. test/large_shop.py plants 500 mistakes among 9,000 variants, and more in 400 ranges, and expects the report to have exactly those.
+- The tests check that a page's prices are found, with their sizes, grinds, terms and stock, and read the same for every grind and roast. They give a lone price every menu of three options that are selected, disabled or sold out, and put priced radio buttons in six layouts.
+- They check which text is hidden, which amounts are unit prices, how thousands are separated, and that "1/3 lb" and "250/500g" give no one size.
+- They check that a sold-out variant is reported with or without a price, and makes no other look sold out, in nine layouts. They also cover badges, email forms and dates after "Back in stock".
+- They check that another way to buy, offered after a price or a range, changes nothing about it, for six wordings in eight layouts.
+- They put eight kinds of contents in thirteen kinds of panel, and expect the same offers as without it. They check that other coffees' cards and Products are left out or listed, whatever is struck out or unseen in them, and that the coffee's own parts are kept.
+- They check how JSON-LD is parsed, where its references lead and which products are the coffee's. They draw offers from 22 properties, and expect the same reading in JSON-LD as in microdata.
+- They check that ranges are found, what each is for, that one makes no offer and hides no "Sold out", and the order of their disagreements.
+- They check how a feed item's price, codes, link and name are read, and how many bags it is.
+- They check which offer an item gets when several cover it, against a plain model, and that prices which can't be chosen between are listed. They also check that a variant which JSON-LD gives twice is compared in both places.
+- They check the Python, finding the files, and each entry's wording and locations. test/large_shop.py plants 500 mistakes among 9,000 variants, and more in 400 ranges, and expects the report to have exactly those.
+
+## Limits
+
+The program reads pages by their wording and markup, and runs no scripts or style sheets. These are its known bugs and gaps, under what you're likeliest to notice.
+
+### A mistake can pass unreported, even with `--strict`
+
+**A sold-out bag passes as in stock.**
+- Some wording isn't known, such as "0 left", "No stock", "Coming soon", "Back-ordered", "Notify me when available" or "No" in an "In stock" column. "Back in stock after Easter" and "In stock 15 Feb" are read as in stock.
+- "Sold out" is missed in a long sentence, or as the value of an input button. Outside a price's card, it's also missed in a short sentence, or under a heading such as "Get notified". An email form's "Pre-order" isn't read.
+- An option that's only disabled or grayed out isn't sold out. A real "Sold out" badge for no one variant is missed while "Add to cart" works.
+
+**A wrong price or currency passes.**
+- A price is dropped if another in its line says "now" or "sale", as in "whole bean $19, ground now $18".
+- A currency code before the sign, as in "CAD $18", is ignored. So is an offer's second, conflicting currency in microdata or JSON-LD.
+- A code outranks a link and a name, so an item is compared with the wrong coffee if only that one's page has its code, even a part number "N/A".
+- Another coffee's price, in a card or a panel that isn't recognized, can count as finding this coffee's item in the page.
+
+**A stale range passes.**
+- "USD $18 – USD $50", "$18 – 55" and "18 – 55 €" aren't read as ranges, and "$18 to $55" is two prices.
+- A range can be missed beside other words, such as "Freshly roasted", "excl. VAT", "+ shipping" or "12 reviews".
+- A range is left out if its block begins with a link such as "All coffees", or one that gives the whole address of the page's own reviews.
+
+**Wrong microdata or JSON-LD isn't read.**
+- Once one product is the coffee's, another named "Kenya Nyeri | Hilltop", with no url, is passed over. A line break in the h1 joins two words, which can leave out the coffee's own product. So can an ItemList that refers to it.
+- A script isn't read if it follows a bare heading such as "You may also like", or if another script adds it.
+- JSON-LD's "@context", "@value" and entities aren't interpreted, so "schema:Product" is missed. So is a product that's only in a Review, and an Offer that isn't among its product's offers. Objects that share an id aren't merged.
+- Microdata's eligibleQuantity isn't read, and nor is a price outside any Offer, or a Product whose itemtype ends in a slash.
+
+### A variant is only under "Not in every source"
+
+Its price wasn't compared, and that fails only a `--strict` run. If the feed does have the variant that the price was mistaken for, you get a false disagreement instead.
+
+**A one-time price is taken for a subscription's.**
+- "Or subscribe and save 10%" on a line of its own makes the next price a subscription's. "Subscribe and save 10%" above the prices does that to them all, and "Monthly: sold out" or a menu of intervals can do it to a price nearby.
+- So can "$18 each, or monthly", "Not eligible for subscription", a detail "Subscription: Not available", "Roasted twice weekly" or a name such as "Monthly Special".
+
+**A price gets the wrong grind.**
+- "Medium" or "Filter" is taken for the grind under an unknown detail, as in "Finish | Medium", or in the price's own line or row. So is a word in a name such as "Higher Ground", "Kenya - Coffee Beans" or, in JSON-LD, "Kenya Nyeri Espresso".
+- "1kg, Filter Back in stock" loses its grind, unless punctuation follows "Filter". "Paper Filter", "Espresso Machine" and "Extra Fine" aren't known as grinds.
+
+**A price is missed.**
+- Text is skipped in a closed dialog, and under the classes "hidden md:table-cell" or "d-none d-md-block".
+- What follows a heading such as "Pairs well with" or "Get more from your beans" is taken for a panel, microdata too. So is a part that begins with a link and a heading such as "Meet the farmer", or with a link that gives the whole address of the page's own variant.
+- An offer in JSON-LD with no size isn't compared if no other source has its code or its own url. A bare "?variant=41" doesn't count as one.
+
+### A right page fails the run
+
+**Another coffee's price or stock is reported as this one's.**
+- A panel with no known class or heading is read as the coffee's. So is the part of one that comes before its heading, after both an introduction and another heading of the same rank, or outside a block that has its heading and an amount, even a hidden one.
+- A card with no link is read as the coffee's if the page has no different, plain price for that variant. So is one whose name isn't in a heading or a link, or whose prices are in smaller cards headed by their sizes.
+- A linked card can be too, if it shows just "Sold out", or two prices and no heading.
+
+**One size is compared with another, or an item has no one size.**
+- "250g (2 bags)" and "Two 250g bags" are one bag, "250–1000g" is 1 kg, and "1 250 g" is 250 g. On a page, a count has to be in its weight's line. "x6" and "6 bags" count only beside a weight.
+- A feed item's weight is one bag's, so a six-pack that gives its total is 6 x 1.5 kg. A pack with no weight is matched by its code, whatever size that has.
+- "250g (9 oz)", "5 lb (2.3 kg)", "1 lb 8 oz", "1/3 lb" and "Harvest 2026 / 250g" give no one size, so only a code can match them.
+- An offer with only a code takes its Product's weight, and a lone one in JSON-LD takes the size of the page's only price, even if its code is another size's. A part number that several variants share can pass for one's code.
+
+**A subscription is compared with a one-time price.**
+- "Once a fortnight", "once a quarter", "Roasted monthly" and "$16 or weekly" are one-time. So is an offer in JSON-LD that states no terms, even if its code is a subscription's.
+
+**Some other amount is taken for the price.**
+- That can be a shipping table's "Up to 1kg | $5", a review's "I paid $48 for 1kg", or an old price that only a style sheet strikes out. It can also be a priceSpecification that has expired or is for members.
+- "$72 / 1 kg" is the 1 kg bag's price in a paragraph or cell of its own, as "$72 per 1 kg" is anywhere. After another size's price it's always a unit price, even if it's meant as the bag's.
+- "$1 250" is read as $1, and "Lot 5 350 kr" as 5,350 kr.
+
+**A bag that's in stock looks sold out.**
+- "Not available for pickup", "Gift wrap unavailable", "Flavoring: None In stock" and "In stock: no waiting" all do that. So does "Back in stock" before a past date, or before "4/5 stars".
+- A theme's hidden "Sold out" badge counts if it's placed where a real one would be, or if the button says "Add to basket". A subscription's "Sold out" under a bare "Subscribe" in an email form is taken for the bag's.
+
+**A right range is said to differ.**
+- A right range above rows that have stock but no prices can fail the run.
+- A range for the whole coffee can take a size from its card or a label near it, as in "From 250g: $18 – $55".
+- A range that states no terms differs if its low end is a subscription's price.
+- A "Regular price" range above a "Sale price" one is compared too, and so is a range of shipping costs under a heading or in a table.
+
+**Items that are on the page are unmatched.**
+- A page that's given by two different paths can count twice, leaving its items unmatched.
+- Microdata that's repeated exactly, with codes and no sizes, does the same.
+
+## Working on it
+
+SPEC.md is the owner's brief, and NOTES.md has the rules for reading and matching. A change has to pass `stet prove --thorough` and `stet test --thorough --scripts`.
+
+Python's html.parser and xml.etree.ElementTree split the files into tags and text, in a sandbox. The rest is Stet, and a run goes through src/ in this order:
+
+1. feed.stet reads the feed's items. Like every source, it reads wording through description.stet and vocabulary.stet.
+2. page.stet reads each page. panels.stet first erases other products, and then visible.stet, microdata_offers.stet and json_ld_offers.stet list what's left. pairing.stet lets those identify one another, and doubts.stet marks the prices that can't be trusted.
+3. audit.stet matches items with offers, and comparison.stet and ranges.stet compare them.
+4. report.stet writes the findings.
+
+A module's tests are beside it. The tests that read a whole page are in src/page_tests/, and those that run the whole program are in src/main_tests/, with a file for each subject.
