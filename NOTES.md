@@ -59,7 +59,7 @@ These add to SPEC.md and README.md. "Listed" means listed under "Not compared".
 - A card with an offer or a range is left out if it begins with a link that names another coffee, or with any link to another page if its first heading names one. A heading does so unless it's only a size, a grind, terms, this coffee's name or shop words such as "Our sizes". Before such a heading, a link to a picture or to the page itself doesn't count.
 - An amount that's struck out or unseen, as in a script, doesn't change whose card it is, even before the link or inside it. Unseen words still count. But a linked card that shows no offer is left out for such an amount if it has microdata's Offer or JSON-LD, or if it states its stock beside something that's struck out.
 - Without the link, such a card's price is listed as maybe another product's if the page has a different, plain price for that variant, as is a line such as "Peru 250g $15". The card that has the page's first price counts as plain against the others. If such a card or line has no price, it's listed where its stock differs from a plain offer's, which is taken to be in stock if it doesn't say. A range under another name is listed if it follows the page's first price and differs from the feed.
-- If leaving out Products leaves a page with no microdata offer, each is listed whose name is missing, or is the coffee's with more or fewer words.
+- A page's only Product is its coffee's, whatever its name, if it has no visible text. If leaving out Products leaves a page with no microdata offer, each is listed whose name is missing, or is the coffee's with more or fewer words.
 
 ### Price ranges
 - "From $18 – $55" is a range. "Was $18 – $55" and "$18 – $18" aren't, and nor is a line whose second amount is a unit price. "$18 – $55 USD" is in one currency.
@@ -73,7 +73,7 @@ These add to SPEC.md and README.md. "Listed" means listed under "Not compared".
 ### Microdata and JSON-LD
 - Offers follow the same rules in both. An AggregateOffer with no offers in it counts only if it has one price, and not a range. Two different prices or availabilities in one Offer are unreadable.
 - A visible offer and one in microdata are taken to be the same variant if an element has just one of each. For JSON-LD, the whole page has to have just one of each. Beside a price, stock with no price doesn't count as a second offer.
-- Every script of type application/ld+json is read, unless it's in a panel. One that isn't valid JSON is listed at its start tag.
+- Every script of type application/ld+json is read, unless it's in a panel. One that's empty, isn't strictly valid JSON or is nested more than 10,000 deep is listed at its start tag.
 - A Product or ProductGroup is looked for at the top, in a top-level list, in "@graph", or as a mainEntity there. "@type" may be a list or a full address.
 - An object with only "@id" stands for the one with that id in any script that's read. It may also repeat "@type". If several have the id, it stands for those in its own script, or else for them all. A reference that loops or leads nowhere gives nothing. A name that's repeated in an object has all of its values.
 - Such a product is the coffee's if it has the coffee's name, with or without a size, grind or terms, or if its url leads to the page as a feed's link would. So are its variants, by hasVariant or isVariantOf. One under isRelatedTo or isSimilarTo, or in an ItemList, never is, even by reference, and nor are its variants. Another coffee's reference back to this one is a loop. A group that's written out in a found product's isVariantOf may be the coffee's too.

@@ -189,7 +189,7 @@ Its price wasn't compared, and that fails only a `--strict` run. If the feed doe
 
 **A bag that's in stock looks sold out.**
 - "Not available for pickup", "Gift wrap unavailable", "Flavoring: None In stock" and "In stock: no waiting" all do that. So does "Back in stock" before a past date, or before "4/5 stars".
-- A theme's hidden "Sold out" badge counts if it's placed where a real one would be, or if the button says "Add to basket". A subscription's "Sold out" under a bare "Subscribe" in an email form is taken for the bag's.
+- A theme's hidden "Sold out" badge counts if it's placed where a real one would be. Elsewhere it's listed under "Not compared" if the button says "Add to basket" and not "Add to cart". A subscription's "Sold out" under a bare "Subscribe" in an email form is taken for the bag's.
 
 **A right range is said to differ.**
 - A right range above rows that have stock but no prices can fail the run.
